@@ -1,0 +1,58 @@
+// The written piece, as a row of chords.
+
+import ./keys { Key, KeySet, no_keys }
+
+// One key press that the score asks for. A tied note is written once.
+pub data WrittenNote {
+  // Bar numbers may have gaps, but can't fall as the piece goes on, so write any repeats out.
+  bar: Int,
+  // When the note is due, from the start of the piece, in any unit that's proportional to time.
+  onset: Size,
+  key: Key,
+}
+
+// Why a score was refused. `bars_out_of_order` holds an onset at which the bar number falls, or
+// that's in two bars.
+pub type BadScore = no_notes | bars_out_of_order(Size)
+
+// All of the notes that are due at one time, even if there's only one.
+pub data Chord {
+  bar: Int,
+  // How many bars with notes in them come before this one.
+  bar_index: Size,
+  starts_bar: Bool,
+  onset: Size,
+  keys: KeySet,
+}
+
+pub type Score { pub readonly chords: List<Chord> }
+  claim @chords.size > 0
+
+// The notes may be in any order. A key that two voices share at one onset is one note.
+pub fn Score.new(notes: [WrittenNote]) -> Score fails BadScore {
+  var chords = List<Chord>()
+  for note in notes.sorted_by(each => each.onset) { add_note(edit chords, note) }
+
+  if chords.is_empty() { fail :no_notes }
+  Score { chords }
+}
+
+fn add_note(edit chords: List<Chord>, note: WrittenNote) fails BadScore {
+  WrittenNote { bar, onset, key } = note
+  keys = no_keys.plus(key)
+  edit last = chords.last() else {
+    chords.push(Chord { bar, bar_index: 0, starts_bar: true, onset, keys })
+    return
+  }
+
+  if bar < last.bar or (onset == last.onset and bar != last.bar) { fail :bars_out_of_order(onset) }
+
+  if onset == last.onset {
+    last.keys = last.keys.plus(key)
+    return
+  }
+
+  starts_bar = bar != last.bar
+  bar_index = if starts_bar { last.bar_index + 1 } else { last.bar_index }
+  chords.push(Chord { bar, bar_index, starts_bar, onset, keys })
+}
