@@ -1,0 +1,122 @@
+// The ways in which one key press can be explained, and how unlikely each of them is.
+
+import ./keys { Key, KeySet, no_keys }
+import ./score { Chord, Score }
+
+// How soon a press came after the one before. Presses that come together are one played chord.
+pub type Spacing = together | apart | after_pause
+
+pub fn spacing_of(gap: Duration) -> Spacing {
+  if gap <= 70ms { :together } else if gap < 1s { :apart } else { :after_pause }
+}
+
+// Where the pupil is in the score. The default is before its first chord.
+pub data Place {
+  // The chord after the one that's being played.
+  next: Size = 0,
+  // The keys of the chord that's being played which haven't been pressed yet.
+  due: KeySet = no_keys,
+  // How many of those keys may have been replaced by wrong ones.
+  stand_ins: Size = 0,
+}
+
+// Costs are compared by `slips` first. Timing alone only ever adds to `tie_break`, so a rolled
+// chord or a fast run can't make right notes look like wrong ones.
+pub data Cost { slips: Size = 0, tie_break: Size = 0 }
+
+pub data Move { to: Place, cost: Cost, is_jump_back: Bool = false }
+
+// The other costs are sized against this one. They were tuned on simulated pupils.
+const extra_cost = 10
+
+// A guess that's this much dearer than the best one is given up.
+pub const margin = 36
+
+// Returns the explanations in which the pupil stays on their chord or carries on from it.
+pub fn onward(score: Score, from: Place, key: Key, spacing: Spacing) -> List<Move> {
+  var moves = List<Move>()
+  if from.next > 0 { moves.push(stay(from, key, spacing)) }
+
+  var omitted = max(from.due.count() - from.stand_ins, 0)
+  for index in from.next..score.chords.size {
+    chord = score.chords[index]
+    is_complete = index == from.next and from.due.is_empty()
+    slips = if is_complete { 0 } else { omission_cost(omitted, spacing) }
+    if slips > margin { break }
+
+    if index == from.next or chord.keys.has(key) {
+      tie_break = if spacing is :together { 1 } else { 0 }
+      moves.push(enter(chord, index, key, Cost { slips, tie_break }))
+    }
+
+    omitted += chord.keys.count()
+  }
+
+  moves
+}
+
+// Returns the explanations in which the pupil starts again somewhere else.
+pub fn jumps(score: Score, from: Place, key: Key, spacing: Spacing) -> List<Move> {
+  var moves = List<Move>()
+  for index, chord in score.chords {
+    if chord.starts_bar or chord.keys.has(key) {
+      slips = jump_cost(score, from, index, spacing)
+      move = enter(chord, index, key, Cost { slips, tie_break: (index - from.next).abs() })
+      moves.push(Move { ..move, is_jump_back: index < from.next })
+    }
+  }
+
+  moves
+}
+
+fn stay(from: Place, key: Key, spacing: Spacing) -> Move {
+  // A stray note on its own is more often a try at the next chord than a part of this one.
+  lateness = if spacing is :together { 0 } else if from.due.has(key) { 1 } else { 2 }
+  press(from, key, Cost { tie_break: lateness })
+}
+
+fn enter(chord: Chord, index: Size, key: Key, cost: Cost) -> Move {
+  press(Place { next: index + 1, due: chord.keys }, key, cost)
+}
+
+// Plays a key in the chord at `place`, which it cost `cost` to reach.
+fn press(place: Place, key: Key, cost: Cost) -> Move {
+  is_extra = not place.due.has(key)
+  due = place.due.minus(key)
+  stand_ins = min(place.stand_ins + if is_extra { 1 } else { 0 }, due.count())
+  slips = cost.slips + if is_extra { extra_cost } else { 0 }
+  Move { to: Place { ..place, due, stand_ins }, cost: Cost { ..cost, slips } }
+}
+
+// The cost of moving on early. `count` leaves out the notes that wrong ones stood in for, since
+// those have been paid for. Notes tend to be dropped in groups, so the first is the dearest.
+fn omission_cost(count: Size, spacing: Spacing) -> Size {
+  (if count == 0 { 1 } else { 5 + 2 * count }) + if spacing is :together { 4 } else { 0 }
+}
+
+// Pupils mostly stop, and then go back to the start of a nearby bar or of the piece.
+fn jump_cost(score: Score, from: Place, index: Size, spacing: Spacing) -> Size {
+  target = score.chords[index]
+  mid_bar = if target.starts_bar { 0 } else { 5 }
+  if from.next == 0 { return 12 + mid_bar }
+
+  distance = if index >= from.next {
+    22
+  } else if index == 0 and from.next == score.chords.size {
+    12
+  } else if score.chords[from.next - 1].bar_index - target.bar_index <= 1 {
+    14
+  } else if index == 0 {
+    16
+  } else {
+    18
+  }
+
+  haste = match spacing {
+    :after_pause => 0
+    :apart => 5
+    :together => 14
+  }
+
+  distance + mid_bar + haste
+}
