@@ -37,7 +37,7 @@ pub fn onward(score: Score, from: Place, key: Key, spacing: Spacing) -> List<Mov
   var moves = List<Move>()
   if from.next > 0 { moves.push(stay(from, key, spacing)) }
 
-  var omitted = max(from.due.count() - from.stand_ins, 0)
+  var omitted = unplayed(from)
   for index in from.next..score.chords.size {
     chord = score.chords[index]
     is_complete = index == from.next and from.due.is_empty()
@@ -60,7 +60,7 @@ pub fn jumps(score: Score, from: Place, key: Key, spacing: Spacing) -> List<Move
   var moves = List<Move>()
   for index, chord in score.chords {
     if chord.starts_bar or chord.keys.has(key) {
-      slips = jump_cost(score, from, index, spacing)
+      slips = stopping_cost(from) + jump_cost(score, from, index, spacing)
       move = enter(chord, index, key, Cost { slips, tie_break: (index - from.next).abs() })
       moves.push(Move { ..move, is_jump_back: index < from.next })
     }
@@ -68,6 +68,13 @@ pub fn jumps(score: Score, from: Place, key: Key, spacing: Spacing) -> List<Move
 
   moves
 }
+
+// The cost of the notes that would be left out if the pupil stopped here.
+pub fn stopping_cost(place: Place) -> Size {
+  if place.due.is_empty() { 0 } else { omission_cost(unplayed(place), :apart) }
+}
+
+fn unplayed(place: Place) -> Size { max(place.due.count() - place.stand_ins, 0) }
 
 fn stay(from: Place, key: Key, spacing: Spacing) -> Move {
   // A stray note on its own is more often a try at the next chord than a part of this one.

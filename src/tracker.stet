@@ -1,0 +1,137 @@
+// Keeps several guesses about the pupil's place, and gives up each press once its chord is firm.
+// This is a beam search: every press extends every guess, and only the cheapest survive.
+
+import ./midi { Press }
+import ./moves { Cost, Move, Place, Spacing, margin }
+import ./score { Score }
+
+// The chord at which a guess puts one press. A jump back may be to the same chord.
+pub data Step { chord: Size, is_jump_back: Bool }
+
+// A press whose place won't change any more.
+pub data Placed { press: Press, step: Step }
+
+// One account of the playing so far. `trail` has a step for each press that isn't firm yet.
+type Guess { place: Place = Place {}, cost: Cost = Cost {}, trail: List<Step> = [] }
+
+// A guess that may be made. `parent` is a position in `rivals`, or none for the leader.
+type Candidate { parent: Size?, move: Move, cost: Cost }
+
+const max_rivals = 200
+
+// Two passages can be alike for so long that waiting for them to differ would hold up every report.
+// So the leader decides any press that's this many presses old.
+const max_pending = 128
+
+pub type Tracker { pending: List<Press> = [], leader: Guess = Guess {}, rivals: List<Guess> = [] }
+
+pub fn Tracker.new() -> Tracker { Tracker {} }
+
+// Returns the chord that the pupil is most likely on, or none before the first press.
+pub fn Tracker.likely_chord(self) -> Size? { Size.of(@leader.place.next - 1) }
+
+// Takes in a press, and returns those that are now firm, oldest first.
+pub fn Tracker.hear(edit self, score: Score, press: Press, spacing: Spacing) -> List<Placed> {
+  candidates = @candidates(score, press, spacing)
+  best = candidates.min_by(each => rank(each.cost)) else panic("some move explains any press")
+  rivals = runners_up(candidates, best).map(each => @extended(each))
+  leader = @extended(best)
+  self = Tracker { pending: @pending + [press], leader, rivals }
+  @release(max(@agreed_count(), @pending.size - max_pending))
+}
+
+// Decides every press that's still in doubt, given that the playing has ended.
+pub fn Tracker.settle(take self) -> List<Placed> {
+  placed(@pending, @guess(@likeliest_to_stop()).trail)
+}
+
+// The leader may only be ahead because it hasn't yet paid for the rest of its chord.
+fn Tracker.likeliest_to_stop(self) -> Size? {
+  index = try @rivals.find_min_by(rival => rival.rank_if_stopped())
+  if @rivals[index].rank_if_stopped() < @leader.rank_if_stopped() { index } else { none }
+}
+
+fn Guess.rank_if_stopped(self) -> (Size, Size) {
+  (@cost.slips + moves.stopping_cost(@place), @cost.tie_break)
+}
+
+fn Tracker.guess(self, rival: Size?) -> read Guess {
+  if rival is some(index) { @rivals[index] } else { @leader }
+}
+
+fn Tracker.candidates(self, score: Score, press: Press, spacing: Spacing) -> List<Candidate> {
+  var all = moves.onward(score, @leader.place, press.key, spacing)
+    .map(move => candidate(none, @leader, move))
+  for index, rival in @rivals {
+    for move in moves.onward(score, rival.place, press.key, spacing) {
+      all.push(candidate(index, rival, move))
+    }
+  }
+
+  // A jump's cost hardly depends on where it's from, so it's enough to try them from one guess.
+  parent = @likeliest_to_stop()
+  jumper = @guess(parent)
+  for move in moves.jumps(score, jumper.place, press.key, spacing) {
+    all.push(candidate(parent, jumper, move))
+  }
+
+  all
+}
+
+fn candidate(parent: Size?, guess: Guess, move: Move) -> Candidate {
+  slips = guess.cost.slips + move.cost.slips
+  tie_break = guess.cost.tie_break + move.cost.tie_break
+  Candidate { parent, move, cost: Cost { slips, tie_break } }
+}
+
+fn rank(cost: Cost) -> (Size, Size) { (cost.slips, cost.tie_break) }
+
+// Returns the cheapest way to each other place that's still within reach of the best.
+fn runners_up(candidates: [Candidate], best: Candidate) -> List<Candidate> {
+  close = candidates.filter(each => each.cost.slips - best.cost.slips <= margin)
+  var kept = List<Candidate>(), places = Set<Place>()
+  for each in close.sorted_by(other => rank(other.cost)) {
+    if kept.size == max_rivals { break }
+    if each.move.to == best.move.to or places.has(each.move.to) { continue }
+    places.add(each.move.to)
+    kept.push(each)
+  }
+
+  kept
+}
+
+fn Tracker.extended(self, chosen: Candidate) -> Guess {
+  Candidate { parent, move, cost } = chosen
+  step = Step { chord: move.to.next - 1, is_jump_back: move.is_jump_back }
+  Guess { place: move.to, cost, trail: @guess(parent).trail + [step] }
+}
+
+// Returns how many of the oldest pending presses every guess puts in the same place.
+fn Tracker.agreed_count(self) -> Size {
+  for index, step in @leader.trail {
+    if @rivals.any(rival => rival.trail[index] != step) { return index }
+  }
+
+  @pending.size
+}
+
+// Makes the oldest presses firm, as the leader has them, and drops the rivals that disagree.
+fn Tracker.release(edit self, count: Size) -> List<Placed> {
+  firm = placed(@pending[..count], @leader.trail[..count])
+  agreeing = @rivals.filter(rival => rival.trail[..count] == @leader.trail[..count])
+  self = Tracker {
+    pending: @pending[count..],
+    leader: @leader.without_oldest(count),
+    rivals: agreeing.map(rival => rival.without_oldest(count)),
+  }
+
+  firm
+}
+
+fn Guess.without_oldest(self, count: Size) -> Guess {
+  Guess { place: @place, cost: @cost, trail: @trail[count..] }
+}
+
+fn placed(presses: [Press], steps: [Step]) -> List<Placed> {
+  List.filled_by(presses.size, index => Placed { press: presses[index], step: steps[index] })
+}
