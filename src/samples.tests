@@ -1,6 +1,7 @@
-// Scores for the other tests.
+// Short ways for the other tests to write scores and reports.
 
 import ./keys { Key }
+import ./reports { BarReport }
 import ./score { WrittenNote }
 
 // Reads a score such as "C E G | CEG c". Each word is a chord that lasts one beat, and its letters
@@ -28,3 +29,25 @@ const letters = "C.D.EF.G.A.Bc.d.ef.g.a.b"
 pub fn key_of(letter: u8) -> Key { Key(60 + (letters.find(letter) else panic("no such key"))) }
 
 pub fn letter_of(key: Key) -> Char { Char(letters[key - 60]) }
+
+// Sums reports up, as in "1 | 2 +B5 -A5 ... | <1". A bar's number has "<" before it after a jump
+// back and ">" after a skip. Then come its extra and omitted notes, each with its onset. Dots stand
+// for a part of the bar that wasn't attempted.
+pub fn summary(reports: [BarReport]) -> Text { reports.map(report => describe(report)).join(" | ") }
+
+fn describe(report: BarReport) -> Text {
+  var text: Text = match report.arrival {
+    :start | :onward => "{report.bar}"
+    :jumped_back(_) => "<{report.bar}"
+    :skipped_ahead(_) => ">{report.bar}"
+  }
+
+  if not report.covers_start { text.add("...") }
+  for note in report.notes {
+    if note.verdict is :extra { text.add(" +{letter_of(note.key)}{note.onset}") }
+  }
+
+  for note in report.omissions { text.add(" -{letter_of(note.key)}{note.onset}") }
+  if not report.covers_end { text.add(" ...") }
+  text
+}

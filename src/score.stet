@@ -37,6 +37,17 @@ pub fn Score.new(notes: [WrittenNote]) -> Score fails BadScore {
   Score { chords }
 }
 
+// Returns the first chord of the bar that this one is in.
+pub fn Score.bar_start(self, index: Size) -> Size {
+  var first = index
+  while first > 0 and not @chords[first].starts_bar { first -= 1 }
+  first
+}
+
+pub fn Score.ends_bar(self, index: Size) -> Bool {
+  index + 1 == @chords.size or @chords[index + 1].starts_bar
+}
+
 fn add_note(edit chords: List<Chord>, note: WrittenNote) fails BadScore {
   WrittenNote { bar, onset, key } = note
   keys = no_keys.plus(key)

@@ -1,0 +1,126 @@
+// Judges firm presses against the score, and writes a report for each attempt at a bar. The tracker
+// only says which chord a press belongs to. Whether it's right is decided here.
+
+import ./keys { Key, KeySet }
+import ./midi { Press }
+import ./score { Chord, Score }
+import ./tracker { Placed, Step }
+
+pub type Verdict = matched | extra
+
+pub data PlayedNote {
+  key: Key,
+  time: Duration,
+  // The onset of the chord that was being played. If the note is matched, it's matched to the
+  // written note with this onset and key.
+  onset: Size,
+  verdict: Verdict,
+}
+
+// A written note that the pupil passed without playing.
+pub data Omission { onset: Size, key: Key }
+
+// How the pupil came to a bar. `start` is the first attempt, or the first after a break. The jumps
+// hold the number of the bar that was left.
+pub type Arrival = start | onward | jumped_back(Int) | skipped_ahead(Int)
+
+// One attempt at one bar.
+pub data BarReport {
+  bar: Int,
+  // This is 1 for the first attempt at this bar.
+  attempt: Int,
+  arrival: Arrival,
+  // An attempt may begin or break off inside its bar. The notes outside it aren't omissions.
+  covers_start: Bool,
+  covers_end: Bool = false,
+  // Every press, in the order played. A wrong note is an extra one, with an omission at its onset.
+  notes: List<PlayedNote> = [],
+  omissions: List<Omission> = [],
+}
+
+// An attempt that's under way, and the keys of its latest chord that are still to be played.
+type Attempt { report: BarReport, chord: Size, due: KeySet }
+
+pub type Reporter { open: Attempt? = none, attempts_by_bar: Map<Int, Int> = Map() }
+
+pub fn Reporter.new() -> Reporter { Reporter {} }
+
+// Adds the next firm press. If that begins a new attempt, it returns the one that has ended.
+pub fn Reporter.add(edit self, score: Score, placed: Placed) -> BarReport? {
+  Placed { press, step } = placed
+  var attempt = @open.take() else {
+    @begin(score, placed, :start)
+    return none
+  }
+
+  arrival = arrival_from(score, attempt.chord, step) else {
+    attempt.play(score, step.chord, press)
+    @open = attempt
+    return none
+  }
+
+  // Whoever goes straight on to the next bar has left out the rest of this one.
+  if arrival is :onward { attempt.move_to(score, score.bar_start(step.chord) - 1) }
+  @begin(score, placed, arrival)
+  attempt.close(score)
+}
+
+// Ends the attempt that's under way, if there is one.
+pub fn Reporter.stop(edit self, score: Score) -> BarReport? {
+  attempt = try @open.take()
+  attempt.close(score)
+}
+
+// Returns how a step from this chord begins a new attempt, or none if it carries on the same one.
+fn arrival_from(score: Score, chord: Size, step: Step) -> Arrival? {
+  from = score.chords[chord]
+  if step.is_jump_back or step.chord < chord { return :jumped_back(from.bar) }
+
+  match score.chords[step.chord].bar_index - from.bar_index {
+    0 => none
+    1 => :onward
+    else => :skipped_ahead(from.bar)
+  }
+}
+
+fn Reporter.begin(edit self, score: Score, placed: Placed, arrival: Arrival) {
+  index = placed.step.chord
+  Chord { bar, bar_index, .. } = score.chords[index]
+  should_play_start = arrival is :onward or (arrival is :start and bar_index == 0)
+  first = if should_play_start { score.bar_start(index) } else { index }
+
+  number = (@attempts_by_bar.get(bar) else 0) + 1
+  @attempts_by_bar[bar] = number
+  report = BarReport { bar, attempt: number, arrival, covers_start: score.chords[first].starts_bar }
+  var attempt = Attempt { report, chord: first, due: score.chords[first].keys }
+  attempt.play(score, index, placed.press)
+  @open = attempt
+}
+
+fn Attempt.play(edit self, score: Score, chord: Size, press: Press) {
+  @move_to(score, chord)
+  Press { key, time } = press
+  verdict: Verdict = if @due.has(key) { :matched } else { :extra }
+  @report.notes.push(PlayedNote { key, time, onset: score.chords[@chord].onset, verdict })
+  @due = @due.minus(key)
+}
+
+fn Attempt.move_to(edit self, score: Score, chord: Int) {
+  while @chord < chord {
+    @report.omissions.append(omissions_of(score.chords[@chord], @due))
+    @chord += 1
+    @due = score.chords[@chord].keys
+  }
+}
+
+fn Attempt.close(take self, score: Score) -> BarReport {
+  var report = take @report
+  report.omissions.append(omissions_of(score.chords[@chord], @due))
+  report.covers_end = score.ends_bar(@chord)
+  report
+}
+
+fn omissions_of(chord: Chord, unplayed: KeySet) -> List<Omission> {
+  if unplayed.is_empty() { return [] }
+  unplayed.list().map(key => Omission { onset: chord.onset, key })
+}
