@@ -1,3 +1,85 @@
 // Follows a pupil through a known piece, and reports each attempt at each bar.
 
-pub module
+import ./src/midi { Press, Reader }
+import ./src/moves { Spacing, spacing_of }
+import ./src/reports { BarReport, Reporter }
+import ./src/score { BadScore, Score, WrittenNote }
+import ./src/tracker { Placed, Tracker }
+
+pub data Settings {
+  // Bit n says whether to listen to MIDI channel n + 1. Leave out a channel on which the piano
+  // sends its metronome, or a second voice that doubles each note.
+  channels: u16 = 0xffff,
+  // A silence this long ends the playing, as `finish` does. Make it longer than any written rest.
+  break_after: Duration = 30s,
+} where channels != 0 and break_after > 0s
+
+// Every channel is heard, and a break is 30 seconds.
+export fn default_settings() -> Settings { Settings {} }
+
+// A push was earlier than the one before it, which was at `latest`.
+pub data TimeWentBack { latest: Duration }
+
+// One pupil's practice of one piece.
+pub type Follower {
+  score: Score,
+  break_after: Duration,
+  reader: Reader,
+  tracker: Tracker = Tracker.new(),
+  reporter: Reporter = Reporter.new(),
+  latest_push: Duration? = none,
+  // This is none at first, and after a break.
+  latest_press: Duration? = none,
+}
+
+// Begins to follow a piece. Its notes may be in any order, and are copied.
+export fn Follower.new(notes: [WrittenNote], settings: Settings) -> Follower fails BadScore {
+  Settings { channels, break_after } = settings
+  Follower { score: Score.new(notes), break_after, reader: Reader.new(channels) }
+}
+
+// Takes the bytes that the piano sent at `time`, which is measured from any fixed moment, and
+// returns the reports that have become firm. A message may be split over several pushes. While the
+// piano is silent, push no bytes now and then, so that a break is noticed.
+export fn Follower.push(edit self, bytes: [u8], time: Duration) -> List<BarReport>
+    fails TimeWentBack {
+  if @latest_push is some(latest) and time < latest { fail TimeWentBack { latest } }
+  @latest_push = time
+
+  is_break = @latest_press is some(latest) and time - latest >= @break_after
+  var reports = if is_break { @finish() } else { List<BarReport>() }
+  for press in @reader.read(bytes, time) { reports.append(@hear(press)) }
+  reports
+}
+
+// Ends the playing, and returns every report that's left. Any later playing is a fresh start, whose
+// attempts are numbered on from these.
+export fn Follower.finish(edit self) -> List<BarReport> {
+  var reports = @judge(replace(edit @tracker, Tracker.new()).settle())
+  if @reporter.stop(@score) is some(report) { reports.push(report) }
+  @latest_press = none
+  reports
+}
+
+// Returns the bar that the pupil is most likely in now, or none if they aren't playing. Unlike a
+// report, this is only a guess, and later notes may show that it was wrong.
+export fn Follower.likely_bar(self) -> Int? { @score.chords[try @tracker.likely_chord()].bar }
+
+fn Follower.hear(edit self, press: Press) -> List<BarReport> {
+  spacing: Spacing = match @latest_press {
+    some(latest) => spacing_of(press.time - latest)
+    none => :after_pause
+  }
+
+  @latest_press = press.time
+  @judge(@tracker.hear(@score, press, spacing))
+}
+
+fn Follower.judge(edit self, firm: [Placed]) -> List<BarReport> {
+  var reports = List<BarReport>()
+  for placed in firm {
+    if @reporter.add(@score, placed) is some(report) { reports.push(report) }
+  }
+
+  reports
+}

@@ -20,17 +20,32 @@ pub data Place {
   stand_ins: Size = 0,
 }
 
-// Costs are compared by `slips` first. Timing alone only ever adds to `tie_break`, so a rolled
-// chord or a fast run can't make right notes look like wrong ones.
+// Costs are compared by `slips` first. `tie_break` chooses among accounts with the same slips.
 pub data Cost { slips: Size = 0, tie_break: Size = 0 }
 
-pub data Move { to: Place, cost: Cost, is_jump_back: Bool = false }
+pub data Move {
+  to: Place,
+  cost: Cost,
+  is_jump_back: Bool = false,
+  // Whether it spreads one played chord over two written ones.
+  straddles: Bool = false,
+}
 
 // The other costs are sized against this one. They were tuned on simulated pupils.
 const extra_cost = 10
 
+const straddle_cost = 6
+
 // A guess that's this much dearer than the best one is given up.
 pub const margin = 36
+
+// Returns what a guess costs once it has made this move. Timing only counts against a guess that
+// has already slipped, so a rolled chord or a fast run can't spoil a correct performance.
+pub fn Cost.after(self, move: Move) -> Cost {
+  slips = @slips + move.cost.slips
+  timing = if move.straddles and slips > 0 { straddle_cost } else { 0 }
+  Cost { slips: slips + timing, tie_break: @tie_break + move.cost.tie_break }
+}
 
 // Returns the explanations in which the pupil stays on their chord or carries on from it.
 pub fn onward(score: Score, from: Place, key: Key, spacing: Spacing) -> List<Move> {
@@ -41,12 +56,12 @@ pub fn onward(score: Score, from: Place, key: Key, spacing: Spacing) -> List<Mov
   for index in from.next..score.chords.size {
     chord = score.chords[index]
     is_complete = index == from.next and from.due.is_empty()
-    slips = if is_complete { 0 } else { omission_cost(omitted, spacing) }
+    slips = if is_complete { 0 } else { omission_cost(omitted) }
     if slips > margin { break }
 
     if index == from.next or chord.keys.has(key) {
-      tie_break = if spacing is :together { 1 } else { 0 }
-      moves.push(enter(chord, index, key, Cost { slips, tie_break }))
+      move = enter(chord, index, key, Cost { slips })
+      moves.push(Move { ..move, straddles: spacing is :together })
     }
 
     omitted += chord.keys.count()
@@ -71,7 +86,7 @@ pub fn jumps(score: Score, from: Place, key: Key, spacing: Spacing) -> List<Move
 
 // The cost of the notes that would be left out if the pupil stopped here.
 pub fn stopping_cost(place: Place) -> Size {
-  if place.due.is_empty() { 0 } else { omission_cost(unplayed(place), :apart) }
+  if unplayed(place) == 0 { 0 } else { omission_cost(unplayed(place)) }
 }
 
 fn unplayed(place: Place) -> Size { max(place.due.count() - place.stand_ins, 0) }
@@ -97,8 +112,8 @@ fn press(place: Place, key: Key, cost: Cost) -> Move {
 
 // The cost of moving on early. `count` leaves out the notes that wrong ones stood in for, since
 // those have been paid for. Notes tend to be dropped in groups, so the first is the dearest.
-fn omission_cost(count: Size, spacing: Spacing) -> Size {
-  (if count == 0 { 1 } else { 5 + 2 * count }) + if spacing is :together { 4 } else { 0 }
+fn omission_cost(count: Size) -> Size {
+  if count == 0 { 1 } else { 5 + 2 * count }
 }
 
 // Pupils mostly stop, and then go back to the start of a nearby bar or of the piece.
@@ -122,7 +137,7 @@ fn jump_cost(score: Score, from: Place, index: Size, spacing: Spacing) -> Size {
   haste = match spacing {
     :after_pause => 0
     :apart => 5
-    :together => 14
+    :together => 16
   }
 
   distance + mid_bar + haste

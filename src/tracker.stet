@@ -79,9 +79,7 @@ fn Tracker.candidates(self, score: Score, press: Press, spacing: Spacing) -> Lis
 }
 
 fn candidate(parent: Size?, guess: Guess, move: Move) -> Candidate {
-  slips = guess.cost.slips + move.cost.slips
-  tie_break = guess.cost.tie_break + move.cost.tie_break
-  Candidate { parent, move, cost: Cost { slips, tie_break } }
+  Candidate { parent, move, cost: guess.cost.after(move) }
 }
 
 fn rank(cost: Cost) -> (Size, Size) { (cost.slips, cost.tie_break) }
@@ -120,7 +118,7 @@ fn Tracker.release(edit self, count: Size) -> List<Placed> {
   firm = placed(@pending[..count], @leader.trail[..count])
   agreeing = @rivals.filter(rival => rival.trail[..count] == @leader.trail[..count])
   self = Tracker {
-    pending: @pending[count..],
+    pending: copy @pending[count..],
     leader: @leader.without_oldest(count),
     rivals: agreeing.map(rival => rival.without_oldest(count)),
   }

@@ -1,0 +1,90 @@
+import ./src/samples { key_of, summary, written }
+
+const tune = "CE D E F | EG A B c | Gd e f g | CEGc - - -"
+
+type Session { follower: Follower, now: Duration = 0s, reports: List<BarReport> = [] }
+
+fn Session.new(piece: Str) -> Session {
+  Session { follower: Follower.new(written(piece), default_settings()) }
+}
+
+// Plays each word as a chord that lasts half a second. A "-" is half a second with no notes.
+fn Session.play(edit self, playing: Str) {
+  for word in playing.words() {
+    for index, letter in word.trim_prefix("-").bytes {
+      @reports.append(@follower.push([0x90, key_of(letter), 80], @now + 10ms * index))
+    }
+
+    @now += 500ms
+  }
+}
+
+fn Session.wait(edit self, silence: Duration) {
+  @now += silence
+  @reports.append(@follower.push([], @now))
+}
+
+fn practice(piece: Str, playing: Str) -> Text {
+  var session = Session(piece)
+  session.play(playing)
+  summary(session.reports + session.follower.finish())
+}
+
+test "a correct performance has no errors" {
+  last = each("CEGc", "cGEC", "GCcE")
+  expect practice(tune, "EC D E F EG A B c dG e f g {last}") == "1 | 2 | 3 | 4"
+}
+
+test "each slip is blamed on its own bar" {
+  expect practice(tune, "CE D E a FG A B c Gd e g CEGcd")
+    == "1 +a3 -F3 | 2 +F4 -E4 | 3 -f10 | 4 +d12"
+}
+
+test "a wrong note that's put right is only an extra one" {
+  expect practice(tune, "CE D E F EG b A B c") == "1 | 2 +b5"
+}
+
+test "each restart is a new attempt" {
+  expect practice(tune, "CE D E F EG A a - - EG A - - CE D E F EG A B c")
+    == "1 | 2 +a6 -B6 ... | <2 ... | <1 | 2"
+}
+
+test "a second run through the piece is one jump back" {
+  expect practice("C D | E F", "C D E F - - C D E F") == "1 | 2 | <1 | 2"
+}
+
+test "a piece of one note can be followed" {
+  expect practice("C", "C") == "1"
+  expect practice("C", "D") == "1 +D0 -C0"
+}
+
+test "reports come during the playing, and the rest come at a break" {
+  var session = Session(tune)
+  expect session.follower.likely_bar() is none
+  session.play("CE D E F EG A B c Gd e f g")
+  expect summary(session.reports) == "1 | 2" and session.follower.likely_bar() == 3
+
+  session.wait(29.499s)
+  expect summary(session.reports) == "1 | 2"
+  session.wait(1ms)
+  expect summary(session.reports) == "1 | 2 | 3" and session.follower.likely_bar() is none
+  expect session.follower.finish().is_empty()
+
+  session.play("EG A B c")
+  expect session.follower.finish().map(report => (report.bar, report.attempt, report.arrival))
+    == [(2, 2, :start)]
+}
+
+test "a push from the past is refused, and its bytes aren't read" {
+  var follower = Follower.new(written("C"), default_settings())
+  _ = follower.push([0x90, 60], 2s)
+  expect follower.push([0xb0], 1s) fails TimeWentBack { latest: 2s }
+  _ = follower.push([80], 2s)
+  expect summary(follower.finish()) == "1"
+}
+
+test "a second voice on another channel can be left out" {
+  var follower = Follower.new(written("C"), Settings { channels: 1 })
+  _ = follower.push([0x90, 60, 80, 0x91, 60, 80], 0s)
+  expect summary(follower.finish()) == "1"
+}
