@@ -36,12 +36,21 @@ test "a correct performance has no errors" {
 }
 
 test "each slip is blamed on its own bar" {
-  expect practice(tune, "CE D E a FG A B c Gd e g CEGcd")
+  expect practice(tune, "CE D E a FG A B c Gd e - g CEGcd")
     == "1 +a3 -F3 | 2 +F4 -E4 | 3 -f10 | 4 +d12"
 }
 
-test "a wrong note that's put right is only an extra one" {
-  expect practice(tune, "CE D E F EG b A B c") == "1 | 2 +b5"
+test "a wrong note that's put right is an extra one, and costs time" {
+  expect practice(tune, "CE D E F EG b A B c") == "1 | 2 +b5 ~5"
+}
+
+test "a stop is a hesitation, unless the score has a long note there" {
+  expect practice(tune, "CE D - - E F - EG A B c") == "1 ~2 | 2 ~4"
+  expect practice("C D - - | E F - G", "C D - - E F - G") == "1 | 2"
+}
+
+test "going back to play a passage more slowly is no hesitation" {
+  expect practice(tune, "CE D E F EG A B c - - EG - A - B - c") == "1 | 2 | <2"
 }
 
 test "each restart is a new attempt" {

@@ -3,6 +3,7 @@
 
 import ./keys { Key, KeySet }
 import ./midi { Press }
+import ./pace { Beat, Hesitation, Pace }
 import ./score { Chord, Score }
 import ./tracker { Placed, Step }
 
@@ -36,12 +37,17 @@ pub data BarReport {
   // Every press, in the order played. A wrong note is an extra one, with an omission at its onset.
   notes: List<PlayedNote> = [],
   omissions: List<Omission> = [],
+  hesitations: List<Hesitation> = [],
 }
 
 // An attempt that's under way, and the keys of its latest chord that are still to be played.
 type Attempt { report: BarReport, chord: Size, due: KeySet }
 
-pub type Reporter { open: Attempt? = none, attempts_by_bar: Map<Int, Int> = Map() }
+pub type Reporter {
+  open: Attempt? = none,
+  attempts_by_bar: Map<Int, Int> = Map(),
+  pace: Pace = Pace.new(),
+}
 
 pub fn Reporter.new() -> Reporter { Reporter {} }
 
@@ -62,13 +68,13 @@ pub fn Reporter.add(edit self, score: Score, placed: Placed) -> BarReport? {
   // Whoever goes straight on to the next bar has left out the rest of this one.
   if arrival is :onward { attempt.move_to(score, score.bar_start(step.chord) - 1) }
   @begin(score, placed, arrival)
-  attempt.close(score)
+  attempt.close(score, edit @pace)
 }
 
 // Ends the attempt that's under way, if there is one.
 pub fn Reporter.stop(edit self, score: Score) -> BarReport? {
   attempt = try @open.take()
-  attempt.close(score)
+  attempt.close(score, edit @pace)
 }
 
 // Returns how a step from this chord begins a new attempt, or none if it carries on the same one.
@@ -113,11 +119,22 @@ fn Attempt.move_to(edit self, score: Score, chord: Int) {
   }
 }
 
-fn Attempt.close(take self, score: Score) -> BarReport {
+fn Attempt.close(take self, score: Score, edit pace: Pace) -> BarReport {
   var report = take @report
   report.omissions.append(omissions_of(score.chords[@chord], @due))
   report.covers_end = score.ends_bar(@chord)
+  if report.arrival is not :onward { pace = Pace.new() }
+  report.hesitations = pace.add_bar(beats_of(report.notes))
   report
+}
+
+// A chord counts as played at its first right note, so the time that's spent on hunting for it is a
+// hesitation before it.
+fn beats_of(notes: [PlayedNote]) -> List<Beat> {
+  notes.chunks_by(note => note.onset).filter_map(chord => {
+    note = try (chord.first_where(each => each.verdict is :matched) else chord.first())
+    Beat { onset: note.onset, time: note.time }
+  })
 }
 
 fn omissions_of(chord: Chord, unplayed: KeySet) -> List<Omission> {

@@ -31,8 +31,8 @@ pub fn key_of(letter: u8) -> Key { Key(60 + (letters.find(letter) else panic("no
 pub fn letter_of(key: Key) -> Char { Char(letters[key - 60]) }
 
 // Sums reports up, as in "1 | 2 +B5 -A5 ... | <1". A bar's number has "<" before it after a jump
-// back and ">" after a skip. Then come its extra and omitted notes, each with its onset. Dots stand
-// for a part of the bar that wasn't attempted.
+// back and ">" after a skip. Then come its extra notes (+), omissions (-) and hesitations (~), each
+// with its onset. Dots stand for a part of the bar that wasn't attempted.
 pub fn summary(reports: [BarReport]) -> Text { reports.map(report => describe(report)).join(" | ") }
 
 fn describe(report: BarReport) -> Text {
@@ -48,6 +48,7 @@ fn describe(report: BarReport) -> Text {
   }
 
   for note in report.omissions { text.add(" -{letter_of(note.key)}{note.onset}") }
+  for hesitation in report.hesitations { text.add(" ~{hesitation.onset}") }
   if not report.covers_end { text.add(" ...") }
   text
 }

@@ -1,0 +1,51 @@
+// Each beat is an onset and a time in milliseconds, and so is each hesitation.
+fn add(edit pace: Pace, beats: [(Int, Int)]) -> List<(Int, Int)> {
+  found = pace.add_bar(beats.map(((onset, ms)) => Beat { onset, time: 1ms * ms }))
+  found.map(hesitation => (Int(hesitation.onset), hesitation.delay.ms()))
+}
+
+fn in_first_bar(beats: [(Int, Int)]) -> List<(Int, Int)> {
+  var pace = Pace.new()
+  add(edit pace, beats)
+}
+
+test "a hesitation is at least 400 ms" {
+  expect in_first_bar([(0, 0), (1, 500), (2, 1399), (3, 1899)]) == []
+  expect in_first_bar([(0, 0), (1, 500), (2, 1400), (3, 1900)]) == [(2, 400)]
+}
+
+test "a hesitation is at least half of the time that was due" {
+  expect in_first_bar([(0, 0), (1, 2000), (2, 4999), (3, 6999)]) == []
+  expect in_first_bar([(0, 0), (1, 2000), (2, 5000), (3, 7000)]) == [(2, 1000)]
+}
+
+test "a stop at a bar line belongs to the later bar" {
+  var pace = Pace.new()
+  expect add(edit pace, [(0, 0), (1, 500), (2, 1000)]) == []
+  expect add(edit pace, [(3, 3500)]) == [(3, 2000)]
+}
+
+test "a hurried ornament doesn't make a long note look late" {
+  expect in_first_bar([(0, 0), (1, 30), (2, 60), (3, 90), (16, 2000)]) == []
+}
+
+test "a slower tempo is accepted after one bar" {
+  var pace = Pace.new()
+  _ = add(edit pace, [(0, 0), (1, 500), (2, 1000)])
+  _ = add(edit pace, [(3, 1500), (4, 2000)])
+  expect add(edit pace, [(5, 3000), (6, 4000)]) == [(5, 500), (6, 500)]
+  expect add(edit pace, [(7, 5000), (8, 6000)]) == []
+}
+
+test "a steady tempo has no hesitations, in any rhythm" (bars: List<List<u8>>, tempo: u16) {
+  var pace = Pace.new(), onset = 0
+  for lengths in bars {
+    var beats = List<(Int, Int)>()
+    for length in lengths {
+      beats.push((onset, onset * tempo))
+      onset += Int(length) + 1
+    }
+
+    expect add(edit pace, beats) == []
+  }
+}
