@@ -1,0 +1,66 @@
+"""Tests the C caller, whose path is the one argument, and the built library through it."""
+
+import pathlib
+import subprocess
+import sys
+import tempfile
+import unittest
+
+PROGRAM = sys.argv.pop()
+DEMO = pathlib.Path(__file__).parents[2] / "demo"
+
+
+def practice(score, log):
+    with tempfile.TemporaryDirectory() as folder:
+        path = pathlib.Path(folder, "score")
+        path.write_text(score)
+        return subprocess.run([PROGRAM, path], input=log, capture_output=True, text=True, timeout=300)
+
+
+class PracticeTest(unittest.TestCase):
+    def reports(self, score, log):
+        run = practice(score, log)
+        self.assertEqual((run.returncode, run.stderr), (0, ""))
+        return run.stdout.splitlines()
+
+    def test_the_demo(self):
+        lines = self.reports((DEMO / "minuet.score").read_text(), (DEMO / "practice.log").read_text())
+        self.assertEqual(lines, [
+            "bar 1, try 1: 9 right",
+            "bar 2, try 1: 4 right",
+            "bar 3, try 1: 5 right, wrong F5 at 17, missed F#5 at 17",
+            "bar 4, try 1: 2 right, broke off",
+            "bar 3, try 2 (back from bar 4): 6 right",
+            "bar 4, try 2: 4 right",
+            "bar 5, try 1: 6 right, hesitated 1.2 s at 24",
+            "bar 6, try 1: 5 right, missed G3 at 30",
+            "bar 7, try 1: 8 right",
+            "bar 8, try 1: 6 right",
+        ])
+
+    def test_a_long_line_is_pushed_in_parts(self):
+        log = "0 f0 " + "01 " * 60 + "f7 90 3c 50 40 50"
+        self.assertEqual(self.reports("1 0 C4 E4", log), ["bar 1, try 1: 2 right"])
+
+    def test_a_break_ends_the_playing(self):
+        log = "0 90 3c 50\n30000\n31000 3c 50"
+        self.assertEqual(self.reports("1 0 C4", log), ["bar 1, try 1: 1 right", "bar 1, try 2: 1 right"])
+
+    def test_bad_input_is_refused(self):
+        for score, log, why in [
+            ("# empty", "", "score: there are no notes"),
+            ("2 0 C4\n1 1 C4", "", "score: the bars are out of order at onset 1"),
+            ("1 0 H4", "", "score:1: a note begins with a letter from A to G"),
+            ("1 0 B9", "", "score:1: MIDI has no such note"),
+            ("1 -1 C4", "", "score:1: a number is out of range"),
+            ("1", "", "score:1: a number is missing"),
+            ("1 0 C4", "0 zz", "log:1: that's not a number"),
+            ("1 0 C4", "5 fe\n4 fe", "log:2: the time went back"),
+        ]:
+            with self.subTest(why):
+                run = practice(score, log)
+                self.assertEqual((run.returncode, run.stdout), (1, ""))
+                self.assertTrue(run.stderr.endswith(why + "\n"), run.stderr)
+
+
+unittest.main()
