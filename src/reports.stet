@@ -53,6 +53,8 @@ pub fn Reporter.new() -> Reporter { Reporter {} }
 
 // Adds the next firm press. If that begins a new attempt, it returns the one that has ended.
 pub fn Reporter.add(edit self, score: Score, placed: Placed) -> BarReport? {
+  require placed.step.chord < score.chords.size
+
   Placed { press, step } = placed
   var attempt = @open.take() else {
     @begin(score, placed, :start)

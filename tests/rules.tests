@@ -1,0 +1,147 @@
+// Tries the rules in NOTES.md on generated pieces and playing, through the exports alone.
+
+import random
+import ../follower { Follower, Settings, default_settings }
+import ../src/keys { Key }
+import ../src/midi { Press }
+import ../src/reports { BarReport }
+import ../src/score { WrittenNote }
+
+// With so few keys, chords and whole bars are often alike.
+const few_keys: List<Key> = [0, 60, 63, 64, 127]
+
+fn any_piece(edit rng: random.Rng) -> List<WrittenNote> {
+  choices = rng.sample(few_keys, rng.below(few_keys.size) + 1)
+  var notes = List<WrittenNote>(), bar = rng.below(2), onset = rng.below(3)
+  for _ in 0..rng.below(30) + 1 {
+    for key in rng.sample(choices, rng.below(choices.size) + 1) {
+      notes.push(WrittenNote { bar, onset, key })
+    }
+
+    onset += rng.below(4) + 1
+    if rng.chance(0.3) { bar += rng.below(2) + 1 }
+  }
+
+  notes
+}
+
+const gaps: List<Duration> = [0s, 5ms, 70ms, 71ms, 400ms, 2s, 29s]
+
+fn any_gap(edit rng: random.Rng) -> Duration { gaps[rng.below(gaps.size)] }
+
+fn follow(piece: [WrittenNote], presses: [Press]) -> List<BarReport> {
+  var follower = Follower.new(piece, default_settings()), reports = List<BarReport>()
+  for press in presses {
+    reports.append(follower.push([0x90, press.key, 80], press.time))
+  }
+
+  reports + follower.finish()
+}
+
+fn expect_no_wrong_notes(piece: [WrittenNote], reports: [BarReport]) {
+  var bars = piece.map(note => note.bar)
+  bars.dedup()
+  expect reports.map(report => report.bar) == bars
+  for index, report in reports {
+    expect report.arrival == if index == 0 { :start } else { :onward }
+    expect report.covers_start and report.covers_end and report.omissions.is_empty()
+    expect report.notes.all(note => note.verdict is :matched)
+  }
+}
+
+// A piece's chords are drawn in any order, so its notes are played as they're listed.
+test "right notes are never blamed, whatever their timing" (seed: u64) {
+  var rng = random.new(seed), time = 0s, presses = List<Press>()
+  piece = any_piece(edit rng)
+  for note in piece {
+    time += any_gap(edit rng)
+    presses.push(Press { key: note.key, time })
+  }
+
+  expect_no_wrong_notes(piece, follow(piece, presses))
+}
+
+test "a steady performance has no errors of any kind" (seed: u64) {
+  var rng = random.new(seed), time = 0s, presses = List<Press>()
+  piece = any_piece(edit rng)
+  unit = 1ms * (rng.below(1500) + 1)
+  for note in piece {
+    time = max(time, unit * note.onset + 1ms * rng.below(30))
+    presses.push(Press { key: note.key, time })
+  }
+
+  reports = follow(piece, presses)
+  expect_no_wrong_notes(piece, reports)
+  expect reports.all(report => report.hesitations.is_empty())
+}
+
+// Plays runs of the piece from anywhere, with stray notes, dropped notes and breaks.
+fn any_playing(edit rng: random.Rng, piece: [WrittenNote]) -> List<Press> {
+  var presses = List<Press>(), time = 0s, at = 0
+  for _ in 0..rng.below(60) {
+    if rng.chance(0.15) { at = rng.below(piece.size) }
+    time += if rng.chance(0.03) { 30s } else { any_gap(edit rng) }
+    key = if rng.chance(0.2) { Key(rng.below(128)) } else { piece[at].key }
+    presses.push(Press { key, time })
+    at = (at + rng.below(3)) % piece.size
+  }
+
+  presses
+}
+
+test "each press is reported once, and each written note that's passed is too" (seed: u64) {
+  var rng = random.new(seed)
+  piece = any_piece(edit rng)
+  presses = any_playing(edit rng, piece)
+  reports = follow(piece, presses)
+  expect reports.flat_map(report => report.notes.map(note => (note.key, note.time)))
+    == presses.map(press => (press.key, press.time))
+
+  for index, report in reports {
+    expect report.attempt == reports[..index].count(other => other.bar == report.bar) + 1
+    expect_bar_is_accounted_for(piece.filter(note => note.bar == report.bar), report)
+  }
+}
+
+fn expect_bar_is_accounted_for(bar: [WrittenNote], report: BarReport) {
+  onsets = report.notes.map(note => note.onset)
+  expect onsets.is_sorted() and onsets.all(onset => bar.any(note => note.onset == onset))
+
+  first = if report.covers_start { bar[0].onset } else { onsets[0] }
+  last = if report.covers_end { bar[bar.size - 1].onset } else { onsets[onsets.size - 1] }
+  passed = bar.filter(note => first <= note.onset <= last).map(note => (note.onset, note.key))
+  matched =
+    report.notes.filter(note => note.verdict is :matched).map(note => (note.onset, note.key))
+  omitted = report.omissions.map(note => (note.onset, note.key))
+  expect (matched + omitted).sorted() == passed.sorted()
+
+  // No note is called both wrong and missing.
+  expect report.notes.all(note => not omitted.has((note.onset, note.key)))
+}
+
+test "splitting the bytes and pushing silence change no report" (seed: u64) {
+  var rng = random.new(seed)
+  piece = any_piece(edit rng)
+  presses = any_playing(edit rng, piece)
+
+  var follower = Follower.new(piece, default_settings()), reports = List<BarReport>(), time = 0s
+  for press in presses {
+    reports.append(follower.push([], time + (press.time - time) / 2))
+    time = press.time
+    bytes: List<u8> = [0x90, press.key, 0xfe, 80, press.key, 0]
+    for part in bytes.chunks(rng.below(6) + 1) { reports.append(follower.push(part, time)) }
+  }
+
+  expect reports + follower.push([], time + 30s) == follow(piece, presses)
+}
+
+test "any bytes at any times are taken" (seed: u64, pushes: List<(List<u8>, Duration)>) {
+  var rng = random.new(seed)
+  piece = any_piece(edit rng).map(note => WrittenNote { ..note, onset: note.onset << 48 })
+  var follower = Follower.new(piece, Settings { break_after: Duration.from_seconds(1 << 60) })
+  for (bytes, time) in pushes.sorted_by(push => push.1) {
+    expect follower.push([u8(0x90)] + bytes, time) succeeds
+  }
+
+  expect follower.finish().all(report => not report.notes.is_empty())
+}
