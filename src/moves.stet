@@ -113,7 +113,7 @@ fn press(place: Place, key: Key, cost: Cost) -> Move {
 // The cost of moving on early. `count` leaves out the notes that wrong ones stood in for, since
 // those have been paid for. Notes tend to be dropped in groups, so the first is the dearest.
 fn omission_cost(count: Size) -> Size {
-  if count == 0 { 1 } else { 5 + 2 * count }
+  if count == 0 { 1 } else { 5 + count }
 }
 
 // Pupils mostly stop, and then go back to the start of a nearby bar or of the piece.
