@@ -1,6 +1,7 @@
 """Tests the C caller, whose path is the one argument, and the built library through it."""
 
 import pathlib
+import random
 import subprocess
 import sys
 import tempfile
@@ -45,6 +46,26 @@ class PracticeTest(unittest.TestCase):
     def test_a_break_ends_the_playing(self):
         log = "0 90 3c 50\n30000\n31000 3c 50"
         self.assertEqual(self.reports("1 0 C4", log), ["bar 1, try 1: 1 right", "bar 1, try 2: 1 right"])
+
+    def expect_flawless(self, chords):
+        """Plays chords of white keys, each a number from 0 to 27, at eight to a bar."""
+        def name(key):
+            return "CDEFGAB"[key % 7] + str(2 + key // 7)
+
+        def press(key):
+            return f"{36 + 12 * (key // 7) + [0, 2, 4, 5, 7, 9, 11][key % 7]:x} 50"
+
+        score = "".join(f"{i // 8} {i} {' '.join(map(name, chord))}\n" for i, chord in enumerate(chords))
+        log = "".join(f"{200 * i} 90 {' '.join(map(press, chord))}\n" for i, chord in enumerate(chords))
+        sizes = [sum(map(len, chords[i:i + 8])) for i in range(0, len(chords), 8)]
+        self.assertEqual(self.reports(score, log), [f"bar {i}, try 1: {n} right" for i, n in enumerate(sizes)])
+
+    def test_a_piece_as_long_as_a_whole_sonata(self):
+        rng = random.Random(1)
+        self.expect_flawless([rng.sample(range(28), rng.randint(1, 4)) for _ in range(8 * 1000)])
+
+    def test_a_long_piece_whose_chords_are_all_alike(self):
+        self.expect_flawless([[0, 2, 4]] * 8 * 200)
 
     def test_bad_input_is_refused(self):
         for score, log, why in [
