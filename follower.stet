@@ -2,9 +2,9 @@
 
 import ./src/midi { Press, Reader }
 import ./src/moves { Spacing, spacing_of }
-import ./src/reports { BarReport, Reporter }
+import ./src/reports { BarReport, Reporter, presses_in_all }
 import ./src/score { BadScore, Score, WrittenNote }
-import ./src/tracker { Placed, Tracker }
+import ./src/tracker { Placed, Tracker, presses_of }
 
 pub data Settings {
   // Bit n says whether to listen to MIDI channel n + 1. Leave out a channel on which the piano
@@ -32,8 +32,13 @@ pub type Follower {
   latest_press: Duration? = none,
 }
 
+// The presses that have been heard but aren't in a report yet, oldest first.
+spec fn Follower.unreported(self) -> [Press] { @reporter.held() + @tracker.pending }
+
 // Begins to follow a piece. Its notes may be in any order, and are copied.
 export fn Follower.new(notes: [WrittenNote], settings: Settings) -> Follower fails BadScore {
+  claim if succeeds { result.unreported() == [] }
+
   Settings { channels, break_after } = settings
   Follower { score: Score.new(notes), break_after, reader: Reader.new(channels) }
 }
@@ -43,18 +48,36 @@ export fn Follower.new(notes: [WrittenNote], settings: Settings) -> Follower fai
 // piano is silent, push no bytes now and then, so that a break is noticed.
 export fn Follower.push(edit self, bytes: [u8], time: Duration) -> List<BarReport>
     fails TimeWentBack {
+  // Presses leave in the order they came, and each leaves once. So none is lost, and none that has
+  // been reported is ever judged again.
+  claim if succeeds {
+    presses_in_all(result) + @unreported()
+      == (old self).unreported() + (old @reader).would_read(bytes, time)
+  }
+
+  claim fails == (old @latest_push is some(latest) and time < latest)
+  claim if fails { identical(self, old self) }
+
   if @latest_push is some(latest) and time < latest { fail TimeWentBack { latest } }
   @latest_push = time
 
   is_break = @latest_press is some(latest) and time - latest >= @break_after
   var reports = if is_break { @finish() } else { List<BarReport>() }
-  for press in @reader.read(bytes, time) { reports.append(@hear(press)) }
+  presses = @reader.read(bytes, time)
+  for index, press in presses {
+    invariant presses_in_all(reports) + @unreported() == (old self).unreported() + presses[..index]
+
+    reports.append(@hear(press))
+  }
+
   reports
 }
 
 // Ends the playing, and returns every report that's left. Any later playing is a fresh start, whose
 // attempts are numbered on from these.
 export fn Follower.finish(edit self) -> List<BarReport> {
+  claim presses_in_all(result) == (old self).unreported() and @unreported() == []
+
   var reports = @judge(replace(edit @tracker, Tracker.new()).settle())
   if @reporter.stop(@score) is some(report) { reports.push(report) }
   @latest_press = none
@@ -66,6 +89,8 @@ export fn Follower.finish(edit self) -> List<BarReport> {
 export fn Follower.likely_bar(self) -> Int? { @score.chords[try @tracker.likely_chord()].bar }
 
 fn Follower.hear(edit self, press: Press) -> List<BarReport> {
+  claim presses_in_all(result) + @unreported() == (old self).unreported() + [press]
+
   spacing: Spacing = match @latest_press {
     some(latest) => spacing_of(press.time - latest)
     none => :after_pause
@@ -76,8 +101,13 @@ fn Follower.hear(edit self, press: Press) -> List<BarReport> {
 }
 
 fn Follower.judge(edit self, firm: [Placed]) -> List<BarReport> {
+  claim presses_in_all(result) + @reporter.held() == (old @reporter).held() + presses_of(firm)
+
   var reports = List<BarReport>()
-  for placed in firm {
+  for index, placed in firm {
+    invariant presses_in_all(reports) + @reporter.held()
+      == (old @reporter).held() + presses_of(firm[..index])
+
     if @reporter.add(@score, placed) is some(report) { reports.push(report) }
   }
 

@@ -25,6 +25,12 @@ pub fn Reader.read(edit self, bytes: [u8], time: Duration) -> List<Press> {
   presses
 }
 
+// Returns what `read` would, for claims to refer to.
+pub fn Reader.would_read(self, bytes: [u8], time: Duration) -> List<Press> {
+  var reader = copy self
+  reader.read(bytes, time)
+}
+
 fn Reader.read_byte(edit self, byte: u8) -> Key? {
   // A real-time byte, such as a clock tick, may come in the middle of any message.
   if byte >= 0xf8 { return none }

@@ -40,6 +40,18 @@ pub data BarReport {
   hesitations: List<Hesitation> = [],
 }
 
+pub spec fn presses_in(report: BarReport) -> [Press] {
+  report.notes.map(note => Press { key: note.key, time: note.time })
+}
+
+pub spec fn presses_in_all(reports: [BarReport]) -> [Press] {
+  reports.flat_map(report => presses_in(report))
+}
+
+pub spec fn presses_in_any(ended: BarReport?) -> [Press] {
+  if ended is some(report) { presses_in(report) } else { [] }
+}
+
 // An attempt that's under way, and the keys of its latest chord that are still to be played.
 type Attempt { report: BarReport, chord: Size, due: KeySet }
 
@@ -51,9 +63,15 @@ pub type Reporter {
 
 pub fn Reporter.new() -> Reporter { Reporter {} }
 
+// The presses of the attempt that's under way.
+pub spec fn Reporter.held(self) -> [Press] {
+  if @open is some(attempt) { presses_in(attempt.report) } else { [] }
+}
+
 // Adds the next firm press. If that begins a new attempt, it returns the one that has ended.
 pub fn Reporter.add(edit self, score: Score, placed: Placed) -> BarReport? {
   require placed.step.chord < score.chords.size
+  claim presses_in_any(result) + @held() == (old self).held() + [placed.press]
 
   Placed { press, step } = placed
   var attempt = @open.take() else {
@@ -75,6 +93,8 @@ pub fn Reporter.add(edit self, score: Score, placed: Placed) -> BarReport? {
 
 // Ends the attempt that's under way, if there is one.
 pub fn Reporter.stop(edit self, score: Score) -> BarReport? {
+  claim presses_in_any(result) == (old self).held() and @held() == []
+
   attempt = try @open.take()
   attempt.close(score, edit @pace)
 }
@@ -92,6 +112,8 @@ fn arrival_from(score: Score, chord: Size, step: Step) -> Arrival? {
 }
 
 fn Reporter.begin(edit self, score: Score, placed: Placed, arrival: Arrival) {
+  claim @held() == [placed.press]
+
   index = placed.step.chord
   Chord { bar, bar_index, .. } = score.chords[index]
   should_play_start = arrival is :onward or (arrival is :start and bar_index == 0)
@@ -106,6 +128,8 @@ fn Reporter.begin(edit self, score: Score, placed: Placed, arrival: Arrival) {
 }
 
 fn Attempt.play(edit self, score: Score, chord: Size, press: Press) {
+  claim presses_in(@report) == presses_in(old @report) + [press]
+
   @move_to(score, chord)
   Press { key, time } = press
   verdict: Verdict = if @due.has(key) { :matched } else { :extra }
@@ -122,6 +146,8 @@ fn Attempt.move_to(edit self, score: Score, chord: Int) {
 }
 
 fn Attempt.close(take self, score: Score, edit pace: Pace) -> BarReport {
+  claim result.notes == old @report.notes
+
   var report = take @report
   report.omissions.append(omissions_of(score.chords[@chord], @due))
   report.covers_end = score.ends_bar(@chord)

@@ -23,7 +23,13 @@ const max_rivals = 200
 // So the leader decides any press that's this many presses old.
 const max_pending = 128
 
-pub type Tracker { pending: List<Press> = [], leader: Guess = Guess {}, rivals: List<Guess> = [] }
+pub spec fn presses_of(firm: [Placed]) -> [Press] { firm.map(each => each.press) }
+
+pub type Tracker {
+  pub readonly pending: List<Press> = [],
+  leader: Guess = Guess {},
+  rivals: List<Guess> = [],
+}
 
 pub fn Tracker.new() -> Tracker { Tracker {} }
 
@@ -32,6 +38,8 @@ pub fn Tracker.likely_chord(self) -> Size? { Size.of(@leader.place.next - 1) }
 
 // Takes in a press, and returns those that are now firm, oldest first.
 pub fn Tracker.hear(edit self, score: Score, press: Press, spacing: Spacing) -> List<Placed> {
+  claim presses_of(result) + @pending == old @pending + [press]
+
   candidates = @candidates(score, press, spacing)
   best = candidates.min_by(each => rank(each.cost)) else panic("some move explains any press")
   rivals = runners_up(candidates, best).map(each => @extended(each))
@@ -42,6 +50,8 @@ pub fn Tracker.hear(edit self, score: Score, press: Press, spacing: Spacing) -> 
 
 // Decides every press that's still in doubt, given that the playing has ended.
 pub fn Tracker.settle(take self) -> List<Placed> {
+  claim presses_of(result) == old @pending
+
   placed(@pending, @guess(@likeliest_to_stop()).trail)
 }
 
@@ -115,6 +125,8 @@ fn Tracker.agreed_count(self) -> Size {
 
 // Makes the oldest presses firm, as the leader has them, and drops the rivals that disagree.
 fn Tracker.release(edit self, count: Size) -> List<Placed> {
+  claim presses_of(result) + @pending == old @pending
+
   firm = placed(@pending[..count], @leader.trail[..count])
   agreeing = @rivals.filter(rival => rival.trail[..count] == @leader.trail[..count])
   self = Tracker {
