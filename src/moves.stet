@@ -1,5 +1,6 @@
 // The ways in which one key press can be explained, and how unlikely each of them is.
 
+import ./correct { Progress, after_key }
 import ./keys { Key, KeySet, no_keys }
 import ./score { Chord, Score }
 
@@ -31,6 +32,15 @@ pub data Move {
   straddles: Bool = false,
 }
 
+pub spec fn Place.progress(self) -> Progress { Progress { next: @next, due: @due } }
+
+// Whether this is the move that a correct performance makes.
+pub spec fn Move.is_right(self, score: Score, from: Place, key: Key) -> Bool {
+  after_key(score, from.progress(), key) == @to.progress()
+    and @to.stand_ins == 0
+    and not @is_jump_back
+}
+
 // The other costs are sized against this one. They were tuned on simulated pupils.
 const extra_cost = 10
 
@@ -42,6 +52,8 @@ pub const margin = 36
 // Returns what a guess costs once it has made this move. Timing only counts against a guess that
 // has already slipped, so a rolled chord or a fast run can't spoil a correct performance.
 pub fn Cost.after(self, move: Move) -> Cost {
+  claim (result.slips == 0) == (@slips == 0 and move.cost.slips == 0)
+
   slips = @slips + move.cost.slips
   timing = if move.straddles and slips > 0 { straddle_cost } else { 0 }
   Cost { slips: slips + timing, tie_break: @tie_break + move.cost.tie_break }
@@ -49,11 +61,28 @@ pub fn Cost.after(self, move: Move) -> Cost {
 
 // Returns the explanations in which the pupil stays on their chord or carries on from it.
 pub fn onward(score: Score, from: Place, key: Key, spacing: Spacing) -> List<Move> {
+  // A right key can always be explained with no slip, and in only one way.
+  claim every move in result {
+    if move.cost.slips == 0 and from.stand_ins == 0 { move.is_right(score, from, key) }
+  }
+
+  claim if after_key(score, from.progress(), key) is not none
+      and (from.next > 0 or from.due.is_empty()) {
+    any move in result { move.cost.slips == 0 }
+  }
+
   var moves = List<Move>()
   if from.next > 0 { moves.push(stay(from, key, spacing)) }
 
   var omitted = unplayed(from)
   for index in from.next..score.chords.size {
+    invariant if from.next > 0 and from.due.has(key) { moves.size > 0 and moves[0].cost.slips == 0 }
+    invariant if index > from.next
+        and from.due.is_empty()
+        and score.chords[from.next].keys.has(key) {
+      any move in moves { move.cost.slips == 0 }
+    }
+
     chord = score.chords[index]
     is_complete = index == from.next and from.due.is_empty()
     slips = if is_complete { 0 } else { omission_cost(omitted) }
@@ -72,6 +101,8 @@ pub fn onward(score: Score, from: Place, key: Key, spacing: Spacing) -> List<Mov
 
 // Returns the explanations in which the pupil starts again somewhere else.
 pub fn jumps(score: Score, from: Place, key: Key, spacing: Spacing) -> List<Move> {
+  claim every move in result { move.cost.slips > 0 }
+
   var moves = List<Move>()
   for index, chord in score.chords {
     if chord.starts_bar or chord.keys.has(key) {

@@ -1,6 +1,7 @@
 // Keeps several guesses about the pupil's place, and gives up each press once its chord is firm.
 // This is a beam search: every press extends every guess, and only the cheapest survive.
 
+import ./correct { Progress, after_key, beginning }
 import ./midi { Press }
 import ./moves { Cost, Move, Place, Spacing, margin }
 import ./score { Score }
@@ -30,8 +31,33 @@ pub type Tracker {
   leader: Guess = Guess {},
   rivals: List<Guess> = [],
 }
+  claim @leader.trail.size == @pending.size
+  claim every rival in @rivals { rival.trail.size == @pending.size }
 
-pub fn Tracker.new() -> Tracker { Tracker {} }
+// The pending presses, each with the place that the leader gives it.
+pub spec fn Tracker.guessed(self) -> [Placed] {
+  range_list(0, min(@pending.size, @leader.trail.size))
+    .map(index => Placed { press: @pending[index], step: @leader.trail[index] })
+}
+
+// Whether the leader, and no other guess, explains everything so far without a slip.
+pub spec fn Tracker.is_flawless(self) -> Bool {
+  @leader.cost.slips == 0
+    and @leader.place.stand_ins == 0
+    and (@leader.place.next > 0 or @leader.place.due.is_empty())
+    and every rival in @rivals { rival.cost.slips > 0 }
+}
+
+pub spec fn Tracker.progress(self) -> Progress { @leader.place.progress() }
+
+// Whether a step is the one that a correct performance takes, when it gets as far as `to`.
+pub spec fn Step.reaches(self, to: Progress) -> Bool { @chord == to.next - 1 and not @is_jump_back }
+
+pub fn Tracker.new() -> Tracker {
+  claim result.is_flawless() and result.progress() == beginning() and result.pending.is_empty()
+
+  Tracker {}
+}
 
 // Returns the chord that the pupil is most likely on, or none before the first press.
 pub fn Tracker.likely_chord(self) -> Size? { Size.of(@leader.place.next - 1) }
@@ -39,6 +65,16 @@ pub fn Tracker.likely_chord(self) -> Size? { Size.of(@leader.place.next - 1) }
 // Takes in a press, and returns those that are now firm, oldest first.
 pub fn Tracker.hear(edit self, score: Score, press: Press, spacing: Spacing) -> List<Placed> {
   claim presses_of(result) + @pending == old @pending + [press]
+
+  // While the playing is correct, no rival takes the lead, and the leader's account only grows.
+  claim if (old self).is_flawless()
+      and after_key(score, (old self).progress(), press.key) is some(to) {
+    all = result + @guessed()
+    @is_flawless()
+      and @progress() == to
+      and all == (old self).guessed() + [Placed { press, step: all[all.size - 1].step }]
+      and all[all.size - 1].step.reaches(to)
+  }
 
   candidates = @candidates(score, press, spacing)
   best = candidates.min_by(each => rank(each.cost)) else panic("some move explains any press")
@@ -51,6 +87,7 @@ pub fn Tracker.hear(edit self, score: Score, press: Press, spacing: Spacing) -> 
 // Decides every press that's still in doubt, given that the playing has ended.
 pub fn Tracker.settle(take self) -> List<Placed> {
   claim presses_of(result) == old @pending
+  claim if old (@is_flawless() and @progress().due.is_empty()) { result == (old self).guessed() }
 
   placed(@pending, @guess(@likeliest_to_stop()).trail)
 }
@@ -70,6 +107,18 @@ fn Tracker.guess(self, rival: Size?) -> read Guess {
 }
 
 fn Tracker.candidates(self, score: Score, press: Press, spacing: Spacing) -> List<Candidate> {
+  claim if @is_flawless() {
+    every each in result {
+      if each.cost.slips == 0 {
+        each.parent is none and each.move.is_right(score, @leader.place, press.key)
+      }
+    }
+  }
+
+  claim if @is_flawless() and after_key(score, @progress(), press.key) is not none {
+    any each in result { each.cost.slips == 0 }
+  }
+
   var all = moves.onward(score, @leader.place, press.key, spacing)
     .map(move => candidate(none, @leader, move))
   for index, rival in @rivals {
@@ -96,6 +145,8 @@ fn rank(cost: Cost) -> (Size, Size) { (cost.slips, cost.tie_break) }
 
 // Returns the cheapest way to each other place that's still within reach of the best.
 fn runners_up(candidates: [Candidate], best: Candidate) -> List<Candidate> {
+  claim every each in result { candidates.has(each) and each.move.to != best.move.to }
+
   close = candidates.filter(each => each.cost.slips - best.cost.slips <= margin)
   var kept = List<Candidate>(), places = Set<Place>()
   for each in close.sorted_by(other => rank(other.cost)) {
@@ -126,6 +177,8 @@ fn Tracker.agreed_count(self) -> Size {
 // Makes the oldest presses firm, as the leader has them, and drops the rivals that disagree.
 fn Tracker.release(edit self, count: Size) -> List<Placed> {
   claim presses_of(result) + @pending == old @pending
+  claim result + @guessed() == (old self).guessed() and @progress() == (old self).progress()
+  claim if (old self).is_flawless() { @is_flawless() }
 
   firm = placed(@pending[..count], @leader.trail[..count])
   agreeing = @rivals.filter(rival => rival.trail[..count] == @leader.trail[..count])

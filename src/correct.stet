@@ -1,0 +1,22 @@
+// What it means to play correctly. Only claims use this, and it says nothing of costs or timing.
+
+import ./keys { Key, KeySet, no_keys }
+import ./score { Score }
+
+// How far a correct performance has got. It has begun the chords before `next`, and the last of
+// those still lacks the keys in `due`.
+pub spec data Progress { next: Int, due: KeySet }
+
+pub spec fn beginning() -> Progress { Progress { next: 0, due: no_keys } }
+
+// A right key is any that the chord still lacks, or once that's complete, any in the next chord.
+// Returns none for a wrong one.
+pub spec fn after_key(score: Score, from: Progress, key: Key) -> Progress? {
+  if from.due.has(key) {
+    return Progress { next: from.next, due: from.due.minus(key) }
+  }
+
+  chord = try score.chords.get(from.next)
+  if not from.due.is_empty() or not chord.keys.has(key) { return none }
+  Progress { next: from.next + 1, due: chord.keys.minus(key) }
+}
