@@ -1,10 +1,11 @@
 // Follows a pupil through a known piece, and reports each attempt at each bar.
 
+import ./src/correct { Progress, after_key, after_presses, beginning }
 import ./src/midi { Press, Reader }
 import ./src/moves { Spacing, spacing_of }
 import ./src/reports { BarReport, Reporter, presses_in_all }
 import ./src/score { BadScore, Score, WrittenNote }
-import ./src/tracker { Placed, Tracker, presses_of }
+import ./src/tracker { Placed, Tracker, after_placed, placed_in_two_parts, presses_of }
 
 pub data Settings {
   // Bit n says whether to listen to MIDI channel n + 1. Leave out a channel on which the piano
@@ -35,9 +36,24 @@ pub type Follower {
 // The presses that have been heard but aren't in a report yet, oldest first.
 spec fn Follower.unreported(self) -> [Press] { @reporter.held() + @tracker.pending }
 
+// Whether the playing has been correct from the beginning as far as `progress`, and is being
+// followed as such.
+spec fn Follower.is_correct_to(self, progress: Progress) -> Bool {
+  @tracker.is_flawless()
+    and @tracker.progress() == progress
+    and @reporter.has_no_slips()
+    and after_placed(@score, @reporter.progress(), @tracker.guessed()) == progress
+}
+
+spec fn are_flawless(reports: [BarReport]) -> Bool {
+  every report in reports { report.is_flawless() }
+}
+
 // Begins to follow a piece. Its notes may be in any order, and are copied.
 export fn Follower.new(notes: [WrittenNote], settings: Settings) -> Follower fails BadScore {
-  claim if succeeds { result.unreported() == [] }
+  claim if succeeds {
+    result.unreported() == [] and result.is_correct_to(beginning())
+  }
 
   Settings { channels, break_after } = settings
   Follower { score: Score.new(notes), break_after, reader: Reader.new(channels) }
@@ -55,17 +71,28 @@ export fn Follower.push(edit self, bytes: [u8], time: Duration) -> List<BarRepor
       == (old self).unreported() + (old @reader).would_read(bytes, time)
   }
 
+  // Right notes are never blamed, whatever their timing, so long as there's no break.
+  spec from = old @tracker.progress()
+  spec goes_on_correctly = old (@is_correct_to(from) and not @is_break(time))
+  claim if succeeds
+      and goes_on_correctly
+      and after_presses(@score, from, (old @reader).would_read(bytes, time)) is some(to) {
+    @is_correct_to(to) and are_flawless(result)
+  }
+
   claim fails == (old @latest_push is some(latest) and time < latest)
   claim if fails { identical(self, old self) }
 
   if @latest_push is some(latest) and time < latest { fail TimeWentBack { latest } }
   @latest_push = time
 
-  is_break = @latest_press is some(latest) and time - latest >= @break_after
-  var reports = if is_break { @finish() } else { List<BarReport>() }
+  var reports = if @is_break(time) { @finish() } else { List<BarReport>() }
   presses = @reader.read(bytes, time)
   for index, press in presses {
     invariant presses_in_all(reports) + @unreported() == (old self).unreported() + presses[..index]
+    invariant if goes_on_correctly and after_presses(@score, from, presses[..index]) is some(to) {
+      @is_correct_to(to) and are_flawless(reports)
+    }
 
     reports.append(@hear(press))
   }
@@ -77,6 +104,10 @@ export fn Follower.push(edit self, bytes: [u8], time: Duration) -> List<BarRepor
 // attempts are numbered on from these.
 export fn Follower.finish(edit self) -> List<BarReport> {
   claim presses_in_all(result) == (old self).unreported() and @unreported() == []
+  claim @is_correct_to(beginning())
+  claim if old (@is_correct_to(@tracker.progress()) and @tracker.progress().is_at_end(@score)) {
+    are_flawless(result)
+  }
 
   var reports = @judge(replace(edit @tracker, Tracker.new()).settle())
   if @reporter.stop(@score) is some(report) { reports.push(report) }
@@ -88,8 +119,16 @@ export fn Follower.finish(edit self) -> List<BarReport> {
 // report, this is only a guess, and later notes may show that it was wrong.
 export fn Follower.likely_bar(self) -> Int? { @score.chords[try @tracker.likely_chord()].bar }
 
+fn Follower.is_break(self, time: Duration) -> Bool {
+  @latest_press is some(latest) and time - latest >= @break_after
+}
+
 fn Follower.hear(edit self, press: Press) -> List<BarReport> {
   claim presses_in_all(result) + @unreported() == (old self).unreported() + [press]
+  spec from = old @tracker.progress()
+  claim if (old self).is_correct_to(from) and after_key(@score, from, press.key) is some(to) {
+    @is_correct_to(to) and are_flawless(result)
+  }
 
   spacing: Spacing = match @latest_press {
     some(latest) => spacing_of(press.time - latest)
@@ -97,16 +136,26 @@ fn Follower.hear(edit self, press: Press) -> List<BarReport> {
   }
 
   @latest_press = press.time
-  @judge(@tracker.hear(@score, press, spacing))
+  firm = @tracker.hear(@score, press, spacing)
+  proof placed_in_two_parts(@score, @reporter.progress(), firm, @tracker.guessed())
+  @judge(firm)
 }
 
 fn Follower.judge(edit self, firm: [Placed]) -> List<BarReport> {
   claim presses_in_all(result) + @reporter.held() == (old @reporter).held() + presses_of(firm)
+  spec from = (old @reporter).progress()
+  claim if (old @reporter).has_no_slips() and after_placed(@score, from, firm) is some(to) {
+    @reporter.has_no_slips() and @reporter.progress() == to and are_flawless(result)
+  }
 
   var reports = List<BarReport>()
   for index, placed in firm {
     invariant presses_in_all(reports) + @reporter.held()
       == (old @reporter).held() + presses_of(firm[..index])
+    invariant if (old @reporter).has_no_slips()
+        and after_placed(@score, from, firm[..index]) is some(to) {
+      @reporter.has_no_slips() and @reporter.progress() == to and are_flawless(reports)
+    }
 
     if @reporter.add(@score, placed) is some(report) { reports.push(report) }
   }

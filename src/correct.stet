@@ -1,6 +1,7 @@
 // What it means to play correctly. Only claims use this, and it says nothing of costs or timing.
 
 import ./keys { Key, KeySet, no_keys }
+import ./midi { Press }
 import ./score { Score }
 
 // How far a correct performance has got. It has begun the chords before `next`, and the last of
@@ -19,4 +20,14 @@ pub spec fn after_key(score: Score, from: Progress, key: Key) -> Progress? {
   chord = try score.chords.get(from.next)
   if not from.due.is_empty() or not chord.keys.has(key) { return none }
   Progress { next: from.next + 1, due: chord.keys.minus(key) }
+}
+
+pub spec fn Progress.is_at_end(self, score: Score) -> Bool {
+  @next == score.chords.size and @due.is_empty()
+}
+
+// Returns how far these presses get, or none if any of them is wrong.
+pub spec fn after_presses(score: Score, from: Progress, presses: [Press]) -> Progress? {
+  last = presses.last() else return from
+  after_key(score, try after_presses(score, from, presses[..presses.size - 1]), last.key)
 }

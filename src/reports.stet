@@ -1,6 +1,7 @@
 // Judges firm presses against the score, and writes a report for each attempt at a bar. The tracker
 // only says which chord a press belongs to. Whether it's right is decided here.
 
+import ./correct { Progress, after_key, beginning }
 import ./keys { Key, KeySet }
 import ./midi { Press }
 import ./pace { Beat, Hesitation, Pace }
@@ -52,6 +53,16 @@ pub spec fn presses_in_any(ended: BarReport?) -> [Press] {
   if ended is some(report) { presses_in(report) } else { [] }
 }
 
+// Whether the attempt has come to its bar in order, with no extra or omitted note so far.
+pub spec fn BarReport.has_no_slips(self) -> Bool {
+  @arrival is :start | :onward
+    and @covers_start
+    and @omissions.is_empty()
+    and every note in @notes { note.verdict is :matched }
+}
+
+pub spec fn BarReport.is_flawless(self) -> Bool { @has_no_slips() and @covers_end }
+
 // An attempt that's under way, and the keys of its latest chord that are still to be played.
 type Attempt { report: BarReport, chord: Size, due: KeySet }
 
@@ -68,10 +79,26 @@ pub spec fn Reporter.held(self) -> [Press] {
   if @open is some(attempt) { presses_in(attempt.report) } else { [] }
 }
 
+pub spec fn Reporter.has_no_slips(self) -> Bool {
+  if @open is some(attempt) { attempt.report.has_no_slips() } else { true }
+}
+
+pub spec fn Reporter.progress(self) -> Progress {
+  attempt = @open else return beginning()
+  Progress { next: attempt.chord + 1, due: attempt.due }
+}
+
 // Adds the next firm press. If that begins a new attempt, it returns the one that has ended.
 pub fn Reporter.add(edit self, score: Score, placed: Placed) -> BarReport? {
   require placed.step.chord < score.chords.size
   claim presses_in_any(result) + @held() == (old self).held() + [placed.press]
+
+  // A right note that the tracker has put in the right place is never blamed.
+  claim if (old self).has_no_slips()
+      and after_key(score, (old self).progress(), placed.press.key) is some(to)
+      and placed.step.reaches(to) {
+    @has_no_slips() and @progress() == to and if result is some(report) { report.is_flawless() }
+  }
 
   Placed { press, step } = placed
   var attempt = @open.take() else {
@@ -94,6 +121,10 @@ pub fn Reporter.add(edit self, score: Score, placed: Placed) -> BarReport? {
 // Ends the attempt that's under way, if there is one.
 pub fn Reporter.stop(edit self, score: Score) -> BarReport? {
   claim presses_in_any(result) == (old self).held() and @held() == []
+  claim @has_no_slips() and @progress() == beginning()
+  claim if old (@has_no_slips() and @progress().is_at_end(score)) and result is some(report) {
+    report.is_flawless()
+  }
 
   attempt = try @open.take()
   attempt.close(score, edit @pace)
@@ -138,6 +169,12 @@ fn Attempt.play(edit self, score: Score, chord: Size, press: Press) {
 }
 
 fn Attempt.move_to(edit self, score: Score, chord: Int) {
+  claim @report == BarReport { ..old @report, omissions: @report.omissions }
+  claim if chord <= old @chord { self == old self }
+  claim if chord == old @chord + 1 and (old @due).is_empty() {
+    @report == old @report and @chord == chord and @due == score.chords[chord].keys
+  }
+
   while @chord < chord {
     @report.omissions.append(omissions_of(score.chords[@chord], @due))
     @chord += 1
@@ -147,6 +184,8 @@ fn Attempt.move_to(edit self, score: Score, chord: Int) {
 
 fn Attempt.close(take self, score: Score, edit pace: Pace) -> BarReport {
   claim result.notes == old @report.notes
+  claim if old (@report.has_no_slips() and @due.is_empty()) { result.has_no_slips() }
+  claim result.covers_end == score.ends_bar(old @chord)
 
   var report = take @report
   report.omissions.append(omissions_of(score.chords[@chord], @due))

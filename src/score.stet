@@ -26,12 +26,34 @@ pub data Chord {
 }
 
 pub type Score { pub readonly chords: List<Chord> }
-  claim @chords.size > 0
+  claim @chords.size > 0 and are_in_order(@chords)
+
+spec fn are_in_order(chords: [Chord]) -> Bool {
+  every index, chord in chords {
+    if index == 0 {
+      chord.starts_bar and chord.bar_index == 0
+    } else {
+      follows(chords[index - 1], chord)
+    }
+  }
+}
+
+spec fn follows(before: Chord, chord: Chord) -> Bool {
+  before.onset < chord.onset
+    and chord.starts_bar == (chord.bar != before.bar)
+    and chord.bar_index == before.bar_index + if chord.starts_bar { 1 } else { 0 }
+}
 
 // The notes may be in any order. A key that two voices share at one onset is one note.
 pub fn Score.new(notes: [WrittenNote]) -> Score fails BadScore {
   var chords = List<Chord>()
-  for note in notes.sorted_by(each => each.onset) { add_note(edit chords, note) }
+  sorted = notes.sorted_by(each => each.onset)
+  for index, note in sorted {
+    invariant are_in_order(chords)
+    invariant if chords.last() is some(last) { index > 0 and last.onset == sorted[index - 1].onset }
+
+    add_note(edit chords, note)
+  }
 
   if chords.is_empty() { fail :no_notes }
   Score { chords }
@@ -39,6 +61,8 @@ pub fn Score.new(notes: [WrittenNote]) -> Score fails BadScore {
 
 // Returns the first chord of the bar that this one is in.
 pub fn Score.bar_start(self, index: Size) -> Size {
+  claim if index < @chords.size and @chords[index].starts_bar { result == index }
+
   var first = index
   while first > 0 and not @chords[first].starts_bar { first -= 1 }
   first
@@ -49,6 +73,10 @@ pub fn Score.ends_bar(self, index: Size) -> Bool {
 }
 
 fn add_note(edit chords: List<Chord>, note: WrittenNote) fails BadScore {
+  proved require are_in_order(chords)
+    and if chords.last() is some(last) { last.onset <= note.onset }
+  claim if succeeds { are_in_order(chords) and chords.last()?.onset == note.onset }
+
   WrittenNote { bar, onset, key } = note
   keys = no_keys.plus(key)
   edit last = chords.last() else {

@@ -53,6 +53,24 @@ pub spec fn Tracker.progress(self) -> Progress { @leader.place.progress() }
 // Whether a step is the one that a correct performance takes, when it gets as far as `to`.
 pub spec fn Step.reaches(self, to: Progress) -> Bool { @chord == to.next - 1 and not @is_jump_back }
 
+// Returns how far these get, or none unless each is a right key in its right place.
+pub spec fn after_placed(score: Score, from: Progress, all: [Placed]) -> Progress? {
+  last = all.last() else return from
+  to = try after_key(score, try after_placed(score, from, all[..all.size - 1]), last.press.key)
+  if last.step.reaches(to) { to } else { none }
+}
+
+pub proof fn placed_in_two_parts(score: Score, from: Progress, first: [Placed], rest: [Placed]) {
+  claim after_placed(score, from, first + rest) == match after_placed(score, from, first) {
+    some(middle) => after_placed(score, middle, rest)
+    none => none
+  }
+
+  if rest.size > 0 {
+    placed_in_two_parts(score, from, first, rest[..rest.size - 1])
+  }
+}
+
 pub fn Tracker.new() -> Tracker {
   claim result.is_flawless() and result.progress() == beginning() and result.pending.is_empty()
 
