@@ -32,6 +32,8 @@ pub type Follower {
   // This is none at first, and after a break.
   latest_press: Duration? = none,
 }
+  claim @reporter.fits(@score)
+  claim every method { @score == old @score }
 
 // The presses that have been heard but aren't in a report yet, oldest first.
 spec fn Follower.unreported(self) -> [Press] { @reporter.held() + @tracker.pending }
@@ -43,6 +45,10 @@ spec fn Follower.is_correct_to(self, progress: Progress) -> Bool {
     and @tracker.progress() == progress
     and @reporter.has_no_slips()
     and after_placed(@score, @reporter.progress(), @tracker.guessed()) == progress
+}
+
+spec fn have_true_matches(reports: [BarReport], score: Score) -> Bool {
+  every report in reports { report.has_true_matches(score) }
 }
 
 spec fn are_flawless(reports: [BarReport]) -> Bool {
@@ -70,6 +76,8 @@ export fn Follower.push(edit self, bytes: [u8], time: Duration) -> List<BarRepor
     presses_in_all(result) + @unreported()
       == (old self).unreported() + (old @reader).would_read(bytes, time)
   }
+
+  claim if succeeds { have_true_matches(result, @score) }
 
   // Right notes are never blamed, whatever their timing, so long as there's no break.
   spec from = old @tracker.progress()
@@ -104,6 +112,7 @@ export fn Follower.push(edit self, bytes: [u8], time: Duration) -> List<BarRepor
 // attempts are numbered on from these.
 export fn Follower.finish(edit self) -> List<BarReport> {
   claim presses_in_all(result) == (old self).unreported() and @unreported() == []
+  claim have_true_matches(result, @score)
   claim @is_correct_to(beginning())
   claim if old (@is_correct_to(@tracker.progress()) and @tracker.progress().is_at_end(@score)) {
     are_flawless(result)
@@ -124,6 +133,7 @@ fn Follower.is_break(self, time: Duration) -> Bool {
 }
 
 fn Follower.hear(edit self, press: Press) -> List<BarReport> {
+  claim have_true_matches(result, @score)
   claim presses_in_all(result) + @unreported() == (old self).unreported() + [press]
   spec from = old @tracker.progress()
   claim if (old self).is_correct_to(from) and after_key(@score, from, press.key) is some(to) {
@@ -142,6 +152,7 @@ fn Follower.hear(edit self, press: Press) -> List<BarReport> {
 }
 
 fn Follower.judge(edit self, firm: [Placed]) -> List<BarReport> {
+  claim have_true_matches(result, @score)
   claim presses_in_all(result) + @reporter.held() == (old @reporter).held() + presses_of(firm)
   spec from = (old @reporter).progress()
   claim if (old @reporter).has_no_slips() and after_placed(@score, from, firm) is some(to) {

@@ -26,7 +26,11 @@ pub fn KeySet.minus(self, key: Key) -> KeySet {
   KeySet { ..self, high: @high & ~bit(key - 64) }
 }
 
-pub fn KeySet.is_empty(self) -> Bool { @low == 0 and @high == 0 }
+pub fn KeySet.is_empty(self) -> Bool {
+  claim result == every number in 0..128 { not @has(Key(number)) } by bits
+
+  @low == 0 and @high == 0
+}
 
 pub fn KeySet.count(self) -> Int { Int(@low.count_ones()) + Int(@high.count_ones()) }
 

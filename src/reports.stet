@@ -63,8 +63,31 @@ pub spec fn BarReport.has_no_slips(self) -> Bool {
 
 pub spec fn BarReport.is_flawless(self) -> Bool { @has_no_slips() and @covers_end }
 
+// Whether each matched note is a written one, and no two are the same written one.
+pub spec fn BarReport.has_true_matches(self, score: Score) -> Bool {
+  every index, note in @notes {
+    if note.verdict is :matched {
+      score.has_note(note.onset, note.key) and every other in @notes[..index] {
+        other.verdict is :extra or other.onset != note.onset or other.key != note.key
+      }
+    }
+  }
+}
+
 // An attempt that's under way, and the keys of its latest chord that are still to be played.
 type Attempt { report: BarReport, chord: Size, due: KeySet }
+
+// What's still to be played in an attempt is written, and hasn't been matched yet.
+spec fn Attempt.fits(self, score: Score) -> Bool {
+  chord = score.chords.get(@chord) else return false
+  @report.has_true_matches(score)
+    and every key: Key {
+      if @due.has(key) { chord.keys.has(key) }
+    }
+    and every note in @report.notes {
+      note.onset < chord.onset or (note.onset == chord.onset and not @due.has(note.key))
+    }
+}
 
 pub type Reporter {
   open: Attempt? = none,
@@ -79,6 +102,10 @@ pub spec fn Reporter.held(self) -> [Press] {
   if @open is some(attempt) { presses_in(attempt.report) } else { [] }
 }
 
+pub spec fn Reporter.fits(self, score: Score) -> Bool {
+  if @open is some(attempt) { attempt.fits(score) } else { true }
+}
+
 pub spec fn Reporter.has_no_slips(self) -> Bool {
   if @open is some(attempt) { attempt.report.has_no_slips() } else { true }
 }
@@ -91,6 +118,8 @@ pub spec fn Reporter.progress(self) -> Progress {
 // Adds the next firm press. If that begins a new attempt, it returns the one that has ended.
 pub fn Reporter.add(edit self, score: Score, placed: Placed) -> BarReport? {
   require placed.step.chord < score.chords.size
+  proved require @fits(score)
+  claim @fits(score) and if result is some(report) { report.has_true_matches(score) }
   claim presses_in_any(result) + @held() == (old self).held() + [placed.press]
 
   // A right note that the tracker has put in the right place is never blamed.
@@ -120,6 +149,8 @@ pub fn Reporter.add(edit self, score: Score, placed: Placed) -> BarReport? {
 
 // Ends the attempt that's under way, if there is one.
 pub fn Reporter.stop(edit self, score: Score) -> BarReport? {
+  proved require @fits(score)
+  claim @fits(score) and if result is some(report) { report.has_true_matches(score) }
   claim presses_in_any(result) == (old self).held() and @held() == []
   claim @has_no_slips() and @progress() == beginning()
   claim if old (@has_no_slips() and @progress().is_at_end(score)) and result is some(report) {
@@ -143,7 +174,7 @@ fn arrival_from(score: Score, chord: Size, step: Step) -> Arrival? {
 }
 
 fn Reporter.begin(edit self, score: Score, placed: Placed, arrival: Arrival) {
-  claim @held() == [placed.press]
+  claim @held() == [placed.press] and @fits(score)
 
   index = placed.step.chord
   Chord { bar, bar_index, .. } = score.chords[index]
@@ -159,6 +190,8 @@ fn Reporter.begin(edit self, score: Score, placed: Placed, arrival: Arrival) {
 }
 
 fn Attempt.play(edit self, score: Score, chord: Size, press: Press) {
+  proved require @fits(score)
+  claim @fits(score)
   claim presses_in(@report) == presses_in(old @report) + [press]
 
   @move_to(score, chord)
@@ -169,6 +202,8 @@ fn Attempt.play(edit self, score: Score, chord: Size, press: Press) {
 }
 
 fn Attempt.move_to(edit self, score: Score, chord: Int) {
+  proved require @fits(score)
+  claim @fits(score)
   claim @report == BarReport { ..old @report, omissions: @report.omissions }
   claim if chord <= old @chord { self == old self }
   claim if chord == old @chord + 1 and (old @due).is_empty() {

@@ -44,12 +44,34 @@ spec fn follows(before: Chord, chord: Chord) -> Bool {
     and chord.bar_index == before.bar_index + if chord.starts_bar { 1 } else { 0 }
 }
 
+spec fn has_note(chords: [Chord], onset: Int, key: Key) -> Bool {
+  any chord in chords { chord.onset == onset and chord.keys.has(key) }
+}
+
+pub spec fn Score.has_note(self, onset: Int, key: Key) -> Bool { has_note(@chords, onset, key) }
+
+spec fn is_listed(notes: [WrittenNote], onset: Int, key: Key) -> Bool {
+  any note in notes { note.onset == onset and note.key == key }
+}
+
 // The notes may be in any order. A key that two voices share at one onset is one note.
 pub fn Score.new(notes: [WrittenNote]) -> Score fails BadScore {
+  claim if succeeds {
+    every onset: Size {
+      every key: Key { result.has_note(onset, key) == is_listed(notes, onset, key) }
+    }
+  }
+
   var chords = List<Chord>()
   sorted = notes.sorted_by(each => each.onset)
   for index, note in sorted {
     invariant are_in_order(chords)
+    invariant every onset: Size {
+      every key: Key {
+        has_note(chords, onset, key) == is_listed(sorted[..index], onset, key)
+      }
+    }
+
     invariant if chords.last() is some(last) { index > 0 and last.onset == sorted[index - 1].onset }
 
     add_note(edit chords, note)
@@ -76,6 +98,14 @@ fn add_note(edit chords: List<Chord>, note: WrittenNote) fails BadScore {
   proved require are_in_order(chords)
     and if chords.last() is some(last) { last.onset <= note.onset }
   claim if succeeds { are_in_order(chords) and chords.last()?.onset == note.onset }
+  claim if succeeds {
+    every at: Size {
+      every pitch: Key {
+        has_note(chords, at, pitch)
+          == (has_note(old chords, at, pitch) or (at == note.onset and pitch == note.key))
+      }
+    }
+  }
 
   WrittenNote { bar, onset, key } = note
   keys = no_keys.plus(key)
