@@ -1,11 +1,13 @@
 // Follows a pupil through a known piece, and reports each attempt at each bar.
 
+must only panic explicitly
+
 import ./src/correct { Progress, after_key, after_presses, beginning }
 import ./src/midi { Press, Reader }
 import ./src/moves { Spacing, spacing_of }
 import ./src/reports { BarReport, Reporter, presses_in_all }
 import ./src/score { BadScore, Score, WrittenNote }
-import ./src/tracker { Placed, Tracker, after_placed, placed_in_two_parts, presses_of }
+import ./src/tracker { Placed, Tracker, after_placed, are_inside, placed_in_two_parts, presses_of }
 
 pub data Settings {
   // Bit n says whether to listen to MIDI channel n + 1. Leave out a channel on which the piano
@@ -32,7 +34,7 @@ pub type Follower {
   // This is none at first, and after a break.
   latest_press: Duration? = none,
 }
-  claim @reporter.fits(@score)
+  claim @tracker.fits(@score) and @reporter.fits(@score)
   claim every method { @score == old @score }
 
 // The presses that have been heard but aren't in a report yet, oldest first.
@@ -152,6 +154,7 @@ fn Follower.hear(edit self, press: Press) -> List<BarReport> {
 }
 
 fn Follower.judge(edit self, firm: [Placed]) -> List<BarReport> {
+  proved require are_inside(firm, @score)
   claim have_true_matches(result, @score)
   claim presses_in_all(result) + @reporter.held() == (old @reporter).held() + presses_of(firm)
   spec from = (old @reporter).progress()

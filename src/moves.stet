@@ -2,7 +2,7 @@
 
 import ./correct { Progress, after_key }
 import ./keys { Key, KeySet, no_keys }
-import ./score { Chord, Score }
+import ./score { Score }
 
 // How soon a press came after the one before. Presses that come together are one played chord.
 pub type Spacing = together | apart | after_pause
@@ -34,6 +34,8 @@ pub data Move {
 
 pub spec fn Place.progress(self) -> Progress { Progress { next: @next, due: @due } }
 
+pub spec fn Move.is_inside(self, score: Score) -> Bool { 0 < @to.next <= score.chords.size }
+
 // Whether this is the move that a correct performance makes.
 pub spec fn Move.is_right(self, score: Score, from: Place, key: Key) -> Bool {
   after_key(score, from.progress(), key) == @to.progress()
@@ -54,13 +56,20 @@ pub const margin = 36
 pub fn Cost.after(self, move: Move) -> Cost {
   claim (result.slips == 0) == (@slips == 0 and move.cost.slips == 0)
 
-  slips = @slips + move.cost.slips
+  slips = total(@slips, move.cost.slips)
   timing = if move.straddles and slips > 0 { straddle_cost } else { 0 }
-  Cost { slips: slips + timing, tie_break: @tie_break + move.cost.tie_break }
+  Cost { slips: total(slips, timing), tie_break: total(@tie_break, move.cost.tie_break) }
+}
+
+pub fn total(a: Size, b: Size) -> Size {
+  Size.of(a + b) else panic("no pupil plays long enough for a cost to reach 2^56")
 }
 
 // Returns the explanations in which the pupil stays on their chord or carries on from it.
 pub fn onward(score: Score, from: Place, key: Key, spacing: Spacing) -> List<Move> {
+  require from.next <= score.chords.size
+  claim every move in result { move.is_inside(score) }
+
   // A right key can always be explained with no slip, and in only one way.
   claim every move in result {
     if move.cost.slips == 0 and from.stand_ins == 0 { move.is_right(score, from, key) }
@@ -89,7 +98,7 @@ pub fn onward(score: Score, from: Place, key: Key, spacing: Spacing) -> List<Mov
     if slips > margin { break }
 
     if index == from.next or chord.keys.has(key) {
-      move = enter(chord, index, key, Cost { slips })
+      move = enter(score, index, key, Cost { slips })
       moves.push(Move { ..move, straddles: spacing is :together })
     }
 
@@ -101,13 +110,17 @@ pub fn onward(score: Score, from: Place, key: Key, spacing: Spacing) -> List<Mov
 
 // Returns the explanations in which the pupil starts again somewhere else.
 pub fn jumps(score: Score, from: Place, key: Key, spacing: Spacing) -> List<Move> {
-  claim every move in result { move.cost.slips > 0 }
+  require from.next <= score.chords.size
+  claim every move in result { move.is_inside(score) and move.cost.slips > 0 }
+  claim not result.is_empty()
 
   var moves = List<Move>()
   for index, chord in score.chords {
+    invariant index == 0 or not moves.is_empty()
+
     if chord.starts_bar or chord.keys.has(key) {
       slips = stopping_cost(from) + jump_cost(score, from, index, spacing)
-      move = enter(chord, index, key, Cost { slips, tie_break: (index - from.next).abs() })
+      move = enter(score, index, key, Cost { slips, tie_break: (index - from.next).abs() })
       moves.push(Move { ..move, is_jump_back: index < from.next })
     }
   }
@@ -128,8 +141,10 @@ fn stay(from: Place, key: Key, spacing: Spacing) -> Move {
   press(from, key, Cost { tie_break: lateness })
 }
 
-fn enter(chord: Chord, index: Size, key: Key, cost: Cost) -> Move {
-  press(Place { next: index + 1, due: chord.keys }, key, cost)
+fn enter(score: Score, index: Size, key: Key, cost: Cost) -> Move {
+  require index < score.chords.size
+
+  press(Place { next: index + 1, due: score.chords[index].keys }, key, cost)
 }
 
 // Plays a key in the chord at `place`, which it cost `cost` to reach.
@@ -137,18 +152,20 @@ fn press(place: Place, key: Key, cost: Cost) -> Move {
   is_extra = not place.due.has(key)
   due = place.due.minus(key)
   stand_ins = min(place.stand_ins + if is_extra { 1 } else { 0 }, due.count())
-  slips = cost.slips + if is_extra { extra_cost } else { 0 }
+  slips = if is_extra { total(cost.slips, extra_cost) } else { cost.slips }
   Move { to: Place { ..place, due, stand_ins }, cost: Cost { ..cost, slips } }
 }
 
 // The cost of moving on early. `count` leaves out the notes that wrong ones stood in for, since
 // those have been paid for. Notes tend to be dropped in groups, so the first is the dearest.
 fn omission_cost(count: Size) -> Size {
-  if count == 0 { 1 } else { 5 + count }
+  if count == 0 { 1 } else { total(5, count) }
 }
 
 // Pupils mostly stop, and then go back to the start of a nearby bar or of the piece.
 fn jump_cost(score: Score, from: Place, index: Size, spacing: Spacing) -> Size {
+  require from.next <= score.chords.size, index < score.chords.size
+
   target = score.chords[index]
   mid_bar = if target.starts_bar { 0 } else { 5 }
   if from.next == 0 { return 12 + mid_bar }

@@ -163,6 +163,8 @@ pub fn Reporter.stop(edit self, score: Score) -> BarReport? {
 
 // Returns how a step from this chord begins a new attempt, or none if it carries on the same one.
 fn arrival_from(score: Score, chord: Size, step: Step) -> Arrival? {
+  require chord < score.chords.size, step.chord < score.chords.size
+
   from = score.chords[chord]
   if step.is_jump_back or step.chord < chord { return :jumped_back(from.bar) }
 
@@ -174,6 +176,7 @@ fn arrival_from(score: Score, chord: Size, step: Step) -> Arrival? {
 }
 
 fn Reporter.begin(edit self, score: Score, placed: Placed, arrival: Arrival) {
+  require placed.step.chord < score.chords.size
   claim @held() == [placed.press] and @fits(score)
 
   index = placed.step.chord
@@ -181,7 +184,8 @@ fn Reporter.begin(edit self, score: Score, placed: Placed, arrival: Arrival) {
   should_play_start = arrival is :onward or (arrival is :start and bar_index == 0)
   first = if should_play_start { score.bar_start(index) } else { index }
 
-  number = (@attempts_by_bar.get(bar) else 0) + 1
+  earlier = @attempts_by_bar.get(bar) else 0
+  number = earlier.checked_add(1) else panic("no bar is tried 2^63 times")
   @attempts_by_bar[bar] = number
   report = BarReport { bar, attempt: number, arrival, covers_start: score.chords[first].starts_bar }
   var attempt = Attempt { report, chord: first, due: score.chords[first].keys }
@@ -190,6 +194,7 @@ fn Reporter.begin(edit self, score: Score, placed: Placed, arrival: Arrival) {
 }
 
 fn Attempt.play(edit self, score: Score, chord: Size, press: Press) {
+  require chord < score.chords.size
   proved require @fits(score)
   claim @fits(score)
   claim presses_in(@report) == presses_in(old @report) + [press]
@@ -202,6 +207,7 @@ fn Attempt.play(edit self, score: Score, chord: Size, press: Press) {
 }
 
 fn Attempt.move_to(edit self, score: Score, chord: Int) {
+  require chord < score.chords.size
   proved require @fits(score)
   claim @fits(score)
   claim @report == BarReport { ..old @report, omissions: @report.omissions }
@@ -218,6 +224,7 @@ fn Attempt.move_to(edit self, score: Score, chord: Int) {
 }
 
 fn Attempt.close(take self, score: Score, edit pace: Pace) -> BarReport {
+  require @chord < score.chords.size
   claim result.notes == old @report.notes
   claim if old (@report.has_no_slips() and @due.is_empty()) { result.has_no_slips() }
   claim result.covers_end == score.ends_bar(old @chord)

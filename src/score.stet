@@ -30,11 +30,12 @@ pub type Score { pub readonly chords: List<Chord> }
 
 spec fn are_in_order(chords: [Chord]) -> Bool {
   every index, chord in chords {
-    if index == 0 {
-      chord.starts_bar and chord.bar_index == 0
-    } else {
-      follows(chords[index - 1], chord)
-    }
+    chord.bar_index <= index
+      and if index == 0 {
+        chord.starts_bar and chord.bar_index == 0
+      } else {
+        follows(chords[index - 1], chord)
+      }
   }
 }
 
@@ -83,7 +84,8 @@ pub fn Score.new(notes: [WrittenNote]) -> Score fails BadScore {
 
 // Returns the first chord of the bar that this one is in.
 pub fn Score.bar_start(self, index: Size) -> Size {
-  claim if index < @chords.size and @chords[index].starts_bar { result == index }
+  require index < @chords.size
+  claim result <= index and if @chords[index].starts_bar { result == index }
 
   var first = index
   while first > 0 and not @chords[first].starts_bar { first -= 1 }
@@ -91,6 +93,8 @@ pub fn Score.bar_start(self, index: Size) -> Size {
 }
 
 pub fn Score.ends_bar(self, index: Size) -> Bool {
+  require index < @chords.size
+
   index + 1 == @chords.size or @chords[index + 1].starts_bar
 }
 

@@ -34,6 +34,19 @@ pub type Tracker {
   claim @leader.trail.size == @pending.size
   claim every rival in @rivals { rival.trail.size == @pending.size }
 
+// Whether every guess is somewhere in this score.
+pub spec fn Tracker.fits(self, score: Score) -> Bool {
+  @leader.fits(score) and every rival in @rivals { rival.fits(score) }
+}
+
+spec fn Guess.fits(self, score: Score) -> Bool {
+  @place.next <= score.chords.size and every step in @trail { step.chord < score.chords.size }
+}
+
+pub spec fn are_inside(firm: [Placed], score: Score) -> Bool {
+  every each in firm { each.step.chord < score.chords.size }
+}
+
 // The pending presses, each with the place that the leader gives it.
 pub spec fn Tracker.guessed(self) -> [Placed] {
   range_list(0, min(@pending.size, @leader.trail.size))
@@ -82,6 +95,8 @@ pub fn Tracker.likely_chord(self) -> Size? { Size.of(@leader.place.next - 1) }
 
 // Takes in a press, and returns those that are now firm, oldest first.
 pub fn Tracker.hear(edit self, score: Score, press: Press, spacing: Spacing) -> List<Placed> {
+  proved require @fits(score)
+  claim @fits(score) and are_inside(result, score)
   claim presses_of(result) + @pending == old @pending + [press]
 
   // While the playing is correct, no rival takes the lead, and the leader's account only grows.
@@ -95,7 +110,7 @@ pub fn Tracker.hear(edit self, score: Score, press: Press, spacing: Spacing) -> 
   }
 
   candidates = @candidates(score, press, spacing)
-  best = candidates.min_by(each => rank(each.cost)) else panic("some move explains any press")
+  best = candidates.min_by(each => rank(each.cost)) else never
   rivals = runners_up(candidates, best).map(each => @extended(each))
   leader = @extended(best)
   self = Tracker { pending: @pending + [press], leader, rivals }
@@ -117,14 +132,23 @@ fn Tracker.likeliest_to_stop(self) -> Size? {
 }
 
 fn Guess.rank_if_stopped(self) -> (Size, Size) {
-  (@cost.slips + moves.stopping_cost(@place), @cost.tie_break)
+  (moves.total(@cost.slips, moves.stopping_cost(@place)), @cost.tie_break)
+}
+
+spec fn Tracker.has_guess(self, rival: Size?) -> Bool {
+  if rival is some(index) { index < @rivals.size } else { true }
 }
 
 fn Tracker.guess(self, rival: Size?) -> read Guess {
+  proved require @has_guess(rival)
+
   if rival is some(index) { @rivals[index] } else { @leader }
 }
 
 fn Tracker.candidates(self, score: Score, press: Press, spacing: Spacing) -> List<Candidate> {
+  proved require @fits(score)
+  claim not result.is_empty()
+  claim every each in result { each.move.is_inside(score) and @has_guess(each.parent) }
   claim if @is_flawless() {
     every each in result {
       if each.cost.slips == 0 {
@@ -178,6 +202,8 @@ fn runners_up(candidates: [Candidate], best: Candidate) -> List<Candidate> {
 }
 
 fn Tracker.extended(self, chosen: Candidate) -> Guess {
+  proved require @has_guess(chosen.parent) and chosen.move.to.next > 0
+
   Candidate { parent, move, cost } = chosen
   step = Step { chord: move.to.next - 1, is_jump_back: move.is_jump_back }
   Guess { place: move.to, cost, trail: @guess(parent).trail + [step] }
@@ -194,6 +220,7 @@ fn Tracker.agreed_count(self) -> Size {
 
 // Makes the oldest presses firm, as the leader has them, and drops the rivals that disagree.
 fn Tracker.release(edit self, count: Size) -> List<Placed> {
+  require count <= @pending.size
   claim presses_of(result) + @pending == old @pending
   claim result + @guessed() == (old self).guessed() and @progress() == (old self).progress()
   claim if (old self).is_flawless() { @is_flawless() }
@@ -210,9 +237,13 @@ fn Tracker.release(edit self, count: Size) -> List<Placed> {
 }
 
 fn Guess.without_oldest(self, count: Size) -> Guess {
+  require count <= @trail.size
+
   Guess { place: @place, cost: @cost, trail: @trail[count..] }
 }
 
 fn placed(presses: [Press], steps: [Step]) -> List<Placed> {
+  require presses.size == steps.size
+
   List.filled_by(presses.size, index => Placed { press: presses[index], step: steps[index] })
 }
