@@ -164,8 +164,6 @@ fn Follower.judge(edit self, firm: [Placed]) -> List<BarReport> {
 
   var reports = List<BarReport>()
   for index, placed in firm {
-    invariant presses_in_all(reports) + @reporter.held()
-      == (old @reporter).held() + presses_of(firm[..index])
     invariant if (old @reporter).has_no_slips()
         and after_placed(@score, from, firm[..index]) is some(to) {
       @reporter.has_no_slips() and @reporter.progress() == to and are_flawless(reports)

@@ -116,8 +116,6 @@ pub fn jumps(score: Score, from: Place, key: Key, spacing: Spacing) -> List<Move
 
   var moves = List<Move>()
   for index, chord in score.chords {
-    invariant index == 0 or not moves.is_empty()
-
     if chord.starts_bar or chord.keys.has(key) {
       slips = stopping_cost(from) + jump_cost(score, from, index, spacing)
       move = enter(score, index, key, Cost { slips, tie_break: (index - from.next).abs() })

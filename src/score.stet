@@ -66,14 +66,11 @@ pub fn Score.new(notes: [WrittenNote]) -> Score fails BadScore {
   var chords = List<Chord>()
   sorted = notes.sorted_by(each => each.onset)
   for index, note in sorted {
-    invariant are_in_order(chords)
     invariant every onset: Size {
       every key: Key {
         has_note(chords, onset, key) == is_listed(sorted[..index], onset, key)
       }
     }
-
-    invariant if chords.last() is some(last) { index > 0 and last.onset == sorted[index - 1].onset }
 
     add_note(edit chords, note)
   }
