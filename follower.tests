@@ -53,6 +53,22 @@ test "going back to play a passage more slowly is no hesitation" {
   expect practice(tune, "CE D E F EG A B c - - EG - A - B - c") == "1 | 2 | <2"
 }
 
+test "a chord with a slip gets the same report in any order" {
+  chord = each("bEG", "EbG", "GEb")
+  expect practice(tune, "CE D E F {chord} A B c") == "1 | 2 +b4"
+}
+
+test "an earlier slip doesn't make a fast run or a rolled chord wrong" {
+  // The run's notes are written a fiftieth as long as the others, which is how they're played.
+  held = " -".repeat(49)
+  piece = "C{held} D{held} E{held} F{held} | G A B c d e f g{" -".repeat(42)} | CEGc"
+  expect practice(piece, "C a E F GABcdefg C E G c") == "1 +a50 -D50 | 2 | 3"
+}
+
+test "a repeat that's written out is followed through both times" {
+  expect practice("C D | E F | C D | E F | G", "C D E F C b E F G") == "1 | 2 | 3 +b5 -D5 | 4 | 5"
+}
+
 test "each restart is a new attempt" {
   expect practice(tune, "CE D E F EG A a - - EG A - - CE D E F EG A B c")
     == "1 | 2 +a6 -B6 ... | <2 ... | <1 | 2"
