@@ -63,6 +63,8 @@ export fn Follower.new(notes: [WrittenNote], settings: Settings) -> Follower fai
     result.unreported() == [] and result.is_correct_to(beginning())
   }
 
+  claim if succeeds { result.score.has_just(notes) }
+
   Settings { channels, break_after } = settings
   Follower { score: Score.new(notes), break_after, reader: Reader.new(channels) }
 }
@@ -81,9 +83,11 @@ export fn Follower.push(edit self, bytes: [u8], time: Duration) -> List<BarRepor
 
   claim if succeeds { have_true_matches(result, @score) }
 
-  // Right notes are never blamed, whatever their timing, so long as there's no break.
-  spec from = old @tracker.progress()
-  spec goes_on_correctly = old (@is_correct_to(from) and not @is_break(time))
+  // Right notes are never blamed, whatever their timing, so long as any break comes at the end.
+  spec reached = old @tracker.progress()
+  spec from = if old @is_break(time) { beginning() } else { reached }
+  spec goes_on_correctly =
+    old (@is_correct_to(reached) and if @is_break(time) { reached.is_at_end(@score) } else { true })
   claim if succeeds
       and goes_on_correctly
       and after_presses(@score, from, (old @reader).would_read(bytes, time)) is some(to) {

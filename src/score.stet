@@ -55,13 +55,16 @@ spec fn is_listed(notes: [WrittenNote], onset: Int, key: Key) -> Bool {
   any note in notes { note.onset == onset and note.key == key }
 }
 
+// Whether the score has each of these notes, and no others.
+pub spec fn Score.has_just(self, notes: [WrittenNote]) -> Bool {
+  every onset: Size {
+    every key: Key { @has_note(onset, key) == is_listed(notes, onset, key) }
+  }
+}
+
 // The notes may be in any order. A key that two voices share at one onset is one note.
 pub fn Score.new(notes: [WrittenNote]) -> Score fails BadScore {
-  claim if succeeds {
-    every onset: Size {
-      every key: Key { result.has_note(onset, key) == is_listed(notes, onset, key) }
-    }
-  }
+  claim if succeeds { result.has_just(notes) }
 
   var chords = List<Chord>()
   sorted = notes.sorted_by(each => each.onset)
