@@ -53,6 +53,10 @@ spec fn have_true_matches(reports: [BarReport], score: Score) -> Bool {
   every report in reports { report.has_true_matches(score) }
 }
 
+spec fn show_their_waits(reports: [BarReport]) -> Bool {
+  every report in reports { report.shows_its_waits() }
+}
+
 spec fn are_flawless(reports: [BarReport]) -> Bool {
   every report in reports { report.is_flawless() }
 }
@@ -81,7 +85,9 @@ export fn Follower.push(edit self, bytes: [u8], time: Duration) -> List<BarRepor
       == (old self).unreported() + (old @reader).would_read(bytes, time)
   }
 
-  claim if succeeds { have_true_matches(result, @score) }
+  claim if succeeds {
+    have_true_matches(result, @score) and show_their_waits(result)
+  }
 
   // Right notes are never blamed, whatever their timing, so long as any break comes at the end.
   spec reached = old @tracker.progress()
@@ -118,7 +124,7 @@ export fn Follower.push(edit self, bytes: [u8], time: Duration) -> List<BarRepor
 // attempts are numbered on from these.
 export fn Follower.finish(edit self) -> List<BarReport> {
   claim presses_in_all(result) == (old self).unreported() and @unreported() == []
-  claim have_true_matches(result, @score)
+  claim have_true_matches(result, @score) and show_their_waits(result)
   claim @is_correct_to(beginning())
   claim if old (@is_correct_to(@tracker.progress()) and @tracker.progress().is_at_end(@score)) {
     are_flawless(result)
@@ -139,7 +145,7 @@ fn Follower.is_break(self, time: Duration) -> Bool {
 }
 
 fn Follower.hear(edit self, press: Press) -> List<BarReport> {
-  claim have_true_matches(result, @score)
+  claim have_true_matches(result, @score) and show_their_waits(result)
   claim presses_in_all(result) + @unreported() == (old self).unreported() + [press]
   spec from = old @tracker.progress()
   claim if (old self).is_correct_to(from) and after_key(@score, from, press.key) is some(to) {
@@ -159,7 +165,7 @@ fn Follower.hear(edit self, press: Press) -> List<BarReport> {
 
 fn Follower.judge(edit self, firm: [Placed]) -> List<BarReport> {
   proved require are_inside(firm, @score)
-  claim have_true_matches(result, @score)
+  claim have_true_matches(result, @score) and show_their_waits(result)
   claim presses_in_all(result) + @reporter.held() == (old @reporter).held() + presses_of(firm)
   spec from = (old @reporter).progress()
   claim if (old @reporter).has_no_slips() and after_placed(@score, from, firm) is some(to) {

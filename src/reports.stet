@@ -74,6 +74,20 @@ pub spec fn BarReport.has_true_matches(self, score: Score) -> Bool {
   }
 }
 
+// Whether each gap of 400 ms or more between a chord's matched notes is in a hesitation at that
+// chord.
+pub spec fn BarReport.shows_its_waits(self) -> Bool {
+  every chord in @notes.chunks_by(note => note.onset) {
+    matched = chord.filter(note => note.verdict is :matched)
+    every index in 1..matched.size {
+      gap = matched[index].time - matched[index - 1].time
+      if gap >= 400ms {
+        any each in @hesitations { each.onset == matched[index].onset and each.delay >= gap }
+      }
+    }
+  }
+}
+
 // An attempt that's under way, and the keys of its latest chord that are still to be played.
 type Attempt { report: BarReport, chord: Size, due: KeySet }
 
@@ -120,6 +134,7 @@ pub fn Reporter.add(edit self, score: Score, placed: Placed) -> BarReport? {
   require placed.step.chord < score.chords.size
   proved require @fits(score)
   claim @fits(score) and if result is some(report) { report.has_true_matches(score) }
+  claim if result is some(report) { report.shows_its_waits() }
   claim presses_in_any(result) + @held() == (old self).held() + [placed.press]
 
   // A right note that the tracker has put in the right place is never blamed.
@@ -151,6 +166,7 @@ pub fn Reporter.add(edit self, score: Score, placed: Placed) -> BarReport? {
 pub fn Reporter.stop(edit self, score: Score) -> BarReport? {
   proved require @fits(score)
   claim @fits(score) and if result is some(report) { report.has_true_matches(score) }
+  claim if result is some(report) { report.shows_its_waits() }
   claim presses_in_any(result) == (old self).held() and @held() == []
   claim @has_no_slips() and @progress() == beginning()
   claim if old (@has_no_slips() and @progress().is_at_end(score)) and result is some(report) {
@@ -226,6 +242,7 @@ fn Attempt.move_to(edit self, score: Score, chord: Int) {
 fn Attempt.close(take self, score: Score, edit pace: Pace) -> BarReport {
   require @chord < score.chords.size
   claim result.notes == old @report.notes
+  claim result.shows_its_waits()
   claim if old (@report.has_no_slips() and @due.is_empty()) { result.has_no_slips() }
   claim result.covers_end == score.ends_bar(old @chord)
 

@@ -4,6 +4,7 @@ import random
 import ../follower { Follower, Settings, default_settings }
 import ../src/keys { Key }
 import ../src/midi { Press }
+import ../src/pace { Hesitation }
 import ../src/reports { BarReport }
 import ../src/score { WrittenNote }
 
@@ -75,6 +76,59 @@ test "a steady performance has no errors of any kind" (seed: u64) {
   expect reports.all(report => report.hesitations.is_empty())
 }
 
+// Right notes at a steady tempo, and the stops that were made inside their chords.
+data Performance { presses: List<Press> = [], stops: List<Hesitation> = [] }
+
+// Rolls each chord by any gaps that fit in its time, and stops for one of `stops` before some of
+// its notes. After a stop, the pupil carries on in time or hurries to make some of it up.
+fn perform(edit rng: random.Rng, piece: [WrittenNote], stops: [Duration]) -> Performance {
+  unit = 1ms * (rng.below(2000) + 1)
+  var done = Performance {}, lost = 0s
+  for chord in piece.chunks_by(note => note.onset) {
+    onset = chord[0].onset
+    start = unit * onset + lost
+    var rolled = 0s, stopped = 0s
+    for index, note in chord {
+      if index > 0 and not stops.is_empty() and rng.chance(0.3) {
+        stopped += stops[rng.below(stops.size)]
+      } else if index > 0 {
+        rolled = min(rolled + [0s, 30ms, 200ms, 399_999us][rng.below(4)], unit)
+      }
+
+      done.presses.push(Press { key: note.key, time: start + rolled + stopped })
+    }
+
+    if stopped > 0s {
+      done.stops.push(Hesitation { onset, delay: stopped })
+      lost += stopped - if rng.chance(0.5) { unit - rolled } else { 0s }
+    }
+  }
+
+  done
+}
+
+fn hesitations_in(reports: [BarReport]) -> List<Hesitation> {
+  reports.flat_map(report => report.hesitations)
+}
+
+test "steady playing has no wait, however its chords are rolled" (seed: u64) {
+  var rng = random.new(seed)
+  piece = any_piece(edit rng)
+  expect hesitations_in(follow(piece, perform(edit rng, piece, []).presses)) == []
+}
+
+test "each stop is reported once, at the chord where it was made" (seed: u64) {
+  var rng = random.new(seed)
+  piece = any_piece(edit rng)
+  Performance { presses, stops } = perform(edit rng, piece, [400ms, 401ms, 3s, 29s])
+  reports = follow(piece, presses)
+  expect_no_wrong_notes(piece, reports)
+  for report in reports {
+    bar = piece.filter(note => note.bar == report.bar)
+    expect report.hesitations == stops.filter(stop => bar.any(note => note.onset == stop.onset))
+  }
+}
+
 // Plays runs of the piece from anywhere, with stray notes, dropped notes and breaks.
 fn any_playing(edit rng: random.Rng, piece: [WrittenNote]) -> List<Press> {
   var presses = List<Press>(), time = 0s, at = 0
@@ -117,6 +171,40 @@ fn expect_bar_is_accounted_for(bar: [WrittenNote], report: BarReport) {
 
   // No note is called both wrong and missing.
   expect report.notes.all(note => not omitted.has((note.onset, note.key)))
+}
+
+// A pause of two seconds or of seven is all the same to the tracker, so only hesitations can
+// differ.
+test "among slips and jumps, a longer wait adds to its own chord and to no other" (seed: u64) {
+  var rng = random.new(seed)
+  piece = any_piece(edit rng)
+  reports = follow(piece, any_playing(edit rng, piece))
+
+  var longer = List<Press>(), added = 0s, expected = List<List<Hesitation>>()
+  for report in reports {
+    var hesitations = copy report.hesitations
+    for index, note in report.notes {
+      if is_inside_chord(report, index) and note.time - report.notes[index - 1].time == 2s {
+        added += 5s
+        edit own = hesitations.first_where(each => each.onset == note.onset)
+          else panic("a wait wasn't reported")
+        own.delay += 5s
+      }
+
+      longer.push(Press { key: note.key, time: note.time + added })
+    }
+
+    expected.push(hesitations)
+  }
+
+  expect follow(piece, longer).map(report => report.hesitations) == expected
+}
+
+// Whether the time just before this note is between two matched notes of one chord.
+fn is_inside_chord(report: BarReport, index: Size) -> Bool {
+  onset = report.notes[index].onset
+  report.notes[..index].any(note => note.onset == onset and note.verdict is :matched)
+    and report.notes[index..].any(note => note.onset == onset and note.verdict is :matched)
 }
 
 test "splitting the bytes and pushing silence change no report" (seed: u64) {
