@@ -49,6 +49,14 @@ test "a stop is a hesitation, unless the score has a long note there" {
   expect practice("C D - - | E F - G", "C D - - E F - G") == "1 | 2"
 }
 
+test "a wait counts in the first chord after a jump, and the pause before the jump doesn't" {
+  expect practice(tune, "CE D E F EG A B c - - E - G A B c") == "1 | 2 | <2 ~4"
+}
+
+test "a wait isn't counted from one attempt to the next" {
+  expect practice("CEG D | F A", "CE - - CEG D F A") == "1 -G0 ... | <1 | 2"
+}
+
 test "going back to play a passage more slowly is no hesitation" {
   expect practice(tune, "CE D E F EG A B c - - EG - A - B - c") == "1 | 2 | <2"
 }
@@ -60,9 +68,10 @@ test "a chord with a slip gets the same report in any order" {
 
 test "an earlier slip doesn't make a fast run or a rolled chord wrong" {
   // The run's notes are written a fiftieth as long as the others, which is how they're played.
+  // The last chord is rolled so slowly that its gaps are waits.
   held = " -".repeat(49)
   piece = "C{held} D{held} E{held} F{held} | G A B c d e f g{" -".repeat(42)} | CEGc"
-  expect practice(piece, "C a E F GABcdefg C E G c") == "1 +a50 -D50 | 2 | 3"
+  expect practice(piece, "C a E F GABcdefg C E G c") == "1 +a50 -D50 | 2 | 3 ~250"
 }
 
 test "a repeat that's written out is followed through both times" {

@@ -1,16 +1,34 @@
-// Finds hesitations, by comparing the time between chords with the pupil's own tempo.
+// Finds hesitations: waits inside a chord, and chords that come late for the pupil's own tempo.
 
-// The pupil reached the chord at `onset` later, by `delay`, than their own tempo would have.
+// The pupil lost `delay` at the chord at `onset`. That's their waits between its notes, plus any
+// time by which they began it later than their own tempo would have.
 pub data Hesitation { onset: Size, delay: Duration }
 
-// When a written chord was played.
-pub data Beat { onset: Size, time: Duration }
+// When a written chord was begun, and how long the pupil then waited between its notes.
+pub data Beat { onset: Size, time: Duration, waited: Duration = 0s }
 
-// The way from one chord to the next, which is at `onset`. `length` is how long it's written.
-type Stride { onset: Size, length: Int, elapsed: Duration }
+// The way from one chord to the next. `length` is how long it's written, and `elapsed` leaves out
+// any waits in the first chord.
+type Stride { length: Int, elapsed: Duration, had_wait: Bool }
 
 // A shorter delay may be no more than a rolled chord or a breath.
 const min_delay = 400ms
+
+// Takes the times of one chord's matched notes, and adds up the gaps that are waits.
+pub fn total_wait(times: [Duration]) -> Duration {
+  claim every index in 1..times.size {
+    gap = times[index] - times[index - 1]
+    if gap >= min_delay { result >= gap }
+  }
+
+  var total = 0s
+  for index in 1..times.size {
+    gap = times[index] - times[index - 1]
+    if gap >= min_delay { total += gap }
+  }
+
+  total
+}
 
 // The tempo of the last two bars. Make a new one after a jump, since pupils often go back to try a
 // passage more slowly.
@@ -20,21 +38,38 @@ pub fn Pace.new() -> Pace { Pace {} }
 
 // Takes the beats of the next bar, and returns its hesitations.
 pub fn Pace.add_bar(edit self, beats: [Beat]) -> List<Hesitation> {
-  var strides = List<Stride>()
-  for beat in beats {
-    if @latest is some(from) and from.onset < beat.onset {
-      length = beat.onset - from.onset
-      strides.push(Stride { onset: beat.onset, length, elapsed: beat.time - from.time })
+  claim every beat in beats {
+    if beat.waited > 0s {
+      any each in result { each.onset == beat.onset and each.delay >= beat.waited }
     }
+  }
 
+  // Each beat has the stride that leads to it, unless it's the first after a start or a jump.
+  var strides = List<Stride?>()
+  for beat in beats {
+    strides.push(stride_between(@latest, beat))
     @latest = beat
   }
 
   // The bar's own strides count too, so that there's a tempo even for the first bar.
-  usual = usual_stride(@bar_before + @last_bar + strides) else return []
-  hesitations = strides.filter_map(stride => hesitation_in(stride, usual))
-  @bar_before = replace(edit @last_bar, strides)
+  unbroken = strides.filter_map(stride => stride).filter(stride => not stride.had_wait)
+  usual = usual_stride(@bar_before + @last_bar + unbroken)
+  @bar_before = replace(edit @last_bar, unbroken)
+
+  var hesitations = List<Hesitation>()
+  for index, beat in beats {
+    delay = (lateness(strides[index], usual) else 0s) + beat.waited
+    if delay > 0s { hesitations.push(Hesitation { onset: beat.onset, delay }) }
+  }
+
   hesitations
+}
+
+fn stride_between(latest: Beat?, to: Beat) -> Stride? {
+  from = try latest
+  if to.onset <= from.onset { return none }
+  elapsed = to.time - from.time - from.waited
+  Stride { length: to.onset - from.onset, elapsed, had_wait: from.waited > 0s }
 }
 
 // Returns the stride with the median tempo, or the slower of two. Each counts by its written
@@ -52,13 +87,13 @@ fn usual_stride(strides: [Stride]) -> Stride? {
 
 fn Stride.seconds_per_unit(self) -> F64 { @elapsed.float_seconds() / F64(@length) }
 
-fn hesitation_in(stride: Stride, usual: Stride) -> Hesitation? {
+// Returns how late the stride ends, or none if it's in time or there's nothing to judge it by.
+fn lateness(taken: Stride?, usual: Stride?) -> Duration? {
+  stride = try taken
+  tempo = (try usual).seconds_per_unit()
+
   // If the expected time is too long for a Duration, the pupil can't have taken longer.
-  expected = try Duration.from_float_seconds(usual.seconds_per_unit() * F64(stride.length))
+  expected = try Duration.from_float_seconds(tempo * F64(stride.length))
   delay = stride.elapsed - expected
-  if delay >= min_delay and delay >= expected / 2 {
-    Hesitation { onset: stride.onset, delay }
-  } else {
-    none
-  }
+  if delay >= min_delay and delay >= expected / 2 { delay } else { none }
 }

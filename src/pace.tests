@@ -37,6 +37,41 @@ test "a slower tempo is accepted after one bar" {
   expect add(edit pace, [(7, 5000), (8, 6000)]) == []
 }
 
+// Each beat also has its waits, and all of the bars' hesitations are returned.
+fn with_waits(bars: [List<(Int, Int, Int)>]) -> List<(Int, Int)> {
+  var pace = Pace.new(), found = List<Hesitation>()
+  for bar in bars {
+    beats = bar.map(((onset, ms, wait)) => Beat { onset, time: 1ms * ms, waited: 1ms * wait })
+    found.append(pace.add_bar(beats))
+  }
+
+  found.map(hesitation => (Int(hesitation.onset), hesitation.delay.ms()))
+}
+
+test "a chord's waits are added up, and its shorter gaps aren't" {
+  expect total_wait([]) == 0s and total_wait([5s]) == 0s
+  expect total_wait([0ms, 400ms, 799ms, 1799ms]) == 1400ms
+}
+
+test "a late start that's too small to report isn't added to a wait" {
+  expect with_waits([[(0, 0, 0), (1, 500, 0), (2, 1000, 0), (3, 1899, 700)]]) == [(3, 700)]
+  expect with_waits([[(0, 0, 0), (1, 500, 0), (2, 1000, 0), (3, 1900, 700)]]) == [(3, 1100)]
+}
+
+test "the stretch after a wait doesn't set the tempo, however quick or slow it is" {
+  expect with_waits([[(0, 0, 900), (4, 1000, 0), (5, 1500, 0)]]) == [(0, 900)]
+  expect with_waits([[(0, 0, 900), (4, 8900, 0), (5, 9400, 0)]]) == [(0, 900), (4, 6000)]
+}
+
+test "bars with a wait in every chord still count toward forgetting the tempo" {
+  expect with_waits([
+    [(0, 0, 0), (1, 500, 900)],
+    [(2, 1900, 900)],
+    [(3, 4300, 900)],
+    [(4, 6700, 900)],
+  ]) == [(1, 900), (2, 900), (3, 1900), (4, 900)]
+}
+
 test "a steady tempo has no hesitations, in any rhythm" (bars: List<List<u8>>, tempo: u16) {
   var pace = Pace.new(), onset = 0
   for lengths in bars {

@@ -4,7 +4,7 @@
 import ./correct { Progress, after_key, beginning }
 import ./keys { Key, KeySet }
 import ./midi { Press }
-import ./pace { Beat, Hesitation, Pace }
+import ./pace { Beat, Hesitation, Pace, total_wait }
 import ./score { Chord, Score }
 import ./tracker { Placed, Step }
 
@@ -254,13 +254,18 @@ fn Attempt.close(take self, score: Score, edit pace: Pace) -> BarReport {
   report
 }
 
-// A chord counts as played at its first right note, so the time that's spent on hunting for it is a
-// hesitation before it.
 fn beats_of(notes: [PlayedNote]) -> List<Beat> {
-  notes.chunks_by(note => note.onset).filter_map(chord => {
-    note = try (chord.first_where(each => each.verdict is :matched) else chord.first())
-    Beat { onset: note.onset, time: note.time }
-  })
+  notes.chunks_by(note => note.onset).map(chord => beat_of(chord))
+}
+
+// A chord counts as begun at its first right note, so the time that's spent on hunting for that is
+// a hesitation before it. Hunting for its other notes is a wait.
+fn beat_of(chord: [PlayedNote]) -> Beat {
+  require not chord.is_empty()
+
+  matched = chord.filter(note => note.verdict is :matched)
+  first = matched.first() else chord[0]
+  Beat { onset: first.onset, time: first.time, waited: total_wait(matched.map(note => note.time)) }
 }
 
 fn omissions_of(chord: Chord, unplayed: KeySet) -> List<Omission> {
