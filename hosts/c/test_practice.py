@@ -47,6 +47,13 @@ class PracticeTest(unittest.TestCase):
         log = "0 90 3c 50\n30000\n31000 3c 50"
         self.assertEqual(self.reports("1 0 C4", log), ["bar 1, try 1: 1 right", "bar 1, try 2: 1 right"])
 
+    def test_a_long_piece_whose_bass_is_always_hunted_for(self):
+        bars = range(1000)
+        score = "".join(f"{i} {4 * i} C3 E4 G4\n" for i in bars)
+        log = "".join(f"{4600 * i} 90 40 50 43 50\n{4600 * i + 3000} 30 50\n" for i in bars)
+        expected = [f"bar {i}, try 1: 3 right, hesitated 3.0 s at {4 * i}" for i in bars]
+        self.assertEqual(self.reports(score, log), expected)
+
     def expect_flawless(self, chords):
         """Plays chords of white keys, each a number from 0 to 27, at eight to a bar."""
         def name(key):
