@@ -1,12 +1,12 @@
 # Notes
 
 ## Open questions
-- **Is a pause an error in a "correct performance"?** Taken as yes: right notes with a stop in the
-  middle get a hesitation, and nothing else. A steady performance gets none, at any tempo.
-- **Is a wrong note matched or extra?** Taken as extra. F played for E is reported as an extra F and
-  an omitted E at the same onset.
-- **Do releases matter?** Taken as no. They're read, but how long a key is held isn't judged, and
-  nor are loudness and the pedals.
+- **Is it a wait if the hunt finds nothing?** Taken as no, since a wait ends at a matched note. A
+  pupil who stops inside a chord, and then plays a wrong note or gives the rest up, has the slip
+  reported at that chord, but the lost time makes the next chord late. Rule 7 doesn't cover that.
+- **Does rule 8 hold when notes are left out?** Not always. If a dropped key comes in the next chord,
+  it may be matched as a late note of the first, and that gap is then a wait. Hesitations follow the
+  matches, so the report agrees with itself.
 
 ## Rules that must always hold
 1. Every note that I play is in exactly one report, either matched to one written note of the same
@@ -17,15 +17,31 @@
 4. When I slip or go back, the follower finds me again, and blames the bar where it happened.
 5. The reports depend on what I played and when, and not on how the bytes were split into pushes.
 6. Nothing that the piano sends can crash the program.
+7. A stop is reported once, at the chord where I stopped.
+8. If I play steadily, with each chord's notes less than 400 ms apart and in any order, no wait is
+   reported.
 
 ## Other rules
 - Presses that are at most 70 ms apart are one played chord. A press has the time of the push that
   completed its message.
 - Every channel is heard unless the settings leave it out, so a doubled voice makes extra notes.
-- A hesitation is a chord that's late by at least 400 ms, and by at least half of the time that was
+- Releases are read, but how long a key is held isn't judged, and nor are loudness and the pedals.
+- A wrong note is an extra plus an omission. F played for E is reported as an extra F and an omitted
+  E at the same onset.
+- A pause is a hesitation even among right notes, which then get nothing else. A steady performance
+  gets none, at any tempo.
+- A chord begins at its first matched note, or at its first extra one if none is matched. Beginning
+  it late is a hesitation if the delay is at least 400 ms, and at least half of the time that was
   due. Being early is never reported.
 - The tempo for that is the pupil's median over this bar and the two before. It's forgotten at a
   jump or a break, and the pause before a jump isn't a hesitation.
+- A wait is a gap of at least 400 ms between one matched note and the next of the same written chord,
+  in one attempt. Extra notes between them don't end it. A shorter gap, as in a rolled chord, isn't one.
+- A wait is a hesitation at its chord's onset, and its delay is the whole gap. It needs no tempo, so
+  it also counts in the first chord after a start or a jump.
+- A chord has one hesitation at most, which adds up its waits and any hesitation for beginning it late.
+- A chord's waits are taken off the time from it to the next chord, before that one is judged late.
+  That stretch is left out of the tempo.
 - A jump back begins a new attempt, even inside one bar. So does playing the piece again. A single
   repeated note is usually taken as extra instead.
 - The rest of a bar that's abandoned isn't omitted, but the rest of a chord that was begun is. Going
