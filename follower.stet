@@ -35,7 +35,12 @@ pub type Follower {
   latest_press: Duration? = none,
 }
   claim @tracker.fits(@score) and @reporter.fits(@score)
-  claim every method { @score == old @score }
+
+// Whether the score and the settings are as they were in `earlier`. Each method claims this itself,
+// since the C header lists a `claim every method` as not proved.
+spec fn Follower.is_set_up_as(self, earlier: Follower) -> Bool {
+  @score == earlier.score and @break_after == earlier.break_after
+}
 
 // The presses that have been heard but aren't in a report yet, oldest first.
 spec fn Follower.unreported(self) -> [Press] { @reporter.held() + @tracker.pending }
@@ -67,7 +72,9 @@ export fn Follower.new(notes: [WrittenNote], settings: Settings) -> Follower fai
     result.unreported() == [] and result.is_correct_to(beginning())
   }
 
-  claim if succeeds { result.score.has_just(notes) }
+  claim if succeeds {
+    result.score.has_just(notes) and result.break_after == settings.break_after
+  }
 
   Settings { channels, break_after } = settings
   Follower { score: Score.new(notes), break_after, reader: Reader.new(channels) }
@@ -78,6 +85,8 @@ export fn Follower.new(notes: [WrittenNote], settings: Settings) -> Follower fai
 // piano is silent, push no bytes now and then, so that a break is noticed.
 export fn Follower.push(edit self, bytes: [u8], time: Duration) -> List<BarReport>
     fails TimeWentBack {
+  claim @is_set_up_as(old self)
+
   // Presses leave in the order they came, and each leaves once. So none is lost, and none that has
   // been reported is ever judged again.
   claim if succeeds {
@@ -123,6 +132,7 @@ export fn Follower.push(edit self, bytes: [u8], time: Duration) -> List<BarRepor
 // Ends the playing, and returns every report that's left. Any later playing is a fresh start, whose
 // attempts are numbered on from these.
 export fn Follower.finish(edit self) -> List<BarReport> {
+  claim @is_set_up_as(old self)
   claim presses_in_all(result) == (old self).unreported() and @unreported() == []
   claim have_true_matches(result, @score) and show_their_waits(result)
   claim @is_correct_to(beginning())
@@ -145,6 +155,7 @@ fn Follower.is_break(self, time: Duration) -> Bool {
 }
 
 fn Follower.hear(edit self, press: Press) -> List<BarReport> {
+  claim @is_set_up_as(old self)
   claim have_true_matches(result, @score) and show_their_waits(result)
   claim presses_in_all(result) + @unreported() == (old self).unreported() + [press]
   spec from = old @tracker.progress()
@@ -165,6 +176,7 @@ fn Follower.hear(edit self, press: Press) -> List<BarReport> {
 
 fn Follower.judge(edit self, firm: [Placed]) -> List<BarReport> {
   proved require are_inside(firm, @score)
+  claim @is_set_up_as(old self)
   claim have_true_matches(result, @score) and show_their_waits(result)
   claim presses_in_all(result) + @reporter.held() == (old @reporter).held() + presses_of(firm)
   spec from = (old @reporter).progress()
