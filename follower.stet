@@ -39,7 +39,9 @@ pub type Follower {
 // Whether the score and the settings are as they were in `earlier`. Each method claims this itself,
 // since the C header lists a `claim every method` as not proved.
 spec fn Follower.is_set_up_as(self, earlier: Follower) -> Bool {
-  @score == earlier.score and @break_after == earlier.break_after
+  @score == earlier.score
+    and @break_after == earlier.break_after
+    and @reader.channels == earlier.reader.channels
 }
 
 // The presses that have been heard but aren't in a report yet, oldest first.
@@ -76,6 +78,10 @@ export fn Follower.new(notes: [WrittenNote], settings: Settings) -> Follower fai
     result.score.has_just(notes) and result.break_after == settings.break_after
   }
 
+  claim if succeeds {
+    result.reader.channels == settings.channels and result.reader.stream == []
+  }
+
   Settings { channels, break_after } = settings
   Follower { score: Score.new(notes), break_after, reader: Reader.new(channels) }
 }
@@ -86,6 +92,7 @@ export fn Follower.new(notes: [WrittenNote], settings: Settings) -> Follower fai
 export fn Follower.push(edit self, bytes: [u8], time: Duration) -> List<BarReport>
     fails TimeWentBack {
   claim @is_set_up_as(old self)
+  claim if succeeds { @reader.stream == old @reader.stream + bytes }
 
   // Presses leave in the order they came, and each leaves once. So none is lost, and none that has
   // been reported is ever judged again.
@@ -132,7 +139,7 @@ export fn Follower.push(edit self, bytes: [u8], time: Duration) -> List<BarRepor
 // Ends the playing, and returns every report that's left. Any later playing is a fresh start, whose
 // attempts are numbered on from these.
 export fn Follower.finish(edit self) -> List<BarReport> {
-  claim @is_set_up_as(old self)
+  claim @is_set_up_as(old self) and @reader.stream == old @reader.stream
   claim presses_in_all(result) == (old self).unreported() and @unreported() == []
   claim have_true_matches(result, @score) and show_their_waits(result)
   claim @is_correct_to(beginning())
@@ -155,7 +162,7 @@ fn Follower.is_break(self, time: Duration) -> Bool {
 }
 
 fn Follower.hear(edit self, press: Press) -> List<BarReport> {
-  claim @is_set_up_as(old self)
+  claim @is_set_up_as(old self) and @reader.stream == old @reader.stream
   claim have_true_matches(result, @score) and show_their_waits(result)
   claim presses_in_all(result) + @unreported() == (old self).unreported() + [press]
   spec from = old @tracker.progress()
