@@ -47,6 +47,10 @@ spec fn Follower.is_set_up_as(self, earlier: Follower) -> Bool {
 // The presses that have been heard but aren't in a report yet, oldest first.
 spec fn Follower.unreported(self) -> [Press] { @reporter.held() + @tracker.pending }
 
+spec fn Follower.has_been_silent_until(self, time: Duration) -> Bool {
+  @latest_press is some(latest) and time - latest >= @break_after
+}
+
 // Whether the playing has been correct from the beginning as far as `progress`, and is being
 // followed as such.
 spec fn Follower.is_correct_to(self, progress: Progress) -> Bool {
@@ -82,6 +86,8 @@ export fn Follower.new(notes: [WrittenNote], settings: Settings) -> Follower fai
     result.reader.channels == settings.channels and result.reader.stream == []
   }
 
+  claim if succeeds { result.latest_push is none and result.latest_press is none }
+
   Settings { channels, break_after } = settings
   Follower { score: Score.new(notes), break_after, reader: Reader.new(channels) }
 }
@@ -94,11 +100,13 @@ export fn Follower.push(edit self, bytes: [u8], time: Duration) -> List<BarRepor
   claim @is_set_up_as(old self)
   claim if succeeds { @reader.stream == old @reader.stream + bytes }
 
+  spec heard = (old @reader).would_read(bytes, time)
+  spec is_after_break = old @has_been_silent_until(time)
+
   // Presses leave in the order they came, and each leaves once. So none is lost, and none that has
   // been reported is ever judged again.
   claim if succeeds {
-    presses_in_all(result) + @unreported()
-      == (old self).unreported() + (old @reader).would_read(bytes, time)
+    presses_in_all(result) + @unreported() == (old self).unreported() + heard
   }
 
   claim if succeeds {
@@ -107,15 +115,22 @@ export fn Follower.push(edit self, bytes: [u8], time: Duration) -> List<BarRepor
 
   // Right notes are never blamed, whatever their timing, so long as any break comes at the end.
   spec reached = old @tracker.progress()
-  spec from = if old @is_break(time) { beginning() } else { reached }
+  spec from = if is_after_break { beginning() } else { reached }
   spec goes_on_correctly =
-    old (@is_correct_to(reached) and if @is_break(time) { reached.is_at_end(@score) } else { true })
-  claim if succeeds
-      and goes_on_correctly
-      and after_presses(@score, from, (old @reader).would_read(bytes, time)) is some(to) {
+    (old self).is_correct_to(reached) and (not is_after_break or reached.is_at_end(old @score))
+  claim if succeeds and goes_on_correctly and after_presses(@score, from, heard) is some(to) {
     @is_correct_to(to) and are_flawless(result)
   }
 
+  // A break delivers all that was played before it, and a shorter silence delivers nothing.
+  claim if succeeds and is_after_break { @unreported().size <= heard.size }
+  claim if succeeds and not is_after_break and heard == [] { result == [] }
+  claim if succeeds {
+    @latest_press
+      == if heard != [] { time } else if is_after_break { none } else { old @latest_press }
+  }
+
+  claim if succeeds { @latest_push == time }
   claim fails == (old @latest_push is some(latest) and time < latest)
   claim if fails { identical(self, old self) }
 
@@ -130,6 +145,15 @@ export fn Follower.push(edit self, bytes: [u8], time: Duration) -> List<BarRepor
       @is_correct_to(to) and are_flawless(reports)
     }
 
+    invariant if is_after_break { @unreported().size <= index }
+    invariant if index > 0 {
+      @latest_press == time
+    } else {
+      @latest_press == if is_after_break { none } else { old @latest_press }
+    }
+
+    invariant if index == 0 and not is_after_break { reports == [] }
+
     reports.append(@hear(press))
   }
 
@@ -142,6 +166,7 @@ export fn Follower.finish(edit self) -> List<BarReport> {
   claim @is_set_up_as(old self) and @reader.stream == old @reader.stream
   claim presses_in_all(result) == (old self).unreported() and @unreported() == []
   claim have_true_matches(result, @score) and show_their_waits(result)
+  claim @latest_press is none and @latest_push == old @latest_push
   claim @is_correct_to(beginning())
   claim if old (@is_correct_to(@tracker.progress()) and @tracker.progress().is_at_end(@score)) {
     are_flawless(result)
@@ -165,6 +190,7 @@ fn Follower.hear(edit self, press: Press) -> List<BarReport> {
   claim @is_set_up_as(old self) and @reader.stream == old @reader.stream
   claim have_true_matches(result, @score) and show_their_waits(result)
   claim presses_in_all(result) + @unreported() == (old self).unreported() + [press]
+  claim @latest_press == press.time and @latest_push == old @latest_push
   spec from = old @tracker.progress()
   claim if (old self).is_correct_to(from) and after_key(@score, from, press.key) is some(to) {
     @is_correct_to(to) and are_flawless(result)

@@ -33,6 +33,8 @@ pub spec fn key_pressed(earlier: [u8], byte: u8, channels: u16) -> Key? {
 
 // Returns the presses that `bytes` complete, if they come at `time` and after `earlier`.
 pub spec fn presses_after(earlier: [u8], bytes: [u8], channels: u16, time: Duration) -> [Press] {
+  claim every press in result { press.time == time }
+
   last = bytes.last() else return []
   rest = bytes[..bytes.size - 1]
   before = presses_after(earlier, rest, channels, time)
