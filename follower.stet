@@ -6,7 +6,7 @@ import ./src/correct { Progress, after_key, after_presses, beginning }
 import ./src/midi { Press, Reader }
 import ./src/moves { Spacing, spacing_of }
 import ./src/reports { BarReport, Reporter, presses_in_all }
-import ./src/score { BadScore, Score, WrittenNote }
+import ./src/score { BadScore, Score, WrittenNote, can_be_followed }
 import ./src/tracker { Placed, Tracker, after_placed, are_inside, placed_in_two_parts, presses_of }
 
 pub data Settings {
@@ -74,6 +74,7 @@ spec fn are_flawless(reports: [BarReport]) -> Bool {
 
 // Begins to follow a piece. Its notes may be in any order, and are copied.
 export fn Follower.new(notes: [WrittenNote], settings: Settings) -> Follower fails BadScore {
+  claim succeeds == can_be_followed(notes)
   claim if succeeds {
     result.unreported() == [] and result.is_correct_to(beginning())
   }

@@ -5,7 +5,7 @@ import ./correct { Progress, after_key, beginning }
 import ./keys { Key, KeySet }
 import ./midi { Press }
 import ./pace { Beat, Hesitation, Pace, total_wait }
-import ./score { Chord, Score }
+import ./score { Chord, Score, WrittenNote }
 import ./tracker { Placed, Step }
 
 pub type Verdict = matched | extra
@@ -63,13 +63,14 @@ pub spec fn BarReport.has_no_slips(self) -> Bool {
 
 pub spec fn BarReport.is_flawless(self) -> Bool { @has_no_slips() and @covers_end }
 
-// Whether each matched note is a written one, and no two are the same written one.
+// Whether each matched note is a written one in this bar, and no two are the same written one.
 pub spec fn BarReport.has_true_matches(self, score: Score) -> Bool {
   every index, note in @notes {
     if note.verdict is :matched {
-      score.has_note(note.onset, note.key) and every other in @notes[..index] {
-        other.verdict is :extra or other.onset != note.onset or other.key != note.key
-      }
+      score.has_note(WrittenNote { bar: @bar, onset: note.onset, key: note.key })
+        and every other in @notes[..index] {
+          other.verdict is :extra or other.onset != note.onset or other.key != note.key
+        }
     }
   }
 }
@@ -95,6 +96,7 @@ type Attempt { report: BarReport, chord: Size, due: KeySet }
 spec fn Attempt.fits(self, score: Score) -> Bool {
   chord = score.chords.get(@chord) else return false
   @report.has_true_matches(score)
+    and chord.bar == @report.bar
     and every key: Key {
       if @due.has(key) { chord.keys.has(key) }
     }
@@ -211,7 +213,7 @@ fn Reporter.begin(edit self, score: Score, placed: Placed, arrival: Arrival) {
 
 fn Attempt.play(edit self, score: Score, chord: Size, press: Press) {
   require chord < score.chords.size
-  proved require @fits(score)
+  proved require @fits(score) and score.chords[chord].bar == @report.bar
   claim @fits(score)
   claim presses_in(@report) == presses_in(old @report) + [press]
 
@@ -224,7 +226,7 @@ fn Attempt.play(edit self, score: Score, chord: Size, press: Press) {
 
 fn Attempt.move_to(edit self, score: Score, chord: Int) {
   require chord < score.chords.size
-  proved require @fits(score)
+  proved require @fits(score) and chord >= 0 and score.chords[chord].bar == @report.bar
   claim @fits(score)
   claim @report == BarReport { ..old @report, omissions: @report.omissions }
   claim if chord <= old @chord { self == old self }
@@ -241,7 +243,7 @@ fn Attempt.move_to(edit self, score: Score, chord: Int) {
 
 fn Attempt.close(take self, score: Score, edit pace: Pace) -> BarReport {
   require @chord < score.chords.size
-  claim result.notes == old @report.notes
+  claim result.notes == old @report.notes and result.bar == old @report.bar
   claim result.shows_its_waits()
   claim if old (@report.has_no_slips() and @due.is_empty()) { result.has_no_slips() }
   claim result.covers_end == score.ends_bar(old @chord)

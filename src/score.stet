@@ -31,6 +31,8 @@ pub type Score { pub readonly chords: List<Chord> }
 spec fn are_in_order(chords: [Chord]) -> Bool {
   every index, chord in chords {
     chord.bar_index <= index
+      and not chord.keys.is_empty()
+      and (every earlier in chords[..index] { comes_before(earlier, chord) })
       and if index == 0 {
         chord.starts_bar and chord.bar_index == 0
       } else {
@@ -39,41 +41,52 @@ spec fn are_in_order(chords: [Chord]) -> Bool {
   }
 }
 
+spec fn comes_before(earlier: Chord, chord: Chord) -> Bool {
+  earlier.onset < chord.onset
+    and if earlier.bar == chord.bar {
+      earlier.bar_index == chord.bar_index and not chord.starts_bar
+    } else {
+      earlier.bar < chord.bar and earlier.bar_index < chord.bar_index
+    }
+}
+
 spec fn follows(before: Chord, chord: Chord) -> Bool {
-  before.onset < chord.onset
-    and chord.starts_bar == (chord.bar != before.bar)
+  chord.starts_bar == (chord.bar != before.bar)
     and chord.bar_index == before.bar_index + if chord.starts_bar { 1 } else { 0 }
 }
 
-spec fn has_note(chords: [Chord], onset: Int, key: Key) -> Bool {
-  any chord in chords { chord.onset == onset and chord.keys.has(key) }
+spec fn has_note(chords: [Chord], note: WrittenNote) -> Bool {
+  any chord in chords {
+    chord.bar == note.bar and chord.onset == note.onset and chord.keys.has(note.key)
+  }
 }
 
-pub spec fn Score.has_note(self, onset: Int, key: Key) -> Bool { has_note(@chords, onset, key) }
+pub spec fn Score.has_note(self, note: WrittenNote) -> Bool { has_note(@chords, note) }
 
-spec fn is_listed(notes: [WrittenNote], onset: Int, key: Key) -> Bool {
-  any note in notes { note.onset == onset and note.key == key }
-}
-
-// Whether the score has each of these notes, and no others.
+// Whether the score has each of these notes, in its own bar, and no others.
 pub spec fn Score.has_just(self, notes: [WrittenNote]) -> Bool {
-  every onset: Size {
-    every key: Key { @has_note(onset, key) == is_listed(notes, onset, key) }
+  every note: WrittenNote { @has_note(note) == notes.has(note) }
+}
+
+// Whether there are notes, and none is due at or before one that's in an earlier bar.
+pub spec fn can_be_followed(notes: [WrittenNote]) -> Bool {
+  not notes.is_empty() and every note in notes {
+    every other in notes {
+      if other.bar < note.bar { other.onset < note.onset }
+    }
   }
 }
 
 // The notes may be in any order. A key that two voices share at one onset is one note.
 pub fn Score.new(notes: [WrittenNote]) -> Score fails BadScore {
+  claim succeeds == can_be_followed(notes)
   claim if succeeds { result.has_just(notes) }
 
   var chords = List<Chord>()
   sorted = notes.sorted_by(each => each.onset)
   for index, note in sorted {
-    invariant every onset: Size {
-      every key: Key {
-        has_note(chords, onset, key) == is_listed(sorted[..index], onset, key)
-      }
-    }
+    invariant every each: WrittenNote { has_note(chords, each) == sorted[..index].has(each) }
+    invariant if index > 0 { chords.last()?.bar == sorted[index - 1].bar }
 
     add_note(edit chords, note)
   }
@@ -85,7 +98,7 @@ pub fn Score.new(notes: [WrittenNote]) -> Score fails BadScore {
 // Returns the first chord of the bar that this one is in.
 pub fn Score.bar_start(self, index: Size) -> Size {
   require index < @chords.size
-  claim result <= index and if @chords[index].starts_bar { result == index }
+  claim result <= index and @chords[result].starts_bar and @chords[result].bar == @chords[index].bar
 
   var first = index
   while first > 0 and not @chords[first].starts_bar { first -= 1 }
@@ -103,13 +116,15 @@ fn add_note(edit chords: List<Chord>, note: WrittenNote) fails BadScore {
     and if chords.last() is some(last) { last.onset <= note.onset }
   claim if succeeds { are_in_order(chords) and chords.last()?.onset == note.onset }
   claim if succeeds {
-    every at: Size {
-      every pitch: Key {
-        has_note(chords, at, pitch)
-          == (has_note(old chords, at, pitch) or (at == note.onset and pitch == note.key))
-      }
+    every each: WrittenNote {
+      has_note(chords, each) == (has_note(old chords, each) or each == note)
     }
   }
+
+  claim if succeeds { chords.last()?.bar == note.bar }
+  claim fails
+    == ((old chords).last() is some(last)
+      and (note.bar < last.bar or (note.bar > last.bar and note.onset == last.onset)))
 
   WrittenNote { bar, onset, key } = note
   keys = no_keys.plus(key)
