@@ -8,6 +8,7 @@ import ./src/moves { Spacing, spacing_of }
 import ./src/reports { BarReport, Reporter, presses_in_all }
 import ./src/score { BadScore, Score, WrittenNote, can_be_followed }
 import ./src/tracker { Placed, Tracker, after_placed, are_inside, placed_in_two_parts, presses_of }
+import ./src/truth { is_true }
 
 pub data Settings {
   // Bit n says whether to listen to MIDI channel n + 1. Leave out a channel on which the piano
@@ -60,8 +61,8 @@ spec fn Follower.is_correct_to(self, progress: Progress) -> Bool {
     and after_placed(@score, @reporter.progress(), @tracker.guessed()) == progress
 }
 
-spec fn have_true_matches(reports: [BarReport], score: Score) -> Bool {
-  every report in reports { report.has_true_matches(score) }
+spec fn are_true(reports: [BarReport], score: Score) -> Bool {
+  every report in reports { is_true(report, score) }
 }
 
 spec fn show_their_waits(reports: [BarReport]) -> Bool {
@@ -110,9 +111,7 @@ export fn Follower.push(edit self, bytes: [u8], time: Duration) -> List<BarRepor
     presses_in_all(result) + @unreported() == (old self).unreported() + heard
   }
 
-  claim if succeeds {
-    have_true_matches(result, @score) and show_their_waits(result)
-  }
+  claim if succeeds { are_true(result, @score) and show_their_waits(result) }
 
   // Right notes are never blamed, whatever their timing, so long as any break comes at the end.
   spec reached = old @tracker.progress()
@@ -166,7 +165,7 @@ export fn Follower.push(edit self, bytes: [u8], time: Duration) -> List<BarRepor
 export fn Follower.finish(edit self) -> List<BarReport> {
   claim @is_set_up_as(old self) and @reader.stream == old @reader.stream
   claim presses_in_all(result) == (old self).unreported() and @unreported() == []
-  claim have_true_matches(result, @score) and show_their_waits(result)
+  claim are_true(result, @score) and show_their_waits(result)
   claim @latest_press is none and @latest_push == old @latest_push
   claim @is_correct_to(beginning())
   claim if old (@is_correct_to(@tracker.progress()) and @tracker.progress().is_at_end(@score)) {
@@ -189,7 +188,7 @@ fn Follower.is_break(self, time: Duration) -> Bool {
 
 fn Follower.hear(edit self, press: Press) -> List<BarReport> {
   claim @is_set_up_as(old self) and @reader.stream == old @reader.stream
-  claim have_true_matches(result, @score) and show_their_waits(result)
+  claim are_true(result, @score) and show_their_waits(result)
   claim presses_in_all(result) + @unreported() == (old self).unreported() + [press]
   claim @latest_press == press.time and @latest_push == old @latest_push
   spec from = old @tracker.progress()
@@ -211,7 +210,7 @@ fn Follower.hear(edit self, press: Press) -> List<BarReport> {
 fn Follower.judge(edit self, firm: [Placed]) -> List<BarReport> {
   proved require are_inside(firm, @score)
   claim @is_set_up_as(old self)
-  claim have_true_matches(result, @score) and show_their_waits(result)
+  claim are_true(result, @score) and show_their_waits(result)
   claim presses_in_all(result) + @reporter.held() == (old @reporter).held() + presses_of(firm)
   spec from = (old @reporter).progress()
   claim if (old @reporter).has_no_slips() and after_placed(@score, from, firm) is some(to) {

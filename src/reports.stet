@@ -7,6 +7,7 @@ import ./midi { Press }
 import ./pace { Beat, Hesitation, Pace, total_wait }
 import ./score { Chord, Score, WrittenNote }
 import ./tracker { Placed, Step }
+import ./truth { has_true_verdicts, is_played, is_true, keeps_to_its_bar }
 
 pub type Verdict = matched | extra
 
@@ -63,18 +64,6 @@ pub spec fn BarReport.has_no_slips(self) -> Bool {
 
 pub spec fn BarReport.is_flawless(self) -> Bool { @has_no_slips() and @covers_end }
 
-// Whether each matched note is a written one in this bar, and no two are the same written one.
-pub spec fn BarReport.has_true_matches(self, score: Score) -> Bool {
-  every index, note in @notes {
-    if note.verdict is :matched {
-      score.has_note(WrittenNote { bar: @bar, onset: note.onset, key: note.key })
-        and every other in @notes[..index] {
-          other.verdict is :extra or other.onset != note.onset or other.key != note.key
-        }
-    }
-  }
-}
-
 // Whether each gap of 400 ms or more between a chord's matched notes is in a hesitation at that
 // chord.
 pub spec fn BarReport.shows_its_waits(self) -> Bool {
@@ -92,16 +81,16 @@ pub spec fn BarReport.shows_its_waits(self) -> Bool {
 // An attempt that's under way, and the keys of its latest chord that are still to be played.
 type Attempt { report: BarReport, chord: Size, due: KeySet }
 
-// What's still to be played in an attempt is written, and hasn't been matched yet.
+// The verdicts so far are true, and what's due is what's written at the chord and not yet played.
 spec fn Attempt.fits(self, score: Score) -> Bool {
   chord = score.chords.get(@chord) else return false
-  @report.has_true_matches(score)
-    and chord.bar == @report.bar
+  chord.bar == @report.bar
+    and keeps_to_its_bar(@report, score)
+    and has_true_verdicts(@report, score)
+    and (every note in @report.notes { note.onset <= chord.onset })
     and every key: Key {
-      if @due.has(key) { chord.keys.has(key) }
-    }
-    and every note in @report.notes {
-      note.onset < chord.onset or (note.onset == chord.onset and not @due.has(note.key))
+      written = WrittenNote { bar: chord.bar, onset: chord.onset, key }
+      @due.has(key) == (chord.keys.has(key) and not is_played(written, @report.notes))
     }
 }
 
@@ -135,7 +124,7 @@ pub spec fn Reporter.progress(self) -> Progress {
 pub fn Reporter.add(edit self, score: Score, placed: Placed) -> BarReport? {
   require placed.step.chord < score.chords.size
   proved require @fits(score)
-  claim @fits(score) and if result is some(report) { report.has_true_matches(score) }
+  claim @fits(score) and if result is some(report) { is_true(report, score) }
   claim if result is some(report) { report.shows_its_waits() }
   claim presses_in_any(result) + @held() == (old self).held() + [placed.press]
 
@@ -167,7 +156,7 @@ pub fn Reporter.add(edit self, score: Score, placed: Placed) -> BarReport? {
 // Ends the attempt that's under way, if there is one.
 pub fn Reporter.stop(edit self, score: Score) -> BarReport? {
   proved require @fits(score)
-  claim @fits(score) and if result is some(report) { report.has_true_matches(score) }
+  claim @fits(score) and if result is some(report) { is_true(report, score) }
   claim if result is some(report) { report.shows_its_waits() }
   claim presses_in_any(result) == (old self).held() and @held() == []
   claim @has_no_slips() and @progress() == beginning()
@@ -243,6 +232,8 @@ fn Attempt.move_to(edit self, score: Score, chord: Int) {
 
 fn Attempt.close(take self, score: Score, edit pace: Pace) -> BarReport {
   require @chord < score.chords.size
+  proved require @fits(score)
+  claim is_true(result, score)
   claim result.notes == old @report.notes and result.bar == old @report.bar
   claim result.shows_its_waits()
   claim if old (@report.has_no_slips() and @due.is_empty()) { result.has_no_slips() }

@@ -63,6 +63,10 @@ spec fn has_note(chords: [Chord], note: WrittenNote) -> Bool {
 
 pub spec fn Score.has_note(self, note: WrittenNote) -> Bool { has_note(@chords, note) }
 
+pub spec fn Score.has_chord(self, bar: Int, onset: Int) -> Bool {
+  any chord in @chords { chord.bar == bar and chord.onset == onset }
+}
+
 // Whether the score has each of these notes, in its own bar, and no others.
 pub spec fn Score.has_just(self, notes: [WrittenNote]) -> Bool {
   every note: WrittenNote { @has_note(note) == notes.has(note) }
