@@ -36,8 +36,15 @@ pub fn KeySet.count(self) -> Int { Int(@low.count_ones()) + Int(@high.count_ones
 
 // Returns the keys from the lowest to the highest.
 pub fn KeySet.list(self) -> List<Key> {
+  claim every key: Key { result.has(key) == @has(key) }
+  claim every index, key in result {
+    every lower in result[..index] { lower < key }
+  }
+
   var keys = List<Key>()
   for number in 0..128 {
+    invariant every key: Key { keys.has(key) == (key < number and @has(key)) }
+
     if @has(Key(number)) { keys.push(Key(number)) }
   }
 

@@ -7,7 +7,10 @@ import ./midi { Press }
 import ./pace { Beat, Hesitation, Pace, total_wait }
 import ./score { Chord, Score, WrittenNote }
 import ./tracker { Placed, Step }
-import ./truth { has_true_verdicts, is_played, is_true, keeps_to_its_bar }
+import ./truth {
+  are_sorted, has_omissions_before, has_true_verdicts, is_played, is_true, is_unplayed,
+  keeps_to_its_bar,
+}
 
 pub type Verdict = matched | extra
 
@@ -87,11 +90,19 @@ spec fn Attempt.fits(self, score: Score) -> Bool {
   chord.bar == @report.bar
     and keeps_to_its_bar(@report, score)
     and has_true_verdicts(@report, score)
+    and has_omissions_before(@report, score, chord.onset)
     and (every note in @report.notes { note.onset <= chord.onset })
     and every key: Key {
       written = WrittenNote { bar: chord.bar, onset: chord.onset, key }
       @due.has(key) == (chord.keys.has(key) and not is_played(written, @report.notes))
     }
+}
+
+spec fn Attempt.has_begun(self) -> Bool { @report.covers_start or not @report.notes.is_empty() }
+
+spec fn Attempt.is_at_its_last_note(self, score: Score) -> Bool {
+  chord = score.chords.get(@chord) else return false
+  @report.notes.last()?.onset == chord.onset
 }
 
 pub type Reporter {
@@ -108,7 +119,11 @@ pub spec fn Reporter.held(self) -> [Press] {
 }
 
 pub spec fn Reporter.fits(self, score: Score) -> Bool {
-  if @open is some(attempt) { attempt.fits(score) } else { true }
+  if @open is some(attempt) {
+    attempt.fits(score) and attempt.is_at_its_last_note(score)
+  } else {
+    true
+  }
 }
 
 pub spec fn Reporter.has_no_slips(self) -> Bool {
@@ -203,7 +218,8 @@ fn Reporter.begin(edit self, score: Score, placed: Placed, arrival: Arrival) {
 fn Attempt.play(edit self, score: Score, chord: Size, press: Press) {
   require chord < score.chords.size
   proved require @fits(score) and score.chords[chord].bar == @report.bar
-  claim @fits(score)
+  proved require @chord <= chord and (@has_begun() or chord == @chord)
+  claim @fits(score) and @is_at_its_last_note(score)
   claim presses_in(@report) == presses_in(old @report) + [press]
 
   @move_to(score, chord)
@@ -216,7 +232,8 @@ fn Attempt.play(edit self, score: Score, chord: Size, press: Press) {
 fn Attempt.move_to(edit self, score: Score, chord: Int) {
   require chord < score.chords.size
   proved require @fits(score) and chord >= 0 and score.chords[chord].bar == @report.bar
-  claim @fits(score)
+  proved require @has_begun() or chord <= @chord
+  claim @fits(score) and @chord == max(chord, old @chord)
   claim @report == BarReport { ..old @report, omissions: @report.omissions }
   claim if chord <= old @chord { self == old self }
   claim if chord == old @chord + 1 and (old @due).is_empty() {
@@ -224,7 +241,16 @@ fn Attempt.move_to(edit self, score: Score, chord: Int) {
   }
 
   while @chord < chord {
-    @report.omissions.append(omissions_of(score.chords[@chord], @due))
+    invariant @fits(score) and @chord <= max(chord, old @chord) and @chord >= old @chord
+    invariant @report == BarReport { ..old @report, omissions: @report.omissions }
+
+    @omit_what_is_due(score)
+    prove every note: WrittenNote {
+      if score.has_note(note) {
+        note.onset <= score.chords[@chord].onset or note.onset >= score.chords[@chord + 1].onset
+      }
+    }
+
     @chord += 1
     @due = score.chords[@chord].keys
   }
@@ -232,19 +258,35 @@ fn Attempt.move_to(edit self, score: Score, chord: Int) {
 
 fn Attempt.close(take self, score: Score, edit pace: Pace) -> BarReport {
   require @chord < score.chords.size
-  proved require @fits(score)
+  proved require @fits(score) and not @report.notes.is_empty()
+  proved require @is_at_its_last_note(score) or score.ends_bar(@chord)
   claim is_true(result, score)
   claim result.notes == old @report.notes and result.bar == old @report.bar
   claim result.shows_its_waits()
   claim if old (@report.has_no_slips() and @due.is_empty()) { result.has_no_slips() }
   claim result.covers_end == score.ends_bar(old @chord)
 
+  @omit_what_is_due(score)
+  prove if score.ends_bar(@chord) {
+    every note: WrittenNote {
+      if score.has_note(note) and note.bar == @report.bar {
+        note.onset <= score.chords[@chord].onset
+      }
+    }
+  }
+
   var report = take @report
-  report.omissions.append(omissions_of(score.chords[@chord], @due))
   report.covers_end = score.ends_bar(@chord)
-  if report.arrival is not :onward { pace = Pace.new() }
-  report.hesitations = pace.add_bar(beats_of(report.notes))
+  report.find_hesitations(edit pace)
   report
+}
+
+fn BarReport.find_hesitations(edit self, edit pace: Pace) {
+  claim @shows_its_waits()
+  claim self == BarReport { ..old self, hesitations: @hesitations }
+
+  if @arrival is not :onward { pace = Pace.new() }
+  @hesitations = pace.add_bar(beats_of(@notes))
 }
 
 fn beats_of(notes: [PlayedNote]) -> List<Beat> {
@@ -261,7 +303,33 @@ fn beat_of(chord: [PlayedNote]) -> Beat {
   Beat { onset: first.onset, time: first.time, waited: total_wait(matched.map(note => note.time)) }
 }
 
+// Gives up on the rest of the latest chord.
+fn Attempt.omit_what_is_due(edit self, score: Score) {
+  require @chord < score.chords.size
+  proved require @fits(score) and @has_begun()
+  claim has_omissions_before(@report, score, score.chords[@chord].onset + 1)
+  claim self
+    == Attempt { ..old self, report: BarReport { ..old @report, omissions: @report.omissions } }
+  claim if @due.is_empty() { self == old self }
+
+  spec chord = score.chords[@chord]
+  prove every key: Key {
+    score.has_note(WrittenNote { bar: chord.bar, onset: chord.onset, key }) == chord.keys.has(key)
+  }
+
+  prove every key: Key {
+    is_unplayed(@report, score, Omission { onset: chord.onset, key }) == @due.has(key)
+  }
+
+  @report.omissions.append(omissions_of(score.chords[@chord], @due))
+}
+
 fn omissions_of(chord: Chord, unplayed: KeySet) -> List<Omission> {
+  claim are_sorted(result)
+  claim every each: Omission {
+    result.has(each) == (each.onset == chord.onset and unplayed.has(each.key))
+  }
+
   if unplayed.is_empty() { return [] }
   unplayed.list().map(key => Omission { onset: chord.onset, key })
 }
