@@ -8,7 +8,7 @@ import ./src/moves { Spacing, spacing_of }
 import ./src/reports { BarReport, Reporter, presses_in_all }
 import ./src/score { BadScore, Score, WrittenNote, can_be_followed }
 import ./src/tracker { Placed, Tracker, after_placed, are_inside, placed_in_two_parts, presses_of }
-import ./src/truth { is_true }
+import ./src/truth { are_in_sequence, is_true }
 
 pub data Settings {
   // Bit n says whether to listen to MIDI channel n + 1. Leave out a channel on which the piano
@@ -36,6 +36,7 @@ pub type Follower {
   latest_press: Duration? = none,
 }
   claim @tracker.fits(@score) and @reporter.fits(@score)
+  claim are_in_sequence(@reporter.delivered, @score)
 
 // Whether the score and the settings are as they were in `earlier`. Each method claims this itself,
 // since the C header lists a `claim every method` as not proved.
@@ -88,7 +89,9 @@ export fn Follower.new(notes: [WrittenNote], settings: Settings) -> Follower fai
     result.reader.channels == settings.channels and result.reader.stream == []
   }
 
-  claim if succeeds { result.latest_push is none and result.latest_press is none }
+  claim if succeeds {
+    result.latest_push is none and result.latest_press is none and result.reporter.delivered == []
+  }
 
   Settings { channels, break_after } = settings
   Follower { score: Score.new(notes), break_after, reader: Reader.new(channels) }
@@ -101,6 +104,7 @@ export fn Follower.push(edit self, bytes: [u8], time: Duration) -> List<BarRepor
     fails TimeWentBack {
   claim @is_set_up_as(old self)
   claim if succeeds { @reader.stream == old @reader.stream + bytes }
+  claim if succeeds { @reporter.delivered == old @reporter.delivered + result }
 
   spec heard = (old @reader).would_read(bytes, time)
   spec is_after_break = old @has_been_silent_until(time)
@@ -165,6 +169,7 @@ export fn Follower.push(edit self, bytes: [u8], time: Duration) -> List<BarRepor
 export fn Follower.finish(edit self) -> List<BarReport> {
   claim @is_set_up_as(old self) and @reader.stream == old @reader.stream
   claim presses_in_all(result) == (old self).unreported() and @unreported() == []
+  claim @reporter.delivered == old @reporter.delivered + result
   claim are_true(result, @score) and show_their_waits(result)
   claim @latest_press is none and @latest_push == old @latest_push
   claim @is_correct_to(beginning())
@@ -188,6 +193,7 @@ fn Follower.is_break(self, time: Duration) -> Bool {
 
 fn Follower.hear(edit self, press: Press) -> List<BarReport> {
   claim @is_set_up_as(old self) and @reader.stream == old @reader.stream
+  claim @reporter.delivered == old @reporter.delivered + result
   claim are_true(result, @score) and show_their_waits(result)
   claim presses_in_all(result) + @unreported() == (old self).unreported() + [press]
   claim @latest_press == press.time and @latest_push == old @latest_push
@@ -210,6 +216,7 @@ fn Follower.hear(edit self, press: Press) -> List<BarReport> {
 fn Follower.judge(edit self, firm: [Placed]) -> List<BarReport> {
   proved require are_inside(firm, @score)
   claim @is_set_up_as(old self)
+  claim @reporter.delivered == old @reporter.delivered + result
   claim are_true(result, @score) and show_their_waits(result)
   claim presses_in_all(result) + @reporter.held() == (old @reporter).held() + presses_of(firm)
   spec from = (old @reporter).progress()

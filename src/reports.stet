@@ -5,11 +5,12 @@ import ./correct { Progress, after_key, beginning }
 import ./keys { Key, KeySet }
 import ./midi { Press }
 import ./pace { Beat, Hesitation, Pace, total_wait }
-import ./score { Chord, Score, WrittenNote }
+import ./score { Chord, Score, WrittenNote, has_bar_between }
 import ./tracker { Placed, Step }
 import ./truth {
-  are_sorted, has_omissions_before, has_true_verdicts, is_played, is_true, is_unplayed,
-  keeps_to_its_bar,
+  are_in_sequence, are_sorted, attempts_at, can_arrive, can_follow, ends_on_last_chord,
+  has_omissions_before, has_true_start, has_true_verdicts, is_played, is_true, is_unplayed,
+  is_way_between, keeps_to_its_bar,
 }
 
 pub type Verdict = matched | extra
@@ -105,10 +106,16 @@ spec fn Attempt.is_at_its_last_note(self, score: Score) -> Bool {
   @report.notes.last()?.onset == chord.onset
 }
 
+spec fn Attempt.is_under_way(self, score: Score) -> Bool {
+  @fits(score) and @is_at_its_last_note(score) and has_true_start(@report, score)
+}
+
 pub type Reporter {
   open: Attempt? = none,
   attempts_by_bar: Map<Int, Int> = Map(),
   pace: Pace = Pace.new(),
+  // Every report so far. Only claims use this, and it isn't stored.
+  pub readonly delivered: ProofOnly<List<BarReport>> = proof_only([]),
 }
 
 pub fn Reporter.new() -> Reporter { Reporter {} }
@@ -119,11 +126,28 @@ pub spec fn Reporter.held(self) -> [Press] {
 }
 
 pub spec fn Reporter.fits(self, score: Score) -> Bool {
-  if @open is some(attempt) {
-    attempt.fits(score) and attempt.is_at_its_last_note(score)
-  } else {
-    true
+  are_in_sequence(@delivered, score) and match @open {
+    some(attempt) => attempt.is_under_way(score) and @has_counted(attempt.report, score)
+    none => @has_counted_none() and can_arrive(@delivered.last(), 0, :start, score)
   }
+}
+
+// Whether the counts are of the delivered reports and this one, which comes next.
+spec fn Reporter.has_counted(self, report: BarReport, score: Score) -> Bool {
+  can_follow(@delivered, report.bar, report.attempt, report.arrival, score) and every bar: Int {
+    (@attempts_by_bar.get(bar) else 0)
+      == attempts_at(bar, @delivered) + if bar == report.bar { 1 } else { 0 }
+  }
+}
+
+spec fn Reporter.has_counted_none(self) -> Bool {
+  every bar: Int {
+    (@attempts_by_bar.get(bar) else 0) == attempts_at(bar, @delivered)
+  }
+}
+
+pub spec fn listed(ended: BarReport?) -> [BarReport] {
+  if ended is some(report) { [report] } else { [] }
 }
 
 pub spec fn Reporter.has_no_slips(self) -> Bool {
@@ -141,6 +165,7 @@ pub fn Reporter.add(edit self, score: Score, placed: Placed) -> BarReport? {
   proved require @fits(score)
   claim @fits(score) and if result is some(report) { is_true(report, score) }
   claim if result is some(report) { report.shows_its_waits() }
+  claim @delivered == old @delivered + listed(result)
   claim presses_in_any(result) + @held() == (old self).held() + [placed.press]
 
   // A right note that the tracker has put in the right place is never blamed.
@@ -164,8 +189,9 @@ pub fn Reporter.add(edit self, score: Score, placed: Placed) -> BarReport? {
 
   // Whoever goes straight on to the next bar has left out the rest of this one.
   if arrival is :onward { attempt.move_to(score, score.bar_start(step.chord) - 1) }
+  ended = @end(score, attempt)
   @begin(score, placed, arrival)
-  attempt.close(score, edit @pace)
+  ended
 }
 
 // Ends the attempt that's under way, if there is one.
@@ -173,6 +199,7 @@ pub fn Reporter.stop(edit self, score: Score) -> BarReport? {
   proved require @fits(score)
   claim @fits(score) and if result is some(report) { is_true(report, score) }
   claim if result is some(report) { report.shows_its_waits() }
+  claim @delivered == old @delivered + listed(result)
   claim presses_in_any(result) == (old self).held() and @held() == []
   claim @has_no_slips() and @progress() == beginning()
   claim if old (@has_no_slips() and @progress().is_at_end(score)) and result is some(report) {
@@ -180,26 +207,52 @@ pub fn Reporter.stop(edit self, score: Score) -> BarReport? {
   }
 
   attempt = try @open.take()
-  attempt.close(score, edit @pace)
+  @end(score, attempt)
+}
+
+fn Reporter.end(edit self, score: Score, take attempt: Attempt) -> BarReport {
+  require attempt.chord < score.chords.size
+  proved require attempt.can_close(score)
+  proved require are_in_sequence(@delivered, score) and @has_counted(attempt.report, score)
+  claim @delivered == old @delivered + [result] and @open == old @open
+  claim are_in_sequence(@delivered, score) and @has_counted_none()
+  claim is_true(result, score)
+    and result.shows_its_waits()
+    and result.is_closed_from(old attempt, score)
+
+  report = attempt.close(score, edit @pace)
+  @delivered = proof_only(@delivered + [report])
+  report
 }
 
 // Returns how a step from this chord begins a new attempt, or none if it carries on the same one.
 fn arrival_from(score: Score, chord: Size, step: Step) -> Arrival? {
   require chord < score.chords.size, step.chord < score.chords.size
+  claim if result is some(arrival) {
+    arrival is not :start
+      and is_way_between(score.chords[chord].bar, score.chords[step.chord].bar, arrival, score)
+  }
 
   from = score.chords[chord]
-  if step.is_jump_back or step.chord < chord { return :jumped_back(from.bar) }
+  if step.chord < chord or (step.chord == chord and step.is_jump_back) {
+    return :jumped_back(from.bar)
+  }
 
   match score.chords[step.chord].bar_index - from.bar_index {
     0 => none
     1 => :onward
-    else => :skipped_ahead(from.bar)
+    else => {
+      proof has_bar_between(score, chord, step.chord)
+      :skipped_ahead(from.bar)
+    }
   }
 }
 
 fn Reporter.begin(edit self, score: Score, placed: Placed, arrival: Arrival) {
   require placed.step.chord < score.chords.size
-  claim @held() == [placed.press] and @fits(score)
+  proved require are_in_sequence(@delivered, score) and @has_counted_none()
+  proved require can_arrive(@delivered.last(), score.chords[placed.step.chord].bar, arrival, score)
+  claim @held() == [placed.press] and @fits(score) and @delivered == old @delivered
 
   index = placed.step.chord
   Chord { bar, bar_index, .. } = score.chords[index]
@@ -220,6 +273,10 @@ fn Attempt.play(edit self, score: Score, chord: Size, press: Press) {
   proved require @fits(score) and score.chords[chord].bar == @report.bar
   proved require @chord <= chord and (@has_begun() or chord == @chord)
   claim @fits(score) and @is_at_its_last_note(score)
+  claim @report == BarReport { ..old @report, notes: @report.notes, omissions: @report.omissions }
+  claim @chord == chord
+    and (old @report.notes).is_prefix_of(@report.notes)
+    and @report.notes.size == old @report.notes.size + 1
   claim presses_in(@report) == presses_in(old @report) + [press]
 
   @move_to(score, chord)
@@ -256,15 +313,30 @@ fn Attempt.move_to(edit self, score: Score, chord: Int) {
   }
 }
 
+spec fn Attempt.can_close(self, score: Score) -> Bool {
+  @fits(score)
+    and has_true_start(@report, score)
+    and (@is_at_its_last_note(score) or score.ends_bar(@chord))
+}
+
+spec fn BarReport.is_closed_from(self, attempt: Attempt, score: Score) -> Bool {
+  attempt.chord < score.chords.size
+    and self == BarReport {
+      ..attempt.report,
+      covers_end: score.ends_bar(attempt.chord),
+      omissions: @omissions,
+      hesitations: @hesitations,
+    }
+    and (if attempt.due.is_empty() { @omissions == attempt.report.omissions })
+    and if attempt.is_at_its_last_note(score) { @covers_end == ends_on_last_chord(self, score) }
+}
+
 fn Attempt.close(take self, score: Score, edit pace: Pace) -> BarReport {
   require @chord < score.chords.size
-  proved require @fits(score) and not @report.notes.is_empty()
-  proved require @is_at_its_last_note(score) or score.ends_bar(@chord)
+  proved require @can_close(score)
   claim is_true(result, score)
-  claim result.notes == old @report.notes and result.bar == old @report.bar
-  claim result.shows_its_waits()
-  claim if old (@report.has_no_slips() and @due.is_empty()) { result.has_no_slips() }
-  claim result.covers_end == score.ends_bar(old @chord)
+    and result.shows_its_waits()
+    and result.is_closed_from(old self, score)
 
   @omit_what_is_due(score)
   prove if score.ends_bar(@chord) {

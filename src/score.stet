@@ -115,6 +115,19 @@ pub fn Score.ends_bar(self, index: Size) -> Bool {
   index + 1 == @chords.size or @chords[index + 1].starts_bar
 }
 
+// The bar indexes have no gaps.
+pub proof fn has_bar_between(score: Score, first: Int, last: Int) {
+  require 0 <= first <= last < score.chords.size
+  require score.chords[last].bar_index - score.chords[first].bar_index > 1
+  claim any chord in score.chords { score.chords[first].bar < chord.bar < score.chords[last].bar }
+
+  if not score.chords[last].starts_bar {
+    has_bar_between(score, first, last - 1)
+  } else {
+    prove score.chords[first].bar < score.chords[last - 1].bar < score.chords[last].bar
+  }
+}
+
 fn add_note(edit chords: List<Chord>, note: WrittenNote) fails BadScore {
   proved require are_in_order(chords)
     and if chords.last() is some(last) { last.onset <= note.onset }

@@ -1,7 +1,7 @@
 // What it means for a report to be true to the score. Only claims use this, and it's worded in
 // terms of what the caller sees: the written notes, and the report's own fields.
 
-import ./reports { BarReport, Omission, PlayedNote }
+import ./reports { Arrival, BarReport, Omission, PlayedNote }
 import ./score { Score, WrittenNote }
 
 pub spec fn is_true(report: BarReport, score: Score) -> Bool {
@@ -9,6 +9,7 @@ pub spec fn is_true(report: BarReport, score: Score) -> Bool {
     and has_true_verdicts(report, score)
     and has_true_matches(report, score)
     and has_true_omissions(report, score)
+    and has_true_extent(report, score)
 }
 
 // Whether each note is put at a chord of the report's bar, and none is put before an earlier one.
@@ -81,5 +82,65 @@ pub spec fn are_sorted(omissions: [Omission]) -> Bool {
       earlier.onset < omission.onset
         or (earlier.onset == omission.onset and earlier.key < omission.key)
     }
+  }
+}
+
+// Whether the report covers as much of its bar as it should, so that no omission is hidden.
+pub spec fn has_true_extent(report: BarReport, score: Score) -> Bool {
+  has_true_start(report, score) and if ends_on_last_chord(report, score) { report.covers_end }
+}
+
+pub spec fn has_true_start(report: BarReport, score: Score) -> Bool {
+  first = report.notes.first() else return false
+  report.covers_start
+    == (report.arrival is :onward
+      or (report.arrival is :start and report.bar == score.chords[0].bar)
+      or every chord in score.chords {
+        if chord.bar == report.bar { first.onset <= chord.onset }
+      })
+}
+
+pub spec fn ends_on_last_chord(report: BarReport, score: Score) -> Bool {
+  last = report.notes.last() else return false
+  every chord in score.chords {
+    if chord.bar == report.bar { chord.onset <= last.onset }
+  }
+}
+
+// Whether each of a follower's reports agrees with those that it delivered before.
+pub spec fn are_in_sequence(reports: [BarReport], score: Score) -> Bool {
+  every index, report in reports {
+    can_follow(reports[..index], report.bar, report.attempt, report.arrival, score)
+  }
+}
+
+pub spec fn attempts_at(bar: Int, reports: [BarReport]) -> Int {
+  reports.count(report => report.bar == bar)
+}
+
+pub spec fn can_follow(
+  earlier: [BarReport],
+  bar: Int,
+  attempt: Int,
+  arrival: Arrival,
+  score: Score,
+) -> Bool {
+  attempt == attempts_at(bar, earlier) + 1 and can_arrive(earlier.last(), bar, arrival, score)
+}
+
+// An attempt that stops short only covers its bar's end if the pupil goes straight on to the next.
+pub spec fn can_arrive(previous: BarReport?, bar: Int, arrival: Arrival, score: Score) -> Bool {
+  last = previous else return arrival is :start
+  last.covers_end == (arrival is :onward or ends_on_last_chord(last, score))
+    and is_way_between(last.bar, bar, arrival, score)
+}
+
+pub spec fn is_way_between(from: Int, to: Int, arrival: Arrival, score: Score) -> Bool {
+  skips_a_bar = any chord in score.chords { from < chord.bar < to }
+  match arrival {
+    :start => true
+    :onward => from < to and not skips_a_bar
+    :jumped_back(left) => left == from and to <= from
+    :skipped_ahead(left) => left == from and skips_a_bar
   }
 }

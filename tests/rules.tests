@@ -157,6 +157,18 @@ test "each press is reported once, and each written note that's passed is too" (
   }
 }
 
+test "a report is a start just at first and after a break" (seed: u64) {
+  var rng = random.new(seed), latest: Duration? = none
+  piece = any_piece(edit rng)
+  for report in follow(piece, any_playing(edit rng, piece)) {
+    for index, note in report.notes {
+      is_fresh = if latest is some(time) { note.time - time >= 30s } else { true }
+      expect is_fresh == (index == 0 and report.arrival is :start)
+      latest = note.time
+    }
+  }
+}
+
 fn expect_bar_is_accounted_for(bar: [WrittenNote], report: BarReport) {
   onsets = report.notes.map(note => note.onset)
   expect onsets.is_sorted() and onsets.all(onset => bar.any(note => note.onset == onset))
