@@ -2,10 +2,10 @@
 
 must only panic explicitly
 
-import ./src/correct { Progress, after_key, after_presses, beginning }
+import ./src/correct { Progress, after_key, after_presses, all_bars, bars_left, beginning }
 import ./src/midi { Press, Reader }
 import ./src/moves { Spacing, spacing_of }
-import ./src/reports { BarReport, Reporter, presses_in_all }
+import ./src/reports { BarReport, Reporter, bars_of, presses_in_all }
 import ./src/score { BadScore, Score, WrittenNote, can_be_followed }
 import ./src/tracker { Placed, Tracker, after_placed, are_inside, placed_in_two_parts, presses_of }
 import ./src/truth { are_in_sequence, is_true }
@@ -62,6 +62,9 @@ spec fn Follower.is_correct_to(self, progress: Progress) -> Bool {
     and after_placed(@score, @reporter.progress(), @tracker.guessed()) == progress
 }
 
+// The bars that a correct performance has had its reports for, since it began.
+spec fn Follower.bars_reported(self) -> [Int] { bars_left(@score, @reporter.progress().next) }
+
 spec fn are_true(reports: [BarReport], score: Score) -> Bool {
   every report in reports { is_true(report, score) }
 }
@@ -78,7 +81,7 @@ spec fn are_flawless(reports: [BarReport]) -> Bool {
 export fn Follower.new(notes: [WrittenNote], settings: Settings) -> Follower fails BadScore {
   claim succeeds == can_be_followed(notes)
   claim if succeeds {
-    result.unreported() == [] and result.is_correct_to(beginning())
+    result.unreported() == [] and result.is_correct_to(beginning()) and result.bars_reported() == []
   }
 
   claim if succeeds {
@@ -118,12 +121,16 @@ export fn Follower.push(edit self, bytes: [u8], time: Duration) -> List<BarRepor
   claim if succeeds { are_true(result, @score) and show_their_waits(result) }
 
   // Right notes are never blamed, whatever their timing, so long as any break comes at the end.
+  // Each bar gets one report, in order.
   spec reached = old @tracker.progress()
+  spec bars_ended = if is_after_break { all_bars(old @score) } else { [] }
   spec from = if is_after_break { beginning() } else { reached }
   spec goes_on_correctly =
     (old self).is_correct_to(reached) and (not is_after_break or reached.is_at_end(old @score))
   claim if succeeds and goes_on_correctly and after_presses(@score, from, heard) is some(to) {
-    @is_correct_to(to) and are_flawless(result)
+    @is_correct_to(to)
+      and are_flawless(result)
+      and (old self).bars_reported() + bars_of(result) == bars_ended + @bars_reported()
   }
 
   // A break delivers all that was played before it, and a shorter silence delivers nothing.
@@ -146,7 +153,9 @@ export fn Follower.push(edit self, bytes: [u8], time: Duration) -> List<BarRepor
   for index, press in presses {
     invariant presses_in_all(reports) + @unreported() == (old self).unreported() + presses[..index]
     invariant if goes_on_correctly and after_presses(@score, from, presses[..index]) is some(to) {
-      @is_correct_to(to) and are_flawless(reports)
+      @is_correct_to(to)
+        and are_flawless(reports)
+        and (old self).bars_reported() + bars_of(reports) == bars_ended + @bars_reported()
     }
 
     invariant if is_after_break { @unreported().size <= index }
@@ -172,9 +181,9 @@ export fn Follower.finish(edit self) -> List<BarReport> {
   claim @reporter.delivered == old @reporter.delivered + result
   claim are_true(result, @score) and show_their_waits(result)
   claim @latest_press is none and @latest_push == old @latest_push
-  claim @is_correct_to(beginning())
+  claim @is_correct_to(beginning()) and @bars_reported() == []
   claim if old (@is_correct_to(@tracker.progress()) and @tracker.progress().is_at_end(@score)) {
-    are_flawless(result)
+    are_flawless(result) and (old self).bars_reported() + bars_of(result) == all_bars(@score)
   }
 
   var reports = @judge(replace(edit @tracker, Tracker.new()).settle())
@@ -199,7 +208,9 @@ fn Follower.hear(edit self, press: Press) -> List<BarReport> {
   claim @latest_press == press.time and @latest_push == old @latest_push
   spec from = old @tracker.progress()
   claim if (old self).is_correct_to(from) and after_key(@score, from, press.key) is some(to) {
-    @is_correct_to(to) and are_flawless(result)
+    @is_correct_to(to)
+      and are_flawless(result)
+      and (old self).bars_reported() + bars_of(result) == @bars_reported()
   }
 
   spacing: Spacing = match @latest_press {
@@ -221,14 +232,20 @@ fn Follower.judge(edit self, firm: [Placed]) -> List<BarReport> {
   claim presses_in_all(result) + @reporter.held() == (old @reporter).held() + presses_of(firm)
   spec from = (old @reporter).progress()
   claim if (old @reporter).has_no_slips() and after_placed(@score, from, firm) is some(to) {
-    @reporter.has_no_slips() and @reporter.progress() == to and are_flawless(result)
+    @reporter.has_no_slips()
+      and @reporter.progress() == to
+      and are_flawless(result)
+      and (old self).bars_reported() + bars_of(result) == @bars_reported()
   }
 
   var reports = List<BarReport>()
   for index, placed in firm {
     invariant if (old @reporter).has_no_slips()
         and after_placed(@score, from, firm[..index]) is some(to) {
-      @reporter.has_no_slips() and @reporter.progress() == to and are_flawless(reports)
+      @reporter.has_no_slips()
+        and @reporter.progress() == to
+        and are_flawless(reports)
+        and (old self).bars_reported() + bars_of(reports) == @bars_reported()
     }
 
     if @reporter.add(@score, placed) is some(report) { reports.push(report) }

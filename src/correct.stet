@@ -26,6 +26,19 @@ pub spec fn Progress.is_at_end(self, score: Score) -> Bool {
   @next == score.chords.size and @due.is_empty()
 }
 
+// Returns the bars that a correct performance has left behind, once it has begun the chords before
+// `next`.
+pub spec fn bars_left(score: Score, next: Int) -> [Int] {
+  if next <= 1 or next > score.chords.size { return [] }
+  bar = score.chords[next - 2].bar
+  bars_left(score, next - 1) + if score.chords[next - 1].bar == bar { [] } else { [bar] }
+}
+
+// Returns each bar that has notes, in order.
+pub spec fn all_bars(score: Score) -> [Int] {
+  bars_left(score, score.chords.size) + [score.chords[score.chords.size - 1].bar]
+}
+
 // Returns how far these presses get, or none if any of them is wrong.
 pub spec fn after_presses(score: Score, from: Progress, presses: [Press]) -> Progress? {
   last = presses.last() else return from

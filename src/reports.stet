@@ -1,7 +1,7 @@
 // Judges firm presses against the score, and writes a report for each attempt at a bar. The tracker
 // only says which chord a press belongs to. Whether it's right is decided here.
 
-import ./correct { Progress, after_key, beginning }
+import ./correct { Progress, after_key, all_bars, bars_left, beginning }
 import ./keys { Key, KeySet }
 import ./midi { Press }
 import ./pace { Beat, Hesitation, Pace, total_wait }
@@ -57,6 +57,8 @@ pub spec fn presses_in_all(reports: [BarReport]) -> [Press] {
 pub spec fn presses_in_any(ended: BarReport?) -> [Press] {
   if ended is some(report) { presses_in(report) } else { [] }
 }
+
+pub spec fn bars_of(reports: [BarReport]) -> [Int] { reports.map(report => report.bar) }
 
 // Whether the attempt has come to its bar in order, with no extra or omitted note so far.
 pub spec fn BarReport.has_no_slips(self) -> Bool {
@@ -172,7 +174,11 @@ pub fn Reporter.add(edit self, score: Score, placed: Placed) -> BarReport? {
   claim if (old self).has_no_slips()
       and after_key(score, (old self).progress(), placed.press.key) is some(to)
       and placed.step.reaches(to) {
-    @has_no_slips() and @progress() == to and if result is some(report) { report.is_flawless() }
+    @has_no_slips()
+      and @progress() == to
+      and (if result is some(report) { report.is_flawless() })
+      and bars_left(score, (old self).progress().next) + bars_of(listed(result))
+        == bars_left(score, to.next)
   }
 
   Placed { press, step } = placed
@@ -202,8 +208,10 @@ pub fn Reporter.stop(edit self, score: Score) -> BarReport? {
   claim @delivered == old @delivered + listed(result)
   claim presses_in_any(result) == (old self).held() and @held() == []
   claim @has_no_slips() and @progress() == beginning()
-  claim if old (@has_no_slips() and @progress().is_at_end(score)) and result is some(report) {
-    report.is_flawless()
+  claim if old (@has_no_slips() and @progress().is_at_end(score)) {
+    result is some(report)
+      and report.is_flawless()
+      and bars_left(score, score.chords.size) + [report.bar] == all_bars(score)
   }
 
   attempt = try @open.take()
