@@ -2,7 +2,12 @@
 
 must only panic explicitly
 
-import ./src/correct { Progress, after_key, after_presses, all_bars, bars_left, beginning }
+part proofs/session
+
+import ./src/correct {
+  Progress, after_key, after_presses, all_bars, bars_left, beginning, presses_in_two_parts,
+}
+import ./src/messages { presses_after }
 import ./src/midi { Press, Reader }
 import ./src/moves { Spacing, spacing_of }
 import ./src/reports { BarReport, Reporter, bars_of, presses_in_all }

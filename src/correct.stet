@@ -44,3 +44,39 @@ pub spec fn after_presses(score: Score, from: Progress, presses: [Press]) -> Pro
   last = presses.last() else return from
   after_key(score, try after_presses(score, from, presses[..presses.size - 1]), last.key)
 }
+
+pub proof fn presses_in_two_parts(score: Score, from: Progress, first: [Press], rest: [Press]) {
+  claim after_presses(score, from, first + rest) == match after_presses(score, from, first) {
+    some(middle) => after_presses(score, middle, rest)
+    none => none
+  }
+
+  if rest.size > 0 {
+    presses_in_two_parts(score, from, first, rest[..rest.size - 1])
+  }
+}
+
+// `all_bars` is what its comment says.
+pub proof fn all_bars_are_listed_once(score: Score) {
+  bars = all_bars(score)
+  claim every bar: Int {
+    bars.has(bar) == any chord in score.chords { chord.bar == bar }
+  }
+
+  claim every index in 1..bars.size { bars[index - 1] < bars[index] }
+
+  bars_so_far(score, score.chords.size)
+}
+
+proof fn bars_so_far(score: Score, next: Int) {
+  require 1 <= next <= score.chords.size
+
+  bars = bars_left(score, next) + [score.chords[next - 1].bar]
+  claim every bar: Int {
+    bars.has(bar) == any chord in score.chords[..next] { chord.bar == bar }
+  }
+
+  claim every index in 1..bars.size { bars[index - 1] < bars[index] }
+
+  if next > 1 { bars_so_far(score, next - 1) }
+}

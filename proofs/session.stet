@@ -1,0 +1,89 @@
+// The rules for a whole session, from `new` to `finish`, in terms of what the caller passed in. The
+// claims on each call mention the follower's private state, and this shows that they fit together.
+
+part of follower
+
+data Push { bytes: List<u8>, time: Duration }
+
+spec fn stream_of(pushes: [Push]) -> [u8] { pushes.flat_map(push => push.bytes) }
+
+spec fn presses_sent(pushes: [Push], channels: u16) -> [Press] {
+  last = pushes.last() else return []
+  earlier = pushes[..pushes.size - 1]
+  presses_sent(earlier, channels)
+    + presses_after(stream_of(earlier), last.bytes, channels, last.time)
+}
+
+spec fn are_in_time_order(pushes: [Push]) -> Bool {
+  every index in 1..pushes.size { pushes[index - 1].time <= pushes[index].time }
+}
+
+spec fn have_no_break(pushes: [Push], settings: Settings) -> Bool {
+  last = pushes.last() else return true
+  earlier = pushes[..pushes.size - 1]
+  have_no_break(earlier, settings)
+    and if presses_sent(earlier, settings.channels).last() is some(press) {
+      last.time - press.time < settings.break_after
+    }
+}
+
+// Returns how far the pushes get through a correct performance, or none after a slip or a break.
+spec fn progress_of(pushes: [Push], score: Score, settings: Settings) -> Progress? {
+  if not have_no_break(pushes, settings) { return none }
+  after_presses(score, beginning(), presses_sent(pushes, settings.channels))
+}
+
+data Outcome { score: Score, reports: List<BarReport> }
+
+// Makes the calls that a C program would. Only the prover uses this.
+fn run_session(notes: [WrittenNote], settings: Settings, pushes: [Push]) -> Outcome {
+  claim succeeds == (can_be_followed(notes) and are_in_time_order(pushes))
+  claim if succeeds { result.score.has_just(notes) }
+  claim if succeeds {
+    presses_in_all(result.reports) == presses_sent(pushes, settings.channels)
+  }
+
+  claim if succeeds {
+    are_true(result.reports, result.score)
+      and are_in_sequence(result.reports, result.score)
+      and show_their_waits(result.reports)
+  }
+
+  claim if succeeds
+      and progress_of(pushes, result.score, settings) is some(to)
+      and to.is_at_end(result.score) {
+    are_flawless(result.reports) and bars_of(result.reports) == all_bars(result.score)
+  }
+
+  var follower = Follower.new(notes, settings), reports = List<BarReport>()
+  spec fresh = follower
+  for index, push in pushes {
+    invariant follower.is_set_up_as(fresh) and follower.reporter.delivered == reports
+    invariant follower.reader.stream == stream_of(pushes[..index])
+    invariant are_in_time_order(pushes[..index])
+      and follower.latest_push == pushes[..index].last()?.time
+    invariant presses_in_all(reports) + follower.unreported()
+      == presses_sent(pushes[..index], settings.channels)
+    invariant are_true(reports, fresh.score) and show_their_waits(reports)
+    invariant if have_no_break(pushes[..index], settings) {
+      follower.latest_press == presses_sent(pushes[..index], settings.channels).last()?.time
+    }
+
+    invariant if progress_of(pushes[..index], fresh.score, settings) is some(to) {
+      follower.is_correct_to(to)
+        and are_flawless(reports)
+        and bars_of(reports) == follower.bars_reported()
+    }
+
+    proof presses_in_two_parts(
+      fresh.score,
+      beginning(),
+      presses_sent(pushes[..index], settings.channels),
+      follower.reader.would_read(push.bytes, push.time),
+    )
+    reports.append(follower.push(push.bytes, push.time))
+  }
+
+  reports.append(follower.finish())
+  Outcome { score: follower.score, reports }
+}
