@@ -7,6 +7,7 @@ part proofs/session
 import ./src/correct {
   Progress, after_key, after_presses, all_bars, bars_left, beginning, presses_in_two_parts,
 }
+import ./src/delays { have_fair_hesitations }
 import ./src/messages { presses_after }
 import ./src/midi { Press, Reader }
 import ./src/moves { Spacing, spacing_of }
@@ -41,7 +42,7 @@ pub type Follower {
   latest_press: Duration? = none,
 }
   claim @tracker.fits(@score) and @reporter.fits(@score)
-  claim are_in_sequence(@reporter.delivered, @score)
+  claim are_in_sequence(@reporter.delivered, @score) and have_fair_hesitations(@reporter.delivered)
 
 // Whether the score and the settings are as they were in `earlier`. Each method claims this itself,
 // since the C header lists a `claim every method` as not proved.

@@ -47,6 +47,7 @@ fn run_session(notes: [WrittenNote], settings: Settings, pushes: [Push]) -> Outc
     are_true(result.reports, result.score)
       and are_in_sequence(result.reports, result.score)
       and show_their_waits(result.reports)
+      and have_fair_hesitations(result.reports)
   }
 
   claim if succeeds

@@ -1,5 +1,7 @@
 // Finds hesitations: waits inside a chord, and chords that come late for the pupil's own tempo.
 
+import ./delays { are_fair, have_all_waits, waits_between }
+
 // The pupil lost `delay` at the chord at `onset`. That's their waits between its notes, plus any
 // time by which they began it later than their own tempo would have.
 pub data Hesitation { onset: Size, delay: Duration }
@@ -10,12 +12,14 @@ pub data Beat { onset: Size, time: Duration, waited: Duration = 0s }
 // The way from one chord to the next. `length` is how long it's written, and `elapsed` leaves out
 // any waits in the first chord.
 type Stride { length: Int, elapsed: Duration, had_wait: Bool }
+  claim @length > 0 and @elapsed >= 0s
 
 // A shorter delay may be no more than a rolled chord or a breath.
 const min_delay = 400ms
 
 // Takes the times of one chord's matched notes, and adds up the gaps that are waits.
 pub fn total_wait(times: [Duration]) -> Duration {
+  claim result == waits_between(times)
   claim every index in 1..times.size {
     gap = times[index] - times[index - 1]
     if gap >= min_delay { result >= gap }
@@ -23,6 +27,8 @@ pub fn total_wait(times: [Duration]) -> Duration {
 
   var total = 0s
   for index in 1..times.size {
+    invariant total == waits_between(times.first_items(index))
+
     gap = times[index] - times[index - 1]
     if gap >= min_delay { total += gap }
   }
@@ -32,21 +38,34 @@ pub fn total_wait(times: [Duration]) -> Duration {
 
 // The tempo of the last two bars. Make a new one after a jump, since pupils often go back to try a
 // passage more slowly.
-pub type Pace { latest: Beat? = none, bar_before: List<Stride> = [], last_bar: List<Stride> = [] }
+pub type Pace {
+  pub readonly latest: Beat? = none,
+  bar_before: List<Stride> = [],
+  last_bar: List<Stride> = [],
+}
 
 pub fn Pace.new() -> Pace { Pace {} }
 
+pub spec fn are_in_order(beats: [Beat]) -> Bool {
+  every index, beat in beats {
+    beat.waited >= 0s and every earlier in beats[..index] { earlier.onset < beat.onset }
+  }
+}
+
 // Takes the beats of the next bar, and returns its hesitations.
 pub fn Pace.add_bar(edit self, beats: [Beat]) -> List<Hesitation> {
-  claim every beat in beats {
-    if beat.waited > 0s {
-      any each in result { each.onset == beat.onset and each.delay >= beat.waited }
-    }
-  }
+  proved require are_in_order(beats)
+  claim have_all_waits(result, beats) and are_fair(result, old @latest, beats)
+  claim if not beats.is_empty() { @latest == beats.last() }
 
   // Each beat has the stride that leads to it, unless it's the first after a start or a jump.
   var strides = List<Stride?>()
-  for beat in beats {
+  for index, beat in beats {
+    invariant @latest == if index == 0 { old @latest } else { beats[index - 1] }
+    invariant strides.size == index and every at in 0..index {
+      strides[at] == stride_between(if at == 0 { old @latest } else { beats[at - 1] }, beats[at])
+    }
+
     strides.push(stride_between(@latest, beat))
     @latest = beat
   }
@@ -58,6 +77,9 @@ pub fn Pace.add_bar(edit self, beats: [Beat]) -> List<Hesitation> {
 
   var hesitations = List<Hesitation>()
   for index, beat in beats {
+    invariant have_all_waits(hesitations, beats[..index])
+      and are_fair(hesitations, old @latest, beats[..index])
+
     delay = (lateness(strides[index], usual) else 0s) + beat.waited
     if delay > 0s { hesitations.push(Hesitation { onset: beat.onset, delay }) }
   }
@@ -67,8 +89,8 @@ pub fn Pace.add_bar(edit self, beats: [Beat]) -> List<Hesitation> {
 
 fn stride_between(latest: Beat?, to: Beat) -> Stride? {
   from = try latest
-  if to.onset <= from.onset { return none }
   elapsed = to.time - from.time - from.waited
+  if to.onset <= from.onset or elapsed < 0s { return none }
   Stride { length: to.onset - from.onset, elapsed, had_wait: from.waited > 0s }
 }
 
@@ -89,6 +111,10 @@ fn Stride.seconds_per_unit(self) -> F64 { @elapsed.float_seconds() / F64(@length
 
 // Returns how late the stride ends, or none if it's in time or there's nothing to judge it by.
 fn lateness(taken: Stride?, usual: Stride?) -> Duration? {
+  claim if result is some(delay) {
+    taken is some(stride) and min_delay <= delay <= stride.elapsed
+  }
+
   stride = try taken
   tempo = (try usual).seconds_per_unit()
 

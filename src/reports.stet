@@ -2,16 +2,13 @@
 // only says which chord a press belongs to. Whether it's right is decided here.
 
 import ./correct { Progress, after_key, all_bars, bars_left, beginning }
+import ./delays
 import ./keys { Key, KeySet }
 import ./midi { Press }
-import ./pace { Beat, Hesitation, Pace, total_wait }
+import ./pace { Beat, Hesitation, Pace, are_in_order, total_wait }
 import ./score { Chord, Score, WrittenNote, has_bar_between }
 import ./tracker { Placed, Step }
-import ./truth {
-  are_in_sequence, are_sorted, attempts_at, can_arrive, can_follow, ends_on_last_chord,
-  has_omissions_before, has_true_start, has_true_verdicts, is_played, is_true, is_unplayed,
-  is_way_between, keeps_to_its_bar,
-}
+import ./truth
 
 pub type Verdict = matched | extra
 
@@ -91,13 +88,13 @@ type Attempt { report: BarReport, chord: Size, due: KeySet }
 spec fn Attempt.fits(self, score: Score) -> Bool {
   chord = score.chords.get(@chord) else return false
   chord.bar == @report.bar
-    and keeps_to_its_bar(@report, score)
-    and has_true_verdicts(@report, score)
-    and has_omissions_before(@report, score, chord.onset)
+    and truth.keeps_to_its_bar(@report, score)
+    and truth.has_true_verdicts(@report, score)
+    and truth.has_omissions_before(@report, score, chord.onset)
     and (every note in @report.notes { note.onset <= chord.onset })
     and every key: Key {
       written = WrittenNote { bar: chord.bar, onset: chord.onset, key }
-      @due.has(key) == (chord.keys.has(key) and not is_played(written, @report.notes))
+      @due.has(key) == (chord.keys.has(key) and not truth.is_played(written, @report.notes))
     }
 }
 
@@ -109,7 +106,7 @@ spec fn Attempt.is_at_its_last_note(self, score: Score) -> Bool {
 }
 
 spec fn Attempt.is_under_way(self, score: Score) -> Bool {
-  @fits(score) and @is_at_its_last_note(score) and has_true_start(@report, score)
+  @fits(score) and @is_at_its_last_note(score) and truth.has_true_start(@report, score)
 }
 
 pub type Reporter {
@@ -119,6 +116,8 @@ pub type Reporter {
   // Every report so far. Only claims use this, and it isn't stored.
   pub readonly delivered: ProofOnly<List<BarReport>> = proof_only([]),
 }
+  claim delays.have_fair_hesitations(@delivered)
+    and @pace.latest == delays.last_timing(@delivered.last())
 
 pub fn Reporter.new() -> Reporter { Reporter {} }
 
@@ -128,23 +127,24 @@ pub spec fn Reporter.held(self) -> [Press] {
 }
 
 pub spec fn Reporter.fits(self, score: Score) -> Bool {
-  are_in_sequence(@delivered, score) and match @open {
+  truth.are_in_sequence(@delivered, score) and match @open {
     some(attempt) => attempt.is_under_way(score) and @has_counted(attempt.report, score)
-    none => @has_counted_none() and can_arrive(@delivered.last(), 0, :start, score)
+    none => @has_counted_none() and truth.can_arrive(@delivered.last(), 0, :start, score)
   }
 }
 
 // Whether the counts are of the delivered reports and this one, which comes next.
 spec fn Reporter.has_counted(self, report: BarReport, score: Score) -> Bool {
-  can_follow(@delivered, report.bar, report.attempt, report.arrival, score) and every bar: Int {
-    (@attempts_by_bar.get(bar) else 0)
-      == attempts_at(bar, @delivered) + if bar == report.bar { 1 } else { 0 }
-  }
+  truth.can_follow(@delivered, report.bar, report.attempt, report.arrival, score)
+    and every bar: Int {
+      (@attempts_by_bar.get(bar) else 0)
+        == truth.attempts_at(bar, @delivered) + if bar == report.bar { 1 } else { 0 }
+    }
 }
 
 spec fn Reporter.has_counted_none(self) -> Bool {
   every bar: Int {
-    (@attempts_by_bar.get(bar) else 0) == attempts_at(bar, @delivered)
+    (@attempts_by_bar.get(bar) else 0) == truth.attempts_at(bar, @delivered)
   }
 }
 
@@ -165,7 +165,7 @@ pub spec fn Reporter.progress(self) -> Progress {
 pub fn Reporter.add(edit self, score: Score, placed: Placed) -> BarReport? {
   require placed.step.chord < score.chords.size
   proved require @fits(score)
-  claim @fits(score) and if result is some(report) { is_true(report, score) }
+  claim @fits(score) and if result is some(report) { truth.is_true(report, score) }
   claim if result is some(report) { report.shows_its_waits() }
   claim @delivered == old @delivered + listed(result)
   claim presses_in_any(result) + @held() == (old self).held() + [placed.press]
@@ -203,7 +203,7 @@ pub fn Reporter.add(edit self, score: Score, placed: Placed) -> BarReport? {
 // Ends the attempt that's under way, if there is one.
 pub fn Reporter.stop(edit self, score: Score) -> BarReport? {
   proved require @fits(score)
-  claim @fits(score) and if result is some(report) { is_true(report, score) }
+  claim @fits(score) and if result is some(report) { truth.is_true(report, score) }
   claim if result is some(report) { report.shows_its_waits() }
   claim @delivered == old @delivered + listed(result)
   claim presses_in_any(result) == (old self).held() and @held() == []
@@ -221,10 +221,10 @@ pub fn Reporter.stop(edit self, score: Score) -> BarReport? {
 fn Reporter.end(edit self, score: Score, take attempt: Attempt) -> BarReport {
   require attempt.chord < score.chords.size
   proved require attempt.can_close(score)
-  proved require are_in_sequence(@delivered, score) and @has_counted(attempt.report, score)
+  proved require truth.are_in_sequence(@delivered, score) and @has_counted(attempt.report, score)
   claim @delivered == old @delivered + [result] and @open == old @open
-  claim are_in_sequence(@delivered, score) and @has_counted_none()
-  claim is_true(result, score)
+  claim truth.are_in_sequence(@delivered, score) and @has_counted_none()
+  claim truth.is_true(result, score)
     and result.shows_its_waits()
     and result.is_closed_from(old attempt, score)
 
@@ -238,7 +238,12 @@ fn arrival_from(score: Score, chord: Size, step: Step) -> Arrival? {
   require chord < score.chords.size, step.chord < score.chords.size
   claim if result is some(arrival) {
     arrival is not :start
-      and is_way_between(score.chords[chord].bar, score.chords[step.chord].bar, arrival, score)
+      and truth.is_way_between(
+        score.chords[chord].bar,
+        score.chords[step.chord].bar,
+        arrival,
+        score,
+      )
   }
 
   from = score.chords[chord]
@@ -258,8 +263,13 @@ fn arrival_from(score: Score, chord: Size, step: Step) -> Arrival? {
 
 fn Reporter.begin(edit self, score: Score, placed: Placed, arrival: Arrival) {
   require placed.step.chord < score.chords.size
-  proved require are_in_sequence(@delivered, score) and @has_counted_none()
-  proved require can_arrive(@delivered.last(), score.chords[placed.step.chord].bar, arrival, score)
+  proved require truth.are_in_sequence(@delivered, score) and @has_counted_none()
+  proved require truth.can_arrive(
+    @delivered.last(),
+    score.chords[placed.step.chord].bar,
+    arrival,
+    score,
+  )
   claim @held() == [placed.press] and @fits(score) and @delivered == old @delivered
 
   index = placed.step.chord
@@ -323,7 +333,7 @@ fn Attempt.move_to(edit self, score: Score, chord: Int) {
 
 spec fn Attempt.can_close(self, score: Score) -> Bool {
   @fits(score)
-    and has_true_start(@report, score)
+    and truth.has_true_start(@report, score)
     and (@is_at_its_last_note(score) or score.ends_bar(@chord))
 }
 
@@ -336,13 +346,17 @@ spec fn BarReport.is_closed_from(self, attempt: Attempt, score: Score) -> Bool {
       hesitations: @hesitations,
     }
     and (if attempt.due.is_empty() { @omissions == attempt.report.omissions })
-    and if attempt.is_at_its_last_note(score) { @covers_end == ends_on_last_chord(self, score) }
+    and if attempt.is_at_its_last_note(score) {
+      @covers_end == truth.ends_on_last_chord(self, score)
+    }
 }
 
 fn Attempt.close(take self, score: Score, edit pace: Pace) -> BarReport {
   require @chord < score.chords.size
   proved require @can_close(score)
-  claim is_true(result, score)
+  claim delays.has_fair_hesitations(result, old pace.latest)
+    and pace.latest == delays.last_timing(result)
+  claim truth.is_true(result, score)
     and result.shows_its_waits()
     and result.is_closed_from(old self, score)
 
@@ -362,7 +376,9 @@ fn Attempt.close(take self, score: Score, edit pace: Pace) -> BarReport {
 }
 
 fn BarReport.find_hesitations(edit self, edit pace: Pace) {
-  claim @shows_its_waits()
+  proved require truth.are_in_score_order(@notes)
+  claim @shows_its_waits() and delays.has_fair_hesitations(self, old pace.latest)
+  claim if not @notes.is_empty() { pace.latest == delays.last_timing(self) }
   claim self == BarReport { ..old self, hesitations: @hesitations }
 
   if @arrival is not :onward { pace = Pace.new() }
@@ -370,6 +386,10 @@ fn BarReport.find_hesitations(edit self, edit pace: Pace) {
 }
 
 fn beats_of(notes: [PlayedNote]) -> List<Beat> {
+  proved require truth.are_in_score_order(notes)
+  claim result == delays.timings_in(notes) and are_in_order(result)
+
+  proof delays.runs_are_in_order(notes)
   notes.chunks_by(note => note.onset).map(chord => beat_of(chord))
 }
 
@@ -377,6 +397,9 @@ fn beats_of(notes: [PlayedNote]) -> List<Beat> {
 // a hesitation before it. Hunting for its other notes is a wait.
 fn beat_of(chord: [PlayedNote]) -> Beat {
   require not chord.is_empty()
+  claim if every note in chord { note.onset == chord[0].onset } {
+    result == delays.timing_of(chord)
+  }
 
   matched = chord.filter(note => note.verdict is :matched)
   first = matched.first() else chord[0]
@@ -387,7 +410,7 @@ fn beat_of(chord: [PlayedNote]) -> Beat {
 fn Attempt.omit_what_is_due(edit self, score: Score) {
   require @chord < score.chords.size
   proved require @fits(score) and @has_begun()
-  claim has_omissions_before(@report, score, score.chords[@chord].onset + 1)
+  claim truth.has_omissions_before(@report, score, score.chords[@chord].onset + 1)
   claim self
     == Attempt { ..old self, report: BarReport { ..old @report, omissions: @report.omissions } }
   claim if @due.is_empty() { self == old self }
@@ -398,14 +421,14 @@ fn Attempt.omit_what_is_due(edit self, score: Score) {
   }
 
   prove every key: Key {
-    is_unplayed(@report, score, Omission { onset: chord.onset, key }) == @due.has(key)
+    truth.is_unplayed(@report, score, Omission { onset: chord.onset, key }) == @due.has(key)
   }
 
   @report.omissions.append(omissions_of(score.chords[@chord], @due))
 }
 
 fn omissions_of(chord: Chord, unplayed: KeySet) -> List<Omission> {
-  claim are_sorted(result)
+  claim truth.are_sorted(result)
   claim every each: Omission {
     result.has(each) == (each.onset == chord.onset and unplayed.has(each.key))
   }

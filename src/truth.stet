@@ -14,9 +14,13 @@ pub spec fn is_true(report: BarReport, score: Score) -> Bool {
 
 // Whether each note is put at a chord of the report's bar, and none is put before an earlier one.
 pub spec fn keeps_to_its_bar(report: BarReport, score: Score) -> Bool {
-  every index, note in report.notes {
-    score.has_chord(report.bar, note.onset)
-      and every earlier in report.notes[..index] { earlier.onset <= note.onset }
+  are_in_score_order(report.notes)
+    and every note in report.notes { score.has_chord(report.bar, note.onset) }
+}
+
+pub spec fn are_in_score_order(notes: [PlayedNote]) -> Bool {
+  every index, note in notes {
+    every earlier in notes[..index] { earlier.onset <= note.onset }
   }
 }
 
