@@ -33,7 +33,8 @@
 - A chord begins at its first matched note, or at its first extra one if none is matched. Beginning
   it late is a hesitation if the delay is at least 400 ms, and at least half of the time that was
   due. Being early is never reported.
-- The tempo for that is the pupil's median over this bar and the two before. It's forgotten at a
+- The tempo for that is the pupil's median over this bar and the two before. Each stretch from one
+  chord to the next counts by its written length, and a tie goes to the slower. It's forgotten at a
   jump or a break, and the pause before a jump isn't a hesitation.
 - A wait is a gap of at least 400 ms between one matched note and the next of the same written chord,
   in one attempt. Extra notes between them don't end it. A shorter gap, as in a rolled chord, isn't one.

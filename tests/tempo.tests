@@ -1,0 +1,147 @@
+// Checks every hesitation against a slow model of the rules in NOTES.md. The model takes the notes
+// from the reports, works in exact fractions, and calls nothing in src/pace.stet.
+
+import random
+import ../src/keys { Key }
+import ../src/midi { Press }
+import ../src/pace { Hesitation }
+import ../src/reports { BarReport }
+import ../src/score { WrittenNote }
+import ./drawn { any_piece, follow }
+
+// Times are in microseconds. `report` is the position of the report that the chord is in.
+data PlayedChord { report: Int, onset: Size, begun: Int, waits: Int }
+
+fn chords_in(reports: [BarReport]) -> List<PlayedChord> {
+  var chords = List<PlayedChord>()
+  for position, report in reports {
+    for onset in Set.of(report.notes.map(note => note.onset)) {
+      notes = report.notes.filter(note => note.onset == onset)
+      right = notes.filter(note => note.verdict is :matched).map(note => note.time.micros())
+      gaps = List.filled_by(max(right.size - 1, 0), index => right[index + 1] - right[index])
+      chords.push(PlayedChord {
+        report: position,
+        onset,
+        begun: right.first() else notes[0].time.micros(),
+        waits: gaps.filter(gap => gap >= 400_000).sum(),
+      })
+    }
+  }
+
+  chords
+}
+
+data Stretch { from: PlayedChord, to: PlayedChord }
+
+fn Stretch.length(self) -> Int { @to.onset - @from.onset }
+fn Stretch.time(self) -> Int { @to.begun - @from.begun - @from.waits }
+
+fn Stretch.is_as_quick_as(self, other: Stretch) -> Bool {
+  @time() * other.length() <= other.time() * @length()
+}
+
+// No more than half of the written length is quicker than the median, and less than half is slower.
+fn median(stretches: [Stretch]) -> Stretch? {
+  whole = stretches.sum(each => each.length())
+  for middle in stretches {
+    quicker = stretches.filter(each => not middle.is_as_quick_as(each)).sum(each => each.length())
+    slower = stretches.filter(each => not each.is_as_quick_as(middle)).sum(each => each.length())
+    if 2 * quicker <= whole and 2 * slower < whole { return middle }
+  }
+
+  none
+}
+
+fn lateness(stretch: Stretch, all: [Stretch]) -> Int {
+  report = stretch.to.report
+  recent = all.filter(each => report - 2 <= each.to.report <= report and each.from.waits == 0)
+  tempo = median(recent) else return 0
+
+  // Both of these are multiplied by the length of `tempo`.
+  due = tempo.time() * stretch.length()
+  delay = stretch.time() * tempo.length() - due
+  if delay < 400_000 * tempo.length() or 2 * delay < due { return 0 }
+  (2 * delay + tempo.length()) / (2 * tempo.length())
+}
+
+// Takes reports that were played straight through, and returns the hesitations of each.
+fn model(run: [BarReport]) -> List<List<Hesitation>> {
+  chords = chords_in(run)
+  stretches =
+    List.filled_by(chords.size - 1, at => Stretch { from: chords[at], to: chords[at + 1] })
+  var hesitations = List.filled(run.size, List<Hesitation>())
+  for index, chord in chords {
+    delay = chord.waits + if index == 0 { 0 } else { lateness(stretches[index - 1], stretches) }
+    if delay > 0 {
+      hesitations[chord.report].push(Hesitation { onset: chord.onset, delay: 1us * delay })
+    }
+  }
+
+  hesitations
+}
+
+fn expect_the_models_hesitations(reports: [BarReport]) {
+  var first = 0
+  for end in 1..=reports.size {
+    if end == reports.size or reports[end].arrival is not :onward {
+      expect reports[first..end].map(report => report.hesitations) == model(reports[first..end])
+      first = end
+    }
+  }
+}
+
+// Times are whole ticks, so that a delay is never within rounding of a limit unless it's right on
+// it, and is never halfway between two microseconds.
+const tick = 8ms
+
+// Plays through the piece with changes of tempo, late chords, waits, slips, jumps and breaks.
+fn uneven_playing(edit rng: random.Rng, piece: [WrittenNote]) -> List<Press> {
+  chords = piece.chunks_by(note => note.onset)
+  slips = [0.0, 0.05][rng.below(2)]
+  var presses = List<Press>(), time = 0s, at = 0, unit = tick * 50
+  for _ in 0..40 {
+    for index, note in chords[at] {
+      if index > 0 and rng.chance(0.2) { time += tick * [1, 20, 49, 50, 200][rng.below(5)] }
+      if rng.chance(slips) { presses.push(Press { key: Key(rng.below(128)), time }) }
+      if not rng.chance(slips) { presses.push(Press { key: note.key, time }) }
+    }
+
+    if rng.chance(0.2) { unit = tick * [5, 25, 50, 100, 150][rng.below(5)] }
+    if at + 1 == chords.size or rng.chance(slips) {
+      at = rng.below(chords.size)
+      time += [1s, 2s, 30s][rng.below(3)]
+    } else {
+      due = unit * (chords[at + 1][0].onset - chords[at][0].onset)
+      half = tick * (due / tick / 2)
+      delays = [tick * 49, tick * 50, half - tick, half, tick * rng.below(400)]
+      time += due + if rng.chance(0.3) { delays[rng.below(delays.size)] } else { 0s }
+      at += 1
+    }
+  }
+
+  presses
+}
+
+test "uneven playing gets just the hesitations that the model gives" (seed: u64) {
+  var rng = random.new(seed)
+  piece = any_piece(edit rng)
+  expect_the_models_hesitations(follow(piece, uneven_playing(edit rng, piece)))
+}
+
+// The drawn test above only gets a few seeds in a quick run, and could pass with no late chord.
+test "the model agrees on hundreds of late chords" {
+  var late = 0
+  for seed in 0..60 {
+    var rng = random.new(seed)
+    piece = any_piece(edit rng)
+    reports = follow(piece, uneven_playing(edit rng, piece))
+    expect_the_models_hesitations(reports)
+    late += chords_in(reports).count(chord => {
+      reports[chord.report].hesitations.any(
+        each => each.onset == chord.onset and each.delay.micros() > chord.waits
+      )
+    })
+  }
+
+  expect late >= 200
+}
