@@ -1,6 +1,10 @@
 # Notes
 
 ## Open questions
+- **Does rule 4 have to hold for one hand alone?** It doesn't today, and README.md has the figures.
+  The spec doesn't mention such practice, so the other hand's notes are taken as omissions. Following
+  it well would need the score to say which hand plays each note. Rule 4 also fails at times with
+  both hands, in a piece that repeats its bars.
 - **Is it a wait if the hunt finds nothing?** Taken as no, since a wait ends at a matched note. A
   pupil who stops inside a chord, and then plays a wrong note or gives the rest up, has the slip
   reported at that chord, but the lost time makes the next chord late. Rule 7 doesn't cover that.

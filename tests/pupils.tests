@@ -6,14 +6,15 @@ import ../follower { Follower, default_settings }
 import ../src/keys { Key }
 import ../src/reports { BarReport }
 import ../src/score { WrittenNote }
+import ./pieces { Piece, minuet, ode_to_joy }
 
 const bar_count = 16
 const scale: List<Key> = [60, 62, 64, 65, 67, 69, 71, 72, 74, 76, 77, 79]
 const triads: List<List<Key>> = [[48, 52, 55], [48, 53, 57], [47, 50, 55], [45, 48, 52]]
 
 // A tune that moves by small steps, in quavers and crotchets, over block or broken chords.
-fn compose(edit rng: random.Rng) -> List<WrittenNote> {
-  var notes = List<WrittenNote>(), degree = 4
+fn compose(edit rng: random.Rng) -> Piece {
+  var right = List<WrittenNote>(), left = List<WrittenNote>(), degree = 4
   for bar in 0..bar_count {
     triad = triads[rng.below(triads.size)]
     is_broken = rng.chance(0.5)
@@ -21,38 +22,61 @@ fn compose(edit rng: random.Rng) -> List<WrittenNote> {
       onset = 8 * bar + quaver
       if quaver % 2 == 0 or rng.chance(0.3) {
         degree = (degree + rng.below(5) - 2).clamp(0, scale.size - 1)
-        notes.push(WrittenNote { bar, onset, key: scale[degree] })
+        right.push(WrittenNote { bar, onset, key: scale[degree] })
       }
 
       if is_broken {
-        notes.push(WrittenNote { bar, onset, key: triad[[0, 2, 1, 2][quaver % 4]] })
+        left.push(WrittenNote { bar, onset, key: triad[[0, 2, 1, 2][quaver % 4]] })
       } else if quaver % 4 == 0 {
-        for key in triad { notes.push(WrittenNote { bar, onset, key }) }
+        for key in triad { left.push(WrittenNote { bar, onset, key }) }
       }
     }
   }
 
-  notes
+  Piece { bar_length: 8, right, left }
+}
+
+// The costs were tuned on drawn tunes.
+type Music = drawn | minuet | ode_to_joy
+
+fn piece_of(edit rng: random.Rng, music: Music) -> Piece {
+  match music {
+    :drawn => compose(edit rng)
+    :minuet => minuet()
+    :ode_to_joy => ode_to_joy()
+  }
+}
+
+type Hands = both | right | left
+
+fn notes_for(piece: Piece, hands: Hands) -> List<WrittenNote> {
+  match hands {
+    :both => piece.right + piece.left
+    :right => piece.right
+    :left => piece.left
+  }
 }
 
 // The chance of each kind of slip at each note, and of going back at each quaver.
-data Pupil { slips: F64 = 0.0, restarts: F64 = 0.0, lowest_key: Key = 0, highest_key: Key = 127 }
+data Pupil { slips: F64 = 0.0, restarts: F64 = 0.0, hands: Hands = :both }
 
 // A press, and the onset that the pupil meant it for.
 data Intent { key: Key, time: Duration, onset: Int }
 
 data Practice { presses: List<Intent> = [], restarts: Int = 0 }
 
-fn practice(edit rng: random.Rng, piece: [WrittenNote], pupil: Pupil) -> Practice {
+fn practice(edit rng: random.Rng, piece: Piece, pupil: Pupil) -> Practice {
+  notes = notes_for(piece, pupil.hands)
+  length = piece.bar_length
   var done = Practice {}, time = 0s, onset = 0
-  while onset < 8 * bar_count {
-    for index, key in strike(edit rng, piece.filter(note => note.onset == onset), pupil) {
+  while onset < length * bar_count {
+    for index, key in strike(edit rng, notes.filter(note => note.onset == onset), pupil) {
       done.presses.push(Intent { key, time: time + 12ms * index, onset })
     }
 
     time += 1ms * (270 + rng.below(60))
-    if onset % 8 >= 2 and rng.chance(pupil.restarts) {
-      onset = 8 * max(onset / 8 - [0, 0, 1, 3][rng.below(4)], 0)
+    if onset % length >= 2 and rng.chance(pupil.restarts) {
+      onset = length * max(onset / length - [0, 0, 1, 3][rng.below(4)], 0)
       time += 1ms * (300 + rng.below(2000))
       done.restarts += 1
     } else {
@@ -66,7 +90,7 @@ fn practice(edit rng: random.Rng, piece: [WrittenNote], pupil: Pupil) -> Practic
 fn strike(edit rng: random.Rng, chord: [WrittenNote], pupil: Pupil) -> List<Key> {
   var keys = List<Key>()
   for note in chord {
-    if not pupil.lowest_key <= note.key <= pupil.highest_key or rng.chance(pupil.slips) { continue }
+    if rng.chance(pupil.slips) { continue }
     neighbor = Key(Int(note.key) + [-2, -1, 1, 2][rng.below(4)])
     keys.push(if rng.chance(pupil.slips) { neighbor } else { note.key })
     if rng.chance(pupil.slips) { keys.push(neighbor) }
@@ -78,13 +102,21 @@ fn strike(edit rng: random.Rng, chord: [WrittenNote], pupil: Pupil) -> List<Key>
 
 data Tally { presses: Int = 0, in_wrong_bar: Int = 0, restarts: Int = 0, miscounted_jumps: Int = 0 }
 
-fn tally(pupil: Pupil) -> Tally {
+// `supplied` is the hands whose notes the follower is given.
+fn tally(
+  pupil: Pupil,
+  music: Music = :drawn,
+  supplied: Hands = :both,
+  first_seed: u64 = 0,
+  count: u64 = 20,
+) -> Tally {
   var total = Tally {}
-  for seed in 0..20 {
+  for seed in first_seed..first_seed + count {
     var rng = random.new(seed)
-    piece = compose(edit rng)
+    piece = piece_of(edit rng, music)
     Practice { presses, restarts } = practice(edit rng, piece, pupil)
-    var follower = Follower.new(piece, default_settings()), reports = List<BarReport>()
+    var follower = Follower.new(notes_for(piece, supplied), default_settings())
+    var reports = List<BarReport>()
     for press in presses {
       reports.append(follower.push([0x90, press.key, 80], press.time))
     }
@@ -93,7 +125,7 @@ fn tally(pupil: Pupil) -> Tally {
 
     bars = reports.flat_map(report => report.notes.map(_ => report.bar))
     for index, press in presses {
-      if bars[index] != press.onset / 8 { total.in_wrong_bar += 1 }
+      if bars[index] != press.onset / piece.bar_length { total.in_wrong_bar += 1 }
     }
 
     jumps = reports.count(report => report.arrival is :jumped_back(_))
@@ -105,19 +137,55 @@ fn tally(pupil: Pupil) -> Tally {
   total
 }
 
-test "a pupil who only restarts is followed exactly" {
+test "on drawn tunes, a pupil who only restarts is followed exactly" {
   total = tally(Pupil { restarts: 0.03 })
   expect total.restarts > 50 and total.in_wrong_bar == 0 and total.miscounted_jumps == 0
 }
 
-test "a pupil who slips on one note in five is hardly ever lost" {
+test "on drawn tunes, a pupil who slips on one note in five is hardly ever lost" {
   total = tally(Pupil { slips: 0.07, restarts: 0.03 })
   expect total.in_wrong_bar * 200 <= total.presses
   expect total.miscounted_jumps * 10 <= total.restarts
 }
 
-test "one hand alone is mostly followed" {
-  (lowest_key, highest_key) = each((Key(60), Key(127)), (Key(0), Key(59)))
-  total = tally(Pupil { slips: 0.01, restarts: 0.03, lowest_key, highest_key })
+test "on drawn tunes, one hand alone is mostly followed" {
+  total = tally(Pupil { slips: 0.01, restarts: 0.03, hands: each(Hands.right, Hands.left) })
   expect total.in_wrong_bar * 10 <= total.presses
+}
+
+// Returns the percentages of notes in the wrong bar without slips and with them, and of jumps that
+// are miscounted with them, each rounded up. The costs weren't tuned on these seeds.
+fn misses(music: Music, hands: Hands, supplied: Hands) -> (Int, Int, Int) {
+  careful = tally(Pupil { restarts: 0.03, hands }, music, supplied, first_seed: 1000, count: 50)
+  slipping = tally(
+    Pupil { slips: 0.07, restarts: 0.03, hands },
+    music,
+    supplied,
+    first_seed: 2000,
+    count: 50,
+  )
+  (
+    (100 * careful.in_wrong_bar).ceil_div(careful.presses),
+    (100 * slipping.in_wrong_bar).ceil_div(slipping.presses),
+    (100 * slipping.miscounted_jumps).ceil_div(slipping.restarts),
+  )
+}
+
+// README.md gives these figures, so change the two together.
+test misses {
+  :drawn, :both, :both        => (0, 1, 3)
+  :drawn, :right, :both       => (4, 10, 52)
+  :drawn, :left, :both        => (9, 10, 38)
+  :drawn, :right, :right      => (1, 3, 22)
+  :drawn, :left, :left        => (4, 3, 18)
+  :minuet, :both, :both       => (0, 1, 6)
+  :minuet, :right, :both      => (49, 45, 33)
+  :minuet, :left, :both       => (8, 26, 66)
+  :minuet, :right, :right     => (1, 2, 21)
+  :minuet, :left, :left       => (2, 5, 50)
+  :ode_to_joy, :both, :both   => (2, 3, 9)
+  :ode_to_joy, :right, :both  => (6, 12, 55)
+  :ode_to_joy, :left, :both   => (71, 76, 54)
+  :ode_to_joy, :right, :right => (3, 9, 32)
+  :ode_to_joy, :left, :left   => (33, 41, 65)
 }

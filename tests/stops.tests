@@ -1,16 +1,11 @@
 // Stops inside a chord, in a piece of six bars with one chord each.
 
 import ../follower { Follower, default_settings }
-import ../src/keys { Key }
 import ../src/reports { BarReport }
 import ../src/score { WrittenNote }
+import ./pieces { key_named }
 
 const piece = ["C3 E4 G4", "F3 F4 A4", "G3 D4 B4", "C3 E4 C5", "F3 F4 A4", "C3 E4 G4"]
-
-fn key_named(name: Str) -> Key {
-  semitone = "C.D.EF.G.A.B".find(name[0]) else panic("no such key")
-  Key(12 * (Int(name[1] - '0') + 1) + semitone)
-}
 
 // Plays words such as "1600 F3 F4", in which a number is the time of the notes after it, in ms.
 fn play(playing: Str) -> List<BarReport> {
