@@ -165,13 +165,6 @@ export fn Follower.push(edit self, bytes: [u8], time: Duration) -> List<BarRepor
     }
 
     invariant if is_after_break { @unreported().size <= index }
-    invariant if index > 0 {
-      @latest_press == time
-    } else {
-      @latest_press == if is_after_break { none } else { old @latest_press }
-    }
-
-    invariant if index == 0 and not is_after_break { reports == [] }
 
     reports.append(@hear(press))
   }

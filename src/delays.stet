@@ -8,6 +8,10 @@ import ./truth { are_in_score_order }
 // Adds up the gaps of 400 ms or more between successive times.
 pub spec fn waits_between(times: [Duration]) -> Duration {
   claim result >= 0s
+  claim every index in 1..times.size {
+    gap = times[index] - times[index - 1]
+    if gap >= 400ms { result >= gap }
+  }
 
   if times.size < 2 { return 0s }
   gap = times[times.size - 1] - times[times.size - 2]
@@ -79,10 +83,21 @@ pub proof fn runs_are_in_order(notes: [PlayedNote]) {
       and every earlier in runs[..index] { earlier[0].onset < run[0].onset }
   }
 
+  claim every run in runs {
+    every note in run { note.onset == run[0].onset }
+  }
+
   if notes.size > 0 {
     rest = notes[runs[0].size..]
     runs_are_in_order(rest)
-    prove runs == [runs[0]] + rest.chunks_by(note => note.onset)
-    prove if rest.size > 0 { notes[0].onset < rest[0].onset }
   }
+}
+
+// A hesitation that has all of a chord's waits is as long as each of them.
+pub proof fn each_wait_is_shown(report: BarReport) {
+  require are_in_score_order(report.notes)
+  require have_all_waits(report.hesitations, timings_in(report.notes))
+  claim report.shows_its_waits()
+
+  runs_are_in_order(report.notes)
 }

@@ -44,7 +44,6 @@ pub fn Reader.read(edit self, bytes: [u8], time: Duration) -> List<Press> {
   var presses = List<Press>()
   for index, byte in bytes {
     invariant @stream == old @stream + bytes[..index] and @channels == old @channels
-    invariant presses == (old self).would_read(bytes[..index], time)
 
     if @read_byte(byte) is some(key) { presses.push(Press { key, time }) }
   }

@@ -61,7 +61,6 @@ pub fn Pace.add_bar(edit self, beats: [Beat]) -> List<Hesitation> {
   // Each beat has the stride that leads to it, unless it's the first after a start or a jump.
   var strides = List<Stride?>()
   for index, beat in beats {
-    invariant @latest == if index == 0 { old @latest } else { beats[index - 1] }
     invariant strides.size == index and every at in 0..index {
       strides[at] == stride_between(if at == 0 { old @latest } else { beats[at - 1] }, beats[at])
     }

@@ -317,9 +317,10 @@ fn Attempt.move_to(edit self, score: Score, chord: Int) {
 
   while @chord < chord {
     invariant @fits(score) and @chord <= max(chord, old @chord) and @chord >= old @chord
-    invariant @report == BarReport { ..old @report, omissions: @report.omissions }
 
     @omit_what_is_due(score)
+
+    // Nothing is written between this chord and the next.
     prove every note: WrittenNote {
       if score.has_note(note) {
         note.onset <= score.chords[@chord].onset or note.onset >= score.chords[@chord + 1].onset
@@ -361,6 +362,8 @@ fn Attempt.close(take self, score: Score, edit pace: Pace) -> BarReport {
     and result.is_closed_from(old self, score)
 
   @omit_what_is_due(score)
+
+  // After a bar's last chord, it has nothing more to omit.
   prove if score.ends_bar(@chord) {
     every note: WrittenNote {
       if score.has_note(note) and note.bar == @report.bar {
@@ -383,6 +386,7 @@ fn BarReport.find_hesitations(edit self, edit pace: Pace) {
 
   if @arrival is not :onward { pace = Pace.new() }
   @hesitations = pace.add_bar(beats_of(@notes))
+  proof delays.each_wait_is_shown(self)  // Without this, the proof needs the longer search.
 }
 
 fn beats_of(notes: [PlayedNote]) -> List<Beat> {

@@ -121,11 +121,7 @@ pub proof fn has_bar_between(score: Score, first: Int, last: Int) {
   require score.chords[last].bar_index - score.chords[first].bar_index > 1
   claim any chord in score.chords { score.chords[first].bar < chord.bar < score.chords[last].bar }
 
-  if not score.chords[last].starts_bar {
-    has_bar_between(score, first, last - 1)
-  } else {
-    prove score.chords[first].bar < score.chords[last - 1].bar < score.chords[last].bar
-  }
+  if not score.chords[last].starts_bar { has_bar_between(score, first, last - 1) }
 }
 
 fn add_note(edit chords: List<Chord>, note: WrittenNote) fails BadScore {
