@@ -1,0 +1,59 @@
+// Ways of practicing in which every note is right, so only finding the place can go wrong.
+
+import ../src/midi { Press }
+import ../src/reports { BarReport }
+import ../src/score { WrittenNote }
+import ./drawn { follow }
+import ./pieces { ode_to_joy }
+
+// The pupil plays from the start of one bar to the end of another, after a pause.
+data Passage { first: Int, last: Int, pause: Duration = 3s }
+
+// Plays the passages at 300 ms to a quaver, and returns the reports.
+fn practice(piece: [WrittenNote], passages: [Passage]) -> List<BarReport> {
+  var presses = List<Press>()
+  for passage in passages {
+    notes =
+      piece.filter(note => passage.first <= note.bar <= passage.last).sorted_by(note => note.onset)
+    start = (presses.last()?.time else 0s) + passage.pause
+    for note in notes {
+      presses.push(Press { key: note.key, time: start + 300ms * (note.onset - notes[0].onset) })
+    }
+  }
+
+  follow(piece, presses)
+}
+
+// Whether each bar that was played gets a report, in order, with no fault in it.
+fn is_followed(piece: [WrittenNote], passages: [Passage]) -> Bool {
+  var bars = List<Int>()
+  for passage in passages {
+    for bar in passage.first..=passage.last { bars.push(bar) }
+  }
+
+  reports = practice(piece, passages)
+  reports.map(report => report.bar) == bars and reports.all(report => is_faultless(report))
+}
+
+fn is_faultless(report: BarReport) -> Bool {
+  report.covers_start
+    and report.covers_end
+    and report.omissions.is_empty()
+    and report.hesitations.is_empty()
+    and report.notes.all(note => note.verdict is :matched)
+}
+
+fn ode() -> List<WrittenNote> { ode_to_joy().right + ode_to_joy().left }
+
+const whole = Passage { first: 0, last: 15 }
+
+// The Ode's last four bars are the same as the four before its middle.
+const middle = Passage { first: 8, last: 11 }
+
+test "a correct performance has no jump in it, though its middle is played again afterward" {
+  expect is_followed(ode(), [whole, middle])
+}
+
+test "the same goes for a correct performance after a false start" {
+  expect is_followed(ode(), [Passage { first: 0, last: 1 }, whole, middle])
+}
