@@ -60,12 +60,13 @@ spec fn Follower.has_been_silent_until(self, time: Duration) -> Bool {
 }
 
 // Whether the playing has been correct from the beginning as far as `progress`, and is being
-// followed as such.
+// followed as such. At the end, no note is in doubt, so later playing can't move one.
 spec fn Follower.is_correct_to(self, progress: Progress) -> Bool {
   @tracker.is_flawless()
     and @tracker.progress() == progress
     and @reporter.has_no_slips()
     and after_placed(@score, @reporter.progress(), @tracker.guessed()) == progress
+    and if progress.is_at_end(@score) { @tracker.pending.is_empty() }
 }
 
 // The bars that a correct performance has had its reports for, since it began.

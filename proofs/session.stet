@@ -33,7 +33,8 @@ spec fn progress_of(pushes: [Push], score: Score, settings: Settings) -> Progres
   after_presses(score, beginning(), presses_sent(pushes, settings.channels))
 }
 
-data Outcome { score: Score, reports: List<BarReport> }
+// `from_finish` is how many of the reports were left for `finish` to deliver.
+data Outcome { score: Score, reports: List<BarReport>, from_finish: Size }
 
 // Makes the calls that a C program would. Only the prover uses this.
 fn run_session(notes: [WrittenNote], settings: Settings, pushes: [Push]) -> Outcome {
@@ -50,10 +51,12 @@ fn run_session(notes: [WrittenNote], settings: Settings, pushes: [Push]) -> Outc
       and have_fair_hesitations(result.reports)
   }
 
+  // Only the last bar of a correct performance waits for `finish`. So the other reports would be
+  // the same if the pupil played on.
   claim if succeeds
       and progress_of(pushes, result.score, settings) is some(to)
       and to.is_at_end(result.score) {
-    are_flawless(result.reports) and bars_of(result.reports) == all_bars(result.score)
+    are_flawless(result.reports) and bars_of(result.reports) == all_bars(result.score) and result.from_finish == 1
   }
 
   var follower = Follower.new(notes, settings), reports = List<BarReport>()
@@ -85,6 +88,6 @@ fn run_session(notes: [WrittenNote], settings: Settings, pushes: [Push]) -> Outc
     reports.append(follower.push(push.bytes, push.time))
   }
 
-  reports.append(follower.finish())
-  Outcome { score: follower.score, reports }
+  rest = follower.finish()
+  Outcome { score: follower.score, reports: reports + rest, from_finish: rest.size }
 }

@@ -117,6 +117,24 @@ fn any_playing(edit rng: random.Rng, piece: [WrittenNote]) -> List<Press> {
   presses
 }
 
+// A later stray note may still be put at the last chord, as an extra one.
+test "no later playing changes how a correct performance is judged" (seed: u64) {
+  var rng = random.new(seed), time = 0s, presses = List<Press>()
+  piece = any_piece(edit rng)
+  for note in piece {
+    time += any_gap(edit rng)
+    presses.push(Press { key: note.key, time })
+  }
+
+  later = any_playing(edit rng, piece).map(press => Press { ..press, time: time + press.time })
+  alone = follow(piece, presses)
+  var reports = follow(piece, presses + later)
+  reports.truncate(alone.size)
+  edit last = reports.last() else panic("there are no reports")
+  last.notes.truncate(alone[alone.size - 1].notes.size)
+  expect reports == alone
+}
+
 test "each press is reported once, and each written note that's passed is too" (seed: u64) {
   var rng = random.new(seed)
   piece = any_piece(edit rng)
