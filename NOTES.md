@@ -53,6 +53,8 @@
   straight on to the next bar omits all that was passed, and so does starting late in the first bar.
 - A bar that's skipped whole, or has no notes, gets no report. After a skip, the next report says
   which bar was left.
+- A whole correct performance is settled by its last note, even after a false start. A stray note
+  after it is an extra one in the last bar.
 - A break forgets the place, but not how many attempts each bar has had.
 - Where passages are alike and later notes don't tell them apart, a restart is taken to be in this
   bar or the one before, or else at the beginning, or else at the nearest bar line behind.

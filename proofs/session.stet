@@ -56,7 +56,9 @@ fn run_session(notes: [WrittenNote], settings: Settings, pushes: [Push]) -> Outc
   claim if succeeds
       and progress_of(pushes, result.score, settings) is some(to)
       and to.is_at_end(result.score) {
-    are_flawless(result.reports) and bars_of(result.reports) == all_bars(result.score) and result.from_finish == 1
+    are_flawless(result.reports)
+      and bars_of(result.reports) == all_bars(result.score)
+      and result.from_finish == 1
   }
 
   var follower = Follower.new(notes, settings), reports = List<BarReport>()

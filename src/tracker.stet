@@ -12,8 +12,15 @@ pub data Step { chord: Size, is_jump_back: Bool }
 // A press whose place won't change any more.
 pub data Placed { press: Press, step: Step }
 
-// One account of the playing so far. `trail` has a step for each press that isn't firm yet.
-type Guess { place: Place = Place {}, cost: Cost = Cost {}, trail: List<Step> = [] }
+// One account of the playing so far.
+type Guess {
+  place: Place = Place {},
+  cost: Cost = Cost {},
+  // A step for each press that isn't firm yet.
+  trail: List<Step> = [],
+  // Whether it has come from the piece's first chord with no slip.
+  is_correct: Bool = true,
+}
 
 // A guess that may be made. `parent` is a position in `rivals`, or none for the leader.
 type Candidate { parent: Size?, move: Move, cost: Cost }
@@ -56,6 +63,7 @@ pub spec fn Tracker.guessed(self) -> [Placed] {
 // Whether the leader, and no other guess, explains everything so far without a slip.
 pub spec fn Tracker.is_flawless(self) -> Bool {
   @leader.cost.slips == 0
+    and @leader.is_correct
     and @leader.place.stand_ins == 0
     and (@leader.place.next > 0 or @leader.place.due.is_empty())
     and every rival in @rivals { rival.cost.slips > 0 }
@@ -107,14 +115,22 @@ pub fn Tracker.hear(edit self, score: Score, press: Press, spacing: Spacing) -> 
       and @progress() == to
       and all == (old self).guessed() + [Placed { press, step: all[all.size - 1].step }]
       and all[all.size - 1].step.reaches(to)
+      and if to.is_at_end(score) { @pending.is_empty() }
   }
 
   candidates = @candidates(score, press, spacing)
   best = candidates.min_by(each => rank(each.cost)) else never
-  rivals = runners_up(candidates, best).map(each => @extended(each))
-  leader = @extended(best)
+  rivals = runners_up(candidates, best).map(each => @extended(score, press, each))
+  leader = @extended(score, press, best)
   self = Tracker { pending: @pending + [press], leader, rivals }
+
+  // A rival could otherwise save a jump later on, by putting it inside a correct performance.
+  if @leader.has_played_it_all(score) { return @release(@pending.size) }
   @release(max(@agreed_count(), @pending.size - max_pending))
+}
+
+fn Guess.has_played_it_all(self, score: Score) -> Bool {
+  @is_correct and @place.next == score.chords.size and @place.due.is_empty()
 }
 
 // Decides every press that's still in doubt, given that the playing has ended.
@@ -152,7 +168,9 @@ fn Tracker.candidates(self, score: Score, press: Press, spacing: Spacing) -> Lis
   claim if @is_flawless() {
     every each in result {
       if each.cost.slips == 0 {
-        each.parent is none and each.move.is_right(score, @leader.place, press.key)
+        each.parent is none
+          and each.move.cost.slips == 0
+          and each.move.is_right(score, @leader.place, press.key)
       }
     }
   }
@@ -201,12 +219,16 @@ fn runners_up(candidates: [Candidate], best: Candidate) -> List<Candidate> {
   kept
 }
 
-fn Tracker.extended(self, chosen: Candidate) -> Guess {
-  proved require @has_guess(chosen.parent) and chosen.move.to.next > 0
+fn Tracker.extended(self, score: Score, press: Press, chosen: Candidate) -> Guess {
+  proved require @fits(score) and @has_guess(chosen.parent) and chosen.move.is_inside(score)
+  claim result.fits(score) and result.trail.size == @pending.size + 1
 
   Candidate { parent, move, cost } = chosen
   step = Step { chord: move.to.next - 1, is_jump_back: move.is_jump_back }
-  Guess { place: move.to, cost, trail: @guess(parent).trail + [step] }
+  before = @guess(parent)
+  begins_again = step.is_jump_back and step.chord == 0 and score.chords[0].keys.has(press.key)
+  is_correct = begins_again or (before.is_correct and move.cost.slips == 0)
+  Guess { place: move.to, cost, trail: before.trail + [step], is_correct }
 }
 
 // Returns how many of the oldest pending presses every guess puts in the same place.
@@ -221,7 +243,7 @@ fn Tracker.agreed_count(self) -> Size {
 // Makes the oldest presses firm, as the leader has them, and drops the rivals that disagree.
 fn Tracker.release(edit self, count: Size) -> List<Placed> {
   require count <= @pending.size
-  claim presses_of(result) + @pending == old @pending
+  claim presses_of(result) + @pending == old @pending and result.size == count
   claim result + @guessed() == (old self).guessed() and @progress() == (old self).progress()
   claim if (old self).is_flawless() { @is_flawless() }
 
@@ -239,7 +261,7 @@ fn Tracker.release(edit self, count: Size) -> List<Placed> {
 fn Guess.without_oldest(self, count: Size) -> Guess {
   require count <= @trail.size
 
-  Guess { place: @place, cost: @cost, trail: @trail[count..] }
+  Guess { place: @place, cost: @cost, trail: @trail[count..], is_correct: @is_correct }
 }
 
 fn placed(presses: [Press], steps: [Step]) -> List<Placed> {

@@ -187,5 +187,5 @@ test misses {
   :ode_to_joy, :right, :both  => (6, 12, 55)
   :ode_to_joy, :left, :both   => (71, 76, 54)
   :ode_to_joy, :right, :right => (3, 9, 32)
-  :ode_to_joy, :left, :left   => (33, 41, 65)
+  :ode_to_joy, :left, :left   => (32, 41, 65)
 }
