@@ -140,6 +140,11 @@ export fn Follower.push(edit self, bytes: [u8], time: Duration) -> List<BarRepor
       and (old self).bars_reported() + bars_of(result) == bars_ended + @bars_reported()
   }
 
+  // A break that comes with no presses is as good as `finish`, whatever was played before it.
+  claim if succeeds and is_after_break and heard == [] {
+    @is_correct_to(beginning()) and @bars_reported() == []
+  }
+
   // A break delivers all that was played before it, and a shorter silence delivers nothing.
   claim if succeeds and is_after_break { @unreported().size <= heard.size }
   claim if succeeds and not is_after_break and heard == [] { result == [] }
