@@ -1,5 +1,7 @@
 // Ways of practicing in which every note is right, so only finding the place can go wrong.
 
+import random
+import ../src/keys { Key }
 import ../src/midi { Press }
 import ../src/reports { BarReport }
 import ../src/score { WrittenNote }
@@ -56,4 +58,19 @@ test "a correct performance has no jump in it, though its middle is played again
 
 test "the same goes for a correct performance after a false start" {
   expect is_followed(ode(), [Passage { first: 0, last: 1 }, whole, middle])
+}
+
+// Each bar has eight quavers, with the same bass under a tune whose passages all differ.
+fn long_piece(bar_count: Int) -> List<WrittenNote> {
+  var rng = random.new(1), notes = List<WrittenNote>()
+  for onset in 0..8 * bar_count {
+    notes.push(WrittenNote { bar: onset / 8, onset, key: if onset % 2 == 0 { 48 } else { 55 } })
+    notes.push(WrittenNote { bar: onset / 8, onset, key: Key(60 + rng.below(24)) })
+  }
+
+  notes
+}
+
+test "a pupil can begin near the end of a piece of 300 bars" {
+  expect is_followed(long_piece(300), [Passage { first: 280, last: 283 }])
 }
