@@ -74,3 +74,16 @@ fn long_piece(bar_count: Int) -> List<WrittenNote> {
 test "a pupil can begin near the end of a piece of 300 bars" {
   expect is_followed(long_piece(300), [Passage { first: 280, last: 283 }])
 }
+
+test "passages are found wherever they are, however long the piece is" (seed: u64) {
+  var rng = random.new(seed), passages = List<Passage>()
+  bar_count = [10, 100, 500][rng.below(3)]
+  for _ in 0..3 {
+    first = rng.below(bar_count - 1)
+    is_next = passages.last()?.last == first - 1
+    pause = if is_next { 300ms } else { [300ms, 3s, 30s][rng.below(3)] }
+    passages.push(Passage { first, last: first + 1, pause })
+  }
+
+  expect is_followed(long_piece(bar_count), passages)
+}

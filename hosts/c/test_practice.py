@@ -54,8 +54,9 @@ class PracticeTest(unittest.TestCase):
         expected = [f"bar {i}, try 1: 3 right, hesitated 3.0 s at {4 * i}" for i in bars]
         self.assertEqual(self.reports(score, log), expected)
 
-    def expect_flawless(self, chords):
-        """Plays chords of white keys, each a number from 0 to 27, at eight to a bar."""
+    def play(self, chords, passages):
+        """Takes chords of white keys, each a number from 0 to 27, at eight to a bar. Plays each
+        range of them in `passages`, with a pause between, and returns the reports."""
         def name(key):
             return "CDEFGAB"[key % 7] + str(2 + key // 7)
 
@@ -63,13 +64,35 @@ class PracticeTest(unittest.TestCase):
             return f"{36 + 12 * (key // 7) + [0, 2, 4, 5, 7, 9, 11][key % 7]:x} 50"
 
         score = "".join(f"{i // 8} {i} {' '.join(map(name, chord))}\n" for i, chord in enumerate(chords))
-        log = "".join(f"{200 * i} 90 {' '.join(map(press, chord))}\n" for i, chord in enumerate(chords))
+        log, time = "", 0
+        for passage in passages:
+            for i in passage:
+                log += f"{time} 90 {' '.join(map(press, chords[i]))}\n"
+                time += 200
+            time += 3000
+        return self.reports(score, log)
+
+    def expect_flawless(self, chords):
         sizes = [sum(map(len, chords[i:i + 8])) for i in range(0, len(chords), 8)]
-        self.assertEqual(self.reports(score, log), [f"bar {i}, try 1: {n} right" for i, n in enumerate(sizes)])
+        expected = [f"bar {i}, try 1: {n} right" for i, n in enumerate(sizes)]
+        self.assertEqual(self.play(chords, [range(len(chords))]), expected)
 
     def test_a_piece_as_long_as_a_whole_sonata(self):
         rng = random.Random(1)
         self.expect_flawless([rng.sample(range(28), rng.randint(1, 4)) for _ in range(8 * 1000)])
+
+    def test_far_passages_of_2000_bars_are_found_in_mid_bar(self):
+        rng = random.Random(1)
+        chords = [rng.sample(range(28), 2) for _ in range(8 * 2000)]
+        passages = [range(8 * bar + 3, 8 * bar + 16) for bar in (1900, 100, 1500)]
+        self.assertEqual(self.play(chords, passages), [
+            "bar 1900, try 1: 10 right, began mid-bar",
+            "bar 1901, try 1: 16 right",
+            "bar 100, try 1 (back from bar 1901): 10 right, began mid-bar",
+            "bar 101, try 1: 16 right",
+            "bar 1500, try 1 (skipped from bar 101): 10 right, began mid-bar",
+            "bar 1501, try 1: 16 right",
+        ])
 
     def test_a_long_piece_whose_chords_are_all_alike(self):
         self.expect_flawless([[0, 2, 4]] * 8 * 200)
