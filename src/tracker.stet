@@ -25,7 +25,9 @@ type Guess {
 // A guess that may be made. `parent` is a position in `rivals`, or none for the leader.
 type Candidate { parent: Size?, move: Move, cost: Cost }
 
-const max_rivals = 200
+// After a jump, every chord with the key that was pressed is about as likely as any other. So
+// there's room for a guess at each chord, and for several in a short piece.
+fn max_rivals(score: Score) -> Size { max(score.chords.size, 200) }
 
 // Two passages can be alike for so long that waiting for them to differ would hold up every report.
 // So the leader decides any press that's this many presses old.
@@ -120,7 +122,8 @@ pub fn Tracker.hear(edit self, score: Score, press: Press, spacing: Spacing) -> 
 
   candidates = @candidates(score, press, spacing)
   best = candidates.min_by(each => rank(each.cost)) else never
-  rivals = runners_up(candidates, best).map(each => @extended(score, press, each))
+  rivals =
+    runners_up(candidates, best, max_rivals(score)).map(each => @extended(score, press, each))
   leader = @extended(score, press, best)
   self = Tracker { pending: @pending + [press], leader, rivals }
 
@@ -204,13 +207,13 @@ fn candidate(parent: Size?, guess: Guess, move: Move) -> Candidate {
 fn rank(cost: Cost) -> (Size, Size) { (cost.slips, cost.tie_break) }
 
 // Returns the cheapest way to each other place that's still within reach of the best.
-fn runners_up(candidates: [Candidate], best: Candidate) -> List<Candidate> {
+fn runners_up(candidates: [Candidate], best: Candidate, limit: Size) -> List<Candidate> {
   claim every each in result { candidates.has(each) and each.move.to != best.move.to }
 
   close = candidates.filter(each => each.cost.slips - best.cost.slips <= margin)
   var kept = List<Candidate>(), places = Set<Place>()
   for each in close.sorted_by(other => rank(other.cost)) {
-    if kept.size == max_rivals { break }
+    if kept.size == limit { break }
     if each.move.to == best.move.to or places.has(each.move.to) { continue }
     places.add(each.move.to)
     kept.push(each)
