@@ -49,6 +49,11 @@ test "a stop is a hesitation, unless the score has a long note there" {
   expect practice("C D - - | E F - G", "C D - - E F - G") == "1 | 2"
 }
 
+test "a stop is a hesitation in the first bar after a jump too" {
+  expect practice("C D E | F G A | B c d", "C D E F G A - - F G - - - - - - A - - F G A B")
+    == "1 | 2 | <2 ~5 | <2 | 3 ..."
+}
+
 test "a wait counts in the first chord after a jump, and the pause before the jump doesn't" {
   expect practice(tune, "CE D E F EG A B c - - E - G A B c") == "1 | 2 | <2 ~4"
 }

@@ -1,4 +1,4 @@
-// Stops inside a chord, in a piece of six bars with one chord each.
+// Stops inside and between chords, in a piece of six bars with one chord each.
 
 import ../follower { Follower, default_settings }
 import ../src/reports { BarReport }
@@ -92,4 +92,10 @@ test "the chord after a wait can still be late" {
 test "a stray note doesn't end a wait" {
   expect faults("{first_three} 4800 E4 C5 6000 D3 7800 C3 9400 F3 F4 A4 11000 C3 E4 G4")
     == "bar 4: key {key_named("D3")} at 12, bar 4: 3s at 12"
+}
+
+test "a stop before the second or third chord is reported" {
+  rest = "14800 C3 E4 C5 16400 F3 F4 A4 18000 C3 E4 G4"
+  expect faults("0 C3 E4 G4 11600 F3 F4 A4 13200 G3 D4 B4 {rest}") == "bar 2: 10s at 4"
+  expect faults("0 C3 E4 G4 1600 F3 F4 A4 13200 G3 D4 B4 {rest}") == "bar 3: 10s at 8"
 }
