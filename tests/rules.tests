@@ -103,6 +103,26 @@ test "each stop is reported once, at the chord where it was made" (seed: u64) {
   }
 }
 
+// With just two chords, nothing shows what tempo the pupil meant. The stop is at least as long as
+// any note, and shorter than a break.
+test "a stop between any two chords of steady playing is reported, and only there" (seed: u64) {
+  var rng = random.new(seed)
+  piece = any_piece(edit rng)
+  onsets = piece.chunks_by(note => note.onset).map(chord => chord[0].onset)
+  if onsets.size < 3 { return }
+
+  unit = 1ms * rng.between(100, 2000)
+  delay = 4 * unit + 1ms * rng.below(10_000)
+  for onset in onsets[1..] {
+    presses = piece.map(note => Press {
+      key: note.key,
+      time: unit * note.onset + if note.onset >= onset { delay } else { 0s },
+    })
+
+    expect hesitations_in(follow(piece, presses)) == [Hesitation { onset, delay }]
+  }
+}
+
 // Plays runs of the piece from anywhere, with stray notes, dropped notes and breaks.
 fn any_playing(edit rng: random.Rng, piece: [WrittenNote]) -> List<Press> {
   var presses = List<Press>(), time = 0s, at = 0
