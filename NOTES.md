@@ -40,6 +40,9 @@
 - The tempo for that is the pupil's median over this bar and the two before. Each stretch from one
   chord to the next counts by its written length, and a tie goes to the slower. It's forgotten at a
   jump or a break, and the pause before a jump isn't a hesitation.
+- A stretch that's half or more of those three bars would set its own tempo. So it's judged by the
+  median of the others, along with the one into the next bar if that begins on a right note. It has
+  to take twice its time, and isn't judged if the others add up to less than a quarter of its length.
 - A wait is a gap of at least 400 ms between one matched note and the next of the same written chord,
   in one attempt. Extra notes between them don't end it. A shorter gap, as in a rolled chord, isn't one.
 - A wait is a hesitation at its chord's onset, and its delay is the whole gap. It needs no tempo, so

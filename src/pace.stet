@@ -52,8 +52,9 @@ pub spec fn are_in_order(beats: [Beat]) -> Bool {
   }
 }
 
-// Takes the beats of the next bar, and returns its hesitations.
-pub fn Pace.add_bar(edit self, beats: [Beat]) -> List<Hesitation> {
+// Takes the beats of the next bar, and returns its hesitations. `next` is the beat after that bar,
+// if it's known.
+pub fn Pace.add_bar(edit self, beats: [Beat], next: Beat? = none) -> List<Hesitation> {
   proved require are_in_order(beats)
   claim have_all_waits(result, beats) and are_fair(result, old @latest, beats)
   claim if not beats.is_empty() { @latest == beats.last() }
@@ -71,7 +72,9 @@ pub fn Pace.add_bar(edit self, beats: [Beat]) -> List<Hesitation> {
 
   // The bar's own strides count too, so that there's a tempo even for the first bar.
   unbroken = strides.filter_map(stride => stride).filter(stride => not stride.had_wait)
-  usual = usual_stride(@bar_before + @last_bar + unbroken)
+  recent = @bar_before + @last_bar + unbroken
+  usual = usual_stride(recent)
+  half = length_of(recent) / 2.0
   @bar_before = replace(edit @last_bar, unbroken)
 
   var hesitations = List<Hesitation>()
@@ -79,15 +82,23 @@ pub fn Pace.add_bar(edit self, beats: [Beat]) -> List<Hesitation> {
     invariant have_all_waits(hesitations, beats[..index])
       and are_fair(hesitations, old @latest, beats[..index])
 
-    delay = (lateness(strides[index], usual) else 0s) + beat.waited
+    late = match strides[index] {
+      none => none
+      some(stride) if not stride.had_wait and F64(stride.length) >= half =>
+        lateness_by_the_others(stride, recent, stride_between(@latest, next))
+      some(stride) => lateness(stride, usual)
+    }
+
+    delay = (late else 0s) + beat.waited
     if delay > 0s { hesitations.push(Hesitation { onset: beat.onset, delay }) }
   }
 
   hesitations
 }
 
-fn stride_between(latest: Beat?, to: Beat) -> Stride? {
+fn stride_between(latest: Beat?, next: Beat?) -> Stride? {
   from = try latest
+  to = try next
   elapsed = to.time - from.time - from.waited
   if to.onset <= from.onset or elapsed < 0s { return none }
   Stride { length: to.onset - from.onset, elapsed, had_wait: from.waited > 0s }
@@ -96,7 +107,7 @@ fn stride_between(latest: Beat?, to: Beat) -> Stride? {
 // Returns the stride with the median tempo, or the slower of two. Each counts by its written
 // length, so that a hurried ornament doesn't set the tempo.
 fn usual_stride(strides: [Stride]) -> Stride? {
-  half = strides.sum(stride => F64(stride.length)) / 2.0
+  half = length_of(strides) / 2.0
   var passed = 0.0
   for stride in strides.sorted_by(each => each.seconds_per_unit()) {
     passed += F64(stride.length)
@@ -106,19 +117,35 @@ fn usual_stride(strides: [Stride]) -> Stride? {
   none
 }
 
+fn length_of(strides: [Stride]) -> F64 { strides.sum(stride => F64(stride.length)) }
+
 fn Stride.seconds_per_unit(self) -> F64 { @elapsed.float_seconds() / F64(@length) }
 
 // Returns how late the stride ends, or none if it's in time or there's nothing to judge it by.
-fn lateness(taken: Stride?, usual: Stride?) -> Duration? {
-  claim if result is some(delay) {
-    taken is some(stride) and min_delay <= delay <= stride.elapsed
-  }
+fn lateness(stride: Stride, usual: Stride?) -> Duration? {
+  claim if result is some(delay) { min_delay <= delay <= stride.elapsed }
 
-  stride = try taken
   tempo = (try usual).seconds_per_unit()
 
   // If the expected time is too long for a Duration, the pupil can't have taken longer.
   expected = try Duration.from_float_seconds(tempo * F64(stride.length))
   delay = stride.elapsed - expected
   if delay >= min_delay and delay >= expected / 2 { delay } else { none }
+}
+
+// A stride that's half of the recent playing sets the tempo, which would hide a stop in it. So it's
+// judged by the others, and by the one that leads on from the bar. They may be few, so it has to
+// take twice its time.
+fn lateness_by_the_others(stride: Stride, recent: [Stride], ahead: Stride?) -> Duration? {
+  proved require recent.has(stride)
+  claim if result is some(delay) { min_delay <= delay <= stride.elapsed }
+
+  var others = copy recent
+  _ = others.remove(recent.find(stride) else never)
+  if ahead is some(onward) and not onward.had_wait { others.push(onward) }
+
+  // A hurried ornament says too little about a long note.
+  if 4.0 * length_of(others) < F64(stride.length) { return none }
+  delay = try lateness(stride, usual_stride(others))
+  if 2 * delay >= stride.elapsed { delay } else { none }
 }

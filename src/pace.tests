@@ -29,6 +29,16 @@ test "a hurried ornament doesn't make a long note look late" {
   expect in_first_bar([(0, 0), (1, 30), (2, 60), (3, 90), (16, 2000)]) == []
 }
 
+test "a stride that would set its own tempo is late if it takes twice its time" {
+  expect in_first_bar([(0, 0), (1, 500), (2, 1499)]) == []
+  expect in_first_bar([(0, 0), (1, 500), (2, 1500)]) == [(2, 500)]
+}
+
+test "it takes a quarter of such a stride's length to judge it by" {
+  expect in_first_bar([(0, 0), (1, 500), (5, 9500)]) == [(5, 7000)]
+  expect in_first_bar([(0, 0), (1, 500), (6, 9500)]) == []
+}
+
 test "a slower tempo is accepted after one bar" {
   var pace = Pace.new()
   _ = add(edit pace, [(0, 0), (1, 500), (2, 1000)])

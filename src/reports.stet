@@ -195,7 +195,10 @@ pub fn Reporter.add(edit self, score: Score, placed: Placed) -> BarReport? {
 
   // Whoever goes straight on to the next bar has left out the rest of this one.
   if arrival is :onward { attempt.move_to(score, score.bar_start(step.chord) - 1) }
-  ended = @end(score, attempt)
+  chord = score.chords[step.chord]
+  leads_on = arrival is :onward and chord.keys.has(press.key)
+  next: Beat? = if leads_on { Beat { onset: chord.onset, time: press.time } } else { none }
+  ended = @end(score, attempt, next)
   @begin(score, placed, arrival)
   ended
 }
@@ -215,10 +218,11 @@ pub fn Reporter.stop(edit self, score: Score) -> BarReport? {
   }
 
   attempt = try @open.take()
-  @end(score, attempt)
+  @end(score, attempt, next: none)
 }
 
-fn Reporter.end(edit self, score: Score, take attempt: Attempt) -> BarReport {
+// `next` is the following bar's first beat, if the pupil has gone on to it with a right note.
+fn Reporter.end(edit self, score: Score, take attempt: Attempt, next: Beat?) -> BarReport {
   require attempt.chord < score.chords.size
   proved require attempt.can_close(score)
   proved require truth.are_in_sequence(@delivered, score) and @has_counted(attempt.report, score)
@@ -228,7 +232,7 @@ fn Reporter.end(edit self, score: Score, take attempt: Attempt) -> BarReport {
     and result.shows_its_waits()
     and result.is_closed_from(old attempt, score)
 
-  report = attempt.close(score, edit @pace)
+  report = attempt.close(score, edit @pace, next)
   @delivered = proof_only(@delivered + [report])
   report
 }
@@ -352,7 +356,7 @@ spec fn BarReport.is_closed_from(self, attempt: Attempt, score: Score) -> Bool {
     }
 }
 
-fn Attempt.close(take self, score: Score, edit pace: Pace) -> BarReport {
+fn Attempt.close(take self, score: Score, edit pace: Pace, next: Beat?) -> BarReport {
   require @chord < score.chords.size
   proved require @can_close(score)
   claim delays.has_fair_hesitations(result, old pace.latest)
@@ -374,18 +378,18 @@ fn Attempt.close(take self, score: Score, edit pace: Pace) -> BarReport {
 
   var report = take @report
   report.covers_end = score.ends_bar(@chord)
-  report.find_hesitations(edit pace)
+  report.find_hesitations(edit pace, next)
   report
 }
 
-fn BarReport.find_hesitations(edit self, edit pace: Pace) {
+fn BarReport.find_hesitations(edit self, edit pace: Pace, next: Beat?) {
   proved require truth.are_in_score_order(@notes)
   claim @shows_its_waits() and delays.has_fair_hesitations(self, old pace.latest)
   claim if not @notes.is_empty() { pace.latest == delays.last_timing(self) }
   claim self == BarReport { ..old self, hesitations: @hesitations }
 
   if @arrival is not :onward { pace = Pace.new() }
-  @hesitations = pace.add_bar(beats_of(@notes))
+  @hesitations = pace.add_bar(beats_of(@notes), next)
   proof delays.each_wait_is_shown(self)  // Without this, the proof needs the longer search.
 }
 

@@ -52,15 +52,29 @@ fn median(stretches: [Stretch]) -> Stretch? {
   none
 }
 
-fn lateness(stretch: Stretch, all: [Stretch]) -> Int {
+fn lateness(stretch: Stretch, all: [Stretch], run: [BarReport]) -> Int {
   report = stretch.to.report
-  recent = all.filter(each => report - 2 <= each.to.report <= report and each.from.waits == 0)
-  tempo = median(recent) else return 0
+  unbroken = all.filter(each => each.from.waits == 0)
+  recent = unbroken.filter(each => report - 2 <= each.to.report <= report)
+  var others = recent.filter(each => each != stretch)
+  if not recent.has(stretch) or stretch.length() < others.sum(each => each.length()) {
+    return lateness_at(median(recent) else return 0, stretch, percent: 50)
+  }
 
+  if run.get(report + 1) is some(next) and next.notes[0].verdict is :matched {
+    others += unbroken.filter(each => each.from.report == report and each.to.report > report)
+  }
+
+  if 4 * others.sum(each => each.length()) < stretch.length() { return 0 }
+  lateness_at(median(others) else return 0, stretch, percent: 100)
+}
+
+// A delay only counts if it's at least that percentage of the time that was due.
+fn lateness_at(tempo: Stretch, stretch: Stretch, percent: Int) -> Int {
   // Both of these are multiplied by the length of `tempo`.
   due = tempo.time() * stretch.length()
   delay = stretch.time() * tempo.length() - due
-  if delay < 400_000 * tempo.length() or 2 * delay < due { return 0 }
+  if delay < 400_000 * tempo.length() or 100 * delay < percent * due { return 0 }
   (2 * delay + tempo.length()) / (2 * tempo.length())
 }
 
@@ -71,7 +85,8 @@ fn model(run: [BarReport]) -> List<List<Hesitation>> {
     List.filled_by(chords.size - 1, at => Stretch { from: chords[at], to: chords[at + 1] })
   var hesitations = List.filled(run.size, List<Hesitation>())
   for index, chord in chords {
-    delay = chord.waits + if index == 0 { 0 } else { lateness(stretches[index - 1], stretches) }
+    delay = chord.waits
+      + if index == 0 { 0 } else { lateness(stretches[index - 1], stretches, run) }
     if delay > 0 {
       hesitations[chord.report].push(Hesitation { onset: chord.onset, delay: 1us * delay })
     }
