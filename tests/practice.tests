@@ -60,6 +60,12 @@ test "the same goes for a correct performance after a false start" {
   expect is_followed(ode(), [Passage { first: 0, last: 1 }, whole, middle])
 }
 
+test "a bar that's played four more times gets an attempt for each" {
+  again = Passage { first: 9, last: 9 }
+  on = Passage { first: 10, last: 15, pause: 600ms }
+  expect is_followed(ode(), [Passage { first: 0, last: 9 }, again, again, again, again, on])
+}
+
 // Each bar has eight quavers, with the same bass under a tune whose passages all differ.
 fn long_piece(bar_count: Int) -> List<WrittenNote> {
   var rng = random.new(1), notes = List<WrittenNote>()
