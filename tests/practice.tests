@@ -6,7 +6,7 @@ import ../src/midi { Press }
 import ../src/reports { BarReport }
 import ../src/score { WrittenNote }
 import ./drawn { follow }
-import ./pieces { ode_to_joy }
+import ./pieces { minuet, ode_to_joy }
 
 // The pupil plays from the start of one bar to the end of another, after a pause.
 data Passage { first: Int, last: Int, pause: Duration = 3s }
@@ -64,6 +64,19 @@ test "a bar that's played four more times gets an attempt for each" {
   again = Passage { first: 9, last: 9 }
   on = Passage { first: 10, last: 15, pause: 600ms }
   expect is_followed(ode(), [Passage { first: 0, last: 9 }, again, again, again, again, on])
+}
+
+// A passage of one note is left out, since a single repeated note is usually taken as extra.
+test "any bar or two of a real piece can be drilled, with both hands or as the tune alone" {
+  music = each(minuet(), ode_to_joy())
+  piece = music.right + each(music.left, [])
+  length = each(1, 2)
+  for last in length - 1..16 {
+    drill = Passage { first: last + 1 - length, last }
+    if piece.count(note => drill.first <= note.bar <= last) == 1 { continue }
+    passages = [Passage { first: 0, last }, drill, drill, drill, drill, whole]
+    expect is_followed(piece, passages)
+  }
 }
 
 // Each bar has eight quavers, with the same bass under a tune whose passages all differ.
