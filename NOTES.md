@@ -59,7 +59,8 @@
 - A whole correct performance is settled by its last note, even after a false start. A stray note
   after it is an extra one in the last bar.
 - A break forgets the place, but not how many attempts each bar has had.
-- Where passages are alike and later notes don't tell them apart, a restart is taken to be in this
-  bar or the one before, or else at the beginning, or else at the nearest bar line behind.
+- Where passages are alike and later notes don't tell them apart, a restart is taken to repeat the
+  latest jump back if it's from the same chord. Otherwise it's in this bar or the one before, or else
+  at the beginning, or else at the nearest bar line behind.
 - A score is refused if it has no notes, if its bar numbers fall, or if one onset is in two bars. A
   key that's written twice at one onset is one note.

@@ -24,10 +24,13 @@ pub data Place {
 // Costs are compared by `slips` first. `tie_break` chooses among accounts with the same slips.
 pub data Cost { slips: Size = 0, tie_break: Size = 0 }
 
+// The pupil goes back to the chord `start`, when the one before `end` was the last that they began.
+pub data JumpBack { start: Size, end: Size } where start < end
+
 pub data Move {
   to: Place,
   cost: Cost,
-  is_jump_back: Bool = false,
+  jump_back: JumpBack? = none,
   // Whether it spreads one played chord over two written ones.
   straddles: Bool = false,
 }
@@ -40,13 +43,15 @@ pub spec fn Move.is_inside(self, score: Score) -> Bool { 0 < @to.next <= score.c
 pub spec fn Move.is_right(self, score: Score, from: Place, key: Key) -> Bool {
   after_key(score, from.progress(), key) == @to.progress()
     and @to.stand_ins == 0
-    and not @is_jump_back
+    and @jump_back is none
 }
 
 // The other costs are sized against this one. They were tuned on simulated pupils.
 const extra_cost = 10
 
 const straddle_cost = 6
+
+const drill_cost = 5
 
 // A guess that's this much dearer than the best one is given up.
 pub const margin = 36
@@ -118,12 +123,25 @@ pub fn jumps(score: Score, from: Place, key: Key, spacing: Spacing) -> List<Move
   for index, chord in score.chords {
     if chord.starts_bar or chord.keys.has(key) {
       slips = stopping_cost(from) + jump_cost(score, from, index, spacing)
-      move = enter(score, index, key, Cost { slips, tie_break: (index - from.next).abs() })
-      moves.push(Move { ..move, is_jump_back: index < from.next })
+      var move = enter(score, index, key, Cost { slips, tie_break: (index - from.next).abs() })
+      if index < from.next { move.jump_back = JumpBack { start: index, end: from.next } }
+      moves.push(move)
     }
   }
 
   moves
+}
+
+// Returns the explanation in which the pupil makes their latest jump back once more, if they've
+// come to where it was from. Drilling a passage is likelier than any new jump.
+pub fn drill(score: Score, from: Place, latest: JumpBack?, key: Key, spacing: Spacing) -> Move? {
+  require from.next <= score.chords.size
+  claim if result is some(move) { move.is_inside(score) and move.cost.slips > 0 }
+
+  jump = try latest
+  if from.next != jump.end { return none }
+  slips = stopping_cost(from) + drill_cost + haste_cost(spacing)
+  Move { ..enter(score, jump.start, key, Cost { slips }), jump_back: jump }
 }
 
 // The cost of the notes that would be left out if the pupil stopped here.
@@ -180,11 +198,11 @@ fn jump_cost(score: Score, from: Place, index: Size, spacing: Spacing) -> Size {
     18
   }
 
-  haste = match spacing {
-    :after_pause => 0
-    :apart => 5
-    :together => 16
-  }
+  distance + mid_bar + haste_cost(spacing)
+}
 
-  distance + mid_bar + haste
+table haste_cost(spacing: Spacing) -> Size {
+  :after_pause => 0
+  :apart       => 5
+  :together    => 16
 }

@@ -39,7 +39,7 @@ test "a note that a wrong one stood in for is cheaper to leave than one that was
 
 test "a jump is likeliest to the start of a nearby bar" {
   move = cheapest(jumps(tune(), Place { next: 5 }, key_of('E'), :after_pause))
-  expect move.to == Place { next: 3 } and move.is_jump_back
+  expect move.to == Place { next: 3 } and move.jump_back == JumpBack { start: 2, end: 5 }
 }
 
 test "after the last chord, a jump is likeliest to the beginning" {

@@ -3,7 +3,7 @@
 
 import ./correct { Progress, after_key, beginning }
 import ./midi { Press }
-import ./moves { Cost, Move, Place, Spacing, margin }
+import ./moves { Cost, JumpBack, Move, Place, Spacing, margin }
 import ./score { Score }
 
 // The chord at which a guess puts one press. A jump back may be to the same chord.
@@ -20,6 +20,7 @@ type Guess {
   trail: List<Step> = [],
   // Whether it has come from the piece's first chord with no slip.
   is_correct: Bool = true,
+  latest_jump_back: JumpBack? = none,
 }
 
 // A guess that may be made. `parent` is a position in `rivals`, or none for the leader.
@@ -184,13 +185,16 @@ fn Tracker.candidates(self, score: Score, press: Press, spacing: Spacing) -> Lis
 
   var all = moves.onward(score, @leader.place, press.key, spacing)
     .map(move => candidate(none, @leader, move))
+  if @leader.drill(score, press, spacing) is some(move) { all.push(candidate(none, @leader, move)) }
   for index, rival in @rivals {
     for move in moves.onward(score, rival.place, press.key, spacing) {
       all.push(candidate(index, rival, move))
     }
+
+    if rival.drill(score, press, spacing) is some(move) { all.push(candidate(index, rival, move)) }
   }
 
-  // A jump's cost hardly depends on where it's from, so it's enough to try them from one guess.
+  // A new jump's cost hardly depends on where it's from, so it's enough to try them from one guess.
   parent = @likeliest_to_stop()
   jumper = @guess(parent)
   for move in moves.jumps(score, jumper.place, press.key, spacing) {
@@ -198,6 +202,12 @@ fn Tracker.candidates(self, score: Score, press: Press, spacing: Spacing) -> Lis
   }
 
   all
+}
+
+fn Guess.drill(self, score: Score, press: Press, spacing: Spacing) -> Move? {
+  proved require @fits(score)
+
+  moves.drill(score, @place, @latest_jump_back, press.key, spacing)
 }
 
 fn candidate(parent: Size?, guess: Guess, move: Move) -> Candidate {
@@ -227,11 +237,12 @@ fn Tracker.extended(self, score: Score, press: Press, chosen: Candidate) -> Gues
   claim result.fits(score) and result.trail.size == @pending.size + 1
 
   Candidate { parent, move, cost } = chosen
-  step = Step { chord: move.to.next - 1, is_jump_back: move.is_jump_back }
+  step = Step { chord: move.to.next - 1, is_jump_back: move.jump_back is not none }
   before = @guess(parent)
   begins_again = step.is_jump_back and step.chord == 0 and score.chords[0].keys.has(press.key)
   is_correct = begins_again or (before.is_correct and move.cost.slips == 0)
-  Guess { place: move.to, cost, trail: before.trail + [step], is_correct }
+  latest_jump_back = move.jump_back else before.latest_jump_back
+  Guess { place: move.to, cost, trail: before.trail + [step], is_correct, latest_jump_back }
 }
 
 // Returns how many of the oldest pending presses every guess puts in the same place.
@@ -264,7 +275,7 @@ fn Tracker.release(edit self, count: Size) -> List<Placed> {
 fn Guess.without_oldest(self, count: Size) -> Guess {
   require count <= @trail.size
 
-  Guess { place: @place, cost: @cost, trail: @trail[count..], is_correct: @is_correct }
+  Guess { ..self, trail: @trail[count..] }
 }
 
 fn placed(presses: [Press], steps: [Step]) -> List<Placed> {

@@ -1,4 +1,5 @@
-// Real pieces, which the costs weren't tuned on. They repeat themselves more than drawn ones do.
+// Real pieces, on which only the cost of drilling was tuned. They repeat themselves more than drawn
+// ones do.
 
 import ../src/keys { Key }
 import ../src/score { WrittenNote }
