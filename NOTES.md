@@ -7,7 +7,19 @@
   both hands, in a piece that repeats its bars.
 - **Is it a wait if the hunt finds nothing?** Taken as no, since a wait ends at a matched note. A
   pupil who stops inside a chord, and then plays a wrong note or gives the rest up, has the slip
-  reported at that chord, but the lost time makes the next chord late. Rule 7 doesn't cover that.
+  reported at that chord, but the lost time makes the next chord late, which may be in the next bar.
+  In the last chord it isn't reported at all. Rule 7 doesn't cover that. Letting an extra note end a
+  wait would mend the case of the wrong note.
+- **Does rule 7 have to hold when nothing shows the tempo?** It doesn't: a stop goes unreported if
+  only two chords are played between two jumps, or if it's after a note that's over four times as
+  long as all the playing around it. The tempo from before the jump could be used, but pupils often
+  go back to play more slowly.
+- **Should rhythm count in finding the place?** Only keys and pauses do, so rule 4 fails where keys
+  can be read two ways. A pupil who starts the Minuet's tune at its second bar is taken to have
+  started at its first, and left five notes out. Using rhythm would mend that, but might lose a
+  beginner whose rhythm is poor.
+- **Should a break remember the place?** It doesn't, so a pupil who rests for 30 seconds and carries
+  on may be put at an earlier passage that's alike.
 - **Does rule 8 hold when notes are left out?** Not always. If a dropped key comes in the next chord,
   it may be matched as a late note of the first, and that gap is then a wait. Hesitations follow the
   matches, so the report agrees with itself.
@@ -56,8 +68,8 @@
   straight on to the next bar omits all that was passed, and so does starting late in the first bar.
 - A bar that's skipped whole, or has no notes, gets no report. After a skip, the next report says
   which bar was left.
-- A whole correct performance is settled by its last note, even after a false start. A stray note
-  after it is an extra one in the last bar.
+- Keys that spell the whole piece are settled as one performance by their last note, even if they
+  were meant as a false start and a restart. A stray note after them is an extra one in the last bar.
 - A break forgets the place, but not how many attempts each bar has had.
 - Where passages are alike and later notes don't tell them apart, a restart is taken to repeat the
   latest jump back if it's from the same chord. Otherwise it's in this bar or the one before, or else

@@ -21,6 +21,7 @@ pub data Settings {
   // sends its metronome, or a second voice that doubles each note.
   channels: u16 = 0xffff,
   // A silence this long ends the playing, as `finish` does. Make it longer than any written rest.
+  // To have no breaks, pass 2^60 microseconds, since a longer Duration stops the program.
   break_after: Duration = 30s,
 } where channels != 0 and break_after > 0s
 
