@@ -195,12 +195,15 @@ pub fn Reporter.add(edit self, score: Score, placed: Placed) -> BarReport? {
 
   // Whoever goes straight on to the next bar has left out the rest of this one.
   if arrival is :onward { attempt.move_to(score, score.bar_start(step.chord) - 1) }
-  chord = score.chords[step.chord]
-  leads_on = arrival is :onward and chord.keys.has(press.key)
-  next: Beat? = if leads_on { Beat { onset: chord.onset, time: press.time } } else { none }
-  ended = @end(score, attempt, next)
+  ended = @end(score, attempt, next_beat(score.chords[step.chord], press, arrival))
   @begin(score, placed, arrival)
   ended
+}
+
+// Returns the next bar's first beat, if the pupil has gone straight on to it with a right note.
+fn next_beat(chord: Chord, press: Press, arrival: Arrival) -> Beat? {
+  if arrival is not :onward or not chord.keys.has(press.key) { return none }
+  Beat { onset: chord.onset, time: press.time }
 }
 
 // Ends the attempt that's under way, if there is one.
@@ -221,7 +224,6 @@ pub fn Reporter.stop(edit self, score: Score) -> BarReport? {
   @end(score, attempt, next: none)
 }
 
-// `next` is the following bar's first beat, if the pupil has gone on to it with a right note.
 fn Reporter.end(edit self, score: Score, take attempt: Attempt, next: Beat?) -> BarReport {
   require attempt.chord < score.chords.size
   proved require attempt.can_close(score)
@@ -275,6 +277,14 @@ fn Reporter.begin(edit self, score: Score, placed: Placed, arrival: Arrival) {
     score,
   )
   claim @held() == [placed.press] and @fits(score) and @delivered == old @delivered
+
+  // A bar that's begun in order, with a key of its first chord, has no slip yet.
+  spec chord = score.chords[placed.step.chord]
+  claim if arrival is :start | :onward and chord.starts_bar and chord.keys.has(placed.press.key) {
+    @has_no_slips()
+      and @progress()
+        == Progress { next: placed.step.chord + 1, due: chord.keys.minus(placed.press.key) }
+  }
 
   index = placed.step.chord
   Chord { bar, bar_index, .. } = score.chords[index]
