@@ -27,7 +27,7 @@ fn play(playing: Str) -> List<BarReport> {
   reports + follower.finish()
 }
 
-// Expects one attempt at each bar, with all of its notes, and lists the faults.
+// Expects one attempt at the whole of each bar, and lists the faults.
 fn faults(playing: Str) -> Text {
   reports = play(playing)
   expect reports.map(report => (report.bar, report.attempt))
@@ -36,12 +36,16 @@ fn faults(playing: Str) -> Text {
   var found = List<Text>()
   for report in reports {
     expect report.arrival == if report.bar == 1 { :start } else { :onward }
-    expect report.covers_start and report.covers_end and report.omissions.is_empty()
-    expect report.notes.count(note => note.verdict is :matched) == 3
+    expect report.covers_start and report.covers_end
+    expect report.notes.count(note => note.verdict is :matched) == 3 - report.omissions.size
     for note in report.notes {
       if note.verdict is :extra {
         found.push("bar {report.bar}: key {note.key} at {note.onset}")
       }
+    }
+
+    for note in report.omissions {
+      found.push("bar {report.bar}: no {note.key} at {note.onset}")
     }
 
     for pause in report.hesitations {
@@ -98,4 +102,33 @@ test "a stop before the second or third chord is reported" {
   rest = "14800 C3 E4 C5 16400 F3 F4 A4 18000 C3 E4 G4"
   expect faults("0 C3 E4 G4 11600 F3 F4 A4 13200 G3 D4 B4 {rest}") == "bar 2: 10s at 4"
   expect faults("0 C3 E4 G4 1600 F3 F4 A4 13200 G3 D4 B4 {rest}") == "bar 3: 10s at 8"
+}
+
+const b2 = key_named("B2")
+const c3 = key_named("C3")
+const d3 = key_named("D3")
+
+test "a hunt that ends in a wrong note is blamed on its own chord" {
+  expect faults("{first_three} 4800 E4 C5 7800 D3 9400 F3 F4 A4 11000 C3 E4 G4")
+    == "bar 4: key {d3} at 12, bar 4: no {c3} at 12, bar 4: 3s at 12"
+}
+
+test "a hunt in the last chord lasts until its last try, and is added to the other waits" {
+  expect faults("{first_three} 4800 C3 E4 C5 6400 F3 F4 A4 8000 E4 8500 G4 9000 B2 10000 D3")
+    == "bar 6: key {b2} at 20, bar 6: key {d3} at 20, bar 6: no {c3} at 20, bar 6: 2s at 20"
+}
+
+test "a hunt is at least 400 ms" {
+  slip = "bar 4: key {d3} at 12, bar 4: no {c3} at 12"
+  expect faults("{first_three} 4800 E4 C5 5200 D3 {last_two}") == "{slip}, bar 4: 400ms at 12"
+  expect faults("{first_three} 4800 E4 C5 5199 D3 {last_two}") == slip
+}
+
+test "a hunt that's given up with no key pressed makes the next chord late" {
+  expect faults("{first_three} 4800 E4 C5 9400 F3 F4 A4 11000 C3 E4 G4")
+    == "bar 4: no {c3} at 12, bar 5: 3s at 16"
+}
+
+test "a stray note after a complete chord makes no wait" {
+  expect faults("{first_three} 4800 C3 E4 C5 {last_two} 10000 D3") == "bar 6: key {d3} at 20"
 }
