@@ -2,7 +2,7 @@
 // whether a chord was begun late.
 
 import ./pace { Beat, Hesitation }
-import ./reports { BarReport, PlayedNote }
+import ./reports { BarReport, Omission, PlayedNote }
 import ./truth { are_in_score_order }
 
 // Adds up the gaps of 400 ms or more between successive times.
@@ -18,15 +18,25 @@ pub spec fn waits_between(times: [Duration]) -> Duration {
   waits_between(times[..times.size - 1]) + if gap >= 400ms { gap } else { 0s }
 }
 
-// Takes the notes that were played at one chord, and returns when it was begun and its waits.
-pub spec fn timing_of(chord: [PlayedNote]) -> Beat {
-  first = chord.first() else return Beat { onset: 0, time: 0s }
-  times = chord.filter(note => note.verdict is :matched).map(note => note.time)
-  Beat { onset: first.onset, time: times.first() else first.time, waited: waits_between(times) }
+// If a chord has an omission, the time from its last matched note to its last extra one is a wait
+// too, so long as it's 400 ms or more.
+pub spec fn vain_hunt_in(chord: [PlayedNote], omissions: [Omission]) -> Duration {
+  found = chord.filter(note => note.verdict is :matched).last() else return 0s
+  tried = chord.filter(note => note.verdict is :extra).last() else return 0s
+  gap = tried.time - found.time
+  if gap >= 400ms and any each in omissions { each.onset == found.onset } { gap } else { 0s }
 }
 
-pub spec fn timings_in(notes: [PlayedNote]) -> [Beat] {
-  notes.chunks_by(note => note.onset).map(chord => timing_of(chord))
+// Takes the notes that were played at one chord, and returns when it was begun and its waits.
+pub spec fn timing_of(chord: [PlayedNote], omissions: [Omission]) -> Beat {
+  first = chord.first() else return Beat { onset: 0, time: 0s }
+  times = chord.filter(note => note.verdict is :matched).map(note => note.time)
+  waited = waits_between(times) + vain_hunt_in(chord, omissions)
+  Beat { onset: first.onset, time: times.first() else first.time, waited }
+}
+
+pub spec fn timings_in(report: BarReport) -> [Beat] {
+  report.notes.chunks_by(note => note.onset).map(chord => timing_of(chord, report.omissions))
 }
 
 // A chord's delay is its waits, plus any late start. That's at least 400 ms, and at most the time
@@ -57,11 +67,11 @@ pub spec fn have_all_waits(hesitations: [Hesitation], beats: [Beat]) -> Bool {
   }
 }
 
-pub spec fn last_timing(previous: BarReport?) -> Beat? { timings_in((try previous).notes).last() }
+pub spec fn last_timing(previous: BarReport?) -> Beat? { timings_in(try previous).last() }
 
 // The chord before a report's first only counts if the pupil came straight on from it.
 pub spec fn has_fair_hesitations(report: BarReport, before: Beat?) -> Bool {
-  beats = timings_in(report.notes)
+  beats = timings_in(report)
   are_fair(report.hesitations, if report.arrival is :onward { before } else { none }, beats)
     and have_all_waits(report.hesitations, beats)
 }
@@ -96,7 +106,7 @@ pub proof fn runs_are_in_order(notes: [PlayedNote]) {
 // A hesitation that has all of a chord's waits is as long as each of them.
 pub proof fn each_wait_is_shown(report: BarReport) {
   require are_in_score_order(report.notes)
-  require have_all_waits(report.hesitations, timings_in(report.notes))
+  require have_all_waits(report.hesitations, timings_in(report))
   claim report.shows_its_waits()
 
   runs_are_in_order(report.notes)

@@ -399,24 +399,24 @@ fn BarReport.find_hesitations(edit self, edit pace: Pace, next: Beat?) {
   claim self == BarReport { ..old self, hesitations: @hesitations }
 
   if @arrival is not :onward { pace = Pace.new() }
-  @hesitations = pace.add_bar(beats_of(@notes), next)
+  @hesitations = pace.add_bar(@beats(), next)
   proof delays.each_wait_is_shown(self)  // Without this, the proof needs the longer search.
 }
 
-fn beats_of(notes: [PlayedNote]) -> List<Beat> {
-  proved require truth.are_in_score_order(notes)
-  claim result == delays.timings_in(notes) and are_in_order(result)
+fn BarReport.beats(self) -> List<Beat> {
+  proved require truth.are_in_score_order(@notes)
+  claim result == delays.timings_in(self) and are_in_order(result)
 
-  proof delays.runs_are_in_order(notes)
-  notes.chunks_by(note => note.onset).map(chord => beat_of(chord))
+  proof delays.runs_are_in_order(@notes)
+  @notes.chunks_by(note => note.onset).map(chord => beat_of(chord, @omissions))
 }
 
 // A chord counts as begun at its first right note, so the time that's spent on hunting for that is
 // a hesitation before it. Hunting for its other notes is a wait.
-fn beat_of(chord: [PlayedNote]) -> Beat {
+fn beat_of(chord: [PlayedNote], omissions: [Omission]) -> Beat {
   require not chord.is_empty()
   claim if every note in chord { note.onset == chord[0].onset } {
-    result == delays.timing_of(chord)
+    result == delays.timing_of(chord, omissions)
   }
 
   matched = chord.filter(note => note.verdict is :matched)

@@ -123,6 +123,43 @@ test "a stop between any two chords of steady playing is reported, and only ther
   }
 }
 
+// Each chord has three keys of its own, so the place is never in doubt.
+fn unlike_chords(edit rng: random.Rng) -> List<WrittenNote> {
+  var notes = List<WrittenNote>(), bar = 1, onset = 0
+  for index in 0..rng.below(12) + 1 {
+    for voice in 0..3 {
+      notes.push(WrittenNote { bar, onset, key: Key(40 + 3 * index + voice) })
+    }
+
+    onset += rng.below(4) + 1
+    if rng.chance(0.4) { bar += 1 }
+  }
+
+  notes
+}
+
+test "a hunt that ends in a wrong note is reported once, at its own chord" (seed: u64) {
+  var rng = random.new(seed), done = Performance {}, lost = 0s
+  piece = unlike_chords(edit rng)
+  unit = 1ms * rng.between(100, 2000)
+  for chord in piece.chunks_by(note => note.onset) {
+    onset = chord[0].onset
+    found = rng.sample(chord, rng.below(3) + 1)
+    for note in found {
+      done.presses.push(Press { key: note.key, time: unit * onset + lost })
+    }
+
+    if found.size < 3 {
+      delay = [400ms, 401ms, 3s, 20s][rng.below(4)]
+      lost += delay
+      done.presses.push(Press { key: Key(rng.below(40)), time: unit * onset + lost })
+      done.stops.push(Hesitation { onset, delay })
+    }
+  }
+
+  expect hesitations_in(follow(piece, done.presses)) == done.stops
+}
+
 // Plays runs of the piece from anywhere, with stray notes, dropped notes and breaks.
 fn any_playing(edit rng: random.Rng, piece: [WrittenNote]) -> List<Press> {
   var presses = List<Press>(), time = 0s, at = 0

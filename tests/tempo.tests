@@ -18,7 +18,13 @@ fn chords_in(reports: [BarReport]) -> List<PlayedChord> {
     for onset in Set.of(report.notes.map(note => note.onset)) {
       notes = report.notes.filter(note => note.onset == onset)
       right = notes.filter(note => note.verdict is :matched).map(note => note.time.micros())
-      gaps = List.filled_by(max(right.size - 1, 0), index => right[index + 1] - right[index])
+      var gaps = List.filled_by(max(right.size - 1, 0), index => right[index + 1] - right[index])
+      if right.last() is some(found)
+          and report.omissions.any(omission => omission.onset == onset)
+          and notes.last_where(note => note.verdict is :extra) is some(tried) {
+        gaps.push(tried.time.micros() - found)
+      }
+
       chords.push(PlayedChord {
         report: position,
         onset,
@@ -112,7 +118,7 @@ const tick = 8ms
 // Plays through the piece with changes of tempo, late chords, waits, slips, jumps and breaks.
 fn uneven_playing(edit rng: random.Rng, piece: [WrittenNote]) -> List<Press> {
   chords = piece.chunks_by(note => note.onset)
-  slips = [0.0, 0.05][rng.below(2)]
+  slips = [0.0, 0.05, 0.25][rng.below(3)]
   var presses = List<Press>(), time = 0s, at = 0, unit = tick * 50
   for _ in 0..40 {
     for index, note in chords[at] {
