@@ -5,11 +5,6 @@
   The spec doesn't mention such practice, so the other hand's notes are taken as omissions. Following
   it well would need the score to say which hand plays each note. Rule 4 also fails at times with
   both hands, in a piece that repeats its bars.
-- **Is it a wait if the hunt finds nothing?** Taken as no, since a wait ends at a matched note. A
-  pupil who stops inside a chord, and then plays a wrong note or gives the rest up, has the slip
-  reported at that chord, but the lost time makes the next chord late, which may be in the next bar.
-  In the last chord it isn't reported at all. Rule 7 doesn't cover that. Letting an extra note end a
-  wait would mend the case of the wrong note.
 - **Does rule 7 have to hold when nothing shows the tempo?** It doesn't: a stop goes unreported if
   only two chords are played between two jumps, or if it's after a note that's over four times as
   long as all the playing around it. The tempo from before the jump could be used, but pupils often
@@ -57,6 +52,9 @@
   to take twice its time, and isn't judged if the others add up to less than a quarter of its length.
 - A wait is a gap of at least 400 ms between one matched note and the next of the same written chord,
   in one attempt. Extra notes between them don't end it. A shorter gap, as in a rolled chord, isn't one.
+- If a chord has a matched note and an omission, the gap from its last matched note to its last extra
+  one is also a wait, when that extra one comes at least 400 ms later. So a stray note after a complete
+  chord makes no wait, and a hunt that's given up with no key pressed makes the next chord late.
 - A wait is a hesitation at its chord's onset, and its delay is the whole gap. It needs no tempo, so
   it also counts in the first chord after a start or a jump.
 - A chord has one hesitation at most, which adds up its waits and any hesitation for beginning it late.

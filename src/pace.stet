@@ -17,7 +17,7 @@ type Stride { length: Int, elapsed: Duration, had_wait: Bool }
 // A shorter delay may be no more than a rolled chord or a breath.
 const min_delay = 400ms
 
-// Takes the times of one chord's matched notes, and adds up the gaps that are waits.
+// Takes the times of notes in one chord, and adds up the gaps that are waits.
 pub fn total_wait(times: [Duration]) -> Duration {
   claim result == waits_between(times)
   claim every index in 1..times.size {

@@ -412,7 +412,7 @@ fn BarReport.beats(self) -> List<Beat> {
 }
 
 // A chord counts as begun at its first right note, so the time that's spent on hunting for that is
-// a hesitation before it. Hunting for its other notes is a wait.
+// a hesitation before it. Hunting for its other notes is a wait, even if it ends in a wrong one.
 fn beat_of(chord: [PlayedNote], omissions: [Omission]) -> Beat {
   require not chord.is_empty()
   claim if every note in chord { note.onset == chord[0].onset } {
@@ -421,7 +421,14 @@ fn beat_of(chord: [PlayedNote], omissions: [Omission]) -> Beat {
 
   matched = chord.filter(note => note.verdict is :matched)
   first = matched.first() else chord[0]
-  Beat { onset: first.onset, time: first.time, waited: total_wait(matched.map(note => note.time)) }
+  var waited = total_wait(matched.map(note => note.time))
+  if matched.last() is some(found)
+      and chord.filter(note => note.verdict is :extra).last() is some(tried)
+      and omissions.any(each => each.onset == found.onset) {
+    waited += total_wait([found.time, tried.time])
+  }
+
+  Beat { onset: first.onset, time: first.time, waited }
 }
 
 // Gives up on the rest of the latest chord.

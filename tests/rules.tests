@@ -123,7 +123,7 @@ test "a stop between any two chords of steady playing is reported, and only ther
   }
 }
 
-// Each chord has three keys of its own, so the place is never in doubt.
+// Each chord has three keys of its own.
 fn unlike_chords(edit rng: random.Rng) -> List<WrittenNote> {
   var notes = List<WrittenNote>(), bar = 1, onset = 0
   for index in 0..rng.below(12) + 1 {
@@ -138,18 +138,20 @@ fn unlike_chords(edit rng: random.Rng) -> List<WrittenNote> {
   notes
 }
 
+// The chord after a hunt is played whole, or the wrong note could as well be a try at that one.
 test "a hunt that ends in a wrong note is reported once, at its own chord" (seed: u64) {
-  var rng = random.new(seed), done = Performance {}, lost = 0s
+  var rng = random.new(seed), done = Performance {}, lost = 0s, has_hunted = false
   piece = unlike_chords(edit rng)
   unit = 1ms * rng.between(100, 2000)
   for chord in piece.chunks_by(note => note.onset) {
     onset = chord[0].onset
-    found = rng.sample(chord, rng.below(3) + 1)
+    found = rng.sample(chord, if has_hunted { 3 } else { rng.below(3) + 1 })
     for note in found {
       done.presses.push(Press { key: note.key, time: unit * onset + lost })
     }
 
-    if found.size < 3 {
+    has_hunted = found.size < 3
+    if has_hunted {
       delay = [400ms, 401ms, 3s, 20s][rng.below(4)]
       lost += delay
       done.presses.push(Press { key: Key(rng.below(40)), time: unit * onset + lost })
