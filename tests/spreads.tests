@@ -1,9 +1,13 @@
 // Playing that can be read two ways, one of which spreads a played chord over two written ones.
 
+import random
+import ../src/keys { Key }
 import ../src/midi { Press }
-import ../src/reports { BarReport, Omission }
-import ./drawn { follow }
-import ./pieces { key_named, ode_to_joy }
+import ../src/reports { BarReport, Omission, Reporter }
+import ../src/score { Score, WrittenNote }
+import ../src/tracker { Placed, Step }
+import ./drawn { any_piece, follow }
+import ./pieces { key_named, minuet, ode_to_joy }
 
 // Plays the Ode steadily as far as the onset `last`, without the G4 that ends its first bar, and
 // with these keys for the chord that begins its second.
@@ -46,4 +50,87 @@ test "so it is if the playing ends on the next chord" {
 test "so it is if the next chord lacks a note too" {
   chord = in_each_order(["G4", "B2", "G3"])
   expect_only_omissions(without_the_g(chord, last: 127), 16, [("G4", 6), ("D3", 8)])
+}
+
+// Plays up to 30 chords steadily, with dropped notes, wrong ones and restarts. Each press has the
+// chord that the pupil meant it for.
+fn careless_playing(edit rng: random.Rng, score: Score) -> List<Placed> {
+  var played = List<Placed>(), at = 0, time = 0s, is_jump_back = false
+  for _ in 0..rng.below(30) + 1 {
+    chord = score.chords.get(at) else break
+    var keys = chord.keys.list().filter(_ => not rng.chance(0.1))
+    if rng.chance(0.05) { keys.push(Key(rng.below(128))) }
+    rng.shuffle(edit keys)
+    for index, key in keys {
+      step = Step { chord: at, is_jump_back: replace(edit is_jump_back, false) }
+      played.push(Placed { press: Press { key, time: time + 10ms * index }, step })
+    }
+
+    time += 500ms
+    if rng.chance(0.03) {
+      at = score.bar_start(at)
+      time += 2s
+      is_jump_back = true
+    } else {
+      at += 1
+    }
+  }
+
+  played
+}
+
+fn reports_as_meant(score: Score, played: [Placed]) -> List<BarReport> {
+  var reporter = Reporter.new(), reports = List<BarReport>()
+  for placed in played {
+    if reporter.add(score, placed) is some(report) { reports.push(report) }
+  }
+
+  if reporter.stop(score) is some(report) { reports.push(report) }
+  reports
+}
+
+// Counts the wrong notes, the omissions and the jumps.
+fn faults_in(reports: [BarReport]) -> (Int, Int, Int) {
+  (
+    reports.sum(report => report.notes.count(note => note.verdict is :extra)),
+    reports.sum(report => report.omissions.size),
+    reports.count(report => report.arrival is :jumped_back(_) | :skipped_ahead(_)),
+  )
+}
+
+fn spreads_a_chord(reports: [BarReport]) -> Bool {
+  notes = reports.flat_map(report => report.notes)
+  for index in 1..notes.size {
+    is_together = notes[index].time - notes[index - 1].time <= 70ms
+    if is_together and notes[index].onset != notes[index - 1].onset { return true }
+  }
+
+  false
+}
+
+fn any_music(edit rng: random.Rng) -> List<WrittenNote> {
+  match rng.below(3) {
+    0 => minuet().right + minuet().left
+    1 => ode_to_joy().right + ode_to_joy().left
+    else => any_piece(edit rng)
+  }
+}
+
+// What the pupil meant is one reading, and it spreads no chord. Keys that are right from the
+// beginning are left out, since they're never blamed, whatever their timing.
+fn breaks_the_rule(seed: u64) -> Bool {
+  var rng = random.new(seed)
+  piece = any_music(edit rng)
+  score = Score.new(piece)
+  played = careless_playing(edit rng, score)
+  reports = follow(piece, played.map(each => each.press))
+  spreads_a_chord(reports)
+    and faults_in(reports) == faults_in(reports_as_meant(score, played))
+    and faults_in(reports) != (0, 0, 0)
+}
+
+// The seeds are fixed. About one in 10,000 breaks the rule, since the tracker keeps only one way to
+// each place, and may have given up the pupil's for another that spreads no chord either.
+test "a played chord isn't spread over two written ones unless that saves a fault" {
+  for seed in u64(0)..1000 { expect not breaks_the_rule(seed) }
 }
