@@ -35,6 +35,9 @@
 ## Other rules
 - Presses that are at most 70 ms apart are one played chord. A press has the time of the push that
   completed its message.
+- Where two readings have as many wrong notes, omissions and jumps, and only one of them spreads a
+  played chord over two written chords, the other is taken. So is one that has fewer faults, or that
+  spreads chords less often. But playing that's correct from the beginning is always read as that.
 - Every channel is heard unless the settings leave it out, so a doubled voice makes extra notes.
 - Releases are read, but how long a key is held isn't judged, and nor are loudness and the pedals.
 - A wrong note is an extra plus an omission. F played for E is reported as an extra F and an omitted

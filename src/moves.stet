@@ -24,6 +24,8 @@ pub data Place {
 // Costs are compared by `slips` first. `tie_break` chooses among accounts with the same slips.
 pub data Cost { slips: Size = 0, tie_break: Size = 0 }
 
+pub fn Cost.rank(self) -> (Size, Size) { (@slips, @tie_break) }
+
 // The pupil goes back to the chord `start`, when the one before `end` was the last that they began.
 pub data JumpBack { start: Size, end: Size } where start < end
 
@@ -71,7 +73,14 @@ pub fn total(a: Size, b: Size) -> Size {
 }
 
 // Returns the explanations in which the pupil stays on their chord or carries on from it.
-pub fn onward(score: Score, from: Place, key: Key, spacing: Spacing) -> List<Move> {
+// It doesn't look further ahead than `budget` would pay for.
+pub fn onward(
+  score: Score,
+  from: Place,
+  key: Key,
+  spacing: Spacing,
+  budget: Int = margin,
+) -> List<Move> {
   require from.next <= score.chords.size
   claim every move in result { move.is_inside(score) }
 
@@ -81,7 +90,8 @@ pub fn onward(score: Score, from: Place, key: Key, spacing: Spacing) -> List<Mov
   }
 
   claim if after_key(score, from.progress(), key) is not none
-      and (from.next > 0 or from.due.is_empty()) {
+      and (from.next > 0 or from.due.is_empty())
+      and budget >= 0 {
     any move in result { move.cost.slips == 0 }
   }
 
@@ -100,11 +110,15 @@ pub fn onward(score: Score, from: Place, key: Key, spacing: Spacing) -> List<Mov
     chord = score.chords[index]
     is_complete = index == from.next and from.due.is_empty()
     slips = if is_complete { 0 } else { omission_cost(omitted) }
-    if slips > margin { break }
+    if slips > budget { break }
 
     if index == from.next or chord.keys.has(key) {
       move = enter(score, index, key, Cost { slips })
       moves.push(Move { ..move, straddles: spacing is :together })
+    } else if spacing is not :together and slips + straddle_cost + extra_cost <= budget {
+      // A wrong note may also begin a later chord. That's only worth it to avoid a straddle, should
+      // the rest of that chord come with it, so it costs as much as one.
+      moves.push(enter(score, index, key, Cost { slips: slips + straddle_cost }))
     }
 
     omitted += chord.keys.count()

@@ -21,6 +21,8 @@ pub data Chord {
   // How many bars with notes in them come before this one.
   bar_index: Size,
   starts_bar: Bool,
+  // How many notes the chords before this one have.
+  notes_before: Size,
   onset: Size,
   keys: KeySet,
 }
@@ -142,7 +144,7 @@ fn add_note(edit chords: List<Chord>, note: WrittenNote) fails BadScore {
   WrittenNote { bar, onset, key } = note
   keys = no_keys.plus(key)
   edit last = chords.last() else {
-    chords.push(Chord { bar, bar_index: 0, starts_bar: true, onset, keys })
+    chords.push(Chord { bar, bar_index: 0, starts_bar: true, notes_before: 0, onset, keys })
     return
   }
 
@@ -155,5 +157,7 @@ fn add_note(edit chords: List<Chord>, note: WrittenNote) fails BadScore {
 
   starts_bar = bar != last.bar
   bar_index = if starts_bar { last.bar_index + 1 } else { last.bar_index }
-  chords.push(Chord { bar, bar_index, starts_bar, onset, keys })
+  notes_before =
+    Size.of(last.notes_before + last.keys.count()) else panic("no score has 2^56 notes")
+  chords.push(Chord { bar, bar_index, starts_bar, notes_before, onset, keys })
 }

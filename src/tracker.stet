@@ -5,6 +5,7 @@ import ./correct { Progress, after_key, beginning }
 import ./midi { Press }
 import ./moves { Cost, JumpBack, Move, Place, Spacing, margin }
 import ./score { Score }
+import ./tally { Standing, Tally, likeliest }
 
 // The chord at which a guess puts one press. A jump back may be to the same chord.
 pub data Step { chord: Size, is_jump_back: Bool }
@@ -16,6 +17,7 @@ pub data Placed { press: Press, step: Step }
 type Guess {
   place: Place = Place {},
   cost: Cost = Cost {},
+  tally: Tally = Tally {},
   // A step for each press that isn't firm yet.
   trail: List<Step> = [],
   // Whether it has come from the piece's first chord with no slip.
@@ -25,6 +27,9 @@ type Guess {
 
 // A guess that may be made. `parent` is a position in `rivals`, or none for the leader.
 type Candidate { parent: Size?, move: Move, cost: Cost }
+
+// A candidate that's cheap enough to be kept.
+type Contender { candidate: Candidate, tally: Tally }
 
 // After a jump, every chord with the key that was pressed is about as likely as any other. So
 // there's room for a guess at each chord, and for several in a short piece.
@@ -121,11 +126,8 @@ pub fn Tracker.hear(edit self, score: Score, press: Press, spacing: Spacing) -> 
       and if to.is_at_end(score) { @pending.is_empty() }
   }
 
-  candidates = @candidates(score, press, spacing)
-  best = candidates.min_by(each => rank(each.cost)) else never
-  rivals =
-    runners_up(candidates, best, max_rivals(score)).map(each => @extended(score, press, each))
-  leader = @extended(score, press, best)
+  var rivals = @contenders(score, press, spacing).map(each => @extended(score, press, each))
+  leader = rivals.remove(likeliest(rivals.map(each => each.standing())))
   self = Tracker { pending: @pending + [press], leader, rivals }
 
   // A rival could otherwise save a jump later on, by putting it inside a correct performance.
@@ -147,12 +149,17 @@ pub fn Tracker.settle(take self) -> List<Placed> {
 
 // The leader may only be ahead because it hasn't yet paid for the rest of its chord.
 fn Tracker.likeliest_to_stop(self) -> Size? {
-  index = try @rivals.find_min_by(rival => rival.rank_if_stopped())
-  if @rivals[index].rank_if_stopped() < @leader.rank_if_stopped() { index } else { none }
+  standings = [@leader.standing_if_stopped()] + @rivals.map(rival => rival.standing_if_stopped())
+  Size.of(likeliest(standings) - 1)
 }
 
-fn Guess.rank_if_stopped(self) -> (Size, Size) {
-  (moves.total(@cost.slips, moves.stopping_cost(@place)), @cost.tie_break)
+fn Guess.standing(self) -> Standing { Standing { cost: @cost, tally: @tally } }
+
+fn Guess.standing_if_stopped(self) -> Standing {
+  slips = moves.total(@cost.slips, moves.stopping_cost(@place))
+  var stopped = Standing { cost: Cost { ..@cost, slips }, tally: @tally }
+  stopped.tally.leave(@place)
+  stopped
 }
 
 spec fn Tracker.has_guess(self, rival: Size?) -> Bool {
@@ -186,8 +193,12 @@ fn Tracker.candidates(self, score: Score, press: Press, spacing: Spacing) -> Lis
   var all = moves.onward(score, @leader.place, press.key, spacing)
     .map(move => candidate(none, @leader, move))
   if @leader.drill(score, press, spacing) is some(move) { all.push(candidate(none, @leader, move)) }
+
+  // A rival's moves would only be given up if they came to `margin` more than the leader's best.
+  to_beat = all.map(each => each.cost.slips).min() else panic("a guess can always stay or begin")
   for index, rival in @rivals {
-    for move in moves.onward(score, rival.place, press.key, spacing) {
+    budget = margin - max(rival.cost.slips - to_beat, 0)
+    for move in moves.onward(score, rival.place, press.key, spacing, budget) {
       all.push(candidate(index, rival, move))
     }
 
@@ -214,35 +225,51 @@ fn candidate(parent: Size?, guess: Guess, move: Move) -> Candidate {
   Candidate { parent, move, cost: guess.cost.after(move) }
 }
 
-fn rank(cost: Cost) -> (Size, Size) { (cost.slips, cost.tie_break) }
-
-// Returns the cheapest way to each other place that's still within reach of the best.
-fn runners_up(candidates: [Candidate], best: Candidate, limit: Size) -> List<Candidate> {
-  claim every each in result { candidates.has(each) and each.move.to != best.move.to }
-
+// Returns the best way to each place that's still within reach, from the cheapest to the dearest.
+fn Tracker.contenders(self, score: Score, press: Press, spacing: Spacing) -> List<Contender> {
+  candidates = @candidates(score, press, spacing)
+  best = candidates.min_by(each => each.cost.rank()) else never
   close = candidates.filter(each => each.cost.slips - best.cost.slips <= margin)
-  var kept = List<Candidate>(), places = Set<Place>()
-  for each in close.sorted_by(other => rank(other.cost)) {
-    if kept.size == limit { break }
-    if each.move.to == best.move.to or places.has(each.move.to) { continue }
-    places.add(each.move.to)
-    kept.push(each)
+  var kept = List<Contender>(), positions = Map<Place, Size>()
+  for each in close.sorted_by(other => other.cost.rank()) {
+    before = @guess(each.parent)
+    var tally = before.tally
+    tally.add(score, before.place, each.move, press.key, spacing)
+    if positions.get(each.move.to) is some(at) {
+      // The cheapest way's cost stays, so that the place is as likely as it was.
+      cost = kept[at].candidate.cost
+      if Standing { cost, tally: kept[at].tally }.gives_way_to(tally) {
+        kept[at] = Contender { candidate: Candidate { ..each, cost }, tally }
+      }
+    } else if kept.size <= max_rivals(score) {
+      positions[each.move.to] = kept.size
+      kept.push(Contender { candidate: each, tally })
+    }
   }
 
   kept
 }
 
-fn Tracker.extended(self, score: Score, press: Press, chosen: Candidate) -> Guess {
-  proved require @fits(score) and @has_guess(chosen.parent) and chosen.move.is_inside(score)
+fn Tracker.extended(self, score: Score, press: Press, chosen: Contender) -> Guess {
+  proved require @fits(score)
+    and @has_guess(chosen.candidate.parent)
+    and chosen.candidate.move.is_inside(score)
   claim result.fits(score) and result.trail.size == @pending.size + 1
 
-  Candidate { parent, move, cost } = chosen
+  Candidate { parent, move, cost } = chosen.candidate
   step = Step { chord: move.to.next - 1, is_jump_back: move.jump_back is not none }
   before = @guess(parent)
   begins_again = step.is_jump_back and step.chord == 0 and score.chords[0].keys.has(press.key)
   is_correct = begins_again or (before.is_correct and move.cost.slips == 0)
   latest_jump_back = move.jump_back else before.latest_jump_back
-  Guess { place: move.to, cost, trail: before.trail + [step], is_correct, latest_jump_back }
+  Guess {
+    place: move.to,
+    cost,
+    tally: chosen.tally,
+    trail: before.trail + [step],
+    is_correct,
+    latest_jump_back,
+  }
 }
 
 // Returns how many of the oldest pending presses every guess puts in the same place.

@@ -173,19 +173,19 @@ fn misses(music: Music, hands: Hands, supplied: Hands) -> (Int, Int, Int) {
 
 // README.md gives these figures, so change the two together.
 test misses {
-  :drawn, :both, :both        => (0, 1, 3)
+  :drawn, :both, :both        => (0, 1, 2)
   :drawn, :right, :both       => (4, 10, 52)
-  :drawn, :left, :both        => (9, 10, 32)
+  :drawn, :left, :both        => (9, 10, 33)
   :drawn, :right, :right      => (1, 3, 22)
   :drawn, :left, :left        => (4, 3, 17)
   :minuet, :both, :both       => (0, 1, 6)
-  :minuet, :right, :both      => (49, 45, 32)
-  :minuet, :left, :both       => (9, 31, 79)
+  :minuet, :right, :both      => (49, 45, 33)
+  :minuet, :left, :both       => (9, 29, 79)
   :minuet, :right, :right     => (1, 2, 20)
   :minuet, :left, :left       => (2, 5, 50)
   :ode_to_joy, :both, :both   => (2, 3, 8)
   :ode_to_joy, :right, :both  => (6, 13, 53)
-  :ode_to_joy, :left, :both   => (69, 77, 61)
+  :ode_to_joy, :left, :both   => (69, 77, 62)
   :ode_to_joy, :right, :right => (3, 7, 26)
   :ode_to_joy, :left, :left   => (34, 42, 61)
 }

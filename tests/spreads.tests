@@ -52,6 +52,13 @@ test "so it is if the next chord lacks a note too" {
   expect_only_omissions(without_the_g(chord, last: 127), 16, [("G4", 6), ("D3", 8)])
 }
 
+test "a wrong note in the next chord stays with that chord" {
+  reports = without_the_g(in_each_order(["G4", "B2", "D3", "G3", "A5"]), last: 14)
+  expect reports.map(report => report.omissions)
+    == [[Omission { onset: 6, key: key_named("G4") }], []]
+  expect reports.map(report => report.notes.count(note => note.verdict is :extra)) == [0, 1]
+}
+
 // Plays up to 30 chords steadily, with dropped notes, wrong ones and restarts. Each press has the
 // chord that the pupil meant it for.
 fn careless_playing(edit rng: random.Rng, score: Score) -> List<Placed> {
