@@ -1,9 +1,11 @@
 // Where the pupil is taken to begin after a break, when several passages fit.
 
+import random
 import ../follower { Follower, default_settings }
+import ../src/keys { Key }
 import ../src/reports { BarReport }
 import ../src/score { WrittenNote }
-import ./pieces { ode_to_joy }
+import ./pieces { minuet, ode_to_joy }
 
 type Session { piece: List<WrittenNote>, follower: Follower, now: Duration = 0s }
 
@@ -98,4 +100,80 @@ test "the place is kept through a long silence" {
   _ = session.play_bars(1, 12)
   for _ in 0..3 { session.rest(is_noticed: true) }
   expect session.end_with(13, 16) == "13.1 14.1 15.1 16.1"
+}
+
+fn keys_in(chords: [List<WrittenNote>]) -> List<List<Key>> {
+  chords.map(chord => chord.map(note => note.key).sorted())
+}
+
+// Plays the chords before `next`, rests, and plays `count` chords from `first`, which is no later.
+// They have to be put at the beginning if it has those chords, or else at the latest passage that
+// does and isn't beyond `next`.
+fn expect_the_rules_passage(piece: [WrittenNote], next: Int, first: Int, count: Int) {
+  var session = Session(piece)
+  chords = session.piece.chunks_by(note => note.onset).map(chord => copy chord)
+  passage = chords[first..].first_items(count)
+  fitting = List
+    .filled_by(next + 1, start => start)
+    .filter(start => keys_in(chords[start..].first_items(passage.size)) == keys_in(passage))
+  start = if fitting.has(0) { 0 } else { fitting[fitting.size - 1] }
+
+  _ = session.play(chords[..next].flat_map(chord => chord))
+  session.rest(is_noticed: true)
+  reports = session.play(passage.flat_map(chord => chord)) + session.follower.finish()
+  expect reports.flat_map(report => report.notes.map(note => note.onset))
+    == chords[start..start + passage.size].flat_map(chord => chord.map(note => note.onset))
+}
+
+// A late start in the first bar omits what's before it, so it fits no better than other readings.
+test "a real piece can be carried on from any chord after its first bar" {
+  music = each(minuet(), ode_to_joy())
+  piece = music.right + each(music.left, [])
+  count = each(1, 4, 16)
+  onsets = Set.of(piece.map(note => note.onset))
+  for next in onsets.count(onset => onset < music.bar_length)..onsets.size {
+    expect_the_rules_passage(piece, next, first: next, count)
+  }
+}
+
+// After an opening bar that's like no other, two figures come back again and again, and not always
+// at a bar line. Each note is played alone.
+fn repetitive_piece(edit rng: random.Rng) -> List<WrittenNote> {
+  figures = List.filled_by(2, _ => List.filled_by(rng.below(5) + 2, _ => Key(60 + rng.below(6))))
+  tune = List.filled_by(rng.below(12) + 2, _ => rng.below(2)).flat_map(index => figures[index])
+  var notes = List.filled_by(16, onset => WrittenNote { bar: 0, onset, key: Key(30 + onset) })
+  for index, key in tune {
+    notes.push(WrittenNote { bar: 1 + index / 4, onset: 16 + index, key })
+  }
+
+  notes
+}
+
+test "a pupil who goes back after a break is put at the latest passage that fits" (seed: u64) {
+  var rng = random.new(seed)
+  piece = repetitive_piece(edit rng)
+  next = 16 + rng.below(piece.size - 15)
+  first = min(16 + rng.below(next - 15), piece.size - 2)
+  expect_the_rules_passage(piece, next, first, count: rng.below(20) + 2)
+}
+
+test "the place is kept in a repeat that's too long for the reports to wait for" {
+  var rng = random.new(1)
+  tune = List.filled_by(200, _ => Key(60 + rng.below(24)))
+  piece =
+    List.filled_by(400, onset => WrittenNote { bar: onset / 4, onset, key: tune[onset % 200] })
+  next = each(204, 230)
+  expect_the_rules_passage(piece, next, first: next, count: 160)
+}
+
+test "a slip or a jump after the break doesn't change the passage" {
+  var session = ode()
+  _ = session.play_bars(1, 13)
+  session.rest(is_noticed: true)
+  var reports =
+    session.play(session.piece.filter(note => note.bar is 14 | 15 and note.onset != 108))
+  session.now += 2s
+  reports += session.play_bars(15, 16) + session.follower.finish()
+  expect reports.map(report => (report.bar, report.omissions.size))
+    == [(14, 1), (15, 0), (15, 0), (16, 0)]
 }
