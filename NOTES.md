@@ -13,8 +13,6 @@
   can be read two ways. A pupil who starts the Minuet's tune at its second bar is taken to have
   started at its first, and left five notes out. Using rhythm would mend that, but might lose a
   beginner whose rhythm is poor.
-- **Should a break remember the place?** It doesn't, so a pupil who rests for 30 seconds and carries
-  on may be put at an earlier passage that's alike.
 - **Does rule 8 hold when notes are left out?** Not always. If a dropped key comes in the next chord,
   it may be matched as a late note of the first, and that gap is then a wait. Hesitations follow the
   matches, so the report agrees with itself.
@@ -22,8 +20,8 @@
 ## Rules that must always hold
 1. Every note that I play is in exactly one report, either matched to one written note of the same
    key or marked extra. No written note is matched twice in one attempt.
-2. If I play the piece correctly from the beginning, I'm told of no errors, whatever order a chord's
-   notes arrive in.
+2. If I play the piece correctly from the beginning, also after a break, I'm told of no errors,
+   whatever order a chord's notes arrive in.
 3. A report that my teacher has seen never changes, and no later report judges its notes again.
 4. When I slip or go back, the follower finds me again, and blames the bar where it happened.
 5. The reports depend on what I played and when, and not on how the bytes were split into pushes.
@@ -71,7 +69,14 @@
   which bar was left.
 - Keys that spell the whole piece are settled as one performance by their last note, even if they
   were meant as a false start and a restart. A stray note after them is an extra one in the last bar.
-- A break forgets the place, but not how many attempts each bar has had.
+- Where passages fit the playing after a break equally well, the one at the piece's beginning is taken.
+  Or else it's the latest that begins no later than the chord after the last one played, at a bar line
+  or not. Or else it's as at any other start: the earliest, with those at a bar line first.
+- Passages fit equally well if they give as many wrong notes, omissions and jumps. A start at the
+  beginning with a slip or two may still be taken over a passage that fits better, unless that one
+  carries straight on from before the break.
+- The first report after a break is a start, with no jump, and the break is no hesitation. `finish`
+  forgets the place. Neither forgets how many attempts each bar has had.
 - Where passages are alike and later notes don't tell them apart, a restart is taken to repeat the
   latest jump back if it's from the same chord. Otherwise it's in this bar or the one before, or else
   at the beginning, or else at the nearest bar line behind.

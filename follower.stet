@@ -20,7 +20,8 @@ pub data Settings {
   // Bit n says whether to listen to MIDI channel n + 1. Leave out a channel on which the piano
   // sends its metronome, or a second voice that doubles each note.
   channels: u16 = 0xffff,
-  // A silence this long ends the playing, as `finish` does. Make it longer than any written rest.
+  // A silence this long ends the playing as `finish` does, but remembers the place. Make it longer
+  // than any written rest.
   // To have no breaks, pass 2^60 microseconds, since a longer Duration stops the program.
   break_after: Duration = 30s,
 } where channels != 0 and break_after > 0s
@@ -141,7 +142,7 @@ export fn Follower.push(edit self, bytes: [u8], time: Duration) -> List<BarRepor
       and (old self).bars_reported() + bars_of(result) == bars_ended + @bars_reported()
   }
 
-  // A break that comes with no presses is as good as `finish`, whatever was played before it.
+  // A break that comes with no presses clears the way for a correct performance, as `finish` does.
   claim if succeeds and is_after_break and heard == [] {
     @is_correct_to(beginning()) and @bars_reported() == []
   }
@@ -161,7 +162,13 @@ export fn Follower.push(edit self, bytes: [u8], time: Duration) -> List<BarRepor
   if @latest_push is some(latest) and time < latest { fail TimeWentBack { latest } }
   @latest_push = time
 
-  var reports = if @is_break(time) { @finish() } else { List<BarReport>() }
+  var reports = List<BarReport>()
+  if @is_break(time) {
+    resumed = @tracker.after_break()
+    reports = @finish()
+    @tracker = resumed
+  }
+
   presses = @reader.read(bytes, time)
   for index, press in presses {
     invariant presses_in_all(reports) + @unreported() == (old self).unreported() + presses[..index]
@@ -179,8 +186,8 @@ export fn Follower.push(edit self, bytes: [u8], time: Duration) -> List<BarRepor
   reports
 }
 
-// Ends the playing, and returns every report that's left. Any later playing is a fresh start, whose
-// attempts are numbered on from these.
+// Ends the playing, and returns every report that's left. Any later playing is a fresh start, with
+// no memory of the place, whose attempts are numbered on from these.
 export fn Follower.finish(edit self) -> List<BarReport> {
   claim @is_set_up_as(old self) and @reader.stream == old @reader.stream
   claim presses_in_all(result) == (old self).unreported() and @unreported() == []

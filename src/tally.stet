@@ -1,12 +1,12 @@
 // Chooses among readings of the playing. The cheapest is taken, unless another fits at least as
-// well and spreads fewer played chords. Costs can't say that, since they weigh faults by how likely
-// they are, and a straddle is free until the first slip.
+// well, and spreads fewer played chords or has a likelier start after a break. Costs can't say
+// that, since they weigh each fault and each start by how likely it is.
 
 import ./keys { Key }
 import ./moves { Cost, Move, Place, Spacing }
 import ./score { Score }
 
-// The faults that a reading would put in the reports.
+// The faults that a reading would put in the reports, and what ranks it among those with as many.
 pub data Tally {
   extras: Int = 0,
   // These leave out the keys that are still due in the chord that's being played.
@@ -14,29 +14,60 @@ pub data Tally {
   jumps: Int = 0,
   // How often a played chord has run on from one written chord into another.
   straddles: Int = 0,
+  start: Start = :elsewhere,
+}
+
+// Where a reading begins after a break. `behind` holds how many chords it goes back, which is 0 if
+// it carries straight on. Any start that doesn't follow a break is `elsewhere`.
+pub type Start = beginning | behind(Size) | elsewhere
+
+// `next` is the chord after the last one that was played before the break.
+pub fn start_at(chord: Size, next: Size) -> Start {
+  if chord == 0 { :beginning } else if chord <= next { :behind(next - chord) } else { :elsewhere }
+}
+
+// Of readings that fit equally well, the one with the lowest rank is taken.
+fn Tally.rank(self) -> (Int, Int) {
+  order = match @start {
+    :beginning => -1
+    :behind(chords) => Int(chords)
+    :elsewhere => Int.max_value()
+  }
+
+  (@straddles, order)
+}
+
+fn Tally.fits_as_well_as(self, other: Tally) -> Bool {
+  @extras <= other.extras and @omissions <= other.omissions and @jumps <= other.jumps
 }
 
 pub data Standing { cost: Cost, tally: Tally }
 
-// Correct playing from the beginning never gives way, whatever its timing.
 pub fn Standing.gives_way_to(self, other: Tally) -> Bool {
-  @cost.slips > 0
-    and other.straddles < @tally.straddles
-    and other.extras <= @tally.extras
-    and other.omissions <= @tally.omissions
-    and other.jumps <= @tally.jumps
+  // Correct playing from the beginning never does, whatever its timing.
+  if @cost.slips == 0 or not other.fits_as_well_as(@tally) { return false }
+  if other.rank() < @tally.rank() { return true }
+
+  // The beginning is cheap enough to hide a slip, but it only comes first if it fits as well.
+  @tally.start is :beginning
+    and other.start == :behind(0)
+    and other.straddles == @tally.straddles
+    and not @tally.fits_as_well_as(other)
 }
 
 // Returns the position of the cheapest, or else of the best that it gives way to.
 pub fn likeliest(all: [Standing]) -> Size {
   require not all.is_empty()
 
-  cheapest = all.find_min_by(each => each.cost.rank()) else never
-  best = all.find_min_by(each => {
-    (not all[cheapest].gives_way_to(each.tally), each.tally.straddles, each.cost.rank())
-  }) else never
-
-  if all[cheapest].gives_way_to(all[best].tally) { best } else { cheapest }
+  var best = all.find_min_by(each => each.cost.rank()) else never
+  loop {
+    held = all[best]
+    next = all.find_min_by(
+      each => (not held.gives_way_to(each.tally), each.tally.rank(), each.cost.rank())
+    ) else never
+    if not held.gives_way_to(all[next].tally) { return best }
+    best = next
+  }
 }
 
 // Adds a press, which `move` explains.

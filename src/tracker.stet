@@ -5,7 +5,7 @@ import ./correct { Progress, after_key, beginning }
 import ./midi { Press }
 import ./moves { Cost, JumpBack, Move, Place, Spacing, margin }
 import ./score { Score }
-import ./tally { Standing, Tally, likeliest }
+import ./tally { Standing, Tally, likeliest, start_at }
 
 // The chord at which a guess puts one press. A jump back may be to the same chord.
 pub data Step { chord: Size, is_jump_back: Bool }
@@ -45,6 +45,8 @@ pub type Tracker {
   pub readonly pending: List<Press> = [],
   leader: Guess = Guess {},
   rivals: List<Guess> = [],
+  // If this playing follows a break, the chord after the last one that was played before it.
+  left_off_at: Size? = none,
 }
   claim @leader.trail.size == @pending.size
   claim every rival in @rivals { rival.trail.size == @pending.size }
@@ -106,6 +108,13 @@ pub fn Tracker.new() -> Tracker {
   Tracker {}
 }
 
+// Returns a tracker for the playing that follows a break in this one.
+pub fn Tracker.after_break(self) -> Tracker {
+  claim result.is_flawless() and result.progress() == beginning() and result.pending.is_empty()
+
+  Tracker { left_off_at: @guess(@likeliest_to_stop()).place.next }
+}
+
 // Returns the chord that the pupil is most likely on, or none before the first press.
 pub fn Tracker.likely_chord(self) -> Size? { Size.of(@leader.place.next - 1) }
 
@@ -128,7 +137,7 @@ pub fn Tracker.hear(edit self, score: Score, press: Press, spacing: Spacing) -> 
 
   var rivals = @contenders(score, press, spacing).map(each => @extended(score, press, each))
   leader = rivals.remove(likeliest(rivals.map(each => each.standing())))
-  self = Tracker { pending: @pending + [press], leader, rivals }
+  self = Tracker { pending: @pending + [press], leader, rivals, left_off_at: @left_off_at }
 
   // A rival could otherwise save a jump later on, by putting it inside a correct performance.
   if @leader.has_played_it_all(score) { return @release(@pending.size) }
@@ -232,9 +241,7 @@ fn Tracker.contenders(self, score: Score, press: Press, spacing: Spacing) -> Lis
   close = candidates.filter(each => each.cost.slips - best.cost.slips <= margin)
   var kept = List<Contender>(), positions = Map<Place, Size>()
   for each in close.sorted_by(other => other.cost.rank()) {
-    before = @guess(each.parent)
-    var tally = before.tally
-    tally.add(score, before.place, each.move, press.key, spacing)
+    tally = @tally_of(score, press, spacing, each)
     if positions.get(each.move.to) is some(at) {
       // The cheapest way's cost stays, so that the place is as likely as it was.
       cost = kept[at].candidate.cost
@@ -248,6 +255,19 @@ fn Tracker.contenders(self, score: Score, press: Press, spacing: Spacing) -> Lis
   }
 
   kept
+}
+
+fn Tracker.tally_of(self, score: Score, press: Press, spacing: Spacing, of: Candidate) -> Tally {
+  proved require @fits(score) and @has_guess(of.parent) and of.move.is_inside(score)
+
+  before = @guess(of.parent)
+  var counts = before.tally
+  counts.add(score, before.place, of.move, press.key, spacing)
+  if before.place.next == 0 and @left_off_at is some(next) {
+    counts.start = start_at(of.move.to.next - 1, next)
+  }
+
+  counts
 }
 
 fn Tracker.extended(self, score: Score, press: Press, chosen: Contender) -> Guess {
@@ -294,6 +314,7 @@ fn Tracker.release(edit self, count: Size) -> List<Placed> {
     pending: copy @pending[count..],
     leader: @leader.without_oldest(count),
     rivals: agreeing.map(rival => rival.without_oldest(count)),
+    left_off_at: @left_off_at,
   }
 
   firm
