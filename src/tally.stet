@@ -58,9 +58,13 @@ pub fn Standing.gives_way_to(self, other: Tally) -> Bool {
 // Returns the position of the cheapest, or else of the best that it gives way to.
 pub fn likeliest(all: [Standing]) -> Size {
   require not all.is_empty()
+  claim result < all.size
+  claim if all.any(each => each.cost.slips == 0) { all[result].cost.slips == 0 }
 
   var best = all.find_min_by(each => each.cost.rank()) else never
   loop {
+    invariant if all.any(each => each.cost.slips == 0) { all[best].cost.slips == 0 }
+
     held = all[best]
     next = all.find_min_by(
       each => (not held.gives_way_to(each.tally), each.tally.rank(), each.cost.rank())

@@ -2,6 +2,7 @@
 // This is a beam search: every press extends every guess, and only the cheapest survive.
 
 import ./correct { Progress, after_key, beginning }
+import ./keys { Key }
 import ./midi { Press }
 import ./moves { Cost, JumpBack, Move, Place, Spacing, margin }
 import ./score { Score }
@@ -158,6 +159,9 @@ pub fn Tracker.settle(take self) -> List<Placed> {
 
 // The leader may only be ahead because it hasn't yet paid for the rest of its chord.
 fn Tracker.likeliest_to_stop(self) -> Size? {
+  claim @has_guess(result)
+  claim if @is_flawless() and @leader.place.due.is_empty() { result is none }
+
   standings = [@leader.standing_if_stopped()] + @rivals.map(rival => rival.standing_if_stopped())
   Size.of(likeliest(standings) - 1)
 }
@@ -175,6 +179,19 @@ spec fn Tracker.has_guess(self, rival: Size?) -> Bool {
   if rival is some(index) { index < @rivals.size } else { true }
 }
 
+spec fn Tracker.can_make(self, score: Score, candidate: Candidate) -> Bool {
+  @has_guess(candidate.parent) and candidate.move.is_inside(score)
+}
+
+// Whether the candidate is the leader, carrying on with a right key and no slip.
+spec fn Tracker.goes_on_correctly(self, score: Score, key: Key, candidate: Candidate) -> Bool {
+  Candidate { parent, move, cost } = candidate
+  parent is none
+    and cost.slips == 0
+    and move.cost.slips == 0
+    and move.is_right(score, @leader.place, key)
+}
+
 fn Tracker.guess(self, rival: Size?) -> read Guess {
   proved require @has_guess(rival)
 
@@ -184,14 +201,10 @@ fn Tracker.guess(self, rival: Size?) -> read Guess {
 fn Tracker.candidates(self, score: Score, press: Press, spacing: Spacing) -> List<Candidate> {
   proved require @fits(score)
   claim not result.is_empty()
-  claim every each in result { each.move.is_inside(score) and @has_guess(each.parent) }
+  claim every each in result { @can_make(score, each) }
   claim if @is_flawless() {
     every each in result {
-      if each.cost.slips == 0 {
-        each.parent is none
-          and each.move.cost.slips == 0
-          and each.move.is_right(score, @leader.place, press.key)
-      }
+      if each.cost.slips == 0 { @goes_on_correctly(score, press.key, each) }
     }
   }
 
@@ -236,11 +249,31 @@ fn candidate(parent: Size?, guess: Guess, move: Move) -> Candidate {
 
 // Returns the best way to each place that's still within reach, from the cheapest to the dearest.
 fn Tracker.contenders(self, score: Score, press: Press, spacing: Spacing) -> List<Contender> {
+  proved require @fits(score)
+  claim not result.is_empty()
+  claim every each in result { @can_make(score, each.candidate) }
+  claim if @is_flawless() and after_key(score, @progress(), press.key) is not none {
+    @goes_on_correctly(score, press.key, result[0].candidate)
+      and every index in 1..result.size { result[index].candidate.cost.slips > 0 }
+  }
+
   candidates = @candidates(score, press, spacing)
   best = candidates.min_by(each => each.cost.rank()) else never
   close = candidates.filter(each => each.cost.slips - best.cost.slips <= margin)
   var kept = List<Contender>(), positions = Map<Place, Size>()
-  for each in close.sorted_by(other => other.cost.rank()) {
+  sorted = close.sorted_by(each => each.cost.rank())
+  for index, each in sorted {
+    invariant if index > 0 { kept.size > 0 and kept[0].candidate.cost == sorted[0].cost }
+    invariant every place, at in positions {
+      at < kept.size and kept[at].candidate.move.to == place
+    }
+
+    invariant every at, held in kept {
+      positions.get(held.candidate.move.to) == at
+        and @can_make(score, held.candidate)
+        and if held.candidate.cost.slips == 0 { candidates.has(held.candidate) }
+    }
+
     tally = @tally_of(score, press, spacing, each)
     if positions.get(each.move.to) is some(at) {
       // The cheapest way's cost stays, so that the place is as likely as it was.
@@ -258,7 +291,7 @@ fn Tracker.contenders(self, score: Score, press: Press, spacing: Spacing) -> Lis
 }
 
 fn Tracker.tally_of(self, score: Score, press: Press, spacing: Spacing, of: Candidate) -> Tally {
-  proved require @fits(score) and @has_guess(of.parent) and of.move.is_inside(score)
+  proved require @fits(score) and @can_make(score, of)
 
   before = @guess(of.parent)
   var counts = before.tally
@@ -271,9 +304,7 @@ fn Tracker.tally_of(self, score: Score, press: Press, spacing: Spacing, of: Cand
 }
 
 fn Tracker.extended(self, score: Score, press: Press, chosen: Contender) -> Guess {
-  proved require @fits(score)
-    and @has_guess(chosen.candidate.parent)
-    and chosen.candidate.move.is_inside(score)
+  proved require @fits(score) and @can_make(score, chosen.candidate)
   claim result.fits(score) and result.trail.size == @pending.size + 1
 
   Candidate { parent, move, cost } = chosen.candidate
