@@ -171,6 +171,7 @@ export fn Follower.push(edit self, bytes: [u8], time: Duration) -> List<BarRepor
 
   presses = @reader.read(bytes, time)
   for index, press in presses {
+    // Each press so far is either in a report or waiting for one.
     invariant presses_in_all(reports) + @unreported() == (old self).unreported() + presses[..index]
     invariant if goes_on_correctly and after_presses(@score, from, presses[..index]) is some(to) {
       @is_correct_to(to)

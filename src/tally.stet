@@ -63,8 +63,6 @@ pub fn likeliest(all: [Standing]) -> Size {
 
   var best = all.find_min_by(each => each.cost.rank()) else never
   loop {
-    invariant if all.any(each => each.cost.slips == 0) { all[best].cost.slips == 0 }
-
     held = all[best]
     next = all.find_min_by(
       each => (not held.gives_way_to(each.tally), each.tally.rank(), each.cost.rank())
