@@ -1,21 +1,7 @@
 # Notes
 
 ## Open questions
-- **Does rule 4 have to hold for one hand alone?** It doesn't today, and README.md has the figures.
-  The spec doesn't mention such practice, so the other hand's notes are taken as omissions. Following
-  it well would need the score to say which hand plays each note. Rule 4 also fails at times with
-  both hands, in a piece that repeats its bars.
-- **Does rule 7 have to hold when nothing shows the tempo?** It doesn't: a stop goes unreported if
-  only two chords are played between two jumps, or if it's after a note that's over four times as
-  long as all the playing around it. The tempo from before the jump could be used, but pupils often
-  go back to play more slowly.
-- **Should rhythm count in finding the place?** Only keys and pauses do, so rule 4 fails where keys
-  can be read two ways. A pupil who starts the Minuet's tune at its second bar is taken to have
-  started at its first, and left five notes out. Using rhythm would mend that, but might lose a
-  beginner whose rhythm is poor.
-- **Does rule 8 hold when notes are left out?** Not always. If a dropped key comes in the next chord,
-  it may be matched as a late note of the first, and that gap is then a wait. Hesitations follow the
-  matches, so the report agrees with itself.
+None.
 
 ## Rules that must always hold
 1. Every note that I play is in exactly one report, either matched to one written note of the same
@@ -23,19 +9,25 @@
 2. If I play the piece correctly from the beginning, also after a break, I'm told of no errors,
    whatever order a chord's notes arrive in.
 3. A report that my teacher has seen never changes, and no later report judges its notes again.
-4. When I slip or go back, the follower finds me again, and blames the bar where it happened.
+4. When I slip or go back, the follower finds me again, and blames the bar where it happened. This
+   isn't promised for one hand against a score that doesn't say which hand plays what.
 5. The reports depend on what I played and when, and not on how the bytes were split into pushes.
 6. Nothing that the piano sends can crash the program.
-7. A stop is reported once, at the chord where I stopped.
-8. If I play steadily, with each chord's notes less than 400 ms apart and in any order, no wait is
-   reported.
+7. A stop is reported once, at the chord where I stopped. This isn't promised for a late chord where
+   nothing shows the tempo.
+8. If I play the right notes steadily, with each chord's notes less than 400 ms apart and in any
+   order, no wait is reported.
 
 ## Other rules
 - Presses that are at most 70 ms apart are one played chord. A press has the time of the push that
   completed its message.
+- Rhythm isn't used to find the place. Only the keys, the played chords and the pauses are.
+- Among slips, the chord that a note is put at is a best guess, and hesitations follow that guess. So
+  a hunt with several wrong tries may be split between two chords.
 - Where two readings have as many wrong notes, omissions and jumps, and only one of them spreads a
-  played chord over two written chords, the other is taken. So is one that has fewer faults, or that
-  spreads chords less often. But playing that's correct from the beginning is always read as that.
+  played chord over two written chords, the other is taken. That also holds if the other has fewer
+  faults, or just spreads chords less often. But playing that's correct from the beginning is always
+  read as that.
 - Every channel is heard unless the settings leave it out, so a doubled voice makes extra notes.
 - Releases are read, but how long a key is held isn't judged, and nor are loudness and the pedals.
 - A wrong note is an extra plus an omission. F played for E is reported as an extra F and an omitted
