@@ -61,6 +61,7 @@ pub fn likeliest(all: [Standing]) -> Size {
   claim result < all.size
   claim if all.any(each => each.cost.slips == 0) { all[result].cost.slips == 0 }
 
+  // Each pass moves to fewer faults, or to as many and a lower rank, so this ends.
   var best = all.find_min_by(each => each.cost.rank()) else never
   loop {
     held = all[best]

@@ -176,6 +176,22 @@ fn any_playing(edit rng: random.Rng, piece: [WrittenNote]) -> List<Press> {
   presses
 }
 
+// The proof of this needs a push with no presses during the break, and here there's none.
+test "a correct performance after a break is never blamed, whatever came before" (seed: u64) {
+  var rng = random.new(seed)
+  piece = any_piece(edit rng)
+  var presses = any_playing(edit rng, piece)
+  start = (presses.last()?.time else 0s) + 30s
+  var time = start
+  for note in piece {
+    presses.push(Press { key: note.key, time })
+    time += any_gap(edit rng)
+  }
+
+  reports = follow(piece, presses).filter(report => report.notes[0].time >= start)
+  expect_no_wrong_notes(piece, reports)
+}
+
 // A later stray note may still be put at the last chord, as an extra one.
 test "no later playing changes how a correct performance is judged" (seed: u64) {
   var rng = random.new(seed), time = 0s, presses = List<Press>()
