@@ -1,22 +1,29 @@
 # Notes
 
 ## Open questions
-None.
+- Should a hand rest in a bar where the other has no notes, if only wrong notes are played there? By
+  the rule for resting it could, but the other's part has no such bar to judge them by. For now it
+  doesn't, so its notes are reported as omitted.
+- If two of the parts, or a part and the whole piece, begin with the same keys in different places,
+  rule 2 needs the reports to wait until they differ. That can be more than the one bar that's allowed
+  for hands in doubt. For now rule 2 wins.
 
 ## Rules that must always hold
 1. Every note that I play is in exactly one report, either matched to one written note of the same
    key or marked extra. No written note is matched twice in one attempt.
 2. If I play the piece correctly from the beginning, also after a break, I'm told of no errors,
-   whatever order a chord's notes arrive in.
+   whatever order a chord's notes arrive in, and no hand is said to rest. Nor am I told of any if I
+   play one hand's part of a marked score correctly from its beginning.
 3. A report that my teacher has seen never changes, and no later report judges its notes again.
-4. When I slip or go back, the follower finds me again, and blames the bar where it happened. This
-   isn't promised for one hand against a score that doesn't say which hand plays what.
+4. When I slip or go back, the follower finds me again, and blames the bar where it happened, with
+   one hand as with two. This isn't promised for one hand against a score that isn't marked.
 5. The reports depend on what I played and when, and not on how the bytes were split into pushes.
 6. Nothing that the piano sends can crash the program.
 7. A stop is reported once, at the chord where I stopped. This isn't promised for a late chord where
    nothing shows the tempo.
 8. If I play the right notes steadily, with each chord's notes less than 400 ms apart and in any
    order, no wait is reported.
+9. No report omits or matches a note that's the resting hand's own.
 
 ## Other rules
 - Presses that are at most 70 ms apart are one played chord. A press has the time of the push that
@@ -72,5 +79,21 @@ None.
 - Where passages are alike and later notes don't tell them apart, a restart is taken to repeat the
   latest jump back if it's from the same chord. Otherwise it's in this bar or the one before, or else
   at the beginning, or else at the nearest bar line behind.
-- A score is refused if it has no notes, if its bar numbers fall, or if one onset is in two bars. A
-  key that's written twice at one onset is one note.
+- A score is refused if it has no notes, if its bar numbers fall, if one onset is in two bars, or if
+  only some of its notes are marked with a hand. A key that's written twice at one onset is one note.
+  If both hands have it, it's in both parts, and is neither hand's own.
+- A run is the attempts from a start or a jump up to the next one. A hand is silent in an attempt if
+  none of its own notes is matched there.
+- A hand rests in an attempt if it has notes of its own in that bar and is silent, so long as that
+  attempt is the whole run, or the hand is also silent in the run's attempt just before or just after.
+  So a hand that misses a single bar has omissions. No hand rests in a score that isn't marked.
+- At most one hand rests. If both could, it's the one that the follower took to be resting, or else
+  the left. Among slips, the hands are a best guess.
+- Hands may change with or without a jump. A bar's attempts are numbered together, whichever hands play.
+- While one hand rests, the other is followed and judged as if the score had only its part. That goes
+  for omissions, covering a bar's start and end, hesitations, and choosing among like passages, also
+  after a break. The part's first note counts as the piece's beginning.
+- Passing bars that have only one hand's notes is going onward, and no skip, if that hand is silent in
+  the attempts on both sides. Those bars get no report. That stretch is left out of the tempo, but it
+  can still be late.
+- A report waits for the next attempt to end, if that decides whether a hand rested or bars were skipped.
