@@ -11,6 +11,7 @@ import ./src/delays { have_fair_hesitations }
 import ./src/messages { presses_after }
 import ./src/midi { Press, Reader }
 import ./src/moves { Spacing, spacing_of }
+import ./src/parts { Parts, are_marked_alike }
 import ./src/reports { BarReport, Reporter, bars_of, presses_in_all }
 import ./src/score { BadScore, Score, WrittenNote, can_be_followed }
 import ./src/tracker { Placed, Tracker, after_placed, are_inside, placed_in_two_parts, presses_of }
@@ -34,7 +35,7 @@ pub data TimeWentBack { latest: Duration }
 
 // One pupil's practice of one piece.
 pub type Follower {
-  score: Score,
+  parts: Parts,
   break_after: Duration,
   reader: Reader,
   tracker: Tracker = Tracker.new(),
@@ -43,13 +44,14 @@ pub type Follower {
   // This is none at first, and after a break.
   latest_press: Duration? = none,
 }
-  claim @tracker.fits(@score) and @reporter.fits(@score)
-  claim are_in_sequence(@reporter.delivered, @score) and have_fair_hesitations(@reporter.delivered)
+  claim @tracker.fits(@parts.whole) and @reporter.fits(@parts.whole)
+  claim are_in_sequence(@reporter.delivered, @parts.whole)
+    and have_fair_hesitations(@reporter.delivered)
 
 // Whether the score and the settings are as they were in `earlier`. Each method claims this itself,
 // since the C header lists a `claim every method` as not proved.
 spec fn Follower.is_set_up_as(self, earlier: Follower) -> Bool {
-  @score == earlier.score
+  @parts == earlier.parts
     and @break_after == earlier.break_after
     and @reader.channels == earlier.reader.channels
 }
@@ -67,12 +69,12 @@ spec fn Follower.is_correct_to(self, progress: Progress) -> Bool {
   @tracker.is_flawless()
     and @tracker.progress() == progress
     and @reporter.has_no_slips()
-    and after_placed(@score, @reporter.progress(), @tracker.guessed()) == progress
-    and if progress.is_at_end(@score) { @tracker.pending.is_empty() }
+    and after_placed(@parts.whole, @reporter.progress(), @tracker.guessed()) == progress
+    and if progress.is_at_end(@parts.whole) { @tracker.pending.is_empty() }
 }
 
 // The bars that a correct performance has had its reports for, since it began.
-spec fn Follower.bars_reported(self) -> [Int] { bars_left(@score, @reporter.progress().next) }
+spec fn Follower.bars_reported(self) -> [Int] { bars_left(@parts.whole, @reporter.progress().next) }
 
 spec fn are_true(reports: [BarReport], score: Score) -> Bool {
   every report in reports { is_true(report, score) }
@@ -88,13 +90,13 @@ spec fn are_flawless(reports: [BarReport]) -> Bool {
 
 // Begins to follow a piece. Its notes may be in any order, and are copied.
 export fn Follower.new(notes: [WrittenNote], settings: Settings) -> Follower fails BadScore {
-  claim succeeds == can_be_followed(notes)
+  claim succeeds == (can_be_followed(notes) and are_marked_alike(notes))
   claim if succeeds {
     result.unreported() == [] and result.is_correct_to(beginning()) and result.bars_reported() == []
   }
 
   claim if succeeds {
-    result.score.has_just(notes) and result.break_after == settings.break_after
+    result.parts.has_just(notes) and result.break_after == settings.break_after
   }
 
   claim if succeeds {
@@ -106,7 +108,7 @@ export fn Follower.new(notes: [WrittenNote], settings: Settings) -> Follower fai
   }
 
   Settings { channels, break_after } = settings
-  Follower { score: Score.new(notes), break_after, reader: Reader.new(channels) }
+  Follower { parts: Parts.new(notes), break_after, reader: Reader.new(channels) }
 }
 
 // Takes the bytes that the piano sent at `time`, which is measured from any fixed moment, and
@@ -127,16 +129,16 @@ export fn Follower.push(edit self, bytes: [u8], time: Duration) -> List<BarRepor
     presses_in_all(result) + @unreported() == (old self).unreported() + heard
   }
 
-  claim if succeeds { are_true(result, @score) and show_their_waits(result) }
+  claim if succeeds { are_true(result, @parts.whole) and show_their_waits(result) }
 
   // Right notes are never blamed, whatever their timing, so long as any break comes at the end.
   // Each bar gets one report, in order.
   spec reached = old @tracker.progress()
-  spec bars_ended = if is_after_break { all_bars(old @score) } else { [] }
+  spec bars_ended = if is_after_break { all_bars(old @parts.whole) } else { [] }
   spec from = if is_after_break { beginning() } else { reached }
-  spec goes_on_correctly =
-    (old self).is_correct_to(reached) and (not is_after_break or reached.is_at_end(old @score))
-  claim if succeeds and goes_on_correctly and after_presses(@score, from, heard) is some(to) {
+  spec goes_on_correctly = (old self).is_correct_to(reached)
+    and (not is_after_break or reached.is_at_end(old @parts.whole))
+  claim if succeeds and goes_on_correctly and after_presses(@parts.whole, from, heard) is some(to) {
     @is_correct_to(to)
       and are_flawless(result)
       and (old self).bars_reported() + bars_of(result) == bars_ended + @bars_reported()
@@ -173,7 +175,8 @@ export fn Follower.push(edit self, bytes: [u8], time: Duration) -> List<BarRepor
   for index, press in presses {
     // Each press so far is either in a report or waiting for one.
     invariant presses_in_all(reports) + @unreported() == (old self).unreported() + presses[..index]
-    invariant if goes_on_correctly and after_presses(@score, from, presses[..index]) is some(to) {
+    invariant if goes_on_correctly
+        and after_presses(@parts.whole, from, presses[..index]) is some(to) {
       @is_correct_to(to)
         and are_flawless(reports)
         and (old self).bars_reported() + bars_of(reports) == bars_ended + @bars_reported()
@@ -193,22 +196,23 @@ export fn Follower.finish(edit self) -> List<BarReport> {
   claim @is_set_up_as(old self) and @reader.stream == old @reader.stream
   claim presses_in_all(result) == (old self).unreported() and @unreported() == []
   claim @reporter.delivered == old @reporter.delivered + result
-  claim are_true(result, @score) and show_their_waits(result)
+  claim are_true(result, @parts.whole) and show_their_waits(result)
   claim @latest_press is none and @latest_push == old @latest_push
   claim @is_correct_to(beginning()) and @bars_reported() == []
-  claim if old (@is_correct_to(@tracker.progress()) and @tracker.progress().is_at_end(@score)) {
-    are_flawless(result) and (old self).bars_reported() + bars_of(result) == all_bars(@score)
+  claim if old (@is_correct_to(@tracker.progress())
+      and @tracker.progress().is_at_end(@parts.whole)) {
+    are_flawless(result) and (old self).bars_reported() + bars_of(result) == all_bars(@parts.whole)
   }
 
   var reports = @judge(replace(edit @tracker, Tracker.new()).settle())
-  if @reporter.stop(@score) is some(report) { reports.push(report) }
+  if @reporter.stop(@parts.whole) is some(report) { reports.push(report) }
   @latest_press = none
   reports
 }
 
 // Returns the bar that the pupil is most likely in now, or none if they aren't playing. Unlike a
 // report, this is only a guess, and later notes may show that it was wrong.
-export fn Follower.likely_bar(self) -> Int? { @score.chords[try @tracker.likely_chord()].bar }
+export fn Follower.likely_bar(self) -> Int? { @parts.whole.chords[try @tracker.likely_chord()].bar }
 
 fn Follower.is_break(self, time: Duration) -> Bool {
   @latest_press is some(latest) and time - latest >= @break_after
@@ -217,11 +221,11 @@ fn Follower.is_break(self, time: Duration) -> Bool {
 fn Follower.hear(edit self, press: Press) -> List<BarReport> {
   claim @is_set_up_as(old self) and @reader.stream == old @reader.stream
   claim @reporter.delivered == old @reporter.delivered + result
-  claim are_true(result, @score) and show_their_waits(result)
+  claim are_true(result, @parts.whole) and show_their_waits(result)
   claim presses_in_all(result) + @unreported() == (old self).unreported() + [press]
   claim @latest_press == press.time and @latest_push == old @latest_push
   spec from = old @tracker.progress()
-  claim if (old self).is_correct_to(from) and after_key(@score, from, press.key) is some(to) {
+  claim if (old self).is_correct_to(from) and after_key(@parts.whole, from, press.key) is some(to) {
     @is_correct_to(to)
       and are_flawless(result)
       and (old self).bars_reported() + bars_of(result) == @bars_reported()
@@ -233,19 +237,19 @@ fn Follower.hear(edit self, press: Press) -> List<BarReport> {
   }
 
   @latest_press = press.time
-  firm = @tracker.hear(@score, press, spacing)
-  proof placed_in_two_parts(@score, @reporter.progress(), firm, @tracker.guessed())
+  firm = @tracker.hear(@parts.whole, press, spacing)
+  proof placed_in_two_parts(@parts.whole, @reporter.progress(), firm, @tracker.guessed())
   @judge(firm)
 }
 
 fn Follower.judge(edit self, firm: [Placed]) -> List<BarReport> {
-  proved require are_inside(firm, @score)
+  proved require are_inside(firm, @parts.whole)
   claim @is_set_up_as(old self)
   claim @reporter.delivered == old @reporter.delivered + result
-  claim are_true(result, @score) and show_their_waits(result)
+  claim are_true(result, @parts.whole) and show_their_waits(result)
   claim presses_in_all(result) + @reporter.held() == (old @reporter).held() + presses_of(firm)
   spec from = (old @reporter).progress()
-  claim if (old @reporter).has_no_slips() and after_placed(@score, from, firm) is some(to) {
+  claim if (old @reporter).has_no_slips() and after_placed(@parts.whole, from, firm) is some(to) {
     @reporter.has_no_slips()
       and @reporter.progress() == to
       and are_flawless(result)
@@ -255,14 +259,14 @@ fn Follower.judge(edit self, firm: [Placed]) -> List<BarReport> {
   var reports = List<BarReport>()
   for index, placed in firm {
     invariant if (old @reporter).has_no_slips()
-        and after_placed(@score, from, firm[..index]) is some(to) {
+        and after_placed(@parts.whole, from, firm[..index]) is some(to) {
       @reporter.has_no_slips()
         and @reporter.progress() == to
         and are_flawless(reports)
         and (old self).bars_reported() + bars_of(reports) == @bars_reported()
     }
 
-    if @reporter.add(@score, placed) is some(report) { reports.push(report) }
+    if @reporter.add(@parts.whole, placed) is some(report) { reports.push(report) }
   }
 
   reports

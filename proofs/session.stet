@@ -34,19 +34,20 @@ spec fn progress_of(pushes: [Push], score: Score, settings: Settings) -> Progres
 }
 
 // `from_finish` is how many of the reports were left for `finish` to deliver.
-data Outcome { score: Score, reports: List<BarReport>, from_finish: Size }
+data Outcome { parts: Parts, reports: List<BarReport>, from_finish: Size }
 
 // Makes the calls that a C program would. Only the prover uses this.
 fn run_session(notes: [WrittenNote], settings: Settings, pushes: [Push]) -> Outcome {
-  claim succeeds == (can_be_followed(notes) and are_in_time_order(pushes))
-  claim if succeeds { result.score.has_just(notes) }
+  claim succeeds
+    == (can_be_followed(notes) and are_marked_alike(notes) and are_in_time_order(pushes))
+  claim if succeeds { result.parts.has_just(notes) }
   claim if succeeds {
     presses_in_all(result.reports) == presses_sent(pushes, settings.channels)
   }
 
   claim if succeeds {
-    are_true(result.reports, result.score)
-      and are_in_sequence(result.reports, result.score)
+    are_true(result.reports, result.parts.whole)
+      and are_in_sequence(result.reports, result.parts.whole)
       and show_their_waits(result.reports)
       and have_fair_hesitations(result.reports)
   }
@@ -54,10 +55,10 @@ fn run_session(notes: [WrittenNote], settings: Settings, pushes: [Push]) -> Outc
   // Only the last bar of a correct performance waits for `finish`. So the other reports would be
   // the same if the pupil played on.
   claim if succeeds
-      and progress_of(pushes, result.score, settings) is some(to)
-      and to.is_at_end(result.score) {
+      and progress_of(pushes, result.parts.whole, settings) is some(to)
+      and to.is_at_end(result.parts.whole) {
     are_flawless(result.reports)
-      and bars_of(result.reports) == all_bars(result.score)
+      and bars_of(result.reports) == all_bars(result.parts.whole)
       and result.from_finish == 1
   }
 
@@ -70,19 +71,19 @@ fn run_session(notes: [WrittenNote], settings: Settings, pushes: [Push]) -> Outc
       and follower.latest_push == pushes[..index].last()?.time
     invariant presses_in_all(reports) + follower.unreported()
       == presses_sent(pushes[..index], settings.channels)
-    invariant are_true(reports, fresh.score) and show_their_waits(reports)
+    invariant are_true(reports, fresh.parts.whole) and show_their_waits(reports)
     invariant if have_no_break(pushes[..index], settings) {
       follower.latest_press == presses_sent(pushes[..index], settings.channels).last()?.time
     }
 
-    invariant if progress_of(pushes[..index], fresh.score, settings) is some(to) {
+    invariant if progress_of(pushes[..index], fresh.parts.whole, settings) is some(to) {
       follower.is_correct_to(to)
         and are_flawless(reports)
         and bars_of(reports) == follower.bars_reported()
     }
 
     proof presses_in_two_parts(
-      fresh.score,
+      fresh.parts.whole,
       beginning(),
       presses_sent(pushes[..index], settings.channels),
       follower.reader.would_read(push.bytes, push.time),
@@ -91,5 +92,5 @@ fn run_session(notes: [WrittenNote], settings: Settings, pushes: [Push]) -> Outc
   }
 
   rest = follower.finish()
-  Outcome { score: follower.score, reports: reports + rest, from_finish: rest.size }
+  Outcome { parts: follower.parts, reports: reports + rest, from_finish: rest.size }
 }

@@ -2,7 +2,7 @@
 
 import ./keys { Key }
 import ./reports { BarReport }
-import ./score { WrittenNote }
+import ./score { Hand, WrittenNote }
 
 // Reads a score such as "C E G | CEG c". Each word is a chord that lasts one beat, and its letters
 // are white keys in the two octaves from middle C. A "-" holds the chord for another beat.
@@ -22,6 +22,15 @@ pub fn written(text: Str) -> List<WrittenNote> {
   }
 
   notes
+}
+
+pub fn for_hand(hand: Hand, notes: [WrittenNote]) -> List<WrittenNote> {
+  notes.map(note => WrittenNote { ..note, hand })
+}
+
+// Reads a score with a line for each hand.
+pub fn marked(right: Str, left: Str) -> List<WrittenNote> {
+  for_hand(:right, written(right)) + for_hand(:left, written(left))
 }
 
 const letters = "C.D.EF.G.A.Bc.d.ef.g.a.b"

@@ -2,6 +2,8 @@
 
 import ./keys { Key, KeySet, no_keys }
 
+pub type Hand = left | right
+
 // One key press that the score asks for. A tied note is written once.
 pub data WrittenNote {
   // Bar numbers may have gaps, but can't fall as the piece goes on, so write any repeats out.
@@ -9,11 +11,13 @@ pub data WrittenNote {
   // When the note is due, from the start of the piece, in any unit that's proportional to time.
   onset: Size,
   key: Key,
+  // Mark every note, or none. A key that both hands have at one onset is written once for each.
+  hand: Hand? = none,
 }
 
 // Why a score was refused. `bars_out_of_order` holds an onset at which the bar number falls, or
-// that's in two bars.
-pub type BadScore = no_notes | bars_out_of_order(Size)
+// that's in two bars. `partly_marked` holds the onset of a note that has no hand, though others do.
+pub type BadScore = no_notes | bars_out_of_order(Size) | partly_marked(Size)
 
 // All of the notes that are due at one time, even if there's only one.
 pub data Chord {
@@ -69,9 +73,18 @@ pub spec fn Score.has_chord(self, bar: Int, onset: Int) -> Bool {
   any chord in @chords { chord.bar == bar and chord.onset == onset }
 }
 
+// Whether these are the same note, whichever hands they're marked for.
+spec fn are_alike(a: WrittenNote, b: WrittenNote) -> Bool {
+  a.bar == b.bar and a.onset == b.onset and a.key == b.key
+}
+
+pub spec fn is_among(note: WrittenNote, notes: [WrittenNote]) -> Bool {
+  any each in notes { are_alike(each, note) }
+}
+
 // Whether the score has each of these notes, in its own bar, and no others.
 pub spec fn Score.has_just(self, notes: [WrittenNote]) -> Bool {
-  every note: WrittenNote { @has_note(note) == notes.has(note) }
+  every note: WrittenNote { @has_note(note) == is_among(note, notes) }
 }
 
 // Whether there are notes, and none is due at or before one that's in an earlier bar.
@@ -91,7 +104,7 @@ pub fn Score.new(notes: [WrittenNote]) -> Score fails BadScore {
   var chords = List<Chord>()
   sorted = notes.sorted_by(each => each.onset)
   for index, note in sorted {
-    invariant every each: WrittenNote { has_note(chords, each) == sorted[..index].has(each) }
+    invariant every each: WrittenNote { has_note(chords, each) == is_among(each, sorted[..index]) }
     invariant if index > 0 { chords.last()?.bar == sorted[index - 1].bar }
 
     add_note(edit chords, note)
@@ -132,7 +145,7 @@ fn add_note(edit chords: List<Chord>, note: WrittenNote) fails BadScore {
   claim if succeeds { are_in_order(chords) and chords.last()?.onset == note.onset }
   claim if succeeds {
     every each: WrittenNote {
-      has_note(chords, each) == (has_note(old chords, each) or each == note)
+      has_note(chords, each) == (has_note(old chords, each) or are_alike(each, note))
     }
   }
 
@@ -141,7 +154,7 @@ fn add_note(edit chords: List<Chord>, note: WrittenNote) fails BadScore {
     == ((old chords).last() is some(last)
       and (note.bar < last.bar or (note.bar > last.bar and note.onset == last.onset)))
 
-  WrittenNote { bar, onset, key } = note
+  WrittenNote { bar, onset, key, .. } = note
   keys = no_keys.plus(key)
   edit last = chords.last() else {
     chords.push(Chord { bar, bar_index: 0, starts_bar: true, notes_before: 0, onset, keys })

@@ -1,0 +1,57 @@
+// The piece as it's written, and what's left of it when either hand rests.
+
+import ./score { BadScore, Hand, Score, WrittenNote, can_be_followed }
+
+// A hand has no part if none of the notes is marked as its.
+pub type Parts { pub readonly whole: Score, left: Score?, right: Score? }
+
+pub spec fn are_marked_alike(notes: [WrittenNote]) -> Bool {
+  (every note in notes { note.hand is none }) or every note in notes { note.hand is not none }
+}
+
+// Whether the whole has just these notes, and each part has just those that are marked for it.
+pub spec fn Parts.has_just(self, notes: [WrittenNote]) -> Bool {
+  @whole.has_just(notes) and is_part_of(@left, notes, :left) and is_part_of(@right, notes, :right)
+}
+
+spec fn is_part_of(part: Score?, notes: [WrittenNote], hand: Hand) -> Bool {
+  match part {
+    some(score) => score.has_just(notes.filter(note => note.hand == hand))
+    none => every note in notes { note.hand != hand }
+  }
+}
+
+pub fn Parts.new(notes: [WrittenNote]) -> Parts fails BadScore {
+  claim succeeds == (can_be_followed(notes) and are_marked_alike(notes))
+  claim if succeeds { result.has_just(notes) }
+
+  if notes.any(note => note.hand is not none)
+      and notes.first_where(note => note.hand is none) is some(unmarked) {
+    fail :partly_marked(unmarked.onset)
+  }
+
+  Parts { whole: Score.new(notes), left: part_of(notes, :left), right: part_of(notes, :right) }
+}
+
+fn part_of(notes: [WrittenNote], hand: Hand) -> Score? fails BadScore {
+  claim if can_be_followed(notes) { succeeds }
+  claim if succeeds { is_part_of(result, notes, hand) }
+
+  marked = notes.filter(note => note.hand == hand)
+  if marked.is_empty() { none } else { Score.new(marked) }
+}
+
+// Whether the other hand has a part to play while this one rests.
+pub fn Parts.can_rest(self, hand: Hand) -> Bool {
+  match hand {
+    :left => @right is not none
+    :right => @left is not none
+  }
+}
+
+// Returns what there is to play while this hand rests, or while neither does.
+pub fn Parts.without(self, resting: Hand?) -> read Score {
+  if resting == :left and @right is some(part) { return part }
+  if resting == :right and @left is some(part) { return part }
+  @whole
+}
