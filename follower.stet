@@ -12,10 +12,12 @@ import ./src/messages { presses_after }
 import ./src/midi { Press, Reader }
 import ./src/moves { Spacing, spacing_of }
 import ./src/parts { Parts, are_marked_alike }
-import ./src/reports { BarReport, Reporter, bars_of, presses_in_all }
+import ./src/reports {
+  BarReport, Reporter, are_flawless, bars_of, presses_in_all, show_their_waits,
+}
 import ./src/score { BadScore, Score, WrittenNote, can_be_followed }
 import ./src/tracker { Placed, Tracker, after_placed, are_inside, placed_in_two_parts, presses_of }
-import ./src/truth { are_in_sequence, is_true }
+import ./src/truth { are_in_sequence, are_true }
 
 pub data Settings {
   // Bit n says whether to listen to MIDI channel n + 1. Leave out a channel on which the piano
@@ -44,9 +46,8 @@ pub type Follower {
   // This is none at first, and after a break.
   latest_press: Duration? = none,
 }
-  claim @tracker.fits(@parts.whole) and @reporter.fits(@parts.whole)
-  claim are_in_sequence(@reporter.delivered, @parts.whole)
-    and have_fair_hesitations(@reporter.delivered)
+  claim @tracker.fits(@parts.whole) and @reporter.fits(@parts)
+  claim are_in_sequence(@reporter.delivered, @parts) and have_fair_hesitations(@reporter.delivered)
 
 // Whether the score and the settings are as they were in `earlier`. Each method claims this itself,
 // since the C header lists a `claim every method` as not proved.
@@ -75,18 +76,6 @@ spec fn Follower.is_correct_to(self, progress: Progress) -> Bool {
 
 // The bars that a correct performance has had its reports for, since it began.
 spec fn Follower.bars_reported(self) -> [Int] { bars_left(@parts.whole, @reporter.progress().next) }
-
-spec fn are_true(reports: [BarReport], score: Score) -> Bool {
-  every report in reports { is_true(report, score) }
-}
-
-spec fn show_their_waits(reports: [BarReport]) -> Bool {
-  every report in reports { report.shows_its_waits() }
-}
-
-spec fn are_flawless(reports: [BarReport]) -> Bool {
-  every report in reports { report.is_flawless() }
-}
 
 // Begins to follow a piece. Its notes may be in any order, and are copied.
 export fn Follower.new(notes: [WrittenNote], settings: Settings) -> Follower fails BadScore {
@@ -129,7 +118,7 @@ export fn Follower.push(edit self, bytes: [u8], time: Duration) -> List<BarRepor
     presses_in_all(result) + @unreported() == (old self).unreported() + heard
   }
 
-  claim if succeeds { are_true(result, @parts.whole) and show_their_waits(result) }
+  claim if succeeds { are_true(result, @parts) and show_their_waits(result) }
 
   // Right notes are never blamed, whatever their timing, so long as any break comes at the end.
   // Each bar gets one report, in order.
@@ -196,7 +185,7 @@ export fn Follower.finish(edit self) -> List<BarReport> {
   claim @is_set_up_as(old self) and @reader.stream == old @reader.stream
   claim presses_in_all(result) == (old self).unreported() and @unreported() == []
   claim @reporter.delivered == old @reporter.delivered + result
-  claim are_true(result, @parts.whole) and show_their_waits(result)
+  claim are_true(result, @parts) and show_their_waits(result)
   claim @latest_press is none and @latest_push == old @latest_push
   claim @is_correct_to(beginning()) and @bars_reported() == []
   claim if old (@is_correct_to(@tracker.progress())
@@ -205,7 +194,7 @@ export fn Follower.finish(edit self) -> List<BarReport> {
   }
 
   var reports = @judge(replace(edit @tracker, Tracker.new()).settle())
-  if @reporter.stop(@parts.whole) is some(report) { reports.push(report) }
+  reports.append(@reporter.stop(@parts))
   @latest_press = none
   reports
 }
@@ -221,7 +210,7 @@ fn Follower.is_break(self, time: Duration) -> Bool {
 fn Follower.hear(edit self, press: Press) -> List<BarReport> {
   claim @is_set_up_as(old self) and @reader.stream == old @reader.stream
   claim @reporter.delivered == old @reporter.delivered + result
-  claim are_true(result, @parts.whole) and show_their_waits(result)
+  claim are_true(result, @parts) and show_their_waits(result)
   claim presses_in_all(result) + @unreported() == (old self).unreported() + [press]
   claim @latest_press == press.time and @latest_push == old @latest_push
   spec from = old @tracker.progress()
@@ -246,7 +235,7 @@ fn Follower.judge(edit self, firm: [Placed]) -> List<BarReport> {
   proved require are_inside(firm, @parts.whole)
   claim @is_set_up_as(old self)
   claim @reporter.delivered == old @reporter.delivered + result
-  claim are_true(result, @parts.whole) and show_their_waits(result)
+  claim are_true(result, @parts) and show_their_waits(result)
   claim presses_in_all(result) + @reporter.held() == (old @reporter).held() + presses_of(firm)
   spec from = (old @reporter).progress()
   claim if (old @reporter).has_no_slips() and after_placed(@parts.whole, from, firm) is some(to) {
@@ -266,7 +255,7 @@ fn Follower.judge(edit self, firm: [Placed]) -> List<BarReport> {
         and (old self).bars_reported() + bars_of(reports) == @bars_reported()
     }
 
-    if @reporter.add(@parts.whole, placed) is some(report) { reports.push(report) }
+    reports.append(@reporter.add(@parts, placed))
   }
 
   reports

@@ -46,8 +46,8 @@ fn run_session(notes: [WrittenNote], settings: Settings, pushes: [Push]) -> Outc
   }
 
   claim if succeeds {
-    are_true(result.reports, result.parts.whole)
-      and are_in_sequence(result.reports, result.parts.whole)
+    are_true(result.reports, result.parts)
+      and are_in_sequence(result.reports, result.parts)
       and show_their_waits(result.reports)
       and have_fair_hesitations(result.reports)
   }
@@ -71,7 +71,7 @@ fn run_session(notes: [WrittenNote], settings: Settings, pushes: [Push]) -> Outc
       and follower.latest_push == pushes[..index].last()?.time
     invariant presses_in_all(reports) + follower.unreported()
       == presses_sent(pushes[..index], settings.channels)
-    invariant are_true(reports, fresh.parts.whole) and show_their_waits(reports)
+    invariant are_true(reports, fresh.parts) and show_their_waits(reports)
     invariant if have_no_break(pushes[..index], settings) {
       follower.latest_press == presses_sent(pushes[..index], settings.channels).last()?.time
     }

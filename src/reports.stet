@@ -6,7 +6,9 @@ import ./delays
 import ./keys { Key, KeySet }
 import ./midi { Press }
 import ./pace { Beat, Hesitation, Pace, are_in_order, total_wait }
-import ./score { Chord, Score, WrittenNote, has_bar_between }
+import ./parts { Parts }
+import ./rests
+import ./score { Chord, Hand, Score, WrittenNote, has_bar_between }
 import ./tracker { Placed, Step }
 import ./truth
 
@@ -20,6 +22,8 @@ pub data PlayedNote {
   onset: Size,
   verdict: Verdict,
 }
+
+fn PlayedNote.press(self) -> Press { Press { key: @key, time: @time } }
 
 // A written note that the pupil passed without playing.
 pub data Omission { onset: Size, key: Key }
@@ -41,6 +45,8 @@ pub data BarReport {
   notes: List<PlayedNote> = [],
   omissions: List<Omission> = [],
   hesitations: List<Hesitation> = [],
+  // If a hand rested, the attempt is judged as if the score had only the other's part.
+  resting: Hand? = none,
 }
 
 pub spec fn presses_in(report: BarReport) -> [Press] {
@@ -49,10 +55,6 @@ pub spec fn presses_in(report: BarReport) -> [Press] {
 
 pub spec fn presses_in_all(reports: [BarReport]) -> [Press] {
   reports.flat_map(report => presses_in(report))
-}
-
-pub spec fn presses_in_any(ended: BarReport?) -> [Press] {
-  if ended is some(report) { presses_in(report) } else { [] }
 }
 
 pub spec fn bars_of(reports: [BarReport]) -> [Int] { reports.map(report => report.bar) }
@@ -65,7 +67,13 @@ pub spec fn BarReport.has_no_slips(self) -> Bool {
     and every note in @notes { note.verdict is :matched }
 }
 
-pub spec fn BarReport.is_flawless(self) -> Bool { @has_no_slips() and @covers_end }
+pub spec fn BarReport.is_flawless(self) -> Bool {
+  @has_no_slips() and @covers_end and @resting is none
+}
+
+pub spec fn are_flawless(reports: [BarReport]) -> Bool {
+  every report in reports { report.is_flawless() }
+}
 
 // Whether each gap of 400 ms or more between a chord's matched notes is in a hesitation at that
 // chord.
@@ -79,6 +87,10 @@ pub spec fn BarReport.shows_its_waits(self) -> Bool {
       }
     }
   }
+}
+
+pub spec fn show_their_waits(reports: [BarReport]) -> Bool {
+  every report in reports { report.shows_its_waits() }
 }
 
 // An attempt that's under way, and the keys of its latest chord that are still to be played.
@@ -98,6 +110,8 @@ spec fn Attempt.fits(self, score: Score) -> Bool {
     }
 }
 
+spec fn Attempt.progress(self) -> Progress { Progress { next: @chord + 1, due: @due } }
+
 spec fn Attempt.has_begun(self) -> Bool { @report.covers_start or not @report.notes.is_empty() }
 
 spec fn Attempt.is_at_its_last_note(self, score: Score) -> Bool {
@@ -110,7 +124,12 @@ spec fn Attempt.is_under_way(self, score: Score) -> Bool {
 }
 
 pub type Reporter {
+  // Until it ends, an attempt is judged as if both hands were playing.
   open: Attempt? = none,
+  // The attempt before the open one, if it has to wait for that to show whether a hand rested.
+  waiting: Attempt? = none,
+  // The hands that were silent in the latest report.
+  silent: List<Hand> = [],
   attempts_by_bar: Map<Int, Int> = Map(),
   pace: Pace = Pace.new(),
   // Every report so far. Only claims use this, and it isn't stored.
@@ -118,140 +137,163 @@ pub type Reporter {
 }
   claim delays.have_fair_hesitations(@delivered)
     and @pace.latest == delays.last_timing(@delivered.last())
+  claim every bar: Int {
+    (@attempts_by_bar.get(bar) else 0) == truth.attempts_at(bar, @delivered)
+  }
 
 pub fn Reporter.new() -> Reporter { Reporter {} }
 
-// The presses of the attempt that's under way.
-pub spec fn Reporter.held(self) -> [Press] {
-  if @open is some(attempt) { presses_in(attempt.report) } else { [] }
+spec fn presses_in_any(attempt: Attempt?) -> [Press] {
+  if attempt is some(begun) { presses_in(begun.report) } else { [] }
 }
 
-pub spec fn Reporter.fits(self, score: Score) -> Bool {
-  truth.are_in_sequence(@delivered, score) and match @open {
-    some(attempt) => attempt.is_under_way(score) and @has_counted(attempt.report, score)
-    none => @has_counted_none() and truth.can_arrive(@delivered.last(), 0, :start, score)
-  }
+// The presses of the attempts that haven't been reported.
+pub spec fn Reporter.held(self) -> [Press] { presses_in_any(@waiting) + presses_in_any(@open) }
+
+pub spec fn Reporter.fits(self, parts: Parts) -> Bool {
+  open = @open else return @waiting is none and @can_stop(parts)
+  waiting = @waiting else return @can_end(parts, open)
+  @can_end(parts, waiting) and open.can_come_after(waiting, parts)
 }
 
-// Whether the counts are of the delivered reports and this one, which comes next.
-spec fn Reporter.has_counted(self, report: BarReport, score: Score) -> Bool {
-  truth.can_follow(@delivered, report.bar, report.attempt, report.arrival, score)
-    and every bar: Int {
-      (@attempts_by_bar.get(bar) else 0)
-        == truth.attempts_at(bar, @delivered) + if bar == report.bar { 1 } else { 0 }
-    }
+spec fn Reporter.can_stop(self, parts: Parts) -> Bool {
+  truth.are_in_sequence(@delivered, parts) and truth.can_arrive(@delivered.last(), 0, :start, parts)
 }
 
-spec fn Reporter.has_counted_none(self) -> Bool {
-  every bar: Int {
-    (@attempts_by_bar.get(bar) else 0) == truth.attempts_at(bar, @delivered)
-  }
+// Whether this attempt can be the next to be reported.
+spec fn Reporter.can_end(self, parts: Parts, attempt: Attempt) -> Bool {
+  truth.are_in_sequence(@delivered, parts)
+    and attempt.is_under_way(parts.whole)
+    and truth.can_arrive(@delivered.last(), attempt.report.bar, attempt.report.arrival, parts)
 }
 
-pub spec fn listed(ended: BarReport?) -> [BarReport] {
-  if ended is some(report) { [report] } else { [] }
+spec fn Attempt.can_come_after(self, earlier: Attempt, parts: Parts) -> Bool {
+  @is_under_way(parts.whole)
+    and truth.is_way_between(earlier.report.bar, @report.bar, @report.arrival, parts)
 }
 
 pub spec fn Reporter.has_no_slips(self) -> Bool {
-  if @open is some(attempt) { attempt.report.has_no_slips() } else { true }
+  @waiting is none and if @open is some(attempt) { attempt.report.has_no_slips() }
 }
 
 pub spec fn Reporter.progress(self) -> Progress {
   attempt = @open else return beginning()
-  Progress { next: attempt.chord + 1, due: attempt.due }
+  attempt.progress()
 }
 
-// Adds the next firm press. If that begins a new attempt, it returns the one that has ended.
-pub fn Reporter.add(edit self, score: Score, placed: Placed) -> BarReport? {
-  require placed.step.chord < score.chords.size
-  proved require @fits(score)
-  claim @fits(score) and if result is some(report) { truth.is_true(report, score) }
-  claim if result is some(report) { report.shows_its_waits() }
-  claim @delivered == old @delivered + listed(result)
-  claim presses_in_any(result) + @held() == (old self).held() + [placed.press]
+// Adds the next firm press, and returns the attempts that it shows to be over.
+pub fn Reporter.add(edit self, parts: Parts, placed: Placed) -> List<BarReport> {
+  require placed.step.chord < parts.whole.chords.size
+  proved require @fits(parts)
+  claim @fits(parts) and truth.are_true(result, parts) and show_their_waits(result)
+  claim @delivered == old @delivered + result
+  claim presses_in_all(result) + @held() == (old self).held() + [placed.press]
 
   // A right note that the tracker has put in the right place is never blamed.
   claim if (old self).has_no_slips()
-      and after_key(score, (old self).progress(), placed.press.key) is some(to)
+      and after_key(parts.whole, (old self).progress(), placed.press.key) is some(to)
       and placed.step.reaches(to) {
     @has_no_slips()
       and @progress() == to
-      and (if result is some(report) { report.is_flawless() })
-      and bars_left(score, (old self).progress().next) + bars_of(listed(result))
-        == bars_left(score, to.next)
+      and are_flawless(result)
+      and bars_left(parts.whole, (old self).progress().next) + bars_of(result)
+        == bars_left(parts.whole, to.next)
   }
 
   Placed { press, step } = placed
   var attempt = @open.take() else {
-    @begin(score, placed, :start)
-    return none
+    @open = Attempt.new(parts.whole, step.chord, press, :start)
+    return []
   }
 
-  arrival = arrival_from(score, attempt.chord, step) else {
-    attempt.play(score, step.chord, press)
+  arrival = arrival_from(parts, attempt.chord, step) else {
+    attempt.play(parts.whole, step.chord, press)
     @open = attempt
-    return none
+    return []
   }
+
+  var reports = @end_waiting(parts, attempt)
+  next = Attempt.new(parts.whole, step.chord, press, arrival)
+  if rests.are_in_doubt(parts, @silent, attempt.report, next.report) {
+    @waiting = attempt
+  } else {
+    reports.push(@end(parts, attempt, next.report))
+  }
+
+  @open = next
+  reports
+}
+
+// Ends the attempts that haven't been reported.
+pub fn Reporter.stop(edit self, parts: Parts) -> List<BarReport> {
+  proved require @fits(parts)
+  claim @fits(parts) and truth.are_true(result, parts) and show_their_waits(result)
+  claim @delivered == old @delivered + result
+  claim presses_in_all(result) == (old self).held() and @held() == []
+  claim @has_no_slips() and @progress() == beginning()
+  claim if old (@has_no_slips() and @progress().is_at_end(parts.whole)) {
+    result.size == 1
+      and are_flawless(result)
+      and bars_left(parts.whole, parts.whole.chords.size) + bars_of(result) == all_bars(parts.whole)
+  }
+
+  attempt = @open.take() else return []
+  var reports = @end_waiting(parts, attempt)
+  reports.push(@end(parts, attempt, next: none))
+  reports
+}
+
+// Reports any attempt that was waiting for `next`, which is now over.
+fn Reporter.end_waiting(edit self, parts: Parts, next: Attempt) -> List<BarReport> {
+  attempt = @waiting.take() else return []
+  [@end(parts, attempt, next.report)]
+}
+
+fn Reporter.end(edit self, parts: Parts, take attempt: Attempt, next: BarReport?) -> BarReport {
+  proved require @can_end(parts, attempt)
+  claim @delivered == old @delivered + [result] and @open == old @open and @waiting == old @waiting
+  claim truth.are_in_sequence(@delivered, parts)
+  claim truth.is_true_to_its_part(result, parts) and result.shows_its_waits()
+
+  resting = rests.resting_hand(parts, @silent, attempt.report, next)
+  score = parts.without(resting)
+  if resting is not none { attempt = attempt.replayed(score, attempt.report.arrival) }
 
   // Whoever goes straight on to the next bar has left out the rest of this one.
-  if arrival is :onward { attempt.move_to(score, score.bar_start(step.chord) - 1) }
-  ended = @end(score, attempt, next_beat(score.chords[step.chord], press, arrival))
-  @begin(score, placed, arrival)
-  ended
-}
+  if next?.arrival == :onward { attempt.move_to(score, score.bar_end(attempt.chord)) }
 
-// Returns the next bar's first beat, if the pupil has gone straight on to it with a right note.
-fn next_beat(chord: Chord, press: Press, arrival: Arrival) -> Beat? {
-  if arrival is not :onward or not chord.keys.has(press.key) { return none }
-  Beat { onset: chord.onset, time: press.time }
-}
-
-// Ends the attempt that's under way, if there is one.
-pub fn Reporter.stop(edit self, score: Score) -> BarReport? {
-  proved require @fits(score)
-  claim @fits(score) and if result is some(report) { truth.is_true(report, score) }
-  claim if result is some(report) { report.shows_its_waits() }
-  claim @delivered == old @delivered + listed(result)
-  claim presses_in_any(result) == (old self).held() and @held() == []
-  claim @has_no_slips() and @progress() == beginning()
-  claim if old (@has_no_slips() and @progress().is_at_end(score)) {
-    result is some(report)
-      and report.is_flawless()
-      and bars_left(score, score.chords.size) + [report.bar] == all_bars(score)
-  }
-
-  attempt = try @open.take()
-  @end(score, attempt, next: none)
-}
-
-fn Reporter.end(edit self, score: Score, take attempt: Attempt, next: Beat?) -> BarReport {
-  require attempt.chord < score.chords.size
-  proved require attempt.can_close(score)
-  proved require truth.are_in_sequence(@delivered, score) and @has_counted(attempt.report, score)
-  claim @delivered == old @delivered + [result] and @open == old @open
-  claim truth.are_in_sequence(@delivered, score) and @has_counted_none()
-  claim truth.is_true(result, score)
-    and result.shows_its_waits()
-    and result.is_closed_from(old attempt, score)
-
-  report = attempt.close(score, edit @pace, next)
+  var report = attempt.close(score, edit @pace, first_beat(next))
+  earlier = @attempts_by_bar.get(report.bar) else 0
+  report.attempt = earlier.checked_add(1) else panic("no bar is tried 2^63 times")
+  report.resting = resting
+  @attempts_by_bar[report.bar] = report.attempt
+  @silent = rests.silent_hands(parts, report)
   @delivered = proof_only(@delivered + [report])
   report
 }
 
+// Returns the next bar's first beat, if the pupil has gone straight on to it with a right note.
+fn first_beat(next: BarReport?) -> Beat? {
+  report = try next
+  note = try report.notes.first()
+  if report.arrival is not :onward or note.verdict is :extra { return none }
+  Beat { onset: note.onset, time: note.time }
+}
+
 // Returns how a step from this chord begins a new attempt, or none if it carries on the same one.
-fn arrival_from(score: Score, chord: Size, step: Step) -> Arrival? {
-  require chord < score.chords.size, step.chord < score.chords.size
+fn arrival_from(parts: Parts, chord: Size, step: Step) -> Arrival? {
+  require chord < parts.whole.chords.size, step.chord < parts.whole.chords.size
   claim if result is some(arrival) {
     arrival is not :start
       and truth.is_way_between(
-        score.chords[chord].bar,
-        score.chords[step.chord].bar,
+        parts.whole.chords[chord].bar,
+        parts.whole.chords[step.chord].bar,
         arrival,
-        score,
+        parts,
       )
   }
 
+  score = parts.whole
   from = score.chords[chord]
   if step.chord < chord or (step.chord == chord and step.is_jump_back) {
     return :jumped_back(from.bar)
@@ -267,37 +309,53 @@ fn arrival_from(score: Score, chord: Size, step: Step) -> Arrival? {
   }
 }
 
-fn Reporter.begin(edit self, score: Score, placed: Placed, arrival: Arrival) {
-  require placed.step.chord < score.chords.size
-  proved require truth.are_in_sequence(@delivered, score) and @has_counted_none()
-  proved require truth.can_arrive(
-    @delivered.last(),
-    score.chords[placed.step.chord].bar,
-    arrival,
-    score,
-  )
-  claim @held() == [placed.press] and @fits(score) and @delivered == old @delivered
+// Begins an attempt with a press at the chord `index`. It gets its number when it's reported.
+fn Attempt.new(score: Score, index: Size, press: Press, arrival: Arrival) -> Attempt {
+  require index < score.chords.size
+  claim result.is_under_way(score) and presses_in(result.report) == [press]
+  claim result.chord == index and result.report.arrival == arrival
 
   // A bar that's begun in order, with a key of its first chord, has no slip yet.
-  spec chord = score.chords[placed.step.chord]
-  claim if arrival is :start | :onward and chord.starts_bar and chord.keys.has(placed.press.key) {
-    @has_no_slips()
-      and @progress()
-        == Progress { next: placed.step.chord + 1, due: chord.keys.minus(placed.press.key) }
+  spec chord = score.chords[index]
+  claim if arrival is :start | :onward and chord.starts_bar and chord.keys.has(press.key) {
+    result.report.has_no_slips() and result.due == chord.keys.minus(press.key)
   }
 
-  index = placed.step.chord
   Chord { bar, bar_index, .. } = score.chords[index]
   should_play_start = arrival is :onward or (arrival is :start and bar_index == 0)
   first = if should_play_start { score.bar_start(index) } else { index }
 
-  earlier = @attempts_by_bar.get(bar) else 0
-  number = earlier.checked_add(1) else panic("no bar is tried 2^63 times")
-  @attempts_by_bar[bar] = number
-  report = BarReport { bar, attempt: number, arrival, covers_start: score.chords[first].starts_bar }
+  report = BarReport { bar, attempt: 0, arrival, covers_start: score.chords[first].starts_bar }
   var attempt = Attempt { report, chord: first, due: score.chords[first].keys }
-  attempt.play(score, index, placed.press)
-  @open = attempt
+  attempt.play(score, index, press)
+  attempt
+}
+
+// Judges the same presses afresh, against a score that may lack some of their chords.
+fn Attempt.replayed(self, score: Score, arrival: Arrival) -> Attempt {
+  proved require not @report.notes.is_empty()
+    and any chord in score.chords { chord.bar == @report.bar }
+  claim result.is_under_way(score) and presses_in(result.report) == presses_in(@report)
+  claim result.report.bar == @report.bar and result.report.arrival == arrival
+
+  notes = @report.notes
+  start = score.find_bar(@report.bar) else never
+  var attempt = Attempt.new(score, chord_for(notes[0], score, start), notes[0].press(), arrival)
+  for note in notes[1..] {
+    attempt.play(score, chord_for(note, score, attempt.chord), note.press())
+  }
+
+  attempt
+}
+
+// Returns the chord at this note's onset, or else the one before, but none earlier than `first`.
+fn chord_for(note: PlayedNote, score: Score, first: Size) -> Size {
+  require first < score.chords.size
+  claim first <= result < score.chords.size and score.chords[result].bar == score.chords[first].bar
+
+  var index = first
+  while not score.ends_bar(index) and score.chords[index + 1].onset <= note.onset { index += 1 }
+  index
 }
 
 fn Attempt.play(edit self, score: Score, chord: Size, press: Press) {

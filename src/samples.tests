@@ -41,7 +41,8 @@ pub fn letter_of(key: Key) -> Char { Char(letters[key - 60]) }
 
 // Sums reports up, as in "1 | 2 +B5 -A5 ... | <1". A bar's number has "<" before it after a jump
 // back and ">" after a skip. Then come its extra notes (+), omissions (-) and hesitations (~), each
-// with its onset. Dots stand for a part of the bar that wasn't attempted.
+// with its onset. Dots stand for a part of the bar that wasn't attempted. An R or an L after
+// the number says that the right or the left hand played alone.
 pub fn summary(reports: [BarReport]) -> Text { reports.map(report => describe(report)).join(" | ") }
 
 fn describe(report: BarReport) -> Text {
@@ -49,6 +50,10 @@ fn describe(report: BarReport) -> Text {
     :start | :onward => "{report.bar}"
     :jumped_back(_) => "<{report.bar}"
     :skipped_ahead(_) => ">{report.bar}"
+  }
+
+  if report.resting is some(hand) {
+    text.add(if hand is :left { "R" } else { "L" })
   }
 
   if not report.covers_start { text.add("...") }

@@ -130,6 +130,45 @@ pub fn Score.ends_bar(self, index: Size) -> Bool {
   index + 1 == @chords.size or @chords[index + 1].starts_bar
 }
 
+// Returns the last chord of the bar that this one is in.
+pub fn Score.bar_end(self, index: Size) -> Size {
+  require index < @chords.size
+  claim index <= result < @chords.size
+  claim @ends_bar(result) and @chords[result].bar == @chords[index].bar
+
+  bar = @chords[index].bar
+  @chords.partition_point(chord => chord.bar <= bar) - 1
+}
+
+// Returns the first chord of the bar with this number, or none if it has no notes.
+pub fn Score.find_bar(self, bar: Int) -> Size? {
+  claim match result {
+    some(first) => first < @chords.size and @chords[first].bar == bar and @chords[first].starts_bar
+    none => every chord in @chords { chord.bar != bar }
+  }
+
+  first = @chords.partition_point(chord => chord.bar < bar)
+  if @chords.get(first)?.bar == bar { first } else { none }
+}
+
+pub fn Score.chords_in(self, bar: Int) -> [Chord] {
+  first = @find_bar(bar) else return []
+  @chords[first..@bar_end(first) + 1]
+}
+
+// Returns the first chord that's due at this onset or later, or else the number of chords.
+pub fn Score.first_from(self, onset: Int) -> Size {
+  claim result <= @chords.size
+  claim every index, chord in @chords { (index < result) == (chord.onset < onset) }
+
+  @chords.partition_point(chord => chord.onset < onset)
+}
+
+pub fn Score.has_key(self, onset: Size, key: Key) -> Bool {
+  chord = @chords.get(@first_from(onset)) else return false
+  chord.onset == onset and chord.keys.has(key)
+}
+
 // The bar indexes have no gaps.
 pub proof fn has_bar_between(score: Score, first: Int, last: Int) {
   require 0 <= first <= last < score.chords.size

@@ -1,8 +1,20 @@
 // What it means for a report to be true to the score. Only claims use this, and it's worded in
 // terms of what the caller sees: the written notes, and the report's own fields.
 
+import ./parts { Parts }
 import ./reports { Arrival, BarReport, Omission, PlayedNote }
 import ./score { Score, WrittenNote }
+
+pub spec fn are_true(reports: [BarReport], parts: Parts) -> Bool {
+  every report in reports { is_true_to_its_part(report, parts) }
+}
+
+// A report in which a hand rests has to be true to the other hand's part, and any other to the
+// whole.
+pub spec fn is_true_to_its_part(report: BarReport, parts: Parts) -> Bool {
+  is_true(report, parts.without(report.resting))
+    and if report.resting is some(hand) { parts.can_rest(hand) }
+}
 
 pub spec fn is_true(report: BarReport, score: Score) -> Bool {
   keeps_to_its_bar(report, score)
@@ -112,9 +124,9 @@ pub spec fn ends_on_last_chord(report: BarReport, score: Score) -> Bool {
 }
 
 // Whether each of a follower's reports agrees with those that it delivered before.
-pub spec fn are_in_sequence(reports: [BarReport], score: Score) -> Bool {
+pub spec fn are_in_sequence(reports: [BarReport], parts: Parts) -> Bool {
   every index, report in reports {
-    can_follow(reports[..index], report.bar, report.attempt, report.arrival, score)
+    can_follow(reports[..index], report.bar, report.attempt, report.arrival, parts)
   }
 }
 
@@ -127,20 +139,20 @@ pub spec fn can_follow(
   bar: Int,
   attempt: Int,
   arrival: Arrival,
-  score: Score,
+  parts: Parts,
 ) -> Bool {
-  attempt == attempts_at(bar, earlier) + 1 and can_arrive(earlier.last(), bar, arrival, score)
+  attempt == attempts_at(bar, earlier) + 1 and can_arrive(earlier.last(), bar, arrival, parts)
 }
 
 // An attempt that stops short only covers its bar's end if the pupil goes straight on to the next.
-pub spec fn can_arrive(previous: BarReport?, bar: Int, arrival: Arrival, score: Score) -> Bool {
+pub spec fn can_arrive(previous: BarReport?, bar: Int, arrival: Arrival, parts: Parts) -> Bool {
   last = previous else return arrival is :start
-  last.covers_end == (arrival is :onward or ends_on_last_chord(last, score))
-    and is_way_between(last.bar, bar, arrival, score)
+  last.covers_end == (arrival is :onward or ends_on_last_chord(last, parts.without(last.resting)))
+    and is_way_between(last.bar, bar, arrival, parts)
 }
 
-pub spec fn is_way_between(from: Int, to: Int, arrival: Arrival, score: Score) -> Bool {
-  skips_a_bar = any chord in score.chords { from < chord.bar < to }
+pub spec fn is_way_between(from: Int, to: Int, arrival: Arrival, parts: Parts) -> Bool {
+  skips_a_bar = any chord in parts.whole.chords { from < chord.bar < to }
   match arrival {
     :start => true
     :onward => from < to and not skips_a_bar

@@ -3,6 +3,7 @@
 import random
 import ../src/keys { Key }
 import ../src/midi { Press }
+import ../src/parts { Parts }
 import ../src/reports { BarReport, Omission, Reporter }
 import ../src/score { Score, WrittenNote }
 import ../src/tracker { Placed, Step }
@@ -86,14 +87,10 @@ fn careless_playing(edit rng: random.Rng, score: Score) -> List<Placed> {
   played
 }
 
-fn reports_as_meant(score: Score, played: [Placed]) -> List<BarReport> {
+fn reports_as_meant(parts: Parts, played: [Placed]) -> List<BarReport> {
   var reporter = Reporter.new(), reports = List<BarReport>()
-  for placed in played {
-    if reporter.add(score, placed) is some(report) { reports.push(report) }
-  }
-
-  if reporter.stop(score) is some(report) { reports.push(report) }
-  reports
+  for placed in played { reports.append(reporter.add(parts, placed)) }
+  reports + reporter.stop(parts)
 }
 
 // Counts the wrong notes, the omissions and the jumps.
@@ -128,11 +125,11 @@ fn any_music(edit rng: random.Rng) -> List<WrittenNote> {
 fn breaks_the_rule(seed: u64) -> Bool {
   var rng = random.new(seed)
   piece = any_music(edit rng)
-  score = Score.new(piece)
-  played = careless_playing(edit rng, score)
+  parts = Parts.new(piece)
+  played = careless_playing(edit rng, parts.whole)
   reports = follow(piece, played.map(each => each.press))
   spreads_a_chord(reports)
-    and faults_in(reports) == faults_in(reports_as_meant(score, played))
+    and faults_in(reports) == faults_in(reports_as_meant(parts, played))
     and faults_in(reports) != (0, 0, 0)
 }
 

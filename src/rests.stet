@@ -1,0 +1,53 @@
+// Says which hand rested in an attempt, from the notes that were matched in it and beside it.
+
+import ./parts { Parts }
+import ./reports { BarReport }
+import ./score { Hand }
+
+// Returns the hands that have none of their own notes matched in this attempt.
+pub fn silent_hands(parts: Parts, report: BarReport) -> List<Hand> {
+  Hand.all.filter(hand => parts.can_rest(hand) and is_silent(parts, hand, report))
+}
+
+// A note is a hand's own if it's missing from the part that's left when that hand rests.
+fn is_silent(parts: Parts, hand: Hand, report: BarReport) -> Bool {
+  part = parts.without(hand)
+  report.notes.all(note => note.verdict is :extra or part.has_key(note.onset, note.key))
+}
+
+// Whether this hand has notes of its own in the bar, and the other has something to play there.
+fn can_rest_in(parts: Parts, hand: Hand, bar: Int) -> Bool {
+  part = parts.without(hand)
+  part.find_bar(bar) is not none and parts.whole.chords_in(bar).any(chord => {
+    chord.keys.list().any(key => not part.has_key(chord.onset, key))
+  })
+}
+
+// Returns the hands that rest in this attempt if its neighbors allow it.
+fn missing_hands(parts: Parts, report: BarReport) -> List<Hand> {
+  silent_hands(parts, report).filter(hand => can_rest_in(parts, hand, report.bar))
+}
+
+// `before` is the hands that were silent in the previous attempt, and `next` is the following one.
+pub fn resting_hand(parts: Parts, before: [Hand], report: BarReport, next: BarReport?) -> Hand? {
+  missing_hands(parts, report).filter(hand => rests(parts, hand, before, report, next)).first()
+}
+
+fn rests(parts: Parts, hand: Hand, before: [Hand], report: BarReport, next: BarReport?) -> Bool {
+  if was_silent(hand, before, report) { return true }
+  if next is some(after) and after.arrival is :onward { return is_silent(parts, hand, after) }
+
+  // The run ends here, so this is all of it unless it came onward.
+  report.arrival is not :onward
+}
+
+fn was_silent(hand: Hand, before: [Hand], report: BarReport) -> Bool {
+  report.arrival is :onward and before.has(hand)
+}
+
+// Whether this attempt's report depends on the rest of `next`, which has only been begun.
+pub fn are_in_doubt(parts: Parts, before: [Hand], report: BarReport, next: BarReport) -> Bool {
+  next.arrival is :onward and missing_hands(parts, report).any(hand => {
+    is_silent(parts, hand, next) and not was_silent(hand, before, report)
+  })
+}
