@@ -10,8 +10,8 @@ pub data Hesitation { onset: Size, delay: Duration }
 pub data Beat { onset: Size, time: Duration, waited: Duration = 0s }
 
 // The way from one chord to the next. `length` is how long it's written, and `elapsed` leaves out
-// any waits in the first chord.
-type Stride { length: Int, elapsed: Duration, had_wait: Bool }
+// any waits in the first chord. It doesn't set the tempo if it had those, or if it passed bars.
+type Stride { length: Int, elapsed: Duration, sets_tempo: Bool }
   claim @length > 0 and @elapsed >= 0s
 
 // A shorter delay may be no more than a rolled chord or a breath.
@@ -42,9 +42,14 @@ pub type Pace {
   pub readonly latest: Beat? = none,
   bar_before: List<Stride> = [],
   last_bar: List<Stride> = [],
+  has_passed_bars: Bool = false,
 }
 
 pub fn Pace.new() -> Pace { Pace {} }
+
+// Says that the pupil passes the other hand's bars on the way to the next beat. They seldom count
+// those out.
+pub fn Pace.pass_bars(edit self) { @has_passed_bars = true }
 
 pub spec fn are_in_order(beats: [Beat]) -> Bool {
   every index, beat in beats {
@@ -62,16 +67,19 @@ pub fn Pace.add_bar(edit self, beats: [Beat], next: Beat? = none) -> List<Hesita
   // Each beat has the stride that leads to it, unless it's the first after a start or a jump.
   var strides = List<Stride?>()
   for index, beat in beats {
+    invariant @has_passed_bars == (index == 0 and old @has_passed_bars)
     invariant strides.size == index and every at in 0..index {
-      strides[at] == stride_between(if at == 0 { old @latest } else { beats[at - 1] }, beats[at])
+      before = if at == 0 { old @latest } else { beats[at - 1] }
+      strides[at] == stride_between(before, beats[at], at == 0 and old @has_passed_bars)
     }
 
-    strides.push(stride_between(@latest, beat))
+    strides.push(stride_between(@latest, beat, @has_passed_bars))
     @latest = beat
+    @has_passed_bars = false
   }
 
   // The bar's own strides count too, so that there's a tempo even for the first bar.
-  unbroken = strides.filter_map(stride => stride).filter(stride => not stride.had_wait)
+  unbroken = strides.filter_map(stride => stride).filter(stride => stride.sets_tempo)
   recent = @bar_before + @last_bar + unbroken
   usual = usual_stride(recent)
   half = length_of(recent) / 2.0
@@ -84,7 +92,7 @@ pub fn Pace.add_bar(edit self, beats: [Beat], next: Beat? = none) -> List<Hesita
 
     late = match strides[index] {
       none => none
-      some(stride) if not stride.had_wait and F64(stride.length) >= half =>
+      some(stride) if stride.sets_tempo and F64(stride.length) >= half =>
         lateness_by_the_others(stride, recent, stride_between(@latest, next))
       some(stride) => lateness(stride, usual)
     }
@@ -96,12 +104,13 @@ pub fn Pace.add_bar(edit self, beats: [Beat], next: Beat? = none) -> List<Hesita
   hesitations
 }
 
-fn stride_between(latest: Beat?, next: Beat?) -> Stride? {
+fn stride_between(latest: Beat?, next: Beat?, passes_bars: Bool = false) -> Stride? {
   from = try latest
   to = try next
   elapsed = to.time - from.time - from.waited
   if to.onset <= from.onset or elapsed < 0s { return none }
-  Stride { length: to.onset - from.onset, elapsed, had_wait: from.waited > 0s }
+  sets_tempo = from.waited <= 0s and not passes_bars
+  Stride { length: to.onset - from.onset, elapsed, sets_tempo }
 }
 
 // Returns the stride with the median tempo, or the slower of two. Each counts by its written
@@ -142,7 +151,7 @@ fn lateness_by_the_others(stride: Stride, recent: [Stride], ahead: Stride?) -> D
 
   var others = copy recent
   _ = others.remove(recent.find(stride) else never)
-  if ahead is some(onward) and not onward.had_wait { others.push(onward) }
+  if ahead is some(onward) and onward.sets_tempo { others.push(onward) }
 
   // A hurried ornament says too little about a long note.
   if 4.0 * length_of(others) < F64(stride.length) { return none }

@@ -82,6 +82,15 @@ test "bars with a wait in every chord still count toward forgetting the tempo" {
   ]) == [(1, 900), (2, 900), (3, 1900), (4, 900)]
 }
 
+test "a stretch that passes bars doesn't set the tempo, but can be late" {
+  (arrival, late) = each((1500, 0), (10_000, 0), (14_499, 0), (14_500, 4500))
+  var pace = Pace.new()
+  _ = add(edit pace, [(0, 0), (1, 500), (2, 1000)])
+  pace.pass_bars()
+  expect add(edit pace, [(20, arrival), (21, arrival + 500), (22, arrival + 2000)])
+    == [(20, late), (22, 1000)].filter(hesitation => hesitation.1 > 0)
+}
+
 test "a steady tempo has no hesitations, in any rhythm" (bars: List<List<u8>>, tempo: u16) {
   var pace = Pace.new(), onset = 0
   for lengths in bars {

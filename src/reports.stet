@@ -28,8 +28,9 @@ fn PlayedNote.press(self) -> Press { Press { key: @key, time: @time } }
 // A written note that the pupil passed without playing.
 pub data Omission { onset: Size, key: Key }
 
-// How the pupil came to a bar. `start` is the first attempt, or the first after a break. The jumps
-// hold the number of the bar that was left.
+// How the pupil came to a bar. `start` is the first attempt, or the first after a break. `onward`
+// may pass bars that have only a silent hand's notes. The jumps hold the number of the bar that was
+// left.
 pub type Arrival = start | onward | jumped_back(Int) | skipped_ahead(Int)
 
 // One attempt at one bar.
@@ -126,7 +127,8 @@ spec fn Attempt.is_under_way(self, score: Score) -> Bool {
 pub type Reporter {
   // Until it ends, an attempt is judged as if both hands were playing.
   open: Attempt? = none,
-  // The attempt before the open one, if it has to wait for that to show whether a hand rested.
+  // The attempt before the open one, while that has yet to show whether a hand rested, or whether
+  // bars were skipped.
   waiting: Attempt? = none,
   // The hands that were silent in the latest report.
   silent: List<Hand> = [],
@@ -212,7 +214,7 @@ pub fn Reporter.add(edit self, parts: Parts, placed: Placed) -> List<BarReport> 
     return []
   }
 
-  var reports = @end_waiting(parts, attempt)
+  var reports = @end_waiting(parts, edit attempt)
   next = Attempt.new(parts.whole, step.chord, press, arrival)
   if rests.are_in_doubt(parts, @silent, attempt.report, next.report) {
     @waiting = attempt
@@ -237,15 +239,20 @@ pub fn Reporter.stop(edit self, parts: Parts) -> List<BarReport> {
       and bars_left(parts.whole, parts.whole.chords.size) + bars_of(result) == all_bars(parts.whole)
   }
 
-  attempt = @open.take() else return []
-  var reports = @end_waiting(parts, attempt)
+  var attempt = @open.take() else return []
+  var reports = @end_waiting(parts, edit attempt)
   reports.push(@end(parts, attempt, next: none))
   reports
 }
 
-// Reports any attempt that was waiting for `next`, which is now over.
-fn Reporter.end_waiting(edit self, parts: Parts, next: Attempt) -> List<BarReport> {
+// Reports any attempt that was waiting for `next`, which is now over, and may turn out to have come
+// onward.
+fn Reporter.end_waiting(edit self, parts: Parts, edit next: Attempt) -> List<BarReport> {
   attempt = @waiting.take() else return []
+  if rests.passes_bars(parts, attempt.report, next.report) {
+    next = next.replayed(parts.whole, :onward)
+  }
+
   [@end(parts, attempt, next.report)]
 }
 
@@ -262,7 +269,10 @@ fn Reporter.end(edit self, parts: Parts, take attempt: Attempt, next: BarReport?
   // Whoever goes straight on to the next bar has left out the rest of this one.
   if next?.arrival == :onward { attempt.move_to(score, score.bar_end(attempt.chord)) }
 
-  var report = attempt.close(score, edit @pace, first_beat(next))
+  passes_bars = next is some(after) and parts.whole.has_notes_between(attempt.report.bar, after.bar)
+  var report = attempt.close(score, edit @pace, if passes_bars { none } else { first_beat(next) })
+  if passes_bars { @pace.pass_bars() }
+
   earlier = @attempts_by_bar.get(report.bar) else 0
   report.attempt = earlier.checked_add(1) else panic("no bar is tried 2^63 times")
   report.resting = resting

@@ -73,3 +73,21 @@ test "a wrong note is put at a chord of the hand that's playing" {
 test "no hand rests in a bar where the other has nothing to play" {
   expect summary(judged(marked(right: "c | -", left: "C | D"), "A1")) == "2 +A1 -D1"
 }
+
+// The chords are Cc, d | D | E | e, Ff | g | Gb.
+fn judge_solos(steps: Str) -> Text {
+  piece = marked(right: "c d | - | - | e f | g | b", left: "C - | D | E | - F | - | G")
+  summary(judged(piece, steps))
+}
+
+test "passing one hand's bars is going onward if it's silent on both sides" {
+  expect judge_solos("c0 d1 e4 f5 g6") == "1R | 4R | 5"
+  expect judge_solos("c0 f5") == "1R -d1 | 4R -e4"
+  expect judge_solos("F5 G7") == "4L | 6L"
+}
+
+test "it's a skip if that hand plays on either side, or if the other has notes there" {
+  expect judge_solos("C0 c0 d1 e4 f5") == "1 | >4R"
+  expect judge_solos("c0 d1 e4 f5 F5") == "1R | >4"
+  expect judge_solos("c0 d1 g6") == "1R | >5"
+}

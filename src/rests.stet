@@ -45,9 +45,17 @@ fn was_silent(hand: Hand, before: [Hand], report: BarReport) -> Bool {
   report.arrival is :onward and before.has(hand)
 }
 
+// Whether `next` skips only bars that belong to a hand which is silent on both sides of them.
+pub fn passes_bars(parts: Parts, report: BarReport, next: BarReport) -> Bool {
+  next.arrival is :skipped_ahead(_) and silent_hands(parts, report).any(hand => {
+    is_silent(parts, hand, next) and not parts.without(hand).has_notes_between(report.bar, next.bar)
+  })
+}
+
 // Whether this attempt's report depends on the rest of `next`, which has only been begun.
 pub fn are_in_doubt(parts: Parts, before: [Hand], report: BarReport, next: BarReport) -> Bool {
-  next.arrival is :onward and missing_hands(parts, report).any(hand => {
+  if next.arrival is not :onward { return passes_bars(parts, report, next) }
+  missing_hands(parts, report).any(hand => {
     is_silent(parts, hand, next) and not was_silent(hand, before, report)
   })
 }

@@ -156,6 +156,13 @@ pub fn Score.chords_in(self, bar: Int) -> [Chord] {
   @chords[first..@bar_end(first) + 1]
 }
 
+// Whether a bar that's after `from` and before `to` has notes.
+pub fn Score.has_notes_between(self, from: Int, to: Int) -> Bool {
+  claim result == any chord in @chords { from < chord.bar < to }
+
+  @chords.get(@chords.partition_point(chord => chord.bar <= from)) is some(next) and next.bar < to
+}
+
 // Returns the first chord that's due at this onset or later, or else the number of chords.
 pub fn Score.first_from(self, onset: Int) -> Size {
   claim result <= @chords.size

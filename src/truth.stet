@@ -3,7 +3,7 @@
 
 import ./parts { Parts }
 import ./reports { Arrival, BarReport, Omission, PlayedNote }
-import ./score { Score, WrittenNote }
+import ./score { Hand, Score, WrittenNote }
 
 pub spec fn are_true(reports: [BarReport], parts: Parts) -> Bool {
   every report in reports { is_true_to_its_part(report, parts) }
@@ -155,8 +155,15 @@ pub spec fn is_way_between(from: Int, to: Int, arrival: Arrival, parts: Parts) -
   skips_a_bar = any chord in parts.whole.chords { from < chord.bar < to }
   match arrival {
     :start => true
-    :onward => from < to and not skips_a_bar
+    :onward => from < to and (not skips_a_bar or are_one_hands_bars(from, to, parts))
     :jumped_back(left) => left == from and to <= from
     :skipped_ahead(left) => left == from and skips_a_bar
+  }
+}
+
+// Whether all of the notes between these two bars are one hand's own.
+pub spec fn are_one_hands_bars(from: Int, to: Int, parts: Parts) -> Bool {
+  any hand: Hand {
+    parts.can_rest(hand) and not any chord in parts.without(hand).chords { from < chord.bar < to }
   }
 }
