@@ -46,7 +46,7 @@ pub type Follower {
   // This is none at first, and after a break.
   latest_press: Duration? = none,
 }
-  claim @tracker.fits(@parts.whole) and @reporter.fits(@parts)
+  claim @tracker.fits(@parts) and @reporter.fits(@parts)
   claim are_in_sequence(@reporter.delivered, @parts) and have_fair_hesitations(@reporter.delivered)
 
 // Whether the score and the settings are as they were in `earlier`. Each method claims this itself,
@@ -155,7 +155,7 @@ export fn Follower.push(edit self, bytes: [u8], time: Duration) -> List<BarRepor
 
   var reports = List<BarReport>()
   if @is_break(time) {
-    resumed = @tracker.after_break()
+    resumed = @tracker.after_break(@parts)
     reports = @finish()
     @tracker = resumed
   }
@@ -193,7 +193,7 @@ export fn Follower.finish(edit self) -> List<BarReport> {
     are_flawless(result) and (old self).bars_reported() + bars_of(result) == all_bars(@parts.whole)
   }
 
-  var reports = @judge(replace(edit @tracker, Tracker.new()).settle())
+  var reports = @judge(replace(edit @tracker, Tracker.new()).settle(@parts))
   reports.append(@reporter.stop(@parts))
   @latest_press = none
   reports
@@ -201,7 +201,9 @@ export fn Follower.finish(edit self) -> List<BarReport> {
 
 // Returns the bar that the pupil is most likely in now, or none if they aren't playing. Unlike a
 // report, this is only a guess, and later notes may show that it was wrong.
-export fn Follower.likely_bar(self) -> Int? { @parts.whole.chords[try @tracker.likely_chord()].bar }
+export fn Follower.likely_bar(self) -> Int? {
+  @parts.whole.chords[try @tracker.likely_chord(@parts)].bar
+}
 
 fn Follower.is_break(self, time: Duration) -> Bool {
   @latest_press is some(latest) and time - latest >= @break_after
@@ -226,7 +228,7 @@ fn Follower.hear(edit self, press: Press) -> List<BarReport> {
   }
 
   @latest_press = press.time
-  firm = @tracker.hear(@parts.whole, press, spacing)
+  firm = @tracker.hear(@parts, press, spacing)
   proof placed_in_two_parts(@parts.whole, @reporter.progress(), firm, @tracker.guessed())
   @judge(firm)
 }

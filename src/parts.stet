@@ -55,3 +55,26 @@ pub fn Parts.without(self, resting: Hand?) -> read Score {
   if resting == :right and @left is some(part) { return part }
   @whole
 }
+
+// Returns where a chord of what's played is in the whole score.
+pub fn Parts.in_whole(self, resting: Hand?, index: Size) -> Size {
+  require index < @without(resting).chords.size
+  claim result < @whole.chords.size and if resting is none { result == index }
+
+  if resting is none { index } else { @whole.first_from(@without(resting).chords[index].onset) }
+}
+
+// Returns the onset from which any hands would carry on, once the chords before `next` have been
+// played. If those end their bar, so does whatever the resting hand has left in it.
+pub fn Parts.next_onset(self, resting: Hand?, next: Size) -> Int {
+  require next <= @without(resting).chords.size
+
+  part = @without(resting)
+  last = Size.of(next - 1) else return 0
+  if not part.ends_bar(last) { return part.chords[next].onset }
+  @whole.chords[@whole.bar_end(@in_whole(resting, last))].onset + 1
+}
+
+pub fn Parts.chord_count(self) -> Int {
+  @whole.chords.size + (@left?.chords.size else 0) + (@right?.chords.size else 0)
+}

@@ -95,7 +95,8 @@ pub spec fn show_their_waits(reports: [BarReport]) -> Bool {
 }
 
 // An attempt that's under way, and the keys of its latest chord that are still to be played.
-type Attempt { report: BarReport, chord: Size, due: KeySet }
+// `guess` is any hand that the tracker took to be resting when it began.
+type Attempt { report: BarReport, chord: Size, due: KeySet, guess: Hand? }
 
 // The verdicts so far are true, and what's due is what's written at the chord and not yet played.
 spec fn Attempt.fits(self, score: Score) -> Bool {
@@ -204,7 +205,7 @@ pub fn Reporter.add(edit self, parts: Parts, placed: Placed) -> List<BarReport> 
 
   Placed { press, step } = placed
   var attempt = @open.take() else {
-    @open = Attempt.new(parts.whole, step.chord, press, :start)
+    @open = Attempt.new(parts.whole, step.chord, press, :start, step.resting)
     return []
   }
 
@@ -215,7 +216,7 @@ pub fn Reporter.add(edit self, parts: Parts, placed: Placed) -> List<BarReport> 
   }
 
   var reports = @end_waiting(parts, edit attempt)
-  next = Attempt.new(parts.whole, step.chord, press, arrival)
+  next = Attempt.new(parts.whole, step.chord, press, arrival, step.resting)
   if rests.are_in_doubt(parts, @silent, attempt.report, next.report) {
     @waiting = attempt
   } else {
@@ -262,7 +263,7 @@ fn Reporter.end(edit self, parts: Parts, take attempt: Attempt, next: BarReport?
   claim truth.are_in_sequence(@delivered, parts)
   claim truth.is_true_to_its_part(result, parts) and result.shows_its_waits()
 
-  resting = rests.resting_hand(parts, @silent, attempt.report, next)
+  resting = rests.resting_hand(parts, @silent, attempt.report, next, attempt.guess)
   score = parts.without(resting)
   if resting is not none { attempt = attempt.replayed(score, attempt.report.arrival) }
 
@@ -320,7 +321,7 @@ fn arrival_from(parts: Parts, chord: Size, step: Step) -> Arrival? {
 }
 
 // Begins an attempt with a press at the chord `index`. It gets its number when it's reported.
-fn Attempt.new(score: Score, index: Size, press: Press, arrival: Arrival) -> Attempt {
+fn Attempt.new(score: Score, index: Size, press: Press, arrival: Arrival, guess: Hand?) -> Attempt {
   require index < score.chords.size
   claim result.is_under_way(score) and presses_in(result.report) == [press]
   claim result.chord == index and result.report.arrival == arrival
@@ -336,7 +337,7 @@ fn Attempt.new(score: Score, index: Size, press: Press, arrival: Arrival) -> Att
   first = if should_play_start { score.bar_start(index) } else { index }
 
   report = BarReport { bar, attempt: 0, arrival, covers_start: score.chords[first].starts_bar }
-  var attempt = Attempt { report, chord: first, due: score.chords[first].keys }
+  var attempt = Attempt { report, chord: first, due: score.chords[first].keys, guess }
   attempt.play(score, index, press)
   attempt
 }
@@ -350,7 +351,8 @@ fn Attempt.replayed(self, score: Score, arrival: Arrival) -> Attempt {
 
   notes = @report.notes
   start = score.find_bar(@report.bar) else never
-  var attempt = Attempt.new(score, chord_for(notes[0], score, start), notes[0].press(), arrival)
+  first = chord_for(notes[0], score, start)
+  var attempt = Attempt.new(score, first, notes[0].press(), arrival, @guess)
   for note in notes[1..] {
     attempt.play(score, chord_for(note, score, attempt.chord), note.press())
   }

@@ -29,8 +29,16 @@ fn missing_hands(parts: Parts, report: BarReport) -> List<Hand> {
 }
 
 // `before` is the hands that were silent in the previous attempt, and `next` is the following one.
-pub fn resting_hand(parts: Parts, before: [Hand], report: BarReport, next: BarReport?) -> Hand? {
-  missing_hands(parts, report).filter(hand => rests(parts, hand, before, report, next)).first()
+// Wrong notes can leave both hands silent, and then it's the tracker's `guess` that decides.
+pub fn resting_hand(
+  parts: Parts,
+  before: [Hand],
+  report: BarReport,
+  next: BarReport?,
+  guess: Hand?,
+) -> Hand? {
+  hands = missing_hands(parts, report).filter(hand => rests(parts, hand, before, report, next))
+  if guess is some(hand) and hands.has(hand) { hand } else { hands.first() }
 }
 
 fn rests(parts: Parts, hand: Hand, before: [Hand], report: BarReport, next: BarReport?) -> Bool {

@@ -5,39 +5,53 @@ import ./correct { Progress, after_key, beginning }
 import ./keys { Key }
 import ./midi { Press }
 import ./moves { Cost, JumpBack, Move, Place, Spacing, margin }
-import ./score { Score }
+import ./parts { Parts }
+import ./score { Hand, Score }
 import ./tally { Standing, Tally, likeliest, start_at }
 
-// The chord at which a guess puts one press. A jump back may be to the same chord.
-pub data Step { chord: Size, is_jump_back: Bool }
+// The chord of the whole score at which a guess puts one press, and any hand that it takes to be
+// resting. A jump back may be to the same chord.
+pub data Step { chord: Size, is_jump_back: Bool, resting: Hand? = none }
+
+// The hands are left out, since reports go by the notes. Otherwise a passage that's written for one
+// hand would stay in doubt.
+fn Step.agrees_with(self, other: Step) -> Bool {
+  @chord == other.chord and @is_jump_back == other.is_jump_back
+}
 
 // A press whose place won't change any more.
 pub data Placed { press: Press, step: Step }
 
 // One account of the playing so far.
 type Guess {
+  // If a hand rests, the place and the jump back are in the other's part.
+  resting: Hand? = none,
   place: Place = Place {},
   cost: Cost = Cost {},
   tally: Tally = Tally {},
   // A step for each press that isn't firm yet.
   trail: List<Step> = [],
-  // Whether it has come from the piece's first chord with no slip.
+  // Whether it has come from its part's first chord with no slip.
   is_correct: Bool = true,
   latest_jump_back: JumpBack? = none,
 }
 
 // A guess that may be made. `parent` is a position in `rivals`, or none for the leader.
-type Candidate { parent: Size?, move: Move, cost: Cost }
+type Candidate { parent: Size?, resting: Hand?, move: Move, cost: Cost }
 
 // A candidate that's cheap enough to be kept.
 type Contender { candidate: Candidate, tally: Tally }
 
 // After a jump, every chord with the key that was pressed is about as likely as any other. So
-// there's room for a guess at each chord, and for several in a short piece.
-fn max_rivals(score: Score) -> Size { max(score.chords.size, 200) }
+// there's room for a guess at each chord of each part, and for several in a short piece. There's
+// less while presses are overdue, since each guess has a step for every one of them.
+fn Tracker.max_rivals(self, parts: Parts) -> Int {
+  if @pending.size > max_pending { 200 } else { max(parts.chord_count(), 200) }
+}
 
 // Two passages can be alike for so long that waiting for them to differ would hold up every report.
-// So the leader decides any press that's this many presses old.
+// So the leader decides any press that's this many presses old, unless that would spoil a correct
+// performance by other hands.
 const max_pending = 128
 
 pub spec fn presses_of(firm: [Placed]) -> [Press] { firm.map(each => each.press) }
@@ -46,19 +60,20 @@ pub type Tracker {
   pub readonly pending: List<Press> = [],
   leader: Guess = Guess {},
   rivals: List<Guess> = [],
-  // If this playing follows a break, the chord after the last one that was played before it.
-  left_off_at: Size? = none,
+  // If this playing follows a break, the onset from which the pupil would carry straight on.
+  left_off_at: Int? = none,
 }
   claim @leader.trail.size == @pending.size
   claim every rival in @rivals { rival.trail.size == @pending.size }
 
 // Whether every guess is somewhere in this score.
-pub spec fn Tracker.fits(self, score: Score) -> Bool {
-  @leader.fits(score) and every rival in @rivals { rival.fits(score) }
+pub spec fn Tracker.fits(self, parts: Parts) -> Bool {
+  @leader.fits(parts) and every rival in @rivals { rival.fits(parts) }
 }
 
-spec fn Guess.fits(self, score: Score) -> Bool {
-  @place.next <= score.chords.size and every step in @trail { step.chord < score.chords.size }
+spec fn Guess.fits(self, parts: Parts) -> Bool {
+  @place.next <= parts.without(@resting).chords.size
+    and every step in @trail { step.chord < parts.whole.chords.size }
 }
 
 pub spec fn are_inside(firm: [Placed], score: Score) -> Bool {
@@ -71,14 +86,16 @@ pub spec fn Tracker.guessed(self) -> [Placed] {
     .map(index => Placed { press: @pending[index], step: @leader.trail[index] })
 }
 
-// Whether the leader, and no other guess, explains everything so far without a slip.
+// Whether the leader, and no other guess, explains everything so far as both hands with no slip.
 pub spec fn Tracker.is_flawless(self) -> Bool {
-  @leader.cost.slips == 0
+  @leader.is_flawless_with_both()
     and @leader.is_correct
     and @leader.place.stand_ins == 0
     and (@leader.place.next > 0 or @leader.place.due.is_empty())
-    and every rival in @rivals { rival.cost.slips > 0 }
+    and every rival in @rivals { not rival.is_flawless_with_both() }
 }
+
+fn Guess.is_flawless_with_both(self) -> Bool { @cost.slips == 0 and @resting is none }
 
 pub spec fn Tracker.progress(self) -> Progress { @leader.place.progress() }
 
@@ -110,61 +127,83 @@ pub fn Tracker.new() -> Tracker {
 }
 
 // Returns a tracker for the playing that follows a break in this one.
-pub fn Tracker.after_break(self) -> Tracker {
+pub fn Tracker.after_break(self, parts: Parts) -> Tracker {
+  proved require @fits(parts)
   claim result.is_flawless() and result.progress() == beginning() and result.pending.is_empty()
 
-  Tracker { left_off_at: @guess(@likeliest_to_stop()).place.next }
+  last = @guess(@likeliest_to_stop(parts))
+  Tracker { left_off_at: parts.next_onset(last.resting, last.place.next) }
 }
 
 // Returns the chord that the pupil is most likely on, or none before the first press.
-pub fn Tracker.likely_chord(self) -> Size? { Size.of(@leader.place.next - 1) }
+pub fn Tracker.likely_chord(self, parts: Parts) -> Size? {
+  proved require @fits(parts)
+  claim if result is some(chord) { chord < parts.whole.chords.size }
+
+  parts.in_whole(@leader.resting, try Size.of(@leader.place.next - 1))
+}
 
 // Takes in a press, and returns those that are now firm, oldest first.
-pub fn Tracker.hear(edit self, score: Score, press: Press, spacing: Spacing) -> List<Placed> {
-  proved require @fits(score)
-  claim @fits(score) and are_inside(result, score)
+pub fn Tracker.hear(edit self, parts: Parts, press: Press, spacing: Spacing) -> List<Placed> {
+  proved require @fits(parts)
+  claim @fits(parts) and are_inside(result, parts.whole)
   claim presses_of(result) + @pending == old @pending + [press]
 
   // While the playing is correct, no rival takes the lead, and the leader's account only grows.
   claim if (old self).is_flawless()
-      and after_key(score, (old self).progress(), press.key) is some(to) {
+      and after_key(parts.whole, (old self).progress(), press.key) is some(to) {
     all = result + @guessed()
     @is_flawless()
       and @progress() == to
       and all == (old self).guessed() + [Placed { press, step: all[all.size - 1].step }]
       and all[all.size - 1].step.reaches(to)
-      and if to.is_at_end(score) { @pending.is_empty() }
+      and if to.is_at_end(parts.whole) { @pending.is_empty() }
   }
 
-  var rivals = @contenders(score, press, spacing).map(each => @extended(score, press, each))
-  leader = rivals.remove(likeliest(rivals.map(each => each.standing())))
+  var rivals = @contenders(parts, press, spacing).map(each => @extended(parts, press, each))
+
+  // Playing that's correct for both hands is taken as that, even if it fits one hand's part too.
+  best = rivals.find_where(each => each.is_flawless_with_both())
+    else likeliest(rivals.map(each => each.standing()))
+  leader = rivals.remove(best)
   self = Tracker { pending: @pending + [press], leader, rivals, left_off_at: @left_off_at }
 
   // A rival could otherwise save a jump later on, by putting it inside a correct performance.
-  if @leader.has_played_it_all(score) { return @release(@pending.size) }
-  @release(max(@agreed_count(), @pending.size - max_pending))
+  has_ended = @leader.has_played_it_all(parts)
+  if has_ended and @leader.resting is none { return @release(@pending.size) }
+
+  overdue = if has_ended { @pending.size } else { @pending.size - max_pending }
+  @release(max(@agreed_count(), min(overdue, @harmless_count())))
 }
 
-fn Guess.has_played_it_all(self, score: Score) -> Bool {
-  @is_correct and @place.next == score.chords.size and @place.due.is_empty()
+fn Guess.has_played_it_all(self, parts: Parts) -> Bool {
+  @is_correct and @place.next == parts.without(@resting).chords.size and @place.due.is_empty()
 }
 
 // Decides every press that's still in doubt, given that the playing has ended.
-pub fn Tracker.settle(take self) -> List<Placed> {
+pub fn Tracker.settle(take self, parts: Parts) -> List<Placed> {
   claim presses_of(result) == old @pending
-  claim if old (@is_flawless() and @progress().due.is_empty()) { result == (old self).guessed() }
+  claim if old (@is_flawless() and @progress().is_at_end(parts.whole)) {
+    result == (old self).guessed()
+  }
 
-  placed(@pending, @guess(@likeliest_to_stop()).trail)
+  placed(@pending, @guess(@likeliest_to_stop(parts)).trail)
 }
 
-// The leader may only be ahead because it hasn't yet paid for the rest of its chord.
-fn Tracker.likeliest_to_stop(self) -> Size? {
+// The leader may only be ahead because it hasn't yet paid for the rest of its chord. And keys
+// that spell all of one part are taken as that, even if they also begin a longer one.
+fn Tracker.likeliest_to_stop(self, parts: Parts) -> Size? {
   claim @has_guess(result)
-  claim if @is_flawless() and @leader.place.due.is_empty() { result is none }
+  claim if @is_flawless() and @progress().is_at_end(parts.whole) { result is none }
+
+  if @leader.is_perfect(parts) { return none }
+  if @rivals.find_where(rival => rival.is_perfect(parts)) is some(index) { return index }
 
   standings = [@leader.standing_if_stopped()] + @rivals.map(rival => rival.standing_if_stopped())
   Size.of(likeliest(standings) - 1)
 }
+
+fn Guess.is_perfect(self, parts: Parts) -> Bool { @cost.slips == 0 and @has_played_it_all(parts) }
 
 fn Guess.standing(self) -> Standing { Standing { cost: @cost, tally: @tally } }
 
@@ -179,15 +218,17 @@ spec fn Tracker.has_guess(self, rival: Size?) -> Bool {
   if rival is some(index) { index < @rivals.size } else { true }
 }
 
-spec fn Tracker.can_make(self, score: Score, candidate: Candidate) -> Bool {
-  @has_guess(candidate.parent) and candidate.move.is_inside(score)
+spec fn Tracker.can_make(self, parts: Parts, candidate: Candidate) -> Bool {
+  @has_guess(candidate.parent) and candidate.move.is_inside(parts.without(candidate.resting))
 }
+
+spec fn Candidate.is_flawless_with_both(self) -> Bool { @cost.slips == 0 and @resting is none }
 
 // Whether the candidate is the leader, carrying on with a right key and no slip.
 spec fn Tracker.goes_on_correctly(self, score: Score, key: Key, candidate: Candidate) -> Bool {
-  Candidate { parent, move, cost } = candidate
+  Candidate { parent, move, .. } = candidate
   parent is none
-    and cost.slips == 0
+    and candidate.is_flawless_with_both()
     and move.cost.slips == 0
     and move.is_right(score, @leader.place, key)
 }
@@ -198,91 +239,109 @@ fn Tracker.guess(self, rival: Size?) -> read Guess {
   if rival is some(index) { @rivals[index] } else { @leader }
 }
 
-fn Tracker.candidates(self, score: Score, press: Press, spacing: Spacing) -> List<Candidate> {
-  proved require @fits(score)
+fn Tracker.candidates(self, parts: Parts, press: Press, spacing: Spacing) -> List<Candidate> {
+  proved require @fits(parts)
   claim not result.is_empty()
-  claim every each in result { @can_make(score, each) }
+  claim every each in result { @can_make(parts, each) }
   claim if @is_flawless() {
     every each in result {
-      if each.cost.slips == 0 { @goes_on_correctly(score, press.key, each) }
+      if each.is_flawless_with_both() { @goes_on_correctly(parts.whole, press.key, each) }
     }
   }
 
-  claim if @is_flawless() and after_key(score, @progress(), press.key) is not none {
-    any each in result { each.cost.slips == 0 }
+  claim if @is_flawless() and after_key(parts.whole, @progress(), press.key) is not none {
+    any each in result { each.is_flawless_with_both() }
   }
 
-  var all = moves.onward(score, @leader.place, press.key, spacing)
+  var all = moves.onward(parts.without(@leader.resting), @leader.place, press.key, spacing)
     .map(move => candidate(none, @leader, move))
-  if @leader.drill(score, press, spacing) is some(move) { all.push(candidate(none, @leader, move)) }
+  if @leader.drill(parts, press, spacing) is some(move) { all.push(candidate(none, @leader, move)) }
 
   // A rival's moves would only be given up if they came to `margin` more than the leader's best.
   to_beat = all.map(each => each.cost.slips).min() else panic("a guess can always stay or begin")
   for index, rival in @rivals {
     budget = margin - max(rival.cost.slips - to_beat, 0)
-    for move in moves.onward(score, rival.place, press.key, spacing, budget) {
+    for move in moves.onward(
+      parts.without(rival.resting),
+      rival.place,
+      press.key,
+      spacing,
+      budget,
+    ) {
       all.push(candidate(index, rival, move))
     }
 
-    if rival.drill(score, press, spacing) is some(move) { all.push(candidate(index, rival, move)) }
+    if rival.drill(parts, press, spacing) is some(move) { all.push(candidate(index, rival, move)) }
   }
 
   // A new jump's cost hardly depends on where it's from, so it's enough to try them from one guess.
-  parent = @likeliest_to_stop()
+  parent = @likeliest_to_stop(parts)
   jumper = @guess(parent)
-  for move in moves.jumps(score, jumper.place, press.key, spacing) {
+  for move in moves.jumps(parts.without(jumper.resting), jumper.place, press.key, spacing) {
     all.push(candidate(parent, jumper, move))
+  }
+
+  // The playing may begin with either hand alone.
+  for resting in Hand.all {
+    if @leader.place.next > 0 or not parts.can_rest(resting) { continue }
+    part = parts.without(resting)
+    for move in moves.onward(part, Place {}, press.key, spacing)
+        + moves.jumps(part, Place {}, press.key, spacing) {
+      all.push(Candidate { ..candidate(none, @leader, move), resting })
+    }
   }
 
   all
 }
 
-fn Guess.drill(self, score: Score, press: Press, spacing: Spacing) -> Move? {
-  proved require @fits(score)
+fn Guess.drill(self, parts: Parts, press: Press, spacing: Spacing) -> Move? {
+  proved require @fits(parts)
 
-  moves.drill(score, @place, @latest_jump_back, press.key, spacing)
+  moves.drill(parts.without(@resting), @place, @latest_jump_back, press.key, spacing)
 }
 
 fn candidate(parent: Size?, guess: Guess, move: Move) -> Candidate {
-  Candidate { parent, move, cost: guess.cost.after(move) }
+  Candidate { parent, resting: guess.resting, move, cost: guess.cost.after(move) }
 }
 
+fn Candidate.goal(self) -> (Hand?, Place) { (@resting, @move.to) }
+
 // Returns the best way to each place that's still within reach, from the cheapest to the dearest.
-fn Tracker.contenders(self, score: Score, press: Press, spacing: Spacing) -> List<Contender> {
-  proved require @fits(score)
+fn Tracker.contenders(self, parts: Parts, press: Press, spacing: Spacing) -> List<Contender> {
+  proved require @fits(parts)
   claim not result.is_empty()
-  claim every each in result { @can_make(score, each.candidate) }
-  claim if @is_flawless() and after_key(score, @progress(), press.key) is not none {
-    @goes_on_correctly(score, press.key, result[0].candidate)
-      and every index in 1..result.size { result[index].candidate.cost.slips > 0 }
+  claim every each in result { @can_make(parts, each.candidate) }
+  claim if @is_flawless() and after_key(parts.whole, @progress(), press.key) is not none {
+    any index, each in result {
+      @goes_on_correctly(parts.whole, press.key, each.candidate)
+        and every at, other in result { at == index or not other.candidate.is_flawless_with_both() }
+    }
   }
 
-  candidates = @candidates(score, press, spacing)
+  candidates = @candidates(parts, press, spacing)
   best = candidates.min_by(each => each.cost.rank()) else never
   close = candidates.filter(each => each.cost.slips - best.cost.slips <= margin)
-  var kept = List<Contender>(), positions = Map<Place, Size>()
+  var kept = List<Contender>(), positions = Map<(Hand?, Place), Size>(), room = @max_rivals(parts)
   sorted = close.sorted_by(each => each.cost.rank())
   for index, each in sorted {
     invariant if index > 0 { kept.size > 0 and kept[0].candidate.cost == sorted[0].cost }
-    invariant every place, at in positions {
-      at < kept.size and kept[at].candidate.move.to == place
-    }
+    invariant every place, at in positions { at < kept.size and kept[at].candidate.goal() == place }
 
     invariant every at, held in kept {
-      positions.get(held.candidate.move.to) == at
-        and @can_make(score, held.candidate)
+      positions.get(held.candidate.goal()) == at
+        and @can_make(parts, held.candidate)
         and if held.candidate.cost.slips == 0 { candidates.has(held.candidate) }
     }
 
-    tally = @tally_of(score, press, spacing, each)
-    if positions.get(each.move.to) is some(at) {
+    tally = @tally_of(parts, press, spacing, each)
+    if positions.get(each.goal()) is some(at) {
       // The cheapest way's cost stays, so that the place is as likely as it was.
       cost = kept[at].candidate.cost
       if Standing { cost, tally: kept[at].tally }.gives_way_to(tally) {
         kept[at] = Contender { candidate: Candidate { ..each, cost }, tally }
       }
-    } else if kept.size <= max_rivals(score) {
-      positions[each.move.to] = kept.size
+    } else if kept.size <= room {
+      positions[each.goal()] = kept.size
       kept.push(Contender { candidate: each, tally })
     }
   }
@@ -290,30 +349,34 @@ fn Tracker.contenders(self, score: Score, press: Press, spacing: Spacing) -> Lis
   kept
 }
 
-fn Tracker.tally_of(self, score: Score, press: Press, spacing: Spacing, of: Candidate) -> Tally {
-  proved require @fits(score) and @can_make(score, of)
+fn Tracker.tally_of(self, parts: Parts, press: Press, spacing: Spacing, of: Candidate) -> Tally {
+  proved require @fits(parts) and @can_make(parts, of)
 
   before = @guess(of.parent)
   var counts = before.tally
-  counts.add(score, before.place, of.move, press.key, spacing)
-  if before.place.next == 0 and @left_off_at is some(next) {
-    counts.start = start_at(of.move.to.next - 1, next)
+  part = parts.without(of.resting)
+  counts.add(part, before.place, of.move, press.key, spacing)
+  if before.place.next == 0 and @left_off_at is some(onset) {
+    counts.start = start_at(of.move.to.next - 1, part.first_from(onset))
   }
 
   counts
 }
 
-fn Tracker.extended(self, score: Score, press: Press, chosen: Contender) -> Guess {
-  proved require @fits(score) and @can_make(score, chosen.candidate)
-  claim result.fits(score) and result.trail.size == @pending.size + 1
+fn Tracker.extended(self, parts: Parts, press: Press, chosen: Contender) -> Guess {
+  proved require @fits(parts) and @can_make(parts, chosen.candidate)
+  claim result.fits(parts) and result.trail.size == @pending.size + 1
 
-  Candidate { parent, move, cost } = chosen.candidate
-  step = Step { chord: move.to.next - 1, is_jump_back: move.jump_back is not none }
+  Candidate { parent, resting, move, cost } = chosen.candidate
+  chord = parts.in_whole(resting, move.to.next - 1)
+  step = Step { chord, is_jump_back: move.jump_back is not none, resting }
   before = @guess(parent)
-  begins_again = step.is_jump_back and step.chord == 0 and score.chords[0].keys.has(press.key)
+  begins_again =
+    step.is_jump_back and move.to.next == 1 and parts.without(resting).chords[0].keys.has(press.key)
   is_correct = begins_again or (before.is_correct and move.cost.slips == 0)
   latest_jump_back = move.jump_back else before.latest_jump_back
   Guess {
+    resting,
     place: move.to,
     cost,
     tally: chosen.tally,
@@ -326,10 +389,34 @@ fn Tracker.extended(self, score: Score, press: Press, chosen: Contender) -> Gues
 // Returns how many of the oldest pending presses every guess puts in the same place.
 fn Tracker.agreed_count(self) -> Size {
   for index, step in @leader.trail {
-    if @rivals.any(rival => rival.trail[index] != step) { return index }
+    if @rivals.any(rival => not rival.trail[index].agrees_with(step)) { return index }
   }
 
   @pending.size
+}
+
+// Returns how many of them can be made firm without dropping a rival that has no slip.
+fn Tracker.harmless_count(self) -> Size {
+  claim result <= @pending.size
+
+  var count = @pending.size
+  for rival in @rivals {
+    if rival.cost.slips == 0 { count = rival.agreed_count(@leader, count) }
+  }
+
+  count
+}
+
+// Returns how many of the oldest presses, up to `limit`, the two guesses put in the same place.
+fn Guess.agreed_count(self, other: Guess, limit: Size) -> Size {
+  require limit <= @trail.size, limit <= other.trail.size
+  claim result <= limit
+
+  for index in 0..limit {
+    if not @trail[index].agrees_with(other.trail[index]) { return index }
+  }
+
+  limit
 }
 
 // Makes the oldest presses firm, as the leader has them, and drops the rivals that disagree.
@@ -340,7 +427,7 @@ fn Tracker.release(edit self, count: Size) -> List<Placed> {
   claim if (old self).is_flawless() { @is_flawless() }
 
   firm = placed(@pending[..count], @leader.trail[..count])
-  agreeing = @rivals.filter(rival => rival.trail[..count] == @leader.trail[..count])
+  agreeing = @rivals.filter(rival => rival.agreed_count(@leader, count) == count)
   self = Tracker {
     pending: copy @pending[count..],
     leader: @leader.without_oldest(count),

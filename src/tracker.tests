@@ -1,15 +1,17 @@
 import ./samples { key_of, written }
 
+fn parts_of(piece: Str) -> Parts { Parts.new(written(piece)) }
+
 // Plays words as chords, with a pause at each ",", and returns the presses that have become firm.
 fn play(edit tracker: Tracker, piece: Str, playing: Str) -> List<Placed> {
-  score = Score.new(written(piece))
+  parts = parts_of(piece)
   var placed = List<Placed>(), spacing = Spacing.after_pause
   for letter in playing.bytes {
     match letter {
       ',' => spacing = :after_pause
       ' ' => if spacing is :together { spacing = :apart }
       else => {
-        placed.append(tracker.hear(score, Press { key: key_of(letter), time: 0s }, spacing))
+        placed.append(tracker.hear(parts, Press { key: key_of(letter), time: 0s }, spacing))
         spacing = :together
       }
     }
@@ -22,7 +24,7 @@ fn play(edit tracker: Tracker, piece: Str, playing: Str) -> List<Placed> {
 fn path(piece: Str, playing: Str) -> Text {
   var tracker = Tracker.new()
   var placed = play(edit tracker, piece, playing)
-  placed.append(tracker.settle())
+  placed.append(tracker.settle(parts_of(piece)))
   placed.map(each => "{if each.step.is_jump_back { "<" } else { "" }}{each.step.chord}").join(" ")
 }
 
@@ -61,9 +63,9 @@ test "later notes decide between two bars that begin alike" {
 
 test "presses become firm while the pupil is still playing" {
   var tracker = Tracker.new()
-  expect tracker.likely_chord() is none
+  expect tracker.likely_chord(parts_of(scale)) is none
   expect play(edit tracker, scale, "C D E F G A B c d e f g").size >= 6
-  expect tracker.likely_chord() == 11
+  expect tracker.likely_chord(parts_of(scale)) == 11
 }
 
 test "a piece whose bars are all alike can't hold presses back for ever" {

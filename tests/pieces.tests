@@ -2,10 +2,13 @@
 // ones do.
 
 import ../src/keys { Key }
+import ../src/samples { for_hand }
 import ../src/score { WrittenNote }
 
 // Bars are numbered from 0, and onsets are in quavers.
 pub data Piece { bar_length: Int, right: List<WrittenNote>, left: List<WrittenNote> }
+
+pub fn Piece.marked(self) -> List<WrittenNote> { for_hand(:right, @right) + for_hand(:left, @left) }
 
 pub fn key_named(name: Str) -> Key {
   semitone = "C.D.EF.G.A.B".find(name[0]) else panic("no such key")

@@ -1,0 +1,147 @@
+// Practice with hands apart, in the Minuet and in a piece where the left hand has bars to itself.
+
+import ../follower { Follower, default_settings }
+import ../src/midi { Press }
+import ../src/reports { BarReport }
+import ../src/samples { for_hand }
+import ../src/score { Hand, WrittenNote }
+import ./drawn { follow }
+import ./pieces { key_named, minuet }
+
+// `unit` is how long one step of the onsets is played for.
+data Music { notes: List<WrittenNote>, unit: Duration }
+
+// Its bars are numbered from 1 here.
+fn the_minuet() -> Music {
+  notes = minuet().marked().map(note => WrittenNote { ..note, bar: note.bar + 1 })
+  Music { notes, unit: 300ms }
+}
+
+// Each word is a note and its onset, in bars of four crotchets.
+fn crotchets(text: Str) -> List<WrittenNote> {
+  text.words().map(word => {
+    (name, after) = word.cut('@')
+    onset = after?.to_int() else panic("no onset")
+    WrittenNote { bar: 1 + onset / 4, onset, key: key_named(name) }
+  })
+}
+
+fn with_a_solo() -> Music {
+  right = crotchets("E4@1 F4@2 G4@3 A4@4 G4@5 F4@6 E4@7 G4@20 A4@21 B4@22 C5@23 C4@24")
+  left = crotchets("C3@0 F3@4 G3@8 A3@12 B3@16 G2@20 C4@24")
+  Music { notes: for_hand(:right, right) + for_hand(:left, left), unit: 600ms }
+}
+
+type Hands = both | right | left
+
+// Plays bars `first` to `last` steadily, with the first note at `start`.
+fn Music.play(self, hands: Hands, first: Int, last: Int, start: Duration = 0s) -> List<Press> {
+  resting: Hand? = match hands {
+    :both => none
+    :right => :left
+    :left => :right
+  }
+
+  var notes = @notes
+    .filter(note => note.hand != resting and first <= note.bar <= last)
+    .sorted_by(note => note.onset)
+  notes.dedup_by(note => (note.onset, note.key))
+  notes.map(note => Press { key: note.key, time: start + @unit * (note.onset - notes[0].onset) })
+}
+
+// Expects each report to cover its bar, and sums them up as in "1R 2R <2:1.2L". Each has any jump
+// and the bar that was left, its own bar, any attempt after the first, any hand that played alone,
+// and its faults. A "*" marks a start.
+fn Music.report(self, presses: [Press]) -> Text {
+  follow(@notes, presses).map(report => describe(report)).join(" ")
+}
+
+fn describe(report: BarReport) -> Text {
+  expect report.covers_start and report.covers_end
+  var text: Text = match report.arrival {
+    :start => "*"
+    :onward => ""
+    :jumped_back(left) => "<{left}:"
+    :skipped_ahead(left) => ">{left}:"
+  }
+
+  text.add(if report.attempt == 1 { "{report.bar}" } else { "{report.bar}.{report.attempt}" })
+  if report.resting is some(hand) {
+    text.add(if hand is :left { "R" } else { "L" })
+  }
+
+  for note in report.notes {
+    if note.verdict is :extra { text.add("+{note.key}@{note.onset}") }
+  }
+
+  for note in report.omissions { text.add("-{note.key}@{note.onset}") }
+  for pause in report.hesitations { text.add("~{pause.delay}@{pause.onset}") }
+  text
+}
+
+fn without(presses: [Press], name: Str, time: Duration) -> List<Press> {
+  presses.filter(press => press != Press { key: key_named(name), time })
+}
+
+const g3 = key_named("G3")
+
+test "either hand can play the Minuet through" {
+  music = the_minuet()
+  expect music.report(music.play(:right, 1, 16))
+    == "*1R 2R 3R 4R 5R 6R 7R 8R 9R 10R 11R 12R 13R 14R 15R 16R"
+  expect music.report(music.play(:left, 1, 16))
+    == "*1L 2L 3L 4L 5L 6L 7L 8L 9L 10L 11L 12L 13L 14L 15L 16L"
+}
+
+test "one hand's slips and hesitations are its own" {
+  music = the_minuet()
+  (wrong, written) = (key_named("A#3"), key_named("B3"))
+  presses = music.play(:left, 1, 3)
+    + [Press { key: wrong, time: 5400ms }]
+    + music.play(:left, 5, 6, 7200ms)
+    + music.play(:left, 7, 8, 12_800ms)
+  expect music.report(presses) == "*1L 2L 3L 4L+{wrong}@18-{written}@18 5L 6L 7L~2s@36 8L"
+}
+
+test "a hand that misses one bar has omissions, and one that misses two rests" {
+  music = the_minuet()
+  presses = without(music.play(:both, 1, 8), "G3", 9000ms)
+  expect music.report(presses) == "*1 2 3 4 5 6-{g3}@30 7 8"
+  expect music.report(without(presses, "A3", 7200ms)) == "*1 2 3 4 5R 6R 7 8"
+}
+
+test "after a break, one hand carries on from where it left off" {
+  music = the_minuet()
+  expect music.report(music.play(:right, 1, 12) + music.play(:right, 13, 14, 61s))
+    == "*1R 2R 3R 4R 5R 6R 7R 8R 9R 10R 11R 12R *13R 14R"
+}
+
+test "one hand needn't count out the other's bars" {
+  music = with_a_solo()
+  expect music.report(music.play(:right, 1, 2) + music.play(:right, 6, 7, 4200ms)) == "*1R 2R 6R 7"
+  expect music.report(music.play(:right, 1, 7)) == "*1R 2R 6R 7"
+  expect music.report(music.play(:left, 1, 7)) == "*1L 2L 3 4 5 6L 7"
+}
+
+test "the way past the other hand's bars can still be late" {
+  music = with_a_solo()
+  expect music.report(music.play(:right, 1, 2) + music.play(:right, 6, 7, 16_400ms))
+    == "*1R 2R 6R~5s@20 7"
+}
+
+test "it's a skip if both hands leave those bars out, whether or not the score is marked" {
+  music = with_a_solo()
+  presses = music.play(:both, 1, 2) + music.play(:both, 6, 7, 4800ms)
+  expect music.report(presses) == "*1 2 >2:6 7"
+  expect follow(music.notes.map(note => WrittenNote { ..note, hand: none }), presses)
+    == follow(music.notes, presses)
+}
+
+test "a score with one note unmarked is refused" {
+  var notes = with_a_solo().notes
+  for edit note in notes {
+    if note.key == key_named("C3") { note.hand = none }
+  }
+
+  expect Follower.new(notes, default_settings()) fails :partly_marked(0)
+}
