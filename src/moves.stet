@@ -159,8 +159,12 @@ pub fn drill(score: Score, from: Place, latest: JumpBack?, key: Key, spacing: Sp
 }
 
 // The cost of the notes that would be left out if the pupil stopped here.
-pub fn stopping_cost(place: Place) -> Size {
-  if unplayed(place) == 0 { 0 } else { omission_cost(unplayed(place)) }
+pub fn stopping_cost(place: Place) -> Size { leaving_cost(place, 0) }
+
+// The same, if they also left out this many notes of later chords.
+pub fn leaving_cost(place: Place, later: Size) -> Size {
+  count = total(unplayed(place), later)
+  if count == 0 { 0 } else { omission_cost(count) }
 }
 
 fn unplayed(place: Place) -> Size { max(place.due.count() - place.stand_ins, 0) }

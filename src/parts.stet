@@ -49,6 +49,19 @@ pub fn Parts.can_rest(self, hand: Hand) -> Bool {
   }
 }
 
+// Returns the other hands that could rest in place of this one. A none stands for neither.
+pub fn Parts.others(self, resting: Hand?) -> List<Hand?> {
+  claim not result.has(resting)
+
+  var others = List<Hand?>()
+  if resting is not none { others.push(none) }
+  for hand in Hand.all {
+    if resting != hand and @can_rest(hand) { others.push(hand) }
+  }
+
+  others
+}
+
 // Returns what there is to play while this hand rests, or while neither does.
 pub fn Parts.without(self, resting: Hand?) -> read Score {
   if resting == :left and @right is some(part) { return part }

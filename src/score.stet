@@ -136,9 +136,27 @@ pub fn Score.bar_end(self, index: Size) -> Size {
   claim index <= result < @chords.size
   claim @ends_bar(result) and @chords[result].bar == @chords[index].bar
 
-  bar = @chords[index].bar
-  @chords.partition_point(chord => chord.bar <= bar) - 1
+  @first_after_bar(@chords[index].bar) - 1
 }
+
+// Returns the first chord that's in a later bar than this, or else the number of chords.
+pub fn Score.first_after_bar(self, bar: Int) -> Size {
+  claim result <= @chords.size
+  claim every index, chord in @chords { (index < result) == (chord.bar <= bar) }
+
+  @chords.partition_point(chord => chord.bar <= bar)
+}
+
+// Returns how many notes come after this chord in its bar.
+pub fn Score.rest_of_bar(self, index: Size) -> Size {
+  require index < @chords.size
+
+  last = @chords[@bar_end(index)]
+  Size.of(last.notes_through() - @chords[index].notes_through())
+    else panic("no score has 2^56 notes")
+}
+
+fn Chord.notes_through(self) -> Int { @notes_before + @keys.count() }
 
 // Returns the first chord of the bar with this number, or none if it has no notes.
 pub fn Score.find_bar(self, bar: Int) -> Size? {
@@ -160,7 +178,7 @@ pub fn Score.chords_in(self, bar: Int) -> [Chord] {
 pub fn Score.has_notes_between(self, from: Int, to: Int) -> Bool {
   claim result == any chord in @chords { from < chord.bar < to }
 
-  @chords.get(@chords.partition_point(chord => chord.bar <= from)) is some(next) and next.bar < to
+  @chords.get(@first_after_bar(from)) is some(next) and next.bar < to
 }
 
 // Returns the first chord that's due at this onset or later, or else the number of chords.

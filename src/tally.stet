@@ -4,7 +4,7 @@
 
 import ./keys { Key }
 import ./moves { Cost, Move, Place, Spacing }
-import ./score { Score }
+import ./score { Chord, Score }
 
 // The faults that a reading would put in the reports, and what ranks it among those with as many.
 pub data Tally {
@@ -12,6 +12,8 @@ pub data Tally {
   // These leave out the keys that are still due in the chord that's being played.
   omissions: Int = 0,
   jumps: Int = 0,
+  // Changes of hands aren't faults, but each can hide a bar's omissions.
+  changes: Int = 0,
   // How often a played chord has run on from one written chord into another.
   straddles: Int = 0,
   start: Start = :elsewhere,
@@ -38,7 +40,10 @@ fn Tally.rank(self) -> (Int, Int) {
 }
 
 fn Tally.fits_as_well_as(self, other: Tally) -> Bool {
-  @extras <= other.extras and @omissions <= other.omissions and @jumps <= other.jumps
+  @extras <= other.extras
+    and @omissions <= other.omissions
+    and @jumps <= other.jumps
+    and @changes <= other.changes
 }
 
 pub data Standing { cost: Cost, tally: Tally }
@@ -82,10 +87,8 @@ pub fn Tally.add(edit self, score: Score, from: Place, move: Move, key: Key, spa
     return
   }
 
-  @leave(from)
   chord = score.chords[move.to.next - 1]
-  if not chord.keys.has(key) { raise(edit @extras, 1) }
-  if spacing is :together { raise(edit @straddles, 1) }
+  @enter(from, chord, key, spacing)
 
   // As in a report, a move that's forward by up to one bar is no jump, whatever it cost.
   if from.next == 0 {
@@ -96,6 +99,37 @@ pub fn Tally.add(edit self, score: Score, from: Place, move: Move, key: Key, spa
   } else {
     raise(edit @jumps, 1)
   }
+}
+
+// Adds a press with which other hands take over. `from` is in the part that was played `before`.
+pub fn Tally.add_change(
+  edit self,
+  before: Score,
+  from: Place,
+  after: Score,
+  move: Move,
+  key: Key,
+  spacing: Spacing,
+) {
+  require 0 < from.next <= before.chords.size, 0 < move.to.next <= after.chords.size
+
+  chord = after.chords[move.to.next - 1]
+  @enter(from, chord, key, spacing)
+  raise(edit @changes, 1)
+
+  if after.chords.get(after.first_after_bar(before.chords[from.next - 1].bar)) is some(next)
+      and next.bar == chord.bar {
+    raise(edit @omissions, before.rest_of_bar(from.next - 1))
+    raise(edit @omissions, chord.notes_before - next.notes_before)
+  } else {
+    raise(edit @jumps, 1)
+  }
+}
+
+fn Tally.enter(edit self, from: Place, chord: Chord, key: Key, spacing: Spacing) {
+  @leave(from)
+  if not chord.keys.has(key) { raise(edit @extras, 1) }
+  if spacing is :together { raise(edit @straddles, 1) }
 }
 
 // Gives up the rest of the chord that's being played.

@@ -1,6 +1,7 @@
 // Keeps several guesses about the pupil's place, and gives up each press once its chord is firm.
 // This is a beam search: every press extends every guess, and only the cheapest survive.
 
+import ./changes
 import ./correct { Progress, after_key, beginning }
 import ./keys { Key }
 import ./midi { Press }
@@ -257,6 +258,8 @@ fn Tracker.candidates(self, parts: Parts, press: Press, spacing: Spacing) -> Lis
     .map(move => candidate(none, @leader, move))
   if @leader.drill(parts, press, spacing) is some(move) { all.push(candidate(none, @leader, move)) }
 
+  all.append(@changes_from(parts, press, spacing, none, margin))
+
   // A rival's moves would only be given up if they came to `margin` more than the leader's best.
   to_beat = all.map(each => each.cost.slips).min() else panic("a guess can always stay or begin")
   for index, rival in @rivals {
@@ -272,6 +275,7 @@ fn Tracker.candidates(self, parts: Parts, press: Press, spacing: Spacing) -> Lis
     }
 
     if rival.drill(parts, press, spacing) is some(move) { all.push(candidate(index, rival, move)) }
+    all.append(@changes_from(parts, press, spacing, index, budget))
   }
 
   // A new jump's cost hardly depends on where it's from, so it's enough to try them from one guess.
@@ -281,13 +285,37 @@ fn Tracker.candidates(self, parts: Parts, press: Press, spacing: Spacing) -> Lis
     all.push(candidate(parent, jumper, move))
   }
 
-  // The playing may begin with either hand alone.
-  for resting in Hand.all {
-    if @leader.place.next > 0 or not parts.can_rest(resting) { continue }
-    part = parts.without(resting)
-    for move in moves.onward(part, Place {}, press.key, spacing)
-        + moves.jumps(part, Place {}, press.key, spacing) {
-      all.push(Candidate { ..candidate(none, @leader, move), resting })
+  for resting in parts.others(jumper.resting) {
+    (before, after) = (parts.without(jumper.resting), parts.without(resting))
+    for move in changes.jumps(before, jumper.place, after, press.key, spacing) {
+      all.push(Candidate { ..candidate(parent, jumper, move), resting })
+    }
+  }
+
+  all
+}
+
+// Returns the candidates in which other hands carry on from a guess.
+fn Tracker.changes_from(
+  self,
+  parts: Parts,
+  press: Press,
+  spacing: Spacing,
+  parent: Size?,
+  budget: Int,
+) -> List<Candidate> {
+  proved require @fits(parts) and @has_guess(parent)
+  claim every each in result { @can_make(parts, each) }
+  claim if @is_flawless() {
+    every each in result { not each.is_flawless_with_both() }
+  }
+
+  guess = @guess(parent)
+  var all = List<Candidate>()
+  for resting in parts.others(guess.resting) {
+    (before, after) = (parts.without(guess.resting), parts.without(resting))
+    for move in changes.onward(before, guess.place, after, press.key, spacing, budget) {
+      all.push(Candidate { ..candidate(parent, guess, move), resting })
     }
   }
 
@@ -355,7 +383,19 @@ fn Tracker.tally_of(self, parts: Parts, press: Press, spacing: Spacing, of: Cand
   before = @guess(of.parent)
   var counts = before.tally
   part = parts.without(of.resting)
-  counts.add(part, before.place, of.move, press.key, spacing)
+  if of.resting == before.resting or before.place.next == 0 {
+    counts.add(part, before.place, of.move, press.key, spacing)
+  } else {
+    counts.add_change(
+      parts.without(before.resting),
+      before.place,
+      part,
+      of.move,
+      press.key,
+      spacing,
+    )
+  }
+
   if before.place.next == 0 and @left_off_at is some(onset) {
     counts.start = start_at(of.move.to.next - 1, part.first_from(onset))
   }
@@ -374,7 +414,8 @@ fn Tracker.extended(self, parts: Parts, press: Press, chosen: Contender) -> Gues
   begins_again =
     step.is_jump_back and move.to.next == 1 and parts.without(resting).chords[0].keys.has(press.key)
   is_correct = begins_again or (before.is_correct and move.cost.slips == 0)
-  latest_jump_back = move.jump_back else before.latest_jump_back
+  latest_jump_back = move.jump_back
+    else if resting == before.resting { before.latest_jump_back } else { none }
   Guess {
     resting,
     place: move.to,

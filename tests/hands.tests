@@ -93,6 +93,26 @@ test "either hand can play the Minuet through" {
     == "*1L 2L 3L 4L 5L 6L 7L 8L 9L 10L 11L 12L 13L 14L 15L 16L"
 }
 
+test "a passage can be played by each hand and then by both" {
+  music = the_minuet()
+  presses = music.play(:right, 1, 4) + music.play(:left, 1, 4, 10s) + music.play(:both, 1, 4, 20s)
+  expect music.report(presses) == "*1R 2R 3R 4R <4:1.2L 2.2L 3.2L 4.2L <4:1.3 2.3 3.3 4.3"
+}
+
+test "so can a single bar" {
+  music = the_minuet()
+  presses = music.play(:right, 7, 7) + music.play(:left, 7, 7, 4s) + music.play(:both, 7, 7, 8s)
+  expect music.report(presses) == "*7R <7:7.2L <7:7.3"
+}
+
+test "hands can change without a jump" {
+  music = the_minuet()
+  presses = music.play(:both, 1, 8)
+    + music.play(:right, 9, 12, 14_400ms)
+    + music.play(:both, 13, 16, 21_600ms)
+  expect music.report(presses) == "*1 2 3 4 5 6 7 8 9R 10R 11R 12R 13 14 15 16"
+}
+
 test "one hand's slips and hesitations are its own" {
   music = the_minuet()
   (wrong, written) = (key_named("A#3"), key_named("B3"))
@@ -108,6 +128,13 @@ test "a hand that misses one bar has omissions, and one that misses two rests" {
   presses = without(music.play(:both, 1, 8), "G3", 9000ms)
   expect music.report(presses) == "*1 2 3 4 5 6-{g3}@30 7 8"
   expect music.report(without(presses, "A3", 7200ms)) == "*1 2 3 4 5R 6R 7 8"
+}
+
+test "so it is if the bar that it misses is the first" {
+  music = the_minuet()
+  omitted = [("G3", 0), ("B3", 0), ("D4", 0), ("A3", 4)]
+  expect music.report(music.play(:right, 1, 1) + music.play(:both, 2, 8, 1800ms))
+    == "*1{omitted.map(((name, onset)) => "-{key_named(name)}@{onset}").join("")} 2 3 4 5 6 7 8"
 }
 
 test "after a break, one hand carries on from where it left off" {

@@ -1,0 +1,52 @@
+// The explanations of a press in which other hands take over. A move is from a place in the part
+// that was being played, which is `before`, to one in the part that's played `after` the change.
+
+import ./keys { Key }
+import ./moves { Cost, Move, Place, Spacing, stopping_cost, total }
+import ./score { Score }
+
+// Pupils seldom change hands unless they stop and go back. These were tuned on simulated pupils.
+const onward_cost = 14
+
+const jump_cost = 6
+
+// Returns the explanations in which the change comes at the next bar line, with no jump.
+// It doesn't look further ahead than `budget` would pay for.
+pub fn onward(
+  before: Score,
+  from: Place,
+  after: Score,
+  key: Key,
+  spacing: Spacing,
+  budget: Int,
+) -> List<Move> {
+  require from.next <= before.chords.size
+  claim every move in result {
+    move.is_inside(after) and (from.next == 0 or move.cost.slips > 0)
+  }
+
+  // The playing may begin with any hands.
+  last = Size.of(from.next - 1) else return moves.onward(after, Place {}, key, spacing)
+
+  if budget < onward_cost { return [] }
+  slips = total(onward_cost, moves.leaving_cost(from, before.rest_of_bar(last)))
+  next = after.first_after_bar(before.chords[last].bar)
+  moves.onward(after, Place { next }, key, spacing, budget - slips)
+    .filter(move => move.to.next > next)
+    .map(move => dearer_by(slips, move))
+}
+
+// Returns the explanations in which the pupil starts again somewhere else.
+pub fn jumps(before: Score, from: Place, after: Score, key: Key, spacing: Spacing) -> List<Move> {
+  require from.next <= before.chords.size
+  claim every move in result { move.is_inside(after) and move.cost.slips > 0 }
+
+  last = Size.of(from.next - 1) else return moves.jumps(after, Place {}, key, spacing)
+  slips = total(jump_cost, stopping_cost(from))
+  next = after.first_from(before.chords[last].onset + 1)
+  moves.jumps(after, Place { next }, key, spacing).map(move => dearer_by(slips, move))
+}
+
+fn dearer_by(slips: Size, move: Move) -> Move {
+  Move { ..move, cost: Cost { ..move.cost, slips: total(move.cost.slips, slips) } }
+}
