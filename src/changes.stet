@@ -8,7 +8,7 @@ import ./score { Score }
 // Pupils seldom change hands unless they stop and go back. These were tuned on simulated pupils.
 const onward_cost = 14
 
-const jump_cost = 6
+const jump_cost = 4
 
 // Returns the explanations in which the change comes at the next bar line, with no jump.
 // It doesn't look further ahead than `budget` would pay for.

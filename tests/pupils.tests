@@ -5,7 +5,7 @@ import random
 import ../follower { Follower, default_settings }
 import ../src/keys { Key }
 import ../src/reports { BarReport }
-import ../src/score { WrittenNote }
+import ../src/score { Hand, WrittenNote }
 import ./pieces { Piece, minuet, ode_to_joy }
 
 const bar_count = 16
@@ -57,21 +57,34 @@ fn notes_for(piece: Piece, hands: Hands) -> List<WrittenNote> {
   }
 }
 
-// The chance of each kind of slip at each note, and of going back at each quaver.
-data Pupil { slips: F64 = 0.0, restarts: F64 = 0.0, hands: Hands = :both }
+// The notes that the follower is given. Only `marked` says which hand plays what.
+type Supplied = both | right | left | marked
 
-// A press, and the onset that the pupil meant it for.
-data Intent { key: Key, time: Duration, onset: Int }
+fn score_of(piece: Piece, supplied: Supplied) -> List<WrittenNote> {
+  match supplied {
+    :both => notes_for(piece, :both)
+    :right => piece.right
+    :left => piece.left
+    :marked => piece.marked()
+  }
+}
+
+// The chance of each kind of slip at each note, and of going back at each quaver. A pupil who
+// `changes` hands chooses them afresh on going back, and now and then at a bar line.
+data Pupil { slips: F64 = 0.0, restarts: F64 = 0.0, hands: Hands = :both, changes: Bool = false }
+
+// A press, and the onset and the hands that the pupil meant it for.
+data Intent { key: Key, time: Duration, onset: Int, hands: Hands }
 
 data Practice { presses: List<Intent> = [], restarts: Int = 0 }
 
 fn practice(edit rng: random.Rng, piece: Piece, pupil: Pupil) -> Practice {
-  notes = notes_for(piece, pupil.hands)
   length = piece.bar_length
-  var done = Practice {}, time = 0s, onset = 0
+  var done = Practice {}, time = 0s, onset = 0, hands = pupil.hands
   while onset < length * bar_count {
-    for index, key in strike(edit rng, notes.filter(note => note.onset == onset), pupil) {
-      done.presses.push(Intent { key, time: time + 12ms * index, onset })
+    chord = notes_for(piece, hands).filter(note => note.onset == onset)
+    for index, key in strike(edit rng, chord, pupil) {
+      done.presses.push(Intent { key, time: time + 12ms * index, onset, hands })
     }
 
     time += 1ms * (270 + rng.below(60))
@@ -79,8 +92,12 @@ fn practice(edit rng: random.Rng, piece: Piece, pupil: Pupil) -> Practice {
       onset = length * max(onset / length - [0, 0, 1, 3][rng.below(4)], 0)
       time += 1ms * (300 + rng.below(2000))
       done.restarts += 1
+      if pupil.changes { hands = Hands.all[rng.below(3)] }
     } else {
       onset += 1
+      if pupil.changes and onset % (4 * length) == 0 and rng.chance(0.3) {
+        hands = Hands.all[rng.below(3)]
+      }
     }
   }
 
@@ -100,13 +117,19 @@ fn strike(edit rng: random.Rng, chord: [WrittenNote], pupil: Pupil) -> List<Key>
   keys
 }
 
-data Tally { presses: Int = 0, in_wrong_bar: Int = 0, restarts: Int = 0, miscounted_jumps: Int = 0 }
+data Tally {
+  presses: Int = 0,
+  in_wrong_bar: Int = 0,
+  restarts: Int = 0,
+  miscounted_jumps: Int = 0,
+  attempts: Int = 0,
+  with_wrong_hands: Int = 0,
+}
 
-// `supplied` is the hands whose notes the follower is given.
 fn tally(
   pupil: Pupil,
   music: Music = :drawn,
-  supplied: Hands = :both,
+  supplied: Supplied = :both,
   first_seed: u64 = 0,
   count: u64 = 20,
 ) -> Tally {
@@ -115,7 +138,7 @@ fn tally(
     var rng = random.new(seed)
     piece = piece_of(edit rng, music)
     Practice { presses, restarts } = practice(edit rng, piece, pupil)
-    var follower = Follower.new(notes_for(piece, supplied), default_settings())
+    var follower = Follower.new(score_of(piece, supplied), default_settings())
     var reports = List<BarReport>()
     for press in presses {
       reports.append(follower.push([0x90, press.key, 80], press.time))
@@ -128,6 +151,14 @@ fn tally(
       if bars[index] != press.onset / piece.bar_length { total.in_wrong_bar += 1 }
     }
 
+    // Each hand has notes of its own in every bar of these pieces.
+    var first = 0
+    for report in reports {
+      if hands_in(report) != presses[first].hands { total.with_wrong_hands += 1 }
+      first += report.notes.size
+    }
+
+    total.attempts += reports.size
     jumps = reports.count(report => report.arrival is :jumped_back(_))
     total.presses += presses.size
     total.restarts += restarts
@@ -135,6 +166,11 @@ fn tally(
   }
 
   total
+}
+
+fn hands_in(report: BarReport) -> Hands {
+  resting: Hand = report.resting else return :both
+  if resting is :left { :right } else { :left }
 }
 
 test "on drawn tunes, a pupil who only restarts is followed exactly" {
@@ -153,22 +189,30 @@ test "on drawn tunes, one hand alone is mostly followed" {
   expect total.in_wrong_bar * 10 <= total.presses
 }
 
-// Returns the percentages of notes in the wrong bar without slips and with them, and of jumps that
-// are miscounted with them, each rounded up. The costs weren't tuned on these seeds.
-fn misses(music: Music, hands: Hands, supplied: Hands) -> (Int, Int, Int) {
-  careful = tally(Pupil { restarts: 0.03, hands }, music, supplied, first_seed: 1000, count: 50)
-  slipping = tally(
-    Pupil { slips: 0.07, restarts: 0.03, hands },
-    music,
-    supplied,
-    first_seed: 2000,
-    count: 50,
-  )
+// Tallies pupils without slips, and pupils with them. The costs weren't tuned on these seeds.
+fn survey(music: Music, supplied: Supplied, pupil: Pupil) -> (Tally, Tally) {
+  careful = Pupil { ..pupil, restarts: 0.03 }
   (
-    (100 * careful.in_wrong_bar).ceil_div(careful.presses),
-    (100 * slipping.in_wrong_bar).ceil_div(slipping.presses),
-    (100 * slipping.miscounted_jumps).ceil_div(slipping.restarts),
+    tally(careful, music, supplied, first_seed: 1000, count: 50),
+    tally(Pupil { ..careful, slips: 0.07 }, music, supplied, first_seed: 2000, count: 50),
   )
+}
+
+fn percent(some_of: Int, all: Int) -> Int { (100 * some_of).ceil_div(all) }
+
+// Returns the percentages of notes in the wrong bar without slips and with them, and of jumps that
+// are miscounted with them, each rounded up.
+fn misses_in(careful: Tally, slipping: Tally) -> (Int, Int, Int) {
+  (
+    percent(careful.in_wrong_bar, careful.presses),
+    percent(slipping.in_wrong_bar, slipping.presses),
+    percent(slipping.miscounted_jumps, slipping.restarts),
+  )
+}
+
+fn misses(music: Music, hands: Hands, supplied: Supplied) -> (Int, Int, Int) {
+  (careful, slipping) = survey(music, supplied, Pupil { hands })
+  misses_in(careful, slipping)
 }
 
 // README.md gives these figures, so change the two together.
@@ -188,4 +232,35 @@ test misses {
   :ode_to_joy, :left, :both   => (69, 77, 62)
   :ode_to_joy, :right, :right => (3, 7, 26)
   :ode_to_joy, :left, :left   => (34, 42, 61)
+}
+
+// The same for a marked score, and then the percentages of attempts whose resting hand is wrong,
+// without slips and with them. With no `hands`, the pupil changes them.
+fn marked_misses(music: Music, hands: Hands?) -> ((Int, Int, Int), (Int, Int)) {
+  pupil = if hands is some(kept) { Pupil { hands: kept } } else { Pupil { changes: true } }
+  (careful, slipping) = survey(music, :marked, pupil)
+  (
+    misses_in(careful, slipping),
+    (
+      percent(careful.with_wrong_hands, careful.attempts),
+      percent(slipping.with_wrong_hands, slipping.attempts),
+    ),
+  )
+}
+
+// README.md gives these too. For notes in the wrong bar, each hand has to stay within five points
+// of its figures against its part alone, and both hands within one point of theirs with no marks.
+test marked_misses {
+  :drawn, :both       => ((0, 1, 2), (0, 0))
+  :drawn, :right      => ((1, 3, 22), (0, 0))
+  :drawn, :left       => ((4, 3, 17), (0, 0))
+  :drawn, none        => ((1, 2, 12), (2, 2))
+  :minuet, :both      => ((0, 1, 6), (0, 1))
+  :minuet, :right     => ((1, 2, 20), (0, 0))
+  :minuet, :left      => ((2, 5, 50), (0, 0))
+  :minuet, none       => ((1, 2, 25), (1, 3))
+  :ode_to_joy, :both  => ((2, 3, 8), (0, 0))
+  :ode_to_joy, :right => ((3, 7, 26), (0, 0))
+  :ode_to_joy, :left  => ((34, 42, 61), (1, 1))
+  :ode_to_joy, none   => ((6, 13, 31), (2, 4))
 }
