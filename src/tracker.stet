@@ -197,14 +197,24 @@ fn Tracker.likeliest_to_stop(self, parts: Parts) -> Size? {
   claim @has_guess(result)
   claim if @is_flawless() and @progress().is_at_end(parts.whole) { result is none }
 
-  if @leader.is_perfect(parts) { return none }
-  if @rivals.find_where(rival => rival.is_perfect(parts)) is some(index) { return index }
+  if @leader.is_perfect(parts) and @leader.resting is none { return none }
+
+  var perfect = List<Size?>()
+  if @leader.is_perfect(parts) { perfect.push(none) }
+  for index, rival in @rivals {
+    if rival.is_perfect(parts) { perfect.push(index) }
+  }
+
+  // If they spell both hands' parts, the played chords may show which was meant.
+  if perfect.find_min_by(each => @guess(each).misfit()) is some(at) { return perfect[at] }
 
   standings = [@leader.standing_if_stopped()] + @rivals.map(rival => rival.standing_if_stopped())
   Size.of(likeliest(standings) - 1)
 }
 
 fn Guess.is_perfect(self, parts: Parts) -> Bool { @cost.slips == 0 and @has_played_it_all(parts) }
+
+fn Guess.misfit(self) -> (Int, Size) { (@tally.straddles, @cost.tie_break) }
 
 fn Guess.standing(self) -> Standing { Standing { cost: @cost, tally: @tally } }
 

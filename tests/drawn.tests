@@ -1,11 +1,11 @@
-// Draws pieces for the other tests, and follows a playing of one.
+// Draws pieces and playing for the other tests, follows them, and checks the reports.
 
 import random
 import ../follower { Follower, default_settings }
 import ../src/keys { Key }
 import ../src/midi { Press }
 import ../src/reports { BarReport }
-import ../src/score { WrittenNote }
+import ../src/score { Hand, WrittenNote }
 
 // With so few keys, chords and whole bars are often alike.
 const few_keys: List<Key> = [0, 60, 63, 64, 127]
@@ -25,6 +25,45 @@ pub fn any_piece(edit rng: random.Rng) -> List<WrittenNote> {
   notes
 }
 
+// Some bars are one hand's alone, and some keys are in both hands.
+pub fn any_marked_piece(edit rng: random.Rng) -> List<WrittenNote> {
+  var notes = List<WrittenNote>()
+  for bar in any_piece(edit rng).chunks_by(note => note.bar) {
+    right_share = [0.0, 0.5, 0.5, 1.0][rng.below(4)]
+    for note in bar {
+      hand: Hand = if rng.chance(right_share) { :right } else { :left }
+      hands: List<Hand> = if rng.chance(0.1) { Hand.all } else { [hand] }
+      notes.append(hands.map(each => WrittenNote { ..note, hand: each }))
+    }
+  }
+
+  notes
+}
+
+// Returns what's played while this hand rests, or while neither does, with no marks.
+pub fn played_without(resting: Hand?, marked: [WrittenNote]) -> List<WrittenNote> {
+  notes = marked.filter(note => note.hand != resting)
+  Set.of(notes.map(note => WrittenNote { ..note, hand: none })).keys()
+}
+
+const gaps: List<Duration> = [0s, 5ms, 70ms, 71ms, 400ms, 2s, 29s]
+
+pub fn any_gap(edit rng: random.Rng) -> Duration { gaps[rng.below(gaps.size)] }
+
+// Plays runs of the piece from anywhere, with stray notes, dropped notes and breaks.
+pub fn any_playing(edit rng: random.Rng, piece: [WrittenNote]) -> List<Press> {
+  var presses = List<Press>(), time = 0s, at = 0
+  for _ in 0..rng.below(60) {
+    if rng.chance(0.15) { at = rng.below(piece.size) }
+    time += if rng.chance(0.03) { 30s } else { any_gap(edit rng) }
+    key = if rng.chance(0.2) { Key(rng.below(128)) } else { piece[at].key }
+    presses.push(Press { key, time })
+    at = (at + rng.below(3)) % piece.size
+  }
+
+  presses
+}
+
 pub fn follow(piece: [WrittenNote], presses: [Press]) -> List<BarReport> {
   var follower = Follower.new(piece, default_settings()), reports = List<BarReport>()
   for press in presses {
@@ -32,4 +71,31 @@ pub fn follow(piece: [WrittenNote], presses: [Press]) -> List<BarReport> {
   }
 
   reports + follower.finish()
+}
+
+pub fn expect_no_wrong_notes(piece: [WrittenNote], reports: [BarReport]) {
+  var bars = piece.map(note => note.bar)
+  bars.dedup()
+  expect reports.map(report => report.bar) == bars
+  for index, report in reports {
+    expect report.arrival == if index == 0 { :start } else { :onward }
+    expect report.covers_start and report.covers_end and report.omissions.is_empty()
+    expect report.notes.all(note => note.verdict is :matched)
+  }
+}
+
+pub fn expect_bar_is_accounted_for(bar: [WrittenNote], report: BarReport) {
+  onsets = report.notes.map(note => note.onset)
+  expect onsets.is_sorted() and onsets.all(onset => bar.any(note => note.onset == onset))
+
+  first = if report.covers_start { bar[0].onset } else { onsets[0] }
+  last = if report.covers_end { bar[bar.size - 1].onset } else { onsets[onsets.size - 1] }
+  passed = bar.filter(note => first <= note.onset <= last).map(note => (note.onset, note.key))
+  matched =
+    report.notes.filter(note => note.verdict is :matched).map(note => (note.onset, note.key))
+  omitted = report.omissions.map(note => (note.onset, note.key))
+  expect (matched + omitted).sorted() == passed.sorted()
+
+  // No note is called both wrong and missing.
+  expect report.notes.all(note => not omitted.has((note.onset, note.key)))
 }

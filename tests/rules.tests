@@ -7,21 +7,8 @@ import ../src/midi { Press }
 import ../src/pace { Hesitation }
 import ../src/reports { BarReport }
 import ../src/score { WrittenNote }
-import ./drawn { any_piece, follow }
-
-const gaps: List<Duration> = [0s, 5ms, 70ms, 71ms, 400ms, 2s, 29s]
-
-fn any_gap(edit rng: random.Rng) -> Duration { gaps[rng.below(gaps.size)] }
-
-fn expect_no_wrong_notes(piece: [WrittenNote], reports: [BarReport]) {
-  var bars = piece.map(note => note.bar)
-  bars.dedup()
-  expect reports.map(report => report.bar) == bars
-  for index, report in reports {
-    expect report.arrival == if index == 0 { :start } else { :onward }
-    expect report.covers_start and report.covers_end and report.omissions.is_empty()
-    expect report.notes.all(note => note.verdict is :matched)
-  }
+import ./drawn {
+  any_gap, any_piece, any_playing, expect_bar_is_accounted_for, expect_no_wrong_notes, follow,
 }
 
 // A piece's chords are drawn in any order, so its notes are played as they're listed.
@@ -162,20 +149,6 @@ test "a hunt that ends in a wrong note is reported once, at its own chord" (seed
   expect hesitations_in(follow(piece, done.presses)) == done.stops
 }
 
-// Plays runs of the piece from anywhere, with stray notes, dropped notes and breaks.
-fn any_playing(edit rng: random.Rng, piece: [WrittenNote]) -> List<Press> {
-  var presses = List<Press>(), time = 0s, at = 0
-  for _ in 0..rng.below(60) {
-    if rng.chance(0.15) { at = rng.below(piece.size) }
-    time += if rng.chance(0.03) { 30s } else { any_gap(edit rng) }
-    key = if rng.chance(0.2) { Key(rng.below(128)) } else { piece[at].key }
-    presses.push(Press { key, time })
-    at = (at + rng.below(3)) % piece.size
-  }
-
-  presses
-}
-
 // The proof of this needs a push with no presses during the break, and here there's none.
 test "a correct performance after a break is never blamed, whatever came before" (seed: u64) {
   var rng = random.new(seed)
@@ -234,22 +207,6 @@ test "a report is a start just at first and after a break" (seed: u64) {
       latest = note.time
     }
   }
-}
-
-fn expect_bar_is_accounted_for(bar: [WrittenNote], report: BarReport) {
-  onsets = report.notes.map(note => note.onset)
-  expect onsets.is_sorted() and onsets.all(onset => bar.any(note => note.onset == onset))
-
-  first = if report.covers_start { bar[0].onset } else { onsets[0] }
-  last = if report.covers_end { bar[bar.size - 1].onset } else { onsets[onsets.size - 1] }
-  passed = bar.filter(note => first <= note.onset <= last).map(note => (note.onset, note.key))
-  matched =
-    report.notes.filter(note => note.verdict is :matched).map(note => (note.onset, note.key))
-  omitted = report.omissions.map(note => (note.onset, note.key))
-  expect (matched + omitted).sorted() == passed.sorted()
-
-  // No note is called both wrong and missing.
-  expect report.notes.all(note => not omitted.has((note.onset, note.key)))
 }
 
 // A pause of two seconds or of seven is all the same to the tracker, so only hesitations can
