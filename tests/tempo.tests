@@ -6,8 +6,8 @@ import ../src/keys { Key }
 import ../src/midi { Press }
 import ../src/pace { Hesitation }
 import ../src/reports { BarReport }
-import ../src/score { WrittenNote }
-import ./drawn { any_piece, follow }
+import ../src/score { Hand, WrittenNote }
+import ./drawn { any_marked_piece, any_piece, follow, played_without }
 
 // Times are in microseconds. `report` is the position of the report that the chord is in.
 data PlayedChord { report: Int, onset: Size, begun: Int, waits: Int }
@@ -37,7 +37,7 @@ fn chords_in(reports: [BarReport]) -> List<PlayedChord> {
   chords
 }
 
-data Stretch { from: PlayedChord, to: PlayedChord }
+data Stretch { from: PlayedChord, to: PlayedChord, passes_bars: Bool }
 
 fn Stretch.length(self) -> Int { @to.onset - @from.onset }
 fn Stretch.time(self) -> Int { @to.begun - @from.begun - @from.waits }
@@ -60,7 +60,7 @@ fn median(stretches: [Stretch]) -> Stretch? {
 
 fn lateness(stretch: Stretch, all: [Stretch], run: [BarReport]) -> Int {
   report = stretch.to.report
-  unbroken = all.filter(each => each.from.waits == 0)
+  unbroken = all.filter(each => each.from.waits == 0 and not each.passes_bars)
   recent = unbroken.filter(each => report - 2 <= each.to.report <= report)
   var others = recent.filter(each => each != stretch)
   if not recent.has(stretch) or stretch.length() < others.sum(each => each.length()) {
@@ -85,10 +85,14 @@ fn lateness_at(tempo: Stretch, stretch: Stretch, percent: Int) -> Int {
 }
 
 // Takes reports that were played straight through, and returns the hesitations of each.
-fn model(run: [BarReport]) -> List<List<Hesitation>> {
+fn model(piece: [WrittenNote], run: [BarReport]) -> List<List<Hesitation>> {
   chords = chords_in(run)
-  stretches =
-    List.filled_by(chords.size - 1, at => Stretch { from: chords[at], to: chords[at + 1] })
+  stretches = List.filled_by(chords.size - 1, at => {
+    (from, to) = (chords[at], chords[at + 1])
+    passes_bars = piece.any(note => run[from.report].bar < note.bar < run[to.report].bar)
+    Stretch { from, to, passes_bars }
+  })
+
   var hesitations = List.filled(run.size, List<Hesitation>())
   for index, chord in chords {
     delay = chord.waits
@@ -101,11 +105,12 @@ fn model(run: [BarReport]) -> List<List<Hesitation>> {
   hesitations
 }
 
-fn expect_the_models_hesitations(reports: [BarReport]) {
+fn expect_the_models_hesitations(piece: [WrittenNote], reports: [BarReport]) {
   var first = 0
   for end in 1..=reports.size {
     if end == reports.size or reports[end].arrival is not :onward {
-      expect reports[first..end].map(report => report.hesitations) == model(reports[first..end])
+      expect reports[first..end].map(report => report.hesitations)
+        == model(piece, reports[first..end])
       first = end
     }
   }
@@ -146,17 +151,25 @@ fn uneven_playing(edit rng: random.Rng, piece: [WrittenNote]) -> List<Press> {
 test "uneven playing gets just the hesitations that the model gives" (seed: u64) {
   var rng = random.new(seed)
   piece = any_piece(edit rng)
-  expect_the_models_hesitations(follow(piece, uneven_playing(edit rng, piece)))
+  expect_the_models_hesitations(piece, follow(piece, uneven_playing(edit rng, piece)))
 }
 
-// The drawn test above only gets a few seeds in a quick run, and could pass with no late chord.
+test "so does one hand's, which may pass the other's bars" (seed: u64) {
+  var rng = random.new(seed)
+  piece = any_marked_piece(edit rng)
+  part = played_without(Hand.all[rng.below(2)], piece)
+  if part.is_empty() { return }
+  expect_the_models_hesitations(piece, follow(piece, uneven_playing(edit rng, part)))
+}
+
+// The drawn tests above only get a few seeds in a quick run, and could pass with no late chord.
 test "the model agrees on hundreds of late chords" {
   var late = 0
   for seed in 0..60 {
     var rng = random.new(seed)
     piece = any_piece(edit rng)
     reports = follow(piece, uneven_playing(edit rng, piece))
-    expect_the_models_hesitations(reports)
+    expect_the_models_hesitations(piece, reports)
     late += chords_in(reports).count(chord => {
       reports[chord.report].hesitations.any(
         each => each.onset == chord.onset and each.delay.micros() > chord.waits
