@@ -93,3 +93,33 @@
 19802 80 3b 40
 19885 90 39 53
 20105 80 39 40
+# Bars 7 and 8 again, with the right hand alone
+22988 90 42 4a
+23208 80 42 40
+23584 90 43 40
+23804 80 43 40
+23887 90 45 47
+24107 80 45 40
+24208 90 47 47
+24428 80 47 40
+24504 90 43 51
+24724 80 43 40
+24793 90 45 3b
+25013 80 45 40
+# The same with the left hand alone
+28011 90 3e 38
+28231 80 3e 40
+28604 90 3b 45
+28824 80 3b 40
+29218 90 37 50
+29438 80 37 40
+29780 90 3e 4e
+30000 80 3e 40
+30408 90 32 40
+30628 80 32 40
+30694 90 3c 4a
+30914 80 3c 40
+30986 90 3b 54
+31206 80 3b 40
+31300 90 39 38
+31520 80 39 40

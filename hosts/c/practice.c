@@ -2,9 +2,10 @@
 //
 //     practice SCORE < MIDI_LOG
 //
-// A line of the score is a bar, an onset and some notes, as in "1 0 G3 B3 D5". A line of the log is
-// a time in milliseconds and any bytes that the piano sent then, in hex, as in "1500 90 3c 50". In
-// both, a word that begins with # starts a comment.
+// A line of the score is a bar, an onset and some notes, as in "1 0 G3 B3 D5". An L or an R
+// marks the notes after it on its line as the left hand's or the right's, as in "1 0 L G3 B3 R D5".
+// A line of the log is a time in milliseconds and any bytes that the piano sent then, in hex, as in
+// "1500 90 3c 50". In both, a word that begins with # starts a comment.
 #define _POSIX_C_SOURCE 200809L
 #include <errno.h>
 #include <inttypes.h>
@@ -79,13 +80,18 @@ static follower_Follower load_score(const char *path) {
   for (char *word; (word = next_line(&input));) {
     int64_t bar = number(&input, word, 10, INT64_MIN, INT64_MAX);
     int64_t onset = number(&input, word_of(NULL), 10, 0, INT64_C(1) << 56);
+    follower_HandOrNone hand = {.is_some = false};
     while ((word = word_of(NULL))) {
+      if (strcmp(word, "L") == 0 || strcmp(word, "R") == 0) {
+        hand = (follower_HandOrNone){.is_some = true, .value = word[0] == 'L' ? follower_Hand_left : follower_Hand_right};
+        continue;
+      }
       if (size == capacity) {
         capacity = 2 * capacity + 64;
         notes = realloc(notes, capacity * sizeof *notes);
         if (!notes) refuse(&input, "out of memory");
       }
-      notes[size++] = (follower_WrittenNote){.bar = bar, .onset = onset, .key = key_named(&input, word)};
+      notes[size++] = (follower_WrittenNote){.bar = bar, .onset = onset, .key = key_named(&input, word), .hand = hand};
     }
   }
   free(input.line);
@@ -96,8 +102,17 @@ static follower_Follower load_score(const char *path) {
   free(notes);
   if (made.kind == follower_FollowerOrBadScore_ok) return made.ok;
 
-  if (made.failed.kind == follower_BadScore_no_notes) fprintf(stderr, "%s: there are no notes\n", path);
-  else fprintf(stderr, "%s: the bars are out of order at onset %" PRId64 "\n", path, made.failed.bars_out_of_order);
+  switch (made.failed.kind) {
+    case follower_BadScore_no_notes:
+      fprintf(stderr, "%s: there are no notes\n", path);
+      break;
+    case follower_BadScore_bars_out_of_order:
+      fprintf(stderr, "%s: the bars are out of order at onset %" PRId64 "\n", path, made.failed.bars_out_of_order);
+      break;
+    case follower_BadScore_partly_marked:
+      fprintf(stderr, "%s: a note at onset %" PRId64 " has no hand, though others do\n", path, made.failed.partly_marked);
+      break;
+  }
   exit(1);
 }
 
@@ -113,6 +128,7 @@ static void print_report(const follower_BarReport *report) {
   follower_Arrival arrival = report->arrival;
   if (arrival.kind == follower_Arrival_jumped_back) printf(" (back from bar %" PRId64 ")", arrival.jumped_back);
   if (arrival.kind == follower_Arrival_skipped_ahead) printf(" (skipped from bar %" PRId64 ")", arrival.skipped_ahead);
+  if (report->resting.is_some) printf(", %s hand alone", report->resting.value == follower_Hand_left ? "right" : "left");
 
   size_t right = 0;
   for (size_t i = 0; i < report->notes.size; i++) right += report->notes.data[i].verdict == follower_Verdict_matched;

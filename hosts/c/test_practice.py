@@ -9,6 +9,18 @@ import unittest
 
 PROGRAM = sys.argv.pop()
 DEMO = pathlib.Path(__file__).parents[2] / "demo"
+HANDS_TOGETHER = [
+    "bar 1, try 1: 9 right",
+    "bar 2, try 1: 4 right",
+    "bar 3, try 1: 5 right, wrong F5 at 17, missed F#5 at 17",
+    "bar 4, try 1: 2 right, broke off",
+    "bar 3, try 2 (back from bar 4): 6 right",
+    "bar 4, try 2: 4 right",
+    "bar 5, try 1: 6 right, hesitated 1.2 s at 24",
+    "bar 6, try 1: 5 right, missed G3 at 30",
+    "bar 7, try 1: 8 right",
+    "bar 8, try 1: 6 right",
+]
 
 
 def practice(score, log):
@@ -26,18 +38,17 @@ class PracticeTest(unittest.TestCase):
 
     def test_the_demo(self):
         lines = self.reports((DEMO / "minuet.score").read_text(), (DEMO / "practice.log").read_text())
-        self.assertEqual(lines, [
-            "bar 1, try 1: 9 right",
-            "bar 2, try 1: 4 right",
-            "bar 3, try 1: 5 right, wrong F5 at 17, missed F#5 at 17",
-            "bar 4, try 1: 2 right, broke off",
-            "bar 3, try 2 (back from bar 4): 6 right",
-            "bar 4, try 2: 4 right",
-            "bar 5, try 1: 6 right, hesitated 1.2 s at 24",
-            "bar 6, try 1: 5 right, missed G3 at 30",
-            "bar 7, try 1: 8 right",
-            "bar 8, try 1: 6 right",
+        self.assertEqual(lines, HANDS_TOGETHER + [
+            "bar 7, try 2 (back from bar 8), right hand alone: 5 right",
+            "bar 8, try 2, right hand alone: 1 right",
+            "bar 7, try 3 (back from bar 8), left hand alone: 3 right",
+            "bar 8, try 3, left hand alone: 5 right",
         ])
+
+    def test_a_score_with_no_marks(self):
+        score = (DEMO / "minuet.score").read_text().replace(" L ", " ").replace(" R ", " ")
+        log = (DEMO / "practice.log").read_text().partition("# Bars 7 and 8 again")[0]
+        self.assertEqual(self.reports(score, log), HANDS_TOGETHER)
 
     def test_a_long_line_is_pushed_in_parts(self):
         log = "0 f0 " + "01 " * 60 + "f7 90 3c 50 40 50"
@@ -97,10 +108,21 @@ class PracticeTest(unittest.TestCase):
     def test_a_long_piece_whose_chords_are_all_alike(self):
         self.expect_flawless([[0, 2, 4]] * 8 * 200)
 
+    def test_each_hand_in_a_long_marked_piece(self):
+        rng = random.Random(1)
+        names = "CDEFGAB"
+        for mark, hand, octave in ("L", "left", 3), ("R", "right", 5):
+            tune = [(rng.randrange(7), rng.randrange(7)) for _ in range(8 * 2000)]
+            score = "".join(f"{i // 8} {i} L {names[low]}3 R {names[high]}5\n" for i, (low, high) in enumerate(tune))
+            keys = [12 * (octave + 1) + [0, 2, 4, 5, 7, 9, 11][chord[mark == "R"]] for chord in tune]
+            log = "".join(f"{200 * i} 90 {keys[i]:x} 50\n" for i in range(8 * 1900, 8 * 1920))
+            self.assertEqual(self.reports(score, log), [f"bar {i}, try 1, {hand} hand alone: 8 right" for i in range(1900, 1920)])
+
     def test_bad_input_is_refused(self):
         for score, log, why in [
             ("# empty", "", "score: there are no notes"),
             ("2 0 C4\n1 1 C4", "", "score: the bars are out of order at onset 1"),
+            ("1 0 L C4\n1 1 D4 R E4", "", "score: a note at onset 1 has no hand, though others do"),
             ("1 0 H4", "", "score:1: a note begins with a letter from A to G"),
             ("1 0 B9", "", "score:1: MIDI has no such note"),
             ("1 -1 C4", "", "score:1: a number is out of range"),
