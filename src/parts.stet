@@ -1,9 +1,17 @@
 // The piece as it's written, and what's left of it when either hand rests.
 
+import ./keys { Key }
 import ./score { BadScore, Hand, Score, WrittenNote, can_be_followed }
 
 // A hand has no part if none of the notes is marked as its.
 pub type Parts { pub readonly whole: Score, left: Score?, right: Score? }
+  claim lies_within(@left, @whole) and lies_within(@right, @whole)
+
+spec fn lies_within(part: Score?, whole: Score) -> Bool {
+  if part is some(score) {
+    every chord in score.chords { whole.has_chord(chord.bar, chord.onset) }
+  }
+}
 
 pub spec fn are_marked_alike(notes: [WrittenNote]) -> Bool {
   (every note in notes { note.hand is none }) or every note in notes { note.hand is not none }
@@ -30,7 +38,24 @@ pub fn Parts.new(notes: [WrittenNote]) -> Parts fails BadScore {
     fail :partly_marked(unmarked.onset)
   }
 
-  Parts { whole: Score.new(notes), left: part_of(notes, :left), right: part_of(notes, :right) }
+  (whole, left, right) = (Score.new(notes), part_of(notes, :left), part_of(notes, :right))
+  proof part_lies_within(left, whole, notes, :left)
+  proof part_lies_within(right, whole, notes, :right)
+  Parts { whole, left, right }
+}
+
+proof fn part_lies_within(part: Score?, whole: Score, notes: [WrittenNote], hand: Hand) {
+  require whole.has_just(notes) and is_part_of(part, notes, hand)
+  claim lies_within(part, whole)
+
+  if part is some(score) {
+    prove every chord in score.chords { whole.has_chord(chord.bar, chord.onset) } by {
+      prove every key: Key {
+        note = WrittenNote { bar: chord.bar, onset: chord.onset, key }
+        if chord.keys.has(key) { score.has_note(note) and whole.has_note(note) }
+      }
+    }
+  }
 }
 
 fn part_of(notes: [WrittenNote], hand: Hand) -> Score? fails BadScore {

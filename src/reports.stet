@@ -125,6 +125,25 @@ spec fn Attempt.is_under_way(self, score: Score) -> Bool {
   @fits(score) and @is_at_its_last_note(score) and truth.has_true_start(@report, score)
 }
 
+spec fn Attempt.is_complete(self, score: Score) -> Bool {
+  @is_under_way(score) and @report.has_no_slips() and @due.is_empty() and score.ends_bar(@chord)
+}
+
+proof fn leaves_no_note_out(attempt: Attempt, score: Score) {
+  claim if attempt.is_complete(score) { truth.matches_its_whole_bar(attempt.report, score) }
+
+  if attempt.is_complete(score) {
+    prove every chord in score.chords {
+      every key: Key {
+        if chord.bar == attempt.report.bar and chord.keys.has(key) {
+          score.has_note(WrittenNote { bar: chord.bar, onset: chord.onset, key })
+            and not truth.is_unplayed(attempt.report, score, Omission { onset: chord.onset, key })
+        }
+      }
+    }
+  }
+}
+
 pub type Reporter {
   // Until it ends, an attempt is judged as if both hands were playing.
   open: Attempt? = none,
@@ -155,6 +174,10 @@ pub spec fn Reporter.held(self) -> [Press] { presses_in_any(@waiting) + presses_
 
 pub spec fn Reporter.fits(self, parts: Parts) -> Bool {
   open = @open else return @waiting is none and @can_stop(parts)
+  @fits_with(parts, open)
+}
+
+spec fn Reporter.fits_with(self, parts: Parts, open: Attempt) -> Bool {
   waiting = @waiting else return @can_end(parts, open)
   @can_end(parts, waiting) and open.can_come_after(waiting, parts)
 }
@@ -216,6 +239,7 @@ pub fn Reporter.add(edit self, parts: Parts, placed: Placed) -> List<BarReport> 
   }
 
   var reports = @end_waiting(parts, edit attempt)
+  proof leaves_no_note_out(attempt, parts.whole)
   next = Attempt.new(parts.whole, step.chord, press, arrival, step.resting)
   if rests.are_in_doubt(parts, @silent, attempt.report, next.report) {
     @waiting = attempt
@@ -249,6 +273,15 @@ pub fn Reporter.stop(edit self, parts: Parts) -> List<BarReport> {
 // Reports any attempt that was waiting for `next`, which is now over, and may turn out to have come
 // onward.
 fn Reporter.end_waiting(edit self, parts: Parts, edit next: Attempt) -> List<BarReport> {
+  proved require @fits_with(parts, next)
+  claim @waiting is none and @open == old @open and @can_end(parts, next)
+  claim truth.are_true(result, parts) and show_their_waits(result)
+  claim @delivered == old @delivered + result
+  claim presses_in_all(result) == presses_in_any(old @waiting)
+  claim presses_in(next.report) == presses_in(old next.report)
+    and next.report.bar == old next.report.bar
+  claim if old @waiting is none { result == [] and next == old next }
+
   attempt = @waiting.take() else return []
   if rests.passes_bars(parts, attempt.report, next.report) {
     next = next.replayed(parts.whole, :onward)
@@ -262,7 +295,13 @@ fn Reporter.end(edit self, parts: Parts, take attempt: Attempt, next: BarReport?
   claim @delivered == old @delivered + [result] and @open == old @open and @waiting == old @waiting
   claim truth.are_in_sequence(@delivered, parts)
   claim truth.is_true_to_its_part(result, parts) and result.shows_its_waits()
+  claim result.bar == old attempt.report.bar
+    and presses_in(result) == presses_in(old attempt.report)
+  claim result.covers_end
+    == (next?.arrival == :onward or truth.ends_on_last_chord(result, parts.without(result.resting)))
+  claim if old attempt.is_complete(parts.whole) { result.is_flawless() }
 
+  proof leaves_no_note_out(attempt, parts.whole)
   resting = rests.resting_hand(parts, @silent, attempt.report, next, attempt.guess)
   score = parts.without(resting)
   if resting is not none { attempt = attempt.replayed(score, attempt.report.arrival) }
@@ -303,6 +342,12 @@ fn arrival_from(parts: Parts, chord: Size, step: Step) -> Arrival? {
         parts,
       )
   }
+
+  claim if step.chord == chord + 1 {
+    result == if parts.whole.chords[step.chord].starts_bar { :onward } else { none }
+  }
+
+  claim if step.chord == chord and not step.is_jump_back { result is none }
 
   score = parts.whole
   from = score.chords[chord]
@@ -353,8 +398,12 @@ fn Attempt.replayed(self, score: Score, arrival: Arrival) -> Attempt {
   start = score.find_bar(@report.bar) else never
   first = chord_for(notes[0], score, start)
   var attempt = Attempt.new(score, first, notes[0].press(), arrival, @guess)
-  for note in notes[1..] {
-    attempt.play(score, chord_for(note, score, attempt.chord), note.press())
+  for index in 1..notes.size {
+    invariant attempt.is_under_way(score) and attempt.report.bar == @report.bar
+    invariant attempt.report.arrival == arrival
+    invariant presses_in(attempt.report) == presses_in(@report)[..index]
+
+    attempt.play(score, chord_for(notes[index], score, attempt.chord), notes[index].press())
   }
 
   attempt

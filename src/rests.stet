@@ -3,6 +3,7 @@
 import ./parts { Parts }
 import ./reports { BarReport }
 import ./score { Hand }
+import ./truth { are_one_hands_bars, matches_its_whole_bar }
 
 // Returns the hands that have none of their own notes matched in this attempt.
 pub fn silent_hands(parts: Parts, report: BarReport) -> List<Hand> {
@@ -23,8 +24,15 @@ fn can_rest_in(parts: Parts, hand: Hand, bar: Int) -> Bool {
   })
 }
 
+pub spec fn has_part_in(parts: Parts, resting: Hand, bar: Int) -> Bool {
+  parts.can_rest(resting) and any chord in parts.without(resting).chords { chord.bar == bar }
+}
+
 // Returns the hands that rest in this attempt if its neighbors allow it.
 fn missing_hands(parts: Parts, report: BarReport) -> List<Hand> {
+  claim every hand in result { has_part_in(parts, hand, report.bar) }
+  claim if matches_its_whole_bar(report, parts.whole) { result.is_empty() }
+
   silent_hands(parts, report).filter(hand => can_rest_in(parts, hand, report.bar))
 }
 
@@ -37,6 +45,9 @@ pub fn resting_hand(
   next: BarReport?,
   guess: Hand?,
 ) -> Hand? {
+  claim if result is some(hand) { has_part_in(parts, hand, report.bar) }
+  claim if matches_its_whole_bar(report, parts.whole) { result is none }
+
   hands = missing_hands(parts, report).filter(hand => rests(parts, hand, before, report, next))
   if guess is some(hand) and hands.has(hand) { hand } else { hands.first() }
 }
@@ -55,6 +66,10 @@ fn was_silent(hand: Hand, before: [Hand], report: BarReport) -> Bool {
 
 // Whether `next` skips only bars that belong to a hand which is silent on both sides of them.
 pub fn passes_bars(parts: Parts, report: BarReport, next: BarReport) -> Bool {
+  claim if result {
+    next.arrival is :skipped_ahead(_) and are_one_hands_bars(report.bar, next.bar, parts)
+  }
+
   next.arrival is :skipped_ahead(_) and silent_hands(parts, report).any(hand => {
     is_silent(parts, hand, next) and not parts.without(hand).has_notes_between(report.bar, next.bar)
   })
@@ -62,6 +77,8 @@ pub fn passes_bars(parts: Parts, report: BarReport, next: BarReport) -> Bool {
 
 // Whether this attempt's report depends on the rest of `next`, which has only been begun.
 pub fn are_in_doubt(parts: Parts, before: [Hand], report: BarReport, next: BarReport) -> Bool {
+  claim if next.arrival is :onward and matches_its_whole_bar(report, parts.whole) { not result }
+
   if next.arrival is not :onward { return passes_bars(parts, report, next) }
   missing_hands(parts, report).any(hand => {
     is_silent(parts, hand, next) and not was_silent(hand, before, report)

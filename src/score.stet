@@ -170,6 +170,8 @@ pub fn Score.find_bar(self, bar: Int) -> Size? {
 }
 
 pub fn Score.chords_in(self, bar: Int) -> [Chord] {
+  claim every chord in result { @chords.has(chord) and chord.bar == bar }
+
   first = @find_bar(bar) else return []
   @chords[first..@bar_end(first) + 1]
 }

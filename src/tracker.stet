@@ -69,7 +69,7 @@ pub type Tracker {
 
 // Whether every guess is somewhere in this score.
 pub spec fn Tracker.fits(self, parts: Parts) -> Bool {
-  @leader.fits(parts) and every rival in @rivals { rival.fits(parts) }
+  @leader.fits(parts) and every rival in @rivals { rival.fits(parts) and rival.place.next > 0 }
 }
 
 spec fn Guess.fits(self, parts: Parts) -> Bool {
@@ -164,8 +164,12 @@ pub fn Tracker.hear(edit self, parts: Parts, press: Press, spacing: Spacing) -> 
   var rivals = @contenders(parts, press, spacing).map(each => @extended(parts, press, each))
 
   // Playing that's correct for both hands is taken as that, even if it fits one hand's part too.
-  best = rivals.find_where(each => each.is_flawless_with_both())
-    else likeliest(rivals.map(each => each.standing()))
+  best = if rivals[0].is_flawless_with_both() {
+    0
+  } else {
+    likeliest(rivals.map(each => each.standing()))
+  }
+
   leader = rivals.remove(best)
   self = Tracker { pending: @pending + [press], leader, rivals, left_off_at: @left_off_at }
 
@@ -233,7 +237,7 @@ spec fn Tracker.can_make(self, parts: Parts, candidate: Candidate) -> Bool {
   @has_guess(candidate.parent) and candidate.move.is_inside(parts.without(candidate.resting))
 }
 
-spec fn Candidate.is_flawless_with_both(self) -> Bool { @cost.slips == 0 and @resting is none }
+fn Candidate.is_flawless_with_both(self) -> Bool { @cost.slips == 0 and @resting is none }
 
 // Whether the candidate is the leader, carrying on with a right key and no slip.
 spec fn Tracker.goes_on_correctly(self, score: Score, key: Key, candidate: Candidate) -> Bool {
@@ -242,6 +246,16 @@ spec fn Tracker.goes_on_correctly(self, score: Score, key: Key, candidate: Candi
     and candidate.is_flawless_with_both()
     and move.cost.slips == 0
     and move.is_right(score, @leader.place, key)
+}
+
+// Whether each can be made, and only the leader's right move keeps a flawless playing so.
+spec fn Tracker.are_sound(self, parts: Parts, key: Key, candidates: [Candidate]) -> Bool {
+  every each in candidates {
+    @can_make(parts, each)
+      and if @is_flawless() and each.is_flawless_with_both() {
+        @goes_on_correctly(parts.whole, key, each)
+      }
+  }
 }
 
 fn Tracker.guess(self, rival: Size?) -> read Guess {
@@ -253,13 +267,7 @@ fn Tracker.guess(self, rival: Size?) -> read Guess {
 fn Tracker.candidates(self, parts: Parts, press: Press, spacing: Spacing) -> List<Candidate> {
   proved require @fits(parts)
   claim not result.is_empty()
-  claim every each in result { @can_make(parts, each) }
-  claim if @is_flawless() {
-    every each in result {
-      if each.is_flawless_with_both() { @goes_on_correctly(parts.whole, press.key, each) }
-    }
-  }
-
+  claim @are_sound(parts, press.key, result)
   claim if @is_flawless() and after_key(parts.whole, @progress(), press.key) is not none {
     any each in result { each.is_flawless_with_both() }
   }
@@ -273,6 +281,8 @@ fn Tracker.candidates(self, parts: Parts, press: Press, spacing: Spacing) -> Lis
   // A rival's moves would only be given up if they came to `margin` more than the leader's best.
   to_beat = all.map(each => each.cost.slips).min() else panic("a guess can always stay or begin")
   for index, rival in @rivals {
+    invariant @are_sound(parts, press.key, all)
+
     budget = margin - max(rival.cost.slips - to_beat, 0)
     for move in moves.onward(
       parts.without(rival.resting),
@@ -281,6 +291,8 @@ fn Tracker.candidates(self, parts: Parts, press: Press, spacing: Spacing) -> Lis
       spacing,
       budget,
     ) {
+      invariant @are_sound(parts, press.key, all)
+
       all.push(candidate(index, rival, move))
     }
 
@@ -292,13 +304,32 @@ fn Tracker.candidates(self, parts: Parts, press: Press, spacing: Spacing) -> Lis
   parent = @likeliest_to_stop(parts)
   jumper = @guess(parent)
   for move in moves.jumps(parts.without(jumper.resting), jumper.place, press.key, spacing) {
+    invariant @are_sound(parts, press.key, all)
+
     all.push(candidate(parent, jumper, move))
   }
 
-  for resting in parts.others(jumper.resting) {
-    (before, after) = (parts.without(jumper.resting), parts.without(resting))
-    for move in changes.jumps(before, jumper.place, after, press.key, spacing) {
-      all.push(Candidate { ..candidate(parent, jumper, move), resting })
+  all.append(@changed_jumps_from(parts, press, spacing, parent))
+  all
+}
+
+// Returns the candidates in which other hands start again somewhere else.
+fn Tracker.changed_jumps_from(
+  self,
+  parts: Parts,
+  press: Press,
+  spacing: Spacing,
+  parent: Size?,
+) -> List<Candidate> {
+  proved require @fits(parts) and @has_guess(parent)
+  claim every each in result { @can_make(parts, each) and each.cost.slips > 0 }
+
+  guess = @guess(parent)
+  var all = List<Candidate>()
+  for resting in parts.others(guess.resting) {
+    (before, after) = (parts.without(guess.resting), parts.without(resting))
+    for move in changes.jumps(before, guess.place, after, press.key, spacing) {
+      all.push(Candidate { ..candidate(parent, guess, move), resting })
     }
   }
 
@@ -342,6 +373,11 @@ fn candidate(parent: Size?, guess: Guess, move: Move) -> Candidate {
   Candidate { parent, resting: guess.resting, move, cost: guess.cost.after(move) }
 }
 
+// The cheapest come first, but none comes before playing that's correct for both hands.
+fn Candidate.rank(self) -> (Int, Size) {
+  (if @is_flawless_with_both() { -1 } else { @cost.slips }, @cost.tie_break)
+}
+
 fn Candidate.goal(self) -> (Hand?, Place) { (@resting, @move.to) }
 
 // Returns the best way to each place that's still within reach, from the cheapest to the dearest.
@@ -350,19 +386,20 @@ fn Tracker.contenders(self, parts: Parts, press: Press, spacing: Spacing) -> Lis
   claim not result.is_empty()
   claim every each in result { @can_make(parts, each.candidate) }
   claim if @is_flawless() and after_key(parts.whole, @progress(), press.key) is not none {
-    any index, each in result {
-      @goes_on_correctly(parts.whole, press.key, each.candidate)
-        and every at, other in result { at == index or not other.candidate.is_flawless_with_both() }
-    }
+    @goes_on_correctly(parts.whole, press.key, result[0].candidate)
+      and every index in 1..result.size { not result[index].candidate.is_flawless_with_both() }
   }
 
   candidates = @candidates(parts, press, spacing)
   best = candidates.min_by(each => each.cost.rank()) else never
   close = candidates.filter(each => each.cost.slips - best.cost.slips <= margin)
   var kept = List<Contender>(), positions = Map<(Hand?, Place), Size>(), room = @max_rivals(parts)
-  sorted = close.sorted_by(each => each.cost.rank())
+  sorted = close.sorted_by(each => each.rank())
   for index, each in sorted {
-    invariant if index > 0 { kept.size > 0 and kept[0].candidate.cost == sorted[0].cost }
+    invariant if index > 0 {
+      kept.size > 0 and kept[0].candidate.rank() == sorted[0].rank()
+    }
+
     invariant every place, at in positions { at < kept.size and kept[at].candidate.goal() == place }
 
     invariant every at, held in kept {
@@ -415,7 +452,7 @@ fn Tracker.tally_of(self, parts: Parts, press: Press, spacing: Spacing, of: Cand
 
 fn Tracker.extended(self, parts: Parts, press: Press, chosen: Contender) -> Guess {
   proved require @fits(parts) and @can_make(parts, chosen.candidate)
-  claim result.fits(parts) and result.trail.size == @pending.size + 1
+  claim result.fits(parts) and result.place.next > 0 and result.trail.size == @pending.size + 1
 
   Candidate { parent, resting, move, cost } = chosen.candidate
   chord = parts.in_whole(resting, move.to.next - 1)
@@ -439,6 +476,8 @@ fn Tracker.extended(self, parts: Parts, press: Press, chosen: Contender) -> Gues
 
 // Returns how many of the oldest pending presses every guess puts in the same place.
 fn Tracker.agreed_count(self) -> Size {
+  claim result <= @pending.size
+
   for index, step in @leader.trail {
     if @rivals.any(rival => not rival.trail[index].agrees_with(step)) { return index }
   }

@@ -1,6 +1,7 @@
 // What it means for a report to be true to the score. Only claims use this, and it's worded in
 // terms of what the caller sees: the written notes, and the report's own fields.
 
+import ./keys { Key }
 import ./parts { Parts }
 import ./reports { Arrival, BarReport, Omission, PlayedNote }
 import ./score { Hand, Score, WrittenNote }
@@ -48,6 +49,16 @@ pub spec fn has_true_verdicts(report: BarReport, score: Score) -> Bool {
 
 pub spec fn is_played(written: WrittenNote, notes: [PlayedNote]) -> Bool {
   any note in notes { note.onset == written.onset and note.key == written.key }
+}
+
+pub spec fn matches_its_whole_bar(report: BarReport, score: Score) -> Bool {
+  (every note in report.notes { note.verdict is :matched }) and every chord in score.chords {
+    every key: Key {
+      if chord.bar == report.bar and chord.keys.has(key) {
+        is_played(WrittenNote { bar: chord.bar, onset: chord.onset, key }, report.notes)
+      }
+    }
+  }
 }
 
 // Whether each matched note is a written one in this bar, and no two are the same written one.
