@@ -11,13 +11,13 @@ import ./src/delays { have_fair_hesitations }
 import ./src/messages { presses_after }
 import ./src/midi { Press, Reader }
 import ./src/moves { Spacing, spacing_of }
-import ./src/parts { Parts, are_marked_alike }
+import ./src/parts { Parts, are_marked_alike, is_marked_for }
 import ./src/reports {
   BarReport, Reporter, are_flawless, bars_of, presses_in_all, show_their_waits,
 }
-import ./src/score { BadScore, Score, WrittenNote, can_be_followed }
+import ./src/score { BadScore, Hand, Score, WrittenNote, can_be_followed }
 import ./src/tracker { Placed, Tracker, after_placed, are_inside, placed_in_two_parts, presses_of }
-import ./src/truth { are_in_sequence, are_true }
+import ./src/truth { are_in_sequence, are_true, is_true_to_its_part }
 
 pub data Settings {
   // Bit n says whether to listen to MIDI channel n + 1. Leave out a channel on which the piano
@@ -77,7 +77,8 @@ spec fn Follower.is_correct_to(self, progress: Progress) -> Bool {
 // The bars that a correct performance has had its reports for, since it began.
 spec fn Follower.bars_reported(self) -> [Int] { bars_left(@parts.whole, @reporter.progress().next) }
 
-// Begins to follow a piece. Its notes may be in any order, and are copied.
+// Begins to follow a piece. Its notes may be in any order, and are copied. If they're marked with
+// their hands, either hand may practice alone.
 export fn Follower.new(notes: [WrittenNote], settings: Settings) -> Follower fails BadScore {
   claim succeeds == (can_be_followed(notes) and are_marked_alike(notes))
   claim if succeeds {

@@ -33,6 +33,26 @@ spec fn progress_of(pushes: [Push], score: Score, settings: Settings) -> Progres
   after_presses(score, beginning(), presses_sent(pushes, settings.channels))
 }
 
+// Whether every note that the report omits or matches is marked for the hand that's playing.
+spec fn spares_the_resting_hand(report: BarReport, notes: [WrittenNote]) -> Bool {
+  resting = report.resting else return true
+  playing: Hand = if resting is :left { :right } else { :left }
+  bar = report.bar
+  (every each in report.omissions {
+    is_marked_for(playing, WrittenNote { bar, onset: each.onset, key: each.key }, notes)
+  })
+    and every each in report.notes {
+      each.verdict is :extra
+        or is_marked_for(playing, WrittenNote { bar, onset: each.onset, key: each.key }, notes)
+    }
+}
+
+proof fn true_reports_spare_it(report: BarReport, parts: Parts, notes: [WrittenNote]) {
+  require parts.has_just(notes) and is_true_to_its_part(report, parts)
+  claim spares_the_resting_hand(report, notes)
+  claim if every note in notes { note.hand is none } { report.resting is none }
+}
+
 // `from_finish` is how many of the reports were left for `finish` to deliver.
 data Outcome { parts: Parts, reports: List<BarReport>, from_finish: Size }
 
@@ -50,6 +70,14 @@ fn run_session(notes: [WrittenNote], settings: Settings, pushes: [Push]) -> Outc
       and are_in_sequence(result.reports, result.parts)
       and show_their_waits(result.reports)
       and have_fair_hesitations(result.reports)
+  }
+
+  claim if succeeds {
+    every report in result.reports { spares_the_resting_hand(report, notes) }
+  }
+
+  claim if succeeds and every note in notes { note.hand is none } {
+    every report in result.reports { report.resting is none }
   }
 
   // Only the last bar of a correct performance waits for `finish`. So the other reports would be
@@ -92,5 +120,12 @@ fn run_session(notes: [WrittenNote], settings: Settings, pushes: [Push]) -> Outc
   }
 
   rest = follower.finish()
+  prove every report in reports + rest {
+    spares_the_resting_hand(report, notes)
+      and if every note in notes { note.hand is none } { report.resting is none }
+  } by {
+    true_reports_spare_it(report, follower.parts, notes)
+  }
+
   Outcome { parts: follower.parts, reports: reports + rest, from_finish: rest.size }
 }

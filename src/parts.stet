@@ -23,10 +23,14 @@ pub spec fn Parts.has_just(self, notes: [WrittenNote]) -> Bool {
 }
 
 spec fn is_part_of(part: Score?, notes: [WrittenNote], hand: Hand) -> Bool {
-  match part {
-    some(score) => score.has_just(notes.filter(note => note.hand == hand))
-    none => every note in notes { note.hand != hand }
-  }
+  (part is none) == (every note in notes { note.hand != hand })
+    and if part is some(score) {
+      every note: WrittenNote { score.has_note(note) == is_marked_for(hand, note, notes) }
+    }
+}
+
+pub spec fn is_marked_for(hand: Hand, note: WrittenNote, notes: [WrittenNote]) -> Bool {
+  any each in notes { each == WrittenNote { ..note, hand } }
 }
 
 pub fn Parts.new(notes: [WrittenNote]) -> Parts fails BadScore {
