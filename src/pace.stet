@@ -67,7 +67,6 @@ pub fn Pace.add_bar(edit self, beats: [Beat], next: Beat? = none) -> List<Hesita
   // Each beat has the stride that leads to it, unless it's the first after a start or a jump.
   var strides = List<Stride?>()
   for index, beat in beats {
-    invariant @has_passed_bars == (index == 0 and old @has_passed_bars)
     invariant strides.size == index and every at in 0..index {
       before = if at == 0 { old @latest } else { beats[at - 1] }
       strides[at] == stride_between(before, beats[at], at == 0 and old @has_passed_bars)

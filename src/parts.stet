@@ -43,8 +43,10 @@ pub fn Parts.new(notes: [WrittenNote]) -> Parts fails BadScore {
   }
 
   (whole, left, right) = (Score.new(notes), part_of(notes, :left), part_of(notes, :right))
+
+  // Each chord of a part has a key, which the whole has too.
   proof part_lies_within(left, whole, notes, :left)
-  proof part_lies_within(right, whole, notes, :right)
+  proof part_lies_within(right, whole, notes, :right)  // So it is for this hand.
   Parts { whole, left, right }
 }
 

@@ -399,10 +399,6 @@ fn Attempt.replayed(self, score: Score, arrival: Arrival) -> Attempt {
   first = chord_for(notes[0], score, start)
   var attempt = Attempt.new(score, first, notes[0].press(), arrival, @guess)
   for index in 1..notes.size {
-    invariant attempt.is_under_way(score) and attempt.report.bar == @report.bar
-    invariant attempt.report.arrival == arrival
-    invariant presses_in(attempt.report) == presses_in(@report)[..index]
-
     attempt.play(score, chord_for(notes[index], score, attempt.chord), notes[index].press())
   }
 

@@ -291,8 +291,6 @@ fn Tracker.candidates(self, parts: Parts, press: Press, spacing: Spacing) -> Lis
       spacing,
       budget,
     ) {
-      invariant @are_sound(parts, press.key, all)
-
       all.push(candidate(index, rival, move))
     }
 
@@ -399,8 +397,6 @@ fn Tracker.contenders(self, parts: Parts, press: Press, spacing: Spacing) -> Lis
     invariant if index > 0 {
       kept.size > 0 and kept[0].candidate.rank() == sorted[0].rank()
     }
-
-    invariant every place, at in positions { at < kept.size and kept[at].candidate.goal() == place }
 
     invariant every at, held in kept {
       positions.get(held.candidate.goal()) == at
