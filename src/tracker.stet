@@ -275,7 +275,6 @@ fn Tracker.candidates(self, parts: Parts, press: Press, spacing: Spacing) -> Lis
   var all = moves.onward(parts.without(@leader.resting), @leader.place, press.key, spacing)
     .map(move => candidate(none, @leader, move))
   if @leader.drill(parts, press, spacing) is some(move) { all.push(candidate(none, @leader, move)) }
-
   all.append(@changes_from(parts, press, spacing, none, margin))
 
   // A rival's moves would only be given up if they came to `margin` more than the leader's best.
@@ -284,13 +283,8 @@ fn Tracker.candidates(self, parts: Parts, press: Press, spacing: Spacing) -> Lis
     invariant @are_sound(parts, press.key, all)
 
     budget = margin - max(rival.cost.slips - to_beat, 0)
-    for move in moves.onward(
-      parts.without(rival.resting),
-      rival.place,
-      press.key,
-      spacing,
-      budget,
-    ) {
+    part = parts.without(rival.resting)
+    for move in moves.onward(part, rival.place, press.key, spacing, budget) {
       all.push(candidate(index, rival, move))
     }
 
@@ -511,13 +505,19 @@ fn Tracker.release(edit self, count: Size) -> List<Placed> {
   claim presses_of(result) + @pending == old @pending and result.size == count
   claim result + @guessed() == (old self).guessed() and @progress() == (old self).progress()
   claim if (old self).is_flawless() { @is_flawless() }
+  claim every parts: Parts {
+    if (old self).fits(parts) { @fits(parts) }
+  }
 
   firm = placed(@pending[..count], @leader.trail[..count])
-  agreeing = @rivals.filter(rival => rival.agreed_count(@leader, count) == count)
+  rivals = @rivals.filter_map(rival => {
+    if rival.agreed_count(@leader, count) == count { rival.without_oldest(count) } else { none }
+  })
+
   self = Tracker {
     pending: copy @pending[count..],
     leader: @leader.without_oldest(count),
-    rivals: agreeing.map(rival => rival.without_oldest(count)),
+    rivals,
     left_off_at: @left_off_at,
   }
 
