@@ -96,4 +96,5 @@
 - Passing bars that have only one hand's notes is going onward, and no skip, if that hand is silent in
   the attempts on both sides. Those bars get no report. That stretch is left out of the tempo, but it
   can still be late.
-- A report waits for the next attempt to end, if that decides whether a hand rested or bars were skipped.
+- A report waits for the next attempt, for as long as that has yet to show whether a hand rested or
+  bars were skipped.

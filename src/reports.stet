@@ -234,8 +234,9 @@ pub fn Reporter.add(edit self, parts: Parts, placed: Placed) -> List<BarReport> 
 
   arrival = arrival_from(parts, attempt.chord, step) else {
     attempt.play(parts.whole, step.chord, press)
+    reports = if @is_done_waiting(parts, attempt) { @end_waiting(parts, edit attempt) } else { [] }
     @open = attempt
-    return []
+    return reports
   }
 
   var reports = @end_waiting(parts, edit attempt)
@@ -270,8 +271,16 @@ pub fn Reporter.stop(edit self, parts: Parts) -> List<BarReport> {
   reports
 }
 
-// Reports any attempt that was waiting for `next`, which is now over, and may turn out to have come
-// onward.
+// Whether the latest note of `next` has settled the hands in the attempt that was waiting for it.
+fn Reporter.is_done_waiting(self, parts: Parts, next: Attempt) -> Bool {
+  claim if @waiting is none { not result }
+
+  @waiting is some(attempt)
+    and next.report.notes.last()?.verdict == :matched
+    and not rests.are_in_doubt(parts, @silent, attempt.report, next.report)
+}
+
+// Reports any attempt that was waiting for `next`, which may turn out to have come onward.
 fn Reporter.end_waiting(edit self, parts: Parts, edit next: Attempt) -> List<BarReport> {
   proved require @fits_with(parts, next)
   claim @waiting is none and @open == old @open and @can_end(parts, next)

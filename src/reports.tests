@@ -91,3 +91,15 @@ test "it's a skip if that hand plays on either side, or if the other has notes t
   expect judge_solos("c0 d1 e4 f5 F5") == "1R | >4"
   expect judge_solos("c0 d1 g6") == "1R | >5"
 }
+
+test "a report waits for the next attempt only until the silent hand is heard in it" {
+  parts = Parts.new(marked(right: "c | d e f", left: "C | - D -"))
+  var reporter = Reporter.new(), delivered = List<Text>()
+  for chord, word in ["c", "d", "D", "f"] {
+    step = Step { chord, is_jump_back: false }
+    placed = Placed { press: Press { key: key_of(word[0]), time: 0s }, step }
+    delivered.push(summary(reporter.add(parts, placed)))
+  }
+
+  expect delivered == ["", "", "1 -C0", ""]
+}

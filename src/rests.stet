@@ -75,7 +75,7 @@ pub fn passes_bars(parts: Parts, report: BarReport, next: BarReport) -> Bool {
   })
 }
 
-// Whether this attempt's report depends on the rest of `next`, which has only been begun.
+// Whether this attempt's report depends on the rest of `next`, which is still under way.
 pub fn are_in_doubt(parts: Parts, before: [Hand], report: BarReport, next: BarReport) -> Bool {
   claim if next.arrival is :onward and matches_its_whole_bar(report, parts.whole) { not result }
 
