@@ -24,3 +24,9 @@ test "a score with only some notes marked is refused" {
 test "a marked score is refused if its hands disagree about the bars" {
   expect Parts.new(marked(right: "e | f", left: "C D")) fails :bars_out_of_order(1)
 }
+
+test "other hands carry on from the playing hand's next note, or else from the next bar" {
+  parts = Parts.new(marked(right: "c - d - | - - | e", left: "C D - E | F - | G"))
+  expect parts.next_onset(:left, 1) == 2 and parts.next_onset(:left, 2) == 4
+  expect parts.next_onset(none, 1) == 1
+}

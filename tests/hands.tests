@@ -123,6 +123,16 @@ test "one hand's slips and hesitations are its own" {
   expect music.report(presses) == "*1L 2L 3L 4L+{wrong}@18-{written}@18 5L 6L 7L~2s@36 8L"
 }
 
+test "a hand whose notes are all wrong for two bars is still the one that's playing" {
+  music = the_minuet()
+  (a_sharp, g_sharp) = (key_named("A#3"), key_named("G#3"))
+  presses = music.play(:left, 1, 3)
+    + [Press { key: a_sharp, time: 5400ms }, Press { key: g_sharp, time: 7200ms }]
+    + music.play(:left, 6, 8, 9s)
+  expect follow(music.notes, presses).map(report => report.resting else :left)
+    == List.filled(8, Hand.right)
+}
+
 test "a hand that misses one bar has omissions, and one that misses two rests" {
   music = the_minuet()
   presses = without(music.play(:both, 1, 8), "G3", 9000ms)
