@@ -79,6 +79,10 @@
 - Where passages are alike and later notes don't tell them apart, a restart is taken to repeat the
   latest jump back if it's from the same chord. Otherwise it's in this bar or the one before, or else
   at the beginning, or else at the nearest bar line behind.
+- Playing that's correct for both hands from the beginning is read as that, even if it fits one hand's
+  part too. But if it stops just where that part ends, and short of the piece's end, it's that part.
+- If one hand played up to a break, other hands carry on from that hand's next note, or from the next
+  bar if it had finished its own.
 - A score is refused if it has no notes, if its bar numbers fall, if one onset is in two bars, or if
   only some of its notes are marked with a hand. A key that's written twice at one onset is one note.
   If both hands have it, it's in both parts, and is neither hand's own.
@@ -92,7 +96,8 @@
 - Hands may change with or without a jump. A bar's attempts are numbered together, whichever hands play.
 - While one hand rests, the other is followed and judged as if the score had only its part. That goes
   for omissions, covering a bar's start and end, hesitations, and choosing among like passages, also
-  after a break. The part's first note counts as the piece's beginning.
+  after a break. The part's first note counts as the piece's beginning, and a wrong note is put at one
+  of the part's chords.
 - Passing bars that have only one hand's notes is going onward, and no skip, if that hand is silent in
   the attempts on both sides. Those bars get no report. That stretch is left out of the tempo, but it
   can still be late.

@@ -1,5 +1,5 @@
-// Real pieces, on which only the cost of drilling was tuned. They repeat themselves more than drawn
-// ones do.
+// Real pieces, on which only the costs of drilling and of changing hands were tuned. They repeat
+// themselves more than drawn ones do.
 
 import ../src/keys { Key }
 import ../src/samples { for_hand }
