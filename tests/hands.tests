@@ -2,20 +2,11 @@
 
 import ../follower { Follower, default_settings }
 import ../src/midi { Press }
-import ../src/reports { BarReport }
 import ../src/samples { for_hand }
 import ../src/score { Hand, WrittenNote }
 import ./drawn { follow }
-import ./pieces { key_named, minuet }
-
-// `unit` is how long one step of the onsets is played for.
-data Music { notes: List<WrittenNote>, unit: Duration }
-
-// Its bars are numbered from 1 here.
-fn the_minuet() -> Music {
-  notes = minuet().marked().map(note => WrittenNote { ..note, bar: note.bar + 1 })
-  Music { notes, unit: 300ms }
-}
+import ./music { Music, the_minuet }
+import ./pieces { key_named }
 
 // Each word is a note and its onset, in bars of four crotchets.
 fn crotchets(text: Str) -> List<WrittenNote> {
@@ -30,53 +21,6 @@ fn with_a_solo() -> Music {
   right = crotchets("E4@1 F4@2 G4@3 A4@4 G4@5 F4@6 E4@7 G4@20 A4@21 B4@22 C5@23 C4@24")
   left = crotchets("C3@0 F3@4 G3@8 A3@12 B3@16 G2@20 C4@24")
   Music { notes: for_hand(:right, right) + for_hand(:left, left), unit: 600ms }
-}
-
-type Hands = both | right | left
-
-// Plays bars `first` to `last` steadily, with the first note at `start`.
-fn Music.play(self, hands: Hands, first: Int, last: Int, start: Duration = 0s) -> List<Press> {
-  resting: Hand? = match hands {
-    :both => none
-    :right => :left
-    :left => :right
-  }
-
-  var notes = @notes
-    .filter(note => note.hand != resting and first <= note.bar <= last)
-    .sorted_by(note => note.onset)
-  notes.dedup_by(note => (note.onset, note.key))
-  notes.map(note => Press { key: note.key, time: start + @unit * (note.onset - notes[0].onset) })
-}
-
-// Expects each report to cover its bar, and sums them up as in "1R 2R <2:1.2L". Each has any jump
-// and the bar that was left, its own bar, any attempt after the first, any hand that played alone,
-// and its faults. A "*" marks a start.
-fn Music.report(self, presses: [Press]) -> Text {
-  follow(@notes, presses).map(report => describe(report)).join(" ")
-}
-
-fn describe(report: BarReport) -> Text {
-  expect report.covers_start and report.covers_end
-  var text: Text = match report.arrival {
-    :start => "*"
-    :onward => ""
-    :jumped_back(left) => "<{left}:"
-    :skipped_ahead(left) => ">{left}:"
-  }
-
-  text.add(if report.attempt == 1 { "{report.bar}" } else { "{report.bar}.{report.attempt}" })
-  if report.resting is some(hand) {
-    text.add(if hand is :left { "R" } else { "L" })
-  }
-
-  for note in report.notes {
-    if note.verdict is :extra { text.add("+{note.key}@{note.onset}") }
-  }
-
-  for note in report.omissions { text.add("-{note.key}@{note.onset}") }
-  for pause in report.hesitations { text.add("~{pause.delay}@{pause.onset}") }
-  text
 }
 
 fn without(presses: [Press], name: Str, time: Duration) -> List<Press> {

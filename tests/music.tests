@@ -1,0 +1,63 @@
+// Plays marked pieces with either hand or both, and sums up the reports.
+
+import ../src/midi { Press }
+import ../src/reports { BarReport }
+import ../src/score { Hand, WrittenNote }
+import ./drawn { follow }
+import ./pieces { minuet }
+
+// `unit` is how long one step of the onsets is played for.
+pub data Music { notes: List<WrittenNote>, unit: Duration }
+
+// Its bars are numbered from 1 here.
+pub fn the_minuet() -> Music {
+  notes = minuet().marked().map(note => WrittenNote { ..note, bar: note.bar + 1 })
+  Music { notes, unit: 300ms }
+}
+
+pub type Hands = both | right | left
+
+// Plays bars `first` to `last` steadily, with the first note at `start`.
+pub fn Music.play(self, hands: Hands, first: Int, last: Int, start: Duration = 0s) -> List<Press> {
+  resting: Hand? = match hands {
+    :both => none
+    :right => :left
+    :left => :right
+  }
+
+  var notes = @notes
+    .filter(note => note.hand != resting and first <= note.bar <= last)
+    .sorted_by(note => note.onset)
+  notes.dedup_by(note => (note.onset, note.key))
+  notes.map(note => Press { key: note.key, time: start + @unit * (note.onset - notes[0].onset) })
+}
+
+// Expects each report to cover its bar, and sums them up as in "1R 2R <2:1.2L". Each has any jump
+// and the bar that was left, its own bar, any attempt after the first, any hand that played alone,
+// and its faults. A "*" marks a start.
+pub fn Music.report(self, presses: [Press]) -> Text {
+  follow(@notes, presses).map(report => describe(report)).join(" ")
+}
+
+fn describe(report: BarReport) -> Text {
+  expect report.covers_start and report.covers_end
+  var text: Text = match report.arrival {
+    :start => "*"
+    :onward => ""
+    :jumped_back(left) => "<{left}:"
+    :skipped_ahead(left) => ">{left}:"
+  }
+
+  text.add(if report.attempt == 1 { "{report.bar}" } else { "{report.bar}.{report.attempt}" })
+  if report.resting is some(hand) {
+    text.add(if hand is :left { "R" } else { "L" })
+  }
+
+  for note in report.notes {
+    if note.verdict is :extra { text.add("+{note.key}@{note.onset}") }
+  }
+
+  for note in report.omissions { text.add("-{note.key}@{note.onset}") }
+  for pause in report.hesitations { text.add("~{pause.delay}@{pause.onset}") }
+  text
+}
