@@ -5,7 +5,7 @@ import ../src/midi { Press }
 import ../src/samples { for_hand }
 import ../src/score { Hand, WrittenNote }
 import ./drawn { follow }
-import ./music { Music, the_minuet }
+import ./music { Music, pass, the_minuet }
 import ./pieces { key_named }
 
 // Each word is a note and its onset, in bars of four crotchets.
@@ -47,6 +47,14 @@ test "so can a single bar" {
   music = the_minuet()
   presses = music.play(:right, 7, 7) + music.play(:left, 7, 7, 4s) + music.play(:both, 7, 7, 8s)
   expect music.report(presses) == "*7R <7:7.2L <7:7.3"
+}
+
+test "a pass keeps its last note, though the hand before had none so late in the bar" {
+  music = the_minuet()
+  (right, left) = (pass(:right, 14, 16), pass(:left, 14, 16))
+  expect music.report(music.practice([pass(:both, 1, 16), right, right, left, left]))
+    == "*1 2 3 4 5 6 7 8 9 10 11 12 13 14 15 16 <16:14.2R 15.2R 16.2R <16:14.3R 15.3R 16.3R "
+      + "<16:14.4L 15.4L 16.4L <16:14.5L 15.5L 16.5L"
 }
 
 test "hands can change without a jump" {

@@ -32,6 +32,20 @@ pub fn Music.play(self, hands: Hands, first: Int, last: Int, start: Duration = 0
   notes.map(note => Press { key: note.key, time: start + @unit * (note.onset - notes[0].onset) })
 }
 
+pub data Pass { hands: Hands, first: Int, last: Int }
+
+pub fn pass(hands: Hands, first: Int, last: Int) -> Pass { Pass { hands, first, last } }
+
+// Begins each pass three seconds after the last press before it.
+pub fn Music.practice(self, passes: [Pass]) -> List<Press> {
+  var presses = List<Press>()
+  for Pass { hands, first, last } in passes {
+    presses.append(@play(hands, first, last, (presses.last()?.time else 0s) + 3s))
+  }
+
+  presses
+}
+
 // Expects each report to cover its bar, and sums them up as in "1R 2R <2:1.2L". Each has any jump
 // and the bar that was left, its own bar, any attempt after the first, any hand that played alone,
 // and its faults. A "*" marks a start.
