@@ -15,18 +15,16 @@ pub fn the_minuet() -> Music {
   Music { notes, unit: 300ms }
 }
 
-pub type Hands = both | right | left
+pub table Hands | resting: Hand? | mark: Str {
+  both          | none           | ""
+  right         | :left          | "R"
+  left          | :right         | "L"
+}
 
 // Plays bars `first` to `last` steadily, with the first note at `start`.
 pub fn Music.play(self, hands: Hands, first: Int, last: Int, start: Duration = 0s) -> List<Press> {
-  resting: Hand? = match hands {
-    :both => none
-    :right => :left
-    :left => :right
-  }
-
   var notes = @notes
-    .filter(note => note.hand != resting and first <= note.bar <= last)
+    .filter(note => note.hand != hands.resting and first <= note.bar <= last)
     .sorted_by(note => note.onset)
   notes.dedup_by(note => (note.onset, note.key))
   notes.map(note => Press { key: note.key, time: start + @unit * (note.onset - notes[0].onset) })
@@ -74,4 +72,27 @@ fn describe(report: BarReport) -> Text {
   for note in report.omissions { text.add("-{note.key}@{note.onset}") }
   for pause in report.hesitations { text.add("~{pause.delay}@{pause.onset}") }
   text
+}
+
+// Sums up the reports that these passes should get, if each hand has notes of its own in every bar.
+// It leaves out the hesitation of a pass that follows on from the one before.
+pub fn clean_report(passes: [Pass]) -> Text {
+  var words = List<Text>(), attempts = Map<Int, Int>(), latest: Int? = none
+  for Pass { hands, first, last } in passes {
+    for bar in first..=last {
+      arrival: Text = match latest {
+        none => "*"
+        some(left) if bar <= left => "<{left}:"
+        some(left) if bar > left + 1 => ">{left}:"
+        else => ""
+      }
+
+      attempts.increment(bar)
+      number: Text = if attempts[bar] == 1 { "{bar}" } else { "{bar}.{attempts[bar]}" }
+      words.push("{arrival}{number}{hands.mark}")
+      latest = bar
+    }
+  }
+
+  words.join(" ")
 }
