@@ -3,7 +3,7 @@
 
 import ./keys { Key }
 import ./moves { Cost, Move, Place, Spacing, stopping_cost, total }
-import ./score { Score }
+import ./score { Chord, Score }
 
 // Pupils seldom change hands unless they stop and go back. These were tuned on simulated pupils.
 const onward_cost = 14
@@ -43,7 +43,15 @@ pub fn jumps(before: Score, from: Place, after: Score, key: Key, spacing: Spacin
 
   last = Size.of(from.next - 1) else return moves.jumps(after, Place {}, key, spacing)
   slips = total(jump_cost, stopping_cost(from))
-  next = after.first_from(before.chords[last].onset + 1)
+
+  // Hands that finish a bar leave all of it behind, though the others may have later notes in it.
+  Chord { bar, onset, .. } = before.chords[last]
+  next = if before.ends_bar(last) {
+    after.first_after_bar(bar)
+  } else {
+    after.first_from(onset + 1)
+  }
+
   moves.jumps(after, Place { next }, key, spacing).map(move => dearer_by(slips, move))
 }
 
