@@ -4,15 +4,18 @@ import ../src/midi { Press }
 import ../src/reports { BarReport }
 import ../src/score { Hand, WrittenNote }
 import ./drawn { follow }
-import ./pieces { minuet }
+import ./pieces { Piece, minuet, ode_to_joy }
 
 // `unit` is how long one step of the onsets is played for.
 pub data Music { notes: List<WrittenNote>, unit: Duration }
 
-// Its bars are numbered from 1 here.
-pub fn the_minuet() -> Music {
-  notes = minuet().marked().map(note => WrittenNote { ..note, bar: note.bar + 1 })
-  Music { notes, unit: 300ms }
+pub fn the_minuet() -> Music { music_of(minuet()) }
+
+pub fn the_ode() -> Music { music_of(ode_to_joy()) }
+
+// Bars are numbered from 1 here.
+fn music_of(piece: Piece) -> Music {
+  Music { notes: piece.marked().map(note => WrittenNote { ..note, bar: note.bar + 1 }), unit: 300ms }
 }
 
 pub table Hands | resting: Hand? | mark: Str {

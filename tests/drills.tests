@@ -1,0 +1,62 @@
+// Drills in real pieces: a passage with one hand, then the other, and then both.
+
+import ../src/midi { Press }
+import ./music { Hands, Music, Pass, clean_report, pass, the_minuet, the_ode }
+import ./pieces { key_named }
+
+fn drill(begins: Hands, first: Int, last: Int) -> List<Pass> {
+  follows: Hands = if begins is :right { :left } else { :right }
+  [pass(begins, first, last), pass(follows, first, last), pass(:both, first, last)]
+}
+
+fn either_hand() -> Hands { each(Hands.right, Hands.left) }
+
+fn up_to(last: Int) -> List<Pass> { [pass(:both, 1, last)] }
+
+fn expect_clean(music: Music, passes: [Pass]) {
+  expect music.report(music.practice(passes)) == clean_report(passes)
+}
+
+test "two bars can be drilled, with either hand first" {
+  expect_clean(the_minuet(), up_to(4) + drill(either_hand(), 3, 4))
+}
+
+test "so can a single bar" {
+  expect_clean(the_minuet(), up_to(5) + drill(either_hand(), 5, 5))
+}
+
+test "the practice may begin with a drill, whose last pass may carry on" {
+  music = the_minuet()
+  presses = music.practice([pass(:right, 3, 4), pass(:left, 3, 4), pass(:both, 3, 6)])
+  expect music.report(presses) == "*3R 4R <4:3.2L 4.2L <4:3.3 4.3 5 6"
+}
+
+test "the second pass shows which of two like passages the first was at" {
+  expect_clean(the_minuet(), up_to(11) + drill(:right, 9, 11))
+}
+
+test "a drill is taken as that, though going onward would fit too" {
+  expect_clean(the_ode(), drill(:right, 1, each(2, 4)))
+}
+
+fn with_key(presses: [Press], written: Str, played: Str) -> List<Press> {
+  var changed = copy presses
+  edit press = changed.first_where(each => each.key == key_named(written)) else panic("no such key")
+  press.key = key_named(played)
+  changed
+}
+
+test "a wrong note in a drill is its only fault" {
+  music = the_minuet()
+  presses = music.practice(up_to(4) + drill(:right, 3, 4))
+  start = music.practice(up_to(4)).size
+  expect music.report(presses[..start] + with_key(presses[start..], "F#5", "F5"))
+    == "*1 2 3 4 <4:3.2R+{key_named("F5")}@17-{key_named("F#5")}@17 4.2R <4:3.3L 4.3L <4:3.4 4.4"
+}
+
+test "a stop between the hands of one chord is no drill" {
+  music = the_minuet()
+  presses = music.practice([pass(:both, 1, 4), pass(:left, 3, 3), pass(:right, 3, 3)])
+  expect music.report(presses + music.play(:both, 4, 4, presses[presses.size - 1].time + 300ms))
+    == "*1 2 3 4 <4:3.2~3s@12 4.2"
+}
