@@ -1,6 +1,7 @@
 // Drills in real pieces: a passage with one hand, then the other, and then both.
 
 import ../src/midi { Press }
+import ./drawn { follow }
 import ./music { Hands, Music, Pass, clean_report, pass, the_minuet, the_ode }
 import ./pieces { key_named }
 
@@ -37,6 +38,23 @@ test "the second pass shows which of two like passages the first was at" {
 
 test "a drill is taken as that, though going onward would fit too" {
   expect_clean(the_ode(), drill(:right, 1, each(2, 4)))
+}
+
+// Returns the first bar of the passage at which these bars are put, if both hands play them once.
+fn usual_place(music: Music, earlier: [Pass], first: Int, last: Int) -> Int {
+  reports = follow(music.notes, music.practice(earlier + [pass(:both, first, last)]))
+  reports[reports.size - 1].bar - (last - first)
+}
+
+test "any one to four bars can be drilled, and like passages are chosen among as for any pass" {
+  music = each(the_minuet(), the_ode())
+  begins = either_hand()
+  last = each(1..=16)
+  for first in max(last - 3, 1)..=last {
+    at = usual_place(music, up_to(last), first, last)
+    expect music.report(music.practice(up_to(last) + drill(begins, first, last)))
+      == clean_report(up_to(last) + drill(begins, at, at + last - first))
+  }
 }
 
 fn with_key(presses: [Press], written: Str, played: Str) -> List<Press> {

@@ -1,0 +1,156 @@
+// Tries the rule for drills on drawn pieces and playing. The model finds the drills by trying every
+// passage at every press, and calls nothing in src/.
+
+import random
+import ../src/keys { Key }
+import ../src/midi { Press }
+import ../src/reports { BarReport }
+import ../src/score { Hand, WrittenNote }
+import ./drawn { any_marked_piece, follow, played_without }
+
+// The notes that one pass has to play, and any hand that rests in it.
+data Pass { resting: Hand?, notes: List<WrittenNote> }
+
+// Returns the three passes of every drill that the piece has.
+fn all_drills(piece: [WrittenNote]) -> List<List<Pass>> {
+  bars = piece.chunks_by(note => note.bar)
+  var drills = List<List<Pass>>()
+  for first in 0..bars.size {
+    for count in 1..=min(4, bars.size - first) {
+      passage = bars[first..first + count].flat_map(bar => copy bar)
+      for side in 0..2 {
+        order: List<Hand?> = [Hand.all[side], Hand.all[1 - side], none]
+        drills.push(order.map(resting => Pass { resting, notes: played_without(resting, passage) }))
+      }
+    }
+  }
+
+  drills.filter(passes => passes.all(pass => not pass.notes.is_empty()))
+}
+
+fn follows_a_pause(presses: [Press], index: Size) -> Bool {
+  index == 0 or index == presses.size or presses[index].time - presses[index - 1].time >= 2s
+}
+
+// A drill that the presses from `start` up to `end` fit.
+data Fit { start: Size, end: Size, passes: List<Pass> }
+
+fn fit_at(presses: [Press], start: Size, passes: [Pass]) -> Fit? {
+  var end = start
+  for pass in passes {
+    if not follows_a_pause(presses, end) { return none }
+    for chord in pass.notes.chunks_by(note => note.onset) {
+      if end + chord.size > presses.size { return none }
+      played = presses[end..end + chord.size].map(press => press.key)
+      if played.sorted() != chord.map(note => note.key).sorted() { return none }
+      end += chord.size
+    }
+  }
+
+  Fit { start, end, passes }
+}
+
+// Returns the reports whose first presses are from `start` up to `end`.
+fn reports_from(reports: [BarReport], start: Size, end: Size) -> List<BarReport> {
+  var found = List<BarReport>(), at = 0
+  for report in reports {
+    if start <= at < end { found.push(report) }
+    at += report.notes.size
+  }
+
+  found
+}
+
+fn is_reported(fit: Fit, piece: [WrittenNote], presses: [Press], all: [BarReport]) -> Bool {
+  var start = fit.start, previous: Int? = none
+  for pass in fit.passes {
+    end = start + pass.notes.size
+    reports = reports_from(all, start, end)
+    if not is_shown(pass, reports, piece, is_first: previous is none) { return false }
+
+    // A wrong note that comes straight after the last pass may be put in it.
+    is_whole = reports.sum(report => report.notes.size) == pass.notes.size
+    if follows_a_pause(presses, end) and not is_whole { return false }
+    if previous is some(bar) and reports[0].bar <= bar and reports[0].arrival != :jumped_back(bar) {
+      return false
+    }
+
+    start = end
+    previous = reports[reports.size - 1].bar
+  }
+
+  true
+}
+
+fn is_shown(pass: Pass, reports: [BarReport], piece: [WrittenNote], is_first: Bool) -> Bool {
+  bars = pass.notes.chunks_by(note => note.bar)
+  if reports.size != bars.size { return false }
+  for index, report in reports {
+    matched = report.notes.first_items(bars[index].size)
+      .filter(note => note.verdict is :matched)
+      .map(note => WrittenNote { bar: report.bar, onset: note.onset, key: note.key })
+    if Set.of(matched) != Set.of(bars[index]) { return false }
+    if index > 0 and report.arrival is not :onward { return false }
+
+    // A hand that misses just one bar on the way still has omissions.
+    if is_first and reports.size == 1 and report.arrival is :onward { continue }
+    has_own_notes =
+      played_without(none, piece).count(note => note.bar == report.bar) > bars[index].size
+    if report.resting != if has_own_notes { pass.resting } else { none } { return false }
+    if not (report.omissions.is_empty() and report.covers_start and report.covers_end) {
+      return false
+    }
+  }
+
+  true
+}
+
+const gaps: List<Duration> = [0s, 70ms, 300ms, 300ms, 1s, 1_999_999us, 2s]
+
+fn add(edit presses: List<Press>, key: Key, gap: Duration) {
+  presses.push(Press { key, time: (presses.last()?.time else 0s) + gap })
+}
+
+// Plays drills in any time and with each chord in any order, and between them, stray notes and odd
+// passes. The first key isn't written, so nothing is correct from the beginning.
+fn any_practice(edit rng: random.Rng, piece: [WrittenNote], drills: [List<Pass>]) -> List<Press> {
+  var presses: List<Press> = [Press { key: 1, time: 0s }]
+  for _ in 0..3 {
+    for _ in 0..rng.below(4) {
+      add(edit presses, piece[rng.below(piece.size)].key, gaps[rng.below(gaps.size)])
+    }
+
+    for pass in drills[rng.below(drills.size)] {
+      if rng.chance(0.1) { continue }
+      var gap = [2s, 3s, 29s][rng.below(3)]
+      for chord in pass.notes.chunks_by(note => note.onset) {
+        for note in rng.sample(chord, chord.size) {
+          add(edit presses, note.key, gap)
+          gap = gaps[rng.below(gaps.size)]
+        }
+      }
+    }
+  }
+
+  presses
+}
+
+// With so few keys, the same presses often fit several drills. It's one of those that end first.
+test "playing that fits a drill is reported as one, whatever comes before and after" (seed: u64) {
+  var rng = random.new(seed)
+  piece = any_marked_piece(edit rng)
+  drills = all_drills(piece)
+  if drills.is_empty() { return }
+
+  presses = any_practice(edit rng, piece, drills)
+  reports = follow(piece, presses)
+  var fits = List<Fit>()
+  for start in 0..presses.size {
+    fits.append(drills.filter_map(passes => fit_at(presses, start, passes)))
+  }
+
+  while fits.map(fit => fit.end).min() is some(end) {
+    expect fits.any(fit => fit.end == end and is_reported(fit, piece, presses, reports))
+    fits.retain(fit => fit.start >= end)
+  }
+}
