@@ -225,7 +225,7 @@ fn Follower.hear(edit self, press: Press) -> List<BarReport> {
 
   spacing: Spacing = match @latest_press {
     some(latest) => spacing_of(press.time - latest)
-    none => :after_pause
+    none => :after_long_pause
   }
 
   @latest_press = press.time

@@ -5,10 +5,12 @@ import ./keys { Key, KeySet, no_keys }
 import ./score { Score }
 
 // How soon a press came after the one before. Presses that come together are one played chord.
-pub type Spacing = together | apart | after_pause
+// Each pass of a drill begins after a long pause.
+pub type Spacing = together | apart | after_pause | after_long_pause
 
 pub fn spacing_of(gap: Duration) -> Spacing {
-  if gap <= 70ms { :together } else if gap < 1s { :apart } else { :after_pause }
+  if gap <= 70ms { return :together }
+  if gap < 1s { :apart } else if gap < 2s { :after_pause } else { :after_long_pause }
 }
 
 // Where the pupil is in the score. The default is before its first chord.
@@ -127,6 +129,24 @@ pub fn onward(
   moves
 }
 
+// Returns the one explanation that needs no slip, or none if this isn't a right key.
+pub fn right(score: Score, from: Place, key: Key, spacing: Spacing) -> Move? {
+  require from.next <= score.chords.size
+
+  if from.due.has(key) { return stay(from, key, spacing) }
+  chord = try score.chords.get(from.next)
+  if not from.due.is_empty() or not chord.keys.has(key) { return none }
+  Move { ..enter(score, from.next, key, Cost {}), straddles: spacing is :together }
+}
+
+// Makes a move into the beginning of another pass at a passage, whose chords stop before `end`.
+pub fn Move.again(self, end: Size) -> Move {
+  require 0 < @to.next <= end
+
+  cost = Cost { ..@cost, slips: total(@cost.slips, drill_cost) }
+  Move { ..self, cost, jump_back: JumpBack { start: @to.next - 1, end } }
+}
+
 // Returns the explanations in which the pupil starts again somewhere else.
 pub fn jumps(score: Score, from: Place, key: Key, spacing: Spacing) -> List<Move> {
   require from.next <= score.chords.size
@@ -220,7 +240,7 @@ fn jump_cost(score: Score, from: Place, index: Size, spacing: Spacing) -> Size {
 }
 
 table haste_cost(spacing: Spacing) -> Size {
-  :after_pause => 0
-  :apart       => 5
-  :together    => 16
+  :after_pause or :after_long_pause => 0
+  :apart                            => 5
+  :together                         => 16
 }

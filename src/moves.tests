@@ -1,11 +1,13 @@
 import ./samples { key_of, written }
 
 test spacing_of {
-  0s    => :together
-  70ms  => :together
-  71ms  => :apart
-  999ms => :apart
-  1s    => :after_pause
+  0s          => :together
+  70ms        => :together
+  71ms        => :apart
+  999ms       => :apart
+  1s          => :after_pause
+  1_999_999us => :after_pause
+  2s          => :after_long_pause
 }
 
 fn tune() -> Score { Score.new(written("CE D | E F | G C | D E")) }
