@@ -1,12 +1,11 @@
 # Notes
 
 ## Open questions
-- Should a hand rest in a bar where the other has no notes, if only wrong notes are played there? By
-  the rule for resting it could, but the other's part has no such bar to judge them by. For now it
-  doesn't, so its notes are reported as omitted.
-- If two of the parts, or a part and the whole piece, begin with the same keys in different places,
-  rule 2 needs the reports to wait until they differ. That can be more than the one bar that's allowed
-  for hands in doubt. For now rule 2 wins.
+- Should a drill span a break? Its passes have no longest pause, but a break delivers every report,
+  and by rule 3 those can't change. For now a break ends any drill that isn't complete.
+- If one hand's notes in a passage are all in earlier bars than the other's, the second pass may begin
+  after the bar where the first ended. A jump back never goes forward, so for now that pass comes
+  onward, and the pause before it can be a hesitation.
 
 ## Rules that must always hold
 1. Every note that I play is in exactly one report, either matched to one written note of the same
@@ -20,10 +19,14 @@
 5. The reports depend on what I played and when, and not on how the bytes were split into pushes.
 6. Nothing that the piano sends can crash the program.
 7. A stop is reported once, at the chord where I stopped. This isn't promised for a late chord where
-   nothing shows the tempo.
+   nothing shows the tempo, or for a pause between the passes of a drill.
 8. If I play the right notes steadily, with each chord's notes less than 400 ms apart and in any
    order, no wait is reported.
 9. No report omits or matches a note that's the resting hand's own.
+10. If I drill a passage with the right notes, one hand, the other and then both, my teacher sees those
+    three passes and no wrong note or omission in them. README.md defines a drill. Playing that's
+    correct from the beginning comes first, and this isn't promised for a start that's nearly the
+    opening, or for a first pass at a single bar that follows on from the bar before.
 
 ## Other rules
 - Presses that are at most 70 ms apart are one played chord. A press has the time of the push that
@@ -90,7 +93,8 @@
   none of its own notes is matched there.
 - A hand rests in an attempt if it has notes of its own in that bar and is silent, so long as that
   attempt is the whole run, or the hand is also silent in the run's attempt just before or just after.
-  So a hand that misses a single bar has omissions. No hand rests in a score that isn't marked.
+  So a hand that misses a single bar has omissions. No hand rests in a score that isn't marked,
+  or in a bar where the other has no notes.
 - At most one hand rests. If both could, it's the one that the follower took to be resting, or else
   the left. Among slips, the hands are a best guess.
 - Hands may change with or without a jump. A bar's attempts are numbered together, whichever hands play.
@@ -102,4 +106,11 @@
   the attempts on both sides. Those bars get no report. That stretch is left out of the tempo, but it
   can still be late.
 - A report waits for the next attempt, for as long as that has yet to show whether a hand rested or
-  bars were skipped.
+  bars were skipped. It also waits while a drill is possible, and for as long as the playing is correct
+  for other hands in another place.
+- A drill's bars are counted without those that have no notes, and each hand needs a note in one of
+  them. Its passes may have any timing, and pauses of any length short of a break.
+- Playing comes before a drill only if all of it is correct from the beginning, as far as that drill
+  goes, or if it has spelled a whole part. A first pass that's correct by itself may still be moved.
+- If the same presses fit drills that overlap, the one that's complete first is taken, or else the one
+  that began first.

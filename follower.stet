@@ -18,6 +18,7 @@ import ./src/reports {
 import ./src/score { BadScore, Hand, Score, WrittenNote, can_be_followed }
 import ./src/tracker { Placed, Tracker, after_placed, are_inside, placed_in_two_parts, presses_of }
 import ./src/truth { are_in_sequence, are_true, is_true_to_its_part }
+import ./src/watch { Watch }
 
 pub data Settings {
   // Bit n says whether to listen to MIDI channel n + 1. Leave out a channel on which the piano
@@ -41,12 +42,13 @@ pub type Follower {
   break_after: Duration,
   reader: Reader,
   tracker: Tracker = Tracker.new(),
+  watch: Watch = Watch.new(),
   reporter: Reporter = Reporter.new(),
   latest_push: Duration? = none,
   // This is none at first, and after a break.
   latest_press: Duration? = none,
 }
-  claim @tracker.fits(@parts) and @reporter.fits(@parts)
+  claim @tracker.fits(@parts) and @watch.fits(@parts) and @reporter.fits(@parts)
   claim are_in_sequence(@reporter.delivered, @parts) and have_fair_hesitations(@reporter.delivered)
 
 // Whether the score and the settings are as they were in `earlier`. Each method claims this itself,
@@ -58,7 +60,9 @@ spec fn Follower.is_set_up_as(self, earlier: Follower) -> Bool {
 }
 
 // The presses that have been heard but aren't in a report yet, oldest first.
-spec fn Follower.unreported(self) -> [Press] { @reporter.held() + @tracker.pending }
+spec fn Follower.unreported(self) -> [Press] {
+  @reporter.held() + presses_of(@watch.held) + @tracker.pending
+}
 
 spec fn Follower.has_been_silent_until(self, time: Duration) -> Bool {
   @latest_press is some(latest) and time - latest >= @break_after
@@ -70,8 +74,11 @@ spec fn Follower.is_correct_to(self, progress: Progress) -> Bool {
   @tracker.is_flawless()
     and @tracker.progress() == progress
     and @reporter.has_no_slips()
-    and after_placed(@parts.whole, @reporter.progress(), @tracker.guessed()) == progress
-    and if progress.is_at_end(@parts.whole) { @tracker.pending.is_empty() }
+    and after_placed(@parts.whole, @reporter.progress(), @watch.held + @tracker.guessed())
+      == progress
+    and if progress.is_at_end(@parts.whole) {
+      @watch.held.is_empty() and @tracker.pending.is_empty()
+    }
 }
 
 // The bars that a correct performance has had its reports for, since it began.
@@ -194,7 +201,8 @@ export fn Follower.finish(edit self) -> List<BarReport> {
     are_flawless(result) and (old self).bars_reported() + bars_of(result) == all_bars(@parts.whole)
   }
 
-  var reports = @judge(replace(edit @tracker, Tracker.new()).settle(@parts))
+  held = replace(edit @watch, Watch.new()).held
+  var reports = @judge(held + replace(edit @tracker, Tracker.new()).settle(@parts))
   reports.append(@reporter.stop(@parts))
   @latest_press = none
   reports
@@ -229,8 +237,13 @@ fn Follower.hear(edit self, press: Press) -> List<BarReport> {
   }
 
   @latest_press = press.time
-  firm = @tracker.hear(@parts, press, spacing)
-  proof placed_in_two_parts(@parts.whole, @reporter.progress(), firm, @tracker.guessed())
+  firm = @watch.hear(edit @tracker, @parts, press, spacing)
+  proof placed_in_two_parts(
+    @parts.whole,
+    @reporter.progress(),
+    firm,
+    @watch.held + @tracker.guessed(),
+  )
   @judge(firm)
 }
 

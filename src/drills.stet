@@ -67,6 +67,8 @@ pub fn Fit.after(self, parts: Parts, key: Key, spacing: Spacing) -> Fit? {
   @drill.begin_pass(parts, if @pass is :first { :second } else { :last }, key)
 }
 
+pub fn Fit.is_first_pass(self) -> Bool { @pass is :first }
+
 pub fn Fit.is_complete(self) -> Bool { @pass is :last and @has_played_the_passage() }
 
 fn Fit.has_played_the_passage(self) -> Bool {

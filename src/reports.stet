@@ -352,7 +352,7 @@ fn arrival_from(parts: Parts, chord: Size, step: Step) -> Arrival? {
       )
   }
 
-  claim if step.chord == chord + 1 {
+  claim if step.chord == chord + 1 and not step.is_jump_back {
     result == if parts.whole.chords[step.chord].starts_bar { :onward } else { none }
   }
 
@@ -360,7 +360,7 @@ fn arrival_from(parts: Parts, chord: Size, step: Step) -> Arrival? {
 
   score = parts.whole
   from = score.chords[chord]
-  if step.chord < chord or (step.chord == chord and step.is_jump_back) {
+  if step.chord < chord or (step.is_jump_back and score.chords[step.chord].bar == from.bar) {
     return :jumped_back(from.bar)
   }
 

@@ -1,17 +1,20 @@
 // Keeps several guesses about the pupil's place, and gives up each press once its chord is firm.
 // This is a beam search: every press extends every guess, and only the cheapest survive.
 
+part passes
+
 import ./changes
 import ./correct { Progress, after_key, beginning }
+import ./drills { Drill, Fit }
 import ./keys { Key }
 import ./midi { Press }
-import ./moves { Cost, JumpBack, Move, Place, Spacing, margin }
+import ./moves { Cost, JumpBack, Move, Place, Spacing, margin, spacing_of }
 import ./parts { Parts }
 import ./score { Hand, Score }
 import ./tally { Standing, Tally, likeliest, start_at }
 
 // The chord of the whole score at which a guess puts one press, and any hand that it takes to be
-// resting. A jump back may be to the same chord.
+// resting. A jump back may be to the same chord, or for other hands, to a later one in its bar.
 pub data Step { chord: Size, is_jump_back: Bool, resting: Hand? = none }
 
 // The hands are left out, since reports go by the notes. Otherwise a passage that's written for one
@@ -47,8 +50,10 @@ type Contender { candidate: Candidate, tally: Tally }
 // there's room for a guess at each chord of each part, and for several in a short piece. There's
 // less while presses are overdue, since each guess has a step for every one of them.
 fn Tracker.max_rivals(self, parts: Parts) -> Int {
-  if @pending.size > max_pending { 200 } else { max(parts.chord_count(), 200) }
+  if @pending.size > max_pending { few_rivals } else { max(parts.chord_count(), few_rivals) }
 }
+
+const few_rivals = 200
 
 // Two passages can be alike for so long that waiting for them to differ would hold up every report.
 // So the leader decides any press that's this many presses old, unless that would spoil a correct
@@ -161,7 +166,8 @@ pub fn Tracker.hear(edit self, parts: Parts, press: Press, spacing: Spacing) -> 
       and if to.is_at_end(parts.whole) { @pending.is_empty() }
   }
 
-  var rivals = @contenders(parts, press, spacing).map(each => @extended(parts, press, each))
+  var rivals = @contenders(parts, press, spacing)
+    .map(each => @guess(each.candidate.parent).extended(parts, press, each))
 
   // Playing that's correct for both hands is taken as that, even if it fits one hand's part too.
   best = if rivals[0].is_flawless_with_both() {
@@ -172,6 +178,12 @@ pub fn Tracker.hear(edit self, parts: Parts, press: Press, spacing: Spacing) -> 
 
   leader = rivals.remove(best)
   self = Tracker { pending: @pending + [press], leader, rivals, left_off_at: @left_off_at }
+  @release_firm(parts)
+}
+
+// Gives up the presses that are no longer in doubt, or can't wait any longer.
+pub fn Tracker.release_firm(edit self, parts: Parts) -> List<Placed> {
+  proved require @fits(parts)
 
   // A rival could otherwise save a jump later on, by putting it inside a correct performance.
   has_ended = @leader.has_played_it_all(parts)
@@ -234,8 +246,10 @@ spec fn Tracker.has_guess(self, rival: Size?) -> Bool {
 }
 
 spec fn Tracker.can_make(self, parts: Parts, candidate: Candidate) -> Bool {
-  @has_guess(candidate.parent) and candidate.move.is_inside(parts.without(candidate.resting))
+  @has_guess(candidate.parent) and candidate.is_inside(parts)
 }
+
+spec fn Candidate.is_inside(self, parts: Parts) -> Bool { @move.is_inside(parts.without(@resting)) }
 
 fn Candidate.is_flawless_with_both(self) -> Bool { @cost.slips == 0 and @resting is none }
 
@@ -418,47 +432,45 @@ fn Tracker.tally_of(self, parts: Parts, press: Press, spacing: Spacing, of: Cand
   proved require @fits(parts) and @can_make(parts, of)
 
   before = @guess(of.parent)
-  var counts = before.tally
-  part = parts.without(of.resting)
-  if of.resting == before.resting or before.place.next == 0 {
-    counts.add(part, before.place, of.move, press.key, spacing)
-  } else {
-    counts.add_change(
-      parts.without(before.resting),
-      before.place,
-      part,
-      of.move,
-      press.key,
-      spacing,
-    )
-  }
-
+  var counts = before.tally_of(parts, press, spacing, of)
   if before.place.next == 0 and @left_off_at is some(onset) {
-    counts.start = start_at(of.move.to.next - 1, part.first_from(onset))
+    counts.start = start_at(of.move.to.next - 1, parts.without(of.resting).first_from(onset))
   }
 
   counts
 }
 
-fn Tracker.extended(self, parts: Parts, press: Press, chosen: Contender) -> Guess {
-  proved require @fits(parts) and @can_make(parts, chosen.candidate)
-  claim result.fits(parts) and result.place.next > 0 and result.trail.size == @pending.size + 1
+fn Guess.tally_of(self, parts: Parts, press: Press, spacing: Spacing, of: Candidate) -> Tally {
+  proved require @fits(parts) and of.is_inside(parts)
 
-  Candidate { parent, resting, move, cost } = chosen.candidate
+  var counts = @tally
+  part = parts.without(of.resting)
+  if of.resting == @resting or @place.next == 0 {
+    counts.add(part, @place, of.move, press.key, spacing)
+  } else {
+    counts.add_change(parts.without(@resting), @place, part, of.move, press.key, spacing)
+  }
+
+  counts
+}
+
+fn Guess.extended(self, parts: Parts, press: Press, chosen: Contender) -> Guess {
+  proved require @fits(parts) and chosen.candidate.is_inside(parts)
+  claim result.fits(parts) and result.place.next > 0 and result.trail.size == @trail.size + 1
+
+  Candidate { resting, move, cost, .. } = chosen.candidate
   chord = parts.in_whole(resting, move.to.next - 1)
   step = Step { chord, is_jump_back: move.jump_back is not none, resting }
-  before = @guess(parent)
   begins_again =
     step.is_jump_back and move.to.next == 1 and parts.without(resting).chords[0].keys.has(press.key)
-  is_correct = begins_again or (before.is_correct and move.cost.slips == 0)
-  latest_jump_back = move.jump_back
-    else if resting == before.resting { before.latest_jump_back } else { none }
+  is_correct = begins_again or (@is_correct and move.cost.slips == 0)
+  latest_jump_back = move.jump_back else if resting == @resting { @latest_jump_back } else { none }
   Guess {
     resting,
     place: move.to,
     cost,
     tally: chosen.tally,
-    trail: before.trail + [step],
+    trail: copy @trail + [step],
     is_correct,
     latest_jump_back,
   }

@@ -62,8 +62,31 @@ fn delivery_bars(piece: [WrittenNote], played: [WrittenNote]) -> List<Int> {
 // The first bar needs the second to show whether a hand is resting.
 test "in a marked score, only the first report of a correct performance may come later" {
   piece = each(minuet(), ode_to_joy()).marked()
-  part = played_without(each(none, Hand.left, Hand.right), piece)
-  plain = delivery_bars(part, part)
-  bars = delivery_bars(piece, part)
+  whole = played_without(none, piece)
+  plain = delivery_bars(whole, whole)
+  bars = delivery_bars(piece, whole)
   expect bars[0] <= plain[1] and bars[1..] == plain[1..]
+}
+
+// Returns the bars in which a note comes first, or two seconds or more after the one before.
+fn bars_with_pauses(part: [WrittenNote]) -> List<Int> {
+  var bars = List<Int>(), latest: Int? = none
+  for note in part.sorted_by(note => note.onset) {
+    if (latest.map(onset => 300ms * (note.onset - onset)) else 2s) >= 2s { bars.push(note.bar) }
+
+    latest = note.onset
+  }
+
+  bars
+}
+
+test "one hand's reports also wait for four bars after a pause, which may be a first pass" {
+  piece = each(minuet(), ode_to_joy()).marked()
+  part = played_without(each(Hand.all), piece)
+  plain = delivery_bars(part, part)
+  for index, bar in delivery_bars(piece, part) {
+    usual = plain[max(index, 1)]
+    pause = bars_with_pauses(part).last_where(each => each <= usual) else panic("no first note")
+    expect plain[index] <= bar <= max(usual, pause + 4)
+  }
 }

@@ -40,20 +40,27 @@ test "a drill is taken as that, though going onward would fit too" {
   expect_clean(the_ode(), drill(:right, 1, each(2, 4)))
 }
 
-// Returns the first bar of the passage at which these bars are put, if both hands play them once.
-fn usual_place(music: Music, earlier: [Pass], first: Int, last: Int) -> Int {
-  reports = follow(music.notes, music.practice(earlier + [pass(:both, first, last)]))
+// Returns the first bar of the passage at which the last of these passes is put.
+fn last_place(music: Music, passes: [Pass]) -> Int {
+  Pass { first, last, .. } = passes[passes.size - 1]
+  reports = follow(music.notes, music.practice(passes))
   reports[reports.size - 1].bar - (last - first)
 }
 
-test "any one to four bars can be drilled, and like passages are chosen among as for any pass" {
+test "any one to four bars can be drilled, and like passages are chosen among by the first pass" {
   music = each(the_minuet(), the_ode())
   begins = either_hand()
   last = each(1..=16)
   for first in max(last - 3, 1)..=last {
-    at = usual_place(music, up_to(last), first, last)
-    expect music.report(music.practice(up_to(last) + drill(begins, first, last)))
-      == clean_report(up_to(last) + drill(begins, at, at + last - first))
+    passes = up_to(last) + drill(begins, first, last)
+    presses = music.practice(passes)
+    at = last_place(music, passes)
+    reading = up_to(last) + drill(begins, at, at + last - first)
+    expect music.practice(reading) == presses and music.report(presses) == clean_report(reading)
+
+    usual = last_place(music, passes[..2])
+    expect at == usual
+      or music.practice(up_to(last) + drill(begins, usual, usual + last - first)) != presses
   }
 }
 

@@ -15,7 +15,10 @@ pub fn the_ode() -> Music { music_of(ode_to_joy()) }
 
 // Bars are numbered from 1 here.
 fn music_of(piece: Piece) -> Music {
-  Music { notes: piece.marked().map(note => WrittenNote { ..note, bar: note.bar + 1 }), unit: 300ms }
+  Music {
+    notes: piece.marked().map(note => WrittenNote { ..note, bar: note.bar + 1 }),
+    unit: 300ms,
+  }
 }
 
 pub table Hands | resting: Hand? | mark: Str {

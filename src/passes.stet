@@ -1,0 +1,80 @@
+// Reads presses again as the passes of a drill, once they've turned out to be one.
+
+part of tracker
+
+// Whether all of the playing so far is correct from the beginning, for both hands or for one.
+pub fn Tracker.has_no_slip(self) -> Bool { @leader.cost.slips == 0 }
+
+// Whether it has also come to the end of those hands' part.
+pub fn Tracker.is_perfect(self, parts: Parts) -> Bool { @leader.is_perfect(parts) }
+
+// Whether the drill is in its first pass, with the leader's hand and at the leader's place.
+pub fn Tracker.agrees_with(self, fit: Fit) -> Bool {
+  fit.is_first_pass() and fit.resting() == @leader.resting and fit.move.to == @leader.place
+}
+
+// Returns a copy with just the likeliest guesses, which is small enough to keep.
+pub fn Tracker.shortlisted(self) -> Tracker {
+  Tracker {
+    pending: @pending,
+    leader: @leader,
+    rivals: copy @rivals.first_items(few_rivals),
+    left_off_at: @left_off_at,
+  }
+}
+
+// Returns a tracker with a guess for each of these drills, and no others. `all` is the pending
+// presses and then those that each of the drills fits.
+pub fn Tracker.drilled(self, parts: Parts, take all: List<Press>, drills: [Drill]) -> Tracker {
+  proved require @fits(parts)
+  claim result.fits(parts) and result.pending == all
+
+  if all.size <= @pending.size or drills.is_empty() { panic("there's no drill") }
+  presses = all[@pending.size..]
+  ways = @candidates(parts, presses[0], :after_long_pause).group_by(each => each.goal())
+  var rivals = drills.map(drill => {
+    first = drill.begin(parts, presses[0].key) else panic("a drill doesn't fit")
+    ways_in = ways.get((first.resting(), first.move.to)) else panic("a jump reaches every bar")
+    @begin_drill(parts, presses[0], ways_in).drilled(parts, first, presses)
+  })
+
+  leader = rivals.remove(likeliest(rivals.map(each => each.standing())))
+  Tracker { pending: all, leader, rivals, left_off_at: @left_off_at }
+}
+
+// Takes the likeliest of these ways to a drill's first press, as for any other press.
+fn Tracker.begin_drill(self, parts: Parts, press: Press, ways: [Candidate]) -> Guess {
+  contenders = ways.map(way => {
+    each = @as_new_attempt(parts, way)
+    Contender { candidate: each, tally: @tally_of(parts, press, :after_long_pause, each) }
+  })
+
+  standings = contenders.map(each => Standing { cost: each.candidate.cost, tally: each.tally })
+  best = contenders[likeliest(standings)]
+  @guess(best.candidate.parent).extended(parts, press, best)
+}
+
+// A pass can't be the rest of an attempt that's under way, so it's a jump back from inside its bar.
+fn Tracker.as_new_attempt(self, parts: Parts, way: Candidate) -> Candidate {
+  before = @guess(way.parent)
+  left = parts.without(before.resting).chords.get(before.place.next - 1)
+  reached = parts.without(way.resting).chords[way.move.to.next - 1]
+  if way.move.jump_back is not none or left?.bar != reached.bar { return way }
+  move = way.move.again(way.move.to.next)
+  Candidate { ..way, move, cost: before.cost.after(move) }
+}
+
+// Follows the rest of a drill's presses. This guess and `first` have had the first of them.
+fn Guess.drilled(take self, parts: Parts, first: Fit, presses: [Press]) -> Guess {
+  var guess = self, fit = first
+  for index in 1..presses.size {
+    press = presses[index]
+    spacing = spacing_of(press.time - presses[index - 1].time)
+    fit = fit.after(parts, press.key, spacing) else panic("a drill doesn't fit")
+    next = Candidate { ..candidate(none, guess, fit.move), resting: fit.resting() }
+    tally = guess.tally_of(parts, press, spacing, next)
+    guess = guess.extended(parts, press, Contender { candidate: next, tally })
+  }
+
+  guess
+}
