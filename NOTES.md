@@ -112,5 +112,8 @@
   them. Its passes may have any timing, and pauses of any length short of a break.
 - Playing comes before a drill only if all of it is correct from the beginning, as far as that drill
   goes, or if it has spelled a whole part. A first pass that's correct by itself may still be moved.
+- If a drill fits several passages, and its last pass carries on from only some of them with the right
+  notes, it's one of those. That counts up to the next pause of two seconds, or the end of the playing.
+  A wrong note after such a pause isn't put in the drill's last chord.
 - If the same presses fit drills that overlap, the one that's complete first is taken, or else the one
   that began first.

@@ -51,7 +51,7 @@ fn Tracker.begin_drill(self, parts: Parts, press: Press, ways: [Candidate]) -> G
 
   standings = contenders.map(each => Standing { cost: each.candidate.cost, tally: each.tally })
   best = contenders[likeliest(standings)]
-  @guess(best.candidate.parent).extended(parts, press, best)
+  @guess(best.candidate.parent).extended(parts, press, :after_long_pause, best)
 }
 
 // A pass can't be the rest of an attempt that's under way, so it's a jump back from inside its bar.
@@ -73,8 +73,40 @@ fn Guess.drilled(take self, parts: Parts, first: Fit, presses: [Press]) -> Guess
     fit = fit.after(parts, press.key, spacing) else panic("a drill doesn't fit")
     next = Candidate { ..candidate(none, guess, fit.move), resting: fit.resting() }
     tally = guess.tally_of(parts, press, spacing, next)
-    guess = guess.extended(parts, press, Contender { candidate: next, tally })
+    guess = guess.extended(parts, press, spacing, Contender { candidate: next, tally })
   }
 
-  guess
+  Guess { ..guess, is_drilling: true }
+}
+
+// Whether a drill's last pass would have no fault if it stopped here.
+fn Guess.can_end_drill(self) -> Bool { @is_drilling and @place.due.is_empty() }
+
+fn Tracker.drill_enders(self) -> List<Size?> {
+  claim every each in result { @has_guess(each) }
+
+  var found = List<Size?>()
+  if @leader.can_end_drill() { found.push(none) }
+  for index, rival in @rivals {
+    if rival.can_end_drill() { found.push(index) }
+  }
+
+  found
+}
+
+// Returns the candidates that leave a drill's last pass with no fault, after a long pause. So a
+// wrong note isn't added to it, and a chord that it has begun isn't given up.
+fn Tracker.after_a_drill(self, candidates: [Candidate]) -> List<Candidate> {
+  kept = candidates.filter(each => {
+    before = @guess(each.parent)
+    if before.can_end_drill() { return not each.stays_with(before) }
+    before.is_drilling and each.move.cost.slips == 0
+  })
+
+  if kept.is_empty() { panic("a guess can always jump") }
+  kept
+}
+
+fn Candidate.stays_with(self, before: Guess) -> Bool {
+  @goal() == (before.resting, before.place) and @move.jump_back is none
 }

@@ -38,6 +38,8 @@ type Guess {
   // Whether it has come from its part's first chord with no slip.
   is_correct: Bool = true,
   latest_jump_back: JumpBack? = none,
+  // Whether it's in a drill's last pass, which has carried on with no slip or long pause.
+  is_drilling: Bool = false,
 }
 
 // A guess that may be made. `parent` is a position in `rivals`, or none for the leader.
@@ -167,7 +169,7 @@ pub fn Tracker.hear(edit self, parts: Parts, press: Press, spacing: Spacing) -> 
   }
 
   var rivals = @contenders(parts, press, spacing)
-    .map(each => @guess(each.candidate.parent).extended(parts, press, each))
+    .map(each => @guess(each.candidate.parent).extended(parts, press, spacing, each))
 
   // Playing that's correct for both hands is taken as that, even if it fits one hand's part too.
   best = if rivals[0].is_flawless_with_both() {
@@ -223,6 +225,12 @@ fn Tracker.likeliest_to_stop(self, parts: Parts) -> Size? {
 
   // If they spell both hands' parts, the played chords may show which was meant.
   if perfect.find_min_by(each => @guess(each).misfit()) is some(at) { return perfect[at] }
+
+  // Keys that fit a drill to the end of its last pass are taken as that.
+  enders = @drill_enders()
+  if not enders.is_empty() {
+    return enders[likeliest(enders.map(each => @guess(each).standing_if_stopped()))]
+  }
 
   standings = [@leader.standing_if_stopped()] + @rivals.map(rival => rival.standing_if_stopped())
   Size.of(likeliest(standings) - 1)
@@ -316,7 +324,7 @@ fn Tracker.candidates(self, parts: Parts, press: Press, spacing: Spacing) -> Lis
   }
 
   all.append(@changed_jumps_from(parts, press, spacing, parent))
-  all
+  if spacing is :after_long_pause and jumper.can_end_drill() { @after_a_drill(all) } else { all }
 }
 
 // Returns the candidates in which other hands start again somewhere else.
@@ -454,7 +462,7 @@ fn Guess.tally_of(self, parts: Parts, press: Press, spacing: Spacing, of: Candid
   counts
 }
 
-fn Guess.extended(self, parts: Parts, press: Press, chosen: Contender) -> Guess {
+fn Guess.extended(self, parts: Parts, press: Press, spacing: Spacing, chosen: Contender) -> Guess {
   proved require @fits(parts) and chosen.candidate.is_inside(parts)
   claim result.fits(parts) and result.place.next > 0 and result.trail.size == @trail.size + 1
 
@@ -473,6 +481,7 @@ fn Guess.extended(self, parts: Parts, press: Press, chosen: Contender) -> Guess 
     trail: copy @trail + [step],
     is_correct,
     latest_jump_back,
+    is_drilling: @is_drilling and move.cost.slips == 0 and spacing is not :after_long_pause,
   }
 }
 

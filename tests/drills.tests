@@ -1,6 +1,7 @@
 // Drills in real pieces: a passage with one hand, then the other, and then both.
 
 import ../src/midi { Press }
+import ../src/samples { marked }
 import ./drawn { follow }
 import ./music { Hands, Music, Pass, clean_report, pass, the_minuet, the_ode }
 import ./pieces { key_named }
@@ -62,6 +63,27 @@ test "any one to four bars can be drilled, and like passages are chosen among by
     expect at == usual
       or music.practice(up_to(last) + drill(begins, usual, usual + last - first)) != presses
   }
+}
+
+test "a note that comes after a pause is no wrong note in the last pass" {
+  music = the_minuet()
+  passes = up_to(6) + drill(either_hand(), 5, 6)
+  presses = music.practice(passes + [pass(:left, 3, 3)])
+  reports = follow(music.notes, presses)
+  expect reports[..reports.size - 1] == follow(music.notes, music.practice(passes))
+}
+
+// Only the left hand's F tells bars 5 to 7 from bars 2 to 4. The drill is at the ones that don't
+// follow on.
+test "the passage is one from which the last pass carries on with the right notes" {
+  notes = marked(
+    right: "g a | c d | e f | g - | c d | e f | g - | a b",
+    left: "G - | C - | D - | E - | C - | D - | EF - | A -",
+  )
+  music = Music { notes, unit: 300ms }
+  (played, first) = each((1, 5), (4, 2))
+  passes = up_to(played) + drill(:right, first, first + 1)[..2] + [pass(:both, first, first + 2)]
+  expect_clean(music, passes + each(List<Pass>(), up_to(1)))
 }
 
 fn with_key(presses: [Press], written: Str, played: Str) -> List<Press> {
