@@ -115,5 +115,7 @@
 - If a drill fits several passages, and its last pass carries on from only some of them with the right
   notes, it's one of those. That counts up to the next pause of two seconds, or the end of the playing.
   A wrong note after such a pause isn't put in the drill's last chord.
+- A drill with a slip in it is a best guess. Once each hand has played the same one to four bars alone,
+  each after a pause of two seconds, both are expected to go back to them.
 - If the same presses fit drills that overlap, the one that's complete first is taken, or else the one
   that began first.

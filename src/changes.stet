@@ -10,6 +10,13 @@ const onward_cost = 14
 
 const jump_cost = 4
 
+// A drill's last pass is all but sure to come. Its second costs more than a change with no jump,
+// and the two more than one jump, so that going onward or a stop inside a chord isn't made into a
+// drill.
+pub const second_pass_cost = 15
+
+pub const last_pass_cost = 1
+
 // Returns the explanations in which the change comes at the next bar line, with no jump.
 // It doesn't look further ahead than `budget` would pay for.
 pub fn onward(
@@ -53,6 +60,28 @@ pub fn jumps(before: Score, from: Place, after: Score, key: Key, spacing: Spacin
   }
 
   moves.jumps(after, Place { next }, key, spacing).map(move => dearer_by(slips, move))
+}
+
+// Returns the explanations in which the pupil leaves their bar, and goes back to `first_bar` for a
+// drill's next pass. That costs `cost`, apart from any slips.
+pub fn next_pass(
+  before: Score,
+  from: Place,
+  after: Score,
+  first_bar: Int,
+  key: Key,
+  cost: Size,
+  budget: Int,
+) -> List<Move> {
+  require 0 < from.next <= before.chords.size, cost > 0
+  claim every move in result { move.is_inside(after) and move.cost.slips > 0 }
+
+  slips = total(cost, moves.leaving_cost(from, before.rest_of_bar(from.next - 1)))
+  next = after.find_bar(first_bar) else return []
+  end = after.first_after_bar(before.chords[from.next - 1].bar)
+  moves.onward(after, Place { next }, key, :after_long_pause, budget - slips)
+    .filter(move => next < move.to.next <= end)
+    .map(move => move.again(end, slips))
 }
 
 fn dearer_by(slips: Size, move: Move) -> Move {

@@ -22,7 +22,7 @@ pub fn Fit.resting(self) -> Hand? { @drill.resting_in(@pass) }
 fn Drill.resting_in(self, pass: Pass) -> Hand? {
   match pass {
     :first => @rests_first
-    :second => if @rests_first is :left { :right } else { :left }
+    :second => @rests_first.other()
     :last => none
   }
 }

@@ -140,10 +140,10 @@ pub fn right(score: Score, from: Place, key: Key, spacing: Spacing) -> Move? {
 }
 
 // Makes a move into the beginning of another pass at a passage, whose chords stop before `end`.
-pub fn Move.again(self, end: Size) -> Move {
+pub fn Move.again(self, end: Size, slips: Size = drill_cost) -> Move {
   require 0 < @to.next <= end
 
-  cost = Cost { ..@cost, slips: total(@cost.slips, drill_cost) }
+  cost = Cost { ..@cost, slips: total(@cost.slips, slips) }
   Move { ..self, cost, jump_back: JumpBack { start: @to.next - 1, end } }
 }
 

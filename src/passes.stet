@@ -110,3 +110,46 @@ fn Tracker.after_a_drill(self, candidates: [Candidate]) -> List<Candidate> {
 fn Candidate.stays_with(self, before: Guess) -> Bool {
   @goal() == (before.resting, before.place) and @move.jump_back is none
 }
+
+// One hand's playing since it began or last went back. If that was to the bar where the other hand
+// had just begun, it may be a drill's second pass, and `last_bar` is where the first one ended.
+type Solo { first_bar: Int, last_bar: Int? = none }
+
+fn Guess.solo_after(self, parts: Parts, step: Step) -> Solo? {
+  require step.chord < parts.whole.chords.size
+
+  if step.resting is none { return none }
+  if step.resting == @resting and not step.is_jump_back { return @solo }
+
+  first_bar = parts.whole.chords[step.chord].bar
+  if step.resting == @resting or @solo?.first_bar != first_bar { return Solo { first_bar } }
+  Solo { first_bar, last_bar: parts.without(@resting).chords.get(@place.next - 1)?.bar }
+}
+
+// Returns the candidates in which a drill's next pass begins. A drill with a slip in it has to win
+// by its cost, so these are tried from every guess, unlike other jumps.
+fn Guess.next_passes(
+  self,
+  parts: Parts,
+  press: Press,
+  parent: Size?,
+  budget: Int,
+) -> List<Candidate> {
+  proved require @fits(parts)
+  claim every each in result {
+    each.parent == parent and each.is_inside(parts) and each.cost.slips > 0
+  }
+
+  Solo { first_bar, last_bar } = @solo else return []
+  hand = @resting else return []
+  before = parts.without(hand)
+  latest = before.chords.get(@place.next - 1) else return []
+  first = before.find_bar(first_bar) else return []
+  if latest.bar_index - before.chords[first].bar_index >= drills.max_bars { return [] }
+
+  is_last = last_bar == latest.bar
+  resting: Hand? = if is_last { none } else { hand.other() }
+  cost = if is_last { changes.last_pass_cost } else { changes.second_pass_cost }
+  changes.next_pass(before, @place, parts.without(resting), first_bar, press.key, cost, budget)
+    .map(move => Candidate { ..candidate(parent, self, move), resting })
+}

@@ -4,6 +4,10 @@ import ./keys { Key, KeySet, no_keys }
 
 pub type Hand = left | right
 
+pub fn Hand.other(self) -> Hand {
+  if self is :left { :right } else { :left }
+}
+
 // One key press that the score asks for. A tied note is written once.
 pub data WrittenNote {
   // Bar numbers may have gaps, but can't fall as the piece goes on, so write any repeats out.

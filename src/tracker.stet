@@ -38,6 +38,7 @@ type Guess {
   // Whether it has come from its part's first chord with no slip.
   is_correct: Bool = true,
   latest_jump_back: JumpBack? = none,
+  solo: Solo? = none,
   // Whether it's in a drill's last pass, which has carried on with no slip or long pause.
   is_drilling: Bool = false,
 }
@@ -350,7 +351,7 @@ fn Tracker.changed_jumps_from(
   all
 }
 
-// Returns the candidates in which other hands carry on from a guess.
+// Returns the candidates in which other hands carry on from a guess, or go on with its drill.
 fn Tracker.changes_from(
   self,
   parts: Parts,
@@ -374,6 +375,7 @@ fn Tracker.changes_from(
     }
   }
 
+  if spacing is :after_long_pause { all.append(guess.next_passes(parts, press, parent, budget)) }
   all
 }
 
@@ -481,6 +483,7 @@ fn Guess.extended(self, parts: Parts, press: Press, spacing: Spacing, chosen: Co
     trail: copy @trail + [step],
     is_correct,
     latest_jump_back,
+    solo: @solo_after(parts, step),
     is_drilling: @is_drilling and move.cost.slips == 0 and spacing is not :after_long_pause,
   }
 }

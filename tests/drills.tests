@@ -1,7 +1,10 @@
 // Drills in real pieces: a passage with one hand, then the other, and then both.
 
+import random
+import ../src/keys { Key }
 import ../src/midi { Press }
 import ../src/samples { marked }
+import ../src/score { Hand, WrittenNote }
 import ./drawn { follow }
 import ./music { Hands, Music, Pass, clean_report, pass, the_minuet, the_ode }
 import ./pieces { key_named }
@@ -101,9 +104,63 @@ test "a wrong note in a drill is its only fault" {
     == "*1 2 3 4 <4:3.2R+{key_named("F5")}@17-{key_named("F#5")}@17 4.2R <4:3.3L 4.3L <4:3.4 4.4"
 }
 
+fn bars_and_hands(music: Music, presses: [Press]) -> List<(Int, Hand?)> {
+  follow(music.notes, presses).map(report => (report.bar, report.resting))
+}
+
+// Puts one wrong note in each drill, and returns the percentage in which that changes a report's
+// bar or hands. The drills are of `shortest` to `longest` bars, after playing up to their ends.
+fn misread_drills(music: Music, shortest: Int, longest: Int) -> Int {
+  var rng = random.new(1), drills = 0, misread = 0
+  for begins in [Hands.right, Hands.left] {
+    for length in shortest..=longest {
+      for last in length..=16 {
+        presses = music.practice(up_to(last) + drill(begins, last + 1 - length, last))
+        var slipped = copy presses
+        edit wrong = slipped[rng.between(music.practice(up_to(last)).size, presses.size - 1)]
+        wrong.key = Key(Int(wrong.key) + [-2, -1, 1, 2][rng.below(4)])
+        drills += 1
+        if bars_and_hands(music, slipped) != bars_and_hands(music, presses) { misread += 1 }
+      }
+    }
+  }
+
+  (100 * misread).ceil_div(drills)
+}
+
+// README.md gives these figures, so change the two together.
+test misread_drills {
+  the_minuet(), 1, 1 => 41
+  the_minuet(), 2, 4 => 2
+  the_ode(), 1, 1    => 50
+  the_ode(), 2, 4    => 10
+}
+
 test "a stop between the hands of one chord is no drill" {
   music = the_minuet()
   presses = music.practice([pass(:both, 1, 4), pass(:left, 3, 3), pass(:right, 3, 3)])
   expect music.report(presses + music.play(:both, 4, 4, presses[presses.size - 1].time + 300ms))
     == "*1 2 3 4 <4:3.2~3s@12 4.2"
+}
+
+// The pupil goes back to a bar and stops in its first chord. Afterward, they may begin it once
+// more.
+test "a stop inside a chord is reported as with no marks, unless a whole drill fits" {
+  music = each(the_minuet(), the_ode())
+  unmarked = music.notes.map(note => WrittenNote { ..note, hand: none })
+  bar = each(2..=16)
+  is_left_first = each(false, true)
+  var presses = music.practice(up_to(bar))
+  start = presses[presses.size - 1].time + 3s
+  var again = music.play(:both, bar, bar, start)
+  again.sort_by(press => (press.time, (press.key < key_named("C#4")) != is_left_first))
+  stop_before = each(1..again.count(press => press.time == start))
+  for index, press in again {
+    presses.push(Press { ..press, time: press.time + if index < stop_before { 0s } else { 3s } })
+  }
+
+  for count in [0, again.size - 1] {
+    broken_off = music.play(:both, bar, bar, presses[presses.size - 1].time + 3s)[..count]
+    expect follow(music.notes, presses + broken_off) == follow(unmarked, presses + broken_off)
+  }
 }
