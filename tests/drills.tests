@@ -1,8 +1,10 @@
 // Drills in real pieces: a passage with one hand, then the other, and then both.
 
 import random
+import ../follower { Follower, default_settings }
 import ../src/keys { Key }
 import ../src/midi { Press }
+import ../src/reports { BarReport }
 import ../src/samples { marked }
 import ../src/score { Hand, WrittenNote }
 import ./drawn { follow }
@@ -163,4 +165,76 @@ test "a stop inside a chord is reported as with no marks, unless a whole drill f
     broken_off = music.play(:both, bar, bar, presses[presses.size - 1].time + 3s)[..count]
     expect follow(music.notes, presses + broken_off) == follow(unmarked, presses + broken_off)
   }
+}
+
+// Its first two bars are the same chord, so a drill of the first spells them both.
+fn two_like_chords() -> Music {
+  Music { notes: marked(right: "c | c | d e | f g", left: "C | C | D - | F -"), unit: 300ms }
+}
+
+test "playing that's correct from the beginning comes before a drill" {
+  music = two_like_chords()
+  presses = music.practice(drill(:right, 1, 1))
+  expect music.report(presses) == "*1~3s@0 2"
+  expect music.report(presses + music.play(:both, 3, 4, 9300ms)) == "*1~3s@0 2 3 4"
+}
+
+test "it's a drill after all if only that fits how it carries on" {
+  expect_clean(two_like_chords(), drill(:right, 1, 1)[..2] + up_to(4))
+}
+
+test "a hand's whole part is settled, though its last bar would begin a drill somewhere else" {
+  notes = marked(right: "c d | e f | g a | c d", left: "C D | E - | G - | A B")
+  music = Music { notes, unit: 300ms }
+  expect music.report(music.practice([pass(:right, 1, 3)] + drill(:right, 1, 1)))
+    == "*1R 2R 3R 4R~2.7s@6 <4:1.2L <1:1.3"
+}
+
+test "its last bars can still be a first pass" {
+  music = the_minuet()
+  expect music.report(music.practice([pass(:left, 1, 15)] + drill(:left, 16, 16)))
+    .ends_with("15L 16L~2.4s@90 <16:16.2R <16:16.3")
+}
+
+test "a first pass that follows on is late, and in a single bar it omits the other hand's notes" {
+  music = the_minuet()
+  expect music.report(music.practice(up_to(2) + drill(:right, 3, 4)))
+    == "*1 2 3R~2.4s@12 4R <4:3.2L 4.2L <4:3.3 4.3"
+  expect music.report(music.practice(up_to(2) + drill(:right, 3, 3)))
+    == "*1 2 3-{key_named("C4")}@12~2.4s@12 <3:3.2L <3:3.3"
+}
+
+test "a pass begins at least two seconds after the press before it" {
+  music = the_minuet()
+  earlier = music.practice(up_to(5) + [pass(:left, 5, 5)])
+  (pause, ending) = each((2s, "<5:5.2L <5:5.3R <5:5.4"), (1999ms, "<5:5.2~1.999s@24 <5:5.3"))
+  start = earlier[earlier.size - 1].time + pause
+  presses = earlier + music.play(:right, 5, 5, start) + music.play(:both, 5, 5, start + 5s)
+  expect music.report(presses).ends_with(ending)
+}
+
+test "after a break, a drill that fits several passages is put where the pupil left off" {
+  music = the_ode()
+  drilled = music.practice(drill(either_hand(), 14, 15))
+  presses =
+    music.practice(up_to(13)) + drilled.map(press => Press { ..press, time: press.time + 2m })
+  expect follow(music.notes, presses).last_items(6).map(report => report.bar)
+    == [14, 15, 14, 15, 14, 15]
+}
+
+test "a break ends a drill, and delivers what was waiting for it" {
+  music = the_minuet()
+  var follower = Follower.new(music.notes, default_settings()), reports = List<BarReport>()
+  for press in music.practice(up_to(4) + drill(:right, 3, 4)[..2]) {
+    reports.append(follower.push([0x90, press.key, 80], press.time))
+  }
+
+  expect reports.size <= 4
+  reports.append(follower.push([], 2m))
+  expect reports.map(report => report.bar) == [1, 2, 3, 4, 3, 4, 3, 4] and follower.finish() == []
+}
+
+test "one drill may follow another" {
+  passes = up_to(8) + drill(either_hand(), 7, 8) + drill(either_hand(), 8, 8) + drill(:left, 2, 3)
+  expect_clean(the_minuet(), passes)
 }
