@@ -76,6 +76,7 @@ pub fn next_pass(
   require 0 < from.next <= before.chords.size, cost > 0
   claim every move in result { move.is_inside(after) and move.cost.slips > 0 }
 
+  if budget < cost { return [] }
   slips = total(cost, moves.leaving_cost(from, before.rest_of_bar(from.next - 1)))
   next = after.find_bar(first_bar) else return []
   end = after.first_after_bar(before.chords[from.next - 1].bar)

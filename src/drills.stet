@@ -19,6 +19,8 @@ pub type Fit { pub readonly drill: Drill, pass: Pass, pub readonly move: Move, e
 
 pub fn Fit.resting(self) -> Hand? { @drill.resting_in(@pass) }
 
+pub spec fn Fit.is_inside(self, parts: Parts) -> Bool { @move.is_inside(parts.without(@resting())) }
+
 fn Drill.resting_in(self, pass: Pass) -> Hand? {
   match pass {
     :first => @rests_first
@@ -29,6 +31,8 @@ fn Drill.resting_in(self, pass: Pass) -> Hand? {
 
 // Returns the drills that would begin with this key, after a long pause.
 pub fn begun_by(parts: Parts, key: Key) -> List<Fit> {
+  claim every fit in result { fit.is_inside(parts) }
+
   if not Hand.all.all(hand => parts.can_rest(hand)) { return [] }
 
   var fits = List<Fit>()
@@ -46,9 +50,15 @@ pub fn begun_by(parts: Parts, key: Key) -> List<Fit> {
 }
 
 // Returns none unless the drill's first pass can begin with this key.
-pub fn Drill.begin(self, parts: Parts, key: Key) -> Fit? { @begin_pass(parts, :first, key) }
+pub fn Drill.begin(self, parts: Parts, key: Key) -> Fit? {
+  claim if result is some(fit) { fit.is_inside(parts) }
+
+  @begin_pass(parts, :first, key)
+}
 
 fn Drill.begin_pass(self, parts: Parts, pass: Pass, key: Key) -> Fit? {
+  claim if result is some(fit) { fit.is_inside(parts) }
+
   part = parts.without(@resting_in(pass))
   before = Place { next: part.first_from(@first_onset) }
   move = try moves.right(part, before, key, :after_long_pause)
@@ -59,6 +69,9 @@ fn Drill.begin_pass(self, parts: Parts, pass: Pass, key: Key) -> Fit? {
 
 // Returns none if the drill doesn't go on with this press. The last pass may carry on for ever.
 pub fn Fit.after(self, parts: Parts, key: Key, spacing: Spacing) -> Fit? {
+  proved require @is_inside(parts)
+  claim if result is some(fit) { fit.is_inside(parts) }
+
   if @pass is :last or not @has_played_the_passage() {
     return Fit { ..self, move: try moves.right(parts.without(@resting()), @move.to, key, spacing) }
   }
@@ -67,7 +80,11 @@ pub fn Fit.after(self, parts: Parts, key: Key, spacing: Spacing) -> Fit? {
   @drill.begin_pass(parts, if @pass is :first { :second } else { :last }, key)
 }
 
-pub fn Fit.is_first_pass(self) -> Bool { @pass is :first }
+pub fn Fit.is_first_pass(self) -> Bool {
+  claim if result { @resting() is not none }
+
+  @pass is :first
+}
 
 pub fn Fit.is_complete(self) -> Bool { @pass is :last and @has_played_the_passage() }
 

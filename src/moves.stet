@@ -132,6 +132,7 @@ pub fn onward(
 // Returns the one explanation that needs no slip, or none if this isn't a right key.
 pub fn right(score: Score, from: Place, key: Key, spacing: Spacing) -> Move? {
   require from.next <= score.chords.size
+  claim result?.to.progress() == after_key(score, from.progress(), key)
 
   if from.due.has(key) { return stay(from, key, spacing) }
   chord = try score.chords.get(from.next)

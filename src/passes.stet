@@ -3,18 +3,32 @@
 part of tracker
 
 // Whether all of the playing so far is correct from the beginning, for both hands or for one.
-pub fn Tracker.has_no_slip(self) -> Bool { @leader.cost.slips == 0 }
+pub fn Tracker.has_no_slip(self) -> Bool {
+  claim if @is_flawless() { result }
+
+  @leader.cost.slips == 0
+}
 
 // Whether it has also come to the end of those hands' part.
-pub fn Tracker.is_perfect(self, parts: Parts) -> Bool { @leader.is_perfect(parts) }
+pub fn Tracker.is_perfect(self, parts: Parts) -> Bool {
+  claim if @is_flawless() and @progress().is_at_end(parts.whole) { result }
+
+  @leader.is_perfect(parts)
+}
 
 // Whether the drill is in its first pass, with the leader's hand and at the leader's place.
 pub fn Tracker.agrees_with(self, fit: Fit) -> Bool {
+  claim if @is_flawless() { not result }
+
   fit.is_first_pass() and fit.resting() == @leader.resting and fit.move.to == @leader.place
 }
 
 // Returns a copy with just the likeliest guesses, which is small enough to keep.
 pub fn Tracker.shortlisted(self) -> Tracker {
+  claim every parts: Parts {
+    if @fits(parts) { result.fits(parts) }
+  }
+
   Tracker {
     pending: @pending,
     leader: @leader,
@@ -32,11 +46,16 @@ pub fn Tracker.drilled(self, parts: Parts, take all: List<Press>, drills: [Drill
   if all.size <= @pending.size or drills.is_empty() { panic("there's no drill") }
   presses = all[@pending.size..]
   ways = @candidates(parts, presses[0], :after_long_pause).group_by(each => each.goal())
-  var rivals = drills.map(drill => {
+  var rivals = List<Guess>()
+  for index, drill in drills {
+    invariant rivals.size == index and every rival in rivals {
+      rival.fits(parts) and rival.place.next > 0 and rival.trail.size == all.size
+    }
+
     first = drill.begin(parts, presses[0].key) else panic("a drill doesn't fit")
     ways_in = ways.get((first.resting(), first.move.to)) else panic("a jump reaches every bar")
-    @begin_drill(parts, presses[0], ways_in).drilled(parts, first, presses)
-  })
+    rivals.push(@begin_drill(parts, presses[0], ways_in).drilled(parts, first, presses))
+  }
 
   leader = rivals.remove(likeliest(rivals.map(each => each.standing())))
   Tracker { pending: all, leader, rivals, left_off_at: @left_off_at }
@@ -44,6 +63,11 @@ pub fn Tracker.drilled(self, parts: Parts, take all: List<Press>, drills: [Drill
 
 // Takes the likeliest of these ways to a drill's first press, as for any other press.
 fn Tracker.begin_drill(self, parts: Parts, press: Press, ways: [Candidate]) -> Guess {
+  proved require @fits(parts)
+    and not ways.is_empty()
+    and every way in ways { @can_make(parts, way) }
+  claim result.fits(parts) and result.place.next > 0 and result.trail.size == @pending.size + 1
+
   contenders = ways.map(way => {
     each = @as_new_attempt(parts, way)
     Contender { candidate: each, tally: @tally_of(parts, press, :after_long_pause, each) }
@@ -56,6 +80,9 @@ fn Tracker.begin_drill(self, parts: Parts, press: Press, ways: [Candidate]) -> G
 
 // A pass can't be the rest of an attempt that's under way, so it's a jump back from inside its bar.
 fn Tracker.as_new_attempt(self, parts: Parts, way: Candidate) -> Candidate {
+  proved require @can_make(parts, way)
+  claim @can_make(parts, result)
+
   before = @guess(way.parent)
   left = parts.without(before.resting).chords.get(before.place.next - 1)
   reached = parts.without(way.resting).chords[way.move.to.next - 1]
@@ -66,8 +93,15 @@ fn Tracker.as_new_attempt(self, parts: Parts, way: Candidate) -> Candidate {
 
 // Follows the rest of a drill's presses. This guess and `first` have had the first of them.
 fn Guess.drilled(take self, parts: Parts, first: Fit, presses: [Press]) -> Guess {
+  proved require @fits(parts) and @place.next > 0 and first.is_inside(parts) and presses.size > 0
+  claim result.fits(parts) and result.place.next > 0
+  claim result.trail.size == old @trail.size + presses.size - 1
+
   var guess = self, fit = first
   for index in 1..presses.size {
+    invariant guess.fits(parts) and guess.place.next > 0 and fit.is_inside(parts)
+    invariant guess.trail.size == old @trail.size + index - 1
+
     press = presses[index]
     spacing = spacing_of(press.time - presses[index - 1].time)
     fit = fit.after(parts, press.key, spacing) else panic("a drill doesn't fit")
@@ -96,7 +130,10 @@ fn Tracker.drill_enders(self) -> List<Size?> {
 
 // Returns the candidates that leave a drill's last pass with no fault, after a long pause. So a
 // wrong note isn't added to it, and a chord that it has begun isn't given up.
-fn Tracker.after_a_drill(self, candidates: [Candidate]) -> List<Candidate> {
+fn Tracker.after_a_drill(self, parts: Parts, key: Key, candidates: [Candidate]) -> List<Candidate> {
+  proved require @are_sound(parts, key, candidates)
+  claim @are_sound(parts, key, result) and not result.is_empty()
+
   kept = candidates.filter(each => {
     before = @guess(each.parent)
     if before.can_end_drill() { return not each.stays_with(before) }

@@ -187,6 +187,12 @@ pub fn Tracker.hear(edit self, parts: Parts, press: Press, spacing: Spacing) -> 
 // Gives up the presses that are no longer in doubt, or can't wait any longer.
 pub fn Tracker.release_firm(edit self, parts: Parts) -> List<Placed> {
   proved require @fits(parts)
+  claim @fits(parts) and are_inside(result, parts.whole)
+  claim presses_of(result) + @pending == old @pending
+  claim result + @guessed() == (old self).guessed() and @progress() == (old self).progress()
+  claim if (old self).is_flawless() {
+    @is_flawless() and if @progress().is_at_end(parts.whole) { @pending.is_empty() }
+  }
 
   // A rival could otherwise save a jump later on, by putting it inside a correct performance.
   has_ended = @leader.has_played_it_all(parts)
@@ -325,7 +331,11 @@ fn Tracker.candidates(self, parts: Parts, press: Press, spacing: Spacing) -> Lis
   }
 
   all.append(@changed_jumps_from(parts, press, spacing, parent))
-  if spacing is :after_long_pause and jumper.can_end_drill() { @after_a_drill(all) } else { all }
+  if spacing is :after_long_pause and jumper.can_end_drill() and not @has_no_slip() {
+    @after_a_drill(parts, press.key, all)
+  } else {
+    all
+  }
 }
 
 // Returns the candidates in which other hands start again somewhere else.
