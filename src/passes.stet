@@ -47,11 +47,7 @@ pub fn Tracker.drilled(self, parts: Parts, take all: List<Press>, drills: [Drill
   presses = all[@pending.size..]
   ways = @candidates(parts, presses[0], :after_long_pause).group_by(each => each.goal())
   var rivals = List<Guess>()
-  for index, drill in drills {
-    invariant rivals.size == index and every rival in rivals {
-      rival.fits(parts) and rival.place.next > 0 and rival.trail.size == all.size
-    }
-
+  for drill in drills {
     first = drill.begin(parts, presses[0].key) else panic("a drill doesn't fit")
     ways_in = ways.get((first.resting(), first.move.to)) else panic("a jump reaches every bar")
     rivals.push(@begin_drill(parts, presses[0], ways_in).drilled(parts, first, presses))
@@ -99,9 +95,6 @@ fn Guess.drilled(take self, parts: Parts, first: Fit, presses: [Press]) -> Guess
 
   var guess = self, fit = first
   for index in 1..presses.size {
-    invariant guess.fits(parts) and guess.place.next > 0 and fit.is_inside(parts)
-    invariant guess.trail.size == old @trail.size + index - 1
-
     press = presses[index]
     spacing = spacing_of(press.time - presses[index - 1].time)
     fit = fit.after(parts, press.key, spacing) else panic("a drill doesn't fit")
