@@ -9,11 +9,14 @@ pub fn Tracker.has_no_slip(self) -> Bool {
   @leader.cost.slips == 0
 }
 
-// Whether it has also come to the end of those hands' part.
-pub fn Tracker.is_perfect(self, parts: Parts) -> Bool {
+// Whether it has come to the end of those hands' part. One hand's may still be how the other's
+// begins.
+pub fn Tracker.is_settled(self, parts: Parts) -> Bool {
   claim if @is_flawless() and @progress().is_at_end(parts.whole) { result }
 
   @leader.is_perfect(parts)
+    and (@leader.resting is none
+      or @rivals.all(rival => rival.cost.slips > 0 or rival.is_perfect(parts)))
 }
 
 // Whether the drill is in its first pass, with the leader's hand and at the leader's place.
@@ -30,8 +33,8 @@ pub fn Tracker.shortlisted(self) -> Tracker {
   }
 
   Tracker {
-    pending: @pending,
-    leader: @leader,
+    pending: copy @pending,
+    leader: copy @leader,
     rivals: copy @rivals.first_items(few_rivals),
     left_off_at: @left_off_at,
   }
@@ -69,7 +72,13 @@ fn Tracker.begin_drill(self, parts: Parts, press: Press, ways: [Candidate]) -> G
     Contender { candidate: each, tally: @tally_of(parts, press, :after_long_pause, each) }
   })
 
-  standings = contenders.map(each => Standing { cost: each.candidate.cost, tally: each.tally })
+  // In a tie, playing that was correct from the beginning stays where it is.
+  standings = contenders.map(each => {
+    Candidate { parent, cost, .. } = each.candidate
+    tie_break = if @guess(parent).cost.slips == 0 { 0 } else { cost.tie_break }
+    Standing { cost: Cost { ..cost, tie_break }, tally: each.tally }
+  })
+
   best = contenders[likeliest(standings)]
   @guess(best.candidate.parent).extended(parts, press, :after_long_pause, best)
 }

@@ -61,7 +61,7 @@ pub fn Watch.hear(
   // Playing that's correct from the beginning comes before any drill.
   if not tracker.has_no_slip() {
     @take_any_drill(edit tracker, parts)
-  } else if tracker.is_perfect(parts) {
+  } else if tracker.is_settled(parts) {
     @keep_first_passes(tracker, parts)
   }
 

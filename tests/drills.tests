@@ -190,10 +190,22 @@ test "a hand's whole part is settled, though its last bar would begin a drill so
     == "*1R 2R 3R 4R~2.7s@6 <4:1.2L <1:1.3"
 }
 
-test "its last bars can still be a first pass" {
+test "it isn't settled while the playing is also correct for the other hand" {
+  (tune, bass) = ("c - d - e | f g", "- c - d - | - -")
+  (notes, begins) = each((marked(tune, bass), Hands.right), (marked(bass, tune), Hands.left))
+  music = Music { notes, unit: 300ms }
+  expect_clean(music, drill(begins, 1, 1))
+}
+
+test "a whole part's last bars can still be a first pass" {
   music = the_minuet()
   expect music.report(music.practice([pass(:left, 1, 15)] + drill(:left, 16, 16)))
     .ends_with("15L 16L~2.4s@90 <16:16.2R <16:16.3")
+}
+
+// The Ode's bars 1 to 3 are the same as the three before bar 8.
+test "a correct opening isn't moved so that a drill can follow on from it" {
+  expect_clean(the_ode(), up_to(3) + drill(either_hand(), 8, each(8, 9)))
 }
 
 test "a first pass that follows on is late, and in a single bar it omits the other hand's notes" {

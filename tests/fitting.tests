@@ -112,9 +112,14 @@ fn add(edit presses: List<Press>, key: Key, gap: Duration) {
 }
 
 // Plays drills in any time and with each chord in any order, and between them, stray notes and odd
-// passes. The first key isn't written, so nothing is correct from the beginning.
-fn any_practice(edit rng: random.Rng, piece: [WrittenNote], drills: [List<Pass>]) -> List<Press> {
-  var presses: List<Press> = [Press { key: 1, time: 0s }]
+// passes.
+fn any_practice(
+  edit rng: random.Rng,
+  piece: [WrittenNote],
+  drills: [List<Pass>],
+  opening: [Press],
+) -> List<Press> {
+  var presses = copy opening
   for _ in 0..3 {
     for _ in 0..rng.below(4) {
       add(edit presses, piece[rng.below(piece.size)].key, gaps[rng.below(gaps.size)])
@@ -135,6 +140,18 @@ fn any_practice(edit rng: random.Rng, piece: [WrittenNote], drills: [List<Pass>]
   presses
 }
 
+// Whether the presses are correct from the part's beginning, until they end or it does.
+fn begin_correctly(presses: [Press], part: [WrittenNote]) -> Bool {
+  var at = 0
+  for chord in part.chunks_by(note => note.onset) {
+    played = presses[at..].first_items(chord.size).map(press => press.key)
+    if chord.count(note => played.has(note.key)) != played.size { return false }
+    at += played.size
+  }
+
+  true
+}
+
 // With so few keys, the same presses often fit several drills. It's one of those that end first.
 test "playing that fits a drill is reported as one, whatever comes before and after" (seed: u64) {
   var rng = random.new(seed)
@@ -142,11 +159,19 @@ test "playing that fits a drill is reported as one, whatever comes before and af
   drills = all_drills(piece)
   if drills.is_empty() { return }
 
-  presses = any_practice(edit rng, piece, drills)
+  // Playing that's correct from the beginning comes first. A key that isn't written rules that out.
+  opening: List<Press> = if rng.chance(0.5) { [Press { key: 1, time: 0s }] } else { [] }
+  presses = any_practice(edit rng, piece, drills, opening)
   reports = follow(piece, presses)
   var fits = List<Fit>()
   for start in 0..presses.size {
     fits.append(drills.filter_map(passes => fit_at(presses, start, passes)))
+  }
+
+  parts = [none, Hand.left, Hand.right].map(resting => played_without(resting, piece))
+  if fits.map(fit => fit.end).min() is some(end)
+      and parts.any(part => begin_correctly(presses[..end], part)) {
+    return
   }
 
   while fits.map(fit => fit.end).min() is some(end) {
