@@ -97,6 +97,8 @@
   or in a bar where the other has no notes.
 - At most one hand rests. If both could, it's the one that the follower took to be resting, or else
   the left. Among slips, the hands are a best guess.
+- Hands that finish a bar leave all of it behind, even if the others have later notes in it. So if other
+  hands are taken to begin inside that bar, it's a jump back.
 - Hands may change with or without a jump. A bar's attempts are numbered together, whichever hands play.
 - While one hand rests, the other is followed and judged as if the score had only its part. That goes
   for omissions, covering a bar's start and end, hesitations, and choosing among like passages, also
@@ -111,7 +113,8 @@
 - A drill's bars are counted without those that have no notes, and each hand needs a note in one of
   them. Its passes may have any timing, and pauses of any length short of a break.
 - Playing comes before a drill only if all of it is correct from the beginning, as far as that drill
-  goes, or if it has spelled a whole part. A first pass that's correct by itself may still be moved.
+  goes and for as long as its last pass carries on, or if it has spelled a whole part. A first pass
+  that's correct by itself may still be moved.
 - If a drill fits several passages, and its last pass carries on from only some of them with the right
   notes, it's one of those. That counts up to the next pause of two seconds, or the end of the playing.
   A wrong note after such a pause isn't put in the drill's last chord.

@@ -10,9 +10,9 @@ const onward_cost = 14
 
 const jump_cost = 4
 
-// A drill's last pass is all but sure to come. Its second costs more than a change with no jump,
-// and the two more than one jump, so that going onward or a stop inside a chord isn't made into a
-// drill.
+// These find a drill that has a slip in it. Its second pass costs more than a change with no jump,
+// so that going onward isn't made into a drill. Its last is all but sure to come, but the two cost
+// more than one jump, so that a stop inside a chord isn't either.
 pub const second_pass_cost = 15
 
 pub const last_pass_cost = 1
