@@ -62,9 +62,8 @@ pub fn Tracker.drilled(self, parts: Parts, take all: List<Press>, drills: [Drill
 
 // Takes the likeliest of these ways to a drill's first press, as for any other press.
 fn Tracker.begin_drill(self, parts: Parts, press: Press, ways: [Candidate]) -> Guess {
-  proved require @fits(parts)
-    and not ways.is_empty()
-    and every way in ways { @can_make(parts, way) }
+  require not ways.is_empty()
+  proved require @fits(parts) and every way in ways { @can_make(parts, way) }
   claim result.fits(parts) and result.place.next > 0 and result.trail.size == @pending.size + 1
 
   contenders = ways.map(way => {
@@ -72,15 +71,17 @@ fn Tracker.begin_drill(self, parts: Parts, press: Press, ways: [Candidate]) -> G
     Contender { candidate: each, tally: @tally_of(parts, press, :after_long_pause, each) }
   })
 
-  // In a tie, playing that was correct from the beginning stays where it is.
-  standings = contenders.map(each => {
-    Candidate { parent, cost, .. } = each.candidate
-    tie_break = if @guess(parent).cost.slips == 0 { 0 } else { cost.tie_break }
-    Standing { cost: Cost { ..cost, tie_break }, tally: each.tally }
-  })
-
-  best = contenders[likeliest(standings)]
+  best = contenders[likeliest(contenders.map(each => @standing_of(each)))]
   @guess(best.candidate.parent).extended(parts, press, :after_long_pause, best)
+}
+
+// In a tie, playing that was correct from the beginning stays where it is.
+fn Tracker.standing_of(self, way: Contender) -> Standing {
+  proved require @has_guess(way.candidate.parent)
+
+  var cost = way.candidate.cost
+  if @guess(way.candidate.parent).cost.slips == 0 { cost.tie_break = 0 }
+  Standing { cost, tally: way.tally }
 }
 
 // A pass can't be the rest of an attempt that's under way, so it's a jump back from inside its bar.
