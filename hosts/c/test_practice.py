@@ -118,6 +118,27 @@ class PracticeTest(unittest.TestCase):
             log = "".join(f"{200 * i} 90 {keys[i]:x} 50\n" for i in range(8 * 1900, 8 * 1920))
             self.assertEqual(self.reports(score, log), [f"bar {i}, try 1, {hand} hand alone: 8 right" for i in range(1900, 1920)])
 
+    def test_a_drill_far_into_a_long_marked_piece(self):
+        rng = random.Random(1)
+        names, steps = "CDEFGAB", [0, 2, 4, 5, 7, 9, 11]
+        tune = [(rng.randrange(7), rng.randrange(7)) for _ in range(8 * 2000)]
+        # The left hand has one note in each bar, which by itself could be almost anywhere.
+        score = "".join(f"{i // 8} {i} R {names[high]}5\n" for i, (_, high) in enumerate(tune))
+        score += "".join(f"{i // 8} {i} L {names[tune[i][0]]}3\n" for i in range(0, len(tune), 8))
+        log = ""
+        for number, hands in enumerate(["L", "R", "LR"]):
+            for i in range(8 * 1900, 8 * 1902):
+                keys = [48 + steps[tune[i][0]]] * ("L" in hands and i % 8 == 0) + [72 + steps[tune[i][1]]] * ("R" in hands)
+                log += "".join(f"{6000 * number + 200 * (i % 16)} 90 {key:x} 50\n" for key in keys)
+        self.assertEqual(self.reports(score, log), [
+            "bar 1900, try 1, left hand alone: 1 right",
+            "bar 1901, try 1, left hand alone: 1 right",
+            "bar 1900, try 2 (back from bar 1901), right hand alone: 8 right",
+            "bar 1901, try 2, right hand alone: 8 right",
+            "bar 1900, try 3 (back from bar 1901): 9 right",
+            "bar 1901, try 3: 9 right",
+        ])
+
     def test_bad_input_is_refused(self):
         for score, log, why in [
             ("# empty", "", "score: there are no notes"),
