@@ -1,11 +1,12 @@
 # Notes
 
 ## Open questions
-- Should a drill span a break? Its passes have no longest pause, but a break delivers every report,
-  and by rule 3 those can't change. For now a break ends any drill that isn't complete.
-- If one hand's notes in a passage are all in earlier bars than the other's, the second pass may begin
-  after the bar where the first ended. A jump back never goes forward, so for now that pass comes
-  onward, and the pause before it can be a hesitation.
+- Rule 11 and an older rule can ask for two readings of the same presses. Which should win? For now the
+  older one does. Set bars that are played with long pauses, and happen to spell a drill elsewhere, are
+  that drill (rule 10). And notes that have no wait where they'd otherwise be put aren't moved to set
+  bars that would give them one, as when a broken chord is a block chord there (rule 8).
+- Is rule 2's "no hand is said to rest" about the whole piece? For now it is. If just the opening is
+  played, and it has the keys of one hand's set passage, it's put there, and the other hand rests.
 
 ## Rules that must always hold
 1. Every note that I play is in exactly one report, either matched to one written note of the same
@@ -27,6 +28,9 @@
     three passes and no wrong note or omission in them. README.md defines a drill. Playing that's
     correct from the beginning comes first, and this isn't promised for a start that's nearly the
     opening, or for a first pass at a single bar that follows on from the bar before.
+11. If all I play is some of the set bars, whole, straight through and with the right notes, my teacher
+    sees only set bars, with no wrong note. Rules 8 and 10 come first.
+12. The set bars change only where my notes are put, and never how they're judged there.
 
 ## Other rules
 - Presses that are at most 70 ms apart are one played chord. A press has the time of the push that
@@ -36,8 +40,8 @@
   a hunt with several wrong tries may be split between two chords.
 - Where two readings have as many wrong notes, omissions and jumps, and only one of them spreads a
   played chord over two written chords, the other is taken. That also holds if the other has fewer
-  faults, or just spreads chords less often. But playing that's correct from the beginning is always
-  read as that.
+  faults, or just spreads chords less often. But playing that's correct from the beginning is read as
+  that, unless set bars take it, and rule 11 holds at any speed.
 - Every channel is heard unless the settings leave it out, so a doubled voice makes extra notes.
 - Releases are read, but how long a key is held isn't judged, and nor are loudness and the pedals.
 - A wrong note is an extra plus an omission. F played for E is reported as an extra F and an omitted
@@ -82,6 +86,17 @@
 - Where passages are alike and later notes don't tell them apart, a restart is taken to repeat the
   latest jump back if it's from the same chord. Otherwise it's in this bar or the one before, or else
   at the beginning, or else at the nearest bar line behind.
+- If bars are set, a passage that begins in them comes before all of those orders, even before the
+  beginning. Among several such passages the orders decide, but one that keeps rule 11 comes first. That
+  goes for every start, for any hands and for a drill's first pass.
+- A jump back to the set bars comes after one that repeats the latest jump, with any hands, and after one
+  to this bar or the one before. If both of those bars fit, a set one is taken. The set bars don't choose
+  among skips, or between a skip and a jump back.
+- A passage fits better if it has fewer wrong notes, omissions or jumps, and no more of any. One in the
+  set bars is then taken over the beginning, and one elsewhere over the set bars. Among slips it's a best
+  guess.
+- The set bars may reach beyond the piece, so long as one of them has notes. A bad score is refused
+  before they're looked at.
 - Playing that's correct for both hands from the beginning is read as that, even if it fits one hand's
   part too. But if it stops just where that part ends, and short of the piece's end, it's that part.
 - If one hand played up to a break, other hands carry on from that hand's next note, or from the next
@@ -109,9 +124,12 @@
   can still be late.
 - A report waits for the next attempt, for as long as that has yet to show whether a hand rested or
   bars were skipped. It also waits while a drill is possible, and for as long as the playing is correct
-  for other hands in another place.
+  for other hands in another place, or for another passage that begins in the set bars.
 - A drill's bars are counted without those that have no notes, and each hand needs a note in one of
-  them. Its passes may have any timing, and pauses of any length short of a break.
+  them. Its passes may have any timing, and pauses of any length short of a break, which ends a
+  drill that isn't complete.
+- If one hand's notes in a drill are all in earlier bars than the other's, the second pass comes onward,
+  since a jump back never goes forward. The pause before it can be a hesitation.
 - Playing comes before a drill only if all of it is correct from the beginning, as far as that drill
   goes and for as long as its last pass carries on, or if it has spelled a whole part. A first pass
   that's correct by itself may still be moved.
@@ -119,6 +137,7 @@
   notes, it's one of those. That counts up to the next pause of two seconds, or the end of the playing.
   A wrong note after such a pause isn't put in the drill's last chord.
 - A drill with a slip in it is a best guess. Once each hand has played the same one to four bars alone,
-  each after a pause of two seconds, both are expected to go back to them.
+  each after a pause of two seconds, both are expected to go back to them, however often the second
+  hand repeats them first.
 - If the same presses fit drills that overlap, the one that's complete first is taken, or else the one
   that began first.
