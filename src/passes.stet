@@ -153,6 +153,8 @@ fn Candidate.stays_with(self, before: Guess) -> Bool {
 
 // One hand's playing since it began or last went back. If that was to the bar where the other hand
 // had just begun, it may be a drill's second pass, and `last_bar` is where the first one ended.
+// That isn't forgotten if the hand goes back there again, or both hands' pass would seem to have
+// come too soon, with this hand's notes as wrong ones in its first chord.
 type Solo { first_bar: Int, last_bar: Int? = none }
 
 fn Guess.solo_after(self, parts: Parts, step: Step) -> Solo? {
@@ -162,7 +164,8 @@ fn Guess.solo_after(self, parts: Parts, step: Step) -> Solo? {
   if step.resting == @resting and not step.is_jump_back { return @solo }
 
   first_bar = parts.whole.chords[step.chord].bar
-  if step.resting == @resting or @solo?.first_bar != first_bar { return Solo { first_bar } }
+  if @solo?.first_bar != first_bar { return Solo { first_bar } }
+  if step.resting == @resting { return @solo }
   Solo { first_bar, last_bar: parts.without(@resting).chords.get(@place.next - 1)?.bar }
 }
 

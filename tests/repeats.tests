@@ -42,3 +42,23 @@ test "any two to four bars of the Minuet can be played twice by some hands and t
     expect music.report(music.practice(passes)) == clean_report(passes)
   }
 }
+
+// Plays the Minuet to the end of some bars, and then those bars with each of these hands.
+fn expect_clean_passes(first: Int, last: Int, hands: [Hands]) {
+  music = the_minuet()
+  passes = [pass(:both, 1, last)] + hands.map(each => pass(each, first, last))
+  expect music.report(music.practice(passes)) == clean_report(passes)
+}
+
+test "both hands can follow the left hand's second pass, even where it has few notes" {
+  (first, last) = each((3, 4), (2, 3), (4, 5), (5, 6), (9, 9), (13, 13), (14, 14))
+  expect_clean_passes(first, last, [:right, :right, :left, :left, :both])
+}
+
+test "so they can in any two to four bars of the Minuet, however often the left hand repeats" {
+  lefts = List.filled(each(2, 3), Hands.left)
+  last = each(2..=16)
+  for first in max(last - 3, 1)..last {
+    expect_clean_passes(first, last, [Hands.right] + lefts + [Hands.both])
+  }
+}
