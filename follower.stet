@@ -16,6 +16,7 @@ import ./src/reports {
   BarReport, Reporter, are_flawless, bars_of, presses_in_all, show_their_waits,
 }
 import ./src/score { BadScore, Hand, Score, WrittenNote, can_be_followed }
+import ./src/set_bars { SetBars, can_be_set }
 import ./src/tracker { Placed, Tracker, after_placed, are_inside, placed_in_two_parts, presses_of }
 import ./src/truth { are_in_sequence, are_true, is_true_to_its_part }
 import ./src/watch { Watch }
@@ -28,9 +29,12 @@ pub data Settings {
   // than any written rest.
   // To have no breaks, pass 2^60 microseconds, since a longer Duration stops the program.
   break_after: Duration = 30s,
+  // The bars that the pupil has been set. Where passages fit the playing equally well, one that
+  // begins in these is taken.
+  set_bars: SetBars? = none,
 } where channels != 0 and break_after > 0s
 
-// Every channel is heard, and a break is 30 seconds.
+// Every channel is heard, a break is 30 seconds, and no bars are set.
 export fn default_settings() -> Settings { Settings {} }
 
 // A push was earlier than the one before it, which was at `latest`.
@@ -87,7 +91,8 @@ spec fn Follower.bars_reported(self) -> [Int] { bars_left(@parts.whole, @reporte
 // Begins to follow a piece. Its notes may be in any order, and are copied. If they're marked with
 // their hands, either hand may practice alone.
 export fn Follower.new(notes: [WrittenNote], settings: Settings) -> Follower fails BadScore {
-  claim succeeds == (can_be_followed(notes) and are_marked_alike(notes))
+  claim succeeds
+    == (can_be_followed(notes) and are_marked_alike(notes) and can_be_set(settings.set_bars, notes))
   claim if succeeds {
     result.unreported() == [] and result.is_correct_to(beginning()) and result.bars_reported() == []
   }
@@ -104,8 +109,10 @@ export fn Follower.new(notes: [WrittenNote], settings: Settings) -> Follower fai
     result.latest_push is none and result.latest_press is none and result.reporter.delivered == []
   }
 
-  Settings { channels, break_after } = settings
-  Follower { parts: Parts.new(notes), break_after, reader: Reader.new(channels) }
+  Settings { channels, break_after, set_bars } = settings
+  parts = Parts.new(notes)
+  if set_bars is some(bars) and not notes.any(note => bars.has(note.bar)) { fail :bad_set_bars }
+  Follower { parts, break_after, reader: Reader.new(channels) }
 }
 
 // Takes the bytes that the piano sent at `time`, which is measured from any fixed moment, and

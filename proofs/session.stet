@@ -59,7 +59,10 @@ data Outcome { parts: Parts, reports: List<BarReport>, from_finish: Size }
 // Makes the calls that a C program would. Only the prover uses this.
 fn run_session(notes: [WrittenNote], settings: Settings, pushes: [Push]) -> Outcome {
   claim succeeds
-    == (can_be_followed(notes) and are_marked_alike(notes) and are_in_time_order(pushes))
+    == (can_be_followed(notes)
+      and are_marked_alike(notes)
+      and can_be_set(settings.set_bars, notes)
+      and are_in_time_order(pushes))
   claim if succeeds { result.parts.has_just(notes) }
   claim if succeeds {
     presses_in_all(result.reports) == presses_sent(pushes, settings.channels)

@@ -21,7 +21,8 @@ pub data WrittenNote {
 
 // Why a score was refused. `bars_out_of_order` holds an onset at which the bar number falls, or
 // that's in two bars. `partly_marked` holds the onset of a note that has no hand, though others do.
-pub type BadScore = no_notes | bars_out_of_order(Size) | partly_marked(Size)
+// `bad_set_bars` means that the first set bar is after the last, or that none of them has notes.
+pub type BadScore = no_notes | bars_out_of_order(Size) | partly_marked(Size) | bad_set_bars
 
 // All of the notes that are due at one time, even if there's only one.
 pub data Chord {

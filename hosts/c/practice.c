@@ -1,7 +1,8 @@
 // Prints a line for each attempt at each bar, as soon as it's firm.
 //
-//     practice SCORE < MIDI_LOG
+//     practice SCORE [FIRST_BAR LAST_BAR] < MIDI_LOG
 //
+// The two bars are the first and the last that the pupil has been set.
 // A line of the score is a bar, an onset and some notes, as in "1 0 G3 B3 D5". An L or an R
 // marks the notes after it on its line as the left hand's or the right's, as in "1 0 L G3 B3 R D5".
 // A line of the log is a time in milliseconds and any bytes that the piano sent then, in hex, as in
@@ -68,7 +69,15 @@ static uint8_t key_named(const Input *input, const char *name) {
   return (uint8_t)key;
 }
 
-static follower_Follower load_score(const char *path) {
+// Returns false unless the whole of the argument is a number.
+static bool read_bar(const char *argument, int64_t *bar) {
+  char *end;
+  errno = 0;
+  *bar = strtoll(argument, &end, 10);
+  return end != argument && !*end && !errno;
+}
+
+static follower_Follower load_score(const char *path, const follower_Settings *settings) {
   Input input = {.file = fopen(path, "r"), .name = path};
   if (!input.file) {
     perror(path);
@@ -97,8 +106,7 @@ static follower_Follower load_score(const char *path) {
   free(input.line);
   fclose(input.file);
 
-  follower_Settings settings = follower_default_settings();
-  follower_FollowerOrBadScore made = follower_Follower_new((follower_WrittenNoteSlice){notes, size}, &settings);
+  follower_FollowerOrBadScore made = follower_Follower_new((follower_WrittenNoteSlice){notes, size}, settings);
   free(notes);
   if (made.kind == follower_FollowerOrBadScore_ok) return made.ok;
 
@@ -111,6 +119,10 @@ static follower_Follower load_score(const char *path) {
       break;
     case follower_BadScore_partly_marked:
       fprintf(stderr, "%s: a note at onset %" PRId64 " has no hand, though others do\n", path, made.failed.partly_marked);
+      break;
+    case follower_BadScore_bad_set_bars:
+      fprintf(stderr, "%s: there are no notes from bar %" PRId64 " to bar %" PRId64 "\n", path,
+              settings->set_bars.value.first, settings->set_bars.value.last);
       break;
   }
   exit(1);
@@ -168,12 +180,15 @@ static void push(follower_Follower *follower, const Input *log, follower_Bytes b
 }
 
 int main(int argc, char **argv) {
-  if (argc != 2) {
-    fputs("usage: practice SCORE < MIDI_LOG\n", stderr);
+  follower_Settings settings = follower_default_settings();
+  follower_SetBars *bars = &settings.set_bars.value;
+  settings.set_bars.is_some = argc == 4 && read_bar(argv[2], &bars->first) && read_bar(argv[3], &bars->last);
+  if (argc != 2 && !settings.set_bars.is_some) {
+    fputs("usage: practice SCORE [FIRST_BAR LAST_BAR] < MIDI_LOG\n", stderr);
     return 2;
   }
 
-  follower_Follower follower = load_score(argv[1]);
+  follower_Follower follower = load_score(argv[1], &settings);
   Input log = {.file = stdin, .name = "log"};
   for (char *word; (word = next_line(&log));) {
     follower_Duration time = 1000 * number(&log, word, 10, 0, (INT64_C(1) << 60) / 1000);

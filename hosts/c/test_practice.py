@@ -23,16 +23,16 @@ HANDS_TOGETHER = [
 ]
 
 
-def practice(score, log):
+def practice(score, log, *bars):
     with tempfile.TemporaryDirectory() as folder:
         path = pathlib.Path(folder, "score")
         path.write_text(score)
-        return subprocess.run([PROGRAM, path], input=log, capture_output=True, text=True, timeout=300)
+        return subprocess.run([PROGRAM, path, *map(str, bars)], input=log, capture_output=True, text=True, timeout=300)
 
 
 class PracticeTest(unittest.TestCase):
-    def reports(self, score, log):
-        run = practice(score, log)
+    def reports(self, score, log, *bars):
+        run = practice(score, log, *bars)
         self.assertEqual((run.returncode, run.stderr), (0, ""))
         return run.stdout.splitlines()
 
@@ -155,6 +155,18 @@ class PracticeTest(unittest.TestCase):
                 run = practice(score, log)
                 self.assertEqual((run.returncode, run.stdout), (1, ""))
                 self.assertTrue(run.stderr.endswith(why + "\n"), run.stderr)
+
+    def test_set_bars_with_no_notes_are_refused(self):
+        for first, last in (3, 5), (2, 1), (-2**63, 0):
+            run = practice("1 0 C4\n2 1 D4", "", first, last)
+            self.assertEqual((run.returncode, run.stdout), (1, ""))
+            self.assertTrue(run.stderr.endswith(f"score: there are no notes from bar {first} to bar {last}\n"), run.stderr)
+
+    def test_the_set_bars_are_two_numbers(self):
+        for bars in [1], [1, 2, 3], ["x", 1], [1, "2x"], ["", 1], [1, 2**63]:
+            run = practice("1 0 C4", "", *bars)
+            self.assertEqual((run.returncode, run.stdout), (2, ""))
+            self.assertEqual(run.stderr, "usage: practice SCORE [FIRST_BAR LAST_BAR] < MIDI_LOG\n")
 
 
 unittest.main()
