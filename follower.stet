@@ -44,8 +44,9 @@ pub data TimeWentBack { latest: Duration }
 pub type Follower {
   parts: Parts,
   break_after: Duration,
+  set_bars: SetBars?,
   reader: Reader,
-  tracker: Tracker = Tracker.new(),
+  tracker: Tracker,
   watch: Watch = Watch.new(),
   reporter: Reporter = Reporter.new(),
   latest_push: Duration? = none,
@@ -60,6 +61,7 @@ pub type Follower {
 spec fn Follower.is_set_up_as(self, earlier: Follower) -> Bool {
   @parts == earlier.parts
     and @break_after == earlier.break_after
+    and @set_bars == earlier.set_bars
     and @reader.channels == earlier.reader.channels
 }
 
@@ -98,7 +100,9 @@ export fn Follower.new(notes: [WrittenNote], settings: Settings) -> Follower fai
   }
 
   claim if succeeds {
-    result.parts.has_just(notes) and result.break_after == settings.break_after
+    result.parts.has_just(notes)
+      and result.break_after == settings.break_after
+      and result.set_bars == settings.set_bars
   }
 
   claim if succeeds {
@@ -112,7 +116,13 @@ export fn Follower.new(notes: [WrittenNote], settings: Settings) -> Follower fai
   Settings { channels, break_after, set_bars } = settings
   parts = Parts.new(notes)
   if set_bars is some(bars) and not notes.any(note => bars.has(note.bar)) { fail :bad_set_bars }
-  Follower { parts, break_after, reader: Reader.new(channels) }
+  Follower {
+    parts,
+    break_after,
+    set_bars,
+    reader: Reader.new(channels),
+    tracker: Tracker.new(set_bars),
+  }
 }
 
 // Takes the bytes that the piano sent at `time`, which is measured from any fixed moment, and
@@ -209,7 +219,7 @@ export fn Follower.finish(edit self) -> List<BarReport> {
   }
 
   held = replace(edit @watch, Watch.new()).held
-  var reports = @judge(held + replace(edit @tracker, Tracker.new()).settle(@parts))
+  var reports = @judge(held + replace(edit @tracker, Tracker.new(@set_bars)).settle(@parts))
   reports.append(@reporter.stop(@parts))
   @latest_press = none
   reports

@@ -37,6 +37,7 @@ pub fn Tracker.shortlisted(self) -> Tracker {
     leader: copy @leader,
     rivals: copy @rivals.first_items(few_rivals),
     left_off_at: @left_off_at,
+    set_bars: @set_bars,
   }
 }
 
@@ -56,8 +57,8 @@ pub fn Tracker.drilled(self, parts: Parts, take all: List<Press>, drills: [Drill
     rivals.push(@begin_drill(parts, presses[0], ways_in).drilled(parts, first, presses))
   }
 
-  leader = rivals.remove(likeliest(rivals.map(each => each.standing())))
-  Tracker { pending: all, leader, rivals, left_off_at: @left_off_at }
+  leader = rivals.remove(most_favored(rivals.map(each => each.standing())))
+  Tracker { pending: all, leader, rivals, left_off_at: @left_off_at, set_bars: @set_bars }
 }
 
 // Takes the likeliest of these ways to a drill's first press, as for any other press.
@@ -71,7 +72,7 @@ fn Tracker.begin_drill(self, parts: Parts, press: Press, ways: [Candidate]) -> G
     Contender { candidate: each, tally: @tally_of(parts, press, :after_long_pause, each) }
   })
 
-  best = contenders[likeliest(contenders.map(each => @standing_of(each)))]
+  best = contenders[most_favored(contenders.map(each => @standing_of(each)))]
   @guess(best.candidate.parent).extended(parts, press, :after_long_pause, best)
 }
 

@@ -1,6 +1,6 @@
-// The bars that the teacher has set.
+// The bars that the teacher has set, and how a reading of the playing lies among them.
 
-import ./score { WrittenNote }
+import ./score { Chord, WrittenNote }
 
 // Both of these bars are set, and so are those between them. They may reach beyond the piece.
 pub data SetBars { first: Int, last: Int }
@@ -11,4 +11,21 @@ pub fn SetBars.has(self, bar: Int) -> Bool { @first <= bar <= @last }
 pub spec fn can_be_set(bars: SetBars?, notes: [WrittenNote]) -> Bool {
   set = bars else return true
   any note in notes { set.first <= note.bar <= set.last }
+}
+
+// Where a reading has begun, as far as the set bars go. Nothing is counted if none are set.
+pub data Landings {
+  starts_in_set: Bool = false,
+  // How often it has come to the part's first bar, if that's set.
+  beginnings: Int = 0,
+}
+
+pub fn Landings.at_start(bars: SetBars, chord: Chord) -> Landings {
+  if not bars.has(chord.bar) { return Landings {} }
+  Landings { starts_in_set: true, beginnings: if chord.bar_index == 0 { 1 } else { 0 } }
+}
+
+// Whether the two readings have come to different passages, and a set one is among those.
+pub fn Landings.differ_from(self, other: Landings) -> Bool {
+  @starts_in_set != other.starts_in_set or @beginnings != other.beginnings
 }

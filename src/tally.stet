@@ -5,6 +5,7 @@
 import ./keys { Key }
 import ./moves { Cost, Move, Place, Spacing }
 import ./score { Chord, Score }
+import ./set_bars { Landings }
 
 // The faults that a reading would put in the reports, and what ranks it among those with as many.
 pub data Tally {
@@ -17,6 +18,7 @@ pub data Tally {
   // How often a played chord has run on from one written chord into another.
   straddles: Int = 0,
   start: Start = :elsewhere,
+  landings: Landings = Landings {},
 }
 
 // Where a reading begins after a break. `behind` holds how many chords it goes back, which is 0 if
@@ -48,7 +50,7 @@ fn Tally.fits_as_well_as(self, other: Tally) -> Bool {
 
 pub data Standing { cost: Cost, tally: Tally }
 
-pub fn Standing.gives_way_to(self, other: Tally) -> Bool {
+fn Standing.gives_way_to(self, other: Tally) -> Bool {
   // Correct playing from the beginning never does, whatever its timing.
   if @cost.slips == 0 or not other.fits_as_well_as(@tally) { return false }
   if other.rank() < @tally.rank() { return true }
@@ -76,6 +78,51 @@ pub fn likeliest(all: [Standing]) -> Size {
     if not held.gives_way_to(all[next].tally) { return best }
     best = next
   }
+}
+
+// Whether the set bars would have the other reading taken in place of this one.
+fn Tally.yields_to(self, other: Tally) -> Bool {
+  claim if result { other.fits_as_well_as(self) }
+
+  if not other.fits_as_well_as(self) or other.straddles > @straddles { return false }
+
+  // They don't take playing from a passage that fits better, and nor does the beginning from them.
+  if not @fits_as_well_as(other) { return @landings.differ_from(other.landings) }
+  other.landings.starts_in_set and not @landings.starts_in_set
+}
+
+// Returns the position of the reading that the set bars would take in place of `usual`, if any.
+pub fn favored_over(usual: Standing, all: [Standing]) -> Size? {
+  claim if result is some(best) {
+    best < all.size and all[best].tally.fits_as_well_as(usual.tally)
+  }
+
+  // Each pass moves to fewer faults, or to as many and a more favored passage, so this ends.
+  var best: Size? = none, held = usual.tally
+  loop {
+    better = List.filled_by(all.size, at => at).filter(at => held.yields_to(all[at].tally))
+    if better.is_empty() { return best }
+    next = better[likeliest(better.map(at => all[at]))]
+    best = next
+    held = all[next].tally
+  }
+}
+
+// The same as `likeliest`, except that the set bars have their say.
+pub fn most_favored(all: [Standing]) -> Size {
+  require not all.is_empty()
+  claim result < all.size
+
+  usual = likeliest(all)
+  favored_over(all[usual], all) else usual
+}
+
+// Of two ways to one place, whether the other is kept in place of this one.
+pub fn Standing.is_replaced_by(self, other: Tally) -> Bool {
+  claim if result { @cost.slips > 0 }
+
+  if @gives_way_to(other) { return not other.yields_to(@tally) }
+  @cost.slips > 0 and @tally.yields_to(other)
 }
 
 // Adds a press, which `move` explains.

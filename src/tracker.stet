@@ -1,7 +1,7 @@
 // Keeps several guesses about the pupil's place, and gives up each press once its chord is firm.
 // This is a beam search: every press extends every guess, and only the cheapest survive.
 
-part passes
+part passes, favor
 
 import ./changes
 import ./correct { Progress, after_key, beginning }
@@ -11,7 +11,8 @@ import ./midi { Press }
 import ./moves { Cost, JumpBack, Move, Place, Spacing, margin, spacing_of }
 import ./parts { Parts }
 import ./score { Hand, Score }
-import ./tally { Standing, Tally, likeliest, start_at }
+import ./set_bars { Landings, SetBars }
+import ./tally { Standing, Tally, favored_over, likeliest, most_favored, start_at }
 
 // The chord of the whole score at which a guess puts one press, and any hand that it takes to be
 // resting. A jump back may be to the same chord, or for other hands, to a later one in its bar.
@@ -71,6 +72,7 @@ pub type Tracker {
   rivals: List<Guess> = [],
   // If this playing follows a break, the onset from which the pupil would carry straight on.
   left_off_at: Int? = none,
+  set_bars: SetBars?,
 }
   claim @leader.trail.size == @pending.size
   claim every rival in @rivals { rival.trail.size == @pending.size }
@@ -129,10 +131,10 @@ pub proof fn placed_in_two_parts(score: Score, from: Progress, first: [Placed], 
   }
 }
 
-pub fn Tracker.new() -> Tracker {
+pub fn Tracker.new(set_bars: SetBars? = none) -> Tracker {
   claim result.is_flawless() and result.progress() == beginning() and result.pending.is_empty()
 
-  Tracker {}
+  Tracker { set_bars }
 }
 
 // Returns a tracker for the playing that follows a break in this one.
@@ -141,7 +143,7 @@ pub fn Tracker.after_break(self, parts: Parts) -> Tracker {
   claim result.is_flawless() and result.progress() == beginning() and result.pending.is_empty()
 
   last = @guess(@likeliest_to_stop(parts))
-  Tracker { left_off_at: parts.next_onset(last.resting, last.place.next) }
+  Tracker { left_off_at: parts.next_onset(last.resting, last.place.next), set_bars: @set_bars }
 }
 
 // Returns the chord that the pupil is most likely on, or none before the first press.
@@ -149,7 +151,8 @@ pub fn Tracker.likely_chord(self, parts: Parts) -> Size? {
   proved require @fits(parts)
   claim if result is some(chord) { chord < parts.whole.chords.size }
 
-  parts.in_whole(@leader.resting, try Size.of(@leader.place.next - 1))
+  guess = @guess(@favored_now())
+  parts.in_whole(guess.resting, try Size.of(guess.place.next - 1))
 }
 
 // Takes in a press, and returns those that are now firm, oldest first.
@@ -176,11 +179,18 @@ pub fn Tracker.hear(edit self, parts: Parts, press: Press, spacing: Spacing) -> 
   best = if rivals[0].is_flawless_with_both() {
     0
   } else {
-    likeliest(rivals.map(each => each.standing()))
+    @next_leader(rivals.map(each => each.standing()))
   }
 
   leader = rivals.remove(best)
-  self = Tracker { pending: @pending + [press], leader, rivals, left_off_at: @left_off_at }
+  self = Tracker {
+    pending: @pending + [press],
+    leader,
+    rivals,
+    left_off_at: @left_off_at,
+    set_bars: @set_bars,
+  }
+
   @release_firm(parts)
 }
 
@@ -216,13 +226,24 @@ pub fn Tracker.settle(take self, parts: Parts) -> List<Placed> {
   placed(@pending, @guess(@likeliest_to_stop(parts)).trail)
 }
 
-// The leader may only be ahead because it hasn't yet paid for the rest of its chord. And keys
-// that spell all of one part are taken as that, even if they also begin a longer one.
 fn Tracker.likeliest_to_stop(self, parts: Parts) -> Size? {
   claim @has_guess(result)
   claim if @is_flawless() and @progress().is_at_end(parts.whole) { result is none }
 
-  if @leader.is_perfect(parts) and @leader.resting is none { return none }
+  @favored_to_stop(parts, @usual_to_stop(parts))
+}
+
+fn Tracker.has_played_the_piece(self, parts: Parts) -> Bool {
+  @leader.is_perfect(parts) and @leader.resting is none
+}
+
+// The leader may only be ahead because it hasn't yet paid for the rest of its chord. And keys
+// that spell all of one part are taken as that, even if they also begin a longer one.
+fn Tracker.usual_to_stop(self, parts: Parts) -> Size? {
+  claim @has_guess(result)
+  claim if @is_flawless() and @progress().is_at_end(parts.whole) { result is none }
+
+  if @has_played_the_piece(parts) { return none }
 
   var perfect = List<Size?>()
   if @leader.is_perfect(parts) { perfect.push(none) }
@@ -322,15 +343,18 @@ fn Tracker.candidates(self, parts: Parts, press: Press, spacing: Spacing) -> Lis
   }
 
   // A new jump's cost hardly depends on where it's from, so it's enough to try them from one guess.
-  parent = @likeliest_to_stop(parts)
+  // If the set bars choose a dearer guess for that, they don't make the jump any less likely.
+  usual = @usual_to_stop(parts)
+  parent = @favored_to_stop(parts, usual)
   jumper = @guess(parent)
+  paid = Cost { ..jumper.cost, slips: min(jumper.cost.slips, @guess(usual).cost.slips) }
   for move in moves.jumps(parts.without(jumper.resting), jumper.place, press.key, spacing) {
     invariant @are_sound(parts, press.key, all)
 
-    all.push(candidate(parent, jumper, move))
+    all.push(Candidate { parent, resting: jumper.resting, move, cost: paid.after(move) })
   }
 
-  all.append(@changed_jumps_from(parts, press, spacing, parent))
+  all.append(@changed_jumps_from(parts, press, spacing, parent, paid))
   if spacing is :after_long_pause and jumper.can_end_drill() and not @has_no_slip() {
     @after_a_drill(parts, press.key, all)
   } else {
@@ -345,6 +369,7 @@ fn Tracker.changed_jumps_from(
   press: Press,
   spacing: Spacing,
   parent: Size?,
+  paid: Cost,
 ) -> List<Candidate> {
   proved require @fits(parts) and @has_guess(parent)
   claim every each in result { @can_make(parts, each) and each.cost.slips > 0 }
@@ -354,7 +379,7 @@ fn Tracker.changed_jumps_from(
   for resting in parts.others(guess.resting) {
     (before, after) = (parts.without(guess.resting), parts.without(resting))
     for move in changes.jumps(before, guess.place, after, press.key, spacing) {
-      all.push(Candidate { ..candidate(parent, guess, move), resting })
+      all.push(Candidate { parent, resting, move, cost: paid.after(move) })
     }
   }
 
@@ -436,7 +461,7 @@ fn Tracker.contenders(self, parts: Parts, press: Press, spacing: Spacing) -> Lis
     if positions.get(each.goal()) is some(at) {
       // The cheapest way's cost stays, so that the place is as likely as it was.
       cost = kept[at].candidate.cost
-      if Standing { cost, tally: kept[at].tally }.gives_way_to(tally) {
+      if Standing { cost, tally: kept[at].tally }.is_replaced_by(tally) {
         kept[at] = Contender { candidate: Candidate { ..each, cost }, tally }
       }
     } else if kept.size <= room {
@@ -456,6 +481,8 @@ fn Tracker.tally_of(self, parts: Parts, press: Press, spacing: Spacing, of: Cand
   if before.place.next == 0 and @left_off_at is some(onset) {
     counts.start = start_at(of.move.to.next - 1, parts.without(of.resting).first_from(onset))
   }
+
+  if @set_bars is some(bars) { counts.landings = before.landings_after(bars, parts, of) }
 
   counts
 }
@@ -553,6 +580,7 @@ fn Tracker.release(edit self, count: Size) -> List<Placed> {
     leader: @leader.without_oldest(count),
     rivals,
     left_off_at: @left_off_at,
+    set_bars: @set_bars,
   }
 
   firm

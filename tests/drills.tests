@@ -8,21 +8,12 @@ import ../src/reports { BarReport }
 import ../src/samples { marked }
 import ../src/score { Hand, WrittenNote }
 import ./drawn { follow }
-import ./music { Hands, Music, Pass, clean_report, pass, the_minuet, the_ode }
+import ./music { Hands, Music, Pass, clean_report, drill, expect_clean, pass, the_minuet, the_ode }
 import ./pieces { key_named }
-
-fn drill(begins: Hands, first: Int, last: Int) -> List<Pass> {
-  follows: Hands = if begins is :right { :left } else { :right }
-  [pass(begins, first, last), pass(follows, first, last), pass(:both, first, last)]
-}
 
 fn either_hand() -> Hands { each(Hands.right, Hands.left) }
 
 fn up_to(last: Int) -> List<Pass> { [pass(:both, 1, last)] }
-
-fn expect_clean(music: Music, passes: [Pass]) {
-  expect music.report(music.practice(passes)) == clean_report(passes)
-}
 
 test "two bars can be drilled, with either hand first" {
   expect_clean(the_minuet(), up_to(4) + drill(either_hand(), 3, 4))

@@ -3,11 +3,16 @@
 import ../src/midi { Press }
 import ../src/reports { BarReport }
 import ../src/score { Hand, WrittenNote }
+import ../src/set_bars { SetBars }
 import ./drawn { follow }
 import ./pieces { Piece, minuet, ode_to_joy }
 
 // `unit` is how long one step of the onsets is played for.
-pub data Music { notes: List<WrittenNote>, unit: Duration }
+pub data Music { notes: List<WrittenNote>, unit: Duration, set_bars: SetBars? = none }
+
+pub fn Music.with_set(self, first: Int, last: Int) -> Music {
+  Music { ..self, set_bars: SetBars { first, last } }
+}
 
 pub fn the_minuet() -> Music { music_of(minuet()) }
 
@@ -40,6 +45,11 @@ pub data Pass { hands: Hands, first: Int, last: Int }
 
 pub fn pass(hands: Hands, first: Int, last: Int) -> Pass { Pass { hands, first, last } }
 
+pub fn drill(begins: Hands, first: Int, last: Int) -> List<Pass> {
+  follows: Hands = if begins is :right { :left } else { :right }
+  [pass(begins, first, last), pass(follows, first, last), pass(:both, first, last)]
+}
+
 // Begins each pass three seconds after the last press before it.
 pub fn Music.practice(self, passes: [Pass]) -> List<Press> {
   var presses = List<Press>()
@@ -54,7 +64,11 @@ pub fn Music.practice(self, passes: [Pass]) -> List<Press> {
 // and the bar that was left, its own bar, any attempt after the first, any hand that played alone,
 // and its faults. A "*" marks a start.
 pub fn Music.report(self, presses: [Press]) -> Text {
-  follow(@notes, presses).map(report => describe(report)).join(" ")
+  describe_all(follow(@notes, presses, @set_bars))
+}
+
+pub fn describe_all(reports: [BarReport]) -> Text {
+  reports.map(report => describe(report)).join(" ")
 }
 
 fn describe(report: BarReport) -> Text {
@@ -78,6 +92,10 @@ fn describe(report: BarReport) -> Text {
   for note in report.omissions { text.add("-{note.key}@{note.onset}") }
   for pause in report.hesitations { text.add("~{pause.delay}@{pause.onset}") }
   text
+}
+
+pub fn expect_clean(music: Music, passes: [Pass]) {
+  expect music.report(music.practice(passes)) == clean_report(passes)
 }
 
 // Sums up the reports that these passes should get, if each hand has notes of its own in every bar.

@@ -1,10 +1,13 @@
 // Practice in the real pieces, when the teacher has set some of their bars.
 
 import ../follower { Follower, Settings }
+import ../src/midi { Press }
+import ../src/reports { BarReport }
 import ../src/samples { written }
 import ../src/score { WrittenNote }
 import ../src/set_bars { SetBars }
-import ./music { the_ode }
+import ./music { Hands, Music, describe_all, drill, expect_clean, pass, the_minuet, the_ode }
+import ./pieces { key_named }
 
 fn follower_for(notes: [WrittenNote], first: Int, last: Int) -> Follower {
   Follower.new(notes, Settings { set_bars: SetBars { first, last } })
@@ -23,4 +26,88 @@ test "they may reach beyond the piece" {
 
 test "a bad score is refused for its own reason first" {
   expect follower_for([], 9, 8) fails :no_notes
+}
+
+// The Ode's bars 13 to 16 are the same as 5 to 8, and begin as 1 to 3 do.
+fn last_line() -> Music { the_ode().with_set(13, 16) }
+
+test "a line that's set is reported at its own bars" {
+  expect_clean(last_line(), [pass(each(Hands.all), 13, 16)])
+  unmarked = last_line().notes.map(note => WrittenNote { ..note, hand: none })
+  presses = the_ode().play(:both, 13, 16)
+  expect Music { ..last_line(), notes: unmarked }.report(presses) == "*13 14 15 16"
+  expect the_ode().report(presses) == "*5 6 7 8"
+}
+
+test "it's taken even over the beginning" {
+  expect_clean(the_minuet().with_set(9, 12), [pass(:right, 9, 12)])
+  expect_clean(last_line(), [pass(:both, 13, 15)])
+}
+
+test "a piece that's played from the beginning stays there, once it differs from the set bars" {
+  expect_clean(last_line(), [pass(each(Hands.both, Hands.right), 1, each(4, 16))])
+}
+
+test "one set bar is enough" {
+  expect_clean(the_ode().with_set(16, 20), [pass(:both, 16, 16)])
+}
+
+test "among several set passages, the usual order decides" {
+  expect_clean(the_ode().with_set(1, 16), [pass(:both, 1, 3)])
+  expect_clean(the_ode().with_set(2, 16), [pass(:both, 5, 7)])
+  music = the_ode().with_set(2, 13)
+  expect music.report(music.play(:both, 9, 12) + music.play(:both, 13, 15, 1m))
+    == "*9 10 11 12 *13 14 15"
+}
+
+test "the set bars come first after a break, and after `finish`" {
+  music = last_line()
+  is_ended = each(false, true)
+  (last, ending) = each((15, ""), (16, " 16"))
+  var follower = follower_for(music.notes, 13, 16), reports = List<BarReport>()
+  for presses in [music.play(:both, 9, 10), music.play(:both, 13, last, 44_200ms)] {
+    for press in presses {
+      reports.append(follower.push([0x90, press.key, 80], press.time))
+    }
+
+    if is_ended { reports.append(follower.finish()) }
+  }
+
+  expect describe_all(reports + follower.finish()) == "*9 10 *13 14 15{ending}"
+}
+
+test "a drill is put in the set bars" {
+  (first, last) = each((15, 16), (13, 13), (13, 15))
+  expect_clean(last_line(), drill(each(Hands.right, Hands.left), first, last))
+}
+
+test "playing that fits better elsewhere is reported there" {
+  expect_clean(the_minuet().with_set(9, 12), [pass(:both, 3, 4)])
+  expect_clean(the_minuet().with_set(1, 4), [pass(:both, 9, 9)])
+}
+
+// With no bars set, this is the first bar with two omissions.
+test "the beginning isn't favored over a set passage that fits better, even if it's set too" {
+  expect_clean(the_minuet().with_set(each(1, 9), 12), [pass(:both, 9, 9)])
+}
+
+test "a slip in the set bars is judged there" {
+  music = last_line()
+  f = key_named("F4")
+  presses = music.play(:both, 13, 15).filter(press => press != Press { key: f, time: 1200ms })
+  expect music.report(presses) == "*13-{f}@100 14 15"
+}
+
+test "a jump back from a start in the set bars is as easily found as one from the beginning" {
+  hands = each(Hands.both, Hands.right)
+  expect_clean(last_line(), [pass(hands, 13, 15), pass(hands, 15, 15)])
+}
+
+test "the likely bar is a set one too" {
+  var follower = follower_for(the_ode().notes, 13, 16)
+  for press in the_ode().play(:both, 13, 14) {
+    _ = follower.push([0x90, press.key, 80], press.time)
+  }
+
+  expect follower.likely_bar() == 14
 }

@@ -156,6 +156,11 @@ class PracticeTest(unittest.TestCase):
                 self.assertEqual((run.returncode, run.stdout), (1, ""))
                 self.assertTrue(run.stderr.endswith(why + "\n"), run.stderr)
 
+    def test_like_passages_are_put_in_the_set_bars(self):
+        score, log = "1 0 C4\n2 1 D4\n3 2 C4", "0 90 3c 50"
+        self.assertEqual(self.reports(score, log), ["bar 1, try 1: 1 right"])
+        self.assertEqual(self.reports(score, log, 3, 9), ["bar 3, try 1: 1 right"])
+
     def test_set_bars_with_no_notes_are_refused(self):
         for first, last in (3, 5), (2, 1), (-2**63, 0):
             run = practice("1 0 C4\n2 1 D4", "", first, last)
