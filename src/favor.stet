@@ -1,5 +1,5 @@
-// Lets the set bars choose among the guesses. The costs know nothing of those, so a guess is first
-// chosen as usual, and only gives way to one that fits at least as well.
+// Lets the set bars choose among the guesses. They make no start or jump cheaper, so a guess is
+// first chosen as usual, and only gives way to one that fits at least as well.
 
 part of tracker
 
@@ -46,9 +46,23 @@ fn Tracker.favored_to_stop(self, parts: Parts, usual: Size?) -> Size? {
   @favored(usual, pool, guess => guess.standing_if_stopped())
 }
 
-fn Guess.landings_after(self, bars: SetBars, parts: Parts, of: Candidate) -> Landings {
-  proved require @fits(parts) and of.is_inside(parts)
+fn Tracker.landings_of(self, bars: SetBars, parts: Parts, of: Candidate) -> Landings {
+  proved require @fits(parts) and @can_make(parts, of)
 
+  before = @guess(of.parent)
   chord = parts.without(of.resting).chords[of.move.to.next - 1]
-  if @place.next == 0 { Landings.at_start(bars, chord) } else { @tally.landings }
+  if before.place.next == 0 {
+    return Landings.at_start(bars, chord, @left_off_at is not none)
+  }
+
+  var landings = before.tally.landings
+  if not bars.has(chord.bar) { landings.keeps_to_set = false }
+  landings
+}
+
+// Like playing that's correct from the beginning, right notes from the set bars pay nothing for
+// their timing.
+fn Guess.cost_after(self, move: Move) -> Cost {
+  is_spared = move.cost.slips == 0 and @tally.is_right_from_set()
+  @cost.after(if is_spared { Move { ..move, straddles: false } } else { move })
 }

@@ -4,7 +4,9 @@ test spacing_of {
   0s          => :together
   70ms        => :together
   71ms        => :apart
-  999ms       => :apart
+  399_999us   => :apart
+  400ms       => :after_wait
+  999ms       => :after_wait
   1s          => :after_pause
   1_999_999us => :after_pause
   2s          => :after_long_pause

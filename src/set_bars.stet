@@ -16,13 +16,19 @@ pub spec fn can_be_set(bars: SetBars?, notes: [WrittenNote]) -> Bool {
 // Where a reading has begun, as far as the set bars go. Nothing is counted if none are set.
 pub data Landings {
   starts_in_set: Bool = false,
+  // Whether it began at a set bar's line, with no playing before it, and hasn't left the set bars.
+  keeps_to_set: Bool = false,
   // How often it has come to the part's first bar, if that's set.
   beginnings: Int = 0,
 }
 
-pub fn Landings.at_start(bars: SetBars, chord: Chord) -> Landings {
+pub fn Landings.at_start(bars: SetBars, chord: Chord, follows_a_break: Bool) -> Landings {
   if not bars.has(chord.bar) { return Landings {} }
-  Landings { starts_in_set: true, beginnings: if chord.bar_index == 0 { 1 } else { 0 } }
+  Landings {
+    starts_in_set: true,
+    keeps_to_set: chord.starts_bar and not follows_a_break,
+    beginnings: if chord.bar_index == 0 { 1 } else { 0 },
+  }
 }
 
 // Whether the two readings have come to different passages, and a set one is among those.

@@ -17,6 +17,8 @@ pub data Tally {
   changes: Int = 0,
   // How often a played chord has run on from one written chord into another.
   straddles: Int = 0,
+  // Whether the pupil has stopped before a right note inside a chord.
+  has_wait: Bool = false,
   start: Start = :elsewhere,
   landings: Landings = Landings {},
 }
@@ -80,14 +82,28 @@ pub fn likeliest(all: [Standing]) -> Size {
   }
 }
 
+// Whether the reading begins in the set bars, and has no fault so far.
+pub fn Tally.is_right_from_set(self) -> Bool {
+  @landings.starts_in_set and @fits_as_well_as(Tally {})
+}
+
+// Whether it says that all of the playing is set bars, straight through and with the right notes.
+pub fn Tally.is_set_work(self) -> Bool { @landings.keeps_to_set and @is_right_from_set() }
+
 // Whether the set bars would have the other reading taken in place of this one.
 fn Tally.yields_to(self, other: Tally) -> Bool {
   claim if result { other.fits_as_well_as(self) }
 
-  if not other.fits_as_well_as(self) or other.straddles > @straddles { return false }
+  if not other.fits_as_well_as(self) { return false }
+
+  // A steady broken chord mustn't become a stop in a set chord that has the same keys.
+  is_tie = @fits_as_well_as(other)
+  if is_tie and other.has_wait and not @has_wait { return false }
+  if other.is_set_work() != @is_set_work() { return other.is_set_work() }
+  if other.straddles > @straddles { return false }
 
   // They don't take playing from a passage that fits better, and nor does the beginning from them.
-  if not @fits_as_well_as(other) { return @landings.differ_from(other.landings) }
+  if not is_tie { return @landings.differ_from(other.landings) }
   other.landings.starts_in_set and not @landings.starts_in_set
 }
 
@@ -130,7 +146,12 @@ pub fn Tally.add(edit self, score: Score, from: Place, move: Move, key: Key, spa
   require from.next <= score.chords.size, 0 < move.to.next <= score.chords.size
 
   if move.to.next == from.next and move.jump_back is none {
-    if not from.due.has(key) { raise(edit @extras, 1) }
+    if not from.due.has(key) {
+      raise(edit @extras, 1)
+    } else if spacing is not :together | :apart {
+      @has_wait = true
+    }
+
     return
   }
 

@@ -61,7 +61,7 @@ const few_rivals = 200
 
 // Two passages can be alike for so long that waiting for them to differ would hold up every report.
 // So the leader decides any press that's this many presses old, unless that would spoil a correct
-// performance by other hands.
+// performance by other hands, or one that began in the set bars.
 const max_pending = 128
 
 pub spec fn presses_of(firm: [Placed]) -> [Press] { firm.map(each => each.press) }
@@ -421,7 +421,7 @@ fn Guess.drill(self, parts: Parts, press: Press, spacing: Spacing) -> Move? {
 }
 
 fn candidate(parent: Size?, guess: Guess, move: Move) -> Candidate {
-  Candidate { parent, resting: guess.resting, move, cost: guess.cost.after(move) }
+  Candidate { parent, resting: guess.resting, move, cost: guess.cost_after(move) }
 }
 
 // The cheapest come first, but none comes before playing that's correct for both hands.
@@ -464,7 +464,7 @@ fn Tracker.contenders(self, parts: Parts, press: Press, spacing: Spacing) -> Lis
       if Standing { cost, tally: kept[at].tally }.is_replaced_by(tally) {
         kept[at] = Contender { candidate: Candidate { ..each, cost }, tally }
       }
-    } else if kept.size <= room {
+    } else if kept.size <= room or tally.is_set_work() {
       positions[each.goal()] = kept.size
       kept.push(Contender { candidate: each, tally })
     }
@@ -482,7 +482,7 @@ fn Tracker.tally_of(self, parts: Parts, press: Press, spacing: Spacing, of: Cand
     counts.start = start_at(of.move.to.next - 1, parts.without(of.resting).first_from(onset))
   }
 
-  if @set_bars is some(bars) { counts.landings = before.landings_after(bars, parts, of) }
+  if @set_bars is some(bars) { counts.landings = @landings_of(bars, parts, of) }
 
   counts
 }
@@ -536,13 +536,16 @@ fn Tracker.agreed_count(self) -> Size {
   @pending.size
 }
 
-// Returns how many of them can be made firm without dropping a rival that has no slip.
+// Returns how many of them can be made firm without dropping a rival that has no slip, either from
+// the beginning or from the set bars.
 fn Tracker.harmless_count(self) -> Size {
   claim result <= @pending.size
 
   var count = @pending.size
   for rival in @rivals {
-    if rival.cost.slips == 0 { count = rival.agreed_count(@leader, count) }
+    if rival.cost.slips == 0 or rival.tally.is_right_from_set() {
+      count = rival.agreed_count(@leader, count)
+    }
   }
 
   count

@@ -1,0 +1,172 @@
+// Tries the rules that must hold for set bars, on drawn pieces and on ones that repeat at length.
+
+import random
+import ../src/keys { Key }
+import ../src/midi { Press }
+import ../src/reports { BarReport }
+import ../src/samples { marked, summary, written }
+import ../src/score { Hand, WrittenNote }
+import ../src/set_bars { SetBars }
+import ./drawn {
+  any_gap, any_marked_piece, any_piece, any_playing, expect_bar_is_accounted_for,
+  expect_no_wrong_notes, follow, played_without,
+}
+
+fn any_score(edit rng: random.Rng) -> List<WrittenNote> {
+  if rng.chance(0.7) { any_marked_piece(edit rng) } else { any_piece(edit rng) }
+}
+
+fn any_bars(edit rng: random.Rng, notes: [WrittenNote]) -> SetBars {
+  (a, b) = (notes[rng.below(notes.size)].bar, notes[rng.below(notes.size)].bar)
+  SetBars { first: min(a, b), last: max(a, b) }
+}
+
+fn in_bars(notes: [WrittenNote], bars: SetBars) -> List<WrittenNote> {
+  notes.filter(note => bars.first <= note.bar <= bars.last)
+}
+
+// Returns the notes of both hands or of either, with no marks.
+fn any_part(edit rng: random.Rng, piece: [WrittenNote]) -> List<WrittenNote> {
+  if piece[0].hand is none { return copy piece }
+  parts = [none, Hand.left, Hand.right].map(resting => played_without(resting, piece))
+  rng.choice(parts.filter(part => not part.is_empty())) else panic("there are no notes")
+}
+
+// Any gap may come between two chords, but none that's long enough to begin a drill's pass. Any
+// that's short of a wait may come inside one.
+fn play(edit rng: random.Rng, notes: [WrittenNote]) -> List<Press> {
+  var presses = List<Press>(), time = 0s
+  for chord in notes.chunks_by(note => note.onset) {
+    time += [0s, 70ms, 71ms, 400ms, 1999ms][rng.below(5)]
+    for index, note in rng.sample(chord, chord.size) {
+      if index > 0 { time += [0s, 70ms, 71ms, 399ms][rng.below(4)] }
+      presses.push(Press { key: note.key, time })
+    }
+  }
+
+  presses
+}
+
+fn has_only_right_notes(report: BarReport) -> Bool {
+  report.omissions.is_empty()
+    and report.notes.all(note => note.verdict is :matched)
+    and report.arrival is :start | :onward
+}
+
+fn has_wait(report: BarReport) -> Bool {
+  notes = report.notes
+  List
+    .filled_by(notes.size - 1, at => at)
+    .any(
+      at => notes[at].onset == notes[at + 1].onset and notes[at + 1].time - notes[at].time >= 400ms
+    )
+}
+
+test "whole set bars that are played right are reported as set bars, at any speed" (seed: u64) {
+  var rng = random.new(seed)
+  piece = any_score(edit rng)
+  set = any_bars(edit rng, piece)
+  part = any_part(edit rng, in_bars(piece, set))
+  presses = play(edit rng, in_bars(part, any_bars(edit rng, part)))
+  for report in follow(piece, presses, set) {
+    expect set.first <= report.bar <= set.last and has_only_right_notes(report)
+  }
+}
+
+test "no set bars give an error to playing that's correct from the beginning" (seed: u64) {
+  var rng = random.new(seed)
+  piece = any_score(edit rng)
+  part = any_part(edit rng, piece)
+  last = part[rng.below(part.size)].onset
+  presses = play(edit rng, part.filter(note => note.onset <= last))
+  reports = follow(piece, presses, any_bars(edit rng, piece))
+  expect reports.all(report => has_only_right_notes(report) and not has_wait(report))
+}
+
+test "the whole piece is reported as that, whichever bars are set" (seed: u64) {
+  var rng = random.new(seed), time = 0s, presses = List<Press>()
+  piece = any_piece(edit rng)
+  for note in piece {
+    time += any_gap(edit rng)
+    presses.push(Press { key: note.key, time })
+  }
+
+  expect_no_wrong_notes(piece, follow(piece, presses, any_bars(edit rng, piece)))
+}
+
+// Lists the onset of each press, and how each attempt began.
+fn places(reports: [BarReport]) -> List<(Text, List<Size>)> {
+  reports.map(report => ("{report.arrival}", report.notes.map(note => note.onset)))
+}
+
+test "any playing is judged by where it's put, and not by which bars are set" (seed: u64) {
+  var rng = random.new(seed)
+  piece = any_piece(edit rng)
+  presses = any_playing(edit rng, piece)
+  (usual, reports) = (follow(piece, presses), follow(piece, presses, any_bars(edit rng, piece)))
+  if places(reports) == places(usual) { expect reports == usual }
+  for report in reports {
+    expect_bar_is_accounted_for(piece.filter(note => note.bar == report.bar), report)
+  }
+}
+
+fn steadily(notes: [WrittenNote], unit: Duration) -> List<Press> {
+  notes.map(note => Press { key: note.key, time: unit * note.onset })
+}
+
+fn summary_of(piece: [WrittenNote], playing: Str, unit: Duration, first: Int, last: Int) -> Text {
+  summary(follow(piece, steadily(written(playing), unit), SetBars { first, last }))
+}
+
+test "a fast run in the set bars isn't taken for the opening's chords" {
+  piece = written("CDEF GABc defg | C D E F G A B c d e f g")
+  expect summary_of(piece, "C D E F G A B c d e f g", 50ms, 2, 2) == "2"
+}
+
+test "a steady broken chord isn't made a wait in a set chord" {
+  piece = written("C E G | A | CEG")
+  expect summary_of(piece, "C E G", 400ms, 3, 3) == "1"
+  expect summary_of(piece, "C E G", 399ms, 3, 3) == "3"
+}
+
+test "one hand's set bars are taken over an opening that has only the same keys" {
+  piece = marked(right: "c d | e f | g a", left: "- - | c d | e f")
+  expect summary_of(piece, "c d", 500ms, 2, 2) == "2L"
+}
+
+test "a drill elsewhere comes before set bars that happen to spell it" {
+  piece = marked(right: "g | c | a | c - c", left: "G | C | A | - C C")
+  expect summary_of(piece, "c C Cc", 2s, 4, 4) == "2R | <2L | <2"
+}
+
+// Each time, a tune of 50 bars and 200 notes is followed by a bar with an ending of its own.
+fn three_times() -> List<WrittenNote> {
+  var rng = random.new(1)
+  tune = List.filled_by(200, _ => Key(60 + rng.below(24)))
+  List.filled_by(3 * 204, onset => WrittenNote {
+    bar: onset / 4,
+    onset,
+    key: tune.get(onset % 204) else Key(40 + onset / 204),
+  })
+}
+
+test "a long repeat is told apart by its ending, if it's the beginning or is set" {
+  piece = three_times()
+  time = each(0..3)
+  set = SetBars { first: 51 * if time == 0 { each(0..3) } else { each(0..=time) }, last: 152 }
+  notes = piece[204 * time..204 * time + 204]
+  expect_no_wrong_notes(notes, follow(piece, steadily(notes, 300ms), set))
+}
+
+test "and it's put in the set bars if it stops short of that" {
+  notes = three_times()[408..608]
+  reports = follow(three_times(), steadily(notes, 300ms), SetBars { first: 102, last: 152 })
+  expect_no_wrong_notes(notes, reports)
+}
+
+test "set bars are found among more like bars than there's room to guess at" {
+  piece = written("C D E F | ".repeat(300) + "G")
+  notes = piece.last_items(161)
+  reports = follow(piece, steadily(notes, 300ms), SetBars { first: 1, last: 301 })
+  expect_no_wrong_notes(notes, reports)
+}
