@@ -46,7 +46,15 @@ fn Tracker.favored_to_stop(self, parts: Parts, usual: Size?) -> Size? {
   @favored(usual, pool, guess => guess.standing_if_stopped())
 }
 
-fn Tracker.landings_of(self, bars: SetBars, parts: Parts, of: Candidate) -> Landings {
+// `jumps` is how many the candidate has made, with this move.
+fn Tracker.landings_of(
+  self,
+  bars: SetBars,
+  parts: Parts,
+  spacing: Spacing,
+  of: Candidate,
+  jumps: Int,
+) -> Landings {
   proved require @fits(parts) and @can_make(parts, of)
 
   before = @guess(of.parent)
@@ -57,7 +65,31 @@ fn Tracker.landings_of(self, bars: SetBars, parts: Parts, of: Candidate) -> Land
 
   var landings = before.tally.landings
   if not bars.has(chord.bar) { landings.keeps_to_set = false }
+  if of.move.jump_back is some(jump) {
+    landings.add_jump(before.reach_of(parts, of.resting, jump), spacing)
+    landings.go_back_to(bars, chord)
+  } else if jumps > before.tally.jumps {
+    landings.add_jump(:far, spacing)
+  }
+
   landings
+}
+
+// The jump is in the part that's played while `resting` rests. It goes by bars whether that repeats
+// the latest one, since other hands may have made that.
+fn Guess.reach_of(self, parts: Parts, resting: Hand?, jump: JumpBack) -> Reach {
+  (from, to) = ends_of(jump, parts.without(resting))
+  if @latest_jump_back is some(latest) {
+    (left, reached) = ends_of(latest, parts.without(@resting))
+    if (left.bar, reached.bar) == (from.bar, to.bar) { return :repeat }
+  }
+
+  if from.bar_index - to.bar_index <= 1 { :near } else { :far }
+}
+
+fn ends_of(jump: JumpBack, part: Score) -> (Chord, Chord) {
+  if jump.end > part.chords.size { panic("a jump back is inside its part") }
+  (part.chords[jump.end - 1], part.chords[jump.start])
 }
 
 // Like playing that's correct from the beginning, right notes from the set bars pay nothing for
@@ -65,4 +97,11 @@ fn Tracker.landings_of(self, bars: SetBars, parts: Parts, of: Candidate) -> Land
 fn Guess.cost_after(self, move: Move) -> Cost {
   is_spared = move.cost.slips == 0 and @tally.is_right_from_set()
   @cost.after(if is_spared { Move { ..move, straddles: false } } else { move })
+}
+
+// What this guess counts as having paid, if it jumps in place of the usual one. The set bars may
+// choose a dearer guess to jump from, but that mustn't make the jump any less likely.
+fn Guess.cost_in_place_of(self, usual: Guess) -> Cost {
+  dearer = @standing_if_stopped().cost.slips - usual.standing_if_stopped().cost.slips
+  if dearer <= 0 { @cost } else { Cost { ..@cost, slips: max(@cost.slips - dearer, 0) } }
 }

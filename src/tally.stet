@@ -15,6 +15,8 @@ pub data Tally {
   jumps: Int = 0,
   // Changes of hands aren't faults, but each can hide a bar's omissions.
   changes: Int = 0,
+  // Those that came with no jump.
+  changes_onward: Int = 0,
   // How often a played chord has run on from one written chord into another.
   straddles: Int = 0,
   // Whether the pupil has stopped before a right note inside a chord.
@@ -90,27 +92,37 @@ pub fn Tally.is_right_from_set(self) -> Bool {
 // Whether it says that all of the playing is set bars, straight through and with the right notes.
 pub fn Tally.is_set_work(self) -> Bool { @landings.keeps_to_set and @is_right_from_set() }
 
+// Here a change of hands only counts if it came with no jump, since a hand that misses just one bar
+// on the way still has omissions.
+fn Tally.has_no_more_faults_than(self, other: Tally) -> Bool {
+  @extras <= other.extras
+    and @omissions <= other.omissions
+    and @jumps <= other.jumps
+    and @changes_onward <= other.changes_onward
+}
+
 // Whether the set bars would have the other reading taken in place of this one.
 fn Tally.yields_to(self, other: Tally) -> Bool {
-  claim if result { other.fits_as_well_as(self) }
+  claim if result { other.has_no_more_faults_than(self) }
 
-  if not other.fits_as_well_as(self) { return false }
+  if not other.has_no_more_faults_than(self) { return false }
 
   // A steady broken chord mustn't become a stop in a set chord that has the same keys.
-  is_tie = @fits_as_well_as(other)
+  is_tie = @has_no_more_faults_than(other)
   if is_tie and other.has_wait and not @has_wait { return false }
   if other.is_set_work() != @is_set_work() { return other.is_set_work() }
   if other.straddles > @straddles { return false }
 
   // They don't take playing from a passage that fits better, and nor does the beginning from them.
   if not is_tie { return @landings.differ_from(other.landings) }
-  other.landings.starts_in_set and not @landings.starts_in_set
+  if other.landings.starts_in_set != @landings.starts_in_set { return other.landings.starts_in_set }
+  other.rank() <= @rank() and other.landings.jump_better_than(@landings)
 }
 
 // Returns the position of the reading that the set bars would take in place of `usual`, if any.
 pub fn favored_over(usual: Standing, all: [Standing]) -> Size? {
   claim if result is some(best) {
-    best < all.size and all[best].tally.fits_as_well_as(usual.tally)
+    best < all.size and all[best].tally.has_no_more_faults_than(usual.tally)
   }
 
   // Each pass moves to fewer faults, or to as many and a more favored passage, so this ends.
@@ -187,6 +199,7 @@ pub fn Tally.add_change(
 
   if after.chords.get(after.first_after_bar(before.chords[from.next - 1].bar)) is some(next)
       and next.bar == chord.bar {
+    raise(edit @changes_onward, 1)
     raise(edit @omissions, before.rest_of_bar(from.next - 1))
     raise(edit @omissions, chord.notes_before - next.notes_before)
   } else {
@@ -203,6 +216,6 @@ fn Tally.enter(edit self, from: Place, chord: Chord, key: Key, spacing: Spacing)
 // Gives up the rest of the chord that's being played.
 pub fn Tally.leave(edit self, place: Place) { raise(edit @omissions, place.due.count()) }
 
-fn raise(edit count: Int, amount: Int) {
+pub fn raise(edit count: Int, amount: Int) {
   count = count.checked_add(amount) else panic("no pupil makes 2^63 faults")
 }

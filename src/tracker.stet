@@ -10,8 +10,8 @@ import ./keys { Key }
 import ./midi { Press }
 import ./moves { Cost, JumpBack, Move, Place, Spacing, margin, spacing_of }
 import ./parts { Parts }
-import ./score { Hand, Score }
-import ./set_bars { Landings, SetBars }
+import ./score { Chord, Hand, Score }
+import ./set_bars { Landings, Reach, SetBars }
 import ./tally { Standing, Tally, favored_over, likeliest, most_favored, start_at }
 
 // The chord of the whole score at which a guess puts one press, and any hand that it takes to be
@@ -343,11 +343,10 @@ fn Tracker.candidates(self, parts: Parts, press: Press, spacing: Spacing) -> Lis
   }
 
   // A new jump's cost hardly depends on where it's from, so it's enough to try them from one guess.
-  // If the set bars choose a dearer guess for that, they don't make the jump any less likely.
   usual = @usual_to_stop(parts)
   parent = @favored_to_stop(parts, usual)
   jumper = @guess(parent)
-  paid = Cost { ..jumper.cost, slips: min(jumper.cost.slips, @guess(usual).cost.slips) }
+  paid = jumper.cost_in_place_of(@guess(usual))
   for move in moves.jumps(parts.without(jumper.resting), jumper.place, press.key, spacing) {
     invariant @are_sound(parts, press.key, all)
 
@@ -482,7 +481,9 @@ fn Tracker.tally_of(self, parts: Parts, press: Press, spacing: Spacing, of: Cand
     counts.start = start_at(of.move.to.next - 1, parts.without(of.resting).first_from(onset))
   }
 
-  if @set_bars is some(bars) { counts.landings = @landings_of(bars, parts, of) }
+  if @set_bars is some(bars) {
+    counts.landings = @landings_of(bars, parts, spacing, of, counts.jumps)
+  }
 
   counts
 }

@@ -3,9 +3,10 @@
 import ../follower { Follower, Settings }
 import ../src/midi { Press }
 import ../src/reports { BarReport }
-import ../src/samples { written }
+import ../src/samples { summary, written }
 import ../src/score { WrittenNote }
 import ../src/set_bars { SetBars }
+import ./drawn { follow }
 import ./music { Hands, Music, describe_all, drill, expect_clean, pass, the_minuet, the_ode }
 import ./pieces { key_named }
 
@@ -110,4 +111,82 @@ test "the likely bar is a set one too" {
   }
 
   expect follower.likely_bar() == 14
+}
+
+test "the set bars choose among jumps back, even over the beginning" {
+  hands = each(Hands.both, Hands.right)
+  passes = [pass(:both, 9, 16), pass(hands, 13, 15)]
+  expect_clean(last_line(), passes + each([], [pass(:both, 13, 15)], drill(:left, 13, 14)))
+  expect the_ode()
+    .report(the_ode().practice(passes[..1] + [pass(:both, 13, 15)]))
+    .ends_with("<16:1 2 3")
+}
+
+test "a jump back to a set passage that fits better isn't taken for one to the beginning" {
+  expect_clean(the_minuet().with_set(each(1, 9), 12), [pass(:both, 1, 16), pass(:both, 9, 9)])
+}
+
+test "a jump back that fits better elsewhere is reported there" {
+  expect_clean(the_minuet().with_set(9, 12), [pass(:both, 1, 16), pass(:both, 3, 4)])
+}
+
+// Plays each word for half a second, with a pause at each "-".
+fn practice(piece: Str, playing: Str, first: Int, last: Int) -> Text {
+  presses = written(playing).map(note => Press { key: note.key, time: 500ms * note.onset })
+  summary(follow(written(piece), presses, SetBars { first, last }))
+}
+
+const rondo = "C D E | F G A | C D E | B c d | C D E | e f g | C D E | a b a"
+const whole_rondo = "C D E F G A C D E B c d C D E e f g C D E a b a"
+
+test "going back to this bar or the one before still comes first" {
+  piece = "F G A | C D E | B c d | C D E | e f g"
+  expect practice(piece, "B c d C D E - - C D E", 2, 2) == "3 | 4 | <4"
+  expect practice(piece, "B c d C D E e f g - - C D E", 2, 2) == "3 | 4 | 5 | <4"
+
+  // From the end, the beginning would usually be taken, but it gives way to the set bars.
+  expect practice(rondo, "{whole_rondo} - - C D E", 3, 3).ends_with("8 | <7")
+  expect practice(rondo, "{whole_rondo} - - C D E", 2, 2).ends_with("8 | <1")
+}
+
+test "if both of those fit, a set one is taken" {
+  piece = "F G A | C D E | C D E | B"
+  expect practice(piece, "F G A C D E C D E - - C D E", 2, 2) == "1 | 2 | 3 | <2"
+}
+
+test "so does repeating the latest jump, with any hands" {
+  music = the_minuet().with_set(1, 4)
+  again = pass(each(Hands.both, Hands.right), 9, 12)
+  expect_clean(music, [pass(:both, 1, 12), pass(:both, 9, 12), again])
+}
+
+test "a set passage may begin inside a bar" {
+  piece = "C D E F | G C D E | A B c d | e f g a | b a b a"
+  expect practice(piece, "A B c d e f g a - - C D E", 2, 2) == "3 | 4 | <2..."
+}
+
+test "skips are as they'd be with no bars set" {
+  piece = "F G A | B c d | C D E | e f g | C D E | a b a"
+  expect practice(piece, "F G A - - C D E", 5, 5) == "1 | >3"
+
+  // A jump back is likelier than a skip, even one to the set bars.
+  expect_clean(last_line(), [pass(:both, 9, 10), pass(:both, 5, 8)])
+}
+
+test "a repeat isn't made into a wrong note by starting in the set bars" {
+  expect_clean(the_minuet().with_set(16, 16), [
+    pass(:left, 16, 16),
+    pass(each(Hands.left, Hands.both), 16, 16),
+  ])
+}
+
+// Bar 4 ends in a long note, after which a jump to the beginning would fit too.
+test "a jump back to the set bars is taken over one elsewhere that would have come sooner" {
+  expect_clean(the_ode().with_set(3, 6), [pass(:both, 4, 6), pass(:both, 3, 5)])
+}
+
+// The other reading has both hands in bar 7, and the right hand alone in bar 8.
+test "a passage doesn't fit better for having a hand miss one of its bars" {
+  music = the_ode().with_set(13, 13)
+  expect music.report(music.practice([pass(:left, 13, 13), pass(:right, 7, 8)])) == "*13L <13:7R 8R"
 }
