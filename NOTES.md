@@ -87,14 +87,16 @@
   latest jump back if it's from the same chord. Otherwise it's in this bar or the one before, or else
   at the beginning, or else at the nearest bar line behind.
 - If bars are set, a passage that begins in them comes before all of those orders, even before the
-  beginning. Among several such passages the orders decide, but one that keeps rule 11 comes first. That
-  goes for every start, for any hands and for a drill's first pass.
+  beginning. Among several such passages the orders decide, but one that keeps rule 11 comes first,
+  unless it follows a break. That goes for every start, for any hands and for a drill's first pass.
 - A jump back to the set bars comes after one that repeats the latest jump, with any hands, and after one
   to this bar or the one before. If both of those bars fit, a set one is taken. The set bars don't choose
-  among skips, or between a skip and a jump back.
+  among skips, or between a skip and a jump back, and they don't move a jump away from a pause.
 - A passage fits better if it has fewer wrong notes, omissions or jumps, and no more of any. One in the
   set bars is then taken over the beginning, and one elsewhere over the set bars. Among slips it's a best
   guess.
+- A set passage also fits better than the beginning, or than one that isn't set, if going back to the set
+  bars after a pause saves more wrong notes and omissions than it adds jumps.
 - The set bars may reach beyond the piece, so long as one of them has notes. A bad score is refused
   before they're looked at.
 - Playing that's correct for both hands from the beginning is read as that, even if it fits one hand's

@@ -66,6 +66,13 @@ pub fn Landings.differ_from(self, other: Landings) -> Bool {
     or (@jumps_back_to_set == other.jumps_back_to_set and @beginnings != other.beginnings)
 }
 
+// Whether this reading comes to a set passage where the other comes to the beginning, or to one
+// that isn't set.
+pub fn Landings.is_more_in_set_than(self, other: Landings) -> Bool {
+  if @starts_in_set != other.starts_in_set { return @starts_in_set }
+  @go_to_set_unlike(other) or @beginnings < other.beginnings
+}
+
 // Whether this reading jumps back to the set bars where the other jumps back elsewhere. That leaves
 // out one that skips in place of a jump back.
 fn Landings.go_to_set_unlike(self, other: Landings) -> Bool {

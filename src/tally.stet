@@ -101,10 +101,33 @@ fn Tally.has_no_more_faults_than(self, other: Tally) -> Bool {
     and @changes_onward <= other.changes_onward
 }
 
+// Whether this reading's further jumps all go back to the set bars after a pause, and save more
+// wrong notes and omissions than that. The other has to be in a passage that isn't set, or at the
+// beginning, which is cheap enough to hide those.
+fn Tally.saves_slips_by_going_back(self, other: Tally) -> Bool {
+  (ours, theirs) = (@landings, other.landings)
+  ours.is_more_in_set_than(theirs)
+    and ours.hasty_jumps <= theirs.hasty_jumps
+    and i128(@jumps) - ours.jumps_back_to_set <= i128(other.jumps) - theirs.jumps_back_to_set
+    and Tally { ..self, jumps: other.jumps }.has_no_more_faults_than(other)
+    and @straddles <= other.straddles
+    and @faults() < other.faults()
+}
+
+fn Tally.faults(self) -> i128 { i128(@extras) + @omissions + @jumps }
+
+// Whether it has no more wrong notes, no more omissions, and no more of those and jumps in all.
+pub spec fn Tally.blames_no_more_than(self, other: Tally) -> Bool {
+  @extras <= other.extras
+    and @omissions <= other.omissions
+    and @extras + @omissions + @jumps <= other.extras + other.omissions + other.jumps
+}
+
 // Whether the set bars would have the other reading taken in place of this one.
 fn Tally.yields_to(self, other: Tally) -> Bool {
-  claim if result { other.has_no_more_faults_than(self) }
+  claim if result { other.blames_no_more_than(self) }
 
+  if other.jumps > @jumps { return other.saves_slips_by_going_back(self) }
   if not other.has_no_more_faults_than(self) { return false }
 
   // A steady broken chord mustn't become a stop in a set chord that has the same keys.
@@ -122,7 +145,7 @@ fn Tally.yields_to(self, other: Tally) -> Bool {
 // Returns the position of the reading that the set bars would take in place of `usual`, if any.
 pub fn favored_over(usual: Standing, all: [Standing]) -> Size? {
   claim if result is some(best) {
-    best < all.size and all[best].tally.has_no_more_faults_than(usual.tally)
+    best < all.size and all[best].tally.blames_no_more_than(usual.tally)
   }
 
   // Each pass moves to fewer faults, or to as many and a more favored passage, so this ends.

@@ -116,7 +116,7 @@ test "the likely bar is a set one too" {
 test "the set bars choose among jumps back, even over the beginning" {
   hands = each(Hands.both, Hands.right)
   passes = [pass(:both, 9, 16), pass(hands, 13, 15)]
-  expect_clean(last_line(), passes + each([], [pass(:both, 13, 15)], drill(:left, 13, 14)))
+  expect_clean(last_line(), passes + each([], [pass(hands, 13, 15)], drill(:left, 13, 14)))
   expect the_ode()
     .report(the_ode().practice(passes[..1] + [pass(:both, 13, 15)]))
     .ends_with("<16:1 2 3")
@@ -189,4 +189,20 @@ test "a jump back to the set bars is taken over one elsewhere that would have co
 test "a passage doesn't fit better for having a hand miss one of its bars" {
   music = the_ode().with_set(13, 13)
   expect music.report(music.practice([pass(:left, 13, 13), pass(:right, 7, 8)])) == "*13L <13:7R 8R"
+}
+
+// With no bars set, each of these is one pass from the beginning, with three faults or more.
+test "set bars that are played twice aren't taken for the beginning with slips in it" {
+  expect_clean(last_line(), [pass(:right, 13, 15), pass(:right, 13, each(15, 16))])
+  expect_clean(the_minuet().with_set(9, 12), [pass(:right, 10, 10), pass(:right, 10, 11)])
+  expect_clean(the_minuet().with_set(1, 4), [pass(:right, 2, 2), pass(:right, 2, 4)])
+}
+
+test "one slip in the opening isn't made into a jump in the set bars" {
+  music = each(last_line(), the_minuet().with_set(9, 12))
+  var presses = music.play(each(Hands.both, Hands.right), 1, 6)
+  at = each(0..presses.size)
+  if each(false, true) { presses[at].key += 2 } else { _ = presses.remove(at) }
+  reports = follow(music.notes, presses, music.set_bars)
+  expect reports.all(report => report.arrival is :start | :onward)
 }
