@@ -18,7 +18,9 @@ pub spec fn can_be_set(bars: SetBars?, notes: [WrittenNote]) -> Bool {
 // Where a reading has begun and jumped to, as far as the set bars go. Nothing is counted if none
 // are set.
 pub data Landings {
-  starts_in_set: Bool = false,
+  // The bar that it began in, and the one that it last went back to, if those are set.
+  start_bar: Int? = none,
+  return_bar: Int? = none,
   // Whether it began at a set bar's line, with no playing before it, and hasn't left the set bars.
   keeps_to_set: Bool = false,
   // How often it has come to the part's first bar, if that's set.
@@ -41,11 +43,13 @@ pub table Reach | distance: Int {
 pub fn Landings.at_start(bars: SetBars, chord: Chord, follows_a_break: Bool) -> Landings {
   if not bars.has(chord.bar) { return Landings {} }
   Landings {
-    starts_in_set: true,
+    start_bar: chord.bar,
     keeps_to_set: chord.starts_bar and not follows_a_break,
     beginnings: if chord.bar_index == 0 { 1 } else { 0 },
   }
 }
+
+pub fn Landings.starts_in_set(self) -> Bool { @start_bar is not none }
 
 pub fn Landings.add_jump(edit self, reach: Reach, spacing: Spacing) {
   raise(edit @distance, reach.distance)
@@ -53,23 +57,24 @@ pub fn Landings.add_jump(edit self, reach: Reach, spacing: Spacing) {
 }
 
 pub fn Landings.go_back_to(edit self, bars: SetBars, chord: Chord) {
-  if not bars.has(chord.bar) { return raise(edit @jumps_back_elsewhere, 1) }
+  @return_bar = if bars.has(chord.bar) { chord.bar } else { none }
+  if @return_bar is none { return raise(edit @jumps_back_elsewhere, 1) }
   raise(edit @jumps_back_to_set, 1)
   if chord.bar_index == 0 { raise(edit @beginnings, 1) }
 }
 
 // Whether the two readings have come to different passages, and a set one is among those.
 pub fn Landings.differ_from(self, other: Landings) -> Bool {
-  @starts_in_set != other.starts_in_set
+  @start_bar != other.start_bar
     or @go_to_set_unlike(other)
     or other.go_to_set_unlike(self)
-    or (@jumps_back_to_set == other.jumps_back_to_set and @beginnings != other.beginnings)
+    or (@jumps_back_to_set == other.jumps_back_to_set and @return_bar != other.return_bar)
 }
 
 // Whether this reading comes to a set passage where the other comes to the beginning, or to one
 // that isn't set.
 pub fn Landings.is_more_in_set_than(self, other: Landings) -> Bool {
-  if @starts_in_set != other.starts_in_set { return @starts_in_set }
+  if @starts_in_set() != other.starts_in_set() { return @starts_in_set() }
   @go_to_set_unlike(other) or @beginnings < other.beginnings
 }
 

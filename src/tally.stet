@@ -86,7 +86,7 @@ pub fn likeliest(all: [Standing]) -> Size {
 
 // Whether the reading begins in the set bars, and has no fault so far.
 pub fn Tally.is_right_from_set(self) -> Bool {
-  @landings.starts_in_set and @fits_as_well_as(Tally {})
+  @landings.starts_in_set() and @fits_as_well_as(Tally {})
 }
 
 // Whether it says that all of the playing is set bars, straight through and with the right notes.
@@ -137,8 +137,14 @@ fn Tally.yields_to(self, other: Tally) -> Bool {
   if other.straddles > @straddles { return false }
 
   // They don't take playing from a passage that fits better, and nor does the beginning from them.
-  if not is_tie { return @landings.differ_from(other.landings) }
-  if other.landings.starts_in_set != @landings.starts_in_set { return other.landings.starts_in_set }
+  if not is_tie {
+    return other.is_right_from_set() or @landings.differ_from(other.landings)
+  }
+
+  if other.landings.starts_in_set() != @landings.starts_in_set() {
+    return other.landings.starts_in_set()
+  }
+
   other.rank() <= @rank() and other.landings.jump_better_than(@landings)
 }
 

@@ -3,7 +3,7 @@
 import random
 import ../src/keys { Key }
 import ../src/midi { Press }
-import ../src/reports { BarReport }
+import ../src/reports { BarReport, Verdict }
 import ../src/samples { marked, summary, written }
 import ../src/score { Hand, WrittenNote }
 import ../src/set_bars { SetBars }
@@ -169,4 +169,54 @@ test "set bars are found among more like bars than there's room to guess at" {
   notes = piece.last_items(161)
   reports = follow(piece, steadily(notes, 300ms), SetBars { first: 1, last: 301 })
   expect_no_wrong_notes(notes, reports)
+}
+
+// Two figures come back again and again, and not always at a bar line. A bar has eight notes, so
+// it's no cheaper to skip the first than to start anywhere else.
+fn repetitive_tune(edit rng: random.Rng) -> List<WrittenNote> {
+  figures = List.filled_by(2, _ => List.filled_by(rng.below(6) + 2, _ => Key(60 + rng.below(6))))
+  tune = List.filled_by(rng.below(12) + 8, _ => rng.below(2)).flat_map(index => figures[index])
+  List.filled_by(tune.size, onset => WrittenNote { bar: onset / 8, onset, key: tune[onset] })
+}
+
+// Returns the usual choice among these starts. `next` is where the pupil left off, if they did.
+fn first_in_order(starts: [Int], next: Int?) -> Int? {
+  if starts.has(0) { return 0 }
+  if next is some(left_off) and starts.last_where(start => start <= left_off) is some(behind) {
+    return behind
+  }
+
+  starts.first_where(start => start % 8 == 0) else starts.first()
+}
+
+fn expect_the_first_in_order(seed: u64) {
+  var rng = random.new(seed)
+  piece = repetitive_tune(edit rng)
+  set = any_bars(edit rng, piece)
+  keys = piece[rng.below(piece.size)..].first_items(rng.below(20) + 1).map(note => note.key)
+
+  // A late start in the first bar omits what's before it, so it doesn't fit.
+  starts = in_bars(piece, set)
+    .filter(note => note.onset == 0 or note.bar > 0)
+    .map(note => Int(note.onset))
+    .filter(start => piece[start..].first_items(keys.size).map(note => note.key) == keys)
+
+  // Half of the time, there's a break after the opening, which may itself be put in the set bars.
+  before = piece.first_items(rng.below(2) * rng.below(piece.size))
+  earlier = follow(piece, steadily(before, 300ms), set)
+  next = earlier.last()?.notes.last().map(note => Int(note.onset) + 1)
+  start = first_in_order(starts, next) else return
+  later = List.filled_by(keys.size, at => Press { key: keys[at], time: 2m + 300ms * at })
+  reports = follow(piece, steadily(before, 300ms) + later, set)[earlier.size..]
+  expect reports.flat_map(report => report.notes.map(note => (Int(note.onset), note.verdict)))
+    == List.filled_by(keys.size, at => (start + at, Verdict.matched))
+}
+
+test "of the passages that fit, the first in order that begins in the set is taken" (seed: u64) {
+  expect_the_first_in_order(seed)
+}
+
+// Each once took a set passage with an omission, which had the cost of a cheaper way to its place.
+test "so it is where a set passage that fits worse is cheaper" {
+  expect_the_first_in_order(each(113, 1023, 1163, 1410, 1425, 1578))
 }
