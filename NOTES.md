@@ -97,6 +97,8 @@
   guess.
 - A set passage also fits better than the beginning, or than one that isn't set, if going back to the set
   bars after a pause saves more wrong notes and omissions than it adds jumps.
+- A start inside a bar isn't favored if that's where a hand comes in after the first bar, since it may be
+  a late start for that hand, with omissions.
 - The set bars may reach beyond the piece, so long as one of them has notes. A bad score is refused
   before they're looked at.
 - Playing that's correct for both hands from the beginning is read as that, even if it fits one hand's

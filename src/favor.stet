@@ -60,6 +60,7 @@ fn Tracker.landings_of(
   before = @guess(of.parent)
   chord = parts.without(of.resting).chords[of.move.to.next - 1]
   if before.place.next == 0 {
+    if may_start_late(parts, of.resting, chord) { return Landings {} }
     return Landings.at_start(bars, chord, @left_off_at is not none)
   }
 
@@ -73,6 +74,14 @@ fn Tracker.landings_of(
   }
 
   landings
+}
+
+// Whether a start at this chord is inside the bar where some other hands' part begins. A report may
+// find that those hands were playing, and then it has omissions that this reading hasn't counted.
+fn may_start_late(parts: Parts, resting: Hand?, chord: Chord) -> Bool {
+  not chord.starts_bar
+    and chord.bar_index > 0
+    and parts.others(resting).any(other => parts.without(other).chords[0].bar == chord.bar)
 }
 
 // The jump is in the part that's played while `resting` rests. It goes by bars whether that repeats

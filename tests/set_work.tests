@@ -80,7 +80,11 @@ test "no set bars give an error to playing that's correct from the beginning" (s
   last = part[rng.below(part.size)].onset
   presses = play(edit rng, part.filter(note => note.onset <= last))
   reports = follow(piece, presses, any_bars(edit rng, piece))
-  expect reports.all(report => has_only_right_notes(report) and not has_wait(report))
+  expect reports.all(report => has_only_right_notes(report))
+
+  // Even with no bars set, keys that also begin another part may be read as that, with a wait.
+  expect not reports.any(report => has_wait(report))
+    or follow(piece, presses).any(report => has_wait(report))
 }
 
 test "the whole piece is reported as that, whichever bars are set" (seed: u64) {
@@ -132,6 +136,11 @@ test "a steady broken chord isn't made a wait in a set chord" {
 test "one hand's set bars are taken over an opening that has only the same keys" {
   piece = marked(right: "c d | e f | g a", left: "- - | c d | e f")
   expect summary_of(piece, "c d", 500ms, 2, 2) == "2L"
+}
+
+test "a correct opening isn't made a late start for the hand that comes in at the set bars" {
+  piece = marked(right: "- - | e c d", left: "c D | - - -")
+  expect summary_of(piece, "c", 500ms, 2, 2) == "1 ..."
 }
 
 test "a drill elsewhere comes before set bars that happen to spell it" {
