@@ -47,6 +47,11 @@ pub fn played_without(resting: Hand?, marked: [WrittenNote]) -> List<WrittenNote
   Set.of(notes.map(note => WrittenNote { ..note, hand: none })).keys()
 }
 
+pub fn any_bars(edit rng: random.Rng, notes: [WrittenNote]) -> SetBars {
+  (a, b) = (notes[rng.below(notes.size)].bar, notes[rng.below(notes.size)].bar)
+  SetBars { first: min(a, b), last: max(a, b) }
+}
+
 const gaps: List<Duration> = [0s, 5ms, 70ms, 71ms, 400ms, 2s, 29s]
 
 pub fn any_gap(edit rng: random.Rng) -> Duration { gaps[rng.below(gaps.size)] }

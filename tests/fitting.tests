@@ -6,7 +6,7 @@ import ../src/keys { Key }
 import ../src/midi { Press }
 import ../src/reports { BarReport }
 import ../src/score { Hand, WrittenNote }
-import ./drawn { any_marked_piece, follow, played_without }
+import ./drawn { any_bars, any_marked_piece, follow, played_without }
 
 // The notes that one pass has to play, and any hand that rests in it.
 data Pass { resting: Hand?, notes: List<WrittenNote> }
@@ -153,7 +153,7 @@ fn begin_correctly(presses: [Press], part: [WrittenNote]) -> Bool {
 }
 
 // With so few keys, the same presses often fit several drills. It's one of those that end first.
-test "playing that fits a drill is reported as one, whatever comes before and after" (seed: u64) {
+test "playing that fits a drill is reported as one, whatever else is played or set" (seed: u64) {
   var rng = random.new(seed)
   piece = any_marked_piece(edit rng)
   drills = all_drills(piece)
@@ -162,7 +162,7 @@ test "playing that fits a drill is reported as one, whatever comes before and af
   // Playing that's correct from the beginning comes first. A key that isn't written rules that out.
   opening: List<Press> = if rng.chance(0.5) { [Press { key: 1, time: 0s }] } else { [] }
   presses = any_practice(edit rng, piece, drills, opening)
-  reports = follow(piece, presses)
+  readings = [follow(piece, presses), follow(piece, presses, any_bars(edit rng, piece))]
   var fits = List<Fit>()
   for start in 0..presses.size {
     fits.append(drills.filter_map(passes => fit_at(presses, start, passes)))
@@ -175,7 +175,10 @@ test "playing that fits a drill is reported as one, whatever comes before and af
   }
 
   while fits.map(fit => fit.end).min() is some(end) {
-    expect fits.any(fit => fit.end == end and is_reported(fit, piece, presses, reports))
+    for reports in readings {
+      expect fits.any(fit => fit.end == end and is_reported(fit, piece, presses, reports))
+    }
+
     fits.retain(fit => fit.start >= end)
   }
 }

@@ -8,17 +8,12 @@ import ../src/samples { marked, summary, written }
 import ../src/score { Hand, WrittenNote }
 import ../src/set_bars { SetBars }
 import ./drawn {
-  any_gap, any_marked_piece, any_piece, any_playing, expect_bar_is_accounted_for,
+  any_bars, any_gap, any_marked_piece, any_piece, any_playing, expect_bar_is_accounted_for,
   expect_no_wrong_notes, follow, played_without,
 }
 
 fn any_score(edit rng: random.Rng) -> List<WrittenNote> {
   if rng.chance(0.7) { any_marked_piece(edit rng) } else { any_piece(edit rng) }
-}
-
-fn any_bars(edit rng: random.Rng, notes: [WrittenNote]) -> SetBars {
-  (a, b) = (notes[rng.below(notes.size)].bar, notes[rng.below(notes.size)].bar)
-  SetBars { first: min(a, b), last: max(a, b) }
 }
 
 fn in_bars(notes: [WrittenNote], bars: SetBars) -> List<WrittenNote> {
