@@ -574,6 +574,7 @@ fn Tracker.release(edit self, count: Size) -> List<Placed> {
     if (old self).fits(parts) { @fits(parts) }
   }
 
+  if count == 0 { return [] }
   firm = placed(@pending[..count], @leader.trail[..count])
   rivals = @rivals.filter_map(rival => {
     if rival.agreed_count(@leader, count) == count { rival.without_oldest(count) } else { none }
