@@ -65,7 +65,7 @@ class PracticeTest(unittest.TestCase):
         expected = [f"bar {i}, try 1: 3 right, hesitated 3.0 s at {4 * i}" for i in bars]
         self.assertEqual(self.reports(score, log), expected)
 
-    def play(self, chords, passages):
+    def play(self, chords, passages, *bars):
         """Takes chords of white keys, each a number from 0 to 27, at eight to a bar. Plays each
         range of them in `passages`, with a pause between, and returns the reports."""
         def name(key):
@@ -81,7 +81,7 @@ class PracticeTest(unittest.TestCase):
                 log += f"{time} 90 {' '.join(map(press, chords[i]))}\n"
                 time += 200
             time += 3000
-        return self.reports(score, log)
+        return self.reports(score, log, *bars)
 
     def expect_flawless(self, chords):
         sizes = [sum(map(len, chords[i:i + 8])) for i in range(0, len(chords), 8)]
@@ -104,6 +104,15 @@ class PracticeTest(unittest.TestCase):
             "bar 1500, try 1 (skipped from bar 101): 10 right, began mid-bar",
             "bar 1501, try 1: 16 right",
         ])
+
+    def test_the_set_half_of_2000_bars_that_repeat(self):
+        rng = random.Random(1)
+        chords = 2 * [rng.sample(range(28), 2) for _ in range(8 * 1000)]
+        # Both passages are in doubt to their ends, which are far beyond 128 notes.
+        self.assertEqual(self.play(chords, [range(8 * 1000, 8 * 1100), range(8 * 1000, 8 * 1020)], 1000, 1999),
+            [f"bar {i}, try 1: 16 right" for i in range(1000, 1100)]
+            + ["bar 1000, try 2 (back from bar 1099): 16 right"]
+            + [f"bar {i}, try 2: 16 right" for i in range(1001, 1020)])
 
     def test_a_long_piece_whose_chords_are_all_alike(self):
         self.expect_flawless([[0, 2, 4]] * 8 * 200)
