@@ -87,6 +87,8 @@ fn may_start_late(parts: Parts, resting: Hand?, chord: Chord) -> Bool {
 // The jump is in the part that's played while `resting` rests. It goes by bars whether that repeats
 // the latest one, since other hands may have made that.
 fn Guess.reach_of(self, parts: Parts, resting: Hand?, jump: JumpBack) -> Reach {
+  proved require @fits(parts) and jump.end <= parts.without(resting).chords.size
+
   (from, to) = ends_of(jump, parts.without(resting))
   if @latest_jump_back is some(latest) {
     (left, reached) = ends_of(latest, parts.without(@resting))
@@ -97,7 +99,8 @@ fn Guess.reach_of(self, parts: Parts, resting: Hand?, jump: JumpBack) -> Reach {
 }
 
 fn ends_of(jump: JumpBack, part: Score) -> (Chord, Chord) {
-  if jump.end > part.chords.size { panic("a jump back is inside its part") }
+  proved require jump.end <= part.chords.size
+
   (part.chords[jump.end - 1], part.chords[jump.start])
 }
 

@@ -42,7 +42,13 @@ pub data Move {
 
 pub spec fn Place.progress(self) -> Progress { Progress { next: @next, due: @due } }
 
-pub spec fn Move.is_inside(self, score: Score) -> Bool { 0 < @to.next <= score.chords.size }
+pub spec fn Move.is_inside(self, score: Score) -> Bool {
+  0 < @to.next <= score.chords.size and ends_inside(@jump_back, score)
+}
+
+pub spec fn ends_inside(jump_back: JumpBack?, score: Score) -> Bool {
+  if jump_back is some(jump) { jump.end <= score.chords.size }
+}
 
 // Whether this is the move that a correct performance makes.
 pub spec fn Move.is_right(self, score: Score, from: Place, key: Key) -> Bool {

@@ -84,6 +84,7 @@ pub spec fn Tracker.fits(self, parts: Parts) -> Bool {
 
 spec fn Guess.fits(self, parts: Parts) -> Bool {
   @place.next <= parts.without(@resting).chords.size
+    and moves.ends_inside(@latest_jump_back, parts.without(@resting))
     and every step in @trail { step.chord < parts.whole.chords.size }
 }
 
