@@ -7,6 +7,8 @@
   bars that would give them one, as when a broken chord is a block chord there (rule 8).
 - Is rule 2's "no hand is said to rest" about the whole piece? For now it is. If just the opening is
   played, and it has the keys of one hand's set passage, it's put there, and the other hand rests.
+- Does rule 11 begin afresh after a break? For now it doesn't, since that isn't all that was played. So the
+  usual order chooses among the passages that begin in the set bars, and may take one that runs beyond them.
 
 ## Rules that must always hold
 1. Every note that I play is in exactly one report, either matched to one written note of the same
@@ -80,7 +82,7 @@
   or not. Or else it's as at any other start: the earliest, with those at a bar line first.
 - Passages fit equally well if they give as many wrong notes, omissions and jumps. A start at the
   beginning with a slip or two may still be taken over a passage that fits better, unless that one
-  carries straight on from before the break.
+  carries straight on from before the break, or begins in the set bars.
 - The first report after a break is a start, with no jump, and the break is no hesitation. `finish`
   forgets the place. Neither forgets how many attempts each bar has had.
 - Where passages are alike and later notes don't tell them apart, a restart is taken to repeat the
@@ -103,6 +105,7 @@
   before they're looked at.
 - Playing that's correct for both hands from the beginning is read as that, even if it fits one hand's
   part too. But if it stops just where that part ends, and short of the piece's end, it's that part.
+  Short of the piece's end, the set bars may also take it.
 - If one hand played up to a break, other hands carry on from that hand's next note, or from the next
   bar if it had finished its own.
 - A score is refused if it has no notes, if its bar numbers fall, if one onset is in two bars, or if
