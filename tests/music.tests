@@ -32,12 +32,18 @@ pub table Hands | resting: Hand? | mark: Str {
   left          | :right         | "L"
 }
 
-// Plays bars `first` to `last` steadily, with the first note at `start`.
-pub fn Music.play(self, hands: Hands, first: Int, last: Int, start: Duration = 0s) -> List<Press> {
+// Returns the notes that these hands have in bars `first` to `last`, in the order they're played.
+pub fn Music.part(self, hands: Hands, first: Int, last: Int) -> List<WrittenNote> {
   var notes = @notes
     .filter(note => note.hand != hands.resting and first <= note.bar <= last)
     .sorted_by(note => note.onset)
   notes.dedup_by(note => (note.onset, note.key))
+  notes
+}
+
+// Plays those steadily, with the first note at `start`.
+pub fn Music.play(self, hands: Hands, first: Int, last: Int, start: Duration = 0s) -> List<Press> {
+  notes = @part(hands, first, last)
   notes.map(note => Press { key: note.key, time: start + @unit * (note.onset - notes[0].onset) })
 }
 
