@@ -59,7 +59,8 @@ fn median(stretches: [Stretch]) -> Stretch? {
 }
 
 fn lateness(stretch: Stretch, all: [Stretch], run: [BarReport]) -> Int {
-  report = stretch.to.report
+  // The run's first three bars are judged together, by as many of them as there are.
+  report = max(stretch.to.report, min(2, run.size - 1))
   unbroken = all.filter(each => each.from.waits == 0 and not each.passes_bars)
   recent = unbroken.filter(each => report - 2 <= each.to.report <= report)
   var others = recent.filter(each => each != stretch)
