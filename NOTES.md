@@ -21,8 +21,10 @@
    one hand as with two. This isn't promised for one hand against a score that isn't marked.
 5. The reports depend on what I played and when, and not on how the bytes were split into pushes.
 6. Nothing that the piano sends can crash the program.
-7. A stop is reported once, at the chord where I stopped. This isn't promised for a late chord where
-   nothing shows the tempo, or for a pause between the passes of a drill.
+7. A stop is reported once, at the chord where I stopped. If I stop twice in a bar, and the steady bars
+   after it show my tempo, my teacher sees both stops, even when I've just started or gone back there.
+   This isn't promised for a late chord where nothing shows the tempo, or for a pause between the passes
+   of a drill.
 8. If I play the right notes steadily, with each chord's notes less than 400 ms apart and in any
    order, no wait is reported.
 9. No report omits or matches a note that's the resting hand's own.
@@ -56,8 +58,9 @@
 - The tempo for that is the pupil's median over this bar and the two before. Each stretch from one
   chord to the next counts by its written length, and a tie goes to the slower. It's forgotten at a
   jump or a break, and the pause before a jump isn't a hesitation.
+- A run's first three bars share one tempo, which is taken from all three, or from as many as it has.
 - A stretch that's half or more of those three bars would set its own tempo. So it's judged by the
-  median of the others, along with the one into the next bar if that begins on a right note. It has
+  median of the others, along with the one into the bar after them if that begins on a right note. It has
   to take twice its time, and isn't judged if the others add up to less than a quarter of its length.
 - A wait is a gap of at least 400 ms between one matched note and the next of the same written chord,
   in one attempt. Extra notes between them don't end it. A shorter gap, as in a rolled chord, isn't one.
@@ -131,7 +134,8 @@
   can still be late.
 - A report waits for the next attempt, for as long as that has yet to show whether a hand rested or
   bars were skipped. It also waits while a drill is possible, and for as long as the playing is correct
-  for other hands in another place, or for another passage that begins in the set bars.
+  for other hands in another place, or for another passage that begins in the set bars. A run's first
+  two reports wait for its third, or for its end.
 - A drill's bars are counted without those that have no notes, and each hand needs a note in one of
   them. Its passes may have any timing, and pauses of any length short of a break, which ends a
   drill that isn't complete.

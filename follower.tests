@@ -98,15 +98,17 @@ test "a piece of one note can be followed" {
 }
 
 test "reports come during the playing, and the rest come at a break" {
-  var session = Session(tune)
+  var session = Session("CE D E F | EG A B c | Gd e f g | Fa b a g | CEGc")
   expect session.follower.likely_bar() is none
   session.play("CE D E F EG A B c Gd e f g")
-  expect summary(session.reports) == "1 | 2" and session.follower.likely_bar() == 3
+  expect session.reports == [] and session.follower.likely_bar() == 3
+  session.play("Fa b a g")
+  expect summary(session.reports) == "1 | 2 | 3" and session.follower.likely_bar() == 4
 
   session.wait(29.499s)
-  expect summary(session.reports) == "1 | 2"
+  expect summary(session.reports) == "1 | 2 | 3"
   session.wait(1ms)
-  expect summary(session.reports) == "1 | 2 | 3" and session.follower.likely_bar() is none
+  expect summary(session.reports) == "1 | 2 | 3 | 4" and session.follower.likely_bar() is none
   expect session.follower.finish().is_empty()
 
   session.play("EG A B c")

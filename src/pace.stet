@@ -36,16 +36,20 @@ pub fn total_wait(times: [Duration]) -> Duration {
   total
 }
 
-// The tempo of the last two bars. Make a new one after a jump, since pupils often go back to try a
+// The tempo is taken from this many bars.
+pub const tempo_bars = 3
+
+// The tempo of the latest bars. Make a new one after a jump, since pupils often go back to try a
 // passage more slowly.
 pub type Pace {
   pub readonly latest: Beat? = none,
-  bar_before: List<Stride> = [],
-  last_bar: List<Stride> = [],
+  bars: List<List<Stride>> = [],
   has_passed_bars: Bool = false,
 }
 
 pub fn Pace.new() -> Pace { Pace {} }
+
+pub fn Pace.bar_count(self) -> Size { @bars.size }
 
 // Says that the pupil passes the other hand's bars on the way to the next beat. They seldom count
 // those out.
@@ -57,42 +61,50 @@ pub spec fn are_in_order(beats: [Beat]) -> Bool {
   }
 }
 
-// Takes the beats of the next bar, and returns its hesitations. `next` is the beat after that bar,
-// if it's known.
-pub fn Pace.add_bar(edit self, beats: [Beat], next: Beat? = none) -> List<Hesitation> {
+// How one bar was timed. Each beat has the stride that leads to it, unless it's the first after a
+// start or a jump.
+pub type Timing { pub readonly before: Beat?, pub readonly beats: List<Beat>, passes_bars: Bool }
+  claim are_in_order(@beats)
+
+fn Timing.stride_to(self, index: Size) -> Stride? {
+  require index < @beats.size
+
+  if index == 0 { return stride_between(@before, @beats[0], @passes_bars) }
+  stride_between(@beats[index - 1], @beats[index])
+}
+
+// Takes the beats of the next bar into the tempo.
+pub fn Pace.add_bar(edit self, beats: [Beat]) -> Timing {
   proved require are_in_order(beats)
-  claim have_all_waits(result, beats) and are_fair(result, old @latest, beats)
+  claim result.before == old @latest and result.beats == beats
   claim if not beats.is_empty() { @latest == beats.last() }
+  claim @bar_count() == min((old self).bar_count() + 1, tempo_bars)
 
-  // Each beat has the stride that leads to it, unless it's the first after a start or a jump.
-  var strides = List<Stride?>()
-  for index, beat in beats {
-    invariant strides.size == index and every at in 0..index {
-      before = if at == 0 { old @latest } else { beats[at - 1] }
-      strides[at] == stride_between(before, beats[at], at == 0 and old @has_passed_bars)
-    }
+  timing = Timing { before: @latest, beats, passes_bars: replace(edit @has_passed_bars, false) }
+  strides = List.filled_by(beats.size, index => timing.stride_to(index)).filter_map(each => each)
+  @bars = copy @bars.last_items(tempo_bars - 1) + [strides.filter(stride => stride.sets_tempo)]
+  @latest = beats.last() else @latest
+  timing
+}
 
-    strides.push(stride_between(@latest, beat, @has_passed_bars))
-    @latest = beat
-    @has_passed_bars = false
-  }
+// Judges one of the latest bars by the tempo of them all. `next` is the beat after the last of
+// them, if it's known.
+pub fn Pace.hesitations_in(self, timing: Timing, next: Beat? = none) -> List<Hesitation> {
+  claim have_all_waits(result, timing.beats) and are_fair(result, timing.before, timing.beats)
 
-  // The bar's own strides count too, so that there's a tempo even for the first bar.
-  unbroken = strides.filter_map(stride => stride).filter(stride => stride.sets_tempo)
-  recent = @bar_before + @last_bar + unbroken
+  recent = @bars.flat_map(bar => bar)
   usual = usual_stride(recent)
   half = length_of(recent) / 2.0
-  @bar_before = replace(edit @last_bar, unbroken)
 
   var hesitations = List<Hesitation>()
-  for index, beat in beats {
-    invariant have_all_waits(hesitations, beats[..index])
-      and are_fair(hesitations, old @latest, beats[..index])
+  for index, beat in timing.beats {
+    invariant have_all_waits(hesitations, timing.beats[..index])
+      and are_fair(hesitations, timing.before, timing.beats[..index])
 
-    late = match strides[index] {
+    late = match timing.stride_to(index) {
       none => none
       some(stride) if stride.sets_tempo and F64(stride.length) >= half =>
-        lateness_by_the_others(stride, recent, stride_between(@latest, next))
+        lateness_by_the_others(stride, recent, stride_between(@latest, next, @has_passed_bars))
       some(stride) => lateness(stride, usual)
     }
 

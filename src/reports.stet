@@ -9,6 +9,7 @@ import ./pace { Beat, Hesitation, Pace, are_in_order, total_wait }
 import ./parts { Parts }
 import ./rests
 import ./score { Chord, Hand, Score, WrittenNote, has_bar_between }
+import ./timer { Timer }
 import ./tracker { Placed, Step }
 import ./truth
 
@@ -153,12 +154,10 @@ pub type Reporter {
   // The hands that were silent in the latest report.
   silent: List<Hand> = [],
   attempts_by_bar: Map<Int, Int> = Map(),
-  pace: Pace = Pace.new(),
+  timer: Timer = Timer.new(),
   // Every report so far. Only claims use this, and it isn't stored.
   pub readonly delivered: ProofOnly<List<BarReport>> = proof_only([]),
 }
-  claim delays.have_fair_hesitations(@delivered)
-    and @pace.latest == delays.last_timing(@delivered.last())
   claim every bar: Int {
     (@attempts_by_bar.get(bar) else 0) == truth.attempts_at(bar, @delivered)
   }
@@ -245,7 +244,7 @@ pub fn Reporter.add(edit self, parts: Parts, placed: Placed) -> List<BarReport> 
   if rests.are_in_doubt(parts, @silent, attempt.report, next.report) {
     @waiting = attempt
   } else {
-    reports.push(@end(parts, attempt, next.report))
+    reports.append(@end(parts, attempt, next.report))
   }
 
   @open = next
@@ -267,7 +266,7 @@ pub fn Reporter.stop(edit self, parts: Parts) -> List<BarReport> {
 
   var attempt = @open.take() else return []
   var reports = @end_waiting(parts, edit attempt)
-  reports.push(@end(parts, attempt, next: none))
+  reports.append(@end(parts, attempt, next: none))
   reports
 }
 
@@ -296,14 +295,31 @@ fn Reporter.end_waiting(edit self, parts: Parts, edit next: Attempt) -> List<Bar
     next = next.replayed(parts.whole, :onward)
   }
 
-  [@end(parts, attempt, next.report)]
+  @end(parts, attempt, next.report)
 }
 
-fn Reporter.end(edit self, parts: Parts, take attempt: Attempt, next: BarReport?) -> BarReport {
+// Ends an attempt, and returns the reports that needn't wait for the tempo.
+fn Reporter.end(
+  edit self,
+  parts: Parts,
+  take attempt: Attempt,
+  next: BarReport?,
+) -> List<BarReport> {
+  report = @write_up(parts, attempt, next)
+  @timer.add(parts.whole, report, next)
+}
+
+// Returns an attempt's report, with no hesitations yet.
+fn Reporter.write_up(
+  edit self,
+  parts: Parts,
+  take attempt: Attempt,
+  next: BarReport?,
+) -> BarReport {
   proved require @can_end(parts, attempt)
   claim @delivered == old @delivered + [result] and @open == old @open and @waiting == old @waiting
   claim truth.are_in_sequence(@delivered, parts)
-  claim truth.is_true_to_its_part(result, parts) and result.shows_its_waits()
+  claim truth.is_true_to_its_part(result, parts)
   claim result.bar == old attempt.report.bar
     and presses_in(result) == presses_in(old attempt.report)
   claim result.covers_end
@@ -318,10 +334,7 @@ fn Reporter.end(edit self, parts: Parts, take attempt: Attempt, next: BarReport?
   // Whoever goes straight on to the next bar has left out the rest of this one.
   if next?.arrival == :onward { attempt.move_to(score, score.bar_end(attempt.chord)) }
 
-  passes_bars = next is some(after) and parts.whole.has_notes_between(attempt.report.bar, after.bar)
-  var report = attempt.close(score, edit @pace, if passes_bars { none } else { first_beat(next) })
-  if passes_bars { @pace.pass_bars() }
-
+  var report = attempt.close(score)
   earlier = @attempts_by_bar.get(report.bar) else 0
   report.attempt = earlier.checked_add(1) else panic("no bar is tried 2^63 times")
   report.resting = resting
@@ -329,14 +342,6 @@ fn Reporter.end(edit self, parts: Parts, take attempt: Attempt, next: BarReport?
   @silent = rests.silent_hands(parts, report)
   @delivered = proof_only(@delivered + [report])
   report
-}
-
-// Returns the next bar's first beat, if the pupil has gone straight on to it with a right note.
-fn first_beat(next: BarReport?) -> Beat? {
-  report = try next
-  note = try report.notes.first()
-  if report.arrival is not :onward or note.verdict is :extra { return none }
-  Beat { onset: note.onset, time: note.time }
 }
 
 // Returns how a step from this chord begins a new attempt, or none if it carries on the same one.
@@ -490,14 +495,10 @@ spec fn BarReport.is_closed_from(self, attempt: Attempt, score: Score) -> Bool {
     }
 }
 
-fn Attempt.close(take self, score: Score, edit pace: Pace, next: Beat?) -> BarReport {
+fn Attempt.close(take self, score: Score) -> BarReport {
   require @chord < score.chords.size
   proved require @can_close(score)
-  claim delays.has_fair_hesitations(result, old pace.latest)
-    and pace.latest == delays.last_timing(result)
-  claim truth.is_true(result, score)
-    and result.shows_its_waits()
-    and result.is_closed_from(old self, score)
+  claim truth.is_true(result, score) and result.is_closed_from(old self, score)
 
   @omit_what_is_due(score)
 
@@ -512,22 +513,10 @@ fn Attempt.close(take self, score: Score, edit pace: Pace, next: Beat?) -> BarRe
 
   var report = take @report
   report.covers_end = score.ends_bar(@chord)
-  report.find_hesitations(edit pace, next)
   report
 }
 
-fn BarReport.find_hesitations(edit self, edit pace: Pace, next: Beat?) {
-  proved require truth.are_in_score_order(@notes)
-  claim @shows_its_waits() and delays.has_fair_hesitations(self, old pace.latest)
-  claim if not @notes.is_empty() { pace.latest == delays.last_timing(self) }
-  claim self == BarReport { ..old self, hesitations: @hesitations }
-
-  if @arrival is not :onward { pace = Pace.new() }
-  @hesitations = pace.add_bar(@beats(), next)
-  proof delays.each_wait_is_shown(self)  // Without this, the proof needs the longer search.
-}
-
-fn BarReport.beats(self) -> List<Beat> {
+pub fn BarReport.beats(self) -> List<Beat> {
   proved require truth.are_in_score_order(@notes)
   claim result == delays.timings_in(self) and are_in_order(result)
 

@@ -93,13 +93,14 @@ test "it's a skip if that hand plays on either side, or if the other has notes t
 }
 
 test "a report waits for the next attempt only until the silent hand is heard in it" {
-  parts = Parts.new(marked(right: "c | d e f", left: "C | - D -"))
+  parts = Parts.new(marked(right: "c | c | c | d e f", left: "- | C | C | - D -"))
   var reporter = Reporter.new(), delivered = List<Text>()
-  for chord, word in ["c", "d", "D", "f"] {
+  for (chord, word) in [(0, "c"), (1, "c"), (1, "C"), (2, "c"), (3, "d"), (4, "D"), (5, "f")] {
     step = Step { chord, is_jump_back: false }
     placed = Placed { press: Press { key: key_of(word[0]), time: 0s }, step }
     delivered.push(summary(reporter.add(parts, placed)))
   }
 
-  expect delivered == ["", "", "1 -C0", ""]
+  // The first two reports wait for the third, whose tempo they share.
+  expect delivered == ["", "", "", "", "", "1 | 2 | 3 -C2", ""]
 }

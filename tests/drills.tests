@@ -167,7 +167,7 @@ test "playing that's correct from the beginning comes before a drill" {
   music = two_like_chords()
   presses = music.practice(drill(:right, 1, 1))
   expect music.report(presses) == "*1~3s@0 2"
-  expect music.report(presses + music.play(:both, 3, 4, 9300ms)) == "*1~3s@0 2 3 4"
+  expect music.report(presses + music.play(:both, 3, 4, 9300ms)) == "*1~3s@0 2~2.7s@1 3 4"
 }
 
 test "it's a drill after all if only that fits how it carries on" {

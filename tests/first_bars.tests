@@ -64,3 +64,18 @@ test "in a run of three bars or more, any stops in any one bar are all reported"
   expect reports.flat_map(report => report.hesitations)
     == onsets.map(onset => Hesitation { onset, delay: 5s })
 }
+
+test "a shorter run's tempo is from the bars that it has" {
+  music = unlike_crotchets()
+  then = each([], music.play(:both, 1, 1, 25s), music.play(:both, 3, 3, 2m))
+  expect music.report(with_stops(music, [pass(:both, 1, 2)], [1, 2]) + then)
+    .starts_with("*1~5s@1~5s@2 2")
+}
+
+test "stops that fill half of the first three bars look like slow playing" {
+  music = unlike_crotchets()
+  whole = [pass(:both, 1, bar_count)]
+  expect music.report(with_stops(music, whole, [1, 2, 3, 4, 5]))
+    == "*1~5s@1~5s@2~5s@3 2~5s@4~5s@5 3 4 5 6 7 8"
+  expect music.report(with_stops(music, whole, [1, 2, 3, 4, 5, 6])) == "*1 2 3 4 5 6 7 8"
+}
