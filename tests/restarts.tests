@@ -1,6 +1,9 @@
 // Restarts that would fit the keys just as well if the jump were put somewhere else.
 
-import ./music { clean_report, expect_clean, pass, the_minuet, the_ode }
+import random
+import ../src/reports { BarReport }
+import ./drawn { any_bars, follow }
+import ./music { Hands, Music, clean_report, expect_clean, pass, the_minuet, the_ode }
 import ./pieces { key_named }
 
 test "a restart is put at the stop, and not at a long note before it" {
@@ -17,4 +20,52 @@ test "a wrong note in place of a written one doesn't draw the jump to it" {
   var presses = music.practice(passes)
   presses[presses.size - music.part(:both, 4, 4).size - 1].key = wrong
   expect music.report(presses) == clean_report(passes).replace("3.3", "3.3+{wrong}@22-{written}@22")
+}
+
+fn gaps_before_jumps(reports: [BarReport]) -> List<Duration> {
+  var gaps = List<Duration>(), latest = 0s
+  for report in reports {
+    if report.arrival is not :start | :onward { gaps.push(report.notes[0].time - latest) }
+    latest = report.notes[report.notes.size - 1].time
+  }
+
+  gaps
+}
+
+// Plays to the end of the bar `from`, stops, and plays `first` to `last`. That has no slip and one
+// jump, so a report with as many can't have its jump at a gap that's a second shorter.
+fn expect_the_jump_at_the_stop(
+  music: Music,
+  hands: Hands,
+  from: Int,
+  first: Int,
+  last: Int,
+  stop: Duration,
+) {
+  before = music.play(hands, 1, from)
+  presses = before + music.play(hands, first, last, before[before.size - 1].time + stop)
+  reports = follow(music.notes, presses, music.set_bars)
+  has_slip = reports.any(
+    report => report.omissions != [] or report.notes.any(note => note.verdict is :extra)
+  )
+  if not has_slip and gaps_before_jumps(reports) is [gap] { expect gap > stop - 1s }
+}
+
+test "so it is whichever of the last bars are repeated" {
+  (music, hands) = (each(the_minuet(), the_ode()), each(Hands.both, Hands.right))
+  last = each(1..=16)
+  for first in 1..=last {
+    expect_the_jump_at_the_stop(music, hands, last, first, last, 3s)
+  }
+}
+
+test "and for any restart, tempo, stop and set bars" (seed: u64) {
+  var rng = random.new(seed)
+  var music = if rng.chance(0.3) { the_minuet() } else { the_ode() }
+  music.unit = 1ms * rng.between(100, 800)
+  if rng.chance(0.5) { music.set_bars = any_bars(edit rng, music.notes) }
+  first = rng.between(1, 16)
+  (from, last) = (rng.between(first, 16), rng.between(first, 16))
+  stop = 1ms * rng.between(1000, 9000)
+  expect_the_jump_at_the_stop(music, Hands.all[rng.below(3)], from, first, last, stop)
 }
