@@ -35,6 +35,8 @@
 11. If all I play is some of the set bars, whole, straight through and with the right notes, my teacher
     sees only set bars, with no wrong note. Rules 8 and 10 come first.
 12. The set bars change only where my notes are put, and never how they're judged there.
+13. If I stop and go back with the right notes, the jump is put at my stop, and not at a gap a second or
+    more shorter that fits no better. Drills, and playing that's correct from the beginning, come first.
 
 ## Other rules
 - Presses that are at most 70 ms apart are one played chord. A press has the time of the push that
@@ -46,6 +48,11 @@
   played chord over two written chords, the other is taken. That also holds if the other has fewer
   faults, or just spreads chords less often. But playing that's correct from the beginning is read as
   that, unless set bars take it, and rule 11 holds at any speed.
+- Where two readings have as many slips and jumps, but one's jump follows a gap that's at least a second
+  longer, that one is taken, before any order among like passages. So it is if it has no slips, or fewer
+  jumps. A wrong note in place of a written one is one slip, and the gaps before several jumps are added
+  up. It isn't taken if it spreads more played chords, changes hands more often with no jump, or has a
+  wait where the other has none.
 - Every channel is heard unless the settings leave it out, so a doubled voice makes extra notes.
 - Releases are read, but how long a key is held isn't judged, and nor are loudness and the pedals.
 - A wrong note is an extra plus an omission. F played for E is reported as an extra F and an omitted

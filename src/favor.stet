@@ -1,15 +1,27 @@
 // Lets the set bars choose among the guesses. They make no start or jump cheaper, so a guess is
-// first chosen as usual, and only gives way to one that fits at least as well.
+// first chosen as usual, and only gives way to one that fits at least as well. Last, the choice may
+// be overruled, whether or not any bars are set.
 
 part of tracker
 
-// Returns the guess that the set bars would take in place of this one, or else this one.
+// Returns the position of the reading that's taken in place of the usual one, if any.
+fn Tracker.in_place_of(self, usual: Standing, all: [Standing]) -> Size? {
+  claim if result is some(best) { best < all.size }
+
+  if @set_bars is not none and favored_over(usual, all) is some(favored) {
+    return overruling(all[favored].tally, all) else favored
+  }
+
+  overruling(usual.tally, all)
+}
+
+// Returns the guess that's taken in place of this one, or else this one.
 fn Tracker.favored(self, usual: Size?, pool: [Size?], standing: fn(Guess) -> Standing) -> Size? {
   proved require @has_guess(usual) and every each in pool { @has_guess(each) }
   claim @has_guess(result)
 
   all = pool.map(each => standing(@guess(each)))
-  pool[favored_over(standing(@guess(usual)), all) else return usual]
+  pool[@in_place_of(standing(@guess(usual)), all) else return usual]
 }
 
 fn Tracker.all_guesses(self) -> List<Size?> {
@@ -24,8 +36,8 @@ fn Tracker.next_leader(self, all: [Standing]) -> Size {
   claim result < all.size
 
   usual = likeliest(all)
-  if @set_bars is none or all[usual].cost.slips == 0 { return usual }
-  favored_over(all[usual], all) else usual
+  if all[usual].cost.slips == 0 { return usual }
+  @in_place_of(all[usual], all) else usual
 }
 
 // This is a rival if the leader only has its place for having no slip.
@@ -41,7 +53,7 @@ fn Tracker.favored_to_stop(self, parts: Parts, usual: Size?) -> Size? {
   claim @has_guess(result)
   claim if @is_flawless() and @progress().is_at_end(parts.whole) { result == usual }
 
-  if @set_bars is none or @has_played_the_piece(parts) { return usual }
+  if @has_played_the_piece(parts) { return usual }
   pool = if @guess(usual).can_end_drill() { @drill_enders() } else { @all_guesses() }
   @favored(usual, pool, guess => guess.standing_if_stopped())
 }

@@ -2,7 +2,7 @@
 // well, and spreads fewer played chords or has a likelier start after a break. Costs can't say
 // that, since they weigh each fault and each start by how likely it is.
 
-import ./keys { Key }
+import ./midi { Press }
 import ./moves { Cost, Move, Place, Spacing }
 import ./score { Chord, Score }
 import ./set_bars { Landings }
@@ -12,7 +12,12 @@ pub data Tally {
   extras: Int = 0,
   // These leave out the keys that are still due in the chord that's being played.
   omissions: Int = 0,
+  // How many of the omissions have a wrong note in their place.
+  stand_ins: Int = 0,
   jumps: Int = 0,
+  // This adds up the gap before each jump.
+  jump_gaps: Duration = 0s,
+  latest_press: Duration = 0s,
   // Changes of hands aren't faults, but each can hide a bar's omissions.
   changes: Int = 0,
   // Those that came with no jump.
@@ -174,20 +179,54 @@ pub fn most_favored(all: [Standing]) -> Size {
   favored_over(all[usual], all) else usual
 }
 
+// A wrong note in place of a written one is one slip.
+fn Tally.slips(self) -> i128 { i128(@extras) + @omissions - @stand_ins }
+
+// Whether it has as many slips or none, and no more jumps, but jumps after gaps that are a second
+// longer. That mustn't hide a hand's omissions, spread a played chord or make a wait.
+fn Tally.jumps_at_longer_stops_than(self, other: Tally) -> Bool {
+  @jump_gaps - other.jump_gaps >= 1s
+    and @jumps <= other.jumps
+    and (@slips() == other.slips() or @slips() == 0)
+    and @changes_onward <= other.changes_onward
+    and @straddles <= other.straddles
+    and (other.has_wait or not @has_wait)
+}
+
+// Whether this reading comes before the other, whatever their costs and the orders among passages.
+fn Tally.overrules(self, other: Tally) -> Bool { @jumps_at_longer_stops_than(other) }
+
+// Returns the position of the reading that's taken because `chosen` is overruled, if it is.
+pub fn overruling(chosen: Tally, all: [Standing]) -> Size? {
+  claim if result is some(best) { best < all.size }
+
+  // Each pass moves to longer stops, so this ends.
+  var best: Size? = none, held = chosen
+  loop {
+    better = List.filled_by(all.size, at => at).filter(at => all[at].tally.overrules(held))
+    if better.is_empty() { return best }
+    next = better[most_favored(better.map(at => all[at]))]
+    best = next
+    held = all[next].tally
+  }
+}
+
 // Of two ways to one place, whether the other is kept in place of this one.
 pub fn Standing.is_replaced_by(self, other: Tally) -> Bool {
   claim if result { @cost.slips > 0 }
 
-  if @gives_way_to(other) { return not other.yields_to(@tally) }
-  @cost.slips > 0 and @tally.yields_to(other)
+  if @cost.slips == 0 or @tally.overrules(other) { return false }
+  if other.overrules(@tally) { return true }
+  if @gives_way_to(other) { not other.yields_to(@tally) } else { @tally.yields_to(other) }
 }
 
 // Adds a press, which `move` explains.
-pub fn Tally.add(edit self, score: Score, from: Place, move: Move, key: Key, spacing: Spacing) {
+pub fn Tally.add(edit self, score: Score, from: Place, move: Move, press: Press, spacing: Spacing) {
   require from.next <= score.chords.size, 0 < move.to.next <= score.chords.size
 
+  gap = press.time - replace(edit @latest_press, press.time)
   if move.to.next == from.next and move.jump_back is none {
-    if not from.due.has(key) {
+    if not from.due.has(press.key) {
       raise(edit @extras, 1)
     } else if spacing is not :together | :apart {
       @has_wait = true
@@ -197,7 +236,7 @@ pub fn Tally.add(edit self, score: Score, from: Place, move: Move, key: Key, spa
   }
 
   chord = score.chords[move.to.next - 1]
-  @enter(from, chord, key, spacing)
+  @enter(from, chord, press, spacing)
 
   // As in a report, a move that's forward by up to one bar is no jump, whatever it cost.
   if from.next == 0 {
@@ -206,7 +245,7 @@ pub fn Tally.add(edit self, score: Score, from: Place, move: Move, key: Key, spa
       and chord.bar_index - score.chords[from.next - 1].bar_index <= 1 {
     raise(edit @omissions, chord.notes_before - score.chords[from.next].notes_before)
   } else {
-    raise(edit @jumps, 1)
+    @jump(gap)
   }
 }
 
@@ -217,13 +256,14 @@ pub fn Tally.add_change(
   from: Place,
   after: Score,
   move: Move,
-  key: Key,
+  press: Press,
   spacing: Spacing,
 ) {
   require 0 < from.next <= before.chords.size, 0 < move.to.next <= after.chords.size
 
+  gap = press.time - replace(edit @latest_press, press.time)
   chord = after.chords[move.to.next - 1]
-  @enter(from, chord, key, spacing)
+  @enter(from, chord, press, spacing)
   raise(edit @changes, 1)
 
   if after.chords.get(after.first_after_bar(before.chords[from.next - 1].bar)) is some(next)
@@ -232,18 +272,26 @@ pub fn Tally.add_change(
     raise(edit @omissions, before.rest_of_bar(from.next - 1))
     raise(edit @omissions, chord.notes_before - next.notes_before)
   } else {
-    raise(edit @jumps, 1)
+    @jump(gap)
   }
 }
 
-fn Tally.enter(edit self, from: Place, chord: Chord, key: Key, spacing: Spacing) {
+fn Tally.jump(edit self, gap: Duration) {
+  raise(edit @jumps, 1)
+  @jump_gaps += gap
+}
+
+fn Tally.enter(edit self, from: Place, chord: Chord, press: Press, spacing: Spacing) {
   @leave(from)
-  if not chord.keys.has(key) { raise(edit @extras, 1) }
+  if not chord.keys.has(press.key) { raise(edit @extras, 1) }
   if spacing is :together { raise(edit @straddles, 1) }
 }
 
 // Gives up the rest of the chord that's being played.
-pub fn Tally.leave(edit self, place: Place) { raise(edit @omissions, place.due.count()) }
+pub fn Tally.leave(edit self, place: Place) {
+  raise(edit @omissions, place.due.count())
+  raise(edit @stand_ins, place.stand_ins)
+}
 
 pub fn raise(edit count: Int, amount: Int) {
   count = count.checked_add(amount) else panic("no pupil makes 2^63 faults")

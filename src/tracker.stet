@@ -12,7 +12,7 @@ import ./moves { Cost, JumpBack, Move, Place, Spacing, margin, spacing_of }
 import ./parts { Parts }
 import ./score { Chord, Hand, Score }
 import ./set_bars { Landings, Reach, SetBars }
-import ./tally { Standing, Tally, favored_over, likeliest, most_favored, start_at }
+import ./tally { Standing, Tally, favored_over, likeliest, most_favored, overruling, start_at }
 
 // The chord of the whole score at which a guess puts one press, and any hand that it takes to be
 // resting. A jump back may be to the same chord, or for other hands, to a later one in its bar.
@@ -495,9 +495,9 @@ fn Guess.tally_of(self, parts: Parts, press: Press, spacing: Spacing, of: Candid
   var counts = @tally
   part = parts.without(of.resting)
   if of.resting == @resting or @place.next == 0 {
-    counts.add(part, @place, of.move, press.key, spacing)
+    counts.add(part, @place, of.move, press, spacing)
   } else {
-    counts.add_change(parts.without(@resting), @place, part, of.move, press.key, spacing)
+    counts.add_change(parts.without(@resting), @place, part, of.move, press, spacing)
   }
 
   counts

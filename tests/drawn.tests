@@ -83,6 +83,11 @@ pub fn follow(
   reports + follower.finish()
 }
 
+// Lists the onset of each press, and how each attempt began.
+pub fn places(reports: [BarReport]) -> List<(Text, List<Size>)> {
+  reports.map(report => ("{report.arrival}", report.notes.map(note => note.onset)))
+}
+
 pub fn expect_no_wrong_notes(piece: [WrittenNote], reports: [BarReport]) {
   var bars = piece.map(note => note.bar)
   bars.dedup()

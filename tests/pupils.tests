@@ -221,17 +221,17 @@ test misses {
   :drawn, :right, :both       => (4, 10, 52)
   :drawn, :left, :both        => (9, 10, 33)
   :drawn, :right, :right      => (1, 3, 22)
-  :drawn, :left, :left        => (4, 3, 17)
+  :drawn, :left, :left        => (3, 3, 16)
   :minuet, :both, :both       => (0, 1, 6)
-  :minuet, :right, :both      => (49, 45, 33)
-  :minuet, :left, :both       => (9, 29, 79)
+  :minuet, :right, :both      => (49, 45, 34)
+  :minuet, :left, :both       => (10, 29, 79)
   :minuet, :right, :right     => (1, 2, 20)
   :minuet, :left, :left       => (2, 5, 50)
   :ode_to_joy, :both, :both   => (2, 3, 8)
   :ode_to_joy, :right, :both  => (6, 13, 53)
-  :ode_to_joy, :left, :both   => (69, 77, 62)
-  :ode_to_joy, :right, :right => (3, 7, 26)
-  :ode_to_joy, :left, :left   => (34, 42, 61)
+  :ode_to_joy, :left, :both   => (68, 77, 64)
+  :ode_to_joy, :right, :right => (3, 8, 27)
+  :ode_to_joy, :left, :left   => (34, 42, 60)
 }
 
 // The same for a marked score, and then the percentages of attempts whose resting hand is wrong,
@@ -253,14 +253,14 @@ fn marked_misses(music: Music, hands: Hands?) -> ((Int, Int, Int), (Int, Int)) {
 test marked_misses {
   :drawn, :both       => ((0, 1, 2), (0, 0))
   :drawn, :right      => ((1, 3, 22), (0, 0))
-  :drawn, :left       => ((4, 3, 17), (0, 0))
+  :drawn, :left       => ((3, 3, 16), (0, 0))
   :drawn, none        => ((1, 2, 12), (2, 2))
   :minuet, :both      => ((0, 1, 6), (0, 1))
   :minuet, :right     => ((1, 2, 20), (0, 0))
   :minuet, :left      => ((2, 5, 50), (0, 0))
-  :minuet, none       => ((1, 2, 25), (1, 3))
+  :minuet, none       => ((1, 2, 24), (1, 3))
   :ode_to_joy, :both  => ((2, 3, 8), (0, 0))
-  :ode_to_joy, :right => ((3, 7, 26), (0, 0))
-  :ode_to_joy, :left  => ((34, 42, 61), (1, 1))
-  :ode_to_joy, none   => ((6, 13, 31), (2, 4))
+  :ode_to_joy, :right => ((3, 8, 27), (0, 0))
+  :ode_to_joy, :left  => ((34, 42, 60), (1, 1))
+  :ode_to_joy, none   => ((5, 13, 31), (2, 4))
 }

@@ -13,11 +13,12 @@ test "a restart is put at the stop, and not at a long note before it" {
 }
 
 // The wrong note would have no omission beside it if it came just after a jump from bar 7 to bar 4.
+// Each chord is played from its lowest key.
 test "a wrong note in place of a written one doesn't draw the jump to it" {
   music = each(the_ode(), the_ode().with_set(1, 4))
   (wrong, written) = (key_named("F#4"), key_named("E4"))
   passes = [pass(:both, 1, 4), pass(:both, 3, 4), pass(:both, 1, 4)]
-  var presses = music.practice(passes)
+  var presses = music.practice(passes).sorted_by(press => (press.time, press.key))
   presses[presses.size - music.part(:both, 4, 4).size - 1].key = wrong
   expect music.report(presses) == clean_report(passes).replace("3.3", "3.3+{wrong}@22-{written}@22")
 }
@@ -45,6 +46,10 @@ fn expect_the_jump_at_the_stop(
   before = music.play(hands, 1, from)
   presses = before + music.play(hands, first, last, before[before.size - 1].time + stop)
   reports = follow(music.notes, presses, music.set_bars)
+
+  // Keys that spell the whole part are settled as that.
+  if from < 16 and reports.size > 16 and gaps_before_jumps(reports[..16]) == [] { return }
+
   has_slip = reports.any(
     report => report.omissions != [] or report.notes.any(note => note.verdict is :extra)
   )
@@ -68,4 +73,19 @@ test "and for any restart, tempo, stop and set bars" (seed: u64) {
   (from, last) = (rng.between(first, 16), rng.between(first, 16))
   stop = 1ms * rng.between(1000, 9000)
   expect_the_jump_at_the_stop(music, Hands.all[rng.below(3)], from, first, last, stop)
+}
+
+// Bar 12 ends in a note of 1.2 s, after which the beginning would be the likelier place to go.
+test "the stop has to be a second longer than the other gap" {
+  music = the_ode()
+  before = music.play(:both, 1, 14)
+  (stop, ending) = each((2200ms, "14 <14:3.2 4.2"), (2199ms, "12 <12:1.2 2.2 3.2~1.599s@16 4.2"))
+  presses = before + music.play(:both, 3, 4, before[before.size - 1].time + stop)
+  expect music.report(presses).ends_with(ending)
+}
+
+test "a longer stop just after a restart takes the jump, if going onward fits as far as that" {
+  music = the_ode()
+  presses = music.practice([pass(:both, 1, 4), pass(:both, 1, 1)]) + music.play(:both, 2, 4, 22s)
+  expect music.report(presses) == "*1 2 3 4 5~1.8s@32 <5:2.2 3.2 4.2"
 }

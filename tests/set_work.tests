@@ -9,7 +9,7 @@ import ../src/score { Hand, WrittenNote }
 import ../src/set_bars { SetBars }
 import ./drawn {
   any_bars, any_gap, any_marked_piece, any_piece, any_playing, expect_bar_is_accounted_for,
-  expect_no_wrong_notes, follow, played_without,
+  expect_no_wrong_notes, follow, places, played_without,
 }
 
 fn any_score(edit rng: random.Rng) -> List<WrittenNote> {
@@ -91,11 +91,6 @@ test "the whole piece is reported as that, whichever bars are set" (seed: u64) {
   }
 
   expect_no_wrong_notes(piece, follow(piece, presses, any_bars(edit rng, piece)))
-}
-
-// Lists the onset of each press, and how each attempt began.
-fn places(reports: [BarReport]) -> List<(Text, List<Size>)> {
-  reports.map(report => ("{report.arrival}", report.notes.map(note => note.onset)))
 }
 
 test "any playing is judged by where it's put, and not by which bars are set" (seed: u64) {
