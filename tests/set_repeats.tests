@@ -1,6 +1,8 @@
 // Set bars that are played several times with the right notes, by any hands.
 
-import ./music { Hands, Pass, expect_clean, pass, the_minuet, the_ode }
+import ../src/reports { BarReport }
+import ./drawn { follow }
+import ./music { Hands, Pass, clean_report, describe_all, expect_clean, pass, the_minuet, the_ode }
 
 fn passes_at(first: Int, last: Int, hands: [Hands]) -> List<Pass> {
   hands.map(each => pass(each, first, last))
@@ -14,4 +16,23 @@ test "one hand's last note isn't made into a jump back with omissions" {
 test "going back to the set bars isn't taken for a skip to their twin" {
   expect_clean(the_ode().with_set(5, 8), passes_at(5, 8, [:right, :left, :right]))
   expect_clean(the_ode().with_set(1, 4), passes_at(1, 2, [:right, :right]))
+}
+
+test "setting a line gives no omission or skip to three passes that are reported exactly without" {
+  music = each(the_minuet(), the_ode())
+  line = each(1, 5, 9, 13)
+  first = each(line..line + 3)
+  last = each(first + 1..line + 4)
+  for order in 0..27 {
+    passes = passes_at(first, last, [1, 3, 9].map(place => Hands.all[order / place % 3]))
+    presses = music.practice(passes)
+    reports = follow(music.notes, presses, music.with_set(line, line + 3).set_bars)
+    expect reports.all(report => report.omissions == [] and report.arrival is not :skipped_ahead(_))
+      or not is_exact(follow(music.notes, presses), passes)
+  }
+}
+
+fn is_exact(reports: [BarReport], passes: [Pass]) -> Bool {
+  reports.all(report => report.covers_start and report.covers_end)
+    and describe_all(reports) == clean_report(passes)
 }
