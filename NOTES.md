@@ -103,12 +103,17 @@
   unless it follows a break. That goes for every start, for any hands and for a drill's first pass.
 - A jump back to the set bars comes after one that repeats the latest jump, with any hands, and after one
   to this bar or the one before. If both of those bars fit, a set one is taken. The set bars don't choose
-  among skips, or between a skip and a jump back, and they don't move a jump away from a pause.
+  among skips, move a jump away from a pause, or favor a jump back that only adds omissions. A resting
+  hand's notes don't count as those.
+- After a pause of two seconds, a jump back to the set bars comes before a skip from a set bar to one that
+  isn't, if it fits as well.
 - A passage fits better if it has fewer wrong notes, omissions or jumps, and no more of any. One in the
   set bars is then taken over the beginning, and one elsewhere over the set bars. Among slips it's a best
   guess.
 - A set passage also fits better than the beginning, or than one that isn't set, if going back to the set
   bars after a pause saves more wrong notes and omissions than it adds jumps.
+- Going back to the set bars with no slip comes before a reading that has slips and as many jumps, or that
+  takes a whole pass by other hands for more slips than it saves jumps.
 - A start inside a bar isn't favored if that's where a hand comes in after the first bar, since it may be
   a late start for that hand, with omissions.
 - The set bars may reach beyond the piece, so long as one of them has notes. A bad score is refused

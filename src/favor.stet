@@ -82,10 +82,20 @@ fn Tracker.landings_of(
     landings.add_jump(before.reach_of(parts, of.resting, jump), spacing)
     landings.go_back_to(bars, chord)
   } else if jumps > before.tally.jumps {
-    landings.add_jump(:far, spacing)
+    left = parts.without(before.resting).chords[before.place.next - 1]
+    landings.add_skip(bars.has(left.bar) and not bars.has(chord.bar), spacing)
   }
 
   landings
+}
+
+fn silence_after(before: Silence?, parts: Parts, key: Key, of: Candidate) -> Silence? {
+  proved require of.is_inside(parts)
+
+  if of.resting is not none { return none }
+  chord = parts.whole.chords[of.move.to.next - 1]
+  if of.move.jump_back is not none { return Silence.begun_by(parts, chord, key) }
+  (try before).after(parts, chord, key)
 }
 
 // Whether a start at this chord is inside the bar where some other hands' part begins. A report may

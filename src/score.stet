@@ -161,6 +161,15 @@ pub fn Score.rest_of_bar(self, index: Size) -> Size {
     else panic("no score has 2^56 notes")
 }
 
+// Returns how many notes are due from the onset `first` to the onset `last`, including both.
+pub fn Score.notes_between(self, first: Size, last: Size) -> Int {
+  @notes_before(last + 1) - @notes_before(first)
+}
+
+fn Score.notes_before(self, onset: Int) -> Int {
+  @chords.get(@first_from(onset) - 1)?.notes_through() else 0
+}
+
 fn Chord.notes_through(self) -> Int { @notes_before + @keys.count() }
 
 // Returns the first chord of the bar with this number, or none if it has no notes.

@@ -27,6 +27,8 @@ pub data Landings {
   beginnings: Int = 0,
   jumps_back_to_set: Int = 0,
   jumps_back_elsewhere: Int = 0,
+  // The skips from a set bar to one that isn't, after a long pause.
+  skips_out: Int = 0,
   // This adds up how far each of its jumps reached. A skip counts as far.
   distance: Int = 0,
   // The jumps that came with no pause.
@@ -63,6 +65,11 @@ pub fn Landings.go_back_to(edit self, bars: SetBars, chord: Chord) {
   if chord.bar_index == 0 { raise(edit @beginnings, 1) }
 }
 
+pub fn Landings.add_skip(edit self, leaves_set: Bool, spacing: Spacing) {
+  @add_jump(:far, spacing)
+  if leaves_set and spacing is :after_long_pause { raise(edit @skips_out, 1) }
+}
+
 // Whether the two readings have come to different passages, and a set one is among those.
 pub fn Landings.differ_from(self, other: Landings) -> Bool {
   @start_bar != other.start_bar
@@ -83,6 +90,13 @@ pub fn Landings.is_more_in_set_than(self, other: Landings) -> Bool {
 fn Landings.go_to_set_unlike(self, other: Landings) -> Bool {
   @jumps_back_to_set > other.jumps_back_to_set
     and @jumps_back_elsewhere < other.jumps_back_elsewhere
+}
+
+// Whether this reading jumps back to the set bars where the other skips out of them.
+pub fn Landings.return_in_place_of_skip(self, other: Landings) -> Bool {
+  @jumps_back_to_set > other.jumps_back_to_set
+    and @skips_out < other.skips_out
+    and @distance <= other.distance
 }
 
 // Whether the set bars put this reading's jumps back before the other's. They don't move a jump

@@ -6,6 +6,7 @@ import ./midi { Press }
 import ./moves { Cost, Move, Place, Spacing }
 import ./score { Chord, Score }
 import ./set_bars { Landings }
+import ./silence { Silence }
 
 // The faults that a reading would put in the reports, and what ranks it among those with as many.
 pub data Tally {
@@ -14,6 +15,8 @@ pub data Tally {
   omissions: Int = 0,
   // How many of the omissions have a wrong note in their place.
   stand_ins: Int = 0,
+  // The omissions include a silent hand's notes until its run ends. Only set bars need this.
+  silence: Silence? = none,
   jumps: Int = 0,
   // This adds up the gap before each jump.
   jump_gaps: Duration = 0s,
@@ -108,10 +111,12 @@ fn Tally.has_no_more_faults_than(self, other: Tally) -> Bool {
 
 // Whether this reading's further jumps all go back to the set bars after a pause, and save more
 // wrong notes and omissions than that. The other has to be in a passage that isn't set, or at the
-// beginning, which is cheap enough to hide those.
+// beginning, which is cheap enough to hide those. Or else it takes a whole pass by other hands for
+// slips.
 fn Tally.saves_slips_by_going_back(self, other: Tally) -> Bool {
   (ours, theirs) = (@landings, other.landings)
-  ours.is_more_in_set_than(theirs)
+  finds_a_pass = @slips() == 0 and i128(@changes) - other.changes >= 2
+  (ours.is_more_in_set_than(theirs) or finds_a_pass)
     and ours.hasty_jumps <= theirs.hasty_jumps
     and i128(@jumps) - ours.jumps_back_to_set <= i128(other.jumps) - theirs.jumps_back_to_set
     and Tally { ..self, jumps: other.jumps }.has_no_more_faults_than(other)
@@ -141,16 +146,23 @@ fn Tally.yields_to(self, other: Tally) -> Bool {
   if other.is_set_work() != @is_set_work() { return other.is_set_work() }
   if other.straddles > @straddles { return false }
 
+  // A jump back that replaces a skip has to follow as long a pause.
+  spares_a_skip =
+    other.landings.return_in_place_of_skip(@landings) and other.jump_gaps >= @jump_gaps
+
   // They don't take playing from a passage that fits better, and nor does the beginning from them.
   if not is_tie {
-    return other.is_right_from_set() or @landings.differ_from(other.landings)
+    return spares_a_skip
+      or other.is_right_from_set()
+      or (other.slips() == 0 and other.jumps == @jumps and other.landings.return_bar is not none)
+      or @landings.differ_from(other.landings)
   }
 
   if other.landings.starts_in_set() != @landings.starts_in_set() {
     return other.landings.starts_in_set()
   }
 
-  other.rank() <= @rank() and other.landings.jump_better_than(@landings)
+  other.rank() <= @rank() and (spares_a_skip or other.landings.jump_better_than(@landings))
 }
 
 // Returns the position of the reading that the set bars would take in place of `usual`, if any.
@@ -279,6 +291,14 @@ pub fn Tally.add_change(
 fn Tally.jump(edit self, gap: Duration) {
   raise(edit @jumps, 1)
   @jump_gaps += gap
+  @end_run()
+}
+
+// A hand that has been silent for the whole run rests, so its notes aren't omitted after all.
+pub fn Tally.end_run(edit self) {
+  silence = @silence.take() else return
+  raise(edit @omissions, -silence.notes)
+  @stand_ins = min(@stand_ins, @omissions)
 }
 
 fn Tally.enter(edit self, from: Place, chord: Chord, press: Press, spacing: Spacing) {

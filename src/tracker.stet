@@ -12,6 +12,7 @@ import ./moves { Cost, JumpBack, Move, Place, Spacing, margin, spacing_of }
 import ./parts { Parts }
 import ./score { Chord, Hand, Score }
 import ./set_bars { Landings, Reach, SetBars }
+import ./silence { Silence }
 import ./tally { Standing, Tally, favored_over, likeliest, most_favored, overruling, start_at }
 
 // The chord of the whole score at which a guess puts one press, and any hand that it takes to be
@@ -275,6 +276,7 @@ fn Guess.standing_if_stopped(self) -> Standing {
   slips = moves.total(@cost.slips, moves.stopping_cost(@place))
   var stopped = Standing { cost: Cost { ..@cost, slips }, tally: @tally }
   stopped.tally.leave(@place)
+  stopped.tally.end_run()
   stopped
 }
 
@@ -484,6 +486,7 @@ fn Tracker.tally_of(self, parts: Parts, press: Press, spacing: Spacing, of: Cand
 
   if @set_bars is some(bars) {
     counts.landings = @landings_of(bars, parts, spacing, of, counts.jumps)
+    counts.silence = silence_after(counts.silence, parts, press.key, of)
   }
 
   counts

@@ -36,3 +36,19 @@ fn is_exact(reports: [BarReport], passes: [Pass]) -> Bool {
   reports.all(report => report.covers_start and report.covers_end)
     and describe_all(reports) == clean_report(passes)
 }
+
+test "nor does it when the left hand's few notes could be slips in the right hand's pass" {
+  expect_clean(the_minuet().with_set(1, 4), passes_at(2, 4, [:right, :right, :left, :right]))
+}
+
+test "the jump back only comes before a skip after a pause of two seconds" {
+  music = the_ode().with_set(1, 4)
+  (pause, expected) = each((2s, "*1R 2R <2:1.2R 2.2R"), (1999ms, "*1R 2R >2:5R 6R"))
+  expect music.report(music.play(:right, 1, 2) + music.play(:right, 1, 2, 4200ms + pause))
+    == expected
+}
+
+test "a skip stays if it's within the set bars, or fits better" {
+  expect_clean(the_ode().with_set(1, 8), [pass(:right, 1, 2), pass(:right, 5, 6)])
+  expect_clean(the_ode().with_set(1, 4), [pass(:right, 1, 2), pass(:right, 5, 8)])
+}
