@@ -114,3 +114,10 @@ pub fn expect_bar_is_accounted_for(bar: [WrittenNote], report: BarReport) {
   // No note is called both wrong and missing.
   expect report.notes.all(note => not omitted.has((note.onset, note.key)))
 }
+
+// Expects only set bars to be reported, or else fewer than three omissions.
+pub fn expect_no_costly_move(piece: [WrittenNote], presses: [Press], set: SetBars) {
+  reports = follow(piece, presses, set)
+  expect reports.all(report => set.first <= report.bar <= set.last)
+    or reports.sum(report => report.omissions.size) < 3
+}

@@ -9,7 +9,7 @@ import ../src/score { Hand, WrittenNote }
 import ../src/set_bars { SetBars }
 import ./drawn {
   any_bars, any_gap, any_marked_piece, any_piece, any_playing, expect_bar_is_accounted_for,
-  expect_no_wrong_notes, follow, places, played_without,
+  expect_no_costly_move, expect_no_wrong_notes, follow, places, played_without,
 }
 
 fn any_score(edit rng: random.Rng) -> List<WrittenNote> {
@@ -66,6 +66,16 @@ test "whole set bars that are played right are reported as set bars, at any spee
   for report in follow(piece, presses, set) {
     expect set.first <= report.bar <= set.last and has_only_right_notes(report)
   }
+}
+
+test "one wrong note doesn't send them elsewhere at the cost of three omissions" (seed: u64) {
+  var rng = random.new(seed)
+  piece = any_score(edit rng)
+  set = any_bars(edit rng, piece)
+  var presses = play(edit rng, any_part(edit rng, in_bars(piece, set)))
+  key = if rng.chance(0.8) { piece[rng.below(piece.size)].key } else { Key(1) }
+  presses[rng.below(presses.size)].key = key
+  expect_no_costly_move(piece, presses, set)
 }
 
 test "no set bars give an error to playing that's correct from the beginning" (seed: u64) {
