@@ -114,6 +114,9 @@
   bars after a pause saves more wrong notes and omissions than it adds jumps.
 - Going back to the set bars with no slip comes before a reading that has slips and as many jumps, or that
   takes a whole pass by other hands for more slips than it saves jumps.
+- If all that's been played is whole set bars, straight through with one wrong note, they aren't put
+  elsewhere at the cost of three or more omissions. Nor are they put where slips would leave it in doubt
+  which hand rests. A later jump is from there.
 - A start inside a bar isn't favored if that's where a hand comes in after the first bar, since it may be
   a late start for that hand, with omissions.
 - The set bars may reach beyond the piece, so long as one of them has notes. A bad score is refused

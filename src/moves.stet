@@ -64,6 +64,9 @@ const straddle_cost = 6
 
 const drill_cost = 5
 
+// This is for leaving a chord whose missing notes all had wrong ones in their place.
+pub const stand_in_cost = 1
+
 // A guess that's this much dearer than the best one is given up.
 pub const margin = 36
 
@@ -221,7 +224,7 @@ fn press(place: Place, key: Key, cost: Cost) -> Move {
 // The cost of moving on early. `count` leaves out the notes that wrong ones stood in for, since
 // those have been paid for. Notes tend to be dropped in groups, so the first is the dearest.
 fn omission_cost(count: Size) -> Size {
-  if count == 0 { 1 } else { total(5, count) }
+  if count == 0 { stand_in_cost } else { total(5, count) }
 }
 
 // Pupils mostly stop, and then go back to the start of a nearby bar or of the piece.

@@ -29,6 +29,8 @@ pub data Tally {
   straddles: Int = 0,
   // Whether the pupil has stopped before a right note inside a chord.
   has_wait: Bool = false,
+  // Whether one of the extras is the resting hand's note, which a report would match.
+  has_resting_key: Bool = false,
   start: Start = :elsewhere,
   landings: Landings = Landings {},
 }
@@ -99,6 +101,13 @@ pub fn Tally.is_right_from_set(self) -> Bool {
 
 // Whether it says that all of the playing is set bars, straight through and with the right notes.
 pub fn Tally.is_set_work(self) -> Bool { @landings.keeps_to_set and @is_right_from_set() }
+
+// The same, but for one wrong note.
+pub fn Tally.is_nearly_set_work(self) -> Bool {
+  @landings.keeps_to_set
+    and @extras == 1
+    and @fits_as_well_as(Tally { extras: 1, omissions: @stand_ins })
+}
 
 // Here a change of hands only counts if it came with no jump, since a hand that misses just one bar
 // on the way still has omissions.
@@ -205,14 +214,26 @@ fn Tally.jumps_at_longer_stops_than(self, other: Tally) -> Bool {
     and (other.has_wait or not @has_wait)
 }
 
+// Whether it's the set bars with one wrong note, and the other has three omissions or more. Among
+// slips, the other may only have fewer for taking a hand to rest that its reports won't.
+fn Tally.spares_omissions_in(self, other: Tally) -> Bool {
+  if not @is_nearly_set_work() or other.is_nearly_set_work() { return false }
+  other.omissions >= 3 or other.has_resting_key or (other.changes_onward > 0 and other.slips() > 0)
+}
+
 // Whether this reading comes before the other, whatever their costs and the orders among passages.
-fn Tally.overrules(self, other: Tally) -> Bool { @jumps_at_longer_stops_than(other) }
+fn Tally.overrules(self, other: Tally) -> Bool {
+  @jumps_at_longer_stops_than(other) or @spares_omissions_in(other)
+}
+
+// Whether it could come before a reading that's far cheaper, if it goes on with the right notes.
+pub fn Tally.may_overrule(self) -> Bool { @is_nearly_set_work() }
 
 // Returns the position of the reading that's taken because `chosen` is overruled, if it is.
 pub fn overruling(chosen: Tally, all: [Standing]) -> Size? {
   claim if result is some(best) { best < all.size }
 
-  // Each pass moves to longer stops, so this ends.
+  // Each pass moves to longer stops, or to the set bars with no jump, so this ends.
   var best: Size? = none, held = chosen
   loop {
     better = List.filled_by(all.size, at => at).filter(at => all[at].tally.overrules(held))

@@ -8,7 +8,7 @@ import ./correct { Progress, after_key, beginning }
 import ./drills { Drill, Fit }
 import ./keys { Key }
 import ./midi { Press }
-import ./moves { Cost, JumpBack, Move, Place, Spacing, margin, spacing_of }
+import ./moves { Cost, JumpBack, Move, Place, Spacing, margin, spacing_of, stand_in_cost }
 import ./parts { Parts }
 import ./score { Chord, Hand, Score }
 import ./set_bars { Landings, Reach, SetBars }
@@ -335,7 +335,8 @@ fn Tracker.candidates(self, parts: Parts, press: Press, spacing: Spacing) -> Lis
   for index, rival in @rivals {
     invariant @are_sound(parts, press.key, all)
 
-    budget = margin - max(rival.cost.slips - to_beat, 0)
+    var budget = margin - max(rival.cost.slips - to_beat, 0)
+    if rival.tally.may_overrule() { budget = max(budget, stand_in_cost) }
     part = parts.without(rival.resting)
     for move in moves.onward(part, rival.place, press.key, spacing, budget) {
       all.push(candidate(index, rival, move))
@@ -433,6 +434,12 @@ fn Candidate.rank(self) -> (Int, Size) {
 
 fn Candidate.goal(self) -> (Hand?, Place) { (@resting, @move.to) }
 
+fn Tracker.is_kept_at_any_cost(self, way: Candidate) -> Bool {
+  proved require @has_guess(way.parent)
+
+  way.move.cost.slips <= stand_in_cost and @guess(way.parent).tally.may_overrule()
+}
+
 // Returns the best way to each place that's still within reach, from the cheapest to the dearest.
 fn Tracker.contenders(self, parts: Parts, press: Press, spacing: Spacing) -> List<Contender> {
   proved require @fits(parts)
@@ -445,8 +452,11 @@ fn Tracker.contenders(self, parts: Parts, press: Press, spacing: Spacing) -> Lis
 
   candidates = @candidates(parts, press, spacing)
   best = candidates.min_by(each => each.cost.rank()) else never
-  close = candidates.filter(each => each.cost.slips - best.cost.slips <= margin)
+  close = candidates.filter(
+    each => each.cost.slips - best.cost.slips <= margin or @is_kept_at_any_cost(each)
+  )
   var kept = List<Contender>(), positions = Map<(Hand?, Place), Size>(), room = @max_rivals(parts)
+  var spares = List<Contender>()
   sorted = close.sorted_by(each => each.rank())
   for index, each in sorted {
     invariant if index > 0 {
@@ -460,6 +470,7 @@ fn Tracker.contenders(self, parts: Parts, press: Press, spacing: Spacing) -> Lis
     }
 
     tally = @tally_of(parts, press, spacing, each)
+    if tally.may_overrule() { spares.push(Contender { candidate: each, tally }) }
     if positions.get(each.goal()) is some(at) {
       // The cheapest way's cost stays, so that the place is as likely as it was.
       cost = kept[at].candidate.cost
@@ -472,7 +483,29 @@ fn Tracker.contenders(self, parts: Parts, press: Press, spacing: Spacing) -> Lis
     }
   }
 
+  kept.append(missing_from(kept, spares))
   kept
+}
+
+// A way that may overrule others is kept even if a cheaper one has taken its place. This returns
+// one of those for each place that's left without any.
+fn missing_from(kept: [Contender], spares: [Contender]) -> List<Contender> {
+  claim every each in result { spares.has(each) and each.candidate.cost.slips > 0 }
+
+  if spares.is_empty() { return [] }
+  var covered = Set<(Hand?, Place)>(), missing = List<Contender>()
+  for each in kept {
+    if each.tally.may_overrule() { covered.add(each.candidate.goal()) }
+  }
+
+  for each in spares {
+    if each.candidate.cost.slips > 0 and not covered.has(each.candidate.goal()) {
+      covered.add(each.candidate.goal())
+      missing.push(each)
+    }
+  }
+
+  missing
 }
 
 fn Tracker.tally_of(self, parts: Parts, press: Press, spacing: Spacing, of: Candidate) -> Tally {
@@ -501,6 +534,13 @@ fn Guess.tally_of(self, parts: Parts, press: Press, spacing: Spacing, of: Candid
     counts.add(part, @place, of.move, press, spacing)
   } else {
     counts.add_change(parts.without(@resting), @place, part, of.move, press, spacing)
+  }
+
+  chord = part.chords[of.move.to.next - 1]
+  if of.resting is not none
+      and not chord.keys.has(press.key)
+      and parts.whole.has_key(chord.onset, press.key) {
+    counts.has_resting_key = true
   }
 
   counts
@@ -542,13 +582,13 @@ fn Tracker.agreed_count(self) -> Size {
 }
 
 // Returns how many of them can be made firm without dropping a rival that has no slip, either from
-// the beginning or from the set bars.
+// the beginning or from the set bars, or one that may overrule the leader.
 fn Tracker.harmless_count(self) -> Size {
   claim result <= @pending.size
 
   var count = @pending.size
   for rival in @rivals {
-    if rival.cost.slips == 0 or rival.tally.is_right_from_set() {
+    if rival.cost.slips == 0 or rival.tally.is_right_from_set() or rival.tally.may_overrule() {
       count = rival.agreed_count(@leader, count)
     }
   }

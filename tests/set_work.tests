@@ -229,3 +229,15 @@ test "of the passages that fit, the first in order that begins in the set is tak
 test "so it is where a set passage that fits worse is cheaper" {
   expect_the_first_in_order(each(113, 1023, 1163, 1410, 1425, 1578))
 }
+
+test "a long set passage keeps its wrong note, though the opening has that key" {
+  var rng = random.new(1)
+  tune = List.filled_by(200, _ => Key(60 + rng.below(24)))
+  (played, ending) = ([Key(40)] + tune[1..], [Key(50), 51, 52, 53])
+  keys = played + [41, 42, 43, 44] + ending + tune + ending
+  piece =
+    List.filled_by(keys.size, onset => WrittenNote { bar: onset / 4, onset, key: keys[onset] })
+  var presses = steadily(piece[208..], 300ms)
+  presses[0].key = 40
+  expect_no_costly_move(piece, presses, SetBars { first: 52, last: 102 })
+}
