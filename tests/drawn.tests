@@ -47,6 +47,21 @@ pub fn played_without(resting: Hand?, marked: [WrittenNote]) -> List<WrittenNote
   Set.of(notes.map(note => WrittenNote { ..note, hand: none })).keys()
 }
 
+pub fn any_score(edit rng: random.Rng) -> List<WrittenNote> {
+  if rng.chance(0.7) { any_marked_piece(edit rng) } else { any_piece(edit rng) }
+}
+
+pub fn in_bars(notes: [WrittenNote], bars: SetBars) -> List<WrittenNote> {
+  notes.filter(note => bars.first <= note.bar <= bars.last)
+}
+
+// Returns the notes of both hands or of either, with no marks.
+pub fn any_part(edit rng: random.Rng, piece: [WrittenNote]) -> List<WrittenNote> {
+  if piece[0].hand is none { return copy piece }
+  parts = [none, Hand.left, Hand.right].map(resting => played_without(resting, piece))
+  rng.choice(parts.filter(part => not part.is_empty())) else panic("there are no notes")
+}
+
 pub fn any_bars(edit rng: random.Rng, notes: [WrittenNote]) -> SetBars {
   (a, b) = (notes[rng.below(notes.size)].bar, notes[rng.below(notes.size)].bar)
   SetBars { first: min(a, b), last: max(a, b) }

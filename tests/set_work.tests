@@ -8,23 +8,8 @@ import ../src/samples { marked, summary, written }
 import ../src/score { Hand, WrittenNote }
 import ../src/set_bars { SetBars }
 import ./drawn {
-  any_bars, any_gap, any_marked_piece, any_piece, any_playing, expect_bar_is_accounted_for,
-  expect_no_costly_move, expect_no_wrong_notes, follow, places, played_without,
-}
-
-fn any_score(edit rng: random.Rng) -> List<WrittenNote> {
-  if rng.chance(0.7) { any_marked_piece(edit rng) } else { any_piece(edit rng) }
-}
-
-fn in_bars(notes: [WrittenNote], bars: SetBars) -> List<WrittenNote> {
-  notes.filter(note => bars.first <= note.bar <= bars.last)
-}
-
-// Returns the notes of both hands or of either, with no marks.
-fn any_part(edit rng: random.Rng, piece: [WrittenNote]) -> List<WrittenNote> {
-  if piece[0].hand is none { return copy piece }
-  parts = [none, Hand.left, Hand.right].map(resting => played_without(resting, piece))
-  rng.choice(parts.filter(part => not part.is_empty())) else panic("there are no notes")
+  any_bars, any_gap, any_part, any_piece, any_playing, any_score, expect_bar_is_accounted_for,
+  expect_no_costly_move, expect_no_wrong_notes, follow, in_bars, places,
 }
 
 // Any gap may come between two chords, but none that's long enough to begin a drill's pass. Any

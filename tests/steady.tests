@@ -1,6 +1,11 @@
 // Right notes that are played steadily and straight through, and whose keys are a chord elsewhere.
 
+import random
+import ../src/midi { Press }
+import ../src/reports { BarReport }
 import ../src/samples { marked }
+import ../src/score { WrittenNote }
+import ./drawn { any_bars, any_part, any_playing, any_score, follow, in_bars }
 import ./music { Music, expect_clean, pass, the_minuet }
 
 test "a broken chord isn't put at the piece's first chord, with a wait" {
@@ -21,4 +26,59 @@ fn four_like_chords() -> Music {
 test "one hand's whole part stays where it is, though it spells the set bars" {
   music = four_like_chords().with_set(2, 4)
   expect music.report(music.play(:left, 1, 4)) == "*1 3 4"
+}
+
+// Whether 400 ms pass between a matched note and the chord's next one, or its last wrong one if
+// it's left incomplete.
+fn has_wait(report: BarReport) -> Bool {
+  for chord in report.notes.chunks_by(note => note.onset) {
+    var times = chord.filter(note => note.verdict is :matched).map(note => note.time)
+    if report.omissions.any(each => each.onset == chord[0].onset) {
+      times.push(chord[chord.size - 1].time)
+    }
+
+    for index in 1..times.size {
+      if times[index] - times[index - 1] >= 400ms { return true }
+    }
+  }
+
+  false
+}
+
+// One hand doesn't count out a rest that's long enough to begin a drill's pass, which comes first.
+fn steadily(edit rng: random.Rng, notes: [WrittenNote], start: Duration = 0s) -> List<Press> {
+  unit = [30ms, 100ms, 200ms, 400ms][rng.below(4)]
+  var presses = List<Press>(), time = start
+  for index, note in notes {
+    if index > 0 {
+      time += min(unit * (note.onset - notes[index - 1].onset), 1999ms)
+    }
+
+    presses.push(Press { key: note.key, time })
+  }
+
+  presses
+}
+
+test "steady playing gets no wait, from any bar, with any hands and any bars set" (seed: u64) {
+  var rng = random.new(seed)
+  piece = any_score(edit rng)
+  set = if rng.chance(0.5) { any_bars(edit rng, piece) } else { none }
+  earlier = if rng.chance(0.2) { any_playing(edit rng, piece) } else { [] }
+  start = (earlier.last()?.time else 0s) + 30s
+  for _ in 0..5 {
+    part = any_part(edit rng, piece)
+    presses = steadily(edit rng, in_bars(part, any_bars(edit rng, part)), start)
+    reports = follow(piece, earlier + presses, set)
+    expect not reports.any(report => report.notes[0].time >= start and has_wait(report))
+  }
+}
+
+test "no set bars change the reports of a whole part that's played steadily" (seed: u64) {
+  var rng = random.new(seed)
+  piece = any_score(edit rng)
+  presses = steadily(edit rng, any_part(edit rng, piece))
+  for _ in 0..5 {
+    expect follow(piece, presses, any_bars(edit rng, piece)) == follow(piece, presses)
+  }
 }
