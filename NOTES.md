@@ -1,21 +1,21 @@
 # Notes
 
 ## Open questions
-- Rule 11 and an older rule can ask for two readings of the same presses. Which should win? For now the
-  older one does. Set bars that are played with long pauses, and happen to spell a drill elsewhere, are
-  that drill (rule 10). And notes that have no wait where they'd otherwise be put aren't moved to set
-  bars that would give them one, as when a broken chord is a block chord there (rule 8).
-- Is rule 2's "no hand is said to rest" about the whole piece? For now it is. If just the opening is
-  played, and it has the keys of one hand's set passage, it's put there, and the other hand rests.
-- Does rule 11 begin afresh after a break? For now it doesn't, since that isn't all that was played. So the
-  usual order chooses among the passages that begin in the set bars, and may take one that runs beyond them.
+- The same presses can be a restart with a stop in it (rule 7), or going onward and then a restart at that
+  stop (rule 13). Which should win? For now rule 13 does, as the ticket words it. So if the Ode's bars 1 to
+  4 are begun again after 3 s, with a stop of 5 s in bar 1, the notes before that stop are put in bar 5,
+  which begins alike. The 3 s are then the hesitation, and the stop is the jump.
+- Should reports wait beyond 128 notes to keep rule 8? For now they only do once the likeliest passage has
+  a wait. So if two passages are alike for longer than that, and only then have a block chord and a broken
+  one, steady playing of the second can get a wait in the first.
 
 ## Rules that must always hold
 1. Every note that I play is in exactly one report, either matched to one written note of the same
    key or marked extra. No written note is matched twice in one attempt.
 2. If I play the piece correctly from the beginning, also after a break, I'm told of no errors,
    whatever order a chord's notes arrive in, and no hand is said to rest. Nor am I told of any if I
-   play one hand's part of a marked score correctly from its beginning.
+   play one hand's part of a marked score correctly from its beginning. If I play just the opening, it
+   may be put at one hand's passage with the same keys, where the other hand rests.
 3. A report that my teacher has seen never changes, and no later report judges its notes again.
 4. When I slip or go back, the follower finds me again, and blames the bar where it happened, with
    one hand as with two. This isn't promised for one hand against a score that isn't marked.
@@ -26,14 +26,16 @@
    This isn't promised for a late chord where nothing shows the tempo, or for a pause between the passes
    of a drill.
 8. If I play the right notes steadily, with each chord's notes less than 400 ms apart and in any
-   order, no wait is reported.
+   order, no wait is reported. That goes for playing straight through from any bar, with any hands.
+   Rule 10 comes first.
 9. No report omits or matches a note that's the resting hand's own.
 10. If I drill a passage with the right notes, one hand, the other and then both, my teacher sees those
     three passes and no wrong note or omission in them. README.md defines a drill. Playing that's
     correct from the beginning comes first, and this isn't promised for a start that's nearly the
     opening, or for a first pass at a single bar that follows on from the bar before.
 11. If all I play is some of the set bars, whole, straight through and with the right notes, my teacher
-    sees only set bars, with no wrong note. Rules 8 and 10 come first.
+    sees only set bars, with no wrong note. That doesn't begin afresh after a break. Rules 8 and 10 come
+    first, and one hand's whole part, played correctly, stays where it is.
 12. The set bars change only where my notes are put, and never how they're judged there.
 13. If I stop and go back with the right notes, the jump is put at my stop, and not at a gap a second or
     more shorter that fits no better. Drills, and playing that's correct from the beginning, come first.
@@ -47,12 +49,14 @@
 - Where two readings have as many wrong notes, omissions and jumps, and only one of them spreads a
   played chord over two written chords, the other is taken. That also holds if the other has fewer
   faults, or just spreads chords less often. But playing that's correct from the beginning is read as
-  that, unless set bars take it, and rule 11 holds at any speed.
+  that, unless set bars take it or it has a wait, and rule 11 holds at any speed.
+- Playing isn't put where it has a wait, even at the beginning or as one hand's whole part, if all of it
+  is right and straight through at another place with none. That goes for a start after a break too.
 - Where two readings have as many slips and jumps, but one's jump follows a gap that's at least a second
   longer, that one is taken, before any order among like passages. So it is if it has no slips, or fewer
   jumps. A wrong note in place of a written one is one slip, and the gaps before several jumps are added
-  up. It isn't taken if it spreads more played chords, changes hands more often with no jump, or has a
-  wait where the other has none.
+  up. It isn't taken if it spreads more played chords, changes hands more often with no jump, or gives
+  right notes a wait.
 - Every channel is heard unless the settings leave it out, so a doubled voice makes extra notes.
 - Releases are read, but how long a key is held isn't judged, and nor are loudness and the pedals.
 - A wrong note is an extra plus an omission. F played for E is reported as an extra F and an omitted

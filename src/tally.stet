@@ -2,8 +2,9 @@
 // well, and spreads fewer played chords or has a likelier start after a break. Costs can't say
 // that, since they weigh each fault and each start by how likely it is.
 
+import ./keys { KeySet }
 import ./midi { Press }
-import ./moves { Cost, Move, Place, Spacing }
+import ./moves { Cost, Move, Place, Spacing, spacing_of }
 import ./score { Chord, Score }
 import ./set_bars { Landings }
 import ./silence { Silence }
@@ -27,13 +28,22 @@ pub data Tally {
   changes_onward: Int = 0,
   // How often a played chord has run on from one written chord into another.
   straddles: Int = 0,
-  // Whether the pupil has stopped before a right note inside a chord.
+  // Whether the pupil has stopped inside a chord. A hunt only counts once it's given up.
   has_wait: Bool = false,
+  search: Search = :no_match,
+  // Whether its reports may find a late start, with omissions that aren't counted here.
+  may_start_late: Bool = false,
+  // Whether it begins with all of a part, played correctly.
+  has_whole_part: Bool = false,
   // Whether one of the extras is the resting hand's note, which a report would match.
   has_resting_key: Bool = false,
   start: Start = :elsewhere,
   landings: Landings = Landings {},
 }
+
+// When the latest right note of the chord that's being played came. The pupil is `hunting` if a
+// wrong one has come after that, late enough to be a wait.
+pub type Search = no_match | matched(Duration) | hunting
 
 // Where a reading begins after a break. `behind` holds how many chords it goes back, which is 0 if
 // it carries straight on. Any start that doesn't follow a break is `elsewhere`.
@@ -94,6 +104,11 @@ pub fn likeliest(all: [Standing]) -> Size {
   }
 }
 
+// Whether all of the playing is right and straight through, with no wait.
+pub fn Tally.is_clean(self) -> Bool {
+  @fits_as_well_as(Tally {}) and not @has_wait and not @may_start_late
+}
+
 // Whether the reading begins in the set bars, and has no fault so far.
 pub fn Tally.is_right_from_set(self) -> Bool {
   @landings.starts_in_set() and @fits_as_well_as(Tally {})
@@ -145,6 +160,13 @@ pub spec fn Tally.blames_no_more_than(self, other: Tally) -> Bool {
 // Whether the set bars would have the other reading taken in place of this one.
 fn Tally.yields_to(self, other: Tally) -> Bool {
   claim if result { other.blames_no_more_than(self) }
+
+  // A whole part only gives way to set bars that carry on beyond it with the right notes.
+  if @has_whole_part
+      and not other.has_whole_part
+      and (@fits_as_well_as(other) or not other.is_right_from_set()) {
+    return false
+  }
 
   if other.jumps > @jumps { return other.saves_slips_by_going_back(self) }
   if not other.has_no_more_faults_than(self) { return false }
@@ -204,14 +226,14 @@ pub fn most_favored(all: [Standing]) -> Size {
 fn Tally.slips(self) -> i128 { i128(@extras) + @omissions - @stand_ins }
 
 // Whether it has as many slips or none, and no more jumps, but jumps after gaps that are a second
-// longer. That mustn't hide a hand's omissions, spread a played chord or make a wait.
+// longer. That mustn't hide a hand's omissions, spread a played chord or give right notes a wait.
 fn Tally.jumps_at_longer_stops_than(self, other: Tally) -> Bool {
   @jump_gaps - other.jump_gaps >= 1s
     and @jumps <= other.jumps
     and (@slips() == other.slips() or @slips() == 0)
     and @changes_onward <= other.changes_onward
     and @straddles <= other.straddles
-    and (other.has_wait or not @has_wait)
+    and (other.has_wait or not @has_wait or other.slips() > 0)
 }
 
 // Whether it's the set bars with one wrong note, and the other has three omissions or more. Among
@@ -223,17 +245,19 @@ fn Tally.spares_omissions_in(self, other: Tally) -> Bool {
 
 // Whether this reading comes before the other, whatever their costs and the orders among passages.
 fn Tally.overrules(self, other: Tally) -> Bool {
-  @jumps_at_longer_stops_than(other) or @spares_omissions_in(other)
+  @jumps_at_longer_stops_than(other)
+    or @spares_omissions_in(other)
+    or (@is_clean() and other.has_wait)
 }
 
 // Whether it could come before a reading that's far cheaper, if it goes on with the right notes.
-pub fn Tally.may_overrule(self) -> Bool { @is_nearly_set_work() }
+pub fn Tally.may_overrule(self) -> Bool { @is_clean() or @is_nearly_set_work() }
 
 // Returns the position of the reading that's taken because `chosen` is overruled, if it is.
 pub fn overruling(chosen: Tally, all: [Standing]) -> Size? {
   claim if result is some(best) { best < all.size }
 
-  // Each pass moves to longer stops, or to the set bars with no jump, so this ends.
+  // Each pass moves to longer stops, or to no jump and then to no wait, so this ends.
   var best: Size? = none, held = chosen
   loop {
     better = List.filled_by(all.size, at => at).filter(at => all[at].tally.overrules(held))
@@ -258,15 +282,7 @@ pub fn Tally.add(edit self, score: Score, from: Place, move: Move, press: Press,
   require from.next <= score.chords.size, 0 < move.to.next <= score.chords.size
 
   gap = press.time - replace(edit @latest_press, press.time)
-  if move.to.next == from.next and move.jump_back is none {
-    if not from.due.has(press.key) {
-      raise(edit @extras, 1)
-    } else if spacing is not :together | :apart {
-      @has_wait = true
-    }
-
-    return
-  }
+  if move.to.next == from.next and move.jump_back is none { return @play(from.due, press) }
 
   chord = score.chords[move.to.next - 1]
   @enter(from, chord, press, spacing)
@@ -324,14 +340,35 @@ pub fn Tally.end_run(edit self) {
 
 fn Tally.enter(edit self, from: Place, chord: Chord, press: Press, spacing: Spacing) {
   @leave(from)
-  if not chord.keys.has(press.key) { raise(edit @extras, 1) }
+  @play(chord.keys, press)
   if spacing is :together { raise(edit @straddles, 1) }
+}
+
+fn Tally.play(edit self, due: KeySet, press: Press) {
+  if @search is :matched(at) and spacing_of(press.time - at) is not :together | :apart {
+    @search = :hunting
+  }
+
+  if due.has(press.key) { @find_note() } else { raise(edit @extras, 1) }
+}
+
+fn Tally.find_note(edit self) {
+  if @search is :hunting { @has_wait = true }
+  @search = :matched(@latest_press)
+}
+
+// Says that the latest press, which was an extra, is the resting hand's note at its chord.
+pub fn Tally.mark_resting_key(edit self) {
+  @has_resting_key = true
+  @find_note()
 }
 
 // Gives up the rest of the chord that's being played.
 pub fn Tally.leave(edit self, place: Place) {
   raise(edit @omissions, place.due.count())
   raise(edit @stand_ins, place.stand_ins)
+  if @search is :hunting and not place.due.is_empty() { @has_wait = true }
+  @search = :no_match
 }
 
 pub fn raise(edit count: Int, amount: Int) {

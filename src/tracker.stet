@@ -211,7 +211,7 @@ pub fn Tracker.release_firm(edit self, parts: Parts) -> List<Placed> {
   if has_ended and @leader.resting is none { return @release(@pending.size) }
 
   overdue = if has_ended { @pending.size } else { @pending.size - max_pending }
-  @release(max(@agreed_count(), min(overdue, @harmless_count())))
+  @release(max(@agreed_count(), min(overdue, @harmless_count(has_ended))))
 }
 
 fn Guess.has_played_it_all(self, parts: Parts) -> Bool {
@@ -268,7 +268,7 @@ fn Tracker.usual_to_stop(self, parts: Parts) -> Size? {
 
 fn Guess.is_perfect(self, parts: Parts) -> Bool { @cost.slips == 0 and @has_played_it_all(parts) }
 
-fn Guess.misfit(self) -> (Int, Size) { (@tally.straddles, @cost.tie_break) }
+fn Guess.misfit(self) -> (Bool, Int, Size) { (@tally.has_wait, @tally.straddles, @cost.tie_break) }
 
 fn Guess.standing(self) -> Standing { Standing { cost: @cost, tally: @tally } }
 
@@ -456,7 +456,7 @@ fn Tracker.contenders(self, parts: Parts, press: Press, spacing: Spacing) -> Lis
     each => each.cost.slips - best.cost.slips <= margin or @is_kept_at_any_cost(each)
   )
   var kept = List<Contender>(), positions = Map<(Hand?, Place), Size>(), room = @max_rivals(parts)
-  var spares = List<Contender>()
+  var spares = Spares {}
   sorted = close.sorted_by(each => each.rank())
   for index, each in sorted {
     invariant if index > 0 {
@@ -469,43 +469,38 @@ fn Tracker.contenders(self, parts: Parts, press: Press, spacing: Spacing) -> Lis
         and if held.candidate.cost.slips == 0 { candidates.has(held.candidate) }
     }
 
-    tally = @tally_of(parts, press, spacing, each)
-    if tally.may_overrule() { spares.push(Contender { candidate: each, tally }) }
+    way = Contender { candidate: each, tally: @tally_of(parts, press, spacing, each) }
     if positions.get(each.goal()) is some(at) {
       // The cheapest way's cost stays, so that the place is as likely as it was.
       cost = kept[at].candidate.cost
-      if Standing { cost, tally: kept[at].tally }.is_replaced_by(tally) {
-        kept[at] = Contender { candidate: Candidate { ..each, cost }, tally }
+      if Standing { cost, tally: kept[at].tally }.is_replaced_by(way.tally) {
+        spares.offer(kept[at], way.tally)
+        kept[at] = Contender { ..way, candidate: Candidate { ..each, cost } }
+      } else {
+        spares.offer(way, kept[at].tally)
       }
-    } else if kept.size <= room or tally.is_set_work() {
+    } else if kept.size <= room
+        or way.tally.is_set_work()
+        or (@pending.size <= max_pending and way.tally.may_overrule()) {
       positions[each.goal()] = kept.size
-      kept.push(Contender { candidate: each, tally })
+      kept.push(way)
     }
   }
 
-  kept.append(missing_from(kept, spares))
+  kept.append(take spares.ways)
   kept
 }
 
-// A way that may overrule others is kept even if a cheaper one has taken its place. This returns
-// one of those for each place that's left without any.
-fn missing_from(kept: [Contender], spares: [Contender]) -> List<Contender> {
-  claim every each in result { spares.has(each) and each.candidate.cost.slips > 0 }
+// The ways that have lost their places to others, but may yet overrule a reading somewhere else.
+// There's at most one of each kind for a place.
+type Spares { ways: List<Contender> = [], kinds: Set<((Hand?, Place), Bool)> = Set() }
 
-  if spares.is_empty() { return [] }
-  var covered = Set<(Hand?, Place)>(), missing = List<Contender>()
-  for each in kept {
-    if each.tally.may_overrule() { covered.add(each.candidate.goal()) }
-  }
+fn Spares.offer(edit self, loser: Contender, winner: Tally) {
+  if not loser.tally.may_overrule() or loser.candidate.cost.slips == 0 { return }
 
-  for each in spares {
-    if each.candidate.cost.slips > 0 and not covered.has(each.candidate.goal()) {
-      covered.add(each.candidate.goal())
-      missing.push(each)
-    }
-  }
-
-  missing
+  is_clean = loser.tally.is_clean()
+  if winner.may_overrule() and winner.is_clean() == is_clean { return }
+  if @kinds.add((loser.candidate.goal(), is_clean)) { @ways.push(loser) }
 }
 
 fn Tracker.tally_of(self, parts: Parts, press: Press, spacing: Spacing, of: Candidate) -> Tally {
@@ -540,7 +535,15 @@ fn Guess.tally_of(self, parts: Parts, press: Press, spacing: Spacing, of: Candid
   if of.resting is not none
       and not chord.keys.has(press.key)
       and parts.whole.has_key(chord.onset, press.key) {
-    counts.has_resting_key = true
+    counts.mark_resting_key()
+  }
+
+  if @place.next == 0 {
+    counts.may_start_late = may_start_late(parts, of.resting, chord)
+  }
+
+  if of.cost.slips == 0 and of.move.to.next == part.chords.size and of.move.to.due.is_empty() {
+    counts.has_whole_part = true
   }
 
   counts
@@ -570,25 +573,40 @@ fn Guess.extended(self, parts: Parts, press: Press, spacing: Spacing, chosen: Co
   }
 }
 
-// Returns how many of the oldest pending presses every guess puts in the same place.
+// Returns how many of the oldest pending presses every guess puts in the same place. A spare at the
+// leader's own place is left out, since no later press could tell the two apart.
 fn Tracker.agreed_count(self) -> Size {
   claim result <= @pending.size
 
   for index, step in @leader.trail {
-    if @rivals.any(rival => not rival.trail[index].agrees_with(step)) { return index }
+    if @rivals.any(
+      rival => not rival.trail[index].agrees_with(step) and not rival.is_beside(@leader)
+    ) {
+      return index
+    }
   }
 
   @pending.size
 }
 
+fn Guess.is_beside(self, other: Guess) -> Bool {
+  @resting == other.resting and @place == other.place
+}
+
 // Returns how many of them can be made firm without dropping a rival that has no slip, either from
 // the beginning or from the set bars, or one that may overrule the leader.
-fn Tracker.harmless_count(self) -> Size {
+fn Tracker.harmless_count(self, has_ended: Bool) -> Size {
   claim result <= @pending.size
 
+  // A clean rival that carries on beyond the leader's part would be sent elsewhere, to a wait
+  // perhaps.
+  keeps_clean = has_ended or @leader.tally.has_wait
   var count = @pending.size
   for rival in @rivals {
-    if rival.cost.slips == 0 or rival.tally.is_right_from_set() or rival.tally.may_overrule() {
+    if rival.cost.slips == 0
+        or rival.tally.is_right_from_set()
+        or rival.tally.is_nearly_set_work()
+        or (keeps_clean and rival.tally.is_clean()) {
       count = rival.agreed_count(@leader, count)
     }
   }

@@ -223,13 +223,13 @@ test misses {
   :drawn, :right, :right      => (1, 3, 22)
   :drawn, :left, :left        => (3, 3, 16)
   :minuet, :both, :both       => (0, 1, 6)
-  :minuet, :right, :both      => (49, 45, 34)
+  :minuet, :right, :both      => (49, 45, 33)
   :minuet, :left, :both       => (10, 29, 79)
   :minuet, :right, :right     => (1, 2, 20)
   :minuet, :left, :left       => (2, 5, 50)
   :ode_to_joy, :both, :both   => (2, 3, 8)
   :ode_to_joy, :right, :both  => (6, 13, 53)
-  :ode_to_joy, :left, :both   => (68, 77, 64)
+  :ode_to_joy, :left, :both   => (68, 77, 63)
   :ode_to_joy, :right, :right => (3, 8, 27)
   :ode_to_joy, :left, :left   => (34, 42, 60)
 }

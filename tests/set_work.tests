@@ -9,7 +9,7 @@ import ../src/score { Hand, WrittenNote }
 import ../src/set_bars { SetBars }
 import ./drawn {
   any_bars, any_gap, any_part, any_piece, any_playing, any_score, expect_bar_is_accounted_for,
-  expect_no_costly_move, expect_no_wrong_notes, follow, in_bars, places,
+  expect_no_costly_move, expect_no_wrong_notes, follow, in_bars, places, played_without,
 }
 
 // Any gap may come between two chords, but none that's long enough to begin a drill's pass. Any
@@ -48,9 +48,17 @@ test "whole set bars that are played right are reported as set bars, at any spee
   set = any_bars(edit rng, piece)
   part = any_part(edit rng, in_bars(piece, set))
   presses = play(edit rng, in_bars(part, any_bars(edit rng, part)))
-  for report in follow(piece, presses, set) {
-    expect set.first <= report.bar <= set.last and has_only_right_notes(report)
-  }
+  reports = follow(piece, presses, set)
+  expect reports.all(report => has_only_right_notes(report))
+  expect reports.all(report => set.first <= report.bar <= set.last)
+    or are_a_whole_part(reports, piece)
+}
+
+fn are_a_whole_part(reports: [BarReport], piece: [WrittenNote]) -> Bool {
+  played = reports.flat_map(report => report.notes.map(note => (note.onset, note.key)))
+  Hand.all.any(hand => {
+    Set.of(played_without(hand, piece).map(note => (note.onset, note.key))) == Set.of(played)
+  })
 }
 
 test "one wrong note doesn't send them elsewhere at the cost of three omissions" (seed: u64) {

@@ -3,7 +3,7 @@
 import random
 import ../src/midi { Press }
 import ../src/reports { BarReport }
-import ../src/samples { marked }
+import ../src/samples { marked, written }
 import ../src/score { WrittenNote }
 import ./drawn { any_bars, any_part, any_playing, any_score, follow, in_bars }
 import ./music { Music, expect_clean, pass, the_minuet }
@@ -81,4 +81,20 @@ test "no set bars change the reports of a whole part that's played steadily" (se
   for _ in 0..5 {
     expect follow(piece, presses, any_bars(edit rng, piece)) == follow(piece, presses)
   }
+}
+
+test "a stop in the first chord is still reported, once the playing only fits there" {
+  music = the_minuet()
+  presses = music.play(:left, 7, 7) + music.play(:left, 1, 2, 1200ms)[3..]
+  expect music.report(presses) == "*1L~1.2s@0 2L"
+}
+
+test "a long passage isn't put at an opening that only differs in having a block chord" {
+  var rng = random.new(1)
+  tune = List.filled_by(200, _ => "{Char("cdefgab"[rng.below(7)])}").join(" ")
+  music = Music { notes: written("CE {tune} | A | C E {tune} | B"), unit: 500ms }
+  expect music.report(music.notes
+      .filter(note => note.bar == 3)
+      .map(note => Press { key: note.key, time: 500ms * note.onset }))
+    == "*3"
 }
