@@ -20,8 +20,16 @@ fn Tracker.favored(self, usual: Size?, pool: [Size?], standing: fn(Guess) -> Sta
   proved require @has_guess(usual) and every each in pool { @has_guess(each) }
   claim @has_guess(result)
 
+  // Usually there's no other, and it's much quicker to find that out than to list them all.
+  held = standing(@guess(usual))
+  if not pool.any(each => @is_challenged(held.tally, standing(@guess(each)).tally)) { return usual }
+
   all = pool.map(each => standing(@guess(each)))
-  pool[@in_place_of(standing(@guess(usual)), all) else return usual]
+  pool[@in_place_of(held, all) else return usual]
+}
+
+fn Tracker.is_challenged(self, held: Tally, other: Tally) -> Bool {
+  other.overrules(held) or (@set_bars is not none and held.yields_to(other))
 }
 
 fn Tracker.all_guesses(self) -> List<Size?> {
@@ -58,21 +66,21 @@ fn Tracker.favored_to_stop(self, parts: Parts, usual: Size?) -> Size? {
   @favored(usual, pool, guess => guess.standing_if_stopped())
 }
 
-// `jumps` is how many the candidate has made, with this move.
+// `counts` is the rest of the candidate's tally, with this move.
 fn Tracker.landings_of(
   self,
   bars: SetBars,
   parts: Parts,
   spacing: Spacing,
   of: Candidate,
-  jumps: Int,
+  counts: Tally,
 ) -> Landings {
   proved require @fits(parts) and @can_make(parts, of)
 
   before = @guess(of.parent)
   chord = parts.without(of.resting).chords[of.move.to.next - 1]
   if before.place.next == 0 {
-    if may_start_late(parts, of.resting, chord) { return Landings {} }
+    if counts.may_start_late { return Landings {} }
     return Landings.at_start(bars, chord, @left_off_at is not none)
   }
 
@@ -81,7 +89,7 @@ fn Tracker.landings_of(
   if of.move.jump_back is some(jump) {
     landings.add_jump(before.reach_of(parts, of.resting, jump), spacing)
     landings.go_back_to(bars, chord)
-  } else if jumps > before.tally.jumps {
+  } else if counts.jumps > before.tally.jumps {
     left = parts.without(before.resting).chords[before.place.next - 1]
     landings.add_skip(bars.has(left.bar) and not bars.has(chord.bar), spacing)
   }

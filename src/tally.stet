@@ -158,7 +158,7 @@ pub spec fn Tally.blames_no_more_than(self, other: Tally) -> Bool {
 }
 
 // Whether the set bars would have the other reading taken in place of this one.
-fn Tally.yields_to(self, other: Tally) -> Bool {
+pub fn Tally.yields_to(self, other: Tally) -> Bool {
   claim if result { other.blames_no_more_than(self) }
 
   // A whole part only gives way to set bars that carry on beyond it with the right notes.
@@ -244,7 +244,7 @@ fn Tally.spares_omissions_in(self, other: Tally) -> Bool {
 }
 
 // Whether this reading comes before the other, whatever their costs and the orders among passages.
-fn Tally.overrules(self, other: Tally) -> Bool {
+pub fn Tally.overrules(self, other: Tally) -> Bool {
   @jumps_at_longer_stops_than(other)
     or @spares_omissions_in(other)
     or (@is_clean() and other.has_wait)

@@ -262,8 +262,8 @@ fn Tracker.usual_to_stop(self, parts: Parts) -> Size? {
     return enders[likeliest(enders.map(each => @guess(each).standing_if_stopped()))]
   }
 
-  standings = [@leader.standing_if_stopped()] + @rivals.map(rival => rival.standing_if_stopped())
-  Size.of(likeliest(standings) - 1)
+  all = @all_guesses()
+  all[likeliest(all.map(each => @guess(each).standing_if_stopped()))]
 }
 
 fn Guess.is_perfect(self, parts: Parts) -> Bool { @cost.slips == 0 and @has_played_it_all(parts) }
@@ -458,6 +458,7 @@ fn Tracker.contenders(self, parts: Parts, press: Press, spacing: Spacing) -> Lis
   var kept = List<Contender>(), positions = Map<(Hand?, Place), Size>(), room = @max_rivals(parts)
   var spares = Spares {}
   sorted = close.sorted_by(each => each.rank())
+  kept.reserve(min(sorted.size, room))
   for index, each in sorted {
     invariant if index > 0 {
       kept.size > 0 and kept[0].candidate.rank() == sorted[0].rank()
@@ -513,7 +514,7 @@ fn Tracker.tally_of(self, parts: Parts, press: Press, spacing: Spacing, of: Cand
   }
 
   if @set_bars is some(bars) {
-    counts.landings = @landings_of(bars, parts, spacing, of, counts.jumps)
+    counts.landings = @landings_of(bars, parts, spacing, of, counts)
     counts.silence = silence_after(counts.silence, parts, press.key, of)
   }
 
