@@ -5,7 +5,8 @@ must only panic explicitly
 part proofs/session
 
 import ./src/correct {
-  Progress, after_key, after_presses, all_bars, bars_left, beginning, presses_in_two_parts,
+  Progress, after_key, after_presses, all_bars, bars_left, bars_timed, beginning,
+  presses_in_two_parts,
 }
 import ./src/delays { have_fair_hesitations }
 import ./src/messages { presses_after }
@@ -54,7 +55,8 @@ pub type Follower {
   latest_press: Duration? = none,
 }
   claim @tracker.fits(@parts) and @watch.fits(@parts) and @reporter.fits(@parts)
-  claim are_in_sequence(@reporter.delivered, @parts) and have_fair_hesitations(@reporter.delivered)
+  claim are_in_sequence(@reporter.timer.delivered, @parts)
+    and have_fair_hesitations(@reporter.timer.delivered)
 
 // Whether the score and the settings are as they were in `earlier`. Each method claims this itself,
 // since the C header lists a `claim every method` as not proved.
@@ -79,7 +81,7 @@ spec fn Follower.has_been_silent_until(self, time: Duration) -> Bool {
 spec fn Follower.is_correct_to(self, progress: Progress) -> Bool {
   @tracker.is_flawless()
     and @tracker.progress() == progress
-    and @reporter.has_no_slips()
+    and @reporter.has_no_slips(@parts.whole)
     and after_placed(@parts.whole, @reporter.progress(), @watch.held + @tracker.guessed())
       == progress
     and if progress.is_at_end(@parts.whole) {
@@ -88,7 +90,9 @@ spec fn Follower.is_correct_to(self, progress: Progress) -> Bool {
 }
 
 // The bars that a correct performance has had its reports for, since it began.
-spec fn Follower.bars_reported(self) -> [Int] { bars_left(@parts.whole, @reporter.progress().next) }
+spec fn Follower.bars_reported(self) -> [Int] {
+  bars_timed(bars_left(@parts.whole, @reporter.progress().next))
+}
 
 // Begins to follow a piece. Its notes may be in any order, and are copied. If they're marked with
 // their hands, either hand may practice alone.
@@ -110,7 +114,9 @@ export fn Follower.new(notes: [WrittenNote], settings: Settings) -> Follower fai
   }
 
   claim if succeeds {
-    result.latest_push is none and result.latest_press is none and result.reporter.delivered == []
+    result.latest_push is none
+      and result.latest_press is none
+      and result.reporter.timer.delivered == []
   }
 
   Settings { channels, break_after, set_bars } = settings
@@ -132,7 +138,9 @@ export fn Follower.push(edit self, bytes: [u8], time: Duration) -> List<BarRepor
     fails TimeWentBack {
   claim @is_set_up_as(old self)
   claim if succeeds { @reader.stream == old @reader.stream + bytes }
-  claim if succeeds { @reporter.delivered == old @reporter.delivered + result }
+  claim if succeeds {
+    @reporter.timer.delivered == old @reporter.timer.delivered + result
+  }
 
   spec heard = (old @reader).would_read(bytes, time)
   spec is_after_break = old @has_been_silent_until(time)
@@ -209,7 +217,7 @@ export fn Follower.push(edit self, bytes: [u8], time: Duration) -> List<BarRepor
 export fn Follower.finish(edit self) -> List<BarReport> {
   claim @is_set_up_as(old self) and @reader.stream == old @reader.stream
   claim presses_in_all(result) == (old self).unreported() and @unreported() == []
-  claim @reporter.delivered == old @reporter.delivered + result
+  claim @reporter.timer.delivered == old @reporter.timer.delivered + result
   claim are_true(result, @parts) and show_their_waits(result)
   claim @latest_press is none and @latest_push == old @latest_push
   claim @is_correct_to(beginning()) and @bars_reported() == []
@@ -237,7 +245,7 @@ fn Follower.is_break(self, time: Duration) -> Bool {
 
 fn Follower.hear(edit self, press: Press) -> List<BarReport> {
   claim @is_set_up_as(old self) and @reader.stream == old @reader.stream
-  claim @reporter.delivered == old @reporter.delivered + result
+  claim @reporter.timer.delivered == old @reporter.timer.delivered + result
   claim are_true(result, @parts) and show_their_waits(result)
   claim presses_in_all(result) + @unreported() == (old self).unreported() + [press]
   claim @latest_press == press.time and @latest_push == old @latest_push
@@ -267,12 +275,13 @@ fn Follower.hear(edit self, press: Press) -> List<BarReport> {
 fn Follower.judge(edit self, firm: [Placed]) -> List<BarReport> {
   proved require are_inside(firm, @parts.whole)
   claim @is_set_up_as(old self)
-  claim @reporter.delivered == old @reporter.delivered + result
+  claim @reporter.timer.delivered == old @reporter.timer.delivered + result
   claim are_true(result, @parts) and show_their_waits(result)
   claim presses_in_all(result) + @reporter.held() == (old @reporter).held() + presses_of(firm)
   spec from = (old @reporter).progress()
-  claim if (old @reporter).has_no_slips() and after_placed(@parts.whole, from, firm) is some(to) {
-    @reporter.has_no_slips()
+  claim if (old @reporter).has_no_slips(@parts.whole)
+      and after_placed(@parts.whole, from, firm) is some(to) {
+    @reporter.has_no_slips(@parts.whole)
       and @reporter.progress() == to
       and are_flawless(result)
       and (old self).bars_reported() + bars_of(result) == @bars_reported()
@@ -280,9 +289,9 @@ fn Follower.judge(edit self, firm: [Placed]) -> List<BarReport> {
 
   var reports = List<BarReport>()
   for index, placed in firm {
-    invariant if (old @reporter).has_no_slips()
+    invariant if (old @reporter).has_no_slips(@parts.whole)
         and after_placed(@parts.whole, from, firm[..index]) is some(to) {
-      @reporter.has_no_slips()
+      @reporter.has_no_slips(@parts.whole)
         and @reporter.progress() == to
         and are_flawless(reports)
         and (old self).bars_reported() + bars_of(reports) == @bars_reported()

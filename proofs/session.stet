@@ -84,19 +84,19 @@ fn run_session(notes: [WrittenNote], settings: Settings, pushes: [Push]) -> Outc
   }
 
   // Only the last bar of a correct performance waits for `finish`. So the other reports would be
-  // the same if the pupil played on.
+  // the same if the pupil played on. In a piece of up to three bars, they all wait for its tempo.
   claim if succeeds
       and progress_of(pushes, result.parts.whole, settings) is some(to)
       and to.is_at_end(result.parts.whole) {
     are_flawless(result.reports)
       and bars_of(result.reports) == all_bars(result.parts.whole)
-      and result.from_finish == 1
+      and result.from_finish == if result.reports.size > 3 { 1 } else { result.reports.size }
   }
 
   var follower = Follower.new(notes, settings), reports = List<BarReport>()
   spec fresh = follower
   for index, push in pushes {
-    invariant follower.is_set_up_as(fresh) and follower.reporter.delivered == reports
+    invariant follower.is_set_up_as(fresh) and follower.reporter.timer.delivered == reports
     invariant follower.reader.stream == stream_of(pushes[..index])
     invariant are_in_time_order(pushes[..index])
       and follower.latest_push == pushes[..index].last()?.time

@@ -34,6 +34,11 @@ pub spec fn bars_left(score: Score, next: Int) -> [Int] {
   bars_left(score, next - 1) + if score.chords[next - 1].bar == bar { [] } else { [bar] }
 }
 
+// Of the bars that it has left, returns those whose reports don't wait for the first three's tempo.
+pub spec fn bars_timed(left: [Int]) -> [Int] {
+  if left.size < 3 { [] } else { left }
+}
+
 // Returns each bar that has notes, in order.
 pub spec fn all_bars(score: Score) -> [Int] {
   bars_left(score, score.chords.size) + [score.chords[score.chords.size - 1].bar]

@@ -157,11 +157,10 @@ fn lateness(stride: Stride, usual: Stride?) -> Duration? {
 // judged by the others, and by the one that leads on from the bar. They may be few, so it has to
 // take twice its time.
 fn lateness_by_the_others(stride: Stride, recent: [Stride], ahead: Stride?) -> Duration? {
-  proved require recent.has(stride)
   claim if result is some(delay) { min_delay <= delay <= stride.elapsed }
 
   var others = copy recent
-  _ = others.remove(recent.find(stride) else never)
+  if recent.find(stride) is some(own) { _ = others.remove(own) }
   if ahead is some(onward) and onward.sets_tempo { others.push(onward) }
 
   // A hurried ornament says too little about a long note.

@@ -1,7 +1,7 @@
 // Judges firm presses against the score, and writes a report for each attempt at a bar. The tracker
 // only says which chord a press belongs to. Whether it's right is decided here.
 
-import ./correct { Progress, after_key, all_bars, bars_left, beginning }
+import ./correct { Progress, after_key, all_bars, bars_left, bars_timed, beginning }
 import ./delays
 import ./keys { Key, KeySet }
 import ./midi { Press }
@@ -9,7 +9,7 @@ import ./pace { Beat, Hesitation, Pace, are_in_order, total_wait }
 import ./parts { Parts }
 import ./rests
 import ./score { Chord, Hand, Score, WrittenNote, has_bar_between }
-import ./timer { Timer }
+import ./timer { Timer, timing_changes_nothing_else, without_hesitations }
 import ./tracker { Placed, Step }
 import ./truth
 
@@ -103,6 +103,7 @@ type Attempt { report: BarReport, chord: Size, due: KeySet, guess: Hand? }
 spec fn Attempt.fits(self, score: Score) -> Bool {
   chord = score.chords.get(@chord) else return false
   chord.bar == @report.bar
+    and @report.hesitations == []
     and truth.keeps_to_its_bar(@report, score)
     and truth.has_true_verdicts(@report, score)
     and truth.has_omissions_before(@report, score, chord.onset)
@@ -154,12 +155,12 @@ pub type Reporter {
   // The hands that were silent in the latest report.
   silent: List<Hand> = [],
   attempts_by_bar: Map<Int, Int> = Map(),
-  timer: Timer = Timer.new(),
-  // Every report so far. Only claims use this, and it isn't stored.
-  pub readonly delivered: ProofOnly<List<BarReport>> = proof_only([]),
+  pub readonly timer: Timer = Timer.new(),
+  // Every report so far, as it was before it was timed. Only claims use this, and it isn't stored.
+  written: ProofOnly<List<BarReport>> = proof_only([]),
 }
   claim every bar: Int {
-    (@attempts_by_bar.get(bar) else 0) == truth.attempts_at(bar, @delivered)
+    (@attempts_by_bar.get(bar) else 0) == truth.attempts_at(bar, @written)
   }
 
 pub fn Reporter.new() -> Reporter { Reporter {} }
@@ -169,7 +170,9 @@ spec fn presses_in_any(attempt: Attempt?) -> [Press] {
 }
 
 // The presses of the attempts that haven't been reported.
-pub spec fn Reporter.held(self) -> [Press] { presses_in_any(@waiting) + presses_in_any(@open) }
+pub spec fn Reporter.held(self) -> [Press] {
+  presses_in_all(@timer.held()) + presses_in_any(@waiting) + presses_in_any(@open)
+}
 
 pub spec fn Reporter.fits(self, parts: Parts) -> Bool {
   open = @open else return @waiting is none and @can_stop(parts)
@@ -182,14 +185,25 @@ spec fn Reporter.fits_with(self, parts: Parts, open: Attempt) -> Bool {
 }
 
 spec fn Reporter.can_stop(self, parts: Parts) -> Bool {
-  truth.are_in_sequence(@delivered, parts) and truth.can_arrive(@delivered.last(), 0, :start, parts)
+  @is_in_order(parts)
+    and @timer.held() == []
+    and truth.can_arrive(@written.last(), 0, :start, parts)
+}
+
+// Whether each report that has been written is with the timer or has been delivered, and they all
+// agree with those before them.
+spec fn Reporter.is_in_order(self, parts: Parts) -> Bool {
+  @written == without_hesitations(@timer.delivered) + @timer.held()
+    and truth.are_true(@timer.held(), parts)
+    and truth.are_in_sequence(@written, parts)
+    and truth.are_in_sequence(@timer.delivered, parts)
 }
 
 // Whether this attempt can be the next to be reported.
 spec fn Reporter.can_end(self, parts: Parts, attempt: Attempt) -> Bool {
-  truth.are_in_sequence(@delivered, parts)
+  @is_in_order(parts)
     and attempt.is_under_way(parts.whole)
-    and truth.can_arrive(@delivered.last(), attempt.report.bar, attempt.report.arrival, parts)
+    and truth.can_arrive(@written.last(), attempt.report.bar, attempt.report.arrival, parts)
 }
 
 spec fn Attempt.can_come_after(self, earlier: Attempt, parts: Parts) -> Bool {
@@ -197,8 +211,23 @@ spec fn Attempt.can_come_after(self, earlier: Attempt, parts: Parts) -> Bool {
     and truth.is_way_between(earlier.report.bar, @report.bar, @report.arrival, parts)
 }
 
-pub spec fn Reporter.has_no_slips(self) -> Bool {
-  @waiting is none and if @open is some(attempt) { attempt.report.has_no_slips() }
+pub spec fn Reporter.has_no_slips(self, score: Score) -> Bool {
+  @waiting is none
+    and if @open is some(attempt) {
+      attempt.report.has_no_slips()
+        and @has_come_through(bars_left(score, attempt.chord + 1), attempt.report.arrival)
+    }
+}
+
+// Whether the timer is as it would be after a start and these bars, each with a flawless report.
+spec fn Reporter.has_come_through(self, bars: [Int], next: Arrival) -> Bool {
+  are_flawless(@timer.held())
+    and bars_timed(bars) + bars_of(@timer.held()) == bars
+    and if bars == [] {
+      next is :start
+    } else {
+      next is :onward and @timer.pace.bar_count() == min(bars.size, 3)
+    }
 }
 
 pub spec fn Reporter.progress(self) -> Progress {
@@ -211,18 +240,18 @@ pub fn Reporter.add(edit self, parts: Parts, placed: Placed) -> List<BarReport> 
   require placed.step.chord < parts.whole.chords.size
   proved require @fits(parts)
   claim @fits(parts) and truth.are_true(result, parts) and show_their_waits(result)
-  claim @delivered == old @delivered + result
+  claim @timer.delivered == old @timer.delivered + result
   claim presses_in_all(result) + @held() == (old self).held() + [placed.press]
 
   // A right note that the tracker has put in the right place is never blamed.
-  claim if (old self).has_no_slips()
+  claim if (old self).has_no_slips(parts.whole)
       and after_key(parts.whole, (old self).progress(), placed.press.key) is some(to)
       and placed.step.reaches(to) {
-    @has_no_slips()
+    @has_no_slips(parts.whole)
       and @progress() == to
       and are_flawless(result)
-      and bars_left(parts.whole, (old self).progress().next) + bars_of(result)
-        == bars_left(parts.whole, to.next)
+      and bars_timed(bars_left(parts.whole, (old self).progress().next)) + bars_of(result)
+        == bars_timed(bars_left(parts.whole, to.next))
   }
 
   Placed { press, step } = placed
@@ -255,13 +284,13 @@ pub fn Reporter.add(edit self, parts: Parts, placed: Placed) -> List<BarReport> 
 pub fn Reporter.stop(edit self, parts: Parts) -> List<BarReport> {
   proved require @fits(parts)
   claim @fits(parts) and truth.are_true(result, parts) and show_their_waits(result)
-  claim @delivered == old @delivered + result
+  claim @timer.delivered == old @timer.delivered + result
   claim presses_in_all(result) == (old self).held() and @held() == []
-  claim @has_no_slips() and @progress() == beginning()
-  claim if old (@has_no_slips() and @progress().is_at_end(parts.whole)) {
-    result.size == 1
-      and are_flawless(result)
-      and bars_left(parts.whole, parts.whole.chords.size) + bars_of(result) == all_bars(parts.whole)
+  claim @has_no_slips(parts.whole) and @progress() == beginning()
+  claim if old (@has_no_slips(parts.whole) and @progress().is_at_end(parts.whole)) {
+    are_flawless(result)
+      and bars_timed(bars_left(parts.whole, parts.whole.chords.size)) + bars_of(result)
+        == all_bars(parts.whole)
   }
 
   var attempt = @open.take() else return []
@@ -284,11 +313,14 @@ fn Reporter.end_waiting(edit self, parts: Parts, edit next: Attempt) -> List<Bar
   proved require @fits_with(parts, next)
   claim @waiting is none and @open == old @open and @can_end(parts, next)
   claim truth.are_true(result, parts) and show_their_waits(result)
-  claim @delivered == old @delivered + result
-  claim presses_in_all(result) == presses_in_any(old @waiting)
+  claim @timer.delivered == old @timer.delivered + result
+  claim presses_in_all(result) + presses_in_all(@timer.held())
+    == presses_in_all(old @timer.held()) + presses_in_any(old @waiting)
   claim presses_in(next.report) == presses_in(old next.report)
     and next.report.bar == old next.report.bar
-  claim if old @waiting is none { result == [] and next == old next }
+  claim if old @waiting is none {
+    result == [] and next == old next and identical(@timer, old @timer)
+  }
 
   attempt = @waiting.take() else return []
   if rests.passes_bars(parts, attempt.report, next.report) {
@@ -305,8 +337,37 @@ fn Reporter.end(
   take attempt: Attempt,
   next: BarReport?,
 ) -> List<BarReport> {
+  proved require @can_end(parts, attempt)
+  claim @is_in_order(parts) and @open == old @open and @waiting == old @waiting
+  claim truth.are_true(result, parts) and show_their_waits(result)
+  claim @timer.delivered == old @timer.delivered + result
+  claim presses_in_all(result) + presses_in_all(@timer.held())
+    == presses_in_all(old @timer.held()) + presses_in(old attempt.report)
+  claim @written.last() is some(last) and last.is_ended_from(old attempt, next, parts)
+  claim if next is none { @timer.held() == [] }
+
+  spec bars = bars_left(parts.whole, old attempt.chord + 1)
+  spec all = bars + [old attempt.report.bar]
+  claim if old (attempt.is_complete(parts.whole)
+      and @has_come_through(bars, attempt.report.arrival)) {
+    are_flawless(result)
+      and (if next is none { bars_timed(bars) + bars_of(result) == all })
+      and if next?.arrival == :onward {
+        @has_come_through(all, :onward) and bars_timed(bars) + bars_of(result) == bars_timed(all)
+      }
+  }
+
   report = @write_up(parts, attempt, next)
-  @timer.add(parts.whole, report, next)
+  timed = @timer.add(parts.whole, report, next)
+  proof timing_changes_nothing_else(timed, parts)
+  proof timing_changes_nothing_else(@timer.delivered, parts)
+  timed
+}
+
+spec fn BarReport.is_ended_from(self, attempt: Attempt, next: BarReport?, parts: Parts) -> Bool {
+  @bar == attempt.report.bar
+    and @covers_end
+      == (next?.arrival == :onward or truth.ends_on_last_chord(self, parts.without(@resting)))
 }
 
 // Returns an attempt's report, with no hesitations yet.
@@ -317,13 +378,13 @@ fn Reporter.write_up(
   next: BarReport?,
 ) -> BarReport {
   proved require @can_end(parts, attempt)
-  claim @delivered == old @delivered + [result] and @open == old @open and @waiting == old @waiting
-  claim truth.are_in_sequence(@delivered, parts)
+  claim @written == old @written + [result] and @open == old @open and @waiting == old @waiting
+  claim truth.are_in_sequence(@written, parts)
   claim truth.is_true_to_its_part(result, parts)
-  claim result.bar == old attempt.report.bar
+  claim result.is_ended_from(old attempt, next, parts)
     and presses_in(result) == presses_in(old attempt.report)
-  claim result.covers_end
-    == (next?.arrival == :onward or truth.ends_on_last_chord(result, parts.without(result.resting)))
+  claim result.arrival == old attempt.report.arrival and result.hesitations == []
+  claim identical(@timer, old @timer)
   claim if old attempt.is_complete(parts.whole) { result.is_flawless() }
 
   proof leaves_no_note_out(attempt, parts.whole)
@@ -340,7 +401,7 @@ fn Reporter.write_up(
   report.resting = resting
   @attempts_by_bar[report.bar] = report.attempt
   @silent = rests.silent_hands(parts, report)
-  @delivered = proof_only(@delivered + [report])
+  @written = proof_only(@written + [report])
   report
 }
 
@@ -487,7 +548,6 @@ spec fn BarReport.is_closed_from(self, attempt: Attempt, score: Score) -> Bool {
       ..attempt.report,
       covers_end: score.ends_bar(attempt.chord),
       omissions: @omissions,
-      hesitations: @hesitations,
     }
     and (if attempt.due.is_empty() { @omissions == attempt.report.omissions })
     and if attempt.is_at_its_last_note(score) {

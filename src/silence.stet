@@ -7,7 +7,7 @@ import ./score { Chord, Hand }
 
 // A hand that hasn't been heard since a jump back to the onset `since`, and how many notes of its
 // own it has had, up to and including the latest chord.
-pub data Silence { hand: Hand, since: Size, notes: Int = 0 }
+pub data Silence { hand: Hand, since: Size, notes: Size = 0 }
 
 // Returns none unless the first press after a jump back leaves a hand silent.
 pub fn Silence.begun_by(parts: Parts, chord: Chord, key: Key) -> Silence? {
@@ -25,5 +25,7 @@ pub fn Silence.after(self, parts: Parts, chord: Chord, key: Key) -> Silence? {
 
 fn Silence.reaching(self, parts: Parts, chord: Chord) -> Silence {
   others = parts.without(@hand).notes_between(@since, chord.onset)
-  Silence { ..self, notes: parts.whole.notes_between(@since, chord.onset) - others }
+  notes = Size.of(parts.whole.notes_between(@since, chord.onset) - others)
+    else panic("a part has no note that the whole lacks")
+  Silence { ..self, notes }
 }

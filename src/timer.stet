@@ -1,15 +1,56 @@
 // Gives each report its hesitations. A run's first bars share one tempo, since stops could fill
 // most of a single bar and pass for slow playing. So their reports wait here until that's known.
 
-import ./delays { have_fair_hesitations, last_timing, timings_in }
+import ./delays {
+  each_wait_is_shown, has_fair_hesitations, have_fair_hesitations, last_timing, timings_in,
+}
 import ./pace { Beat, Pace, Timing, tempo_bars }
-import ./reports { BarReport, show_their_waits }
+import ./parts { Parts }
+import ./reports { BarReport, are_flawless, bars_of, presses_in_all, show_their_waits }
 import ./score { Score }
-import ./truth
+import ./truth { are_in_score_order, are_in_sequence, are_true, attempts_at }
 
 type Untimed { report: BarReport, timing: Timing }
+  claim @report.hesitations == []
+    and are_in_score_order(@report.notes)
+    and @timing.beats == timings_in(@report)
 
-pub type Timer { pace: Pace = Pace.new(), untimed: List<Untimed> = [] }
+spec fn Untimed.follows(self, previous: BarReport?) -> Bool {
+  @timing.before == if @report.arrival is :onward { last_timing(previous) } else { none }
+}
+
+pub type Timer {
+  pub readonly pace: Pace = Pace.new(),
+  untimed: List<Untimed> = [],
+  // Every report that has been returned. Only claims use this, and it isn't stored.
+  pub readonly delivered: ProofOnly<List<BarReport>> = proof_only([]),
+}
+  claim have_fair_hesitations(@delivered) and are_in_turn(@delivered.last(), @untimed)
+  claim @pace.latest == last_timing(@untimed.last()?.report else @delivered.last())
+
+spec fn are_in_turn(previous: BarReport?, all: [Untimed]) -> Bool {
+  every index, each in all {
+    each.follows(if index == 0 { previous } else { all[index - 1].report })
+  }
+}
+
+pub spec fn Timer.held(self) -> [BarReport] { @untimed.map(each => each.report) }
+
+pub spec fn without_hesitations(reports: [BarReport]) -> [BarReport] {
+  reports.map(report => BarReport { ..report, hesitations: [] })
+}
+
+// What's claimed of the reports before they're timed still holds afterward.
+pub proof fn timing_changes_nothing_else(timed: [BarReport], parts: Parts) {
+  plain = without_hesitations(timed)
+  claim presses_in_all(timed) == presses_in_all(plain) and bars_of(timed) == bars_of(plain)
+  claim if are_flawless(plain) { are_flawless(timed) }
+  claim if are_true(plain, parts) { are_true(timed, parts) }
+  claim every bar: Int { attempts_at(bar, timed) == attempts_at(bar, plain) }
+  claim if are_in_sequence(plain, parts) { are_in_sequence(timed, parts) }
+
+  if timed.size > 0 { timing_changes_nothing_else(timed[..timed.size - 1], parts) }
+}
 
 pub fn Timer.new() -> Timer { Timer {} }
 
@@ -21,16 +62,41 @@ pub fn Timer.add(
   take report: BarReport,
   next: BarReport?,
 ) -> List<BarReport> {
+  proved require report.hesitations == []
+    and not report.notes.is_empty()
+    and are_in_score_order(report.notes)
+  claim @delivered == old @delivered + result and show_their_waits(result)
+  claim without_hesitations(result) + @held() == (old self).held() + [old report]
+  claim @pace.bar_count()
+    == if (old report).arrival is :onward { min(old @pace.bar_count() + 1, tempo_bars) } else { 1 }
+  claim if next?.arrival == :onward and @pace.bar_count() < tempo_bars {
+    result == []
+  } else {
+    @held() == []
+  }
+
   if report.arrival is not :onward { @pace = Pace.new() }
   timing = @pace.add_bar(report.beats())
   if next is some(after) and score.has_notes_between(report.bar, after.bar) { @pace.pass_bars() }
   @untimed.push(Untimed { report, timing })
-
   if next?.arrival == :onward and @pace.bar_count() < tempo_bars { return [] }
-  replace(edit @untimed, []).map(each => BarReport {
-    ..each.report,
-    hesitations: @pace.hesitations_in(each.timing, first_beat(next)),
-  })
+
+  timed = replace(edit @untimed, []).map(each => each.timed(@pace, first_beat(next)))
+  @delivered = proof_only(@delivered + timed)
+  timed
+}
+
+fn Untimed.timed(self, pace: Pace, next: Beat?) -> BarReport {
+  claim BarReport { ..result, hesitations: [] } == @report
+    and timings_in(result) == timings_in(@report)
+  claim result.shows_its_waits()
+  claim every previous: BarReport? {
+    if @follows(previous) { has_fair_hesitations(result, last_timing(previous)) }
+  }
+
+  report = BarReport { ..@report, hesitations: pace.hesitations_in(@timing, next) }
+  proof each_wait_is_shown(report)
+  report
 }
 
 // Returns the next bar's first beat, if the pupil has gone straight on to it with a right note.

@@ -440,7 +440,33 @@ fn Tracker.is_kept_at_any_cost(self, way: Candidate) -> Bool {
   way.move.cost.slips <= stand_in_cost and @guess(way.parent).tally.may_overrule()
 }
 
-// Returns the best way to each place that's still within reach, from the cheapest to the dearest.
+// Returns the candidates that aren't given up for their cost, from the cheapest to the dearest.
+fn Tracker.within_reach(self, parts: Parts, press: Press, spacing: Spacing) -> List<Candidate> {
+  proved require @fits(parts)
+  claim not result.is_empty() and @are_sound(parts, press.key, result)
+  claim if @is_flawless() and after_key(parts.whole, @progress(), press.key) is not none {
+    result[0].is_flawless_with_both()
+  }
+
+  candidates = @candidates(parts, press, spacing)
+  best = candidates.min_by(each => each.cost.rank()) else never
+  close = candidates.filter(
+    each => each.cost.slips - best.cost.slips <= margin or @is_kept_at_any_cost(each)
+  )
+  prove close.has(best) and every each in candidates {
+    if each.is_flawless_with_both() { close.has(each) }
+  }
+
+  sorted = close.sorted_by(each => each.rank())
+  prove every each in candidates {
+    if each.is_flawless_with_both() { sorted.has(each) and sorted[0].rank() <= each.rank() }
+  }
+
+  sorted
+}
+
+// Returns the best way to each place that's still within reach, cheapest first, and then any
+// spares.
 fn Tracker.contenders(self, parts: Parts, press: Press, spacing: Spacing) -> List<Contender> {
   proved require @fits(parts)
   claim not result.is_empty()
@@ -450,14 +476,9 @@ fn Tracker.contenders(self, parts: Parts, press: Press, spacing: Spacing) -> Lis
       and every index in 1..result.size { not result[index].candidate.is_flawless_with_both() }
   }
 
-  candidates = @candidates(parts, press, spacing)
-  best = candidates.min_by(each => each.cost.rank()) else never
-  close = candidates.filter(
-    each => each.cost.slips - best.cost.slips <= margin or @is_kept_at_any_cost(each)
-  )
+  sorted = @within_reach(parts, press, spacing)
   var kept = List<Contender>(), positions = Map<(Hand?, Place), Size>(), room = @max_rivals(parts)
   var spares = Spares {}
-  sorted = close.sorted_by(each => each.rank())
   kept.reserve(min(sorted.size, room))
   for index, each in sorted {
     invariant if index > 0 {
@@ -467,7 +488,15 @@ fn Tracker.contenders(self, parts: Parts, press: Press, spacing: Spacing) -> Lis
     invariant every at, held in kept {
       positions.get(held.candidate.goal()) == at
         and @can_make(parts, held.candidate)
-        and if held.candidate.cost.slips == 0 { candidates.has(held.candidate) }
+        and if held.candidate.cost.slips == 0 { sorted.has(held.candidate) }
+    }
+
+    invariant every goal: (Hand?, Place) {
+      if positions.get(goal) is some(at) { at < kept.size and kept[at].candidate.goal() == goal }
+    }
+
+    invariant every spare in spares.ways {
+      @can_make(parts, spare.candidate) and spare.candidate.cost.slips > 0
     }
 
     way = Contender { candidate: each, tally: @tally_of(parts, press, spacing, each) }
@@ -497,6 +526,8 @@ fn Tracker.contenders(self, parts: Parts, press: Press, spacing: Spacing) -> Lis
 type Spares { ways: List<Contender> = [], kinds: Set<((Hand?, Place), Bool)> = Set() }
 
 fn Spares.offer(edit self, loser: Contender, winner: Tally) {
+  claim @ways == old @ways or (@ways == old @ways + [loser] and loser.candidate.cost.slips > 0)
+
   if not loser.tally.may_overrule() or loser.candidate.cost.slips == 0 { return }
 
   is_clean = loser.tally.is_clean()
