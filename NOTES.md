@@ -52,6 +52,7 @@
   that, unless set bars take it or it has a wait, and rule 11 holds at any speed.
 - Playing isn't put where it has a wait, even at the beginning or as one hand's whole part, if all of it
   is right and straight through at another place with none. That goes for a start after a break too.
+  A later jump is from that other place.
 - Where two readings have as many slips and jumps, but one's jump follows a gap that's at least a second
   longer, that one is taken, before any order among like passages. So it is if it has no slips, or fewer
   jumps. A wrong note in place of a written one is one slip, and the gaps before several jumps are added
@@ -127,7 +128,7 @@
   before they're looked at.
 - Playing that's correct for both hands from the beginning is read as that, even if it fits one hand's
   part too. But if it stops just where that part ends, and short of the piece's end, it's that part.
-  Short of the piece's end, the set bars may also take it.
+  Short of the piece's end, the set bars may also take it, and so may a passage that spares it a wait.
 - If one hand played up to a break, other hands carry on from that hand's next note, or from the next
   bar if it had finished its own.
 - A score is refused if it has no notes, if its bar numbers fall, if one onset is in two bars, or if

@@ -1,4 +1,5 @@
 # Reviews
+Each is of the commit that it names. What they found has since been fixed, or is a limit in README.md.
 
 ## 2027-01-07, of cc05c9a
 I tried these through the C caller:

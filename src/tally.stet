@@ -1,6 +1,7 @@
 // Chooses among readings of the playing. The cheapest is taken, unless another fits at least as
 // well, and spreads fewer played chords or has a likelier start after a break. Costs can't say
-// that, since they weigh each fault and each start by how likely it is.
+// that, since they weigh each fault and each start by how likely it is. The set bars then have
+// their say, and last, a few readings overrule that choice whatever they cost.
 
 import ./keys { KeySet }
 import ./midi { Press }
