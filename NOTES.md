@@ -4,7 +4,9 @@
 - The same presses can be a restart with a stop in it (rule 7), or going onward and then a restart at that
   stop (rule 13). Which should win? For now rule 13 does, as the ticket words it. So if the Ode's bars 1 to
   4 are begun again after 3 s, with a stop of 5 s in bar 1, the notes before that stop are put in bar 5,
-  which begins alike. The 3 s are then the hesitation, and the stop is the jump.
+  which begins alike. The 3 s are then the hesitation, and the stop is the jump. That hid one of two
+  such stops in 53 of 752 practices of the two real pieces. Preferring a jump to a bar line after a pause of
+  two seconds should mend those, at the cost of some real restarts in mid-bar.
 - Should reports wait beyond 128 notes to keep rule 8? For now they only do once the likeliest passage has
   a wait. So if two passages are alike for longer than that, and only then have a block chord and a broken
   one, steady playing of the second can get a wait in the first.
