@@ -1,16 +1,5 @@
 # Notes
 
-## Open questions
-- The same presses can be a restart with a stop in it (rule 7), or going onward and then a restart at that
-  stop (rule 13). Which should win? For now rule 13 does, as the ticket words it. So if the Ode's bars 1 to
-  4 are begun again after 3 s, with a stop of 5 s in bar 1, the notes before that stop are put in bar 5,
-  which begins alike. The 3 s are then the hesitation, and the stop is the jump. That hid one of two
-  such stops in 53 of 752 practices of the two real pieces. Preferring a jump to a bar line after a pause of
-  two seconds should mend those, at the cost of some real restarts in mid-bar.
-- Should reports wait beyond 128 notes to keep rule 8? For now they only do once the likeliest passage has
-  a wait. So if two passages are alike for longer than that, and only then have a block chord and a broken
-  one, steady playing of the second can get a wait in the first.
-
 ## Rules that must always hold
 1. Every note that I play is in exactly one report, either matched to one written note of the same
    key or marked extra. No written note is matched twice in one attempt.
@@ -26,10 +15,11 @@
 7. A stop is reported once, at the chord where I stopped. If I stop twice in a bar, and the steady bars
    after it show my tempo, my teacher sees both stops, even when I've just started or gone back there.
    This isn't promised for a late chord where nothing shows the tempo, or for a pause between the passes
-   of a drill.
+   of a drill. Where the same presses fit both this rule and rule 13, rule 13 wins.
 8. If I play the right notes steadily, with each chord's notes less than 400 ms apart and in any
    order, no wait is reported. That goes for playing straight through from any bar, with any hands.
-   Rule 10 comes first.
+   Rule 10 comes first. Nor is this promised if my passage is like another for over 128 notes before
+   that one has the wait, since reports aren't held any longer for it.
 9. No report omits or matches a note that's the resting hand's own.
 10. If I drill a passage with the right notes, one hand, the other and then both, my teacher sees those
     three passes and no wrong note or omission in them. README.md defines a drill. Playing that's
