@@ -1,4 +1,4 @@
-import ./src/samples { key_of, summary, written }
+import ./tests/helpers/samples { key_of, summary, written }
 
 const tune = "CE D E F | EG A B c | Gd e f g | CEGc - - -"
 

@@ -1,4 +1,4 @@
-import ./samples { key_of, marked, written }
+import ../tests/helpers/samples { key_of, marked, written }
 
 fn five_bars() -> Parts {
   Parts.new(marked(right: "c d | e | c d | f | g", left: "CE - | D | CE - | - | G"))

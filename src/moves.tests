@@ -1,4 +1,4 @@
-import ./samples { key_of, written }
+import ../tests/helpers/samples { key_of, written }
 
 test spacing_of {
   0s          => :together

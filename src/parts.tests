@@ -1,4 +1,4 @@
-import ./samples { letter_of, marked, written }
+import ../tests/helpers/samples { letter_of, marked, written }
 
 fn spelled(score: Score) -> Text {
   score.chords.map(chord => chord.keys.list().map(key => "{letter_of(key)}").join("")).join(" ")

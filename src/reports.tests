@@ -1,4 +1,4 @@
-import ./samples { key_of, marked, summary, written }
+import ../tests/helpers/samples { key_of, marked, summary, written }
 
 // Reports on steps such as "C0 D1 <C0", each of which is a key and its chord, with "<" before a
 // jump back.

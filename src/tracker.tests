@@ -1,4 +1,4 @@
-import ./samples { key_of, written }
+import ../tests/helpers/samples { key_of, written }
 
 fn parts_of(piece: Str) -> Parts { Parts.new(written(piece)) }
 

@@ -4,8 +4,8 @@ import ../follower { Follower, default_settings }
 import ../src/midi { Press }
 import ../src/reports { BarReport }
 import ../src/score { Hand, WrittenNote }
-import ./drawn { follow, played_without }
-import ./pieces { minuet, ode_to_joy }
+import ./helpers/drawn { follow, played_without }
+import ./helpers/pieces { minuet, ode_to_joy }
 
 // Plays each range of bars at 300 ms to a quaver, with this pause between them.
 fn play(part: [WrittenNote], passages: [(Int, Int)], pause: Duration) -> List<Press> {

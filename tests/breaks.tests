@@ -5,7 +5,7 @@ import ../follower { Follower, default_settings }
 import ../src/keys { Key }
 import ../src/reports { BarReport }
 import ../src/score { WrittenNote }
-import ./pieces { minuet, ode_to_joy }
+import ./helpers/pieces { minuet, ode_to_joy }
 
 type Session { piece: List<WrittenNote>, follower: Follower, now: Duration = 0s }
 

@@ -5,11 +5,13 @@ import ../follower { Follower, default_settings }
 import ../src/keys { Key }
 import ../src/midi { Press }
 import ../src/reports { BarReport }
-import ../src/samples { marked }
+import ./helpers/samples { marked }
 import ../src/score { Hand, WrittenNote }
-import ./drawn { follow }
-import ./music { Hands, Music, Pass, clean_report, drill, expect_clean, pass, the_minuet, the_ode }
-import ./pieces { key_named }
+import ./helpers/drawn { follow }
+import ./helpers/music {
+  Hands, Music, Pass, clean_report, drill, expect_clean, pass, the_minuet, the_ode,
+}
+import ./helpers/pieces { key_named }
 
 fn either_hand() -> Hands { each(Hands.right, Hands.left) }
 

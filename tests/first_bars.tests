@@ -5,8 +5,8 @@ import ../src/keys { Key }
 import ../src/midi { Press }
 import ../src/pace { Hesitation }
 import ../src/score { Hand, WrittenNote }
-import ./drawn { follow }
-import ./music { Hands, Music, Pass, pass, the_minuet, the_ode }
+import ./helpers/drawn { follow }
+import ./helpers/music { Hands, Music, Pass, pass, the_minuet, the_ode }
 
 // Plays the passes, and in the last one stops for five seconds before each of these onsets.
 fn with_stops(music: Music, passes: [Pass], onsets: [Int]) -> List<Press> {

@@ -6,7 +6,7 @@ import ../src/keys { Key }
 import ../src/midi { Press }
 import ../src/reports { BarReport }
 import ../src/score { Hand, WrittenNote }
-import ./drawn { any_bars, any_marked_piece, follow, played_without }
+import ./helpers/drawn { any_bars, any_marked_piece, follow, played_without }
 
 // The notes that one pass has to play, and any hand that rests in it.
 data Pass { resting: Hand?, notes: List<WrittenNote> }

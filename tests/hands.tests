@@ -2,11 +2,11 @@
 
 import ../follower { Follower, default_settings }
 import ../src/midi { Press }
-import ../src/samples { for_hand }
+import ./helpers/samples { for_hand }
 import ../src/score { Hand, WrittenNote }
-import ./drawn { follow }
-import ./music { Music, pass, the_minuet }
-import ./pieces { key_named }
+import ./helpers/drawn { follow }
+import ./helpers/music { Music, pass, the_minuet }
+import ./helpers/pieces { key_named }
 
 // Each word is a note and its onset, in bars of four crotchets.
 fn crotchets(text: Str) -> List<WrittenNote> {

@@ -5,8 +5,8 @@ import ../src/keys { Key }
 import ../src/midi { Press }
 import ../src/reports { BarReport }
 import ../src/score { WrittenNote }
-import ./drawn { follow }
-import ./pieces { minuet, ode_to_joy }
+import ./helpers/drawn { follow }
+import ./helpers/pieces { minuet, ode_to_joy }
 
 // The pupil plays from the start of one bar to the end of another, after a pause.
 data Passage { first: Int, last: Int, pause: Duration = 3s }

@@ -6,7 +6,7 @@ import ../follower { Follower, default_settings }
 import ../src/keys { Key }
 import ../src/reports { BarReport }
 import ../src/score { Hand, WrittenNote }
-import ./pieces { Piece, minuet, ode_to_joy }
+import ./helpers/pieces { Piece, minuet, ode_to_joy }
 
 const bar_count = 16
 const scale: List<Key> = [60, 62, 64, 65, 67, 69, 71, 72, 74, 76, 77, 79]

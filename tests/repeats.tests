@@ -4,7 +4,7 @@
 import random
 import ../src/keys { Key }
 import ../src/score { Hand, WrittenNote }
-import ./music { Hands, Music, Pass, clean_report, pass, the_minuet }
+import ./helpers/music { Hands, Music, Pass, clean_report, pass, the_minuet }
 
 const bar_count = 6
 

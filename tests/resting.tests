@@ -5,9 +5,9 @@ import random
 import ../src/keys { Key }
 import ../src/midi { Press }
 import ../src/reports { BarReport }
-import ../src/samples { marked, summary }
+import ./helpers/samples { marked, summary }
 import ../src/score { Hand, WrittenNote }
-import ./drawn {
+import ./helpers/drawn {
   any_gap, any_marked_piece, any_playing, expect_bar_is_accounted_for, expect_no_wrong_notes,
   follow, played_without,
 }

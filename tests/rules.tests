@@ -7,7 +7,7 @@ import ../src/midi { Press }
 import ../src/pace { Hesitation }
 import ../src/reports { BarReport }
 import ../src/score { WrittenNote }
-import ./drawn {
+import ./helpers/drawn {
   any_gap, any_piece, any_playing, expect_bar_is_accounted_for, expect_no_wrong_notes, follow,
   places,
 }

@@ -3,12 +3,14 @@
 import ../follower { Follower, Settings }
 import ../src/midi { Press }
 import ../src/reports { BarReport }
-import ../src/samples { summary, written }
+import ./helpers/samples { summary, written }
 import ../src/score { WrittenNote }
 import ../src/set_bars { SetBars }
-import ./drawn { follow }
-import ./music { Hands, Music, describe_all, drill, expect_clean, pass, the_minuet, the_ode }
-import ./pieces { key_named }
+import ./helpers/drawn { follow }
+import ./helpers/music {
+  Hands, Music, describe_all, drill, expect_clean, pass, the_minuet, the_ode,
+}
+import ./helpers/pieces { key_named }
 
 fn follower_for(notes: [WrittenNote], first: Int, last: Int) -> Follower {
   Follower.new(notes, Settings { set_bars: SetBars { first, last } })

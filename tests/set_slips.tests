@@ -2,9 +2,9 @@
 
 import ../src/keys { Key }
 import ../src/set_bars { SetBars }
-import ./drawn { expect_no_costly_move }
-import ./music { Hands, the_minuet, the_ode }
-import ./pieces { key_named }
+import ./helpers/drawn { expect_no_costly_move }
+import ./helpers/music { Hands, the_minuet, the_ode }
+import ./helpers/pieces { key_named }
 
 test "the wrong note is reported in the set bars, though the opening has its key" {
   music = the_ode().with_set(13, 16)

@@ -4,10 +4,10 @@ import random
 import ../src/keys { Key }
 import ../src/midi { Press }
 import ../src/reports { BarReport, Verdict }
-import ../src/samples { marked, summary, written }
+import ./helpers/samples { marked, summary, written }
 import ../src/score { Hand, WrittenNote }
 import ../src/set_bars { SetBars }
-import ./drawn {
+import ./helpers/drawn {
   any_bars, any_gap, any_part, any_piece, any_playing, any_score, expect_bar_is_accounted_for,
   expect_no_costly_move, expect_no_wrong_notes, follow, in_bars, places, played_without,
 }

@@ -7,8 +7,8 @@ import ../src/parts { Parts }
 import ../src/reports { BarReport, Omission, Reporter }
 import ../src/score { Score, WrittenNote }
 import ../src/tracker { Placed, Step }
-import ./drawn { any_piece, follow }
-import ./pieces { key_named, minuet, ode_to_joy }
+import ./helpers/drawn { any_piece, follow }
+import ./helpers/pieces { key_named, minuet, ode_to_joy }
 
 // Plays the Ode steadily as far as the onset `last`, without the G4 that ends its first bar, and
 // with these keys for the chord that begins its second.

@@ -3,10 +3,10 @@
 import random
 import ../src/midi { Press }
 import ../src/reports { BarReport }
-import ../src/samples { marked, written }
+import ./helpers/samples { marked, written }
 import ../src/score { WrittenNote }
-import ./drawn { any_bars, any_part, any_playing, any_score, follow, in_bars }
-import ./music { Music, expect_clean, pass, the_minuet }
+import ./helpers/drawn { any_bars, any_part, any_playing, any_score, follow, in_bars }
+import ./helpers/music { Music, expect_clean, pass, the_minuet }
 
 test "a broken chord isn't put at the piece's first chord, with a wait" {
   bar = each(7, 10)

@@ -3,7 +3,7 @@
 import ../follower { Follower, default_settings }
 import ../src/reports { BarReport }
 import ../src/score { WrittenNote }
-import ./pieces { key_named }
+import ./helpers/pieces { key_named }
 
 const piece = ["C3 E4 G4", "F3 F4 A4", "G3 D4 B4", "C3 E4 C5", "F3 F4 A4", "C3 E4 G4"]
 

@@ -1,9 +1,9 @@
 // Plays marked pieces with either hand or both, and sums up the reports.
 
-import ../src/midi { Press }
-import ../src/reports { BarReport }
-import ../src/score { Hand, WrittenNote }
-import ../src/set_bars { SetBars }
+import ../../src/midi { Press }
+import ../../src/reports { BarReport }
+import ../../src/score { Hand, WrittenNote }
+import ../../src/set_bars { SetBars }
 import ./drawn { follow }
 import ./pieces { Piece, minuet, ode_to_joy }
 

@@ -1,8 +1,8 @@
 // Short ways for the other tests to write scores and reports.
 
-import ./keys { Key }
-import ./reports { BarReport }
-import ./score { Hand, WrittenNote }
+import ../../src/keys { Key }
+import ../../src/reports { BarReport }
+import ../../src/score { Hand, WrittenNote }
 
 // Reads a score such as "C E G | CEG c". Each word is a chord that lasts one beat, and its letters
 // are white keys in the two octaves from middle C. A "-" holds the chord for another beat.

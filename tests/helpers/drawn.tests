@@ -1,12 +1,12 @@
 // Draws pieces and playing for the other tests, follows them, and checks the reports.
 
 import random
-import ../follower { Follower, Settings }
-import ../src/keys { Key }
-import ../src/midi { Press }
-import ../src/reports { BarReport }
-import ../src/score { Hand, WrittenNote }
-import ../src/set_bars { SetBars }
+import ../../follower { Follower, Settings }
+import ../../src/keys { Key }
+import ../../src/midi { Press }
+import ../../src/reports { BarReport }
+import ../../src/score { Hand, WrittenNote }
+import ../../src/set_bars { SetBars }
 
 // With so few keys, chords and whole bars are often alike.
 const few_keys: List<Key> = [0, 60, 63, 64, 127]

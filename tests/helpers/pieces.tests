@@ -1,9 +1,9 @@
 // Real pieces, on which only the costs of drilling and of changing hands were tuned. They repeat
 // themselves more than drawn ones do.
 
-import ../src/keys { Key }
-import ../src/samples { for_hand }
-import ../src/score { WrittenNote }
+import ../../src/keys { Key }
+import ./samples { for_hand }
+import ../../src/score { WrittenNote }
 
 // Bars are numbered from 0, and onsets are in quavers.
 pub data Piece { bar_length: Int, right: List<WrittenNote>, left: List<WrittenNote> }
