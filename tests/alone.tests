@@ -1,54 +1,35 @@
 // Compares one hand against a marked score with the same playing against its part alone.
 
 import ../follower { Follower, default_settings }
-import ../src/midi { Press }
 import ../src/reports { BarReport }
 import ../src/score { Hand, WrittenNote }
-import ./helpers/drawn { follow, played_without }
-import ./helpers/pieces { minuet, ode_to_joy }
+import ./helpers/drawn { played_without }
+import ./helpers/music { Hands, Music, Pass, pass }
+import ./helpers/pieces { the_minuet, the_ode }
 
-// Plays each range of bars at 300 ms to a quaver, with this pause between them.
-fn play(part: [WrittenNote], passages: [(Int, Int)], pause: Duration) -> List<Press> {
-  var presses = List<Press>()
-  for (first, last) in passages {
-    notes = part.filter(note => first <= note.bar <= last).sorted_by(note => note.onset)
-    start = (presses.last()?.time else 0s) + pause
-    for note in notes {
-      presses.push(Press { key: note.key, time: start + 300ms * (note.onset - notes[0].onset) })
-    }
-  }
-
-  presses
+fn expect_the_parts_reports(music: Music, hand: Hands, passes: [Pass]) {
+  presses = music.practice(passes)
+  alone = music.unmarked(hand).follow(presses)
+  expect music.follow(presses) == alone.map(report => BarReport { ..report, resting: hand.resting })
 }
 
-fn expect_the_parts_reports(
-  piece: [WrittenNote],
-  resting: Hand,
-  passages: [(Int, Int)],
-  pause: Duration,
-) {
-  part = played_without(resting, piece)
-  presses = play(part, passages, pause)
-  expect follow(piece, presses)
-    == follow(part, presses).map(report => BarReport { ..report, resting })
-}
-
-test "one hand that drills a passage is followed as in its part alone" {
-  piece = each(minuet(), ode_to_joy()).marked()
-  resting = each(Hand.all)
-  last = each(1..16)
-  drill = (last - 1, last)
-  expect_the_parts_reports(piece, resting, [(0, last), drill, drill, (0, 3)], 3s)
+test "one hand that repeats a passage is followed as in its part alone" {
+  music = each(the_minuet(), the_ode())
+  hand = each(Hands.right, Hands.left)
+  last = each(2..=16)
+  again = pass(hand, last - 1, last)
+  expect_the_parts_reports(music, hand, [pass(hand, 1, last), again, again, pass(hand, 1, 4)])
 }
 
 test "so is one that starts anywhere after a break" {
-  piece = each(minuet(), ode_to_joy()).marked()
-  resting = each(Hand.all)
-  first = each(0..15)
-  expect_the_parts_reports(piece, resting, [(0, each(5, 11)), (first, first + 1)], 40s)
+  music = each(the_minuet(), the_ode())
+  hand = each(Hands.right, Hands.left)
+  first = each(1..=15)
+  passes = [pass(hand, 1, each(6, 12)), pass(hand, first, first + 1, pause: 40s)]
+  expect_the_parts_reports(music, hand, passes)
 }
 
-// Returns the bar that was being played as each report came, or 16 for those that came at the end.
+// Returns the bar that was being played as each report came, or 17 for those that came at the end.
 fn delivery_bars(piece: [WrittenNote], played: [WrittenNote]) -> List<Int> {
   var follower = Follower.new(piece, default_settings()), bars = List<Int>()
   for note in played.sorted_by(note => note.onset) {
@@ -56,12 +37,12 @@ fn delivery_bars(piece: [WrittenNote], played: [WrittenNote]) -> List<Int> {
     expect follower.likely_bar() == note.bar
   }
 
-  bars + follower.finish().map(_ => 16)
+  bars + follower.finish().map(_ => 17)
 }
 
 // The first bar needs the second to show whether a hand is resting.
 test "in a marked score, only the first report of a correct performance may come later" {
-  piece = each(minuet(), ode_to_joy()).marked()
+  piece = each(the_minuet(), the_ode()).notes
   whole = played_without(none, piece)
   plain = delivery_bars(whole, whole)
   bars = delivery_bars(piece, whole)
@@ -81,7 +62,7 @@ fn bars_with_pauses(part: [WrittenNote]) -> List<Int> {
 }
 
 test "one hand's reports also wait for four bars after a pause, which may be a first pass" {
-  piece = each(minuet(), ode_to_joy()).marked()
+  piece = each(the_minuet(), the_ode()).notes
   part = played_without(each(Hand.all), piece)
   plain = delivery_bars(part, part)
   for index, bar in delivery_bars(piece, part) {

@@ -5,29 +5,24 @@ import ../follower { Follower, default_settings }
 import ../src/keys { Key }
 import ../src/reports { BarReport }
 import ../src/score { WrittenNote }
-import ./helpers/pieces { minuet, ode_to_joy }
+import ./helpers/following { push_all, steadily }
+import ./helpers/music { Hands, Music }
+import ./helpers/pieces { the_minuet, the_ode }
 
-type Session { piece: List<WrittenNote>, follower: Follower, now: Duration = 0s }
+type Session { music: Music, follower: Follower, now: Duration = 0s }
 
-fn Session.new(take piece: List<WrittenNote>) -> Session {
-  piece.sort_by(note => note.onset)
-  Session { follower: Follower.new(piece, default_settings()), piece }
+fn Session.new(take music: Music) -> Session {
+  Session { follower: Follower.new(music.notes, default_settings()), music }
 }
 
-// Plays the notes at 300 ms to a quaver.
 fn Session.play(edit self, notes: [WrittenNote]) -> List<BarReport> {
-  var reports = List<BarReport>()
-  start = @now
-  for note in notes {
-    @now = start + 300ms * (note.onset - notes[0].onset)
-    reports.append(@follower.push([0x90, note.key, 80], @now))
-  }
-
-  reports
+  presses = steadily(notes, @music.unit, @now)
+  @now = presses.last()?.time else @now
+  push_all(edit @follower, presses)
 }
 
 fn Session.play_bars(edit self, first: Int, last: Int) -> List<BarReport> {
-  @play(@piece.filter(note => first <= note.bar <= last))
+  @play(@music.part(:both, first, last))
 }
 
 // The break is noticed by a push during it, or else by the next press.
@@ -36,14 +31,7 @@ fn Session.rest(edit self, is_noticed: Bool) {
   if is_noticed { _ = @follower.push([], @now) }
 }
 
-// The Ode's bars are numbered from 1 here. Bars 5 to 8 are the same as 13 to 16, and begin as 1 to
-// 3 do.
-fn ode() -> Session {
-  Session((ode_to_joy().right + ode_to_joy().left).map(note => WrittenNote {
-    ..note,
-    bar: note.bar + 1,
-  }))
-}
+fn ode() -> Session { Session(the_ode().unmarked()) }
 
 // Plays some bars and finishes. Expects a start and no faults, and lists each bar and its attempt.
 fn Session.end_with(edit self, first: Int, last: Int) -> Text {
@@ -110,8 +98,9 @@ fn keys_in(chords: [List<WrittenNote>]) -> List<List<Key>> {
 // They have to be put at the beginning if it has those chords, or else at the latest passage that
 // does and isn't beyond `next`.
 fn expect_the_rules_passage(piece: [WrittenNote], next: Int, first: Int, count: Int) {
-  var session = Session(piece)
-  chords = session.piece.chunks_by(note => note.onset).map(chord => copy chord)
+  var session = Session(Music { notes: piece })
+  in_order = piece.sorted_by(note => note.onset)
+  chords = in_order.chunks_by(note => note.onset).map(chord => copy chord)
   passage = chords[first..].first_items(count)
   fitting = List
     .filled_by(next + 1, start => start)
@@ -127,11 +116,10 @@ fn expect_the_rules_passage(piece: [WrittenNote], next: Int, first: Int, count: 
 
 // A late start in the first bar omits what's before it, so it fits no better than other readings.
 test "a real piece can be carried on from any chord after its first bar" {
-  music = each(minuet(), ode_to_joy())
-  piece = music.right + each(music.left, [])
+  piece = each(the_minuet(), the_ode()).unmarked(each(Hands.both, Hands.right)).notes
   count = each(1, 4, 16)
-  onsets = Set.of(piece.map(note => note.onset))
-  for next in onsets.count(onset => onset < music.bar_length)..onsets.size {
+  chords = Set.of(piece.map(note => (note.bar, note.onset)))
+  for next in chords.count(((bar, _)) => bar == 1)..chords.size {
     expect_the_rules_passage(piece, next, first: next, count)
   }
 }
@@ -170,8 +158,7 @@ test "a slip or a jump after the break doesn't change the passage" {
   var session = ode()
   _ = session.play_bars(1, 13)
   session.rest(is_noticed: true)
-  var reports =
-    session.play(session.piece.filter(note => note.bar is 14 | 15 and note.onset != 108))
+  var reports = session.play(session.music.part(:both, 14, 15).filter(note => note.onset != 108))
   session.now += 2s
   reports += session.play_bars(15, 16) + session.follower.finish()
   expect reports.map(report => (report.bar, report.omissions.size))

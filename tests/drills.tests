@@ -5,13 +5,11 @@ import ../follower { Follower, default_settings }
 import ../src/keys { Key }
 import ../src/midi { Press }
 import ../src/reports { BarReport }
+import ../src/score { Hand }
+import ./helpers/following { follow }
+import ./helpers/music { Hands, Music, Pass, clean_report, drill, expect_clean, pass }
+import ./helpers/pieces { key_named, the_minuet, the_ode }
 import ./helpers/samples { marked }
-import ../src/score { Hand, WrittenNote }
-import ./helpers/drawn { follow }
-import ./helpers/music {
-  Hands, Music, Pass, clean_report, drill, expect_clean, pass, the_minuet, the_ode,
-}
-import ./helpers/pieces { key_named }
 
 fn either_hand() -> Hands { each(Hands.right, Hands.left) }
 
@@ -78,7 +76,7 @@ test "the passage is one from which the last pass carries on with the right note
     right: "g a | c d | e f | g - | c d | e f | g - | a b",
     left: "G - | C - | D - | E - | C - | D - | EF - | A -",
   )
-  music = Music { notes, unit: 300ms }
+  music = Music { notes }
   (played, first) = each((1, 5), (4, 2))
   passes = up_to(played) + drill(:right, first, first + 1)[..2] + [pass(:both, first, first + 2)]
   expect_clean(music, passes + each(List<Pass>(), up_to(1)))
@@ -142,7 +140,7 @@ test "a stop between the hands of one chord is no drill" {
 // more.
 test "a stop inside a chord is reported as with no marks, unless a whole drill fits" {
   music = each(the_minuet(), the_ode())
-  unmarked = music.notes.map(note => WrittenNote { ..note, hand: none })
+  unmarked = music.unmarked()
   bar = each(2..=16)
   is_left_first = each(false, true)
   var presses = music.practice(up_to(bar))
@@ -156,13 +154,13 @@ test "a stop inside a chord is reported as with no marks, unless a whole drill f
 
   for count in [0, again.size - 1] {
     broken_off = music.play(:both, bar, bar, presses[presses.size - 1].time + 3s)[..count]
-    expect follow(music.notes, presses + broken_off) == follow(unmarked, presses + broken_off)
+    expect follow(music.notes, presses + broken_off) == unmarked.follow(presses + broken_off)
   }
 }
 
 // Its first two bars are the same chord, so a drill of the first spells them both.
 fn two_like_chords() -> Music {
-  Music { notes: marked(right: "c | c | d e | f g", left: "C | C | D - | F -"), unit: 300ms }
+  Music { notes: marked(right: "c | c | d e | f g", left: "C | C | D - | F -") }
 }
 
 test "playing that's correct from the beginning comes before a drill" {
@@ -178,7 +176,7 @@ test "it's a drill after all if only that fits how it carries on" {
 
 test "a hand's whole part is settled, though its last bar would begin a drill somewhere else" {
   notes = marked(right: "c d | e f | g a | c d", left: "C D | E - | G - | A B")
-  music = Music { notes, unit: 300ms }
+  music = Music { notes }
   expect music.report(music.practice([pass(:right, 1, 3)] + drill(:right, 1, 1)))
     == "*1R 2R 3R 4R~2.7s@6 <4:1.2L <1:1.3"
 }
@@ -186,7 +184,7 @@ test "a hand's whole part is settled, though its last bar would begin a drill so
 test "it isn't settled while the playing is also correct for the other hand" {
   (tune, bass) = ("c - d - e | f g", "- c - d - | - -")
   (notes, begins) = each((marked(tune, bass), Hands.right), (marked(bass, tune), Hands.left))
-  music = Music { notes, unit: 300ms }
+  music = Music { notes }
   expect_clean(music, drill(begins, 1, 1))
 }
 

@@ -5,12 +5,13 @@ import ../src/keys { Key }
 import ../src/midi { Press }
 import ../src/pace { Hesitation }
 import ../src/score { Hand, WrittenNote }
-import ./helpers/drawn { follow }
-import ./helpers/music { Hands, Music, Pass, pass, the_minuet, the_ode }
+import ./helpers/following { follow }
+import ./helpers/music { Hands, Music, Pass, pass }
+import ./helpers/pieces { the_minuet, the_ode }
 
 // Plays the passes, and in the last one stops for five seconds before each of these onsets.
 fn with_stops(music: Music, passes: [Pass], onsets: [Int]) -> List<Press> {
-  Pass { hands, first, last } = passes[passes.size - 1]
+  Pass { hands, first, last, .. } = passes[passes.size - 1]
   notes = music.part(hands, first, last)
   var presses = music.practice(passes)
   start = presses.size - notes.size

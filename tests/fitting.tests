@@ -6,21 +6,25 @@ import ../src/keys { Key }
 import ../src/midi { Press }
 import ../src/reports { BarReport }
 import ../src/score { Hand, WrittenNote }
-import ./helpers/drawn { any_bars, any_marked_piece, follow, played_without }
+import ./helpers/drawn { any_bars, any_marked_piece, played_without }
+import ./helpers/following { follow }
 
 // The notes that one pass has to play, and any hand that rests in it.
-data Pass { resting: Hand?, notes: List<WrittenNote> }
+data PassNotes { resting: Hand?, notes: List<WrittenNote> }
 
 // Returns the three passes of every drill that the piece has.
-fn all_drills(piece: [WrittenNote]) -> List<List<Pass>> {
+fn all_drills(piece: [WrittenNote]) -> List<List<PassNotes>> {
   bars = piece.chunks_by(note => note.bar)
-  var drills = List<List<Pass>>()
+  var drills = List<List<PassNotes>>()
   for first in 0..bars.size {
     for count in 1..=min(4, bars.size - first) {
       passage = bars[first..first + count].flat_map(bar => copy bar)
       for side in 0..2 {
         order: List<Hand?> = [Hand.all[side], Hand.all[1 - side], none]
-        drills.push(order.map(resting => Pass { resting, notes: played_without(resting, passage) }))
+        drills.push(order.map(resting => PassNotes {
+          resting,
+          notes: played_without(resting, passage),
+        }))
       }
     }
   }
@@ -33,9 +37,9 @@ fn follows_a_pause(presses: [Press], index: Size) -> Bool {
 }
 
 // A drill that the presses from `start` up to `end` fit.
-data Fit { start: Size, end: Size, passes: List<Pass> }
+data Fit { start: Size, end: Size, passes: List<PassNotes> }
 
-fn fit_at(presses: [Press], start: Size, passes: [Pass]) -> Fit? {
+fn fit_at(presses: [Press], start: Size, passes: [PassNotes]) -> Fit? {
   var end = start
   for pass in passes {
     if not follows_a_pause(presses, end) { return none }
@@ -82,7 +86,7 @@ fn is_reported(fit: Fit, piece: [WrittenNote], presses: [Press], all: [BarReport
   true
 }
 
-fn is_shown(pass: Pass, reports: [BarReport], piece: [WrittenNote], is_first: Bool) -> Bool {
+fn is_shown(pass: PassNotes, reports: [BarReport], piece: [WrittenNote], is_first: Bool) -> Bool {
   bars = pass.notes.chunks_by(note => note.bar)
   if reports.size != bars.size { return false }
   for index, report in reports {
@@ -116,7 +120,7 @@ fn add(edit presses: List<Press>, key: Key, gap: Duration) {
 fn any_practice(
   edit rng: random.Rng,
   piece: [WrittenNote],
-  drills: [List<Pass>],
+  drills: [List<PassNotes>],
   opening: [Press],
 ) -> List<Press> {
   var presses = copy opening

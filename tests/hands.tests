@@ -2,11 +2,11 @@
 
 import ../follower { Follower, default_settings }
 import ../src/midi { Press }
-import ./helpers/samples { for_hand }
 import ../src/score { Hand, WrittenNote }
-import ./helpers/drawn { follow }
-import ./helpers/music { Music, pass, the_minuet }
-import ./helpers/pieces { key_named }
+import ./helpers/following { follow }
+import ./helpers/music { Music, pass }
+import ./helpers/pieces { key_named, the_minuet }
+import ./helpers/samples { for_hand }
 
 // Each word is a note and its onset, in bars of four crotchets.
 fn crotchets(text: Str) -> List<WrittenNote> {
@@ -122,8 +122,7 @@ test "it's a skip if both hands leave those bars out, whether or not the score i
   music = with_a_solo()
   presses = music.play(:both, 1, 2) + music.play(:both, 6, 7, 4800ms)
   expect music.report(presses) == "*1 2 >2:6 7"
-  expect follow(music.notes.map(note => WrittenNote { ..note, hand: none }), presses)
-    == follow(music.notes, presses)
+  expect music.unmarked().follow(presses) == follow(music.notes, presses)
 }
 
 test "a score with one note unmarked is refused" {

@@ -2,24 +2,25 @@
 // true one, so these tests set a floor on the share that's right. Their seeds are fixed.
 
 import random
-import ../follower { Follower, default_settings }
 import ../src/keys { Key }
-import ../src/reports { BarReport }
-import ../src/score { Hand, WrittenNote }
-import ./helpers/pieces { Piece, minuet, ode_to_joy }
+import ../src/midi { Press }
+import ../src/score { WrittenNote }
+import ./helpers/music { Hands, Music }
+import ./helpers/pieces { the_minuet, the_ode }
+import ./helpers/samples { for_hand }
 
 const bar_count = 16
 const scale: List<Key> = [60, 62, 64, 65, 67, 69, 71, 72, 74, 76, 77, 79]
 const triads: List<List<Key>> = [[48, 52, 55], [48, 53, 57], [47, 50, 55], [45, 48, 52]]
 
 // A tune that moves by small steps, in quavers and crotchets, over block or broken chords.
-fn compose(edit rng: random.Rng) -> Piece {
+fn compose(edit rng: random.Rng) -> Music {
   var right = List<WrittenNote>(), left = List<WrittenNote>(), degree = 4
-  for bar in 0..bar_count {
+  for bar in 1..=bar_count {
     triad = triads[rng.below(triads.size)]
     is_broken = rng.chance(0.5)
     for quaver in 0..8 {
-      onset = 8 * bar + quaver
+      onset = 8 * (bar - 1) + quaver
       if quaver % 2 == 0 or rng.chance(0.3) {
         degree = (degree + rng.below(5) - 2).clamp(0, scale.size - 1)
         right.push(WrittenNote { bar, onset, key: scale[degree] })
@@ -33,39 +34,33 @@ fn compose(edit rng: random.Rng) -> Piece {
     }
   }
 
-  Piece { bar_length: 8, right, left }
+  Music { notes: for_hand(:right, right) + for_hand(:left, left) }
 }
 
-// The costs were tuned on drawn tunes.
-type Music = drawn | minuet | ode_to_joy
+// The costs were tuned on drawn tunes. A bar's length is in quavers.
+table Tune   | bar_length: Int {
+  drawn      | 8
+  minuet     | 6
+  ode_to_joy | 8
+}
 
-fn piece_of(edit rng: random.Rng, music: Music) -> Piece {
-  match music {
+fn music_of(edit rng: random.Rng, tune: Tune) -> Music {
+  match tune {
     :drawn => compose(edit rng)
-    :minuet => minuet()
-    :ode_to_joy => ode_to_joy()
-  }
-}
-
-type Hands = both | right | left
-
-fn notes_for(piece: Piece, hands: Hands) -> List<WrittenNote> {
-  match hands {
-    :both => piece.right + piece.left
-    :right => piece.right
-    :left => piece.left
+    :minuet => the_minuet()
+    :ode_to_joy => the_ode()
   }
 }
 
 // The notes that the follower is given. Only `marked` says which hand plays what.
 type Supplied = both | right | left | marked
 
-fn score_of(piece: Piece, supplied: Supplied) -> List<WrittenNote> {
+fn score_of(music: Music, supplied: Supplied) -> Music {
   match supplied {
-    :both => notes_for(piece, :both)
-    :right => piece.right
-    :left => piece.left
-    :marked => piece.marked()
+    :both => music.unmarked()
+    :right => music.unmarked(:right)
+    :left => music.unmarked(:left)
+    :marked => music
   }
 }
 
@@ -73,18 +68,21 @@ fn score_of(piece: Piece, supplied: Supplied) -> List<WrittenNote> {
 // `changes` hands chooses them afresh on going back, and now and then at a bar line.
 data Pupil { slips: F64 = 0.0, restarts: F64 = 0.0, hands: Hands = :both, changes: Bool = false }
 
-// A press, and the onset and the hands that the pupil meant it for.
-data Intent { key: Key, time: Duration, onset: Int, hands: Hands }
+// A press, and the bar and the hands that the pupil meant it for.
+data Intent { press: Press, bar: Int, hands: Hands }
 
 data Practice { presses: List<Intent> = [], restarts: Int = 0 }
 
-fn practice(edit rng: random.Rng, piece: Piece, pupil: Pupil) -> Practice {
-  length = piece.bar_length
+fn practice(edit rng: random.Rng, music: Music, length: Int, pupil: Pupil) -> Practice {
   var done = Practice {}, time = 0s, onset = 0, hands = pupil.hands
   while onset < length * bar_count {
-    chord = notes_for(piece, hands).filter(note => note.onset == onset)
+    chord = music.notes.filter(note => note.onset == onset and hands.plays(note))
     for index, key in strike(edit rng, chord, pupil) {
-      done.presses.push(Intent { key, time: time + 12ms * index, onset, hands })
+      done.presses.push(Intent {
+        press: Press { key, time: time + 12ms * index },
+        bar: 1 + onset / length,
+        hands,
+      })
     }
 
     time += 1ms * (270 + rng.below(60))
@@ -117,7 +115,7 @@ fn strike(edit rng: random.Rng, chord: [WrittenNote], pupil: Pupil) -> List<Key>
   keys
 }
 
-data Tally {
+data Totals {
   presses: Int = 0,
   in_wrong_bar: Int = 0,
   restarts: Int = 0,
@@ -126,35 +124,29 @@ data Tally {
   with_wrong_hands: Int = 0,
 }
 
-fn tally(
+fn measure(
   pupil: Pupil,
-  music: Music = :drawn,
+  tune: Tune = :drawn,
   supplied: Supplied = :both,
   first_seed: u64 = 0,
   count: u64 = 20,
-) -> Tally {
-  var total = Tally {}
+) -> Totals {
+  var total = Totals {}
   for seed in first_seed..first_seed + count {
     var rng = random.new(seed)
-    piece = piece_of(edit rng, music)
-    Practice { presses, restarts } = practice(edit rng, piece, pupil)
-    var follower = Follower.new(score_of(piece, supplied), default_settings())
-    var reports = List<BarReport>()
-    for press in presses {
-      reports.append(follower.push([0x90, press.key, 80], press.time))
-    }
-
-    reports.append(follower.finish())
+    music = music_of(edit rng, tune)
+    Practice { presses, restarts } = practice(edit rng, music, tune.bar_length, pupil)
+    reports = score_of(music, supplied).follow(presses.map(each => each.press))
 
     bars = reports.flat_map(report => report.notes.map(_ => report.bar))
     for index, press in presses {
-      if bars[index] != press.onset / piece.bar_length { total.in_wrong_bar += 1 }
+      if bars[index] != press.bar { total.in_wrong_bar += 1 }
     }
 
     // Each hand has notes of its own in every bar of these pieces.
     var first = 0
     for report in reports {
-      if hands_in(report) != presses[first].hands { total.with_wrong_hands += 1 }
+      if report.resting != presses[first].hands.resting { total.with_wrong_hands += 1 }
       first += report.notes.size
     }
 
@@ -168,33 +160,28 @@ fn tally(
   total
 }
 
-fn hands_in(report: BarReport) -> Hands {
-  resting: Hand = report.resting else return :both
-  if resting is :left { :right } else { :left }
-}
-
 test "on drawn tunes, a pupil who only restarts is followed exactly" {
-  total = tally(Pupil { restarts: 0.03 })
+  total = measure(Pupil { restarts: 0.03 })
   expect total.restarts > 50 and total.in_wrong_bar == 0 and total.miscounted_jumps == 0
 }
 
 test "on drawn tunes, a pupil who slips on one note in five is hardly ever lost" {
-  total = tally(Pupil { slips: 0.07, restarts: 0.03 })
+  total = measure(Pupil { slips: 0.07, restarts: 0.03 })
   expect total.in_wrong_bar * 200 <= total.presses
   expect total.miscounted_jumps * 10 <= total.restarts
 }
 
 test "on drawn tunes, one hand alone is mostly followed" {
-  total = tally(Pupil { slips: 0.01, restarts: 0.03, hands: each(Hands.right, Hands.left) })
+  total = measure(Pupil { slips: 0.01, restarts: 0.03, hands: each(Hands.right, Hands.left) })
   expect total.in_wrong_bar * 10 <= total.presses
 }
 
-// Tallies pupils without slips, and pupils with them. The costs weren't tuned on these seeds.
-fn survey(music: Music, supplied: Supplied, pupil: Pupil) -> (Tally, Tally) {
+// Measures pupils without slips, and pupils with them. The costs weren't tuned on these seeds.
+fn survey(tune: Tune, supplied: Supplied, pupil: Pupil) -> (Totals, Totals) {
   careful = Pupil { ..pupil, restarts: 0.03 }
   (
-    tally(careful, music, supplied, first_seed: 1000, count: 50),
-    tally(Pupil { ..careful, slips: 0.07 }, music, supplied, first_seed: 2000, count: 50),
+    measure(careful, tune, supplied, first_seed: 1000, count: 50),
+    measure(Pupil { ..careful, slips: 0.07 }, tune, supplied, first_seed: 2000, count: 50),
   )
 }
 
@@ -202,7 +189,7 @@ fn percent(some_of: Int, all: Int) -> Int { (100 * some_of).ceil_div(all) }
 
 // Returns the percentages of notes in the wrong bar without slips and with them, and of jumps that
 // are miscounted with them, each rounded up.
-fn misses_in(careful: Tally, slipping: Tally) -> (Int, Int, Int) {
+fn misses_in(careful: Totals, slipping: Totals) -> (Int, Int, Int) {
   (
     percent(careful.in_wrong_bar, careful.presses),
     percent(slipping.in_wrong_bar, slipping.presses),
@@ -210,8 +197,8 @@ fn misses_in(careful: Tally, slipping: Tally) -> (Int, Int, Int) {
   )
 }
 
-fn misses(music: Music, hands: Hands, supplied: Supplied) -> (Int, Int, Int) {
-  (careful, slipping) = survey(music, supplied, Pupil { hands })
+fn misses(tune: Tune, hands: Hands, supplied: Supplied) -> (Int, Int, Int) {
+  (careful, slipping) = survey(tune, supplied, Pupil { hands })
   misses_in(careful, slipping)
 }
 
@@ -236,9 +223,9 @@ test misses {
 
 // The same for a marked score, and then the percentages of attempts whose resting hand is wrong,
 // without slips and with them. With no `hands`, the pupil changes them.
-fn marked_misses(music: Music, hands: Hands?) -> ((Int, Int, Int), (Int, Int)) {
+fn marked_misses(tune: Tune, hands: Hands?) -> ((Int, Int, Int), (Int, Int)) {
   pupil = if hands is some(kept) { Pupil { hands: kept } } else { Pupil { changes: true } }
-  (careful, slipping) = survey(music, :marked, pupil)
+  (careful, slipping) = survey(tune, :marked, pupil)
   (
     misses_in(careful, slipping),
     (

@@ -4,7 +4,8 @@
 import random
 import ../src/keys { Key }
 import ../src/score { Hand, WrittenNote }
-import ./helpers/music { Hands, Music, Pass, clean_report, pass, the_minuet }
+import ./helpers/music { Hands, Music, Pass, clean_report, pass }
+import ./helpers/pieces { the_minuet }
 
 const bar_count = 6
 
@@ -19,7 +20,7 @@ fn unlike_notes(edit rng: random.Rng) -> Music {
     }
   }
 
-  Music { notes, unit: 300ms }
+  Music { notes }
 }
 
 test "each pass is reported whole, wherever each hand's notes begin and end" (seed: u64) {

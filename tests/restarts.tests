@@ -2,9 +2,10 @@
 
 import random
 import ../src/reports { BarReport }
-import ./helpers/drawn { any_bars, follow }
-import ./helpers/music { Hands, Music, clean_report, expect_clean, pass, the_minuet, the_ode }
-import ./helpers/pieces { key_named }
+import ./helpers/drawn { any_bars }
+import ./helpers/following { follow }
+import ./helpers/music { Hands, Music, clean_report, expect_clean, pass }
+import ./helpers/pieces { key_named, the_minuet, the_ode }
 
 test "a restart is put at the stop, and not at a long note before it" {
   expect_clean(the_ode(), [pass(:both, 1, 14), pass(:both, 3, 4)])

@@ -5,12 +5,13 @@ import random
 import ../src/keys { Key }
 import ../src/midi { Press }
 import ../src/reports { BarReport }
-import ./helpers/samples { marked, summary }
 import ../src/score { Hand, WrittenNote }
 import ./helpers/drawn {
   any_gap, any_marked_piece, any_playing, expect_bar_is_accounted_for, expect_no_wrong_notes,
-  follow, played_without,
+  played_without,
 }
+import ./helpers/following { follow }
+import ./helpers/samples { marked, summary }
 
 fn own_notes(piece: [WrittenNote], hand: Hand) -> List<WrittenNote> {
   others = played_without(hand, piece)

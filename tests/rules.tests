@@ -8,9 +8,9 @@ import ../src/pace { Hesitation }
 import ../src/reports { BarReport }
 import ../src/score { WrittenNote }
 import ./helpers/drawn {
-  any_gap, any_piece, any_playing, expect_bar_is_accounted_for, expect_no_wrong_notes, follow,
-  places,
+  any_gap, any_piece, any_playing, expect_bar_is_accounted_for, expect_no_wrong_notes, places,
 }
+import ./helpers/following { follow }
 
 // A piece's chords are drawn in any order, so its notes are played as they're listed.
 test "right notes are never blamed, whatever their timing" (seed: u64) {

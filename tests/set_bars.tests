@@ -3,14 +3,12 @@
 import ../follower { Follower, Settings }
 import ../src/midi { Press }
 import ../src/reports { BarReport }
-import ./helpers/samples { summary, written }
 import ../src/score { WrittenNote }
 import ../src/set_bars { SetBars }
-import ./helpers/drawn { follow }
-import ./helpers/music {
-  Hands, Music, describe_all, drill, expect_clean, pass, the_minuet, the_ode,
-}
-import ./helpers/pieces { key_named }
+import ./helpers/following { follow }
+import ./helpers/music { Hands, Music, describe_all, drill, expect_clean, pass }
+import ./helpers/pieces { key_named, the_minuet, the_ode }
+import ./helpers/samples { summary, written }
 
 fn follower_for(notes: [WrittenNote], first: Int, last: Int) -> Follower {
   Follower.new(notes, Settings { set_bars: SetBars { first, last } })
@@ -36,9 +34,8 @@ fn last_line() -> Music { the_ode().with_set(13, 16) }
 
 test "a line that's set is reported at its own bars" {
   expect_clean(last_line(), [pass(each(Hands.all), 13, 16)])
-  unmarked = last_line().notes.map(note => WrittenNote { ..note, hand: none })
   presses = the_ode().play(:both, 13, 16)
-  expect Music { ..last_line(), notes: unmarked }.report(presses) == "*13 14 15 16"
+  expect last_line().unmarked().report(presses) == "*13 14 15 16"
   expect the_ode().report(presses) == "*5 6 7 8"
 }
 

@@ -1,10 +1,9 @@
 // Set bars that are played several times with the right notes, by any hands.
 
 import ../src/reports { BarReport }
-import ./helpers/drawn { follow }
-import ./helpers/music {
-  Hands, Pass, clean_report, describe_all, expect_clean, pass, the_minuet, the_ode,
-}
+import ./helpers/following { follow }
+import ./helpers/music { Hands, Pass, clean_report, describe_all, expect_clean, pass }
+import ./helpers/pieces { the_minuet, the_ode }
 
 fn passes_at(first: Int, last: Int, hands: [Hands]) -> List<Pass> {
   hands.map(each => pass(each, first, last))

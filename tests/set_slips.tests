@@ -3,8 +3,8 @@
 import ../src/keys { Key }
 import ../src/set_bars { SetBars }
 import ./helpers/drawn { expect_no_costly_move }
-import ./helpers/music { Hands, the_minuet, the_ode }
-import ./helpers/pieces { key_named }
+import ./helpers/music { Hands }
+import ./helpers/pieces { key_named, the_minuet, the_ode }
 
 test "the wrong note is reported in the set bars, though the opening has its key" {
   music = the_ode().with_set(13, 16)

@@ -4,13 +4,14 @@ import random
 import ../src/keys { Key }
 import ../src/midi { Press }
 import ../src/reports { BarReport, Verdict }
-import ./helpers/samples { marked, summary, written }
 import ../src/score { Hand, WrittenNote }
 import ../src/set_bars { SetBars }
 import ./helpers/drawn {
   any_bars, any_gap, any_part, any_piece, any_playing, any_score, expect_bar_is_accounted_for,
-  expect_no_costly_move, expect_no_wrong_notes, follow, in_bars, places, played_without,
+  expect_no_costly_move, expect_no_wrong_notes, in_bars, places, played_without,
 }
+import ./helpers/following { follow, steadily }
+import ./helpers/samples { marked, summary, written }
 
 // Any gap may come between two chords, but none that's long enough to begin a drill's pass. Any
 // that's short of a wait may come inside one.
@@ -105,10 +106,6 @@ test "any playing is judged by where it's put, and not by which bars are set" (s
   for report in reports {
     expect_bar_is_accounted_for(piece.filter(note => note.bar == report.bar), report)
   }
-}
-
-fn steadily(notes: [WrittenNote], unit: Duration) -> List<Press> {
-  notes.map(note => Press { key: note.key, time: unit * note.onset })
 }
 
 fn summary_of(piece: [WrittenNote], playing: Str, unit: Duration, first: Int, last: Int) -> Text {

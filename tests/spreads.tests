@@ -7,13 +7,14 @@ import ../src/parts { Parts }
 import ../src/reports { BarReport, Omission, Reporter }
 import ../src/score { Score, WrittenNote }
 import ../src/tracker { Placed, Step }
-import ./helpers/drawn { any_piece, follow }
-import ./helpers/pieces { key_named, minuet, ode_to_joy }
+import ./helpers/drawn { any_piece }
+import ./helpers/following { follow }
+import ./helpers/pieces { key_named, the_minuet, the_ode }
 
 // Plays the Ode steadily as far as the onset `last`, without the G4 that ends its first bar, and
 // with these keys for the chord that begins its second.
 fn without_the_g(chord: [Str], last: Int) -> List<BarReport> {
-  ode = ode_to_joy().right + ode_to_joy().left
+  ode = the_ode().unmarked().notes
   var presses = ode
     .filter(note => note.onset != 6 and note.onset != 8 and note.onset <= last)
     .map(note => Press { key: note.key, time: 300ms * note.onset })
@@ -27,7 +28,7 @@ fn without_the_g(chord: [Str], last: Int) -> List<BarReport> {
 fn expect_only_omissions(reports: [BarReport], bar_count: Int, omissions: [(Str, Size)]) {
   expect reports.flat_map(report => report.omissions)
     == omissions.map(((name, onset)) => Omission { onset, key: key_named(name) })
-  expect reports.map(report => report.bar) == List.filled_by(bar_count, bar => bar)
+  expect reports.map(report => report.bar) == List.filled_by(bar_count, index => index + 1)
   for report in reports {
     expect report.hesitations == [] and report.notes.all(note => note.verdict is :matched)
   }
@@ -114,8 +115,8 @@ fn spreads_a_chord(reports: [BarReport]) -> Bool {
 
 fn any_music(edit rng: random.Rng) -> List<WrittenNote> {
   match rng.below(3) {
-    0 => minuet().right + minuet().left
-    1 => ode_to_joy().right + ode_to_joy().left
+    0 => the_minuet().unmarked().notes
+    1 => the_ode().unmarked().notes
     else => any_piece(edit rng)
   }
 }

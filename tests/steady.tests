@@ -3,10 +3,12 @@
 import random
 import ../src/midi { Press }
 import ../src/reports { BarReport }
-import ./helpers/samples { marked, written }
 import ../src/score { WrittenNote }
-import ./helpers/drawn { any_bars, any_part, any_playing, any_score, follow, in_bars }
-import ./helpers/music { Music, expect_clean, pass, the_minuet }
+import ./helpers/drawn { any_bars, any_part, any_playing, any_score, in_bars }
+import ./helpers/following { follow }
+import ./helpers/music { Music, expect_clean, pass }
+import ./helpers/pieces { the_minuet }
+import ./helpers/samples { marked, written }
 
 test "a broken chord isn't put at the piece's first chord, with a wait" {
   bar = each(7, 10)
@@ -46,7 +48,11 @@ fn has_wait(report: BarReport) -> Bool {
 }
 
 // One hand doesn't count out a rest that's long enough to begin a drill's pass, which comes first.
-fn steadily(edit rng: random.Rng, notes: [WrittenNote], start: Duration = 0s) -> List<Press> {
+fn without_long_rests(
+  edit rng: random.Rng,
+  notes: [WrittenNote],
+  start: Duration = 0s,
+) -> List<Press> {
   unit = [30ms, 100ms, 200ms, 400ms][rng.below(4)]
   var presses = List<Press>(), time = start
   for index, note in notes {
@@ -68,7 +74,7 @@ test "steady playing gets no wait, from any bar, with any hands and any bars set
   start = (earlier.last()?.time else 0s) + 30s
   for _ in 0..5 {
     part = any_part(edit rng, piece)
-    presses = steadily(edit rng, in_bars(part, any_bars(edit rng, part)), start)
+    presses = without_long_rests(edit rng, in_bars(part, any_bars(edit rng, part)), start)
     reports = follow(piece, earlier + presses, set)
     expect not reports.any(report => report.notes[0].time >= start and has_wait(report))
   }
@@ -77,7 +83,7 @@ test "steady playing gets no wait, from any bar, with any hands and any bars set
 test "no set bars change the reports of a whole part that's played steadily" (seed: u64) {
   var rng = random.new(seed)
   piece = any_score(edit rng)
-  presses = steadily(edit rng, any_part(edit rng, piece))
+  presses = without_long_rests(edit rng, any_part(edit rng, piece))
   for _ in 0..5 {
     expect follow(piece, presses, any_bars(edit rng, piece)) == follow(piece, presses)
   }

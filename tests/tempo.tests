@@ -7,7 +7,8 @@ import ../src/midi { Press }
 import ../src/pace { Hesitation }
 import ../src/reports { BarReport }
 import ../src/score { Hand, WrittenNote }
-import ./helpers/drawn { any_marked_piece, any_piece, follow, played_without }
+import ./helpers/drawn { any_marked_piece, any_piece, played_without }
+import ./helpers/following { follow }
 
 // Times are in microseconds. `report` is the position of the report that the chord is in.
 data PlayedChord { report: Int, onset: Size, begun: Int, waits: Int }

@@ -1,12 +1,12 @@
 // Draws pieces and playing for the other tests, follows them, and checks the reports.
 
 import random
-import ../../follower { Follower, Settings }
 import ../../src/keys { Key }
 import ../../src/midi { Press }
 import ../../src/reports { BarReport }
 import ../../src/score { Hand, WrittenNote }
 import ../../src/set_bars { SetBars }
+import ./following { follow }
 
 // With so few keys, chords and whole bars are often alike.
 const few_keys: List<Key> = [0, 60, 63, 64, 127]
@@ -83,19 +83,6 @@ pub fn any_playing(edit rng: random.Rng, piece: [WrittenNote]) -> List<Press> {
   }
 
   presses
-}
-
-pub fn follow(
-  piece: [WrittenNote],
-  presses: [Press],
-  set_bars: SetBars? = none,
-) -> List<BarReport> {
-  var follower = Follower.new(piece, Settings { set_bars }), reports = List<BarReport>()
-  for press in presses {
-    reports.append(follower.push([0x90, press.key, 80], press.time))
-  }
-
-  reports + follower.finish()
 }
 
 // Lists the onset of each press, and how each attempt began.

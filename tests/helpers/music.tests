@@ -1,29 +1,16 @@
-// Plays marked pieces with either hand or both, and sums up the reports.
+// Plays passages of a piece with either hand or both, and sums up the reports.
 
 import ../../src/midi { Press }
 import ../../src/reports { BarReport }
 import ../../src/score { Hand, WrittenNote }
 import ../../src/set_bars { SetBars }
-import ./drawn { follow }
-import ./pieces { Piece, minuet, ode_to_joy }
+import ./following { follow, steadily }
 
 // `unit` is how long one step of the onsets is played for.
-pub data Music { notes: List<WrittenNote>, unit: Duration, set_bars: SetBars? = none }
+pub data Music { notes: List<WrittenNote>, unit: Duration = 300ms, set_bars: SetBars? = none }
 
 pub fn Music.with_set(self, first: Int, last: Int) -> Music {
   Music { ..self, set_bars: SetBars { first, last } }
-}
-
-pub fn the_minuet() -> Music { music_of(minuet()) }
-
-pub fn the_ode() -> Music { music_of(ode_to_joy()) }
-
-// Bars are numbered from 1 here.
-fn music_of(piece: Piece) -> Music {
-  Music {
-    notes: piece.marked().map(note => WrittenNote { ..note, bar: note.bar + 1 }),
-    unit: 300ms,
-  }
 }
 
 pub table Hands | resting: Hand? | mark: Str {
@@ -32,10 +19,18 @@ pub table Hands | resting: Hand? | mark: Str {
   left          | :right         | "L"
 }
 
+pub fn Hands.plays(self, note: WrittenNote) -> Bool { self is :both or note.hand != @resting }
+
+// Returns a score that has just these hands' notes, with no marks.
+pub fn Music.unmarked(self, hands: Hands = :both) -> Music {
+  notes = @notes.filter(note => hands.plays(note)).map(note => WrittenNote { ..note, hand: none })
+  Music { ..self, notes }
+}
+
 // Returns the notes that these hands have in bars `first` to `last`, in the order they're played.
 pub fn Music.part(self, hands: Hands, first: Int, last: Int) -> List<WrittenNote> {
   var notes = @notes
-    .filter(note => note.hand != hands.resting and first <= note.bar <= last)
+    .filter(note => hands.plays(note) and first <= note.bar <= last)
     .sorted_by(note => note.onset)
   notes.dedup_by(note => (note.onset, note.key))
   notes
@@ -43,35 +38,38 @@ pub fn Music.part(self, hands: Hands, first: Int, last: Int) -> List<WrittenNote
 
 // Plays those steadily, with the first note at `start`.
 pub fn Music.play(self, hands: Hands, first: Int, last: Int, start: Duration = 0s) -> List<Press> {
-  notes = @part(hands, first, last)
-  notes.map(note => Press { key: note.key, time: start + @unit * (note.onset - notes[0].onset) })
+  steadily(@part(hands, first, last), @unit, start)
 }
 
-pub data Pass { hands: Hands, first: Int, last: Int }
+// The pupil plays the bars from `first` to `last`, and begins `pause` after the press before.
+pub data Pass { hands: Hands, first: Int, last: Int, pause: Duration }
 
-pub fn pass(hands: Hands, first: Int, last: Int) -> Pass { Pass { hands, first, last } }
+pub fn pass(hands: Hands, first: Int, last: Int, pause: Duration = 3s) -> Pass {
+  Pass { hands, first, last, pause }
+}
 
 pub fn drill(begins: Hands, first: Int, last: Int) -> List<Pass> {
   follows: Hands = if begins is :right { :left } else { :right }
   [pass(begins, first, last), pass(follows, first, last), pass(:both, first, last)]
 }
 
-// Begins each pass three seconds after the last press before it.
 pub fn Music.practice(self, passes: [Pass]) -> List<Press> {
   var presses = List<Press>()
-  for Pass { hands, first, last } in passes {
-    presses.append(@play(hands, first, last, (presses.last()?.time else 0s) + 3s))
+  for Pass { hands, first, last, pause } in passes {
+    presses.append(@play(hands, first, last, (presses.last()?.time else 0s) + pause))
   }
 
   presses
 }
 
+pub fn Music.follow(self, presses: [Press]) -> List<BarReport> {
+  follow(@notes, presses, @set_bars)
+}
+
 // Expects each report to cover its bar, and sums them up as in "1R 2R <2:1.2L". Each has any jump
 // and the bar that was left, its own bar, any attempt after the first, any hand that played alone,
 // and its faults. A "*" marks a start.
-pub fn Music.report(self, presses: [Press]) -> Text {
-  describe_all(follow(@notes, presses, @set_bars))
-}
+pub fn Music.report(self, presses: [Press]) -> Text { describe_all(@follow(presses)) }
 
 pub fn describe_all(reports: [BarReport]) -> Text {
   reports.map(report => describe(report)).join(" ")
@@ -108,7 +106,7 @@ pub fn expect_clean(music: Music, passes: [Pass]) {
 // It leaves out the hesitation of a pass that follows on from the one before.
 pub fn clean_report(passes: [Pass]) -> Text {
   var words = List<Text>(), attempts = Map<Int, Int>(), latest: Int? = none
-  for Pass { hands, first, last } in passes {
+  for Pass { hands, first, last, .. } in passes {
     for bar in first..=last {
       arrival: Text = match latest {
         none => "*"
