@@ -4,9 +4,8 @@ import random
 import ../follower { Follower, default_settings }
 import ../src/keys { Key }
 import ../src/midi { Press }
-import ../src/reports { BarReport }
 import ../src/score { Hand }
-import ./helpers/following { follow }
+import ./helpers/following { push_all }
 import ./helpers/music { Hands, Music, Pass, clean_report, drill, expect_clean, pass }
 import ./helpers/pieces { key_named, the_minuet, the_ode }
 import ./helpers/samples { marked }
@@ -40,7 +39,7 @@ test "a drill is taken as that, though going onward would fit too" {
 // Returns the first bar of the passage at which the last of these passes is put.
 fn last_place(music: Music, passes: [Pass]) -> Int {
   Pass { first, last, .. } = passes[passes.size - 1]
-  reports = follow(music.notes, music.practice(passes))
+  reports = music.follow(music.practice(passes))
   reports[reports.size - 1].bar - (last - first)
 }
 
@@ -65,8 +64,8 @@ test "a note that comes after a pause is no wrong note in the last pass" {
   music = the_minuet()
   passes = up_to(6) + drill(either_hand(), 5, 6)
   presses = music.practice(passes + [pass(:left, 3, 3)])
-  reports = follow(music.notes, presses)
-  expect reports[..reports.size - 1] == follow(music.notes, music.practice(passes))
+  reports = music.follow(presses)
+  expect reports[..reports.size - 1] == music.follow(music.practice(passes))
 }
 
 // Only the left hand's F tells bars 5 to 7 from bars 2 to 4. The drill is at the ones that don't
@@ -98,7 +97,7 @@ test "a wrong note in a drill is its only fault" {
 }
 
 fn bars_and_hands(music: Music, presses: [Press]) -> List<(Int, Hand?)> {
-  follow(music.notes, presses).map(report => (report.bar, report.resting))
+  music.follow(presses).map(report => (report.bar, report.resting))
 }
 
 // Puts one wrong note in each drill, and returns the percentage in which that changes a report's
@@ -154,7 +153,7 @@ test "a stop inside a chord is reported as with no marks, unless a whole drill f
 
   for count in [0, again.size - 1] {
     broken_off = music.play(:both, bar, bar, presses[presses.size - 1].time + 3s)[..count]
-    expect follow(music.notes, presses + broken_off) == unmarked.follow(presses + broken_off)
+    expect music.follow(presses + broken_off) == unmarked.follow(presses + broken_off)
   }
 }
 
@@ -221,17 +220,13 @@ test "after a break, a drill that fits several passages is put where the pupil l
   drilled = music.practice(drill(either_hand(), 14, 15))
   presses =
     music.practice(up_to(13)) + drilled.map(press => Press { ..press, time: press.time + 2m })
-  expect follow(music.notes, presses).last_items(6).map(report => report.bar)
-    == [14, 15, 14, 15, 14, 15]
+  expect music.follow(presses).last_items(6).map(report => report.bar) == [14, 15, 14, 15, 14, 15]
 }
 
 test "a break ends a drill, and delivers what was waiting for it" {
   music = the_minuet()
-  var follower = Follower.new(music.notes, default_settings()), reports = List<BarReport>()
-  for press in music.practice(up_to(4) + drill(:right, 3, 4)[..2]) {
-    reports.append(follower.push([0x90, press.key, 80], press.time))
-  }
-
+  var follower = Follower.new(music.notes, default_settings())
+  var reports = push_all(edit follower, music.practice(up_to(4) + drill(:right, 3, 4)[..2]))
   expect reports.size <= 4
   reports.append(follower.push([], 2m))
   expect reports.map(report => report.bar) == [1, 2, 3, 4, 3, 4, 3, 4] and follower.finish() == []

@@ -5,7 +5,7 @@ import ../src/keys { Key }
 import ../src/midi { Press }
 import ../src/pace { Hesitation }
 import ../src/score { Hand, WrittenNote }
-import ./helpers/following { follow }
+import ./helpers/checks { hesitations_in }
 import ./helpers/music { Hands, Music, Pass, pass }
 import ./helpers/pieces { the_minuet, the_ode }
 
@@ -61,9 +61,8 @@ test "in a run of three bars or more, any stops in any one bar are all reported"
   onsets = List
     .filled_by(4, beat => 4 * (bar - 1) + beat)
     .filter(onset => onset > 4 * (first - 1) and rng.chance(0.6))
-  reports = follow(music.notes, with_stops(music, passes, onsets))
-  expect reports.flat_map(report => report.hesitations)
-    == onsets.map(onset => Hesitation { onset, delay: 5s })
+  reports = music.follow(with_stops(music, passes, onsets))
+  expect hesitations_in(reports) == onsets.map(onset => Hesitation { onset, delay: 5s })
 }
 
 test "a shorter run's tempo is from the bars that it has" {

@@ -117,7 +117,7 @@ fn add(edit presses: List<Press>, key: Key, gap: Duration) {
 
 // Plays drills in any time and with each chord in any order, and between them, stray notes and odd
 // passes.
-fn any_practice(
+fn any_drilling(
   edit rng: random.Rng,
   piece: [WrittenNote],
   drills: [List<PassNotes>],
@@ -165,7 +165,7 @@ test "playing that fits a drill is reported as one, whatever else is played or s
 
   // Playing that's correct from the beginning comes first. A key that isn't written rules that out.
   opening: List<Press> = if rng.chance(0.5) { [Press { key: 1, time: 0s }] } else { [] }
-  presses = any_practice(edit rng, piece, drills, opening)
+  presses = any_drilling(edit rng, piece, drills, opening)
   readings = [follow(piece, presses), follow(piece, presses, any_bars(edit rng, piece))]
   var fits = List<Fit>()
   for start in 0..presses.size {

@@ -3,7 +3,6 @@
 import ../follower { Follower, default_settings }
 import ../src/midi { Press }
 import ../src/score { Hand, WrittenNote }
-import ./helpers/following { follow }
 import ./helpers/music { Music, pass }
 import ./helpers/pieces { key_named, the_minuet }
 import ./helpers/samples { for_hand }
@@ -81,7 +80,7 @@ test "a hand whose notes are all wrong for two bars is still the one that's play
   presses = music.play(:left, 1, 3)
     + [Press { key: a_sharp, time: 5400ms }, Press { key: g_sharp, time: 7200ms }]
     + music.play(:left, 6, 8, 9s)
-  expect follow(music.notes, presses).map(report => report.resting else :left)
+  expect music.follow(presses).map(report => report.resting else :left)
     == List.filled(8, Hand.right)
 }
 
@@ -122,7 +121,7 @@ test "it's a skip if both hands leave those bars out, whether or not the score i
   music = with_a_solo()
   presses = music.play(:both, 1, 2) + music.play(:both, 6, 7, 4800ms)
   expect music.report(presses) == "*1 2 >2:6 7"
-  expect music.unmarked().follow(presses) == follow(music.notes, presses)
+  expect music.unmarked().follow(presses) == music.follow(presses)
 }
 
 test "a score with one note unmarked is refused" {

@@ -4,7 +4,7 @@
 import random
 import ../src/keys { Key }
 import ../src/score { Hand, WrittenNote }
-import ./helpers/music { Hands, Music, Pass, clean_report, pass }
+import ./helpers/music { Hands, Music, Pass, expect_clean, pass, passes_at }
 import ./helpers/pieces { the_minuet }
 
 const bar_count = 6
@@ -30,7 +30,7 @@ test "each pass is reported whole, wherever each hand's notes begin and end" (se
   last = rng.between(first + 1, bar_count)
   var passes: List<Pass> = [pass(:both, 1, bar_count)]
   for _ in 0..6 { passes.push(pass(Hands.all[rng.below(3)], first, last)) }
-  expect music.report(music.practice(passes)) == clean_report(passes)
+  expect_clean(music, passes)
 }
 
 test "any two to four bars of the Minuet can be played twice by some hands and twice by others" {
@@ -40,15 +40,13 @@ test "any two to four bars of the Minuet can be played twice by some hands and t
   for first in max(last - 3, 1)..last {
     (earlier, later) = (pass(before, first, last), pass(after, first, last))
     passes = [pass(:both, 1, last), earlier, earlier, later, later]
-    expect music.report(music.practice(passes)) == clean_report(passes)
+    expect_clean(music, passes)
   }
 }
 
 // Plays the Minuet to the end of some bars, and then those bars with each of these hands.
 fn expect_clean_passes(first: Int, last: Int, hands: [Hands]) {
-  music = the_minuet()
-  passes = [pass(:both, 1, last)] + hands.map(each => pass(each, first, last))
-  expect music.report(music.practice(passes)) == clean_report(passes)
+  expect_clean(the_minuet(), [pass(:both, 1, last)] + passes_at(first, last, hands))
 }
 
 test "both hands can follow the left hand's second pass, even where it has few notes" {

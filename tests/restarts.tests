@@ -3,7 +3,6 @@
 import random
 import ../src/reports { BarReport }
 import ./helpers/drawn { any_bars }
-import ./helpers/following { follow }
 import ./helpers/music { Hands, Music, clean_report, expect_clean, pass }
 import ./helpers/pieces { key_named, the_minuet, the_ode }
 
@@ -46,7 +45,7 @@ fn expect_the_jump_at_the_stop(
 ) {
   before = music.play(hands, 1, from)
   presses = before + music.play(hands, first, last, before[before.size - 1].time + stop)
-  reports = follow(music.notes, presses, music.set_bars)
+  reports = music.follow(presses)
 
   // Keys that spell the whole part are settled as that.
   if from < 16 and reports.size > 16 and gaps_before_jumps(reports[..16]) == [] { return }

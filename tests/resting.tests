@@ -6,11 +6,9 @@ import ../src/keys { Key }
 import ../src/midi { Press }
 import ../src/reports { BarReport }
 import ../src/score { Hand, WrittenNote }
-import ./helpers/drawn {
-  any_gap, any_marked_piece, any_playing, expect_bar_is_accounted_for, expect_no_wrong_notes,
-  played_without,
-}
-import ./helpers/following { follow }
+import ./helpers/checks { expect_bar_is_accounted_for, expect_no_wrong_notes }
+import ./helpers/drawn { any_marked_piece, any_playing, in_any_time, played_without }
+import ./helpers/following { follow, steadily }
 import ./helpers/samples { marked, summary }
 
 fn own_notes(piece: [WrittenNote], hand: Hand) -> List<WrittenNote> {
@@ -92,16 +90,6 @@ test "whatever is played, hands rest and bars are passed just as the model says"
   expect_the_models_rests(piece, reports)
 }
 
-fn in_any_time(edit rng: random.Rng, notes: [WrittenNote], start: Duration = 0s) -> List<Press> {
-  var presses = List<Press>(), time = start
-  for note in notes {
-    presses.push(Press { key: note.key, time })
-    time += any_gap(edit rng)
-  }
-
-  presses
-}
-
 test "marks change nothing in a correct performance with both hands" (seed: u64) {
   var rng = random.new(seed)
   piece = any_marked_piece(edit rng)
@@ -149,7 +137,7 @@ test "a steady part has no hesitation, and the other hand rests in it" (seed: u6
   }
 
   unit = 1ms * rng.between(100, 250)
-  reports = follow(piece, part.map(note => Press { key: note.key, time: unit * note.onset }))
+  reports = follow(piece, steadily(part, unit))
   expect_no_wrong_notes(part, reports)
   own = own_notes(piece, Hand.all[side])
   for report in reports {
@@ -170,6 +158,5 @@ test "keys that spell both parts are taken as the one with the chords that were 
 test "reports wait for as long as correct playing by other hands is still possible" {
   piece = marked(right: "- C | ".repeat(150) + "- E", left: "C - | ".repeat(150) + "D -")
   part = played_without(each(none, Hand.left, Hand.right), piece).sorted_by(note => note.onset)
-  presses = part.map(note => Press { key: note.key, time: 300ms * note.onset })
-  expect_no_wrong_notes(part, follow(piece, presses))
+  expect_no_wrong_notes(part, follow(piece, steadily(part, 300ms)))
 }

@@ -7,20 +7,17 @@ import ../src/midi { Press }
 import ../src/pace { Hesitation }
 import ../src/reports { BarReport }
 import ../src/score { WrittenNote }
-import ./helpers/drawn {
-  any_gap, any_piece, any_playing, expect_bar_is_accounted_for, expect_no_wrong_notes, places,
+import ./helpers/checks {
+  expect_bar_is_accounted_for, expect_no_wrong_notes, hesitations_in, places,
 }
+import ./helpers/drawn { any_piece, any_playing, in_any_time }
 import ./helpers/following { follow }
 
 // A piece's chords are drawn in any order, so its notes are played as they're listed.
 test "right notes are never blamed, whatever their timing" (seed: u64) {
-  var rng = random.new(seed), time = 0s, presses = List<Press>()
+  var rng = random.new(seed)
   piece = any_piece(edit rng)
-  for note in piece {
-    time += any_gap(edit rng)
-    presses.push(Press { key: note.key, time })
-  }
-
+  presses = in_any_time(edit rng, piece)
   expect_no_wrong_notes(piece, follow(piece, presses))
 }
 
@@ -67,10 +64,6 @@ fn perform(edit rng: random.Rng, piece: [WrittenNote], stops: [Duration]) -> Per
   }
 
   done
-}
-
-fn hesitations_in(reports: [BarReport]) -> List<Hesitation> {
-  reports.flat_map(report => report.hesitations)
 }
 
 test "steady playing has no wait, however its chords are rolled" (seed: u64) {
@@ -154,27 +147,19 @@ test "a hunt that ends in a wrong note is reported once, at its own chord" (seed
 test "a correct performance after a break is never blamed, whatever came before" (seed: u64) {
   var rng = random.new(seed)
   piece = any_piece(edit rng)
-  var presses = any_playing(edit rng, piece)
-  start = (presses.last()?.time else 0s) + 30s
-  var time = start
-  for note in piece {
-    presses.push(Press { key: note.key, time })
-    time += any_gap(edit rng)
-  }
-
+  earlier = any_playing(edit rng, piece)
+  start = (earlier.last()?.time else 0s) + 30s
+  presses = earlier + in_any_time(edit rng, piece, start)
   reports = follow(piece, presses).filter(report => report.notes[0].time >= start)
   expect_no_wrong_notes(piece, reports)
 }
 
 // A later stray note may still be put at the last chord, as an extra one.
 test "no later playing changes how a correct performance is judged" (seed: u64) {
-  var rng = random.new(seed), time = 0s, presses = List<Press>()
+  var rng = random.new(seed)
   piece = any_piece(edit rng)
-  for note in piece {
-    time += any_gap(edit rng)
-    presses.push(Press { key: note.key, time })
-  }
-
+  presses = in_any_time(edit rng, piece)
+  time = presses[presses.size - 1].time
   later = any_playing(edit rng, piece).map(press => Press { ..press, time: time + press.time })
   alone = follow(piece, presses)
   var reports = follow(piece, presses + later)

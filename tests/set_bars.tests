@@ -5,7 +5,7 @@ import ../src/midi { Press }
 import ../src/reports { BarReport }
 import ../src/score { WrittenNote }
 import ../src/set_bars { SetBars }
-import ./helpers/following { follow }
+import ./helpers/following { follow, push_all, steadily }
 import ./helpers/music { Hands, Music, describe_all, drill, expect_clean, pass }
 import ./helpers/pieces { key_named, the_minuet, the_ode }
 import ./helpers/samples { summary, written }
@@ -66,10 +66,7 @@ test "the set bars come first after a break, and after `finish`" {
   (last, ending) = each((15, ""), (16, " 16"))
   var follower = follower_for(music.notes, 13, 16), reports = List<BarReport>()
   for presses in [music.play(:both, 9, 10), music.play(:both, 13, last, 44_200ms)] {
-    for press in presses {
-      reports.append(follower.push([0x90, press.key, 80], press.time))
-    }
-
+    reports.append(push_all(edit follower, presses))
     if is_ended { reports.append(follower.finish()) }
   }
 
@@ -105,10 +102,7 @@ test "a jump back from a start in the set bars is as easily found as one from th
 
 test "the likely bar is a set one too" {
   var follower = follower_for(the_ode().notes, 13, 16)
-  for press in the_ode().play(:both, 13, 14) {
-    _ = follower.push([0x90, press.key, 80], press.time)
-  }
-
+  _ = push_all(edit follower, the_ode().play(:both, 13, 14))
   expect follower.likely_bar() == 14
 }
 
@@ -131,7 +125,7 @@ test "a jump back that fits better elsewhere is reported there" {
 
 // Plays each word for half a second, with a pause at each "-".
 fn practice(piece: Str, playing: Str, first: Int, last: Int) -> Text {
-  presses = written(playing).map(note => Press { key: note.key, time: 500ms * note.onset })
+  presses = steadily(written(playing), 500ms)
   summary(follow(written(piece), presses, SetBars { first, last }))
 }
 
@@ -202,6 +196,6 @@ test "one slip in the opening isn't made into a jump in the set bars" {
   var presses = music.play(each(Hands.both, Hands.right), 1, 6)
   at = each(0..presses.size)
   if each(false, true) { presses[at].key += 2 } else { _ = presses.remove(at) }
-  reports = follow(music.notes, presses, music.set_bars)
+  reports = music.follow(presses)
   expect reports.all(report => report.arrival is :start | :onward)
 }

@@ -1,13 +1,8 @@
 // Set bars that are played several times with the right notes, by any hands.
 
 import ../src/reports { BarReport }
-import ./helpers/following { follow }
-import ./helpers/music { Hands, Pass, clean_report, describe_all, expect_clean, pass }
+import ./helpers/music { Hands, Pass, clean_report, describe_all, expect_clean, pass, passes_at }
 import ./helpers/pieces { the_minuet, the_ode }
-
-fn passes_at(first: Int, last: Int, hands: [Hands]) -> List<Pass> {
-  hands.map(each => pass(each, first, last))
-}
 
 test "one hand's last note isn't made into a jump back with omissions" {
   expect_clean(the_ode().with_set(1, 4), passes_at(2, 3, [:both, :right, :both]))
@@ -27,9 +22,9 @@ test "setting a line gives no omission or skip to three passes that are reported
   for order in 0..27 {
     passes = passes_at(first, last, [1, 3, 9].map(place => Hands.all[order / place % 3]))
     presses = music.practice(passes)
-    reports = follow(music.notes, presses, music.with_set(line, line + 3).set_bars)
+    reports = music.with_set(line, line + 3).follow(presses)
     expect reports.all(report => report.omissions == [] and report.arrival is not :skipped_ahead(_))
-      or not is_exact(follow(music.notes, presses), passes)
+      or not is_exact(music.follow(presses), passes)
   }
 }
 

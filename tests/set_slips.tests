@@ -2,7 +2,7 @@
 
 import ../src/keys { Key }
 import ../src/set_bars { SetBars }
-import ./helpers/drawn { expect_no_costly_move }
+import ./helpers/checks { expect_no_costly_move }
 import ./helpers/music { Hands }
 import ./helpers/pieces { key_named, the_minuet, the_ode }
 

@@ -6,9 +6,11 @@ import ../src/midi { Press }
 import ../src/reports { BarReport, Verdict }
 import ../src/score { Hand, WrittenNote }
 import ../src/set_bars { SetBars }
+import ./helpers/checks {
+  expect_bar_is_accounted_for, expect_no_costly_move, expect_no_wrong_notes, has_wait, places,
+}
 import ./helpers/drawn {
-  any_bars, any_gap, any_part, any_piece, any_playing, any_score, expect_bar_is_accounted_for,
-  expect_no_costly_move, expect_no_wrong_notes, in_bars, places, played_without,
+  any_bars, any_part, any_piece, any_playing, any_score, in_any_time, in_bars, played_without,
 }
 import ./helpers/following { follow, steadily }
 import ./helpers/samples { marked, summary, written }
@@ -32,15 +34,6 @@ fn has_only_right_notes(report: BarReport) -> Bool {
   report.omissions.is_empty()
     and report.notes.all(note => note.verdict is :matched)
     and report.arrival is :start | :onward
-}
-
-fn has_wait(report: BarReport) -> Bool {
-  notes = report.notes
-  List
-    .filled_by(notes.size - 1, at => at)
-    .any(
-      at => notes[at].onset == notes[at + 1].onset and notes[at + 1].time - notes[at].time >= 400ms
-    )
 }
 
 test "whole set bars that are played right are reported as set bars, at any speed" (seed: u64) {
@@ -87,13 +80,9 @@ test "no set bars give an error to playing that's correct from the beginning" (s
 }
 
 test "the whole piece is reported as that, whichever bars are set" (seed: u64) {
-  var rng = random.new(seed), time = 0s, presses = List<Press>()
+  var rng = random.new(seed)
   piece = any_piece(edit rng)
-  for note in piece {
-    time += any_gap(edit rng)
-    presses.push(Press { key: note.key, time })
-  }
-
+  presses = in_any_time(edit rng, piece)
   expect_no_wrong_notes(piece, follow(piece, presses, any_bars(edit rng, piece)))
 }
 

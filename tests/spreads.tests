@@ -8,16 +8,15 @@ import ../src/reports { BarReport, Omission, Reporter }
 import ../src/score { Score, WrittenNote }
 import ../src/tracker { Placed, Step }
 import ./helpers/drawn { any_piece }
-import ./helpers/following { follow }
+import ./helpers/following { follow, steadily }
 import ./helpers/pieces { key_named, the_minuet, the_ode }
 
 // Plays the Ode steadily as far as the onset `last`, without the G4 that ends its first bar, and
 // with these keys for the chord that begins its second.
 fn without_the_g(chord: [Str], last: Int) -> List<BarReport> {
-  ode = the_ode().unmarked().notes
-  var presses = ode
-    .filter(note => note.onset != 6 and note.onset != 8 and note.onset <= last)
-    .map(note => Press { key: note.key, time: 300ms * note.onset })
+  ode = the_ode().unmarked().part(:both, 1, 16)
+  var presses =
+    steadily(ode.filter(note => note.onset != 6 and note.onset != 8 and note.onset <= last), 300ms)
   for index, name in chord {
     presses.push(Press { key: key_named(name), time: 2400ms + 10ms * index })
   }

@@ -2,8 +2,8 @@
 
 import random
 import ../src/midi { Press }
-import ../src/reports { BarReport }
 import ../src/score { WrittenNote }
+import ./helpers/checks { has_wait }
 import ./helpers/drawn { any_bars, any_part, any_playing, any_score, in_bars }
 import ./helpers/following { follow }
 import ./helpers/music { Music, expect_clean, pass }
@@ -28,23 +28,6 @@ fn four_like_chords() -> Music {
 test "one hand's whole part stays where it is, though it spells the set bars" {
   music = four_like_chords().with_set(2, 4)
   expect music.report(music.play(:left, 1, 4)) == "*1 3 4"
-}
-
-// Whether 400 ms pass between a matched note and the chord's next one, or its last wrong one if
-// it's left incomplete.
-fn has_wait(report: BarReport) -> Bool {
-  for chord in report.notes.chunks_by(note => note.onset) {
-    var times = chord.filter(note => note.verdict is :matched).map(note => note.time)
-    if report.omissions.any(each => each.onset == chord[0].onset) {
-      times.push(chord[chord.size - 1].time)
-    }
-
-    for index in 1..times.size {
-      if times[index] - times[index - 1] >= 400ms { return true }
-    }
-  }
-
-  false
 }
 
 // One hand doesn't count out a rest that's long enough to begin a drill's pass, which comes first.
@@ -99,8 +82,5 @@ test "a long passage isn't put at an opening that only differs in having a block
   var rng = random.new(1)
   tune = List.filled_by(200, _ => "{Char("cdefgab"[rng.below(7)])}").join(" ")
   music = Music { notes: written("CE {tune} | A | C E {tune} | B"), unit: 500ms }
-  expect music.report(music.notes
-      .filter(note => note.bar == 3)
-      .map(note => Press { key: note.key, time: 500ms * note.onset }))
-    == "*3"
+  expect music.report(music.play(:both, 3, 3)) == "*3"
 }

@@ -1,8 +1,9 @@
 // Stops inside and between chords, in a piece of six bars with one chord each.
 
-import ../follower { Follower, default_settings }
+import ../src/midi { Press }
 import ../src/reports { BarReport }
 import ../src/score { WrittenNote }
+import ./helpers/following { follow }
 import ./helpers/pieces { key_named }
 
 const piece = ["C3 E4 G4", "F3 F4 A4", "G3 D4 B4", "C3 E4 C5", "F3 F4 A4", "C3 E4 G4"]
@@ -16,15 +17,15 @@ fn play(playing: Str) -> List<BarReport> {
     }
   }
 
-  var follower = Follower.new(notes, default_settings()), reports = List<BarReport>(), time = 0s
+  var presses = List<Press>(), time = 0s
   for word in playing.words() {
     match word.to_int() {
       some(ms) => time = 1ms * ms
-      none => reports.append(follower.push([0x90, key_named(word), 80], time))
+      none => presses.push(Press { key: key_named(word), time })
     }
   }
 
-  reports + follower.finish()
+  follow(notes, presses)
 }
 
 // Expects one attempt at the whole of each bar, and lists the faults.

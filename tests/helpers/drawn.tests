@@ -1,12 +1,10 @@
-// Draws pieces and playing for the other tests, follows them, and checks the reports.
+// Draws pieces and playing for the tests.
 
 import random
 import ../../src/keys { Key }
 import ../../src/midi { Press }
-import ../../src/reports { BarReport }
 import ../../src/score { Hand, WrittenNote }
 import ../../src/set_bars { SetBars }
-import ./following { follow }
 
 // With so few keys, chords and whole bars are often alike.
 const few_keys: List<Key> = [0, 60, 63, 64, 127]
@@ -71,6 +69,21 @@ const gaps: List<Duration> = [0s, 5ms, 70ms, 71ms, 400ms, 2s, 29s]
 
 pub fn any_gap(edit rng: random.Rng) -> Duration { gaps[rng.below(gaps.size)] }
 
+// Plays the notes as they're listed, with any gap after each.
+pub fn in_any_time(
+  edit rng: random.Rng,
+  notes: [WrittenNote],
+  start: Duration = 0s,
+) -> List<Press> {
+  var presses = List<Press>(), time = start
+  for note in notes {
+    presses.push(Press { key: note.key, time })
+    time += any_gap(edit rng)
+  }
+
+  presses
+}
+
 // Plays runs of the piece from anywhere, with stray notes, dropped notes and breaks.
 pub fn any_playing(edit rng: random.Rng, piece: [WrittenNote]) -> List<Press> {
   var presses = List<Press>(), time = 0s, at = 0
@@ -83,43 +96,4 @@ pub fn any_playing(edit rng: random.Rng, piece: [WrittenNote]) -> List<Press> {
   }
 
   presses
-}
-
-// Lists the onset of each press, and how each attempt began.
-pub fn places(reports: [BarReport]) -> List<(Text, List<Size>)> {
-  reports.map(report => ("{report.arrival}", report.notes.map(note => note.onset)))
-}
-
-pub fn expect_no_wrong_notes(piece: [WrittenNote], reports: [BarReport]) {
-  var bars = piece.map(note => note.bar)
-  bars.dedup()
-  expect reports.map(report => report.bar) == bars
-  for index, report in reports {
-    expect report.arrival == if index == 0 { :start } else { :onward }
-    expect report.covers_start and report.covers_end and report.omissions.is_empty()
-    expect report.notes.all(note => note.verdict is :matched)
-  }
-}
-
-pub fn expect_bar_is_accounted_for(bar: [WrittenNote], report: BarReport) {
-  onsets = report.notes.map(note => note.onset)
-  expect onsets.is_sorted() and onsets.all(onset => bar.any(note => note.onset == onset))
-
-  first = if report.covers_start { bar[0].onset } else { onsets[0] }
-  last = if report.covers_end { bar[bar.size - 1].onset } else { onsets[onsets.size - 1] }
-  passed = bar.filter(note => first <= note.onset <= last).map(note => (note.onset, note.key))
-  matched =
-    report.notes.filter(note => note.verdict is :matched).map(note => (note.onset, note.key))
-  omitted = report.omissions.map(note => (note.onset, note.key))
-  expect (matched + omitted).sorted() == passed.sorted()
-
-  // No note is called both wrong and missing.
-  expect report.notes.all(note => not omitted.has((note.onset, note.key)))
-}
-
-// Expects only set bars to be reported, or else fewer than three omissions.
-pub fn expect_no_costly_move(piece: [WrittenNote], presses: [Press], set: SetBars) {
-  reports = follow(piece, presses, set)
-  expect reports.all(report => set.first <= report.bar <= set.last)
-    or reports.sum(report => report.omissions.size) < 3
 }

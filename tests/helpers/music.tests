@@ -48,9 +48,13 @@ pub fn pass(hands: Hands, first: Int, last: Int, pause: Duration = 3s) -> Pass {
   Pass { hands, first, last, pause }
 }
 
+pub fn passes_at(first: Int, last: Int, hands: [Hands]) -> List<Pass> {
+  hands.map(each => pass(each, first, last))
+}
+
 pub fn drill(begins: Hands, first: Int, last: Int) -> List<Pass> {
   follows: Hands = if begins is :right { :left } else { :right }
-  [pass(begins, first, last), pass(follows, first, last), pass(:both, first, last)]
+  passes_at(first, last, [begins, follows, :both])
 }
 
 pub fn Music.practice(self, passes: [Pass]) -> List<Press> {
