@@ -102,6 +102,25 @@ fn describe(report: BarReport) -> Text {
   text
 }
 
+// Whether each bar that was played gets a report, in order, with no fault in it.
+pub fn is_followed(music: Music, passes: [Pass]) -> Bool {
+  var bars = List<Int>()
+  for Pass { first, last, .. } in passes {
+    for bar in first..=last { bars.push(bar) }
+  }
+
+  reports = music.follow(music.practice(passes))
+  reports.map(report => report.bar) == bars and reports.all(report => is_faultless(report))
+}
+
+fn is_faultless(report: BarReport) -> Bool {
+  report.covers_start
+    and report.covers_end
+    and report.omissions.is_empty()
+    and report.hesitations.is_empty()
+    and report.notes.all(note => note.verdict is :matched)
+}
+
 pub fn expect_clean(music: Music, passes: [Pass]) {
   expect music.report(music.practice(passes)) == clean_report(passes)
 }
