@@ -12,6 +12,7 @@ import ./helpers/checks {
 }
 import ./helpers/drawn {
   any_bars, any_part, any_piece, any_playing, any_score, in_any_time, in_bars, played_without,
+  without_long_rests,
 }
 import ./helpers/following { follow, push_all, steadily }
 import ./helpers/music {
@@ -266,6 +267,25 @@ test "any playing is judged by where it's put, and not by which bars are set" (s
   if places(reports) == places(usual) { expect reports == usual }
   for report in reports {
     expect_bar_is_accounted_for(piece.filter(note => note.bar == report.bar), report)
+  }
+}
+
+// The left hand's three chords have the same keys as bars 2 to 4.
+fn four_like_chords() -> Music {
+  Music { notes: marked(right: "- | CE | - | -", left: "CE | - | CE | CE"), unit: 1200ms }
+}
+
+test "one hand's whole part stays where it is, though it spells the set bars" {
+  music = four_like_chords().with_set(2, 4)
+  expect music.report(music.play(:left, 1, 4)) == "*1 3 4"
+}
+
+test "no set bars change the reports of a whole part that's played steadily" (seed: u64) {
+  var rng = random.new(seed)
+  piece = any_score(edit rng)
+  presses = without_long_rests(edit rng, any_part(edit rng, piece))
+  for _ in 0..5 {
+    expect follow(piece, presses, any_bars(edit rng, piece)) == follow(piece, presses)
   }
 }
 

@@ -84,6 +84,26 @@ pub fn in_any_time(
   presses
 }
 
+// Plays steadily at any tempo, but doesn't count out a rest that's long enough to begin a drill's
+// pass, since a drill would come first.
+pub fn without_long_rests(
+  edit rng: random.Rng,
+  notes: [WrittenNote],
+  start: Duration = 0s,
+) -> List<Press> {
+  unit = [30ms, 100ms, 200ms, 400ms][rng.below(4)]
+  var presses = List<Press>(), time = start
+  for index, note in notes {
+    if index > 0 {
+      time += min(unit * (note.onset - notes[index - 1].onset), 1999ms)
+    }
+
+    presses.push(Press { key: note.key, time })
+  }
+
+  presses
+}
+
 // Plays runs of the piece from anywhere, with stray notes, dropped notes and breaks.
 pub fn any_playing(edit rng: random.Rng, piece: [WrittenNote]) -> List<Press> {
   var presses = List<Press>(), time = 0s, at = 0
