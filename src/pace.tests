@@ -34,7 +34,7 @@ test "a stride that would set its own tempo is late if it takes twice its time" 
   expect in_first_bar([(0, 0), (1, 500), (2, 1500)]) == [(2, 500)]
 }
 
-test "it takes a quarter of such a stride's length to judge it by" {
+test "a stride that would set its own tempo is only judged by a quarter of its length or more" {
   expect in_first_bar([(0, 0), (1, 500), (5, 9500)]) == [(5, 7000)]
   expect in_first_bar([(0, 0), (1, 500), (6, 9500)]) == []
 }

@@ -86,7 +86,7 @@ test "passing one hand's bars is going onward if it's silent on both sides" {
   expect judge_solos("F5 G7") == "4L | 6L"
 }
 
-test "it's a skip if that hand plays on either side, or if the other has notes there" {
+test "passing bars is a skip if their hand plays on either side, or the other has notes there" {
   expect judge_solos("C0 c0 d1 e4 f5") == "1 | >4R"
   expect judge_solos("c0 d1 e4 f5 F5") == "1R | >4"
   expect judge_solos("c0 d1 g6") == "1R | >5"

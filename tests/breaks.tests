@@ -60,16 +60,16 @@ test "a pupil who carries on after a break is put where they left off" {
   expect after_a_rest(12, 13, 16) == "13.1 14.1 15.1 16.1"
 }
 
-test "one who goes back is put at the latest passage that fits" {
+test "a pupil who goes back in the Ode after a break is put at the latest passage that fits" {
   expect after_a_rest(14, 13, 16) == "13.2 14.2 15.1 16.1"
   expect after_a_rest(10, 5, 8) == "5.2 6.2 7.2 8.2"
 }
 
-test "one who skips ahead is put at the earliest" {
+test "a pupil who skips ahead after a break is put at the earliest passage that fits" {
   expect after_a_rest(2, 5, 8) == "5.1 6.1 7.1 8.1"
 }
 
-test "the beginning comes before any other passage" {
+test "after a break, the beginning comes before any other passage" {
   expect after_a_rest(12, 1, 2) == "1.2 2.2"
   expect after_a_rest(12, 1, 16)
     == "1.2 2.2 3.2 4.2 5.2 6.2 7.2 8.2 9.2 10.2 11.2 12.2 13.1 14.1 15.1 16.1"

@@ -18,7 +18,7 @@ test "two bars can be drilled, with either hand first" {
   expect_clean(the_minuet(), up_to(4) + drill(either_hand(), 3, 4))
 }
 
-test "so can a single bar" {
+test "a single bar can be drilled, with either hand first" {
   expect_clean(the_minuet(), up_to(5) + drill(either_hand(), 5, 5))
 }
 
@@ -70,7 +70,7 @@ test "a note that comes after a pause is no wrong note in the last pass" {
 
 // Only the left hand's F tells bars 5 to 7 from bars 2 to 4. The drill is at the ones that don't
 // follow on.
-test "the passage is one from which the last pass carries on with the right notes" {
+test "a drill is put at a passage from which its last pass carries on with the right notes" {
   notes = marked(
     right: "g a | c d | e f | g - | c d | e f | g - | a b",
     left: "G - | C - | D - | E - | C - | D - | EF - | A -",
@@ -169,7 +169,7 @@ test "playing that's correct from the beginning comes before a drill" {
   expect music.report(presses + music.play(:both, 3, 4, 9300ms)) == "*1~3s@0 2~2.7s@1 3 4"
 }
 
-test "it's a drill after all if only that fits how it carries on" {
+test "a correct opening becomes a drill if only a drill fits how it carries on" {
   expect_clean(two_like_chords(), drill(:right, 1, 1)[..2] + up_to(4))
 }
 
@@ -180,7 +180,7 @@ test "a hand's whole part is settled, though its last bar would begin a drill so
     == "*1R 2R 3R 4R~2.7s@6 <4:1.2L <1:1.3"
 }
 
-test "it isn't settled while the playing is also correct for the other hand" {
+test "a hand's whole part isn't settled while the playing is also correct for the other hand" {
   (tune, bass) = ("c - d - e | f g", "- c - d - | - -")
   (notes, begins) = each((marked(tune, bass), Hands.right), (marked(bass, tune), Hands.left))
   music = Music { notes }

@@ -21,7 +21,7 @@ test "a correct performance has no jump in it, though its middle is played again
   expect is_followed(the_ode().unmarked(), [whole, middle])
 }
 
-test "the same goes for a correct performance after a false start" {
+test "a correct performance after a false start has no jump in it, though its middle is repeated" {
   expect is_followed(the_ode().unmarked(), [pass(:both, 1, 2), whole, middle])
 }
 
@@ -92,7 +92,7 @@ test "both hands can follow the left hand's second pass, even where it has few n
   expect_clean_passes(first, last, [:right, :right, :left, :left, :both])
 }
 
-test "so they can in any two to four bars of the Minuet, however often the left hand repeats" {
+test "both hands can follow the left hand's repeats of any two to four bars of the Minuet" {
   lefts = List.filled(each(2, 3), Hands.left)
   last = each(2..=16)
   for first in max(last - 3, 1)..last {
@@ -152,7 +152,7 @@ fn expect_the_jump_at_the_stop(
   if not has_slip and gaps_before_jumps(reports) is [gap] { expect gap > stop - 1s }
 }
 
-test "so it is whichever of the last bars are repeated" {
+test "a restart is put at the stop, whichever of the last bars are repeated" {
   (music, hands) = (each(the_minuet(), the_ode()), each(Hands.both, Hands.right))
   last = each(1..=16)
   for first in 1..=last {
@@ -160,7 +160,7 @@ test "so it is whichever of the last bars are repeated" {
   }
 }
 
-test "and for any restart, tempo, stop and set bars" (seed: u64) {
+test "any restart is put at the stop, at any tempo and with any bars set" (seed: u64) {
   var rng = random.new(seed)
   var music = if rng.chance(0.3) { the_minuet() } else { the_ode() }
   music.unit = 1ms * rng.between(100, 800)
@@ -172,7 +172,7 @@ test "and for any restart, tempo, stop and set bars" (seed: u64) {
 }
 
 // Bar 12 ends in a note of 1.2 s, after which the beginning would be the likelier place to go.
-test "the stop has to be a second longer than the other gap" {
+test "a stop only draws the jump to it if it's a second longer than the other gap" {
   music = the_ode()
   before = music.play(:both, 1, 14)
   (stop, ending) = each((2200ms, "14 <14:3.2 4.2"), (2199ms, "12 <12:1.2 2.2 3.2~1.599s@16 4.2"))

@@ -46,7 +46,7 @@ test "a passage can be played by each hand and then by both" {
   expect music.report(presses) == "*1R 2R 3R 4R <4:1.2L 2.2L 3.2L 4.2L <4:1.3 2.3 3.3 4.3"
 }
 
-test "so can a single bar" {
+test "a single bar can be played by each hand and then by both" {
   music = the_minuet()
   presses = music.play(:right, 7, 7) + music.play(:left, 7, 7, 4s) + music.play(:both, 7, 7, 8s)
   expect music.report(presses) == "*7R <7:7.2L <7:7.3"
@@ -95,7 +95,7 @@ test "a hand that misses one bar has omissions, and one that misses two rests" {
   expect music.report(without(presses, "A3", 7200ms)) == "*1 2 3 4 5R 6R 7 8"
 }
 
-test "so it is if the bar that it misses is the first" {
+test "a hand that misses just the first bar has omissions" {
   music = the_minuet()
   omitted = [("G3", 0), ("B3", 0), ("D4", 0), ("A3", 4)]
   expect music.report(music.play(:right, 1, 1) + music.play(:both, 2, 8, 1800ms))
@@ -121,7 +121,7 @@ test "the way past the other hand's bars can still be late" {
     == "*1R 2R 6R~5s@20 7"
 }
 
-test "it's a skip if both hands leave those bars out, whether or not the score is marked" {
+test "it's a skip if both hands leave out one hand's bars, whether or not the score is marked" {
   music = with_a_solo()
   presses = music.play(:both, 1, 2) + music.play(:both, 6, 7, 4800ms)
   expect music.report(presses) == "*1 2 >2:6 7"
@@ -153,7 +153,7 @@ test "one hand that repeats a passage is followed as in its part alone" {
   expect_the_parts_reports(music, hand, [pass(hand, 1, last), again, again, pass(hand, 1, 4)])
 }
 
-test "so is one that starts anywhere after a break" {
+test "one hand that starts anywhere after a break is followed as in its part alone" {
   music = each(the_minuet(), the_ode())
   hand = each(Hands.right, Hands.left)
   first = each(1..=15)
@@ -193,7 +193,7 @@ fn bars_with_pauses(part: [WrittenNote]) -> List<Int> {
   bars
 }
 
-test "one hand's reports also wait for four bars after a pause, which may be a first pass" {
+test "one hand's reports wait for up to four bars after a pause, which may begin a first pass" {
   piece = each(the_minuet(), the_ode()).notes
   part = played_without(each(Hand.all), piece)
   plain = delivery_bars(part, part)

@@ -166,7 +166,7 @@ test "two stops in the piece's first bar are both reported" {
     == "*1~5s@2~5s@{second} 2 3 4 5 6 7 8 9 10 11 12 13 14 15 16"
 }
 
-test "so are two in the bar that the pupil has gone back to" {
+test "two stops in the bar that the pupil has gone back to are both reported" {
   music = the_ode()
   expect music.report(with_stops(music, [pass(:both, 1, 4), pass(:both, 3, 8)], [18, 20]))
     == "*1 2 3 4 <4:3.2~5s@18~5s@20 4.2 5 6 7 8"
@@ -203,7 +203,7 @@ test "in a run of three bars or more, any stops in any one bar are all reported"
   expect hesitations_in(reports) == onsets.map(onset => Hesitation { onset, delay: 5s })
 }
 
-test "a shorter run's tempo is from the bars that it has" {
+test "a run of under three bars takes its tempo from the bars that it has" {
   music = unlike_crotchets()
   then = each([], music.play(:both, 1, 1, 25s), music.play(:both, 3, 3, 2m))
   expect music.report(with_stops(music, [pass(:both, 1, 2)], [1, 2]) + then)
@@ -369,7 +369,7 @@ test "a broken chord isn't put at the piece's first chord, with a wait" {
   expect_clean(the_minuet(), [pass(:left, bar, bar)])
 }
 
-test "nor is it after a break" {
+test "a broken chord after a break isn't put at the piece's first chord" {
   music = the_minuet()
   expect music.report(music.play(:left, 1, 6) + music.play(:left, 7, 7, 1m)).ends_with("6L *7L")
 }

@@ -156,7 +156,7 @@ test "uneven playing gets just the hesitations that the model gives" (seed: u64)
   expect_the_models_hesitations(piece, follow(piece, uneven_playing(edit rng, piece)))
 }
 
-test "so does one hand's, which may pass the other's bars" (seed: u64) {
+test "one hand gets the model's hesitations, though it may pass the other's bars" (seed: u64) {
   var rng = random.new(seed)
   piece = any_marked_piece(edit rng)
   part = played_without(Hand.all[rng.below(2)], piece)

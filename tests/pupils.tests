@@ -235,8 +235,7 @@ fn marked_misses(tune: Tune, hands: Hands?) -> ((Int, Int, Int), (Int, Int)) {
   )
 }
 
-// README.md gives these too. For notes in the wrong bar, each hand has to stay within five points
-// of its figures against its part alone, and both hands within one point of theirs with no marks.
+// README.md gives these figures too.
 test marked_misses {
   :drawn, :both       => ((0, 1, 2), (0, 0))
   :drawn, :right      => ((1, 3, 22), (0, 0))

@@ -25,7 +25,6 @@ fn follower_for(notes: [WrittenNote], first: Int, last: Int) -> Follower {
   Follower.new(notes, Settings { set_bars: SetBars { first, last } })
 }
 
-// The Ode's bars 13 to 16 are the same as 5 to 8, and begin as 1 to 3 do.
 fn last_line() -> Music { the_ode().with_set(13, 16) }
 
 // Plays each word for `unit`, with a pause at each "-", and with the bars `first` to `last` set.
@@ -47,7 +46,7 @@ test "set bars are refused if they're the wrong way round, or none of them has n
   expect follower_for(written("C | - | D"), 2, 2) fails :bad_set_bars
 }
 
-test "they may reach beyond the piece" {
+test "set bars may reach beyond the piece" {
   (first, last) = each((16, 20), (-3, 1), (Int.min_value(), Int.max_value()))
   expect follower_for(the_ode().notes, first, last) succeeds
 }
@@ -65,7 +64,7 @@ test "a line that's set is reported at its own bars" {
   expect the_ode().report(presses) == "*5 6 7 8"
 }
 
-test "it's taken even over the beginning" {
+test "a set passage is taken even over the beginning" {
   expect_clean(the_minuet().with_set(9, 12), [pass(:right, 9, 12)])
   expect_clean(last_line(), [pass(:both, 13, 15)])
 }
@@ -114,7 +113,7 @@ test "the beginning isn't favored over a set passage that fits better, even if i
   expect_clean(the_minuet().with_set(each(1, 9), 12), [pass(:both, 9, 9)])
 }
 
-test "the likely bar is a set one too" {
+test "the likely bar is a set one, where a set passage fits" {
   var follower = follower_for(the_ode().notes, 13, 16)
   _ = push_all(edit follower, the_ode().play(:both, 13, 14))
   expect follower.likely_bar() == 14
@@ -192,7 +191,7 @@ test "of the passages that fit, the first in order that begins in the set is tak
 }
 
 // Each once took a set passage with an omission, which had the cost of a cheaper way to its place.
-test "so it is where a set passage that fits worse is cheaper" {
+test "the first set passage in order is taken, though one that fits worse is cheaper" {
   expect_the_first_in_order(each(113, 1023, 1163, 1410, 1425, 1578))
 }
 
@@ -310,7 +309,7 @@ test "a long repeat is told apart by its ending, if it's the beginning or is set
   expect_no_wrong_notes(notes, follow(piece, steadily(notes, 300ms), set))
 }
 
-test "and it's put in the set bars if it stops short of that" {
+test "a long repeat that stops short of its ending is put in the set bars" {
   notes = three_times()[408..608]
   reports = follow(three_times(), steadily(notes, 300ms), SetBars { first: 102, last: 152 })
   expect_no_wrong_notes(notes, reports)
@@ -350,7 +349,7 @@ test "a jump back that fits better elsewhere is reported there" {
 const rondo = written("C D E | F G A | C D E | B c d | C D E | e f g | C D E | a b a")
 const whole_rondo = "C D E F G A C D E B c d C D E e f g C D E a b a"
 
-test "going back to this bar or the one before still comes first" {
+test "going back to this bar or the one before comes before going back to the set bars" {
   piece = written("F G A | C D E | B c d | C D E | e f g")
   expect summary_of(piece, "B c d C D E - - C D E", 2, 2) == "3 | 4 | <4"
   expect summary_of(piece, "B c d C D E e f g - - C D E", 2, 2) == "3 | 4 | 5 | <4"
@@ -360,12 +359,12 @@ test "going back to this bar or the one before still comes first" {
   expect summary_of(rondo, "{whole_rondo} - - C D E", 2, 2).ends_with("8 | <1")
 }
 
-test "if both of those fit, a set one is taken" {
+test "if this bar and the one before both fit a jump back, a set one is taken" {
   piece = written("F G A | C D E | C D E | B")
   expect summary_of(piece, "F G A C D E C D E - - C D E", 2, 2) == "1 | 2 | 3 | <2"
 }
 
-test "so does repeating the latest jump, with any hands" {
+test "repeating the latest jump, with any hands, comes before going back to the set bars" {
   music = the_minuet().with_set(1, 4)
   again = pass(each(Hands.both, Hands.right), 9, 12)
   expect_clean(music, [pass(:both, 1, 12), pass(:both, 9, 12), again])
@@ -376,11 +375,12 @@ test "a set passage may begin inside a bar" {
   expect summary_of(piece, "A B c d e f g a - - C D E", 2, 2) == "3 | 4 | <2..."
 }
 
-test "skips are as they'd be with no bars set" {
+test "the set bars don't choose among skips" {
   piece = written("F G A | B c d | C D E | e f g | C D E | a b a")
   expect summary_of(piece, "F G A - - C D E", 5, 5) == "1 | >3"
+}
 
-  // A jump back is likelier than a skip, even one to the set bars.
+test "a jump back elsewhere comes before a skip to the set bars" {
   expect_clean(last_line(), [pass(:both, 9, 10), pass(:both, 5, 8)])
 }
 
@@ -438,11 +438,11 @@ fn is_exact(reports: [BarReport], passes: [Pass]) -> Bool {
     and describe_all(reports) == clean_report(passes)
 }
 
-test "nor does it when the left hand's few notes could be slips in the right hand's pass" {
+test "setting a line doesn't make the left hand's few notes into slips in the right hand's pass" {
   expect_clean(the_minuet().with_set(1, 4), passes_at(2, 4, [:right, :right, :left, :right]))
 }
 
-test "the jump back only comes before a skip after a pause of two seconds" {
+test "going back to the set bars only comes before a skip after a pause of two seconds" {
   music = the_ode().with_set(1, 4)
   (pause, expected) = each((2s, "*1R 2R <2:1.2R 2.2R"), (1999ms, "*1R 2R >2:5R 6R"))
   expect music.report(music.play(:right, 1, 2) + music.play(:right, 1, 2, 4200ms + pause))
@@ -472,7 +472,7 @@ test "one slip in the opening isn't made into a jump in the set bars" {
   expect reports.all(report => report.arrival is :start | :onward)
 }
 
-test "the wrong note is reported in the set bars, though the opening has its key" {
+test "a wrong note is reported in the set bars, though the opening has its key" {
   music = the_ode().with_set(13, 16)
   (wrong, written) = (key_named("D4"), key_named("C4"))
   var presses = music.play(:right, 13, 16)
@@ -493,7 +493,7 @@ test "no neighboring key sends a set line elsewhere at the cost of three omissio
   }
 }
 
-test "one wrong note doesn't send them elsewhere at the cost of three omissions" (seed: u64) {
+test "one wrong note doesn't send set bars elsewhere at the cost of three omissions" (seed: u64) {
   var rng = random.new(seed)
   piece = any_score(edit rng)
   set = any_bars(edit rng, piece)

@@ -43,17 +43,17 @@ test "a note that's dropped before a bar line is missed in its own bar" {
   expect_only_omissions(without_the_g(chord, last: 127), 16, [("G4", 6)])
 }
 
-test "so it is if the playing ends on the next chord" {
+test "a dropped note is missed in its own bar, though the playing ends on the next chord" {
   chord = in_each_order(["G4", "B2", "D3", "G3"])
   expect_only_omissions(without_the_g(chord, last: 8), 2, [("G4", 6)])
 }
 
-test "so it is if the next chord lacks a note too" {
+test "a dropped note is missed in its own bar, though the next chord lacks a note too" {
   chord = in_each_order(["G4", "B2", "G3"])
   expect_only_omissions(without_the_g(chord, last: 127), 16, [("G4", 6), ("D3", 8)])
 }
 
-test "a wrong note in the next chord stays with that chord" {
+test "a wrong note in the chord after a dropped note stays with that chord" {
   reports = without_the_g(in_each_order(["G4", "B2", "D3", "G3", "A5"]), last: 14)
   expect reports.map(report => report.omissions)
     == [[Omission { onset: 6, key: key_named("G4") }], []]
