@@ -1,3 +1,5 @@
+import ./tests/helpers/music { describe_all }
+import ./tests/helpers/pieces { key_named, the_minuet }
 import ./tests/helpers/samples { key_of, summary, written }
 
 const tune = "CE D E F | EG A B c | Gd e f g | CEGc - - -"
@@ -128,4 +130,41 @@ test "a second voice on another channel can be left out" {
   var follower = Follower.new(written("C"), Settings { channels: 1 })
   _ = follower.push([0x90, 60, 80, 0x91, 60, 80], 0s)
   expect summary(follower.finish()) == "1"
+}
+
+test "`finish` doesn't let the time go back" {
+  var follower = Follower.new(written("C"), default_settings())
+  _ = follower.push([0x90, 60, 80], 5s)
+  expect describe_all(follower.finish()) == "*1"
+  expect follower.push([0x90, 60, 80], 4s) fails TimeWentBack { latest: 5s }
+  expect follower.push([0x90, 60, 80], 5s) == []
+  reports = follower.finish()
+  expect describe_all(reports) == "*1.2" and reports[0].notes.size == 1
+}
+
+test "a second voice that isn't left out makes extra notes" {
+  music = the_minuet()
+  var follower = Follower.new(music.notes, default_settings()), reports = List<BarReport>()
+  for Press { key, time } in music.play(:right, 1, 1) {
+    reports.append(follower.push([0x90, key, 80, 0x91, key, 80], time))
+  }
+
+  reports.append(follower.finish())
+  extras = [("D5", 0), ("G4", 2), ("A4", 3), ("B4", 4), ("C5", 5)]
+  expect describe_all(reports)
+    == "*1R{extras.map(((name, onset)) => "+{key_named(name)}@{onset}").join("")}"
+  expect reports[0].notes.count(note => note.verdict is :matched) == 5
+}
+
+test "a metronome on a channel that's left out doesn't put off a break" {
+  music = the_minuet()
+  var follower = Follower.new(music.notes, Settings { channels: ~(u16(1) << 9) })
+  notes = music.play(:both, 1, 2).map(press => (u8(0x90), press))
+  clicks = List.filled_by(67, beat => (u8(0x99), Press { key: 76, time: 600ms * beat }))
+  for (status, press) in (notes + clicks).sorted_by(sent => sent.1.time) {
+    reports = follower.push([status, press.key, 80], press.time)
+    expect describe_all(reports) == if press.time == 33s { "*1 2" } else { "" }
+  }
+
+  expect follower.finish() == []
 }

@@ -1,13 +1,13 @@
 // Where the pupil is taken to begin after a break, when several passages fit.
 
 import random
-import ../follower { Follower, default_settings }
+import ../follower { Follower, Settings, default_settings }
 import ../src/keys { Key }
-import ../src/reports { BarReport }
+import ../src/reports { BarReport, Omission }
 import ../src/score { WrittenNote }
 import ./helpers/following { push_all, steadily }
-import ./helpers/music { Hands, Music }
-import ./helpers/pieces { the_minuet, the_ode }
+import ./helpers/music { Hands, Music, describe_all, pass }
+import ./helpers/pieces { key_named, the_minuet, the_ode }
 
 type Session { music: Music, follower: Follower, now: Duration = 0s }
 
@@ -163,4 +163,31 @@ test "a slip or a jump after the break doesn't change the passage" {
   reports += session.play_bars(15, 16) + session.follower.finish()
   expect reports.map(report => (report.bar, report.omissions.size))
     == [(14, 1), (15, 0), (15, 0), (16, 0)]
+}
+
+test "a stop is a hesitation until it's as long as the settings' break" {
+  music = the_minuet()
+  (pause, fifth) = each((9999ms, "5~9.399s@24"), (10s, "*5"))
+  var follower = Follower.new(music.notes, Settings { break_after: 10s })
+  reports = push_all(edit follower, music.practice([
+    pass(:both, 1, 4, pause: 0s),
+    pass(:both, 5, 8, pause),
+  ]))
+  expect describe_all(reports + follower.finish()) == "*1 2 3 4 {fifth} 6 7 8"
+}
+
+// README.md gives this as a limit.
+test "a break inside a chord omits the notes that were played on its other side" {
+  music = the_minuet()
+  (c, e) = (key_named("C4"), key_named("E5"))
+  var presses = music.play(:both, 1, 4).sorted_by(press => (press.time, press.key))
+  for index in music.part(:both, 1, 2).size + 1..presses.size { presses[index].time += 40s }
+
+  [first, second, before, after, last] =
+    music.follow(presses) else panic("there aren't five reports")
+  expect describe_all([first, second, after, last]) == "*1 2 *3.2-{c}@12 4"
+  expect (before.bar, before.attempt, before.arrival) == (3, 1, :onward)
+  expect before.notes.map(note => (note.key, note.verdict)) == [(c, :matched)]
+  expect before.omissions == [Omission { onset: 12, key: e }] and before.hesitations == []
+  expect before.covers_start and not before.covers_end
 }

@@ -1,10 +1,13 @@
-// A correct performance of a drawn piece is never blamed (rule 2).
+// A correct performance is never blamed (rule 2).
 
 import random
 import ../src/midi { Press }
+import ../src/score { WrittenNote }
 import ./helpers/checks { expect_no_wrong_notes }
 import ./helpers/drawn { any_piece, any_playing, in_any_time }
 import ./helpers/following { follow }
+import ./helpers/music { Music }
+import ./helpers/pieces { key_named }
 
 // A piece's chords are drawn in any order, so its notes are played as they're listed.
 test "right notes are never blamed, whatever their timing" (seed: u64) {
@@ -52,4 +55,19 @@ test "no later playing changes how a correct performance is judged" (seed: u64) 
   edit last = reports.last() else panic("there are no reports")
   last.notes.truncate(alone[alone.size - 1].notes.size)
   expect reports == alone
+}
+
+test "an upbeat and empty bars make no skip or hesitation, in a score that's supplied backward" {
+  written = [
+    (5, 13, "G5"),
+    (4, 11, "A5"),
+    (4, 10, "F5"),
+    (1, 3, "E5"),
+    (1, 2, "D5"),
+    (1, 1, "C5"),
+    (0, 0, "G4"),
+  ]
+  notes = written.map(((bar, onset, name)) => WrittenNote { bar, onset, key: key_named(name) })
+  music = Music { notes, unit: 500ms }
+  expect music.report(music.play(:both, 0, 5)) == "*0 1 4 5"
 }

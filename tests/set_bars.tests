@@ -463,6 +463,20 @@ test "a slip in the set bars is judged there" {
   expect music.report(presses) == "*13-{f}@100 14 15"
 }
 
+test "one hand's repeat of the set bars keeps its wrong note and its stop there" {
+  music = last_line()
+  (wrong, written) = (key_named("F#4"), key_named("F4"))
+  var presses = music.practice([pass(:both, 13, 16, pause: 0s), pass(:right, 13, 16)])
+  start = music.part(:both, 13, 16).size
+  for index, note in music.part(:right, 13, 16) {
+    if note.onset == 100 { presses[start + index].key = wrong }
+    if note.onset >= 106 { presses[start + index].time += 2s }
+  }
+
+  expect music.report(presses)
+    == "*13 14 15 16 <16:13.2R+{wrong}@100-{written}@100 14.2R~2s@106 15.2R 16.2R"
+}
+
 test "one slip in the opening isn't made into a jump in the set bars" {
   music = each(last_line(), the_minuet().with_set(9, 12))
   var presses = music.play(each(Hands.both, Hands.right), 1, 6)

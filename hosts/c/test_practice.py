@@ -50,6 +50,9 @@ class PracticeTest(unittest.TestCase):
         log = (DEMO / "practice.log").read_text().partition("# Bars 7 and 8 again")[0]
         self.assertEqual(self.reports(score, log), HANDS_TOGETHER)
 
+    def test_sharps_and_flats(self):
+        self.assertEqual(self.reports("1 0 Bb3 D#4", "0 90 39 50 3f 50"), ["bar 1, try 1: 1 right, wrong A3 at 0, missed Bb3 at 0"])
+
     def test_a_long_line_is_pushed_in_parts(self):
         log = "0 f0 " + "01 " * 60 + "f7 90 3c 50 40 50"
         self.assertEqual(self.reports("1 0 C4 E4", log), ["bar 1, try 1: 2 right"])
