@@ -13,9 +13,8 @@ import ./src/messages { presses_after }
 import ./src/midi { Press, Reader }
 import ./src/moves { Spacing, spacing_of }
 import ./src/parts { Parts, are_marked_alike, is_marked_for }
-import ./src/reports {
-  BarReport, Reporter, are_flawless, bars_of, presses_in_all, show_their_waits,
-}
+import ./src/reporter { Reporter }
+import ./src/reports { BarReport, are_flawless, bars_of, presses_in_all, show_their_waits }
 import ./src/score { BadScore, Hand, Score, WrittenNote, can_be_followed }
 import ./src/set_bars { SetBars, can_be_set }
 import ./src/tracker { Placed, Tracker, after_placed, are_inside, placed_in_two_parts, presses_of }

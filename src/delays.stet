@@ -1,8 +1,8 @@
 // How long a hesitation may be. Only claims use this. It says nothing of the tempo, which decides
 // whether a chord was begun late.
 
-import ./pace { Beat, Hesitation }
-import ./reports { BarReport, Omission, PlayedNote }
+import ./pace { Beat }
+import ./reports { BarReport, Hesitation, Omission, PlayedNote }
 import ./truth { are_in_score_order }
 
 // Adds up the gaps of 400 ms or more between successive times.

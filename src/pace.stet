@@ -1,10 +1,7 @@
 // Finds hesitations: waits inside a chord, and chords that come late for the pupil's own tempo.
 
 import ./delays { are_fair, have_all_waits, waits_between }
-
-// The pupil lost `delay` at the chord at `onset`. That's their waits between its notes, plus any
-// time by which they began it later than their own tempo would have.
-pub data Hesitation { onset: Size, delay: Duration }
+import ./reports { Hesitation }
 
 // When a written chord was begun, and how long the pupil then waited between its notes.
 pub data Beat { onset: Size, time: Duration, waited: Duration = 0s }

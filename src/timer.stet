@@ -4,9 +4,11 @@
 import ./delays {
   each_wait_is_shown, has_fair_hesitations, have_fair_hesitations, last_timing, timings_in,
 }
-import ./pace { Beat, Pace, Timing, tempo_bars }
+import ./pace { Beat, Pace, Timing, are_in_order, tempo_bars, total_wait }
 import ./parts { Parts }
-import ./reports { BarReport, are_flawless, bars_of, presses_in_all, show_their_waits }
+import ./reports {
+  BarReport, Omission, PlayedNote, are_flawless, bars_of, presses_in_all, show_their_waits,
+}
 import ./score { Score }
 import ./truth { are_in_score_order, are_in_sequence, are_true, attempts_at }
 
@@ -76,7 +78,7 @@ pub fn Timer.add(
   }
 
   if report.arrival is not :onward { @pace = Pace.new() }
-  timing = @pace.add_bar(report.beats())
+  timing = @pace.add_bar(beats_in(report))
   if next is some(after) and score.has_notes_between(report.bar, after.bar) { @pace.pass_bars() }
   @untimed.push(Untimed { report, timing })
   if next?.arrival == :onward and @pace.bar_count() < tempo_bars { return [] }
@@ -105,4 +107,32 @@ fn first_beat(next: BarReport?) -> Beat? {
   note = try report.notes.first()
   if report.arrival is not :onward or note.verdict is :extra { return none }
   Beat { onset: note.onset, time: note.time }
+}
+
+fn beats_in(report: BarReport) -> List<Beat> {
+  proved require are_in_score_order(report.notes)
+  claim result == delays.timings_in(report) and are_in_order(result)
+
+  proof delays.runs_are_in_order(report.notes)
+  report.notes.chunks_by(note => note.onset).map(chord => beat_of(chord, report.omissions))
+}
+
+// A chord counts as begun at its first right note, so the time that's spent on hunting for that is
+// a hesitation before it. Hunting for its other notes is a wait, even if it ends in a wrong one.
+fn beat_of(chord: [PlayedNote], omissions: [Omission]) -> Beat {
+  require not chord.is_empty()
+  claim if every note in chord { note.onset == chord[0].onset } {
+    result == delays.timing_of(chord, omissions)
+  }
+
+  matched = chord.filter(note => note.verdict is :matched)
+  first = matched.first() else chord[0]
+  var waited = total_wait(matched.map(note => note.time))
+  if matched.last() is some(found)
+      and chord.filter(note => note.verdict is :extra).last() is some(tried)
+      and omissions.any(each => each.onset == found.onset) {
+    waited += total_wait([found.time, tried.time])
+  }
+
+  Beat { onset: first.onset, time: first.time, waited }
 }

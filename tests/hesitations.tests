@@ -3,8 +3,7 @@
 import random
 import ../src/keys { Key }
 import ../src/midi { Press }
-import ../src/pace { Hesitation }
-import ../src/reports { BarReport }
+import ../src/reports { BarReport, Hesitation }
 import ../src/score { Hand, WrittenNote }
 import ./helpers/checks { expect_no_wrong_notes, has_wait, hesitations_in, places }
 import ./helpers/drawn {

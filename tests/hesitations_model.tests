@@ -4,8 +4,7 @@
 import random
 import ../src/keys { Key }
 import ../src/midi { Press }
-import ../src/pace { Hesitation }
-import ../src/reports { BarReport }
+import ../src/reports { BarReport, Hesitation }
 import ../src/score { Hand, WrittenNote }
 import ./helpers/drawn { any_marked_piece, any_piece, played_without }
 import ./helpers/following { follow }

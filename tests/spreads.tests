@@ -4,7 +4,8 @@ import random
 import ../src/keys { Key }
 import ../src/midi { Press }
 import ../src/parts { Parts }
-import ../src/reports { BarReport, Omission, Reporter }
+import ../src/reporter { Reporter }
+import ../src/reports { BarReport, Omission }
 import ../src/score { Score, WrittenNote }
 import ../src/tracker { Placed, Step }
 import ./helpers/drawn { any_piece }

@@ -1,8 +1,7 @@
 // What several tests ask of the reports. None of it calls the code that it checks.
 
 import ../../src/midi { Press }
-import ../../src/pace { Hesitation }
-import ../../src/reports { BarReport }
+import ../../src/reports { BarReport, Hesitation }
 import ../../src/score { WrittenNote }
 import ../../src/set_bars { SetBars }
 import ./following { follow }

@@ -1,4 +1,5 @@
 import ../tests/helpers/samples { key_of, marked, summary, written }
+import ./score { WrittenNote }
 
 // Reports on steps such as "C0 D1 <C0", each of which is a key and its chord, with "<" before a
 // jump back.
