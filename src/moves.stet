@@ -5,13 +5,12 @@ import ./keys { Key, KeySet, no_keys }
 import ./score { Score }
 
 // How soon a press came after the one before. Presses that come together are one played chord.
-// A gap of 400 ms inside a chord is a wait, and each pass of a drill begins after a long pause.
-pub type Spacing = together | apart | after_wait | after_pause | after_long_pause
+// Each pass of a drill begins after a long pause.
+pub type Spacing = together | apart | after_pause | after_long_pause
 
 pub fn spacing_of(gap: Duration) -> Spacing {
   if gap <= 70ms { return :together }
-  if gap < 400ms { return :apart }
-  if gap < 1s { :after_wait } else if gap < 2s { :after_pause } else { :after_long_pause }
+  if gap < 1s { :apart } else if gap < 2s { :after_pause } else { :after_long_pause }
 }
 
 // Where the pupil is in the score. The default is before its first chord.
@@ -252,6 +251,6 @@ fn jump_cost(score: Score, from: Place, index: Size, spacing: Spacing) -> Size {
 
 table haste_cost(spacing: Spacing) -> Size {
   :after_pause or :after_long_pause => 0
-  :apart or :after_wait             => 5
+  :apart                            => 5
   :together                         => 16
 }

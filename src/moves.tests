@@ -4,9 +4,7 @@ test spacing_of {
   0s          => :together
   70ms        => :together
   71ms        => :apart
-  399_999us   => :apart
-  400ms       => :after_wait
-  999ms       => :after_wait
+  999ms       => :apart
   1s          => :after_pause
   1_999_999us => :after_pause
   2s          => :after_long_pause

@@ -1,7 +1,8 @@
-// Finds hesitations: waits inside a chord, and chords that come late for the pupil's own tempo.
+// Finds the chords that come late for the pupil's own tempo, and adds that time to their waits.
 
-import ./delays { are_fair, have_all_waits, waits_between }
+import ./delays { are_fair, have_all_waits }
 import ./reports { Hesitation }
+import ./waits { min_delay }
 
 // When a written chord was begun, and how long the pupil then waited between its notes.
 pub data Beat { onset: Size, time: Duration, waited: Duration = 0s }
@@ -10,28 +11,6 @@ pub data Beat { onset: Size, time: Duration, waited: Duration = 0s }
 // any waits in the first chord. It doesn't set the tempo if it had those, or if it passed bars.
 type Stride { length: Int, elapsed: Duration, sets_tempo: Bool }
   claim @length > 0 and @elapsed >= 0s
-
-// A shorter delay may be no more than a rolled chord or a breath.
-const min_delay = 400ms
-
-// Takes the times of notes in one chord, and adds up the gaps that are waits.
-pub fn total_wait(times: [Duration]) -> Duration {
-  claim result == waits_between(times)
-  claim every index in 1..times.size {
-    gap = times[index] - times[index - 1]
-    if gap >= min_delay { result >= gap }
-  }
-
-  var total = 0s
-  for index in 1..times.size {
-    invariant total == waits_between(times.first_items(index))
-
-    gap = times[index] - times[index - 1]
-    if gap >= min_delay { total += gap }
-  }
-
-  total
-}
 
 // The tempo is taken from this many bars.
 pub const tempo_bars = 3

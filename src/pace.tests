@@ -59,11 +59,6 @@ fn with_waits(bars: [List<(Int, Int, Int)>]) -> List<(Int, Int)> {
   found.map(hesitation => (Int(hesitation.onset), hesitation.delay.ms()))
 }
 
-test "a chord's waits are added up, and its shorter gaps aren't" {
-  expect total_wait([]) == 0s and total_wait([5s]) == 0s
-  expect total_wait([0ms, 400ms, 799ms, 1799ms]) == 1400ms
-}
-
 test "a late start that's too small to report isn't added to a wait" {
   expect with_waits([[(0, 0, 0), (1, 500, 0), (2, 1000, 0), (3, 1899, 700)]]) == [(3, 700)]
   expect with_waits([[(0, 0, 0), (1, 500, 0), (2, 1000, 0), (3, 1900, 700)]]) == [(3, 1100)]

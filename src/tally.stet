@@ -5,10 +5,11 @@
 
 import ./keys { KeySet }
 import ./midi { Press }
-import ./moves { Cost, Move, Place, Spacing, spacing_of }
+import ./moves { Cost, Move, Place, Spacing }
 import ./score { Chord, Score }
 import ./set_bars { Landings }
 import ./silence { Silence }
+import ./waits { WaitFinder }
 
 // The faults that a reading would put in the reports, and what ranks it among those with as many.
 pub data Tally {
@@ -29,9 +30,7 @@ pub data Tally {
   changes_onward: Int = 0,
   // How often a played chord has run on from one written chord into another.
   straddles: Int = 0,
-  // Whether the pupil has stopped inside a chord. A hunt only counts once it's given up.
-  has_wait: Bool = false,
-  search: Search = :no_match,
+  waits: WaitFinder = WaitFinder.new(),
   // Whether its reports may find a late start, with omissions that aren't counted here.
   may_start_late: Bool = false,
   // Whether it begins with all of a part, played correctly.
@@ -41,10 +40,6 @@ pub data Tally {
   start: Start = :elsewhere,
   landings: Landings = Landings {},
 }
-
-// When the latest right note of the chord that's being played came. The pupil is `hunting` if a
-// wrong one has come after that, late enough to be a wait.
-pub type Search = no_match | matched(Duration) | hunting
 
 // Where a reading begins after a break. `behind` holds how many chords it goes back, which is 0 if
 // it carries straight on. Any start that doesn't follow a break is `elsewhere`.
@@ -107,7 +102,7 @@ pub fn likeliest(all: [Standing]) -> Size {
 
 // Whether all of the playing is right and straight through, with no wait.
 pub fn Tally.is_clean(self) -> Bool {
-  @fits_as_well_as(Tally {}) and not @has_wait and not @may_start_late
+  @fits_as_well_as(Tally {}) and not @waits.has_wait and not @may_start_late
 }
 
 // Whether the reading begins in the set bars, and has no fault so far.
@@ -174,7 +169,7 @@ pub fn Tally.yields_to(self, other: Tally) -> Bool {
 
   // A steady broken chord mustn't become a stop in a set chord that has the same keys.
   is_tie = @has_no_more_faults_than(other)
-  if is_tie and other.has_wait and not @has_wait { return false }
+  if is_tie and other.waits.has_wait and not @waits.has_wait { return false }
   if other.is_set_work() != @is_set_work() { return other.is_set_work() }
   if other.straddles > @straddles { return false }
 
@@ -234,7 +229,7 @@ fn Tally.jumps_at_longer_stops_than(self, other: Tally) -> Bool {
     and (@slips() == other.slips() or @slips() == 0)
     and @changes_onward <= other.changes_onward
     and @straddles <= other.straddles
-    and (other.has_wait or not @has_wait or other.slips() > 0)
+    and (other.waits.has_wait or not @waits.has_wait or other.slips() > 0)
 }
 
 // Whether it's the set bars with one wrong note, and the other has three omissions or more. Among
@@ -248,7 +243,7 @@ fn Tally.spares_omissions_in(self, other: Tally) -> Bool {
 pub fn Tally.overrules(self, other: Tally) -> Bool {
   @jumps_at_longer_stops_than(other)
     or @spares_omissions_in(other)
-    or (@is_clean() and other.has_wait)
+    or (@is_clean() and other.waits.has_wait)
 }
 
 // Whether it could come before a reading that's far cheaper, if it goes on with the right notes.
@@ -346,30 +341,22 @@ fn Tally.enter(edit self, from: Place, chord: Chord, press: Press, spacing: Spac
 }
 
 fn Tally.play(edit self, due: KeySet, press: Press) {
-  if @search is :matched(at) and spacing_of(press.time - at) is not :together | :apart {
-    @search = :hunting
-  }
-
-  if due.has(press.key) { @find_note() } else { raise(edit @extras, 1) }
-}
-
-fn Tally.find_note(edit self) {
-  if @search is :hunting { @has_wait = true }
-  @search = :matched(@latest_press)
+  if due.has(press.key) { return @waits.add_match(press.time) }
+  @waits.add_extra(press.time)
+  raise(edit @extras, 1)
 }
 
 // Says that the latest press, which was an extra, is the resting hand's note at its chord.
 pub fn Tally.mark_resting_key(edit self) {
   @has_resting_key = true
-  @find_note()
+  @waits.add_match(@latest_press)
 }
 
 // Gives up the rest of the chord that's being played.
 pub fn Tally.leave(edit self, place: Place) {
   raise(edit @omissions, place.due.count())
   raise(edit @stand_ins, place.stand_ins)
-  if @search is :hunting and not place.due.is_empty() { @has_wait = true }
-  @search = :no_match
+  @waits.leave_chord(has_omission: not place.due.is_empty())
 }
 
 pub fn raise(edit count: Int, amount: Int) {

@@ -4,13 +4,14 @@
 import ./delays {
   each_wait_is_shown, has_fair_hesitations, have_fair_hesitations, last_timing, timings_in,
 }
-import ./pace { Beat, Pace, Timing, are_in_order, tempo_bars, total_wait }
+import ./pace { Beat, Pace, Timing, are_in_order, tempo_bars }
 import ./parts { Parts }
 import ./reports {
   BarReport, Omission, PlayedNote, are_flawless, bars_of, presses_in_all, show_their_waits,
 }
 import ./score { Score }
 import ./truth { are_in_score_order, are_in_sequence, are_true, attempts_at }
+import ./waits { waits_in }
 
 type Untimed { report: BarReport, timing: Timing }
   claim @report.hesitations == []
@@ -118,21 +119,13 @@ fn beats_in(report: BarReport) -> List<Beat> {
 }
 
 // A chord counts as begun at its first right note, so the time that's spent on hunting for that is
-// a hesitation before it. Hunting for its other notes is a wait, even if it ends in a wrong one.
+// a hesitation before it.
 fn beat_of(chord: [PlayedNote], omissions: [Omission]) -> Beat {
   require not chord.is_empty()
   claim if every note in chord { note.onset == chord[0].onset } {
     result == delays.timing_of(chord, omissions)
   }
 
-  matched = chord.filter(note => note.verdict is :matched)
-  first = matched.first() else chord[0]
-  var waited = total_wait(matched.map(note => note.time))
-  if matched.last() is some(found)
-      and chord.filter(note => note.verdict is :extra).last() is some(tried)
-      and omissions.any(each => each.onset == found.onset) {
-    waited += total_wait([found.time, tried.time])
-  }
-
-  Beat { onset: first.onset, time: first.time, waited }
+  first = chord.first_where(note => note.verdict is :matched) else chord[0]
+  Beat { onset: first.onset, time: first.time, waited: waits_in(chord, omissions) }
 }

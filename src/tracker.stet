@@ -268,7 +268,9 @@ fn Tracker.usual_to_stop(self, parts: Parts) -> Size? {
 
 fn Guess.is_perfect(self, parts: Parts) -> Bool { @cost.slips == 0 and @has_played_it_all(parts) }
 
-fn Guess.misfit(self) -> (Bool, Int, Size) { (@tally.has_wait, @tally.straddles, @cost.tie_break) }
+fn Guess.misfit(self) -> (Bool, Int, Size) {
+  (@tally.waits.has_wait, @tally.straddles, @cost.tie_break)
+}
 
 fn Guess.standing(self) -> Standing { Standing { cost: @cost, tally: @tally } }
 
@@ -632,7 +634,7 @@ fn Tracker.harmless_count(self, has_ended: Bool) -> Size {
 
   // A clean rival that carries on beyond the leader's part would be sent elsewhere, to a wait
   // perhaps.
-  keeps_clean = has_ended or @leader.tally.has_wait
+  keeps_clean = has_ended or @leader.tally.waits.has_wait
   var count = @pending.size
   for rival in @rivals {
     if rival.cost.slips == 0
