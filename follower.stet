@@ -8,13 +8,13 @@ import ./src/correct {
   Progress, after_key, after_presses, all_bars, bars_left, bars_timed, beginning,
   presses_in_two_parts,
 }
-import ./src/delays { have_fair_hesitations }
+import ./src/delays { have_fair_hesitations, show_their_waits }
 import ./src/messages { presses_after }
 import ./src/midi { Press, Reader }
 import ./src/moves { Spacing, spacing_of }
 import ./src/parts { Parts, are_marked_alike, is_marked_for }
 import ./src/reporter { Reporter }
-import ./src/reports { BarReport, are_flawless, bars_of, presses_in_all, show_their_waits }
+import ./src/reports { BarReport, are_flawless, bars_of, presses_in_all }
 import ./src/score { BadScore, Hand, Score, WrittenNote, can_be_followed }
 import ./src/set_bars { SetBars, can_be_set }
 import ./src/tracker { Placed, Tracker, after_placed, are_inside, placed_in_two_parts, presses_of }
@@ -150,7 +150,7 @@ export fn Follower.push(edit self, bytes: [u8], time: Duration) -> List<BarRepor
     presses_in_all(result) + @unreported() == (old self).unreported() + heard
   }
 
-  claim if succeeds { are_true(result, @parts) and show_their_waits(result) }
+  claim if succeeds { are_true(result, @parts) }
 
   // Right notes are never blamed, whatever their timing, so long as any break comes at the end.
   // Each bar gets one report, in order.
@@ -217,7 +217,7 @@ export fn Follower.finish(edit self) -> List<BarReport> {
   claim @is_set_up_as(old self) and @reader.stream == old @reader.stream
   claim presses_in_all(result) == (old self).unreported() and @unreported() == []
   claim @reporter.timer.delivered == old @reporter.timer.delivered + result
-  claim are_true(result, @parts) and show_their_waits(result)
+  claim are_true(result, @parts)
   claim @latest_press is none and @latest_push == old @latest_push
   claim @is_correct_to(beginning()) and @bars_reported() == []
   claim if old (@is_correct_to(@tracker.progress())
@@ -245,7 +245,7 @@ fn Follower.is_break(self, time: Duration) -> Bool {
 fn Follower.hear(edit self, press: Press) -> List<BarReport> {
   claim @is_set_up_as(old self) and @reader.stream == old @reader.stream
   claim @reporter.timer.delivered == old @reporter.timer.delivered + result
-  claim are_true(result, @parts) and show_their_waits(result)
+  claim are_true(result, @parts)
   claim presses_in_all(result) + @unreported() == (old self).unreported() + [press]
   claim @latest_press == press.time and @latest_push == old @latest_push
   spec from = old @tracker.progress()
@@ -275,7 +275,7 @@ fn Follower.judge(edit self, firm: [Placed]) -> List<BarReport> {
   proved require are_inside(firm, @parts.whole)
   claim @is_set_up_as(old self)
   claim @reporter.timer.delivered == old @reporter.timer.delivered + result
-  claim are_true(result, @parts) and show_their_waits(result)
+  claim are_true(result, @parts)
   claim presses_in_all(result) + @reporter.held() == (old @reporter).held() + presses_of(firm)
   spec from = (old @reporter).progress()
   claim if (old @reporter).has_no_slips(@parts.whole)

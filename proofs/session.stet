@@ -102,7 +102,7 @@ fn run_session(notes: [WrittenNote], settings: Settings, pushes: [Push]) -> Outc
       and follower.latest_push == pushes[..index].last()?.time
     invariant presses_in_all(reports) + follower.unreported()
       == presses_sent(pushes[..index], settings.channels)
-    invariant are_true(reports, fresh.parts) and show_their_waits(reports)
+    invariant are_true(reports, fresh.parts)
     invariant if have_no_break(pushes[..index], settings) {
       follower.latest_press == presses_sent(pushes[..index], settings.channels).last()?.time
     }

@@ -28,15 +28,15 @@ pub spec fn vain_hunt_in(chord: [PlayedNote], omissions: [Omission]) -> Duration
 }
 
 // Takes the notes that were played at one chord, and returns when it was begun and its waits.
-pub spec fn timing_of(chord: [PlayedNote], omissions: [Omission]) -> Beat {
+pub spec fn true_beat_of(chord: [PlayedNote], omissions: [Omission]) -> Beat {
   first = chord.first() else return Beat { onset: 0, time: 0s }
   times = chord.filter(note => note.verdict is :matched).map(note => note.time)
   waited = waits_between(times) + vain_hunt_in(chord, omissions)
   Beat { onset: first.onset, time: times.first() else first.time, waited }
 }
 
-pub spec fn timings_in(report: BarReport) -> [Beat] {
-  report.notes.chunks_by(note => note.onset).map(chord => timing_of(chord, report.omissions))
+pub spec fn true_beats_in(report: BarReport) -> [Beat] {
+  report.notes.chunks_by(note => note.onset).map(chord => true_beat_of(chord, report.omissions))
 }
 
 // A chord's delay is its waits, plus any late start. That's at least 400 ms, and at most the time
@@ -67,19 +67,37 @@ pub spec fn have_all_waits(hesitations: [Hesitation], beats: [Beat]) -> Bool {
   }
 }
 
-pub spec fn last_timing(previous: BarReport?) -> Beat? { timings_in(try previous).last() }
+pub spec fn last_beat_in(previous: BarReport?) -> Beat? { true_beats_in(try previous).last() }
 
 // The chord before a report's first only counts if the pupil came straight on from it.
 pub spec fn has_fair_hesitations(report: BarReport, before: Beat?) -> Bool {
-  beats = timings_in(report)
+  beats = true_beats_in(report)
   are_fair(report.hesitations, if report.arrival is :onward { before } else { none }, beats)
     and have_all_waits(report.hesitations, beats)
 }
 
 pub spec fn have_fair_hesitations(reports: [BarReport]) -> Bool {
   every index, report in reports {
-    has_fair_hesitations(report, last_timing(reports[..index].last()))
+    has_fair_hesitations(report, last_beat_in(reports[..index].last()))
   }
+}
+
+// Whether each gap of 400 ms or more between a chord's matched notes is in a hesitation at that
+// chord.
+pub spec fn shows_its_waits(report: BarReport) -> Bool {
+  every chord in report.notes.chunks_by(note => note.onset) {
+    matched = chord.filter(note => note.verdict is :matched)
+    every index in 1..matched.size {
+      gap = matched[index].time - matched[index - 1].time
+      if gap >= 400ms {
+        any each in report.hesitations { each.onset == matched[index].onset and each.delay >= gap }
+      }
+    }
+  }
+}
+
+pub spec fn show_their_waits(reports: [BarReport]) -> Bool {
+  every report in reports { shows_its_waits(report) }
 }
 
 // Notes in the score's order have just one run at each chord.
@@ -106,8 +124,8 @@ pub proof fn runs_are_in_order(notes: [PlayedNote]) {
 // A hesitation that has all of a chord's waits is as long as each of them.
 pub proof fn each_wait_is_shown(report: BarReport) {
   require are_in_score_order(report.notes)
-  require have_all_waits(report.hesitations, timings_in(report))
-  claim report.shows_its_waits()
+  require have_all_waits(report.hesitations, true_beats_in(report))
+  claim shows_its_waits(report)
 
   runs_are_in_order(report.notes)
 }

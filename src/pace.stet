@@ -37,12 +37,12 @@ pub spec fn are_in_order(beats: [Beat]) -> Bool {
   }
 }
 
-// How one bar was timed. Each beat has the stride that leads to it, unless it's the first after a
-// start or a jump.
-pub type Timing { pub readonly before: Beat?, pub readonly beats: List<Beat>, passes_bars: Bool }
+// The beats of one bar, and the one before them. Each has the stride that leads to it, unless it's
+// the first after a start or a jump.
+pub type PlayedBar { pub readonly before: Beat?, pub readonly beats: List<Beat>, passes_bars: Bool }
   claim are_in_order(@beats)
 
-fn Timing.stride_to(self, index: Size) -> Stride? {
+fn PlayedBar.stride_to(self, index: Size) -> Stride? {
   require index < @beats.size
 
   if index == 0 { return stride_between(@before, @beats[0], @passes_bars) }
@@ -50,34 +50,34 @@ fn Timing.stride_to(self, index: Size) -> Stride? {
 }
 
 // Takes the beats of the next bar into the tempo.
-pub fn Pace.add_bar(edit self, beats: [Beat]) -> Timing {
+pub fn Pace.add_bar(edit self, beats: [Beat]) -> PlayedBar {
   proved require are_in_order(beats)
   claim result.before == old @latest and result.beats == beats
   claim if not beats.is_empty() { @latest == beats.last() }
   claim @bar_count() == min((old self).bar_count() + 1, tempo_bars)
 
-  timing = Timing { before: @latest, beats, passes_bars: replace(edit @has_passed_bars, false) }
-  strides = List.filled_by(beats.size, index => timing.stride_to(index)).filter_map(each => each)
+  played = PlayedBar { before: @latest, beats, passes_bars: replace(edit @has_passed_bars, false) }
+  strides = List.filled_by(beats.size, index => played.stride_to(index)).filter_map(each => each)
   @bars = copy @bars.last_items(tempo_bars - 1) + [strides.filter(stride => stride.sets_tempo)]
   @latest = beats.last() else @latest
-  timing
+  played
 }
 
 // Judges one of the latest bars by the tempo of them all. `next` is the beat after the last of
 // them, if it's known.
-pub fn Pace.hesitations_in(self, timing: Timing, next: Beat? = none) -> List<Hesitation> {
-  claim have_all_waits(result, timing.beats) and are_fair(result, timing.before, timing.beats)
+pub fn Pace.hesitations_in(self, played: PlayedBar, next: Beat? = none) -> List<Hesitation> {
+  claim have_all_waits(result, played.beats) and are_fair(result, played.before, played.beats)
 
   recent = @bars.flat_map(bar => bar)
   usual = usual_stride(recent)
   half = length_of(recent) / 2.0
 
   var hesitations = List<Hesitation>()
-  for index, beat in timing.beats {
-    invariant have_all_waits(hesitations, timing.beats[..index])
-      and are_fair(hesitations, timing.before, timing.beats[..index])
+  for index, beat in played.beats {
+    invariant have_all_waits(hesitations, played.beats[..index])
+      and are_fair(hesitations, played.before, played.beats[..index])
 
-    late = match timing.stride_to(index) {
+    late = match played.stride_to(index) {
       none => none
       some(stride) if stride.sets_tempo and F64(stride.length) >= half =>
         lateness_by_the_others(stride, recent, stride_between(@latest, next, @has_passed_bars))

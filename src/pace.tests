@@ -1,7 +1,7 @@
 // Each beat is an onset and a time in milliseconds, and so is each hesitation.
 fn add(edit pace: Pace, beats: [(Int, Int)]) -> List<(Int, Int)> {
-  timing = pace.add_bar(beats.map(((onset, ms)) => Beat { onset, time: 1ms * ms }))
-  pace.hesitations_in(timing).map(hesitation => (Int(hesitation.onset), hesitation.delay.ms()))
+  played = pace.add_bar(beats.map(((onset, ms)) => Beat { onset, time: 1ms * ms }))
+  pace.hesitations_in(played).map(hesitation => (Int(hesitation.onset), hesitation.delay.ms()))
 }
 
 fn in_first_bar(beats: [(Int, Int)]) -> List<(Int, Int)> {
@@ -52,8 +52,8 @@ fn with_waits(bars: [List<(Int, Int, Int)>]) -> List<(Int, Int)> {
   var pace = Pace.new(), found = List<Hesitation>()
   for bar in bars {
     beats = bar.map(((onset, ms, wait)) => Beat { onset, time: 1ms * ms, waited: 1ms * wait })
-    timing = pace.add_bar(beats)
-    found.append(pace.hesitations_in(timing))
+    played = pace.add_bar(beats)
+    found.append(pace.hesitations_in(played))
   }
 
   found.map(hesitation => (Int(hesitation.onset), hesitation.delay.ms()))

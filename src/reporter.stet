@@ -4,9 +4,7 @@ import ./attempt { Attempt, leaves_no_note_out }
 import ./correct { Progress, after_key, all_bars, bars_left, bars_timed, beginning }
 import ./midi { Press }
 import ./parts { Parts }
-import ./reports {
-  Arrival, BarReport, are_flawless, bars_of, presses_in, presses_in_all, show_their_waits,
-}
+import ./reports { Arrival, BarReport, are_flawless, bars_of, presses_in, presses_in_all }
 import ./rests
 import ./score { Hand, Score, has_bar_between }
 import ./timer { Timer, timing_changes_nothing_else, without_hesitations }
@@ -106,7 +104,7 @@ pub spec fn Reporter.progress(self) -> Progress {
 pub fn Reporter.add(edit self, parts: Parts, placed: Placed) -> List<BarReport> {
   require placed.step.chord < parts.whole.chords.size
   proved require @fits(parts)
-  claim @fits(parts) and truth.are_true(result, parts) and show_their_waits(result)
+  claim @fits(parts) and truth.are_true(result, parts)
   claim @timer.delivered == old @timer.delivered + result
   claim presses_in_all(result) + @held() == (old self).held() + [placed.press]
 
@@ -150,7 +148,7 @@ pub fn Reporter.add(edit self, parts: Parts, placed: Placed) -> List<BarReport> 
 // Ends the attempts that haven't been reported.
 pub fn Reporter.stop(edit self, parts: Parts) -> List<BarReport> {
   proved require @fits(parts)
-  claim @fits(parts) and truth.are_true(result, parts) and show_their_waits(result)
+  claim @fits(parts) and truth.are_true(result, parts)
   claim @timer.delivered == old @timer.delivered + result
   claim presses_in_all(result) == (old self).held() and @held() == []
   claim @has_no_slips(parts.whole) and @progress() == beginning()
@@ -179,7 +177,7 @@ fn Reporter.is_done_waiting(self, parts: Parts, next: Attempt) -> Bool {
 fn Reporter.end_waiting(edit self, parts: Parts, edit next: Attempt) -> List<BarReport> {
   proved require @fits_with(parts, next)
   claim @waiting is none and @open == old @open and @can_end(parts, next)
-  claim truth.are_true(result, parts) and show_their_waits(result)
+  claim truth.are_true(result, parts)
   claim @timer.delivered == old @timer.delivered + result
   claim presses_in_all(result) + presses_in_all(@timer.held())
     == presses_in_all(old @timer.held()) + presses_in_any(old @waiting)
@@ -206,7 +204,7 @@ fn Reporter.end(
 ) -> List<BarReport> {
   proved require @can_end(parts, attempt)
   claim @is_in_order(parts) and @open == old @open and @waiting == old @waiting
-  claim truth.are_true(result, parts) and show_their_waits(result)
+  claim truth.are_true(result, parts)
   claim @timer.delivered == old @timer.delivered + result
   claim presses_in_all(result) + presses_in_all(@timer.held())
     == presses_in_all(old @timer.held()) + presses_in(old attempt.report)

@@ -71,21 +71,3 @@ pub spec fn BarReport.is_flawless(self) -> Bool {
 pub spec fn are_flawless(reports: [BarReport]) -> Bool {
   every report in reports { report.is_flawless() }
 }
-
-// Whether each gap of 400 ms or more between a chord's matched notes is in a hesitation at that
-// chord.
-pub spec fn BarReport.shows_its_waits(self) -> Bool {
-  every chord in @notes.chunks_by(note => note.onset) {
-    matched = chord.filter(note => note.verdict is :matched)
-    every index in 1..matched.size {
-      gap = matched[index].time - matched[index - 1].time
-      if gap >= 400ms {
-        any each in @hesitations { each.onset == matched[index].onset and each.delay >= gap }
-      }
-    }
-  }
-}
-
-pub spec fn show_their_waits(reports: [BarReport]) -> Bool {
-  every report in reports { report.shows_its_waits() }
-}

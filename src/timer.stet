@@ -2,24 +2,23 @@
 // most of a single bar and pass for slow playing. So their reports wait here until that's known.
 
 import ./delays {
-  each_wait_is_shown, has_fair_hesitations, have_fair_hesitations, last_timing, timings_in,
+  each_wait_is_shown, has_fair_hesitations, have_fair_hesitations, last_beat_in, show_their_waits,
+  shows_its_waits, true_beats_in,
 }
-import ./pace { Beat, Pace, Timing, are_in_order, tempo_bars }
+import ./pace { Beat, Pace, PlayedBar, are_in_order, tempo_bars }
 import ./parts { Parts }
-import ./reports {
-  BarReport, Omission, PlayedNote, are_flawless, bars_of, presses_in_all, show_their_waits,
-}
+import ./reports { BarReport, Omission, PlayedNote, are_flawless, bars_of, presses_in_all }
 import ./score { Score }
 import ./truth { are_in_score_order, are_in_sequence, are_true, attempts_at }
 import ./waits { waits_in }
 
-type Untimed { report: BarReport, timing: Timing }
+type Untimed { report: BarReport, played: PlayedBar }
   claim @report.hesitations == []
     and are_in_score_order(@report.notes)
-    and @timing.beats == timings_in(@report)
+    and @played.beats == true_beats_in(@report)
 
 spec fn Untimed.follows(self, previous: BarReport?) -> Bool {
-  @timing.before == if @report.arrival is :onward { last_timing(previous) } else { none }
+  @played.before == if @report.arrival is :onward { last_beat_in(previous) } else { none }
 }
 
 pub type Timer {
@@ -28,8 +27,10 @@ pub type Timer {
   // Every report that has been returned. Only claims use this, and it isn't stored.
   pub readonly delivered: ProofOnly<List<BarReport>> = proof_only([]),
 }
+  // Every report that a caller gets is in `delivered`, so no other claim has to repeat this.
+  claim show_their_waits(@delivered)
   claim have_fair_hesitations(@delivered) and are_in_turn(@delivered.last(), @untimed)
-  claim @pace.latest == last_timing(@untimed.last()?.report else @delivered.last())
+  claim @pace.latest == last_beat_in(@untimed.last()?.report else @delivered.last())
 
 spec fn are_in_turn(previous: BarReport?, all: [Untimed]) -> Bool {
   every index, each in all {
@@ -68,7 +69,7 @@ pub fn Timer.add(
   proved require report.hesitations == []
     and not report.notes.is_empty()
     and are_in_score_order(report.notes)
-  claim @delivered == old @delivered + result and show_their_waits(result)
+  claim @delivered == old @delivered + result
   claim without_hesitations(result) + @held() == (old self).held() + [old report]
   claim @pace.bar_count()
     == if (old report).arrival is :onward { min(old @pace.bar_count() + 1, tempo_bars) } else { 1 }
@@ -79,9 +80,9 @@ pub fn Timer.add(
   }
 
   if report.arrival is not :onward { @pace = Pace.new() }
-  timing = @pace.add_bar(beats_in(report))
+  played = @pace.add_bar(beats_in(report))
   if next is some(after) and score.has_notes_between(report.bar, after.bar) { @pace.pass_bars() }
-  @untimed.push(Untimed { report, timing })
+  @untimed.push(Untimed { report, played })
   if next?.arrival == :onward and @pace.bar_count() < tempo_bars { return [] }
 
   timed = replace(edit @untimed, []).map(each => each.timed(@pace, first_beat(next)))
@@ -91,13 +92,13 @@ pub fn Timer.add(
 
 fn Untimed.timed(self, pace: Pace, next: Beat?) -> BarReport {
   claim BarReport { ..result, hesitations: [] } == @report
-    and timings_in(result) == timings_in(@report)
-  claim result.shows_its_waits()
+    and true_beats_in(result) == true_beats_in(@report)
+  claim shows_its_waits(result)
   claim every previous: BarReport? {
-    if @follows(previous) { has_fair_hesitations(result, last_timing(previous)) }
+    if @follows(previous) { has_fair_hesitations(result, last_beat_in(previous)) }
   }
 
-  report = BarReport { ..@report, hesitations: pace.hesitations_in(@timing, next) }
+  report = BarReport { ..@report, hesitations: pace.hesitations_in(@played, next) }
   proof each_wait_is_shown(report)
   report
 }
@@ -112,7 +113,7 @@ fn first_beat(next: BarReport?) -> Beat? {
 
 fn beats_in(report: BarReport) -> List<Beat> {
   proved require are_in_score_order(report.notes)
-  claim result == delays.timings_in(report) and are_in_order(result)
+  claim result == delays.true_beats_in(report) and are_in_order(result)
 
   proof delays.runs_are_in_order(report.notes)
   report.notes.chunks_by(note => note.onset).map(chord => beat_of(chord, report.omissions))
@@ -123,7 +124,7 @@ fn beats_in(report: BarReport) -> List<Beat> {
 fn beat_of(chord: [PlayedNote], omissions: [Omission]) -> Beat {
   require not chord.is_empty()
   claim if every note in chord { note.onset == chord[0].onset } {
-    result == delays.timing_of(chord, omissions)
+    result == delays.true_beat_of(chord, omissions)
   }
 
   first = chord.first_where(note => note.verdict is :matched) else chord[0]
