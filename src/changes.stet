@@ -29,27 +29,27 @@ pub fn onward(
 ) -> List<Move> {
   require from.next <= before.chords.size
   claim every move in result {
-    move.is_inside(after) and (from.next == 0 or move.cost.slips > 0)
+    move.is_inside(after) and (from.next == 0 or move.cost.penalty > 0)
   }
 
   // The playing may begin with any hands.
   last = Size.of(from.next - 1) else return moves.onward(after, Place {}, key, spacing)
 
   if budget < onward_cost { return [] }
-  slips = total(onward_cost, moves.leaving_cost(from, before.rest_of_bar(last)))
+  penalty = total(onward_cost, moves.leaving_cost(from, before.rest_of_bar(last)))
   next = after.first_after_bar(before.chords[last].bar)
-  moves.onward(after, Place { next }, key, spacing, budget - slips)
+  moves.onward(after, Place { next }, key, spacing, budget - penalty)
     .filter(move => move.to.next > next)
-    .map(move => dearer_by(slips, move))
+    .map(move => dearer_by(penalty, move))
 }
 
 // Returns the explanations in which the pupil starts again somewhere else.
 pub fn jumps(before: Score, from: Place, after: Score, key: Key, spacing: Spacing) -> List<Move> {
   require from.next <= before.chords.size
-  claim every move in result { move.is_inside(after) and move.cost.slips > 0 }
+  claim every move in result { move.is_inside(after) and move.cost.penalty > 0 }
 
   last = Size.of(from.next - 1) else return moves.jumps(after, Place {}, key, spacing)
-  slips = total(jump_cost, stopping_cost(from))
+  penalty = total(jump_cost, stopping_cost(from))
 
   // Hands that finish a bar leave all of it behind, though the others may have later notes in it.
   Chord { bar, onset, .. } = before.chords[last]
@@ -59,7 +59,7 @@ pub fn jumps(before: Score, from: Place, after: Score, key: Key, spacing: Spacin
     after.first_from(onset + 1)
   }
 
-  moves.jumps(after, Place { next }, key, spacing).map(move => dearer_by(slips, move))
+  moves.jumps(after, Place { next }, key, spacing).map(move => dearer_by(penalty, move))
 }
 
 // Returns the explanations in which the pupil leaves their bar, and goes back to `first_bar` for a
@@ -74,17 +74,17 @@ pub fn next_pass(
   budget: Int,
 ) -> List<Move> {
   require 0 < from.next <= before.chords.size, cost > 0
-  claim every move in result { move.is_inside(after) and move.cost.slips > 0 }
+  claim every move in result { move.is_inside(after) and move.cost.penalty > 0 }
 
   if budget < cost { return [] }
-  slips = total(cost, moves.leaving_cost(from, before.rest_of_bar(from.next - 1)))
+  penalty = total(cost, moves.leaving_cost(from, before.rest_of_bar(from.next - 1)))
   next = after.find_bar(first_bar) else return []
   end = after.first_after_bar(before.chords[from.next - 1].bar)
-  moves.onward(after, Place { next }, key, :after_long_pause, budget - slips)
+  moves.onward(after, Place { next }, key, :after_long_pause, budget - penalty)
     .filter(move => next < move.to.next <= end)
-    .map(move => move.again(end, slips))
+    .map(move => move.again(end, penalty))
 }
 
-fn dearer_by(slips: Size, move: Move) -> Move {
-  Move { ..move, cost: Cost { ..move.cost, slips: total(move.cost.slips, slips) } }
+fn dearer_by(penalty: Size, move: Move) -> Move {
+  Move { ..move, cost: Cost { ..move.cost, penalty: total(move.cost.penalty, penalty) } }
 }

@@ -44,7 +44,7 @@ fn Tracker.next_leader(self, all: [Standing]) -> Size {
   claim result < all.size
 
   usual = likeliest(all)
-  if all[usual].cost.slips == 0 { return usual }
+  if all[usual].cost.penalty == 0 { return usual }
   @in_place_of(all[usual], all) else usual
 }
 
@@ -137,13 +137,13 @@ fn ends_of(jump: JumpBack, part: Score) -> (Chord, Chord) {
 // Like playing that's correct from the beginning, right notes from the set bars pay nothing for
 // their timing.
 fn Guess.cost_after(self, move: Move) -> Cost {
-  is_spared = move.cost.slips == 0 and @tally.is_right_from_set()
+  is_spared = move.cost.penalty == 0 and @tally.is_right_from_set()
   @cost.after(if is_spared { Move { ..move, straddles: false } } else { move })
 }
 
 // What this guess counts as having paid, if it jumps in place of the usual one. The set bars may
 // choose a dearer guess to jump from, but that mustn't make the jump any less likely.
 fn Guess.cost_in_place_of(self, usual: Guess) -> Cost {
-  dearer = @standing_if_stopped().cost.slips - usual.standing_if_stopped().cost.slips
-  if dearer <= 0 { @cost } else { Cost { ..@cost, slips: max(@cost.slips - dearer, 0) } }
+  dearer = @standing_if_stopped().cost.penalty - usual.standing_if_stopped().cost.penalty
+  if dearer <= 0 { @cost } else { Cost { ..@cost, penalty: max(@cost.penalty - dearer, 0) } }
 }

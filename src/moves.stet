@@ -23,10 +23,11 @@ pub data Place {
   stand_ins: Size = 0,
 }
 
-// Costs are compared by `slips` first. `tie_break` chooses among accounts with the same slips.
-pub data Cost { slips: Size = 0, tie_break: Size = 0 }
+// How unlikely a reading is. `penalty` weighs its slips, its jumps and any start elsewhere, so it's
+// 0 only for playing that's correct from the beginning. `tie_break` chooses among equal penalties.
+pub data Cost { penalty: Size = 0, tie_break: Size = 0 }
 
-pub fn Cost.rank(self) -> (Size, Size) { (@slips, @tie_break) }
+pub fn Cost.rank(self) -> (Size, Size) { (@penalty, @tie_break) }
 
 // The pupil goes back to the chord `start`, when the one before `end` was the last that they began.
 pub data JumpBack { start: Size, end: Size } where start < end
@@ -61,7 +62,7 @@ const extra_cost = 10
 
 const straddle_cost = 6
 
-const drill_cost = 5
+const repeat_cost = 5
 
 // This is for leaving a chord whose missing notes all had wrong ones in their place.
 pub const stand_in_cost = 1
@@ -72,11 +73,11 @@ pub const margin = 36
 // Returns what a guess costs once it has made this move. Timing only counts against a guess that
 // has already slipped, so a rolled chord or a fast run can't spoil a correct performance.
 pub fn Cost.after(self, move: Move) -> Cost {
-  claim (result.slips == 0) == (@slips == 0 and move.cost.slips == 0)
+  claim (result.penalty == 0) == (@penalty == 0 and move.cost.penalty == 0)
 
-  slips = total(@slips, move.cost.slips)
-  timing = if move.straddles and slips > 0 { straddle_cost } else { 0 }
-  Cost { slips: total(slips, timing), tie_break: total(@tie_break, move.cost.tie_break) }
+  penalty = total(@penalty, move.cost.penalty)
+  timing = if move.straddles and penalty > 0 { straddle_cost } else { 0 }
+  Cost { penalty: total(penalty, timing), tie_break: total(@tie_break, move.cost.tie_break) }
 }
 
 pub fn total(a: Size, b: Size) -> Size {
@@ -95,15 +96,15 @@ pub fn onward(
   require from.next <= score.chords.size
   claim every move in result { move.is_inside(score) }
 
-  // A right key can always be explained with no slip, and in only one way.
+  // A right key can always be explained with no penalty, and in only one way.
   claim every move in result {
-    if move.cost.slips == 0 and from.stand_ins == 0 { move.is_right(score, from, key) }
+    if move.cost.penalty == 0 and from.stand_ins == 0 { move.is_right(score, from, key) }
   }
 
   claim if after_key(score, from.progress(), key) is not none
       and (from.next > 0 or from.due.is_empty())
       and budget >= 0 {
-    any move in result { move.cost.slips == 0 }
+    any move in result { move.cost.penalty == 0 }
   }
 
   var moves = List<Move>()
@@ -111,25 +112,28 @@ pub fn onward(
 
   var omitted = unplayed(from)
   for index in from.next..score.chords.size {
-    invariant if from.next > 0 and from.due.has(key) { moves.size > 0 and moves[0].cost.slips == 0 }
+    invariant if from.next > 0 and from.due.has(key) {
+      moves.size > 0 and moves[0].cost.penalty == 0
+    }
+
     invariant if index > from.next
         and from.due.is_empty()
         and score.chords[from.next].keys.has(key) {
-      any move in moves { move.cost.slips == 0 }
+      any move in moves { move.cost.penalty == 0 }
     }
 
     chord = score.chords[index]
     is_complete = index == from.next and from.due.is_empty()
-    slips = if is_complete { 0 } else { omission_cost(omitted) }
-    if slips > budget { break }
+    penalty = if is_complete { 0 } else { omission_cost(omitted) }
+    if penalty > budget { break }
 
     if index == from.next or chord.keys.has(key) {
-      move = enter(score, index, key, Cost { slips })
+      move = enter(score, index, key, Cost { penalty })
       moves.push(Move { ..move, straddles: spacing is :together })
-    } else if spacing is not :together and slips + straddle_cost + extra_cost <= budget {
+    } else if spacing is not :together and penalty + straddle_cost + extra_cost <= budget {
       // A wrong note may also begin a later chord. That's only worth it to avoid a straddle, should
       // the rest of that chord come with it, so it costs as much as one.
-      moves.push(enter(score, index, key, Cost { slips: slips + straddle_cost }))
+      moves.push(enter(score, index, key, Cost { penalty: penalty + straddle_cost }))
     }
 
     omitted += chord.keys.count()
@@ -150,24 +154,24 @@ pub fn right(score: Score, from: Place, key: Key, spacing: Spacing) -> Move? {
 }
 
 // Makes a move into the beginning of another pass at a passage, whose chords stop before `end`.
-pub fn Move.again(self, end: Size, slips: Size = drill_cost) -> Move {
+pub fn Move.again(self, end: Size, penalty: Size = repeat_cost) -> Move {
   require 0 < @to.next <= end
 
-  cost = Cost { ..@cost, slips: total(@cost.slips, slips) }
+  cost = Cost { ..@cost, penalty: total(@cost.penalty, penalty) }
   Move { ..self, cost, jump_back: JumpBack { start: @to.next - 1, end } }
 }
 
 // Returns the explanations in which the pupil starts again somewhere else.
 pub fn jumps(score: Score, from: Place, key: Key, spacing: Spacing) -> List<Move> {
   require from.next <= score.chords.size
-  claim every move in result { move.is_inside(score) and move.cost.slips > 0 }
+  claim every move in result { move.is_inside(score) and move.cost.penalty > 0 }
   claim not result.is_empty()
 
   var moves = List<Move>()
   for index, chord in score.chords {
     if chord.starts_bar or chord.keys.has(key) {
-      slips = stopping_cost(from) + jump_cost(score, from, index, spacing)
-      var move = enter(score, index, key, Cost { slips, tie_break: (index - from.next).abs() })
+      penalty = stopping_cost(from) + jump_cost(score, from, index, spacing)
+      var move = enter(score, index, key, Cost { penalty, tie_break: (index - from.next).abs() })
       if index < from.next { move.jump_back = JumpBack { start: index, end: from.next } }
       moves.push(move)
     }
@@ -177,15 +181,21 @@ pub fn jumps(score: Score, from: Place, key: Key, spacing: Spacing) -> List<Move
 }
 
 // Returns the explanation in which the pupil makes their latest jump back once more, if they've
-// come to where it was from. Drilling a passage is likelier than any new jump.
-pub fn drill(score: Score, from: Place, latest: JumpBack?, key: Key, spacing: Spacing) -> Move? {
+// come to where it was from. Repeating a passage is likelier than any new jump.
+pub fn repeat_jump(
+  score: Score,
+  from: Place,
+  latest: JumpBack?,
+  key: Key,
+  spacing: Spacing,
+) -> Move? {
   require from.next <= score.chords.size
-  claim if result is some(move) { move.is_inside(score) and move.cost.slips > 0 }
+  claim if result is some(move) { move.is_inside(score) and move.cost.penalty > 0 }
 
   jump = try latest
   if from.next != jump.end { return none }
-  slips = stopping_cost(from) + drill_cost + haste_cost(spacing)
-  Move { ..enter(score, jump.start, key, Cost { slips }), jump_back: jump }
+  penalty = stopping_cost(from) + repeat_cost + haste_cost(spacing)
+  Move { ..enter(score, jump.start, key, Cost { penalty }), jump_back: jump }
 }
 
 // The cost of the notes that would be left out if the pupil stopped here.
@@ -216,8 +226,8 @@ fn press(place: Place, key: Key, cost: Cost) -> Move {
   is_extra = not place.due.has(key)
   due = place.due.minus(key)
   stand_ins = min(place.stand_ins + if is_extra { 1 } else { 0 }, due.count())
-  slips = if is_extra { total(cost.slips, extra_cost) } else { cost.slips }
-  Move { to: Place { ..place, due, stand_ins }, cost: Cost { ..cost, slips } }
+  penalty = if is_extra { total(cost.penalty, extra_cost) } else { cost.penalty }
+  Move { to: Place { ..place, due, stand_ins }, cost: Cost { ..cost, penalty } }
 }
 
 // The cost of moving on early. `count` leaves out the notes that wrong ones stood in for, since

@@ -13,7 +13,7 @@ test spacing_of {
 fn tune() -> Score { Score.new(written("CE D | E F | G C | D E")) }
 
 fn cheapest(moves: [Move]) -> Move {
-  moves.min_by(move => (move.cost.slips, move.cost.tie_break)) else panic("no moves")
+  moves.min_by(move => (move.cost.penalty, move.cost.tie_break)) else panic("no moves")
 }
 
 fn after(from: Place, letter: u8, spacing: Spacing = :apart) -> Move {
@@ -25,7 +25,7 @@ test "right notes are no slip, in either order and at any spacing" {
   spacing = each(Spacing.all)
   first = after(Place {}, order[0], spacing)
   second = after(first.to, order[1], spacing)
-  expect first.cost.slips == 0 and second.cost.slips == 0
+  expect first.cost.penalty == 0 and second.cost.penalty == 0
   expect second.to == Place { next: 1 }
 }
 
@@ -36,7 +36,7 @@ test "a stray note joins the chord that it's struck with, or else tries the next
 
 test "a note that a wrong one stood in for is cheaper to leave than one that was dropped" {
   wrong = after(Place { next: 1 }, 'B')
-  expect 0 < after(wrong.to, 'E').cost.slips < after(Place { next: 1 }, 'E').cost.slips
+  expect 0 < after(wrong.to, 'E').cost.penalty < after(Place { next: 1 }, 'E').cost.penalty
 }
 
 test "a jump is likeliest to the start of a nearby bar" {

@@ -3,10 +3,10 @@
 part of tracker
 
 // Whether all of the playing so far is correct from the beginning, for both hands or for one.
-pub fn Tracker.has_no_slip(self) -> Bool {
+pub fn Tracker.is_correct_so_far(self) -> Bool {
   claim if @is_flawless() { result }
 
-  @leader.cost.slips == 0
+  @leader.cost.penalty == 0
 }
 
 // Whether it has come to the end of those hands' part. One hand's may still be how the other's
@@ -16,7 +16,7 @@ pub fn Tracker.is_settled(self, parts: Parts) -> Bool {
 
   @leader.is_perfect(parts)
     and (@leader.resting is none
-      or @rivals.all(rival => rival.cost.slips > 0 or rival.is_perfect(parts)))
+      or @rivals.all(rival => rival.cost.penalty > 0 or rival.is_perfect(parts)))
 }
 
 // Whether the drill is in its first pass, with the leader's hand and at the leader's place.
@@ -81,7 +81,7 @@ fn Tracker.standing_of(self, way: Contender) -> Standing {
   proved require @has_guess(way.candidate.parent)
 
   var cost = way.candidate.cost
-  if @guess(way.candidate.parent).cost.slips == 0 { cost.tie_break = 0 }
+  if @guess(way.candidate.parent).cost.penalty == 0 { cost.tie_break = 0 }
   Standing { cost, tally: way.tally }
 }
 
@@ -141,7 +141,7 @@ fn Tracker.after_a_drill(self, parts: Parts, key: Key, candidates: [Candidate]) 
   kept = candidates.filter(each => {
     before = @guess(each.parent)
     if before.can_end_drill() { return not each.stays_with(before) }
-    before.is_drilling and each.move.cost.slips == 0
+    before.is_drilling and each.move.cost.penalty == 0
   })
 
   if kept.is_empty() { panic("a guess can always jump") }
@@ -181,7 +181,7 @@ fn Guess.next_passes(
 ) -> List<Candidate> {
   proved require @fits(parts)
   claim every each in result {
-    each.parent == parent and each.is_inside(parts) and each.cost.slips > 0
+    each.parent == parent and each.is_inside(parts) and each.cost.penalty > 0
   }
 
   Solo { first_bar, last_bar } = @solo else return []

@@ -72,7 +72,7 @@ pub data Standing { cost: Cost, tally: Tally }
 
 fn Standing.gives_way_to(self, other: Tally) -> Bool {
   // Correct playing from the beginning never does, whatever its timing.
-  if @cost.slips == 0 or not other.fits_as_well_as(@tally) { return false }
+  if @cost.penalty == 0 or not other.fits_as_well_as(@tally) { return false }
   if other.rank() < @tally.rank() { return true }
 
   // The beginning is cheap enough to hide a slip, but it only comes first if it fits as well.
@@ -86,7 +86,7 @@ fn Standing.gives_way_to(self, other: Tally) -> Bool {
 pub fn likeliest(all: [Standing]) -> Size {
   require not all.is_empty()
   claim result < all.size
-  claim if all.any(each => each.cost.slips == 0) { all[result].cost.slips == 0 }
+  claim if all.any(each => each.cost.penalty == 0) { all[result].cost.penalty == 0 }
 
   // Each pass moves to fewer faults, or to as many and a lower rank, so this ends.
   var best = all.find_min_by(each => each.cost.rank()) else never
@@ -266,9 +266,9 @@ pub fn overruling(chosen: Tally, all: [Standing]) -> Size? {
 
 // Of two ways to one place, whether the other is kept in place of this one.
 pub fn Standing.is_replaced_by(self, other: Tally) -> Bool {
-  claim if result { @cost.slips > 0 }
+  claim if result { @cost.penalty > 0 }
 
-  if @cost.slips == 0 or @tally.overrules(other) { return false }
+  if @cost.penalty == 0 or @tally.overrules(other) { return false }
   if other.overrules(@tally) { return true }
   if @gives_way_to(other) { not other.yields_to(@tally) } else { @tally.yields_to(other) }
 }

@@ -108,7 +108,7 @@ pub spec fn Tracker.is_flawless(self) -> Bool {
     and every rival in @rivals { not rival.is_flawless_with_both() }
 }
 
-fn Guess.is_flawless_with_both(self) -> Bool { @cost.slips == 0 and @resting is none }
+fn Guess.is_flawless_with_both(self) -> Bool { @cost.penalty == 0 and @resting is none }
 
 pub spec fn Tracker.progress(self) -> Progress { @leader.place.progress() }
 
@@ -266,7 +266,7 @@ fn Tracker.usual_to_stop(self, parts: Parts) -> Size? {
   all[likeliest(all.map(each => @guess(each).standing_if_stopped()))]
 }
 
-fn Guess.is_perfect(self, parts: Parts) -> Bool { @cost.slips == 0 and @has_played_it_all(parts) }
+fn Guess.is_perfect(self, parts: Parts) -> Bool { @cost.penalty == 0 and @has_played_it_all(parts) }
 
 fn Guess.misfit(self) -> (Bool, Int, Size) {
   (@tally.waits.has_wait, @tally.straddles, @cost.tie_break)
@@ -275,8 +275,8 @@ fn Guess.misfit(self) -> (Bool, Int, Size) {
 fn Guess.standing(self) -> Standing { Standing { cost: @cost, tally: @tally } }
 
 fn Guess.standing_if_stopped(self) -> Standing {
-  slips = moves.total(@cost.slips, moves.stopping_cost(@place))
-  var stopped = Standing { cost: Cost { ..@cost, slips }, tally: @tally }
+  penalty = moves.total(@cost.penalty, moves.stopping_cost(@place))
+  var stopped = Standing { cost: Cost { ..@cost, penalty }, tally: @tally }
   stopped.tally.leave(@place)
   stopped.tally.end_run()
   stopped
@@ -292,14 +292,14 @@ spec fn Tracker.can_make(self, parts: Parts, candidate: Candidate) -> Bool {
 
 spec fn Candidate.is_inside(self, parts: Parts) -> Bool { @move.is_inside(parts.without(@resting)) }
 
-fn Candidate.is_flawless_with_both(self) -> Bool { @cost.slips == 0 and @resting is none }
+fn Candidate.is_flawless_with_both(self) -> Bool { @cost.penalty == 0 and @resting is none }
 
 // Whether the candidate is the leader, carrying on with a right key and no slip.
 spec fn Tracker.goes_on_correctly(self, score: Score, key: Key, candidate: Candidate) -> Bool {
   Candidate { parent, move, .. } = candidate
   parent is none
     and candidate.is_flawless_with_both()
-    and move.cost.slips == 0
+    and move.cost.penalty == 0
     and move.is_right(score, @leader.place, key)
 }
 
@@ -329,22 +329,28 @@ fn Tracker.candidates(self, parts: Parts, press: Press, spacing: Spacing) -> Lis
 
   var all = moves.onward(parts.without(@leader.resting), @leader.place, press.key, spacing)
     .map(move => candidate(none, @leader, move))
-  if @leader.drill(parts, press, spacing) is some(move) { all.push(candidate(none, @leader, move)) }
+  if @leader.repeat_jump(parts, press, spacing) is some(move) {
+    all.push(candidate(none, @leader, move))
+  }
+
   all.append(@changes_from(parts, press, spacing, none, margin))
 
   // A rival's moves would only be given up if they came to `margin` more than the leader's best.
-  to_beat = all.map(each => each.cost.slips).min() else panic("a guess can always stay or begin")
+  to_beat = all.map(each => each.cost.penalty).min() else panic("a guess can always stay or begin")
   for index, rival in @rivals {
     invariant @are_sound(parts, press.key, all)
 
-    var budget = margin - max(rival.cost.slips - to_beat, 0)
+    var budget = margin - max(rival.cost.penalty - to_beat, 0)
     if rival.tally.may_overrule() { budget = max(budget, stand_in_cost) }
     part = parts.without(rival.resting)
     for move in moves.onward(part, rival.place, press.key, spacing, budget) {
       all.push(candidate(index, rival, move))
     }
 
-    if rival.drill(parts, press, spacing) is some(move) { all.push(candidate(index, rival, move)) }
+    if rival.repeat_jump(parts, press, spacing) is some(move) {
+      all.push(candidate(index, rival, move))
+    }
+
     all.append(@changes_from(parts, press, spacing, index, budget))
   }
 
@@ -360,7 +366,7 @@ fn Tracker.candidates(self, parts: Parts, press: Press, spacing: Spacing) -> Lis
   }
 
   all.append(@changed_jumps_from(parts, press, spacing, parent, paid))
-  if spacing is :after_long_pause and jumper.can_end_drill() and not @has_no_slip() {
+  if spacing is :after_long_pause and jumper.can_end_drill() and not @is_correct_so_far() {
     @after_a_drill(parts, press.key, all)
   } else {
     all
@@ -377,7 +383,7 @@ fn Tracker.changed_jumps_from(
   paid: Cost,
 ) -> List<Candidate> {
   proved require @fits(parts) and @has_guess(parent)
-  claim every each in result { @can_make(parts, each) and each.cost.slips > 0 }
+  claim every each in result { @can_make(parts, each) and each.cost.penalty > 0 }
 
   guess = @guess(parent)
   var all = List<Candidate>()
@@ -419,10 +425,10 @@ fn Tracker.changes_from(
   all
 }
 
-fn Guess.drill(self, parts: Parts, press: Press, spacing: Spacing) -> Move? {
+fn Guess.repeat_jump(self, parts: Parts, press: Press, spacing: Spacing) -> Move? {
   proved require @fits(parts)
 
-  moves.drill(parts.without(@resting), @place, @latest_jump_back, press.key, spacing)
+  moves.repeat_jump(parts.without(@resting), @place, @latest_jump_back, press.key, spacing)
 }
 
 fn candidate(parent: Size?, guess: Guess, move: Move) -> Candidate {
@@ -431,7 +437,7 @@ fn candidate(parent: Size?, guess: Guess, move: Move) -> Candidate {
 
 // The cheapest come first, but none comes before playing that's correct for both hands.
 fn Candidate.rank(self) -> (Int, Size) {
-  (if @is_flawless_with_both() { -1 } else { @cost.slips }, @cost.tie_break)
+  (if @is_flawless_with_both() { -1 } else { @cost.penalty }, @cost.tie_break)
 }
 
 fn Candidate.goal(self) -> (Hand?, Place) { (@resting, @move.to) }
@@ -439,7 +445,7 @@ fn Candidate.goal(self) -> (Hand?, Place) { (@resting, @move.to) }
 fn Tracker.is_kept_at_any_cost(self, way: Candidate) -> Bool {
   proved require @has_guess(way.parent)
 
-  way.move.cost.slips <= stand_in_cost and @guess(way.parent).tally.may_overrule()
+  way.move.cost.penalty <= stand_in_cost and @guess(way.parent).tally.may_overrule()
 }
 
 // Returns the candidates that aren't given up for their cost, from the cheapest to the dearest.
@@ -453,7 +459,7 @@ fn Tracker.within_reach(self, parts: Parts, press: Press, spacing: Spacing) -> L
   candidates = @candidates(parts, press, spacing)
   best = candidates.min_by(each => each.cost.rank()) else never
   close = candidates.filter(
-    each => each.cost.slips - best.cost.slips <= margin or @is_kept_at_any_cost(each)
+    each => each.cost.penalty - best.cost.penalty <= margin or @is_kept_at_any_cost(each)
   )
   prove close.has(best) and every each in candidates {
     if each.is_flawless_with_both() { close.has(each) }
@@ -490,7 +496,7 @@ fn Tracker.contenders(self, parts: Parts, press: Press, spacing: Spacing) -> Lis
     invariant every at, held in kept {
       positions.get(held.candidate.goal()) == at
         and @can_make(parts, held.candidate)
-        and if held.candidate.cost.slips == 0 { sorted.has(held.candidate) }
+        and if held.candidate.cost.penalty == 0 { sorted.has(held.candidate) }
     }
 
     invariant every goal: (Hand?, Place) {
@@ -498,7 +504,7 @@ fn Tracker.contenders(self, parts: Parts, press: Press, spacing: Spacing) -> Lis
     }
 
     invariant every spare in spares.ways {
-      @can_make(parts, spare.candidate) and spare.candidate.cost.slips > 0
+      @can_make(parts, spare.candidate) and spare.candidate.cost.penalty > 0
     }
 
     way = Contender { candidate: each, tally: @tally_of(parts, press, spacing, each) }
@@ -528,9 +534,9 @@ fn Tracker.contenders(self, parts: Parts, press: Press, spacing: Spacing) -> Lis
 type Spares { ways: List<Contender> = [], kinds: Set<((Hand?, Place), Bool)> = Set() }
 
 fn Spares.offer(edit self, loser: Contender, winner: Tally) {
-  claim @ways == old @ways or (@ways == old @ways + [loser] and loser.candidate.cost.slips > 0)
+  claim @ways == old @ways or (@ways == old @ways + [loser] and loser.candidate.cost.penalty > 0)
 
-  if not loser.tally.may_overrule() or loser.candidate.cost.slips == 0 { return }
+  if not loser.tally.may_overrule() or loser.candidate.cost.penalty == 0 { return }
 
   is_clean = loser.tally.is_clean()
   if winner.may_overrule() and winner.is_clean() == is_clean { return }
@@ -576,7 +582,7 @@ fn Guess.tally_of(self, parts: Parts, press: Press, spacing: Spacing, of: Candid
     counts.may_start_late = may_start_late(parts, of.resting, chord)
   }
 
-  if of.cost.slips == 0 and of.move.to.next == part.chords.size and of.move.to.due.is_empty() {
+  if of.cost.penalty == 0 and of.move.to.next == part.chords.size and of.move.to.due.is_empty() {
     counts.has_whole_part = true
   }
 
@@ -592,7 +598,7 @@ fn Guess.extended(self, parts: Parts, press: Press, spacing: Spacing, chosen: Co
   step = Step { chord, is_jump_back: move.jump_back is not none, resting }
   begins_again =
     step.is_jump_back and move.to.next == 1 and parts.without(resting).chords[0].keys.has(press.key)
-  is_correct = begins_again or (@is_correct and move.cost.slips == 0)
+  is_correct = begins_again or (@is_correct and move.cost.penalty == 0)
   latest_jump_back = move.jump_back else if resting == @resting { @latest_jump_back } else { none }
   Guess {
     resting,
@@ -603,7 +609,7 @@ fn Guess.extended(self, parts: Parts, press: Press, spacing: Spacing, chosen: Co
     is_correct,
     latest_jump_back,
     solo: @solo_after(parts, step),
-    is_drilling: @is_drilling and move.cost.slips == 0 and spacing is not :after_long_pause,
+    is_drilling: @is_drilling and move.cost.penalty == 0 and spacing is not :after_long_pause,
   }
 }
 
@@ -637,7 +643,7 @@ fn Tracker.harmless_count(self, has_ended: Bool) -> Size {
   keeps_clean = has_ended or @leader.tally.waits.has_wait
   var count = @pending.size
   for rival in @rivals {
-    if rival.cost.slips == 0
+    if rival.cost.penalty == 0
         or rival.tally.is_right_from_set()
         or rival.tally.is_nearly_set_work()
         or (keeps_clean and rival.tally.is_clean()) {

@@ -59,7 +59,7 @@ pub fn Watch.hear(
   @held.append(tracker.hear(parts, press, spacing))
 
   // Playing that's correct from the beginning comes before any drill.
-  if not tracker.has_no_slip() {
+  if not tracker.is_correct_so_far() {
     @take_any_drill(edit tracker, parts)
   } else if tracker.is_settled(parts) {
     @keep_first_passes(tracker, parts)
