@@ -1,0 +1,101 @@
+// Says which guess is taken: to lead, to name the likely bar, or if the playing stops here.
+
+part of tracker
+
+// A guess with no slip keeps the lead, since the pupil may go on to play the whole piece.
+fn Tracker.next_leader(self, all: [Standing]) -> Size {
+  require not all.is_empty()
+  claim result < all.size
+
+  usual = likeliest(all)
+  if all[usual].cost.penalty == 0 { return usual }
+  @in_place_of(all[usual], all) else usual
+}
+
+// This is a rival if the leader only has its place for having no slip.
+fn Tracker.favored_now(self) -> Size? {
+  claim @has_guess(result)
+
+  if @set_bars is none { return none }
+  @favored(none, @all_guesses(), guess => guess.standing())
+}
+
+fn Tracker.likeliest_to_stop(self, parts: Parts) -> Size? {
+  claim @has_guess(result)
+  claim if @is_flawless() and @progress().is_at_end(parts.whole) { result is none }
+
+  @favored_to_stop(parts, @usual_to_stop(parts))
+}
+
+fn Tracker.has_played_the_piece(self, parts: Parts) -> Bool {
+  @leader.is_perfect(parts) and @leader.resting is none
+}
+
+// The leader may only be ahead because it hasn't yet paid for the rest of its chord. And keys
+// that spell all of one part are taken as that, even if they also begin a longer one.
+fn Tracker.usual_to_stop(self, parts: Parts) -> Size? {
+  claim @has_guess(result)
+  claim if @is_flawless() and @progress().is_at_end(parts.whole) { result is none }
+
+  if @has_played_the_piece(parts) { return none }
+
+  var perfect = List<Size?>()
+  if @leader.is_perfect(parts) { perfect.push(none) }
+  for index, rival in @rivals {
+    if rival.is_perfect(parts) { perfect.push(index) }
+  }
+
+  // If they spell both hands' parts, the played chords may show which was meant.
+  if perfect.find_min_by(each => @guess(each).misfit()) is some(at) { return perfect[at] }
+
+  // Keys that fit a drill to the end of its last pass are taken as that.
+  enders = @drill_enders()
+  if not enders.is_empty() {
+    return enders[likeliest(enders.map(each => @guess(each).standing_if_stopped()))]
+  }
+
+  all = @all_guesses()
+  all[likeliest(all.map(each => @guess(each).standing_if_stopped()))]
+}
+
+fn Guess.misfit(self) -> (Bool, Int, Size) {
+  (@tally.waits.has_wait, @tally.straddles, @cost.tie_break)
+}
+
+fn Tracker.favored_to_stop(self, parts: Parts, usual: Size?) -> Size? {
+  proved require @has_guess(usual)
+  claim @has_guess(result)
+  claim if @is_flawless() and @progress().is_at_end(parts.whole) { result == usual }
+
+  if @has_played_the_piece(parts) { return usual }
+  pool = if @guess(usual).can_end_drill() { @drill_enders() } else { @all_guesses() }
+  @favored(usual, pool, guess => guess.standing_if_stopped())
+}
+
+// Returns the guess that's taken in place of this one, or else this one.
+fn Tracker.favored(self, usual: Size?, pool: [Size?], standing: fn(Guess) -> Standing) -> Size? {
+  proved require @has_guess(usual) and every each in pool { @has_guess(each) }
+  claim @has_guess(result)
+
+  // Usually there's no other, and it's much quicker to find that out than to list them all.
+  held = standing(@guess(usual))
+  if not pool.any(each => @is_challenged(held.tally, standing(@guess(each)).tally)) { return usual }
+
+  all = pool.map(each => standing(@guess(each)))
+  pool[@in_place_of(held, all) else return usual]
+}
+
+// Returns the position of the reading that's taken in place of the usual one, if any.
+fn Tracker.in_place_of(self, usual: Standing, all: [Standing]) -> Size? {
+  claim if result is some(best) { best < all.size }
+
+  if @set_bars is not none and favored_over(usual, all) is some(favored) {
+    return overruling(all[favored].tally, all) else favored
+  }
+
+  overruling(usual.tally, all)
+}
+
+fn Tracker.is_challenged(self, held: Tally, other: Tally) -> Bool {
+  other.overrules(held) or (@set_bars is not none and held.yields_to(other))
+}
