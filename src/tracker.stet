@@ -141,15 +141,9 @@ pub fn Tracker.hear(edit self, parts: Parts, press: Press, spacing: Spacing) -> 
     @next_leader(rivals.map(each => each.standing()))
   }
 
-  leader = rivals.remove(best)
-  self = Tracker {
-    pending: @pending + [press],
-    leader,
-    rivals,
-    left_off_at: @left_off_at,
-    set_bars: @set_bars,
-  }
-
+  @leader = rivals.remove(best)
+  @rivals = rivals
+  @pending.push(press)
   @release_firm(parts)
 }
 
@@ -163,18 +157,38 @@ pub fn Tracker.settle(take self, parts: Parts) -> List<Placed> {
   placed(@pending, @guess(@likeliest_to_stop(parts)).trail)
 }
 
-spec fn Tracker.has_guess(self, rival: Size?) -> Bool {
-  if rival is some(index) { index < @rivals.size } else { true }
+// Names one of a tracker's guesses. A rival is named by its position.
+type GuessId = leader | rival(Size)
+
+spec fn Tracker.has_guess(self, id: GuessId) -> Bool {
+  if id is :rival(index) { index < @rivals.size } else { true }
 }
 
-fn Tracker.guess(self, rival: Size?) -> read Guess {
-  proved require @has_guess(rival)
+fn Tracker.guess(self, id: GuessId) -> read Guess {
+  proved require @has_guess(id)
 
-  if rival is some(index) { @rivals[index] } else { @leader }
+  if id is :rival(index) { @rivals[index] } else { @leader }
 }
 
-fn Tracker.all_guesses(self) -> List<Size?> {
-  claim every each in result { @has_guess(each) }
+// Returns the guesses that pass this test, with the leader first.
+fn Tracker.guesses_where(self, is_wanted: fn(Guess) -> Bool) -> List<GuessId> {
+  claim every id in result { @has_guess(id) }
 
-  List.filled_by(@rivals.size + 1, index => Size.of(index - 1))
+  var found = List<GuessId>()
+  if is_wanted(@leader) { found.push(:leader) }
+  for index, rival in @rivals {
+    if is_wanted(rival) { found.push(:rival(index)) }
+  }
+
+  found
+}
+
+fn Tracker.all_guesses(self) -> List<GuessId> {
+  claim every id in result { @has_guess(id) }
+
+  List.filled_by(@rivals.size + 1, index => if index == 0 {
+    GuessId.leader
+  } else {
+    GuessId.rival(index - 1)
+  })
 }

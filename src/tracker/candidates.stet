@@ -9,7 +9,7 @@ spec fn Tracker.can_make(self, parts: Parts, candidate: Candidate) -> Bool {
 // Whether the candidate is the leader, carrying on with a right key and no slip.
 spec fn Tracker.goes_on_correctly(self, score: Score, key: Key, candidate: Candidate) -> Bool {
   Candidate { parent, move, .. } = candidate
-  parent is none
+  parent is :leader
     and candidate.is_flawless_with_both()
     and move.cost.penalty == 0
     and move.is_right(score, @leader.place, key)
@@ -34,12 +34,12 @@ fn Tracker.candidates(self, parts: Parts, press: Press, spacing: Spacing) -> Lis
   }
 
   var all = moves.onward(parts.without(@leader.resting), @leader.place, press.key, spacing)
-    .map(move => candidate(none, @leader, move))
+    .map(move => candidate(:leader, @leader, move))
   if @leader.repeat_jump(parts, press, spacing) is some(move) {
-    all.push(candidate(none, @leader, move))
+    all.push(candidate(:leader, @leader, move))
   }
 
-  all.append(@changes_from(parts, press, spacing, none, margin))
+  all.append(@changes_from(parts, press, spacing, :leader, margin))
 
   // A rival's moves would only be given up if they came to `margin` more than the leader's best.
   to_beat = all.map(each => each.cost.penalty).min() else panic("a guess can always stay or begin")
@@ -50,14 +50,14 @@ fn Tracker.candidates(self, parts: Parts, press: Press, spacing: Spacing) -> Lis
     if rival.tally.may_overrule() { budget = max(budget, stand_in_cost) }
     part = parts.without(rival.resting)
     for move in moves.onward(part, rival.place, press.key, spacing, budget) {
-      all.push(candidate(index, rival, move))
+      all.push(candidate(:rival(index), rival, move))
     }
 
     if rival.repeat_jump(parts, press, spacing) is some(move) {
-      all.push(candidate(index, rival, move))
+      all.push(candidate(:rival(index), rival, move))
     }
 
-    all.append(@changes_from(parts, press, spacing, index, budget))
+    all.append(@changes_from(parts, press, spacing, :rival(index), budget))
   }
 
   // A new jump's cost hardly depends on where it's from, so it's enough to try them from one guess.
@@ -92,7 +92,7 @@ fn Tracker.changed_jumps_from(
   parts: Parts,
   press: Press,
   spacing: Spacing,
-  parent: Size?,
+  parent: GuessId,
   paid: Cost,
 ) -> List<Candidate> {
   proved require @fits(parts) and @has_guess(parent)
@@ -116,7 +116,7 @@ fn Tracker.changes_from(
   parts: Parts,
   press: Press,
   spacing: Spacing,
-  parent: Size?,
+  parent: GuessId,
   budget: Int,
 ) -> List<Candidate> {
   proved require @fits(parts) and @has_guess(parent)

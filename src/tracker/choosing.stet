@@ -13,16 +13,16 @@ fn Tracker.next_leader(self, all: [Standing]) -> Size {
 }
 
 // This is a rival if the leader only has its place for having no slip.
-fn Tracker.favored_now(self) -> Size? {
+fn Tracker.favored_now(self) -> GuessId {
   claim @has_guess(result)
 
-  if @set_bars is none { return none }
-  @favored(none, @all_guesses(), guess => guess.standing())
+  if @set_bars is none { return :leader }
+  @favored(:leader, @all_guesses(), guess => guess.standing())
 }
 
-fn Tracker.likeliest_to_stop(self, parts: Parts) -> Size? {
+fn Tracker.likeliest_to_stop(self, parts: Parts) -> GuessId {
   claim @has_guess(result)
-  claim if @is_flawless() and @progress().is_at_end(parts.whole) { result is none }
+  claim if @is_flawless() and @progress().is_at_end(parts.whole) { result is :leader }
 
   @favored_to_stop(parts, @usual_to_stop(parts))
 }
@@ -33,19 +33,14 @@ fn Tracker.has_played_the_piece(self, parts: Parts) -> Bool {
 
 // The leader may only be ahead because it hasn't yet paid for the rest of its chord. And keys
 // that spell all of one part are taken as that, even if they also begin a longer one.
-fn Tracker.usual_to_stop(self, parts: Parts) -> Size? {
+fn Tracker.usual_to_stop(self, parts: Parts) -> GuessId {
   claim @has_guess(result)
-  claim if @is_flawless() and @progress().is_at_end(parts.whole) { result is none }
+  claim if @is_flawless() and @progress().is_at_end(parts.whole) { result is :leader }
 
-  if @has_played_the_piece(parts) { return none }
-
-  var perfect = List<Size?>()
-  if @leader.is_perfect(parts) { perfect.push(none) }
-  for index, rival in @rivals {
-    if rival.is_perfect(parts) { perfect.push(index) }
-  }
+  if @has_played_the_piece(parts) { return :leader }
 
   // If they spell both hands' parts, the played chords may show which was meant.
+  perfect = @guesses_where(guess => guess.is_perfect(parts))
   if perfect.find_min_by(each => @guess(each).misfit()) is some(at) { return perfect[at] }
 
   // Keys that fit a drill to the end of its last pass are taken as that.
@@ -62,7 +57,7 @@ fn Guess.misfit(self) -> (Bool, Int, Size) {
   (@tally.waits.has_wait, @tally.straddles, @cost.tie_break)
 }
 
-fn Tracker.favored_to_stop(self, parts: Parts, usual: Size?) -> Size? {
+fn Tracker.favored_to_stop(self, parts: Parts, usual: GuessId) -> GuessId {
   proved require @has_guess(usual)
   claim @has_guess(result)
   claim if @is_flawless() and @progress().is_at_end(parts.whole) { result == usual }
@@ -73,7 +68,12 @@ fn Tracker.favored_to_stop(self, parts: Parts, usual: Size?) -> Size? {
 }
 
 // Returns the guess that's taken in place of this one, or else this one.
-fn Tracker.favored(self, usual: Size?, pool: [Size?], standing: fn(Guess) -> Standing) -> Size? {
+fn Tracker.favored(
+  self,
+  usual: GuessId,
+  pool: [GuessId],
+  standing: fn(Guess) -> Standing,
+) -> GuessId {
   proved require @has_guess(usual) and every each in pool { @has_guess(each) }
   claim @has_guess(result)
 

@@ -43,8 +43,8 @@ fn Guess.standing_if_stopped(self) -> Standing {
   stopped
 }
 
-// A guess that may be made. `parent` is a position in `rivals`, or none for the leader.
-type Candidate { parent: Size?, resting: Hand?, move: Move, cost: Cost }
+// A guess that may be made, by extending `parent`.
+type Candidate { parent: GuessId, resting: Hand?, move: Move, cost: Cost }
 
 spec fn Candidate.is_inside(self, parts: Parts) -> Bool { @move.is_inside(parts.without(@resting)) }
 
@@ -52,7 +52,7 @@ fn Candidate.is_flawless_with_both(self) -> Bool { @cost.penalty == 0 and @resti
 
 fn Candidate.goal(self) -> (Hand?, Place) { (@resting, @move.to) }
 
-fn candidate(parent: Size?, guess: Guess, move: Move) -> Candidate {
+fn candidate(parent: GuessId, guess: Guess, move: Move) -> Candidate {
   Candidate { parent, resting: guess.resting, move, cost: guess.cost_after(move) }
 }
 

@@ -32,13 +32,7 @@ pub fn Tracker.shortlisted(self) -> Tracker {
     if @fits(parts) { result.fits(parts) }
   }
 
-  Tracker {
-    pending: copy @pending,
-    leader: copy @leader,
-    rivals: copy @rivals.first_items(few_rivals),
-    left_off_at: @left_off_at,
-    set_bars: @set_bars,
-  }
+  Tracker { ..self, rivals: copy @rivals.first_items(few_rivals) }
 }
 
 // Returns a tracker with a guess for each of these drills, and no others. `all` is the pending
@@ -58,7 +52,7 @@ pub fn Tracker.drilled(self, parts: Parts, take all: List<Press>, drills: [Drill
   }
 
   leader = rivals.remove(most_favored(rivals.map(each => each.standing())))
-  Tracker { pending: all, leader, rivals, left_off_at: @left_off_at, set_bars: @set_bars }
+  Tracker { ..self, pending: all, leader, rivals }
 }
 
 // Takes the likeliest of these ways to a drill's first press, as for any other press.
@@ -109,7 +103,9 @@ fn Guess.drilled(take self, parts: Parts, first: Fit, presses: [Press]) -> Guess
     press = presses[index]
     spacing = spacing_of(press.time - presses[index - 1].time)
     fit = fit.after(parts, press.key, spacing) else panic("a drill doesn't fit")
-    next = Candidate { ..candidate(none, guess, fit.move), resting: fit.resting() }
+
+    // This guess isn't in a tracker yet, so nothing looks its name up.
+    next = Candidate { ..candidate(:leader, guess, fit.move), resting: fit.resting() }
     tally = guess.tally_of(parts, press, spacing, next)
     guess = guess.extended(parts, press, spacing, Contender { candidate: next, tally })
   }
@@ -120,16 +116,10 @@ fn Guess.drilled(take self, parts: Parts, first: Fit, presses: [Press]) -> Guess
 // Whether a drill's last pass would have no fault if it stopped here.
 fn Guess.can_end_drill(self) -> Bool { @is_drilling and @place.due.is_empty() }
 
-fn Tracker.drill_enders(self) -> List<Size?> {
+fn Tracker.drill_enders(self) -> List<GuessId> {
   claim every each in result { @has_guess(each) }
 
-  var found = List<Size?>()
-  if @leader.can_end_drill() { found.push(none) }
-  for index, rival in @rivals {
-    if rival.can_end_drill() { found.push(index) }
-  }
-
-  found
+  @guesses_where(guess => guess.can_end_drill())
 }
 
 // Returns the candidates that leave a drill's last pass with no fault, after a long pause. So a
@@ -176,7 +166,7 @@ fn Guess.next_passes(
   self,
   parts: Parts,
   press: Press,
-  parent: Size?,
+  parent: GuessId,
   budget: Int,
 ) -> List<Candidate> {
   proved require @fits(parts)

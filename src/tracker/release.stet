@@ -94,14 +94,9 @@ fn Tracker.release(edit self, count: Size) -> List<Placed> {
     if rival.agreed_count(@leader, count) == count { rival.without_oldest(count) } else { none }
   })
 
-  self = Tracker {
-    pending: copy @pending[count..],
-    leader: @leader.without_oldest(count),
-    rivals,
-    left_off_at: @left_off_at,
-    set_bars: @set_bars,
-  }
-
+  @pending = copy @pending[count..]
+  @leader = @leader.without_oldest(count)
+  @rivals = rivals
   firm
 }
 
