@@ -3,7 +3,7 @@
 // of `Tracker.hear` has a file in tracker/.
 
 part tracker/guesses, tracker/candidates, tracker/tallies, tracker/pruning
-part tracker/choosing, tracker/release, tracker/passes
+part tracker/limits, tracker/choosing, tracker/release, tracker/passes
 
 import ./changes
 import ./correct { Progress, after_key, beginning }

@@ -41,13 +41,11 @@ fn Tracker.candidates(self, parts: Parts, press: Press, spacing: Spacing) -> Lis
 
   all.append(@changes_from(parts, press, spacing, :leader, margin))
 
-  // A rival's moves would only be given up if they came to `margin` more than the leader's best.
   to_beat = all.map(each => each.cost.penalty).min() else panic("a guess can always stay or begin")
   for index, rival in @rivals {
     invariant @are_sound(parts, press.key, all)
 
-    var budget = margin - max(rival.cost.penalty - to_beat, 0)
-    if rival.tally.may_overrule() { budget = max(budget, stand_in_cost) }
+    budget = rival.budget(to_beat)
     part = parts.without(rival.resting)
     for move in moves.onward(part, rival.place, press.key, spacing, budget) {
       all.push(candidate(:rival(index), rival, move))

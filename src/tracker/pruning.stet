@@ -1,25 +1,11 @@
-// Cuts the candidates down to those that are worth making into guesses.
+// Cuts the candidates down to those that are worth making into guesses, by the limits in
+// limits.stet.
 
 part of tracker
-
-// After a jump, every chord with the key that was pressed is about as likely as any other. So
-// there's room for a guess at each chord of each part, and for several in a short piece. There's
-// less while presses are overdue, since each guess has a step for every one of them.
-fn Tracker.max_rivals(self, parts: Parts) -> Int {
-  if @pending.size > max_pending { few_rivals } else { max(parts.chord_count(), few_rivals) }
-}
-
-const few_rivals = 200
 
 // The cheapest come first, but none comes before playing that's correct for both hands.
 fn Candidate.rank(self) -> (Int, Size) {
   (if @is_flawless_with_both() { -1 } else { @cost.penalty }, @cost.tie_break)
-}
-
-fn Tracker.is_kept_at_any_cost(self, way: Candidate) -> Bool {
-  proved require @has_guess(way.parent)
-
-  way.move.cost.penalty <= stand_in_cost and @guess(way.parent).tally.may_overrule()
 }
 
 // Returns the candidates that aren't given up for their cost, from the cheapest to the dearest.
@@ -32,9 +18,7 @@ fn Tracker.within_reach(self, parts: Parts, press: Press, spacing: Spacing) -> L
 
   candidates = @candidates(parts, press, spacing)
   best = candidates.min_by(each => each.cost.rank()) else never
-  close = candidates.filter(
-    each => each.cost.penalty - best.cost.penalty <= margin or @is_kept_at_any_cost(each)
-  )
+  close = candidates.filter(each => each.is_within_reach(best.cost, @guess(each.parent)))
   prove close.has(best) and every each in candidates {
     if each.is_flawless_with_both() { close.has(each) }
   }
@@ -91,9 +75,7 @@ fn Tracker.contenders(self, parts: Parts, press: Press, spacing: Spacing) -> Lis
       } else {
         spares.offer(way, kept[at].tally)
       }
-    } else if kept.size <= room
-        or way.tally.is_set_work()
-        or (@pending.size <= max_pending and way.tally.may_overrule()) {
+    } else if kept.size <= room or @is_exempt_from_room(way.tally) {
       positions[each.goal()] = kept.size
       kept.push(way)
     }
@@ -101,18 +83,4 @@ fn Tracker.contenders(self, parts: Parts, press: Press, spacing: Spacing) -> Lis
 
   kept.append(take spares.ways)
   kept
-}
-
-// The ways that have lost their places to others, but may yet overrule a reading somewhere else.
-// There's at most one of each kind for a place.
-type Spares { ways: List<Contender> = [], kinds: Set<((Hand?, Place), Bool)> = Set() }
-
-fn Spares.offer(edit self, loser: Contender, winner: Tally) {
-  claim @ways == old @ways or (@ways == old @ways + [loser] and loser.candidate.cost.penalty > 0)
-
-  if not loser.tally.may_overrule() or loser.candidate.cost.penalty == 0 { return }
-
-  is_clean = loser.tally.is_clean()
-  if winner.may_overrule() and winner.is_clean() == is_clean { return }
-  if @kinds.add((loser.candidate.goal(), is_clean)) { @ways.push(loser) }
 }

@@ -2,11 +2,6 @@
 
 part of tracker
 
-// Two passages can be alike for so long that waiting for them to differ would hold up every report.
-// So the leader decides any press that's this many presses old, unless that would spoil a correct
-// performance by other hands, or one that began in the set bars.
-const max_pending = 128
-
 // Gives up the presses that are no longer in doubt, or can't wait any longer.
 pub fn Tracker.release_firm(edit self, parts: Parts) -> List<Placed> {
   proved require @fits(parts)
@@ -45,22 +40,14 @@ fn Guess.is_beside(self, other: Guess) -> Bool {
   @resting == other.resting and @place == other.place
 }
 
-// Returns how many of them can be made firm without dropping a rival that has no slip, either from
-// the beginning or from the set bars, or one that may overrule the leader.
+// Returns how many of the oldest pending presses can be made firm without dropping a rival that's
+// exempt from the limit on waiting.
 fn Tracker.harmless_count(self, has_ended: Bool) -> Size {
   claim result <= @pending.size
 
-  // A clean rival that carries on beyond the leader's part would be sent elsewhere, to a wait
-  // perhaps.
-  keeps_clean = has_ended or @leader.tally.waits.has_wait
   var count = @pending.size
   for rival in @rivals {
-    if rival.cost.penalty == 0
-        or rival.tally.is_right_from_set()
-        or rival.tally.is_nearly_set_work()
-        or (keeps_clean and rival.tally.is_clean()) {
-      count = rival.agreed_count(@leader, count)
-    }
+    if rival.is_worth_waiting_for(@leader, has_ended) { count = rival.agreed_count(@leader, count) }
   }
 
   count
