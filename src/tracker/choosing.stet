@@ -54,7 +54,7 @@ fn Tracker.usual_to_stop(self, parts: Parts) -> GuessId {
 }
 
 fn Guess.misfit(self) -> (Bool, Int, Size) {
-  (@tally.waits.has_wait, @tally.straddles, @cost.tie_break)
+  (@tally.has_wait(), @tally.timing.straddles, @cost.tie_break)
 }
 
 fn Tracker.favored_to_stop(self, parts: Parts, usual: GuessId) -> GuessId {

@@ -65,7 +65,7 @@ fn Tracker.is_overdue(self) -> Bool { @pending.size > max_pending }
 fn Guess.is_worth_waiting_for(self, leader: Guess, has_ended: Bool) -> Bool {
   // Dropping a clean rival would leave the playing with the leader's wait. Or if the rival carries
   // on beyond the leader's part, it would be sent elsewhere, to a wait perhaps.
-  needs_a_clean_one = has_ended or leader.tally.waits.has_wait
+  needs_a_clean_one = has_ended or leader.tally.has_wait()
   @cost.penalty == 0
     or @tally.is_right_from_set()
     or @tally.is_nearly_set_work()

@@ -8,12 +8,12 @@ fn Tracker.tally_of(self, parts: Parts, press: Press, spacing: Spacing, of: Cand
   before = @guess(of.parent)
   var counts = before.tally_of(parts, press, spacing, of)
   if before.place.next == 0 and @left_off_at is some(onset) {
-    counts.start = start_at(of.move.to.next - 1, parts.without(of.resting).first_from(onset))
+    counts.start.place = start_at(of.move.to.next - 1, parts.without(of.resting).first_from(onset))
   }
 
   if @set_bars is some(bars) {
     counts.landings = @landings_of(bars, parts, spacing, of, counts)
-    counts.silence = silence_after(counts.silence, parts, press.key, of)
+    counts.hands.silence = silence_after(counts.hands.silence, parts, press.key, of)
   }
 
   counts
@@ -38,11 +38,11 @@ fn Guess.tally_of(self, parts: Parts, press: Press, spacing: Spacing, of: Candid
   }
 
   if @place.next == 0 {
-    counts.may_start_late = may_start_late(parts, of.resting, chord)
+    counts.start.may_be_late = may_start_late(parts, of.resting, chord)
   }
 
   if of.cost.penalty == 0 and of.move.to.next == part.chords.size and of.move.to.due.is_empty() {
-    counts.has_whole_part = true
+    counts.start.has_whole_part = true
   }
 
   counts
@@ -70,7 +70,7 @@ fn Tracker.landings_of(
   before = @guess(of.parent)
   chord = parts.without(of.resting).chords[of.move.to.next - 1]
   if before.place.next == 0 {
-    if counts.may_start_late { return Landings {} }
+    if counts.start.may_be_late { return Landings {} }
     return Landings.at_start(bars, chord, @left_off_at is not none)
   }
 
@@ -79,7 +79,7 @@ fn Tracker.landings_of(
   if of.move.jump_back is some(jump) {
     landings.add_jump(before.reach_of(parts, of.resting, jump), spacing)
     landings.go_back_to(bars, chord)
-  } else if counts.jumps > before.tally.jumps {
+  } else if counts.faults.jumps > before.tally.faults.jumps {
     left = parts.without(before.resting).chords[before.place.next - 1]
     landings.add_skip(bars.has(left.bar) and not bars.has(chord.bar), spacing)
   }
