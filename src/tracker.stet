@@ -6,6 +6,10 @@ part tracker/guesses, tracker/candidates, tracker/tallies, tracker/pruning
 part tracker/limits, tracker/choosing, tracker/release, tracker/passes
 
 import ./changes
+import ./choice { favored_over, is_replaced_by, most_favored, overruler_of }
+import ./choice/favor { is_favored_over }
+import ./choice/overruling { may_overrule, overrules }
+import ./choice/usual { Standing, likeliest }
 import ./correct { Progress, after_key, beginning }
 import ./drills { Drill, Fit }
 import ./keys { Key }
@@ -15,7 +19,7 @@ import ./parts { Parts }
 import ./score { Chord, Hand, Score }
 import ./set_bars { Landings, Reach, SetBars }
 import ./silence { Silence }
-import ./tally { Standing, Tally, favored_over, likeliest, most_favored, overruling, start_at }
+import ./tally { Tally, start_at }
 
 // The chord of the whole score at which a guess puts one press, and any hand that it takes to be
 // resting. A jump back may be to the same chord, or for other hands, to a later one in its bar.

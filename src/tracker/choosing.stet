@@ -90,12 +90,12 @@ fn Tracker.in_place_of(self, usual: Standing, all: [Standing]) -> Size? {
   claim if result is some(best) { best < all.size }
 
   if @set_bars is not none and favored_over(usual, all) is some(favored) {
-    return overruling(all[favored].tally, all) else favored
+    return overruler_of(all[favored].tally, all) else favored
   }
 
-  overruling(usual.tally, all)
+  overruler_of(usual.tally, all)
 }
 
 fn Tracker.is_challenged(self, held: Tally, other: Tally) -> Bool {
-  other.overrules(held) or (@set_bars is not none and held.yields_to(other))
+  overrules(other, held) or (@set_bars is not none and is_favored_over(other, held))
 }

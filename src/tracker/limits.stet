@@ -1,6 +1,6 @@
 // The four limits on the search, and the readings that are exempt from each. The limits go by cost,
 // but a later round of choosing may take a reading however dear it is, so long as it's still there.
-// If src/tally.stet learns to take a new kind of reading, look at all four.
+// If src/choice.stet learns to take a new kind of reading, look at all four.
 
 part of tracker
 
@@ -12,14 +12,14 @@ const exempt_budget = stand_in_cost
 
 fn Candidate.is_within_reach(self, best: Cost, parent: Guess) -> Bool {
   @cost.penalty - best.penalty <= margin
-    or (@move.cost.penalty <= exempt_budget and parent.tally.may_overrule())
+    or (@move.cost.penalty <= exempt_budget and may_overrule(parent.tally))
 }
 
 // Returns the dearest move that could be within reach, if the best candidate's penalty is at most
 // `to_beat`. There's no need to look for dearer ones.
 fn Guess.budget(self, to_beat: Size) -> Int {
   usual = margin - max(@cost.penalty - to_beat, 0)
-  if @tally.may_overrule() { max(usual, exempt_budget) } else { usual }
+  if may_overrule(@tally) { max(usual, exempt_budget) } else { usual }
 }
 
 // ---- Place: only one way to each place is kept ----
@@ -31,10 +31,10 @@ type Spares { ways: List<Contender> = [], kinds: Set<((Hand?, Place), Bool)> = S
 fn Spares.offer(edit self, loser: Contender, winner: Tally) {
   claim @ways == old @ways or (@ways == old @ways + [loser] and loser.candidate.cost.penalty > 0)
 
-  if not loser.tally.may_overrule() or loser.candidate.cost.penalty == 0 { return }
+  if not may_overrule(loser.tally) or loser.candidate.cost.penalty == 0 { return }
 
   is_clean = loser.tally.is_clean()
-  if winner.may_overrule() and winner.is_clean() == is_clean { return }
+  if may_overrule(winner) and winner.is_clean() == is_clean { return }
   if @kinds.add((loser.candidate.goal(), is_clean)) { @ways.push(loser) }
 }
 
@@ -50,7 +50,7 @@ fn Tracker.max_rivals(self, parts: Parts) -> Int {
 const few_rivals = 200
 
 fn Tracker.is_exempt_from_room(self, tally: Tally) -> Bool {
-  tally.is_set_work() or (not @is_overdue() and tally.may_overrule())
+  tally.is_set_work() or (not @is_overdue() and may_overrule(tally))
 }
 
 // ---- Waiting: the leader decides any press that's too old ----

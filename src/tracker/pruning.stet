@@ -69,7 +69,7 @@ fn Tracker.contenders(self, parts: Parts, press: Press, spacing: Spacing) -> Lis
     if positions.get(each.goal()) is some(at) {
       // The cheapest way's cost stays, so that the place is as likely as it was.
       cost = kept[at].candidate.cost
-      if Standing { cost, tally: kept[at].tally }.is_replaced_by(way.tally) {
+      if is_replaced_by(Standing { cost, tally: kept[at].tally }, way.tally) {
         spares.offer(kept[at], way.tally)
         kept[at] = Contender { ..way, candidate: Candidate { ..each, cost } }
       } else {
