@@ -6,9 +6,10 @@ part tracker/guesses, tracker/candidates, tracker/tallies, tracker/pruning
 part tracker/limits, tracker/choosing, tracker/release, tracker/passes
 
 import ./changes
-import ./choice { favored_over, is_replaced_by, most_favored, overruler_of }
-import ./choice/favor { is_favored_over }
-import ./choice/overruling { may_overrule, overrules }
+import ./choice {
+  choose, in_place_of, is_challenged_by, is_replaced_by, rounds_for, rounds_for_a_drill,
+}
+import ./choice/overruling { may_overrule }
 import ./choice/usual { Standing, likeliest }
 import ./correct { Progress, after_key, beginning }
 import ./drills { Drill, Fit }

@@ -1,6 +1,7 @@
 // Stops are reported where they were made (rule 7), and steady playing gets no wait (rule 8).
 
 import random
+import ../follower { Follower, Settings }
 import ../src/keys { Key }
 import ../src/midi { Press }
 import ../src/reports { BarReport, Hesitation }
@@ -9,8 +10,8 @@ import ./helpers/checks { expect_no_wrong_notes, has_wait, hesitations_in, place
 import ./helpers/drawn {
   any_bars, any_part, any_piece, any_playing, any_score, in_bars, without_long_rests,
 }
-import ./helpers/following { follow }
-import ./helpers/music { Hands, Music, Pass, expect_clean, pass }
+import ./helpers/following { follow, push_all }
+import ./helpers/music { Hands, Music, Pass, describe_all, expect_clean, pass }
 import ./helpers/pieces { key_named, the_minuet, the_ode }
 import ./helpers/samples { written }
 
@@ -366,6 +367,13 @@ fn is_inside_chord(report: BarReport, index: Size) -> Bool {
 test "a broken chord isn't put at the piece's first chord, with a wait" {
   bar = each(7, 10)
   expect_clean(the_minuet(), [pass(:left, bar, bar)])
+}
+
+test "the likely bar only leaves a correct opening for its wait if some bars are set" {
+  (music, likely) = each((the_minuet(), 1), (the_minuet().with_set(16, 16), 7))
+  var follower = Follower.new(music.notes, Settings { set_bars: music.set_bars })
+  expect push_all(edit follower, music.play(:left, 7, 7)) == [] and follower.likely_bar() == likely
+  expect describe_all(follower.finish()) == "*7L"
 }
 
 test "a broken chord after a break isn't put at the piece's first chord" {

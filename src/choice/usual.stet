@@ -26,16 +26,21 @@ pub fn likeliest(all: [Standing]) -> Size {
   }
 }
 
-pub fn Standing.gives_way_to(self, other: Tally) -> Bool {
-  // Correct playing from the beginning never does, whatever its timing.
-  if @cost.penalty == 0 or not other.has_no_more_faults_or_changes_than(@tally) { return false }
-  if usual_rank(other) < usual_rank(@tally) { return true }
+// Correct playing from the beginning never does, whatever its timing.
+fn Standing.gives_way_to(self, other: Tally) -> Bool {
+  @cost.penalty > 0 and is_usually_preferred(other, @tally)
+}
+
+// Whether the other reading is taken in place of the held one, even if it's dearer.
+pub fn is_usually_preferred(other: Tally, held: Tally) -> Bool {
+  if not other.has_no_more_faults_or_changes_than(held) { return false }
+  if usual_rank(other) < usual_rank(held) { return true }
 
   // The beginning is cheap enough to hide a slip, but it only comes first if it fits as well.
-  @tally.start.place is :beginning
+  held.start.place is :beginning
     and other.start.place == :behind(0)
-    and other.timing.straddles == @tally.timing.straddles
-    and not @tally.has_no_more_faults_or_changes_than(other)
+    and other.timing.straddles == held.timing.straddles
+    and not held.has_no_more_faults_or_changes_than(other)
 }
 
 // Of readings that fit equally well, the one with the lowest rank is taken.

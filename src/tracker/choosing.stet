@@ -9,10 +9,13 @@ fn Tracker.next_leader(self, all: [Standing]) -> Size {
 
   usual = likeliest(all)
   if all[usual].cost.penalty == 0 { return usual }
-  @in_place_of(all[usual], all) else usual
+  in_place_of(all[usual].tally, all, rounds_for(@set_bars)) else usual
 }
 
-// This is a rival if the leader only has its place for having no slip.
+// Returns the guess for `likely_bar`. A leader with no penalty has skipped the later rounds, so
+// they may take a rival here. With no bars set, they could only overrule it for having a wait.
+// That's left until the playing stops, so a correct opening with a stop in a chord stays the likely
+// bar, and no rival has to be looked at.
 fn Tracker.favored_now(self) -> GuessId {
   claim @has_guess(result)
 
@@ -67,7 +70,7 @@ fn Tracker.favored_to_stop(self, parts: Parts, usual: GuessId) -> GuessId {
   @favored(usual, pool, guess => guess.standing_if_stopped())
 }
 
-// Returns the guess that's taken in place of this one, or else this one.
+// Returns the guess that the later rounds take in place of the usual one, or else the usual one.
 fn Tracker.favored(
   self,
   usual: GuessId,
@@ -78,24 +81,12 @@ fn Tracker.favored(
   claim @has_guess(result)
 
   // Usually there's no other, and it's much quicker to find that out than to list them all.
-  held = standing(@guess(usual))
-  if not pool.any(each => @is_challenged(held.tally, standing(@guess(each)).tally)) { return usual }
-
-  all = pool.map(each => standing(@guess(each)))
-  pool[@in_place_of(held, all) else return usual]
-}
-
-// Returns the position of the reading that's taken in place of the usual one, if any.
-fn Tracker.in_place_of(self, usual: Standing, all: [Standing]) -> Size? {
-  claim if result is some(best) { best < all.size }
-
-  if @set_bars is not none and favored_over(usual, all) is some(favored) {
-    return overruler_of(all[favored].tally, all) else favored
+  held = standing(@guess(usual)).tally
+  rounds = rounds_for(@set_bars)
+  if not pool.any(each => is_challenged_by(held, standing(@guess(each)).tally, rounds)) {
+    return usual
   }
 
-  overruler_of(usual.tally, all)
-}
-
-fn Tracker.is_challenged(self, held: Tally, other: Tally) -> Bool {
-  overrules(other, held) or (@set_bars is not none and is_favored_over(other, held))
+  all = pool.map(each => standing(@guess(each)))
+  pool[in_place_of(held, all, rounds) else return usual]
 }

@@ -51,7 +51,7 @@ pub fn Tracker.drilled(self, parts: Parts, take all: List<Press>, drills: [Drill
     rivals.push(@begin_drill(parts, presses[0], ways_in).drilled(parts, first, presses))
   }
 
-  leader = rivals.remove(most_favored(rivals.map(each => each.standing())))
+  leader = rivals.remove(choose(rivals.map(each => each.standing()), rounds_for_a_drill()))
   Tracker { ..self, pending: all, leader, rivals }
 }
 
@@ -66,7 +66,7 @@ fn Tracker.begin_drill(self, parts: Parts, press: Press, ways: [Candidate]) -> G
     Contender { candidate: each, tally: @tally_of(parts, press, :after_long_pause, each) }
   })
 
-  best = contenders[most_favored(contenders.map(each => @standing_of(each)))]
+  best = contenders[choose(contenders.map(each => @standing_of(each)), rounds_for_a_drill())]
   @guess(best.candidate.parent).extended(parts, press, :after_long_pause, best)
 }
 

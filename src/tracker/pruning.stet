@@ -45,6 +45,7 @@ fn Tracker.contenders(self, parts: Parts, press: Press, spacing: Spacing) -> Lis
   sorted = @within_reach(parts, press, spacing)
   var kept = List<Contender>(), positions = Map<(Hand?, Place), Size>(), room = @max_rivals(parts)
   var spares = Spares {}
+  rounds = rounds_for(@set_bars)
   kept.reserve(min(sorted.size, room))
   for index, each in sorted {
     invariant if index > 0 {
@@ -67,9 +68,10 @@ fn Tracker.contenders(self, parts: Parts, press: Press, spacing: Spacing) -> Lis
 
     way = Contender { candidate: each, tally: @tally_of(parts, press, spacing, each) }
     if positions.get(each.goal()) is some(at) {
-      // The cheapest way's cost stays, so that the place is as likely as it was.
+      // The cheapest way's cost stays, so that the place is as likely as it was. One with no
+      // penalty is never replaced, since it may be a correct performance.
       cost = kept[at].candidate.cost
-      if is_replaced_by(Standing { cost, tally: kept[at].tally }, way.tally) {
+      if cost.penalty > 0 and is_replaced_by(kept[at].tally, way.tally, rounds) {
         spares.offer(kept[at], way.tally)
         kept[at] = Contender { ..way, candidate: Candidate { ..each, cost } }
       } else {
