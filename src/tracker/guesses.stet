@@ -82,10 +82,21 @@ fn Guess.extended(self, parts: Parts, press: Press, spacing: Spacing, chosen: Co
     place: move.to,
     cost,
     tally: chosen.tally,
-    trail: copy @trail + [step],
+    trail: followed_by(@trail, step),
     is_correct,
     latest_jump_back,
     solo: @solo_after(parts, step),
     is_drilling: @is_drilling and move.cost.penalty == 0 and spacing is not :after_long_pause,
   }
+}
+
+// Every guess copies a trail at every press, and `+` would allocate twice for that.
+fn followed_by(trail: [Step], step: Step) -> List<Step> {
+  claim result == trail + [step]
+
+  var longer = List<Step>()
+  longer.reserve(trail.size + 1)
+  longer.extend(trail)
+  longer.push(step)
+  longer
 }

@@ -106,7 +106,8 @@ fn Guess.drilled(take self, parts: Parts, first: Fit, presses: [Press]) -> Guess
 
     // This guess isn't in a tracker yet, so nothing looks its name up.
     next = Candidate { ..candidate(:leader, guess, fit.move), resting: fit.resting() }
-    tally = guess.tally_of(parts, press, spacing, next)
+    var tally = guess.tally
+    guess.count_move(edit tally, parts, press, spacing, next)
     guess = guess.extended(parts, press, spacing, Contender { candidate: next, tally })
   }
 

@@ -6,7 +6,8 @@ fn Tracker.tally_of(self, parts: Parts, press: Press, spacing: Spacing, of: Cand
   proved require @fits(parts) and @can_make(parts, of)
 
   before = @guess(of.parent)
-  var counts = before.tally_of(parts, press, spacing, of)
+  var counts = before.tally
+  before.count_move(edit counts, parts, press, spacing, of)
   if before.place.next == 0 and @left_off_at is some(onset) {
     counts.start.place = start_at(of.move.to.next - 1, parts.without(of.resting).first_from(onset))
   }
@@ -19,10 +20,17 @@ fn Tracker.tally_of(self, parts: Parts, press: Press, spacing: Spacing, of: Cand
   counts
 }
 
-fn Guess.tally_of(self, parts: Parts, press: Press, spacing: Spacing, of: Candidate) -> Tally {
+// Adds the candidate's move to a copy of this guess's tally.
+fn Guess.count_move(
+  self,
+  edit counts: Tally,
+  parts: Parts,
+  press: Press,
+  spacing: Spacing,
+  of: Candidate,
+) {
   proved require @fits(parts) and of.is_inside(parts)
 
-  var counts = @tally
   part = parts.without(of.resting)
   if of.resting == @resting or @place.next == 0 {
     counts.add(part, @place, of.move, press, spacing)
@@ -44,8 +52,6 @@ fn Guess.tally_of(self, parts: Parts, press: Press, spacing: Spacing, of: Candid
   if of.cost.penalty == 0 and of.move.to.next == part.chords.size and of.move.to.due.is_empty() {
     counts.start.has_whole_part = true
   }
-
-  counts
 }
 
 // Whether a start at this chord is inside the bar where some other hands' part begins. A report may
