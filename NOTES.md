@@ -86,7 +86,7 @@ any later jump is from the reading that was chosen.
   jump is a hesitation.
 
 ## Hesitations
-- A press has the time of the push that completed its message.
+- A pause is a hesitation even among right notes. A press has the time of the push that completed its message.
 - A *wait* is a gap of at least 400 ms between one matched note and the next of the same written chord, in
   one attempt, whatever extra notes come between. If a chord has an omission, so is such a gap from its last
   matched note to its last extra one. A wait counts in full and needs no tempo.

@@ -44,6 +44,7 @@ class PracticeTest(unittest.TestCase):
             "bar 7, try 3 (back from bar 8), left hand alone: 3 right",
             "bar 8, try 3, left hand alone: 5 right",
         ])
+        self.assertIn("\n".join(["```text", *lines, "```"]), (DEMO.parent / "README.md").read_text())
 
     def test_a_score_with_no_marks(self):
         score = (DEMO / "minuet.score").read_text().replace(" L ", " ").replace(" R ", " ")
