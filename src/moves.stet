@@ -142,7 +142,7 @@ pub fn onward(
   moves
 }
 
-// Returns the one explanation that needs no slip, or none if this isn't a right key.
+// Returns the one explanation that has no penalty, or none if this isn't a right key.
 pub fn right(score: Score, from: Place, key: Key, spacing: Spacing) -> Move? {
   require from.next <= score.chords.size
   claim result?.to.progress() == after_key(score, from.progress(), key)

@@ -20,7 +20,7 @@ fn after(from: Place, letter: u8, spacing: Spacing = :apart) -> Move {
   cheapest(onward(tune(), from, key_of(letter), spacing))
 }
 
-test "right notes are no slip, in either order and at any spacing" {
+test "right notes have no penalty, in either order and at any spacing" {
   order = each("CE", "EC")
   spacing = each(Spacing.all)
   first = after(Place {}, order[0], spacing)

@@ -1,5 +1,5 @@
 // Checks every hesitation against a slow model of the rules in NOTES.md. The model takes the notes
-// from the reports, works in exact fractions, and calls nothing in src/pace.stet.
+// from the reports, works in exact fractions, and calls nothing in src/.
 
 import random
 import ../src/keys { Key }

@@ -2,7 +2,7 @@
 
 part of tracker
 
-// A guess with no slip keeps the lead, since the pupil may go on to play the whole piece.
+// A guess with no penalty keeps the lead, since the pupil may go on to play the whole piece.
 fn Tracker.next_leader(self, all: [Standing]) -> Size {
   require not all.is_empty()
   claim result < all.size
