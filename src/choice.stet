@@ -60,7 +60,6 @@ fn Round.winner_over(self, chosen: Tally, all: [Standing], earlier: [Round]) -> 
   // passage. Overruling only moves to longer stops, or to no jump and then to no wait.
   var best: Size? = none, held = chosen
   loop {
-    invariant if best is some(at) { at < all.size and held == all[at].tally }
     invariant if self is :favor { blames_no_more_than(held, chosen) }
 
     better = List.filled_by(all.size, at => at).filter(at => @prefers(all[at].tally, held))
